@@ -1,0 +1,77 @@
+// What became of each copy, the counts of those verdicts, and whether they meet a yield target.
+
+pub type Verdict = passed | failed | unsolved
+
+// The verdict on a copy that has to pass two trials, such as at two temperatures. One failure
+// settles it, even if the other trial wasn't solved.
+pub table both(first: Verdict, second: Verdict) -> Verdict {
+  :passed | :passed => :passed
+  :failed | _       => :failed
+  _       | :failed => :failed
+  _       | _       => :unsolved
+}
+
+claim every first: Verdict, second: Verdict {
+  (both(first, second) is :passed) == (first is :passed and second is :passed)
+}
+
+pub type Tally {
+  pub readonly built: Size = 0,
+  pub readonly passed: Size = 0,
+  pub readonly failed: Size = 0,
+  pub readonly unsolved: Size = 0,
+}
+  claim @passed + @failed + @unsolved == @built
+
+pub fn Tally.new() -> Tally { Tally {} }
+
+pub fn Tally.of(verdicts: [Verdict]) -> Tally {
+  claim result.built == verdicts.size
+  claim result.passed == verdicts.count(verdict => verdict is :passed)
+  claim result.failed == verdicts.count(verdict => verdict is :failed)
+  claim result.unsolved == verdicts.count(verdict => verdict is :unsolved)
+
+  var passed = 0, failed = 0, unsolved = 0
+  for verdict in verdicts {
+    passed += Int(verdict is :passed)
+    failed += Int(verdict is :failed)
+    unsolved += Int(verdict is :unsolved)
+  }
+
+  Tally { built: verdicts.size, passed, failed, unsolved }
+}
+
+pub fn Tally.plus(self, other: Tally) -> Tally {
+  Tally {
+    built: @built + other.built,
+    passed: @passed + other.passed,
+    failed: @failed + other.failed,
+    unsolved: @unsolved + other.unsolved,
+  }
+}
+
+pub type Percent = Decimal(4)
+
+// The share of copies that have to pass.
+pub type Target = Percent where 0 <= it <= 100
+
+const millionths = 1_000_000
+
+// The fewest passes out of `built` that meet the target. Nothing is rounded in a design's favor.
+pub fn passes_needed(target: Target, built: Size) -> Size {
+  claim result * 1_000_000 >= target.units * built
+  claim (result - 1) * 1_000_000 < target.units * built
+
+  (target.units * built).ceil_div(millionths)
+}
+
+pub fn Tally.meets(self, target: Target) -> Bool {
+  claim result == (@built > 0 and @passed * 1_000_000 >= target.units * @built)
+
+  // Unsolved copies use up the allowance for losses, just as failed ones do.
+  claim if result {
+    (@failed + @unsolved) * 1_000_000 <= (1_000_000 - target.units) * @built
+  }
+
+  @built > 0 and @passed >= passes_needed(target, @built)
+}
