@@ -1,0 +1,62 @@
+// A reference design: its parts, the grades that they're sold in, and what it has to achieve.
+import ./tally { Target }
+
+// A position in `Design.nodes`.
+pub type Node = Size
+
+// A position in `Design.grades`.
+pub type GradeId = Size
+
+// A grade for each part, in the order of `Design.parts`.
+pub type Mix = List<GradeId>
+
+pub const ground: Node = 0
+
+// The grade of a part that names none. It's free, never varies, and is alone in its family.
+pub const exact: GradeId = 0
+
+// Temperatures are in degrees Celsius, and a part's value is given at this one.
+pub const room_temperature = 25.0
+pub const absolute_zero = -273.15
+
+pub type Money = Decimal(6)
+
+// The limit leaves room to add up millions of prices.
+pub type Price = Money where 0 <= it <= 1_000_000
+
+pub data Grade {
+  name: Text,
+  family: Text,    // A part can be bought in any grade of its family.
+  tolerance: F64,  // The most that a value is off at room temperature, as a fraction of it.
+  drift: F64,      // The most that a value moves for each degree, as a fraction of it.
+  price: Price,
+}
+
+// The constants of a diode's equation, apart from its saturation current.
+pub data DiodeModel { emission: F64, band_gap: F64 }
+
+pub type Kind = resistor | diode(DiodeModel) | voltage_source | current_source
+
+pub data Part {
+  name: Text,
+  kind: Kind,
+  from: Node,  // A diode's anode, a voltage source's plus, or where a current source draws from.
+  to: Node,
+  value: F64,  // Ohms, volts or amperes. For a diode, it's the saturation current.
+  grade: GradeId,
+}
+
+pub data TestPoint { node: Node, low: F64, high: F64 }
+
+pub data Design {
+  nodes: List<Text>,
+  grades: List<Grade>,
+  parts: List<Part>,
+  test_points: List<TestPoint>,
+  temperatures: List<F64>,
+  target: Target,
+}
+
+pub fn Design.listed_mix(self) -> Mix { @parts.map(part => part.grade) }
+
+pub fn Design.cost(self, mix: [GradeId]) -> Money { mix.sum(grade => @grades[grade].price) }
