@@ -1,0 +1,221 @@
+// Reads the text of a design. README.md describes the format.
+import ./design { Design, DiodeModel, Grade, GradeId, Kind, Money, Node, Part, Price, TestPoint }
+import ./quantity
+import ./tally { Percent, Target }
+
+// `line_number` is none if the mistake isn't on any one line.
+pub data Mistake { line_number: Int?, message: Text }
+
+table Keyword  | usage: Str {
+  temperatures | "temperatures CELSIUS..."
+  target       | "target PERCENT%"
+  grade        | "grade NAME family=NAME tolerance=N% price=N [drift=Nppm]"
+  resistor     | "resistor NAME NODE NODE OHMS [grade=NAME]"
+  diode        | "diode NAME ANODE CATHODE AMPS [emission=N] [gap=VOLTS] [grade=NAME]"
+  voltage      | "voltage NAME PLUS MINUS VOLTS [grade=NAME]"
+  current      | "current NAME FROM TO AMPS [grade=NAME]"
+  point        | "point NODE LOW HIGH"
+}
+
+const silicon = DiodeModel { emission: 1.0, band_gap: 1.11 }
+
+// A keyword, then plain words, and options that are written as `key=value`.
+type Line { number: Int, keyword: Keyword, words: List<Text>, options: Map<Text, Text> }
+
+// Grades are read before parts, and parts before test points, so lines may come in any order.
+pub fn parse(text: Str) -> Design {
+  lines = split_lines(text)
+  var parsed = Design {
+    nodes: ["gnd"],
+    grades: [Grade { name: "exact", family: "", tolerance: 0.0, drift: 0.0, price: 0 }],
+    parts: [],
+    test_points: [],
+    temperatures: read_temperatures(only_line(lines, :temperatures)),
+    target: read_target(only_line(lines, :target)),
+  }
+
+  for line in lines {
+    if line.keyword is :grade { parsed.grades.push(read_grade(line, parsed)) }
+  }
+
+  for line in lines {
+    if read_kind(line) is some(kind) { add_part(edit parsed, line, kind) }
+  }
+
+  for line in lines {
+    if line.keyword is :point { parsed.test_points.push(read_test_point(line, parsed.nodes)) }
+  }
+
+  if parsed.test_points.is_empty() { fail missing(:point) }
+  parsed
+}
+
+fn split_lines(text: Str) -> List<Line> {
+  var lines = List<Line>()
+  for index, whole in text.trim_prefix("\u{feff}").lines() {
+    number = index + 1
+    words = whole.cut('#').0.words().list()
+    first = words.first() else continue
+    keyword = Keyword.from_name(first) else {
+      known = Keyword.all.map(each => each.name).join(", ")
+      fail Mistake { line_number: number, message: "'{first}' isn't one of {known}" }
+    }
+
+    var line = Line { number, keyword, words: [], options: Map() }
+    for word in words[1..] {
+      (key, some(value)) = word.cut('=') else {
+        line.words.push(word)
+        continue
+      }
+
+      if value.is_empty() or line.options.has(key) { fail line.misshapen() }
+      line.options[key] = value
+    }
+
+    lines.push(line)
+  }
+
+  lines
+}
+
+fn only_line(lines: [Line], keyword: Keyword) -> Line {
+  found = lines.filter(line => line.keyword == keyword)
+  if found.get(1) is some(second) { fail second.mistake("there's already a {keyword.name} line") }
+  found.first() else fail missing(keyword)
+}
+
+fn read_temperatures(line: Line) -> List<F64> {
+  line.allow_options([])
+  if line.words.is_empty() { fail line.misshapen() }
+  temperatures = line.words.map(word => line.read_number(word))
+  if temperatures.any(celsius => celsius <= design.absolute_zero) {
+    fail line.mistake("a temperature has to be above {design.absolute_zero}")
+  }
+
+  temperatures
+}
+
+fn read_target(line: Line) -> Target {
+  line.allow_options([])
+  [word] = line.words else fail line.misshapen()
+  digits = word.strip_suffix("%") else fail line.misshapen()
+  if Percent.read(digits) is some(percent) and Target.of(percent) is some(target) { return target }
+  fail line.mistake("the target has to be from 0% to 100%, with at most 4 decimal places")
+}
+
+fn read_grade(line: Line, parsed: Design) -> Grade {
+  line.allow_options(["family", "tolerance", "price", "drift"])
+  [name] = line.words else fail line.misshapen()
+  if parsed.grades.any(grade => grade.name == name) {
+    fail line.mistake("there's already a grade called '{name}'")
+  }
+
+  tolerance = line.read_fraction(line.required("tolerance"))
+  if tolerance >= 1.0 { fail line.mistake("a tolerance has to be below 100%") }
+  drift = line.read_fraction(line.options.get("drift") else "0ppm")
+  for celsius in parsed.temperatures {
+    if drift * (celsius - design.room_temperature).abs() >= 1.0 {
+      fail line.mistake("the drift reaches 100% at {celsius} C")
+    }
+  }
+
+  Grade { name, family: line.required("family"), tolerance, drift, price: read_price(line) }
+}
+
+fn read_price(line: Line) -> Price {
+  if Money.read(line.required("price")) is some(amount) and Price.of(amount) is some(price) {
+    return price
+  }
+
+  fail line.mistake("a price has to be from 0 to 1000000, with at most 6 decimal places")
+}
+
+// Returns none if the line isn't a part.
+fn read_kind(line: Line) -> Kind? {
+  match line.keyword {
+    :resistor => :resistor
+    :voltage => :voltage_source
+    :current => :current_source
+    :diode => :diode(DiodeModel {
+      emission: line.positive_option("emission") else silicon.emission,
+      band_gap: line.positive_option("gap") else silicon.band_gap,
+    })
+    :temperatures | :target | :grade | :point => none
+  }
+}
+
+fn add_part(edit parsed: Design, line: Line, kind: Kind) {
+  line.allow_options(if kind is :diode(_) { ["grade", "emission", "gap"] } else { ["grade"] })
+  [name, first, second, amount] = line.words else fail line.misshapen()
+  if parsed.parts.any(part => part.name == name) {
+    fail line.mistake("there's already a part called '{name}'")
+  }
+
+  value = line.read_number(amount)
+  if kind is :resistor | :diode(_) and value <= 0.0 {
+    fail line.mistake("the value of {name} has to be above 0")
+  }
+
+  from = add_node(edit parsed.nodes, first)
+  to = add_node(edit parsed.nodes, second)
+  if from == to {
+    fail line.mistake("both ends of {name} are on the same node")
+  }
+
+  grade = find_grade(line, parsed.grades)
+  parsed.parts.push(Part { name, kind, from, to, value, grade })
+}
+
+fn find_grade(line: Line, grades: [Grade]) -> GradeId {
+  name = line.options.get("grade") else return design.exact
+  grades.find_where(grade => grade.name == name)
+    else fail line.mistake("no grade is called '{name}'")
+}
+
+fn find_node(nodes: [Text], name: Str) -> Node? {
+  if name == "0" or name.equals_no_case_ascii("gnd") { design.ground } else { nodes.find(name) }
+}
+
+fn add_node(edit nodes: List<Text>, name: Str) -> Node {
+  if find_node(nodes, name) is some(node) { return node }
+  nodes.push(name)
+  nodes.size - 1
+}
+
+fn read_test_point(line: Line, nodes: [Text]) -> TestPoint {
+  line.allow_options([])
+  [name, low, high] = line.words else fail line.misshapen()
+  node = find_node(nodes, name) else fail line.mistake("no part is connected to '{name}'")
+  point = TestPoint { node, low: line.read_number(low), high: line.read_number(high) }
+  if point.low > point.high { fail line.mistake("the low limit is above the high one") }
+  point
+}
+
+fn Line.allow_options(self, keys: [Str]) {
+  if @options.any((key, _) => not keys.has(key)) { fail @misshapen() }
+}
+
+fn Line.required(self, key: Str) -> Text { @options.get(key) else fail @misshapen() }
+
+fn Line.positive_option(self, key: Str) -> F64? {
+  value = @read_number(try @options.get(key))
+  if value <= 0.0 { fail @mistake("{key} has to be above 0") }
+  value
+}
+
+fn Line.read_number(self, word: Str) -> F64 {
+  quantity.number(word) else fail @mistake("'{word}' isn't a usable number, such as 3.3 or 4.7k")
+}
+
+fn Line.read_fraction(self, word: Str) -> F64 {
+  if quantity.fraction(word) is some(fraction) and fraction >= 0.0 { return fraction }
+  fail @mistake("'{word}' isn't a share, such as 5% or 100ppm")
+}
+
+fn Line.mistake(self, message: Str) -> Mistake { Mistake { line_number: @number, message } }
+
+fn Line.misshapen(self) -> Mistake { @mistake("expected {@keyword.usage}") }
+
+fn missing(keyword: Keyword) -> Mistake {
+  Mistake { line_number: none, message: "a line is missing: {keyword.usage}" }
+}

@@ -1,0 +1,78 @@
+const sample = """
+  # Names are used before the lines that introduce them.
+  point out 600m 0.7
+  voltage V1 in 0 5
+  resistor R1 in out 4.7k grade=fine  # a comment
+  diode D1 out GND 2.5n emission=1.9 gap=0.69
+  current I1 gnd out -1u
+
+  grade fine family=chip tolerance=1% drift=100ppm price=0.004
+  temperatures -20 85
+  target 99.5%
+  """
+
+test "reads every kind of line" {
+  parsed = parse(sample)
+  expect parsed.nodes == ["gnd", "in", "out"]
+  expect parsed.temperatures == [-20.0, 85.0] and parsed.target == 99.5
+  expect parsed.test_points == [TestPoint { node: 2, low: 0.6, high: 0.7 }]
+  expect parsed.grades[1..]
+    == [Grade { name: "fine", family: "chip", tolerance: 0.01, drift: 0.0001, price: 0.004 }]
+
+  model = DiodeModel { emission: 1.9, band_gap: 0.69 }
+  expect parsed.parts == [
+    Part { name: "V1", kind: :voltage_source, from: 1, to: 0, value: 5.0, grade: 0 },
+    Part { name: "R1", kind: :resistor, from: 1, to: 2, value: 4700.0, grade: 1 },
+    Part { name: "D1", kind: :diode(model), from: 2, to: 0, value: 2.5e-9, grade: 0 },
+    Part { name: "I1", kind: :current_source, from: 0, to: 2, value: -1e-6, grade: 0 },
+  ]
+  expect parsed.cost(parsed.listed_mix()) == 0.004
+}
+
+test "reads a file that was saved on Windows" {
+  expect parse("\u{feff}" + sample.replace("\n", "\r\n")) == parse(sample)
+}
+
+test "a wrong line is refused, with its number and the reason" {
+  (line, message) = each(
+    ("resistor R2 in out", "expected {Keyword.resistor.usage}"),
+    ("resistor R2 in out 1k grde=fine", "expected {Keyword.resistor.usage}"),
+    ("resistor R2 in out 1k grade=fine grade=fine", "expected {Keyword.resistor.usage}"),
+    ("resistor R2 in out 1k grade=best", "no grade is called 'best'"),
+    ("resistor R2 in out 0", "the value of R2 has to be above 0"),
+    ("resistor R2 in out 4k7", "'4k7' isn't a usable number, such as 3.3 or 4.7k"),
+    ("resistor R2 0 gnd 1k", "both ends of R2 are on the same node"),
+    ("resistor R1 in out 1k", "there's already a part called 'R1'"),
+    ("diode D2 in out -1n", "the value of D2 has to be above 0"),
+    ("diode D2 in out 1n emission=0", "emission has to be above 0"),
+    ("grade fine family=a tolerance=1% price=1", "there's already a grade called 'fine'"),
+    ("grade b family= tolerance=1% price=1", "expected {Keyword.grade.usage}"),
+    ("grade b family=a tolerance=1%", "expected {Keyword.grade.usage}"),
+    ("grade b family=a tolerance=100% price=1", "a tolerance has to be below 100%"),
+    ("grade b family=a tolerance=-1% price=1", "'-1%' isn't a share, such as 5% or 100ppm"),
+    ("grade b family=a tolerance=1% drift=2% price=1", "the drift reaches 100% at 85 C"),
+    (
+      "grade b family=a tolerance=1% price=-1",
+      "a price has to be from 0 to 1000000, with at most 6 decimal places",
+    ),
+    ("point ou 1 2", "no part is connected to 'ou'"),
+    ("point out 2 1", "the low limit is above the high one"),
+    ("target 90%", "there's already a target line"),
+  )
+
+  expect parse("{sample}\n{line}") fails Mistake { line_number: 11, message }
+}
+
+test "the target, the temperatures and a test point are required" {
+  keyword = each(Keyword.target, Keyword.temperatures, Keyword.point)
+  expect parse(sample.replace("\n{keyword.name}", "\n#")) fails missing(keyword)
+}
+
+test "the target and the temperatures have to be possible" {
+  expect parse(sample.replace("99.5%", each("101%", "-1%", "99"))) fails Mistake {
+    line_number: 10,
+    ..,
+  }
+
+  expect parse(sample.replace("-20", "-273.15")) fails Mistake { line_number: 9, .. }
+}
