@@ -46,6 +46,11 @@ pub data Part {
   grade: GradeId,
 }
 
+// Returns none if the part doesn't touch the node.
+pub fn Part.other_end(self, node: Node) -> Node? {
+  if node == @from { @to } else if node == @to { @from } else { none }
+}
+
 pub data TestPoint { node: Node, low: F64, high: F64 }
 
 pub data Design {

@@ -1,0 +1,105 @@
+// The shape of a design's equations, which is the same for every copy.
+//
+// Nodes that voltage sources join are one supernode, with one unknown voltage. That leaves only
+// positive conductances between the unknowns, so they can be eliminated in any order, with no
+// pivoting. One order is chosen here, and every copy uses it.
+import ./design { Design, Node }
+import ./parser { Mistake }
+
+// A voltage source holds `node` at `sign` times its value above `base`.
+pub data Rise { node: Node, base: Node, part: Size, sign: F64 }
+
+pub data Network {
+  // Each node's supernode. They're numbered in the order of elimination, and ground's is last.
+  supernodes: List<Size>,
+
+  // The number of unknown voltages, which is also the number of ground's supernode.
+  unknowns: Size,
+
+  // A node's own rise comes before any that has it as its base.
+  rises: List<Rise>,
+}
+
+// Fails if the circuit has no single solution, whatever the values of its parts.
+pub fn Network.of(circuit: Design) -> Network {
+  check_grounded(circuit)
+  (roots, rises) = join_by_sources(circuit)
+  order = elimination_order(circuit, roots) + [design.ground]
+  supernodes = roots.map(root => Size(order.find(root) else panic("every root is in the order")))
+  Network { supernodes, unknowns: order.size - 1, rises }
+}
+
+// A current source doesn't count as a path, since it allows any voltage across itself.
+fn check_grounded(circuit: Design) {
+  var reached = Set.of([design.ground]), pending: List<Node> = [design.ground]
+  while pending.pop() is some(node) {
+    for part in circuit.parts {
+      other = part.other_end(node) else continue
+      if part.kind is :current_source or reached.has(other) { continue }
+      reached.add(other)
+      pending.push(other)
+    }
+  }
+
+  for node, name in circuit.nodes {
+    if not reached.has(node) {
+      message = "'{name}' has no path to gnd through resistors, diodes or voltage sources"
+      fail Mistake { line_number: none, message }
+    }
+  }
+}
+
+// Returns each node's root, which is the first node of its supernode, and the rises from the roots.
+fn join_by_sources(circuit: Design) -> (List<Node>, List<Rise>) {
+  var roots = List.filled_by(circuit.nodes.size, node => Node(node)), rises = List<Rise>()
+  for root in 0..roots.size {
+    if roots[root] != root { continue }
+    var pending: List<Node> = [root]
+    while pending.pop() is some(base) {
+      for index, part in circuit.parts {
+        node = part.other_end(base) else continue
+        if part.kind is not :voltage_source or rises.any(rise => rise.part == index) { continue }
+        if roots[node] == root {
+          fail Mistake { line_number: none, message: "{part.name} is in a loop of voltage sources" }
+        }
+
+        roots[node] = root
+        rises.push(Rise {
+          node,
+          base,
+          part: index,
+          sign: if node == part.from { 1.0 } else { -1.0 },
+        })
+
+        pending.push(node)
+      }
+    }
+  }
+
+  (roots, rises)
+}
+
+// Eliminating an unknown links each pair of its neighbors, so the one with the fewest goes first.
+fn elimination_order(circuit: Design, roots: [Node]) -> List<Node> {
+  var neighbors = List.filled(roots.size, Set<Node>())
+  for part in circuit.parts {
+    (from, to) = (roots[part.from], roots[part.to])
+    if from == to or from == design.ground or to == design.ground { continue }
+    neighbors[from].add(to)
+    neighbors[to].add(from)
+  }
+
+  var remaining = Set.of(roots).keys().filter(root => root != design.ground), order = List<Node>()
+  while remaining.find_min_by(root => neighbors[root].size) is some(position) {
+    next = remaining.remove(position)
+    around = neighbors[next].keys()
+    for neighbor in around {
+      neighbors[neighbor].extend(around)
+      neighbors[neighbor].retain(other => other != neighbor and other != next)
+    }
+
+    order.push(next)
+  }
+
+  order
+}
