@@ -1,0 +1,82 @@
+// Shockley's diode equation, and the rules by which Newton's method steps along it.
+import ./design { Design, DiodeModel, Node, Part }
+
+// A copy that hasn't settled after this many steps is unsolved.
+pub const max_steps = 200
+
+// Boltzmann's constant over the charge of an electron, in volts per kelvin.
+const volts_per_kelvin = 8.617333262e-5
+
+// A conductance across each diode, in siemens, which fixes a node between two that are off.
+const leakage = 1e-12
+
+// Newton's error is about the square of its last step, so this leaves well under a nanovolt.
+const settled_volts = 1e-6
+
+const knee_amperes = 0.01
+const ceiling_amperes = 1e6
+
+// A diode at one temperature.
+pub data Junction {
+  part: Size,
+  anode: Node,
+  cathode: Node,
+  saturation_scale: F64,  // The saturation current, as a multiple of that at room temperature.
+  per_volt: F64,  // The current grows as e to the power of this times the voltage.
+  knee: F64,  // Above this voltage, a step may overshoot by orders of magnitude in current.
+  longest_climb: F64,
+  ceiling: F64,  // No guess goes above this voltage, so a copy that needs more is unsolved.
+}
+
+pub fn junctions_at(circuit: Design, celsius: F64) -> List<Junction> {
+  var junctions = List<Junction>()
+  for index, part in circuit.parts {
+    if part.kind is :diode(model) { junctions.push(junction_at(index, part, model, celsius)) }
+  }
+
+  junctions
+}
+
+// The saturation current follows the temperature as in SPICE, with an exponent (XTI) of 3.
+fn junction_at(index: Size, part: Part, model: DiodeModel, celsius: F64) -> Junction {
+  kelvin = celsius - design.absolute_zero
+  ratio = kelvin / (design.room_temperature - design.absolute_zero)
+  thermal_volts = model.emission * volts_per_kelvin * kelvin
+  saturation_scale =
+    ratio.pow(3.0 / model.emission) * ((ratio - 1.0) * model.band_gap / thermal_volts).exp()
+  saturation = part.value * saturation_scale
+
+  Junction {
+    part: index,
+    anode: part.from,
+    cathode: part.to,
+    saturation_scale,
+    per_volt: 1.0 / thermal_volts,
+    knee: thermal_volts * (knee_amperes / saturation).log1p(),
+    longest_climb: 2.0 * thermal_volts,
+    ceiling: thermal_volts * (ceiling_amperes / saturation).log1p(),
+  }
+}
+
+// Returns the slope of the tangent at `guess` volts, and the tangent's current at 0 volts. `value`
+// is this copy's saturation current at room temperature.
+pub inline fn Junction.tangent(self, value: F64, guess: F64) -> (F64, F64) {
+  saturation = value * @saturation_scale
+  exponent = guess * @per_volt
+
+  // Below e^-100, the term is lost in rounding, and would only lead to slow subnormal numbers.
+  forward = saturation * (if exponent < -100.0 { -100.0 } else { exponent }).exp()
+  slope = forward * @per_volt
+  (slope + leakage, (forward - saturation) - slope * guess)
+}
+
+// Moves from `guess` toward the voltage that the tangents gave, but only a little way past the
+// knee.
+pub inline fn Junction.next_guess(self, guess: F64, found: F64) -> F64 {
+  climbed = (if guess > @knee { guess } else { @knee }) + @longest_climb
+  limit = if climbed < @ceiling { climbed } else { @ceiling }
+  if found > limit { limit } else { found }
+}
+
+// This is false if either voltage isn't a number.
+pub inline fn is_settled(guess: F64, found: F64) -> Bool { (found - guess).abs() <= settled_volts }

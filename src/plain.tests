@@ -1,0 +1,91 @@
+import ./design { Part }
+import ./samples { Pick }
+
+fn solve_exact(circuit: Design, celsius: F64 = 25.0) -> List<F64>? {
+  values = circuit.parts.map(part => part.value)
+  zeros = List.filled(circuit.nodes.size, 0.0)
+  solve(circuit, Network.of(circuit), diode.junctions_at(circuit, celsius), values, zeros)
+}
+
+fn output_of(lines: [Str], celsius: F64 = 25.0) -> F64 {
+  circuit = samples.of_parts(lines)
+  voltages = solve_exact(circuit, celsius) else panic("it wasn't solved")
+  voltages[circuit.nodes.find("out") else panic("no node is called out")]
+}
+
+test "a divider" {
+  volts = output_of(["voltage V in 0 12", "resistor A in out 3k", "resistor B out 0 1k"])
+  expect volts.is_near(3.0, 1e-12)
+}
+
+test "a source that floats between two resistors" {
+  volts = output_of(["voltage V top out 12", "resistor A top 0 3k", "resistor B out 0 1k"])
+  expect volts.is_near(-3.0, 1e-12)
+}
+
+test "a diode drops what Shockley's equation says, at small and large currents" {
+  amperes = each(1e-7, 1e-3, 50.0)
+  volts = output_of(["current I 0 out {amperes}", "diode D out 0 10f"])
+  expect volts.is_near(0.02569258 * (amperes / 1e-14).ln(), 1e-6)
+}
+
+test "a silicon diode drops about 1.8 mV less for each degree" {
+  lines = ["current I 0 out 1m", "diode D out 0 10f"]
+  expect (output_of(lines, 26.0) - output_of(lines, 25.0)).is_near(-0.0018, 0.00002)
+}
+
+test "a milliohm between two diodes that are off doesn't swamp their leakage" {
+  volts = output_of([
+    "voltage V in 0 10",
+    "diode A mid in 10f",
+    "resistor R mid out 1m",
+    "diode B 0 out 10f",
+  ])
+  expect volts.is_near(5.0, 1e-9)
+}
+
+test "a diode straight across a supply is unsolved" {
+  expect solve_exact(samples.of_parts(["voltage V in 0 5", "diode D in 0 10f"])) is none
+}
+
+// The current from a part's first node to its second, written out again from the textbook.
+fn amperes_through(part: Part, volts: F64, celsius: F64) -> F64 {
+  match part.kind {
+    :resistor => volts / part.value
+    :current_source => part.value
+    :voltage_source => 0.0  // It stays inside a supernode.
+    :diode(model) => {
+      kelvin = celsius + 273.15
+      nk = model.emission * 1.380649e-23 / 1.602176634e-19
+      warming = (model.band_gap / nk * (1.0 / 298.15 - 1.0 / kelvin)).exp()
+      saturation = part.value * (kelvin / 298.15).pow(3.0 / model.emission) * warming
+      saturation * (volts / (nk * kelvin)).expm1() + 1e-12 * volts
+    }
+  }
+}
+
+test "whatever is solved obeys Kirchhoff's laws" (picks: List<Pick>, is_hot: Bool) {
+  circuit = samples.generated(picks)
+  wiring = Network.of(circuit) catch _ { return }
+  celsius = if is_hot { 125.0 } else { -40.0 }
+  voltages = solve_exact(circuit, celsius) else return
+
+  // Each supernode's currents have to balance for some voltages that are within `error` of these.
+  error = 1e-9 + 1e-14 * voltages.sum(volts => volts.abs())
+  var least = List.filled(wiring.unknowns + 1, 0.0), most = List.filled(wiring.unknowns + 1, 0.0)
+  for part in circuit.parts {
+    volts = voltages[part.from] - voltages[part.to]
+    if part.kind is :voltage_source { expect volts.is_near(part.value, error) }
+    (from, to) = (wiring.supernodes[part.from], wiring.supernodes[part.to])
+    if from == to { continue }
+    low = amperes_through(part, volts - error, celsius)
+    high = amperes_through(part, volts + error, celsius)
+    rounding = 1e-14 * high.abs()
+    least[from] += low - rounding
+    most[from] += high + rounding
+    least[to] -= high + rounding
+    most[to] -= low - rounding
+  }
+
+  expect least.all(amperes => amperes <= 0.0) and most.all(amperes => amperes >= 0.0)
+}
