@@ -1,0 +1,59 @@
+// The random values of each copy's parts.
+//
+// A value is a hash of the seed, the copy's serial number and the part's position. So a copy is the
+// same in any lane, on any core and at any temperature, and a change of grade only scales its
+// error.
+import ./design { Design, GradeId }
+
+// The copies with serial numbers from `first` up to, but not including, `first + size`.
+pub data Lot { seed: u64, first: Size, size: Size }
+
+// The lot of the same size that follows this one.
+pub fn Lot.next(self) -> Lot { Lot { ..self, first: @first + @size } }
+
+// All that's random about one copy. Within a seed, no two serial numbers have the same one.
+pub type CopyKey = u64
+
+pub simd fn Lot.keys(self) -> List<CopyKey> {
+  claim result.size == @size
+
+  origin = scramble(@seed)
+  List.filled_by(@size, index => scramble(origin +% u64(@first + index) *% golden_step))
+}
+
+// The range of one part's value, at one grade and temperature.
+pub data Spread { nominal: F64, tolerance: F64, drift: F64, salt: u64 }
+
+pub fn spreads(circuit: Design, mix: [GradeId], celsius: F64) -> List<Spread> {
+  require mix.size == circuit.parts.size
+
+  List.filled_by(mix.size, index => {
+    grade = circuit.grades[mix[index]]
+    Spread {
+      nominal: circuit.parts[index].value,
+      tolerance: grade.tolerance,
+      drift: grade.drift * (celsius - design.room_temperature),
+      salt: u64(index + 1) *% golden_step,
+    }
+  })
+}
+
+pub inline fn Spread.value(self, key: CopyKey) -> F64 {
+  bits = scramble(key +% @salt)
+  @nominal * (1.0 + @tolerance * signed_unit(bits)) * (1.0 + @drift * signed_unit(bits <<% 32))
+}
+
+// This step and `scramble` are those of the SplitMix64 generator.
+const golden_step: u64 = 0x9e3779b97f4a7c15
+
+inline fn scramble(bits: u64) -> u64 {
+  once = (bits ^ (bits >> 30)) *% 0xbf58476d1ce4e5b9
+  twice = (once ^ (once >> 27)) *% 0x94d049bb133111eb
+  twice ^ (twice >> 31)
+}
+
+// Turns the top 32 bits into a number from -1 to 1. It makes them the fraction of a float from 2 to
+// 4, because AVX2 has no instruction that converts 64-bit integers.
+inline fn signed_unit(bits: u64) -> F64 {
+  F64.from_bits(0x4000000000000000 | ((bits >> 32) << 20)) - 3.0
+}
