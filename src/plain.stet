@@ -1,7 +1,25 @@
 // Solves one copy at a time, with a full matrix. The vector solver is checked against this one.
-import ./design { Design, Node }
+import ./design { Design, Node, TestPoint }
 import ./diode { Junction }
 import ./network { Network }
+import ./tally { Verdict }
+
+// `solution` is what `solve` returned.
+pub fn judge(points: [TestPoint], solution: List<F64>?) -> Verdict {
+  claim (result is :unsolved) == (solution is none)
+  claim if solution is some(volts) {
+    (result is :passed) == every point in points {
+      volts.get(point.node) is some(level) and point.low <= level <= point.high
+    }
+  }
+
+  voltages = solution else return :unsolved
+  if points.all(point => point.low <= voltages[point.node] <= point.high) {
+    :passed
+  } else {
+    :failed
+  }
+}
 
 // Returns each node's voltage, or none if Newton's method doesn't find them. `values` has a number
 // for each part, and `start` has a first guess for each node.

@@ -1,5 +1,5 @@
-import ./design { Part }
 import ./samples { Pick }
+import ./textbook
 
 fn solve_exact(circuit: Design, celsius: F64 = 25.0) -> List<F64>? {
   values = circuit.parts.map(part => part.value)
@@ -48,22 +48,6 @@ test "a diode straight across a supply is unsolved" {
   expect solve_exact(samples.of_parts(["voltage V in 0 5", "diode D in 0 10f"])) is none
 }
 
-// The current from a part's first node to its second, written out again from the textbook.
-fn amperes_through(part: Part, volts: F64, celsius: F64) -> F64 {
-  match part.kind {
-    :resistor => volts / part.value
-    :current_source => part.value
-    :voltage_source => 0.0  // It stays inside a supernode.
-    :diode(model) => {
-      kelvin = celsius + 273.15
-      nk = model.emission * 1.380649e-23 / 1.602176634e-19
-      warming = (model.band_gap / nk * (1.0 / 298.15 - 1.0 / kelvin)).exp()
-      saturation = part.value * (kelvin / 298.15).pow(3.0 / model.emission) * warming
-      saturation * (volts / (nk * kelvin)).expm1() + 1e-12 * volts
-    }
-  }
-}
-
 test "whatever is solved obeys Kirchhoff's laws" (picks: List<Pick>, is_hot: Bool) {
   circuit = samples.generated(picks)
   wiring = Network.of(circuit) catch _ { return }
@@ -78,8 +62,8 @@ test "whatever is solved obeys Kirchhoff's laws" (picks: List<Pick>, is_hot: Boo
     if part.kind is :voltage_source { expect volts.is_near(part.value, error) }
     (from, to) = (wiring.supernodes[part.from], wiring.supernodes[part.to])
     if from == to { continue }
-    low = amperes_through(part, volts - error, celsius)
-    high = amperes_through(part, volts + error, celsius)
+    low = textbook.response(part, part.value, volts - error, celsius).0
+    high = textbook.response(part, part.value, volts + error, celsius).0
     rounding = 1e-14 * high.abs()
     least[from] += low - rounding
     most[from] += high + rounding
@@ -88,4 +72,10 @@ test "whatever is solved obeys Kirchhoff's laws" (picks: List<Pick>, is_hot: Boo
   }
 
   expect least.all(amperes => amperes <= 0.0) and most.all(amperes => amperes >= 0.0)
+}
+
+test "a limit itself passes, and a voltage that isn't a number doesn't" {
+  points = [TestPoint { node: 0, low: 1.0, high: 2.0 }]
+  expect judge(points, [each(1.0, 2.0)]) == :passed
+  expect judge(points, [each(0.999, 2.001, F64.nan())]) == :failed
 }

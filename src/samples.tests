@@ -42,3 +42,35 @@ pub fn generated(picks: [Pick]) -> Design {
 
   parser.parse(text)
 }
+
+pub const sensor_bias: Str = embed "../examples/sensor-bias.txt"
+
+// A bridge rectifier on a floating source. Many copies fail, and not the same ones at each
+// temperature.
+pub const bridge = """
+  temperatures -10 60
+  target 90%
+  grade loose family=chip tolerance=10% drift=900ppm price=1
+  grade generic family=signal tolerance=50% price=1
+  voltage V1 left right 6 grade=loose
+  diode D1 left top 2.5n emission=1.8 grade=generic
+  diode D2 right top 2.5n emission=1.8 grade=generic
+  diode D3 gnd left 1u gap=0.69 grade=generic
+  diode D4 gnd right 1u gap=0.69 grade=generic
+  resistor R1 top out 470 grade=loose
+  resistor R2 out gnd 1k grade=loose
+  current I1 out gnd 1m grade=loose
+  point out 2.9 3.5
+  point right -0.29 -0.14
+  """
+
+// A diode straight across a source, at about the highest voltage that can be solved. So it has
+// plenty of copies with each verdict.
+pub const overdriven = """
+  temperatures 25 85
+  target 50%
+  grade loose family=any tolerance=20% price=1
+  voltage V1 in gnd 1.15 grade=loose
+  diode D1 in gnd 10f
+  point in 1 2
+  """

@@ -11,6 +11,24 @@ pub data Lot { seed: u64, first: Size, size: Size }
 // The lot of the same size that follows this one.
 pub fn Lot.next(self) -> Lot { Lot { ..self, first: @first + @size } }
 
+// Splits the lot into pieces that are small enough to stay in a core's cache. A huge lot gets
+// larger pieces instead of more, so that their results fit in memory.
+pub fn Lot.pieces(self) -> List<Lot> {
+  claim result.sum(piece => piece.size) == @size
+
+  full_size = max(1024, @size / 16_384)
+  var pieces = List<Lot>(), done: Size = 0
+  while done < @size {
+    invariant done <= @size and pieces.sum(piece => piece.size) == done
+
+    size = min(full_size, @size - done)
+    pieces.push(Lot { seed: @seed, first: @first + done, size })
+    done += size
+  }
+
+  pieces
+}
+
 // All that's random about one copy. Within a seed, no two serial numbers have the same one.
 pub type CopyKey = u64
 

@@ -54,3 +54,8 @@ test "the next lot continues the series, and repeats no copy" (seed: u64, first:
   expect keys == Lot { seed, first, size: 2 * lot.size }.keys()
   expect Set.of(keys).size == keys.size
 }
+
+test "the pieces of a lot hold each of its copies once" {
+  lot = Lot { seed: 3, first: 77, size: each(0, 1, 1024, 1025, 2500) }
+  expect lot.pieces().flat_map(piece => piece.keys()) == lot.keys()
+}

@@ -1,0 +1,102 @@
+// Builds lots of copies of a design, tries each copy at every temperature, and counts the verdicts.
+import parallel
+import ./climate { Climate }
+import ./design { Design, GradeId }
+import ./network { Network }
+import ./plain
+import ./tally { Tally, Verdict }
+import ./variation { CopyKey, Lot }
+
+pub type Bench {
+  pub readonly circuit: Design,
+  pub readonly climates: List<Climate>,
+  wiring: Network,
+}
+
+// Fails if the circuit has no single solution.
+pub fn Bench.new(take circuit: Design) -> Bench {
+  wiring = Network.of(circuit)
+  climates = circuit.temperatures.map(celsius => Climate(circuit, wiring, celsius))
+  Bench { circuit, climates, wiring }
+}
+
+// In `overall`, a copy has passed only if it passed at every temperature.
+pub data Counts { by_temperature: List<Tally>, overall: Tally }
+
+// Says that each tally counts `built` copies.
+pub spec fn Counts.cover(self, built: Int) -> Bool {
+  @overall.built == built and every counted in @by_temperature { counted.built == built }
+}
+
+pub fn Bench.run(self, mix: [GradeId], lot: Lot) -> Counts {
+  claim result.by_temperature.size == @climates.size
+  claim result.cover(lot.size)
+
+  pieces = lot.pieces()
+  results = parallel.map(pieces, piece => @run_piece(mix, piece))
+  var total = Counts { by_temperature: List.filled(@climates.size, Tally()), overall: Tally() }
+  for done, counts in results {
+    invariant total.by_temperature.size == @climates.size
+    invariant total.cover(pieces[..done].sum(piece => piece.size))
+
+    total = total.plus(counts)
+  }
+
+  total
+}
+
+fn Bench.run_piece(self, mix: [GradeId], piece: Lot) -> Counts {
+  claim result.by_temperature.size == @climates.size
+  claim result.cover(piece.size)
+
+  by_temperature = @verdicts(mix, piece.keys())
+  Counts {
+    by_temperature: by_temperature.map(verdicts => Tally.of(verdicts)),
+    overall: Tally.of(combine(by_temperature, piece.size)),
+  }
+}
+
+// For each temperature, returns a verdict on each copy.
+fn Bench.verdicts(self, mix: [GradeId], keys: [CopyKey]) -> List<List<Verdict>> {
+  claim result.size == @climates.size and every verdicts in result { verdicts.size == keys.size }
+
+  @climates.map(setting => @verdicts_in(setting, mix, keys))
+}
+
+fn Bench.verdicts_in(self, setting: Climate, mix: [GradeId], keys: [CopyKey]) -> List<Verdict> {
+  claim result.size == keys.size
+
+  spreads = variation.spreads(@circuit, mix, setting.celsius)
+  keys.map(key => {
+    values = spreads.map(spread => spread.value(key))
+    solution = plain.solve(@circuit, @wiring, setting.junctions, values, setting.start)
+    plain.judge(@circuit.test_points, solution)
+  })
+}
+
+// Returns each copy's verdict over all temperatures.
+fn combine(by_temperature: [List<Verdict>], copies: Size) -> List<Verdict> {
+  require every verdicts in by_temperature { verdicts.size == copies }
+  claim result.size == copies
+  claim every index in 0..copies {
+    (result[index] is :passed) == every verdicts in by_temperature { verdicts[index] is :passed }
+  }
+
+  var overall = List.filled(copies, Verdict.passed)
+  for verdicts in by_temperature {
+    overall = List.filled_by(copies, index => tally.both(overall[index], verdicts[index]))
+  }
+
+  overall
+}
+
+fn Counts.plus(self, other: Counts) -> Counts {
+  require other.by_temperature.size == @by_temperature.size
+
+  Counts {
+    by_temperature: List.filled_by(@by_temperature.size, index => {
+      @by_temperature[index].plus(other.by_temperature[index])
+    }),
+    overall: @overall.plus(other.overall),
+  }
+}

@@ -1,0 +1,50 @@
+import ./parser
+import ./samples
+import ./textbook
+
+fn textbook_passes(circuit: Design, key: CopyKey, celsius: F64) -> Bool {
+  values = variation.spreads(circuit, circuit.listed_mix(), celsius).map(part => part.value(key))
+  voltages = textbook.solve(circuit, values, celsius)
+  circuit.test_points.all(point => point.low <= voltages[point.node] <= point.high)
+}
+
+fn tally_of(passes: [Bool]) -> Tally {
+  Tally.of(passes.map(passed => if passed { Verdict.passed } else { Verdict.failed }))
+}
+
+test "the counts are those of a textbook solver" {
+  circuit = parser.parse(samples.bridge)
+  lot = Lot { seed: 5, first: 0, size: 70 }
+  passes = lot.keys().map(key => {
+    circuit.temperatures.map(celsius => textbook_passes(circuit, key, celsius))
+  })
+
+  counts = Bench(circuit).run(circuit.listed_mix(), lot)
+  expect counts.by_temperature == [0, 1].map(at => tally_of(passes.map(row => row[at])))
+  expect counts.overall == tally_of(passes.map(row => not row.has(false)))
+  expect counts.by_temperature.all(counted => 0 < counts.overall.passed < counted.passed)
+}
+
+test "an unsolved copy doesn't pass, though its test point is within limits" {
+  circuit = parser.parse(samples.overdriven)
+  lot = Lot { seed: 1, first: 0, size: 100 }
+  source = variation.spreads(circuit, circuit.listed_mix(), 25.0)[0]
+  supplies = lot.keys().map(key => source.value(key))
+  million_amperes = 0.02569258 * (1e6 / 1e-14).ln()
+
+  counted = Bench(circuit).run(circuit.listed_mix(), lot).by_temperature[0]
+  expect counted.failed == supplies.count(volts => volts < 1.0)
+  expect counted.unsolved == supplies.count(volts => volts > million_amperes)
+  expect counted.built == 100 and counted.failed > 0 and counted.unsolved > 0
+}
+
+test "a lot of several pieces has the counts of one large piece" {
+  circuit = samples.of_parts([
+    "grade loose family=a tolerance=10% price=1",
+    "voltage V a 0 1 grade=loose",
+    "point a 0.95 2",
+  ])
+  (rig, mix) = (Bench(circuit), circuit.listed_mix())
+  lot = Lot { seed: 1, first: 9, size: 2100 }
+  expect rig.run(mix, lot) == rig.run_piece(mix, lot)
+}
