@@ -6,6 +6,10 @@ import ./tally { Percent, Target }
 // `line_number` is none if the mistake isn't on any one line.
 pub data Mistake { line_number: Int?, message: Text }
 
+pub fn Mistake.explain(self) -> Text {
+  if @line_number is some(number) { "line {number}: {@message}" } else { @message }
+}
+
 table Keyword  | usage: Str {
   temperatures | "temperatures CELSIUS..."
   target       | "target PERCENT%"

@@ -1,0 +1,80 @@
+// The sections of the report, as text.
+import unicode
+import ./bench { Bench, Counts }
+import ./design { Design }
+import ./tally { Percent, Tally, Target }
+
+// Each test point's limits, beside its voltage when every part is exact.
+pub fn test_points(rig: Bench) -> Text {
+  var rows: List<List<Text>> = [["Test point", "Low", "High"]]
+  rows[0].append(rig.circuit.temperatures.map(celsius => degrees(celsius)))
+  for point in rig.circuit.test_points {
+    var row: List<Text> = [rig.circuit.nodes[point.node], "{point.low}", "{point.high}"]
+    for setting in rig.climates {
+      voltages = setting.nominal else {
+        row.push("unsolved")
+        continue
+      }
+
+      volts = voltages[point.node]
+      warning = if point.low <= volts <= point.high { "" } else { "outside: " }
+      row.push(warning + volts.round_to(4).to_fixed(4))
+    }
+
+    rows.push(row)
+  }
+
+  "Volts with exact parts\n" + columns(rows)
+}
+
+pub fn listed_yield(circuit: Design, counts: Counts) -> Text {
+  outcome = if counts.overall.meets(circuit.target) { "meets" } else { "misses" }
+  "Yield with the listed grades\n"
+    + yield_table(circuit, counts)
+    + "This {outcome} the target of {target_text(circuit.target)}.\n"
+}
+
+fn yield_table(circuit: Design, counts: Counts) -> Text {
+  var rows: List<List<Text>> = [["Temperature", "Built", "Passed", "Failed", "Unsolved", "Yield"]]
+  for index, counted in counts.by_temperature {
+    rows.push(yield_row(degrees(circuit.temperatures[index]), counted))
+  }
+
+  rows.push(yield_row("all", counts.overall))
+  columns(rows)
+}
+
+fn yield_row(label: Str, counted: Tally) -> List<Text> {
+  [
+    label,
+    "{counted.built}",
+    "{counted.passed}",
+    "{counted.failed}",
+    "{counted.unsolved}",
+    share(counted.passed, counted.built),
+  ]
+}
+
+// This rounds down, so that a yield never looks as if it meets a target that it misses.
+fn share(count: Size, total: Size) -> Text {
+  require total > 0
+
+  thousandths = count * 100_000 / total
+  "{thousandths / 1000}.{(thousandths % 1000).zero_pad(3)}%"
+}
+
+fn target_text(target: Target) -> Text { "{target.text().without_trailing_zeros()}%" }
+
+fn degrees(celsius: F64) -> Text { "{celsius} C" }
+
+// An indented table, whose first column is a label.
+fn columns(rows: [List<Text>]) -> Text {
+  var alignments = List.filled(rows[0].size, unicode.Align.right)
+  alignments[0] = :left
+  unicode.format_table(rows, alignments).lines().map(line => "  {line}\n").join("")
+}
+
+test "a share is never rounded up" {
+  expect share(999_999, 1_000_000) == "99.999%" and share(2, 3) == "66.666%"
+  expect share(7, 7) == "100.000%" and share(0, 7) == "0.000%" and share(1, 2000) == "0.050%"
+}
