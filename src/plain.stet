@@ -49,6 +49,8 @@ pub fn solve(
     }
 
     voltages = mesh.node_voltages()
+    if not voltages.all(volts => volts.is_finite()) { return none }
+
     var is_settled = true
     for index, junction in junctions {
       found = voltages[junction.anode] - voltages[junction.cathode]
@@ -56,9 +58,7 @@ pub fn solve(
       guesses[index] = junction.next_guess(guesses[index], found)
     }
 
-    if is_settled {
-      return if voltages.all(volts => volts.is_finite()) { voltages } else { none }
-    }
+    if is_settled { return voltages }
   }
 
   none
