@@ -4,20 +4,27 @@ import ./climate { Climate }
 import ./design { Design, GradeId }
 import ./network { Network }
 import ./plain
+import ./plan { Plan }
 import ./tally { Tally, Verdict }
 import ./variation { CopyKey, Lot }
+import ./vector
+
+pub type Solver = vector | plain
 
 pub type Bench {
   pub readonly circuit: Design,
   pub readonly climates: List<Climate>,
   wiring: Network,
+  steps: Plan,
+  solver: Solver,
 }
 
 // Fails if the circuit has no single solution.
-pub fn Bench.new(take circuit: Design) -> Bench {
+pub fn Bench.new(take circuit: Design, solver: Solver = :vector) -> Bench {
   wiring = Network.of(circuit)
   climates = circuit.temperatures.map(celsius => Climate(circuit, wiring, celsius))
-  Bench { circuit, climates, wiring }
+  steps = Plan(circuit, wiring)
+  Bench { circuit, climates, wiring, steps, solver }
 }
 
 // In `overall`, a copy has passed only if it passed at every temperature.
@@ -67,11 +74,14 @@ fn Bench.verdicts_in(self, setting: Climate, mix: [GradeId], keys: [CopyKey]) ->
   claim result.size == keys.size
 
   spreads = variation.spreads(@circuit, mix, setting.celsius)
-  keys.map(key => {
-    values = spreads.map(spread => spread.value(key))
-    solution = plain.solve(@circuit, @wiring, setting.junctions, values, setting.start)
-    plain.judge(@circuit.test_points, solution)
-  })
+  match @solver {
+    :vector => vector.verdicts(@circuit, @wiring, @steps, setting, spreads, keys)
+    :plain => keys.map(key => {
+      values = spreads.map(spread => spread.value(key))
+      solution = plain.solve(@circuit, @wiring, setting.junctions, values, setting.start)
+      plain.judge(@circuit.test_points, solution)
+    })
+  }
 }
 
 // Returns each copy's verdict over all temperatures.

@@ -15,6 +15,7 @@ data Options {
   design: cli.FileOrDash,
   copies: Copies = 20_000,  // how many random copies to build for each trial
   seed: u64 = 1,            // which random copies to build
+  plain: Bool,              // solve one copy at a time, which is slower and gives the same report
 }
 
 Options is cli.Cli { design as "DESIGN", copies as "-n --copies" }
@@ -29,7 +30,7 @@ table Exit      | code: u8 {
 fn load(options: Options) -> Bench {
   bytes = io.reader_or_stdin(options.design.path()).read_all()
   text = bytes.utf8() else fail Mistake { line_number: none, message: "the design isn't UTF-8" }
-  Bench(parser.parse(text))
+  Bench(parser.parse(text), if options.plain { :plain } else { :vector })
 }
 
 // Returns the report, and how the listed grades did.

@@ -1,0 +1,54 @@
+import ./parser
+import ./plain
+import ./samples { Pick }
+import ./variation { Lot }
+
+// Expects both solvers to give the same verdicts, and in the first batch exactly the same voltages.
+fn compare(circuit: Design, celsius: F64, lot: Lot) -> List<Verdict> {
+  wiring = Network.of(circuit)
+  (steps, setting) = (Plan(circuit, wiring), Climate(circuit, wiring, celsius))
+  spreads = variation.spreads(circuit, circuit.listed_mix(), celsius)
+  keys = lot.keys()
+  solutions = keys.map(key => {
+    values = spreads.map(spread => spread.value(key))
+    plain.solve(circuit, wiring, setting.junctions, values, setting.start)
+  })
+
+  var batch = Batch.new(circuit, steps, setting)
+  batch.build(circuit, wiring, steps, spreads, fill_lanes(keys.first_items(lanes)))
+  solved = batch.solve(wiring, steps, setting)
+  for k, solution in solutions.first_items(lanes) {
+    expect (solved[k] == 0) == (solution is none)
+    if solution is some(voltages) { expect batch.voltages.map(volts => volts[k]) == voltages }
+  }
+
+  found = verdicts(circuit, wiring, steps, setting, spreads, keys)
+  expect found == solutions.map(solution => plain.judge(circuit.test_points, solution))
+  found
+}
+
+test "agrees with the plain solver, whether or not the last batch is full" {
+  size = each(1, lanes - 1, lanes, lanes + 1, 2 * lanes + 5)
+  circuit = parser.parse(each(samples.bridge, samples.sensor_bias))
+  expect compare(circuit, 60.0, Lot { seed: 2, first: 0, size }).size == size
+}
+
+test "solved and unsolved copies can share a batch" {
+  found = compare(parser.parse(samples.overdriven), 25.0, Lot { seed: 1, first: 0, size: lanes })
+  expect Verdict.all.all(verdict => found.has(verdict))
+}
+
+test "a copy whose arithmetic overflows is unsolved" {
+  found = compare(parser.parse(samples.sensor_bias), -273.0, Lot { seed: 1, first: 0, size: 3 })
+  expect found == [:unsolved, :unsolved, :unsolved]
+}
+
+test "agrees with the plain solver on generated circuits" (
+  picks: List<Pick>,
+  seed: u64,
+  is_hot: Bool,
+) {
+  circuit = samples.generated(picks)
+  _ = Network.of(circuit) catch _ { return }
+  _ = compare(circuit, if is_hot { 125.0 } else { -40.0 }, Lot { seed, first: 0, size: 5 })
+}
