@@ -109,9 +109,14 @@ inline fn Batch.build(
   spreads: [Spread],
   keys: [CopyKey; lanes],
 ) {
-  for index, spread in spreads { @values[index] = row(k => spread.value(keys[k])) }
+  for index, spread in spreads {
+    for k in 0..lanes { @values[index][k] = spread.value(keys[k]) }
+  }
+
   for rise in wiring.rises {
-    @offsets[rise.node] = row(k => @offsets[rise.base][k] + rise.sign * @values[rise.part][k])
+    for k in 0..lanes {
+      @offsets[rise.node][k] = @offsets[rise.base][k] + rise.sign * @values[rise.part][k]
+    }
   }
 
   @fixed_links.fill(open_link)
@@ -176,10 +181,10 @@ inline fn Batch.connect_diodes(edit self, steps: Plan, junctions: [Junction]) {
 // `offset` is the voltage across the part when its two supernodes are at the same level.
 inline fn connect(edit links: [LinkRows], placement: Placement, offset: Row, added: LinkRows) {
   edit link = links[placement.link]
-  link.conductance = row(k => link.conductance[k] + added.conductance[k])
-  link.current = row(k => {
-    link.current[k] + placement.sign * (added.conductance[k] * offset[k] + added.current[k])
-  })
+  for k in 0..lanes { link.conductance[k] += added.conductance[k] }
+  for k in 0..lanes {
+    link.current[k] += placement.sign * (added.conductance[k] * offset[k] + added.current[k])
+  }
 }
 
 inline fn Batch.eliminate(edit self, steps: Plan) {
@@ -198,8 +203,8 @@ inline fn Batch.eliminate(edit self, steps: Plan) {
       current = row(k => near_weight[k] * far.current[k] - far_weight[k] * near.current[k])
 
       edit direct = @links[bypass.direct]
-      direct.conductance = row(k => direct.conductance[k] + conductance[k])
-      direct.current = row(k => direct.current[k] + current[k])
+      for k in 0..lanes { direct.conductance[k] += conductance[k] }
+      for k in 0..lanes { direct.current[k] += current[k] }
     }
   }
 }
@@ -214,11 +219,13 @@ inline fn Batch.substitute(edit self, wiring: Network, steps: Plan) {
       inflow = row(k => inflow[k] + (link.conductance[k] * level[k] - link.current[k]))
     }
 
-    @levels[index] = row(k => inflow[k] * @resistances[index][k])
+    for k in 0..lanes { @levels[index][k] = inflow[k] * @resistances[index][k] }
   }
 
   for node, supernode in wiring.supernodes {
-    @voltages[node] = row(k => @levels[supernode][k] + @offsets[node][k])
+    for k in 0..lanes {
+      @voltages[node][k] = @levels[supernode][k] + @offsets[node][k]
+    }
   }
 }
 
@@ -251,7 +258,9 @@ inline fn Batch.move_guesses(edit self, junctions: [Junction], moving: Flags) {
     guess = @guesses[index]
     found = across(@voltages, junction.anode, junction.cathode)
     next = row(k => junction.next_guess(guess[k], found[k]))
-    @guesses[index] = row(k => if moving[k] == 0 { guess[k] } else { next[k] })
+    for k in 0..lanes {
+      @guesses[index][k] = if moving[k] == 0 { guess[k] } else { next[k] }
+    }
   }
 }
 
@@ -259,6 +268,7 @@ inline fn across(volts: [Row], from: Node, to: Node) -> Row {
   row(k => volts[from][k] - volts[to][k])
 }
 
+// For local rows only. Assigning the result to a row in a list would copy it through the stack.
 inline fn row(lane: fn(Int) -> F64) -> Row {
   var made = zeros
   for k in 0..lanes { made[k] = lane(k) }
