@@ -63,6 +63,11 @@ fn Bench.run_piece(self, mix: [GradeId], piece: Lot) -> Counts {
   }
 }
 
+// Returns each copy's verdict over all temperatures.
+pub fn Bench.overall_verdicts(self, mix: [GradeId], keys: [CopyKey]) -> List<Verdict> {
+  combine(@verdicts(mix, keys), keys.size)
+}
+
 // For each temperature, returns a verdict on each copy.
 fn Bench.verdicts(self, mix: [GradeId], keys: [CopyKey]) -> List<List<Verdict>> {
   claim result.size == @climates.size and every verdicts in result { verdicts.size == keys.size }
@@ -84,7 +89,6 @@ fn Bench.verdicts_in(self, setting: Climate, mix: [GradeId], keys: [CopyKey]) ->
   }
 }
 
-// Returns each copy's verdict over all temperatures.
 fn combine(by_temperature: [List<Verdict>], copies: Size) -> List<Verdict> {
   require every verdicts in by_temperature { verdicts.size == copies }
   claim result.size == copies

@@ -65,3 +65,10 @@ pub data Design {
 pub fn Design.listed_mix(self) -> Mix { @parts.map(part => part.grade) }
 
 pub fn Design.cost(self, mix: [GradeId]) -> Money { mix.sum(grade => @grades[grade].price) }
+
+// The same mix, but with one part in another grade.
+pub fn regraded(mix: [GradeId], part: Size, grade: GradeId) -> Mix {
+  var changed = copy mix
+  changed[part] = grade
+  changed
+}

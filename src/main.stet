@@ -3,6 +3,7 @@ import cli
 import io
 import system
 import ./bench { Bench }
+import ./blame
 import ./parser { Mistake }
 import ./report
 import ./variation { Lot }
@@ -36,7 +37,11 @@ fn load(options: Options) -> Bench {
 // Returns the report, and how the listed grades did.
 fn study(rig: Bench, lot: Lot) -> (Text, Exit) {
   counts = rig.run(rig.circuit.listed_mix(), lot)
-  sections = [report.test_points(rig), report.listed_yield(rig.circuit, counts)]
+  sections = [
+    report.test_points(rig),
+    report.listed_yield(rig.circuit, counts),
+    report.culprits(rig.circuit, blame.assign(rig, lot)),
+  ]
   is_met = counts.overall.meets(rig.circuit.target)
   (sections.join("\n"), if is_met { :meets_target } else { :misses_target })
 }

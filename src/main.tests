@@ -35,6 +35,9 @@ test "the whole report on a design that meets its target" with scenarios {
       all             50      50       0         0  100.000%
     This meets the target of 95%.
 
+    Parts behind failures
+      No copy failed.
+
     """
   with_tool(() => {
     expect run_command("divider -n 50") == CommandResult { stdout: expected }
@@ -46,6 +49,7 @@ test "a design that's wrong even with exact parts exits with 1" with scenarios {
     ran = run_command("- -n 5", input: divider.replace("4.9 5.1", "6 7"))
     expect ran.exit_code == 1 and ran.stdout.contains("outside: 5.0000")
     expect ran.stdout.contains("This misses the target of 95%.")
+    expect ran.stdout.contains("no single part             5  100.000%")
   })
 }
 

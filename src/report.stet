@@ -1,8 +1,9 @@
 // The sections of the report, as text.
 import unicode
 import ./bench { Bench, Counts }
+import ./blame { Blame }
 import ./design { Design }
-import ./tally { Percent, Tally, Target }
+import ./tally { Tally, Target }
 
 // Each test point's limits, beside its voltage when every part is exact.
 pub fn test_points(rig: Bench) -> Text {
@@ -32,6 +33,24 @@ pub fn listed_yield(circuit: Design, counts: Counts) -> Text {
   "Yield with the listed grades\n"
     + yield_table(circuit, counts)
     + "This {outcome} the target of {target_text(circuit.target)}.\n"
+}
+
+// Lists the parts that are behind any failure, worst first.
+pub fn culprits(circuit: Design, found: Blame) -> Text {
+  title = "Parts behind failures\n"
+  if found.failed == 0 { return title + "  No copy failed.\n" }
+
+  var rows: List<List<Text>> = [["Part", "Grade", "Cures", "Share"]]
+  for index in found.ranking() {
+    (part, cures) = (circuit.parts[index], found.cures[index])
+    rows.push([part.name, circuit.grades[part.grade].name, "{cures}", share(cures, found.failed)])
+  }
+
+  if found.uncured > 0 {
+    rows.push(["no single part", "", "{found.uncured}", share(found.uncured, found.failed)])
+  }
+
+  title + columns(rows) + "A part cures a failed copy if making it exact makes the copy pass.\n"
 }
 
 fn yield_table(circuit: Design, counts: Counts) -> Text {

@@ -1,0 +1,38 @@
+import ./samples
+
+const lot = Lot { seed: 1, first: 0, size: 200 }
+
+// R2 is much looser than R1, and R3 is the loosest but only loads the source.
+fn divider(limits: Str) -> Bench {
+  Bench(samples.of_parts([
+    "grade 1% family=chip tolerance=1% price=1",
+    "grade 10% family=chip tolerance=10% price=1",
+    "grade 50% family=chip tolerance=50% price=1",
+    "voltage V1 in 0 10",
+    "resistor R1 in out 1k grade=1%",
+    "resistor R2 out 0 1k grade=10%",
+    "resistor R3 in 0 1k grade=50%",
+    "point out {limits}",
+  ]))
+}
+
+fn passes(top: F64, bottom: F64) -> Bool { 4.85 <= 10.0 * bottom / (top + bottom) <= 5.15 }
+
+test "the cures are those that the divider's formula gives" {
+  rig = divider("4.85 5.15")
+  spreads = variation.spreads(rig.circuit, rig.circuit.listed_mix(), 25.0)
+  copies = lot.keys().map(key => (spreads[1].value(key), spreads[2].value(key)))
+  failed = copies.filter(((top, bottom)) => not passes(top, bottom))
+  cured_by_top = failed.count(((_, bottom)) => passes(1000.0, bottom))
+  cured_by_bottom = failed.count(((top, _)) => passes(top, 1000.0))
+
+  found = assign(rig, lot)
+  expect found
+    == Blame { failed: failed.size, cures: [0, cured_by_top, cured_by_bottom, 0], uncured: 0 }
+  expect found.ranking() == [2, 1]
+}
+
+test "no part is blamed when the design itself is wrong" {
+  found = assign(divider("6 7"), lot)
+  expect found.uncured == lot.size and found.ranking().is_empty()
+}
