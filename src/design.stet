@@ -66,6 +66,12 @@ pub fn Design.listed_mix(self) -> Mix { @parts.map(part => part.grade) }
 
 pub fn Design.cost(self, mix: [GradeId]) -> Money { mix.sum(grade => @grades[grade].price) }
 
+// Every grade in the same family as this one, including itself.
+pub fn Design.alternatives(self, grade: GradeId) -> List<GradeId> {
+  ids = List.filled_by(@grades.size, id => GradeId(id))
+  ids.filter(id => @grades[id].family == @grades[grade].family)
+}
+
 // The same mix, but with one part in another grade.
 pub fn regraded(mix: [GradeId], part: Size, grade: GradeId) -> Mix {
   var changed = copy mix

@@ -1,0 +1,66 @@
+import ./samples
+
+const lot = Lot { seed: 1, first: 0, size: 160 }
+
+// The grades are numbered from 1, loosest first.
+const grades = """
+  grade 10% family=chip tolerance=10% price=1
+  grade 3% family=chip tolerance=3% price=2
+  grade 1% family=chip tolerance=1% price=5
+  """
+
+// A divider, and a third resistor that only loads the source.
+fn divider(listed: [Str], limits: Str) -> Bench {
+  Bench(samples.of_parts([
+    grades,
+    "resistor R1 in out 1k grade={listed[0]}",
+    "resistor R2 out 0 1k grade={listed[1]}",
+    "resistor R3 in 0 1k grade={listed[2]}",
+    "voltage V1 in 0 10",
+    "point out {limits}",
+  ]))
+}
+
+test "each part is loosened as far as it can be, and an exact one stays exact" {
+  expect propose(divider(["1%", "1%", "1%"], "4.84 5.16"), lot)[0] == [2, 2, 1, 0]
+}
+
+test "money moves to the parts that matter, even if the listed grades miss the target" {
+  expect propose(divider(["10%", "10%", "1%"], "4.84 5.16"), lot)[0] == [2, 2, 1, 0]
+}
+
+test "nothing is proposed if nothing cheaper is good enough" {
+  expect propose(divider(["3%", "3%", "10%"], "4.84 5.16"), lot).is_empty()
+  expect propose(divider(["10%", "10%", "10%"], "4.84 5.16"), lot).is_empty()
+  expect propose(divider(["1%", "1%", "1%"], "6 7"), lot).is_empty()
+}
+
+test "a trade finds two small savings that together beat one large one" {
+  // Loosening A uses up the margin that B and C could have shared.
+  rig = Bench(Design {
+    ..samples.of_parts([
+      "grade a-loose family=a tolerance=12% price=0",
+      "grade a-tight family=a tolerance=0% price=3",
+      "grade b-loose family=b tolerance=11.5% price=0",
+      "grade b-tight family=b tolerance=0% price=2",
+      "voltage A a 0 1 grade=a-loose",
+      "voltage B b 0 1 grade=b-tight",
+      "voltage C c 0 1 grade=b-tight",
+      "point a 0.915 1.085",
+      "point b 0.9 1.1",
+      "point c 0.9 1.1",
+    ]),
+    target: 60,
+  })
+
+  listed = rig.circuit.listed_mix()
+  var search = Search.new(rig, lot)
+  expect search.loosen(listed, held: none) == listed
+  search.trade(listed)
+  expect search.shortlist()[0] == [2, 3, 3]
+}
+
+test "the margin is two standard deviations" {
+  expect losses_with_margin(99, 10_000) == 80
+  expect losses_with_margin(100, 10_000) == 0 and losses_with_margin(0, 10_000) == 10_000
+}
