@@ -2,6 +2,7 @@
 import cli
 import io
 import system
+import ./advice
 import ./bench { Bench }
 import ./blame
 import ./parser { Mistake }
@@ -41,6 +42,7 @@ fn study(rig: Bench, lot: Lot) -> (Text, Exit) {
     report.test_points(rig),
     report.listed_yield(rig.circuit, counts),
     report.culprits(rig.circuit, blame.assign(rig, lot)),
+    report.cheaper_mix(rig.circuit, advice.advise(rig, lot)),
   ]
   is_met = counts.overall.meets(rig.circuit.target)
   (sections.join("\n"), if is_met { :meets_target } else { :misses_target })

@@ -38,6 +38,19 @@ test "the whole report on a design that meets its target" with scenarios {
     Parts behind failures
       No copy failed.
 
+    Cheaper mix
+      Part       Listed  Price  Suggested  Price
+      R1           0.1%    0.2         1%   0.01
+      all parts           0.21              0.02
+    This saves 0.19 on each copy.
+
+    Yield with the cheaper mix, on fresh copies
+      Temperature  Built  Passed  Failed  Unsolved     Yield
+      0 C             50      50       0         0  100.000%
+      70 C            50      50       0         0  100.000%
+      all             50      50       0         0  100.000%
+    This meets the target of 95%.
+
     """
   with_tool(() => {
     expect run_command("divider -n 50") == CommandResult { stdout: expected }
@@ -50,6 +63,7 @@ test "a design that's wrong even with exact parts exits with 1" with scenarios {
     expect ran.exit_code == 1 and ran.stdout.contains("outside: 5.0000")
     expect ran.stdout.contains("This misses the target of 95%.")
     expect ran.stdout.contains("no single part             5  100.000%")
+    expect ran.stdout.ends_with("Cheaper mix\n  None was found that meets the target.\n")
   })
 }
 
@@ -70,5 +84,12 @@ test "bad input exits with 2" with scenarios {
     expect run_command("-", input: divider + "\nvoltage V2 in gnd 9")
       == refusal("V2 is in a loop of voltage sources")
     expect run_command("divider -n 0").exit_code == 2
+  })
+}
+
+test "the plain solver gives the same report" with scenarios {
+  with_tool(() => {
+    design = divider.replace("4.9 5.1", "4.98 5.02")
+    expect run_command("- -n 40 --plain", input: design) == run_command("- -n 40", input: design)
   })
 }

@@ -1,8 +1,9 @@
 // The sections of the report, as text.
 import unicode
+import ./advice { Advice, Trial }
 import ./bench { Bench, Counts }
 import ./blame { Blame }
-import ./design { Design }
+import ./design { Design, Money }
 import ./tally { Tally, Target }
 
 // Each test point's limits, beside its voltage when every part is exact.
@@ -29,10 +30,7 @@ pub fn test_points(rig: Bench) -> Text {
 }
 
 pub fn listed_yield(circuit: Design, counts: Counts) -> Text {
-  outcome = if counts.overall.meets(circuit.target) { "meets" } else { "misses" }
-  "Yield with the listed grades\n"
-    + yield_table(circuit, counts)
-    + "This {outcome} the target of {target_text(circuit.target)}.\n"
+  yield_section("Yield with the listed grades", circuit, counts)
 }
 
 // Lists the parts that are behind any failure, worst first.
@@ -51,6 +49,40 @@ pub fn culprits(circuit: Design, found: Blame) -> Text {
   }
 
   title + columns(rows) + "A part cures a failed copy if making it exact makes the copy pass.\n"
+}
+
+pub fn cheaper_mix(circuit: Design, given: Advice) -> Text {
+  var text = "Cheaper mix\n"
+  for trial in given.rejected {
+    passing = share(trial.counts.overall.passed, trial.counts.overall.built)
+    cost = money(circuit.cost(trial.mix))
+    text.add("  Rejected a mix that costs {cost}: only {passing} of fresh copies passed.\n")
+  }
+
+  trial = given.suggested else return text + "  None was found that meets the target.\n"
+  saving = circuit.cost(circuit.listed_mix()) - circuit.cost(trial.mix)
+  text.add(changes(circuit, trial))
+  text.add("This saves {money(saving)} on each copy.\n\n")
+  text + yield_section("Yield with the cheaper mix, on fresh copies", circuit, trial.counts)
+}
+
+fn changes(circuit: Design, trial: Trial) -> Text {
+  var rows: List<List<Text>> = [["Part", "Listed", "Price", "Suggested", "Price"]]
+  for index, part in circuit.parts {
+    if trial.mix[index] == part.grade { continue }
+    (listed, suggested) = (circuit.grades[part.grade], circuit.grades[trial.mix[index]])
+    rows.push([part.name, listed.name, money(listed.price), suggested.name, money(suggested.price)])
+  }
+
+  (before, after) = (circuit.cost(circuit.listed_mix()), circuit.cost(trial.mix))
+  rows.push(["all parts", "", money(before), "", money(after)])
+  columns(rows)
+}
+
+fn yield_section(title: Str, circuit: Design, counts: Counts) -> Text {
+  outcome = if counts.overall.meets(circuit.target) { "meets" } else { "misses" }
+  verdict = "This {outcome} the target of {target_text(circuit.target)}."
+  "{title}\n{yield_table(circuit, counts)}{verdict}\n"
 }
 
 fn yield_table(circuit: Design, counts: Counts) -> Text {
@@ -83,6 +115,8 @@ fn share(count: Size, total: Size) -> Text {
 }
 
 fn target_text(target: Target) -> Text { "{target.text().without_trailing_zeros()}%" }
+
+fn money(amount: Money) -> Text { amount.text().without_trailing_zeros() }
 
 fn degrees(celsius: F64) -> Text { "{celsius} C" }
 

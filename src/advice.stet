@@ -1,0 +1,57 @@
+// Decides whether to suggest a cheaper mix. The search only proposes, and fresh copies decide.
+import ./bench { Bench, Counts }
+import ./design { Mix }
+import ./search
+import ./variation { Lot }
+
+// A mix, the fresh lot that it was tried on, and how it did.
+pub data Trial { mix: Mix, lot: Lot, counts: Counts }
+
+pub data Advice { rejected: List<Trial>, suggested: Trial? }
+
+// `lot` is for the search. Fresh copies come from the lots after it.
+pub fn advise(rig: Bench, lot: Lot) -> Advice {
+  claim if result.suggested is some(trial) { is_sound(trial, rig, lot) }
+  claim if result.suggested is some(trial) { trial.counts == rig.run(trial.mix, trial.lot) }
+
+  confirm(rig, search.propose(rig, lot), lot)
+}
+
+spec fn is_sound(trial: Trial, rig: Bench, searched: Lot) -> Bool {
+  circuit = rig.circuit
+  is_cheaper = circuit.cost(trial.mix) < circuit.cost(circuit.listed_mix())
+  is_fresh = trial.lot.seed == searched.seed and trial.lot.first >= searched.first + searched.size
+  is_full_size = trial.lot.size == searched.size and trial.counts.cover(searched.size)
+  meets_target = trial.counts.overall.passed * 1_000_000 >= circuit.target.units * searched.size
+  is_cheaper and is_fresh and is_full_size and meets_target
+}
+
+// Suggests the first cheaper proposal that meets the target. Each gets a lot of its own.
+fn confirm(rig: Bench, proposals: [Mix], searched: Lot) -> Advice {
+  claim if result.suggested is some(trial) { is_sound(trial, rig, searched) }
+  claim if result.suggested is some(trial) { trial.counts == rig.run(trial.mix, trial.lot) }
+  claim if result.suggested is some(trial) {
+    every earlier in result.rejected { earlier.lot.first + earlier.lot.size <= trial.lot.first }
+  }
+
+  claim every trial in result.rejected { not trial.counts.overall.meets(rig.circuit.target) }
+
+  var rejected = List<Trial>(), lot = searched
+  for mix in proposals {
+    invariant lot.seed == searched.seed
+      and lot.size == searched.size
+      and lot.first >= searched.first
+    invariant every trial in rejected { trial.lot.first + trial.lot.size <= lot.first + lot.size }
+
+    if rig.circuit.cost(mix) >= rig.circuit.cost(rig.circuit.listed_mix()) { continue }
+    lot = lot.next()
+    trial = Trial { mix, lot, counts: rig.run(mix, lot) }
+    if trial.counts.overall.meets(rig.circuit.target) {
+      return Advice { rejected, suggested: trial }
+    }
+
+    rejected.push(trial)
+  }
+
+  Advice { rejected, suggested: none }
+}
