@@ -13,8 +13,8 @@ import ./variation { Lot }
 const pilot_size = 2048
 
 // How many standard deviations a mix has to be above the target, so that it's likely to be
-// confirmed.
-const margin = 2.0
+// confirmed. Two are too few, since the best of hundreds of mixes is usually a lucky one.
+const margin = 3.0
 
 // A copy is lost if it fails or is unsolved.
 type Search {

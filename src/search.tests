@@ -50,7 +50,7 @@ test "a trade finds two small savings that together beat one large one" {
       "point b 0.9 1.1",
       "point c 0.9 1.1",
     ]),
-    target: 60,
+    target: 58,
   })
 
   listed = rig.circuit.listed_mix()
@@ -60,7 +60,7 @@ test "a trade finds two small savings that together beat one large one" {
   expect search.shortlist()[0] == [2, 3, 3]
 }
 
-test "the margin is two standard deviations" {
-  expect losses_with_margin(99, 10_000) == 80
+test "the margin is three standard deviations" {
+  expect losses_with_margin(99, 10_000) == 70
   expect losses_with_margin(100, 10_000) == 0 and losses_with_margin(0, 10_000) == 10_000
 }
