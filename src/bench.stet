@@ -55,6 +55,8 @@ pub fn Bench.run(self, mix: [GradeId], lot: Lot) -> Counts {
 fn Bench.run_piece(self, mix: [GradeId], piece: Lot) -> Counts {
   claim result.by_temperature.size == @climates.size
   claim result.cover(piece.size)
+  claim result.overall.passed
+    == @overall_verdicts(mix, piece.keys()).count(verdict => verdict is :passed)
 
   by_temperature = @verdicts(mix, piece.keys())
   Counts {

@@ -42,6 +42,8 @@ pub fn Tally.of(verdicts: [Verdict]) -> Tally {
 }
 
 pub fn Tally.plus(self, other: Tally) -> Tally {
+  claim result.passed == @passed + other.passed and result.unsolved == @unsolved + other.unsolved
+
   Tally {
     built: @built + other.built,
     passed: @passed + other.passed,

@@ -71,8 +71,15 @@ inline fn fill_lanes(group: [CopyKey]) -> [CopyKey; lanes] {
 }
 
 inline fn judge(points: [TestPoint], voltages: [Row], solved: Flags) -> [Verdict; lanes] {
+  claim every k in 0..lanes { (result[k] is :unsolved) == (solved[k] == 0) }
+  claim every k in 0..lanes {
+    (result[k] is :passed) == (solved[k] != 0 and is_within(points, voltages, k))
+  }
+
   var inside: Flags = [1; lanes]
-  for point in points {
+  for done, point in points {
+    invariant every k in 0..lanes { (inside[k] != 0) == is_within(points[..done], voltages, k) }
+
     volts = voltages[point.node]
     for k in 0..lanes {
       inside[k] = if (point.low <= volts[k]) & (volts[k] <= point.high) { inside[k] } else { 0 }
@@ -85,6 +92,14 @@ inline fn judge(points: [TestPoint], voltages: [Row], solved: Flags) -> [Verdict
   }
 
   judged
+}
+
+spec fn is_within(points: [TestPoint], voltages: [Row], lane: Int) -> Bool {
+  every point in points {
+    voltages.get(point.node) is some(volts)
+      and volts.get(lane) is some(level)
+      and point.low <= level <= point.high
+  }
 }
 
 fn Batch.new(circuit: Design, steps: Plan, setting: Climate) -> Batch {
