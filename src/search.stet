@@ -5,7 +5,7 @@
 // that also favors a mix that's lucky on those copies, so nothing here is advice until it has been
 // confirmed on others. It's a local search, and may miss the very cheapest mix.
 import ./bench { Bench }
-import ./design { Design, GradeId, Mix }
+import ./design { Design, GradeId, Mix, Money }
 import ./tally { Target }
 import ./variation { Lot }
 
@@ -15,6 +15,9 @@ const pilot_size = 2048
 // How many standard deviations a mix has to be above the target, so that it's likely to be
 // confirmed. Two are too few, since the best of hundreds of mixes is usually a lucky one.
 const margin = 3.0
+
+// How many of the savings that the first descent missed get a descent of their own.
+const restarts = 3
 
 // A copy is lost if it fails or is unsolved.
 type Search {
@@ -29,12 +32,17 @@ type Search {
 // Buying one part in another grade.
 data Move { part: Size, grade: GradeId }
 
+fn Move.saving(self, circuit: Design, mix: [GradeId]) -> Money {
+  circuit.grades[mix[@part]].price - circuit.grades[@grade].price
+}
+
 // Returns mixes in the order in which to try them, cheapest first.
 pub fn propose(rig: Bench, lot: Lot) -> List<Mix> {
   var search = Search.new(rig, lot)
   starts = [rig.circuit.listed_mix(), tightest_mix(rig.circuit)]
   ends = starts.filter_map(start => search.loosen(start, held: none))
-  if ends.min_by(mix => rig.circuit.cost(mix)) is some(best) { search.trade(best) }
+  if ends.min_by(mix => rig.circuit.cost(mix)) is some(best) { search.trade(search.restart(best)) }
+
   search.shortlist()
 }
 
@@ -86,10 +94,10 @@ fn Search.loosen(edit self, start: [GradeId], held: Size?) -> Mix? {
   var queue = moves_from(@rig.circuit, mix).map(move => (move, F64.infinity()))
   while queue.find_max_by(((_, merit)) => merit) is some(leader) {
     (move, _) = queue.remove(leader)
-    next = design.regraded(mix, move.part, move.grade)
-    saving = @rig.circuit.cost(mix) - @rig.circuit.cost(next)
+    saving = move.saving(@rig.circuit, mix)
     if saving <= 0 or held == move.part { continue }
 
+    next = design.regraded(mix, move.part, move.grade)
     next_losses = @losses(next) else continue
     merit = F64(saving.units) / F64(max(next_losses - losses, 0) + 1)
     if queue.any(((_, other)) => other > merit) {
@@ -101,6 +109,25 @@ fn Search.loosen(edit self, start: [GradeId], held: Size?) -> Mix? {
   }
 
   mix
+}
+
+// Small savings can use up the losses that a large one needs. So this starts again from the
+// tightest grades, with one of the largest savings that `best` lacks taken first. Returns the
+// cheapest result.
+fn Search.restart(edit self, best: [GradeId]) -> Mix {
+  circuit = @rig.circuit
+  missed = moves_from(circuit, best)
+    .filter(move => move.saving(circuit, best) > 0)
+    .sorted_by(move => -move.saving(circuit, best))
+
+  var cheapest = copy best
+  for move in missed.first_items(restarts) {
+    start = design.regraded(tightest_mix(circuit), move.part, move.grade)
+    found = @loosen(start, held: none) else continue
+    if circuit.cost(found) < circuit.cost(cheapest) { cheapest = found }
+  }
+
+  cheapest
 }
 
 // Buys one part in a better grade and loosens the others, for as long as that lowers the cost.

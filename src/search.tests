@@ -60,6 +60,24 @@ test "a trade finds two small savings that together beat one large one" {
   expect search.shortlist()[0] == [2, 3, 3]
 }
 
+test "a restart finds a saving that needs two other parts tightened" {
+  rig = Bench(samples.of_parts([
+    grades,
+    "grade rough family=ldo tolerance=9% price=1",
+    "grade fine family=ldo tolerance=0% price=50",
+    "resistor R1 in out 1k grade=10%",
+    "resistor R2 out 0 1k grade=10%",
+    "voltage V1 in 0 10 grade=fine",
+    "point out 4.5 5.5",
+  ]))
+
+  listed = rig.circuit.listed_mix()
+  var search = Search.new(rig, lot)
+  search.trade(listed)
+  expect search.shortlist().is_empty()
+  expect rig.circuit.grades[search.restart(listed)[2]].name == "rough"
+}
+
 test "the margin is three standard deviations" {
   expect losses_with_margin(99, 10_000) == 70
   expect losses_with_margin(100, 10_000) == 0 and losses_with_margin(0, 10_000) == 10_000
