@@ -1,0 +1,72 @@
+#!/bin/sh
+# Runs the built program, $PROGRAM, at real sizes. It runs in an empty folder.
+set -eu
+
+# Writes the report to the file named first, and expects the exit code that's given second.
+report() {
+  file=$1
+  expected_code=$2
+  shift 2
+  code=0
+  "$PROGRAM" "$@" > "$file" || code=$?
+  [ "$code" = "$expected_code" ] || { echo "$*: exited with $code"; exit 1; }
+}
+
+# With R1 and R2 even over +/-10%, out fails in two corners of a square. Each is a triangle whose
+# sides are 1.1 - 0.9r and 1.1/r - 0.9, where r = 5.25/4.75. So the yield is 74.937%, and the
+# standard deviation of ten million copies is 0.014%.
+cat > divider <<'END'
+temperatures 25
+target 99%
+grade 10% family=chip tolerance=10% price=0.01
+voltage V1 in gnd 10
+resistor R1 in out 1k grade=10%
+resistor R2 out gnd 1k grade=10%
+point out 4.75 5.25
+END
+report out 1 divider --copies 10000001
+awk '$1 == "all" && $2 == 10000001 && $3 + $4 == $2 && $3 > 7488000 && $3 < 7499400 { found = 1 }
+  END { exit !found }' out || { cat out; exit 1; }
+
+# A ring of four biased diodes. The whole report, including what the search finds, has to be the
+# plain solver's.
+cat > ring <<'END'
+temperatures -40 85
+target 95%
+grade 5% family=chip tolerance=5% drift=200ppm price=0.002
+grade 1% family=chip tolerance=1% drift=100ppm price=0.006
+grade generic family=signal tolerance=60% price=0.01
+voltage V1 rail gnd 5
+END
+for i in 0 1 2 3; do
+  cat >> ring <<END
+resistor A$i rail n$i 10k grade=1%
+resistor B$i n$i d$i 10k grade=1%
+resistor C$i n$i n$(((i + 1) % 4)) 47k grade=1%
+diode D$i d$i gnd 2.5n emission=1.75 grade=generic
+point n$i 2.635 2.86
+END
+done
+report vector 0 ring --copies 10001
+report plain 0 ring --copies 10001 --plain
+diff vector plain
+grep -q 'A part cures' vector
+grep -q 'This saves' vector
+
+# The same goes for a design with many unsolved copies, which share their batches with solved ones.
+cat > overdriven <<'END'
+temperatures 25 85
+target 90%
+grade loose family=any tolerance=20% price=1
+voltage V1 in gnd 1.15 grade=loose
+diode D1 in gnd 10f
+point in 1 2
+END
+report vector 1 overdriven
+report plain 1 overdriven --plain
+diff vector plain
+awk '$1 == "all" && $3 > 0 && $4 > 0 && $5 > 0 && $3 + $4 + $5 == 20000 { found = 1 }
+  END { exit !found }' vector || { cat vector; exit 1; }
+
+report reseeded 1 overdriven --seed 2
+if cmp -s vector reseeded; then echo "another seed gave the same report"; exit 1; fi
