@@ -12,3 +12,15 @@
 4. A mix is suggested only if it's cheaper than mine, and met my yield target on fresh copies that played no part in choosing it.
 5. The voltages of a solved copy are those of my circuit.
 6. The same design, number of copies and seed always give the same report.
+
+## Other rules
+- A copy that fails at one temperature and is unsolved at another counts as failed overall.
+- A copy is solved when a Newton step moves no diode by more than a microvolt. It's unsolved if that takes over 200 steps, if a voltage overflows, or if a diode would have to carry about a million amperes, as one straight across a supply would.
+- Every diode leaks as a teraohm would, as in SPICE. So a current that's forced backward through one gives a huge voltage or an unsolved copy.
+- A design is refused if it has a loop of voltage sources, or a node with no path to ground other than through current sources.
+- A tolerance, and a drift at any listed temperature, has to be below 100%. A value other than 0 has to be from 1e-100 to 1e100 in size, a price at most 1,000,000 with 6 decimal places, and a trial at most ten billion copies. These keep the arithmetic from overflowing.
+- A yield that equals the target meets it. Printed shares are rounded down.
+- Several parts may cure the same failed copy, so their shares can add up to more than 100%. Unsolved copies are blamed on no part.
+- The search proposes only mixes that are three standard deviations above the target, or that do as well as listed grades that meet it. So more copies can find a cheaper mix.
+- If fresh copies reject a mix, the report says so, and a dearer one is tried on other fresh copies.
+- The grade name `exact` is taken: it's the grade of a part that names none.
