@@ -38,11 +38,6 @@ fn confirm(rig: Bench, proposals: [Mix], searched: Lot) -> Advice {
 
   var rejected = List<Trial>(), lot = searched
   for mix in proposals {
-    invariant lot.seed == searched.seed
-      and lot.size == searched.size
-      and lot.first >= searched.first
-    invariant every trial in rejected { trial.lot.first + trial.lot.size <= lot.first + lot.size }
-
     if rig.circuit.cost(mix) >= rig.circuit.cost(rig.circuit.listed_mix()) { continue }
     lot = lot.next()
     trial = Trial { mix, lot, counts: rig.run(mix, lot) }

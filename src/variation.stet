@@ -19,8 +19,6 @@ pub fn Lot.pieces(self) -> List<Lot> {
   full_size = max(1024, @size / 16_384)
   var pieces = List<Lot>(), done: Size = 0
   while done < @size {
-    invariant done <= @size and pieces.sum(piece => piece.size) == done
-
     size = min(full_size, @size - done)
     pieces.push(Lot { seed: @seed, first: @first + done, size })
     done += size

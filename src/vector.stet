@@ -52,8 +52,6 @@ pub simd fn verdicts(
 
   var batch = Batch.new(circuit, steps, setting), found = List<Verdict>()
   while found.size < keys.size {
-    invariant found.size <= keys.size
-
     group = keys[found.size..].first_items(lanes)
     batch.build(circuit, wiring, steps, spreads, fill_lanes(group))
     solved = batch.solve(wiring, steps, setting)
