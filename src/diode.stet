@@ -5,7 +5,7 @@ import ./design { Design, DiodeModel, Node, Part }
 pub const max_steps = 200
 
 // Boltzmann's constant over the charge of an electron, in volts per kelvin.
-const volts_per_kelvin = 8.617333262e-5
+const volts_per_kelvin = 1.380649e-23 / 1.602176634e-19
 
 // A conductance across each diode, in siemens, which fixes a node between two that are off.
 const leakage = 1e-12

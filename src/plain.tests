@@ -48,11 +48,8 @@ test "a diode straight across a supply is unsolved" {
   expect solve_exact(samples.of_parts(["voltage V in 0 5", "diode D in 0 10f"])) is none
 }
 
-test "whatever is solved obeys Kirchhoff's laws" (picks: List<Pick>, is_hot: Bool) {
-  circuit = samples.generated(picks)
-  wiring = Network.of(circuit) catch _ { return }
-  celsius = if is_hot { 125.0 } else { -40.0 }
-  voltages = solve_exact(circuit, celsius) else return
+fn expect_kirchhoff(circuit: Design, celsius: F64, voltages: [F64]) {
+  wiring = Network.of(circuit)
 
   // Each supernode's currents have to balance for some voltages that are within `error` of these.
   error = 1e-9 + 1e-14 * voltages.sum(volts => volts.abs())
@@ -72,6 +69,21 @@ test "whatever is solved obeys Kirchhoff's laws" (picks: List<Pick>, is_hot: Boo
   }
 
   expect least.all(amperes => amperes <= 0.0) and most.all(amperes => amperes >= 0.0)
+}
+
+test "whatever is solved obeys Kirchhoff's laws" (picks: List<Pick>, is_hot: Bool) {
+  circuit = samples.generated(picks)
+  _ = Network.of(circuit) catch _ { return }
+  celsius = if is_hot { 125.0 } else { -40.0 }
+  if solve_exact(circuit, celsius) is some(voltages) {
+    expect_kirchhoff(circuit, celsius, voltages)
+  }
+}
+
+test "so does a hot diode's leakage, when ten megohms magnify it" {
+  circuit =
+    samples.of_parts(["resistor R a 0 10M", "diode D a 0 2.5n emission=1.8", "current I a 0 1m"])
+  expect_kirchhoff(circuit, 125.0, solve_exact(circuit, 125.0) else panic("it wasn't solved"))
 }
 
 test "a limit itself passes, and a voltage that isn't a number doesn't" {
