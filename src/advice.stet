@@ -13,6 +13,7 @@ pub data Advice { rejected: List<Trial>, suggested: Trial? }
 pub fn advise(rig: Bench, lot: Lot) -> Advice {
   claim if result.suggested is some(trial) { is_sound(trial, rig, lot) }
   claim if result.suggested is some(trial) { trial.counts == rig.run(trial.mix, trial.lot) }
+  claim before search.propose(_, searched) { searched == lot }
 
   confirm(rig, search.propose(rig, lot), lot)
 }
