@@ -93,3 +93,242 @@ test "the plain solver gives the same report" with scenarios {
     expect run_command("- -n 40 --plain", input: design) == run_command("- -n 40", input: design)
   })
 }
+
+const chip_grades = """
+  grade 1% family=chip tolerance=1% drift=100ppm price=0.006
+  grade 5% family=chip tolerance=5% drift=200ppm price=0.002
+  """
+
+// Runs the tool on a design with these lines, a target of 99% and two grades of chip resistor.
+fn run_design(options: Str, lines: [Str]) -> CommandResult {
+  run_command("- {options}", input: "target 99%\n{chip_grades}\n" + lines.join("\n"))
+}
+
+// The rest of a report in which every copy passes at three temperatures, even with 5% resistors.
+fn all_pass_with_saving(copies: Int, changes: Str) -> Text {
+  count = "{copies}".pad_start(5)
+  yields = """
+      Temperature  Built  Passed  Failed  Unsolved     Yield
+      -40 C        {count}   {count}       0         0  100.000%
+      25 C         {count}   {count}       0         0  100.000%
+      85 C         {count}   {count}       0         0  100.000%
+      all          {count}   {count}       0         0  100.000%
+    This meets the target of 99%.
+    """
+  """
+
+    Yield with the listed grades
+    {yields}
+
+    Parts behind failures
+      No copy failed.
+
+    Cheaper mix
+      Part       Listed  Price  Suggested  Price
+    {changes}
+
+    Yield with the cheaper mix, on fresh copies
+    {yields}
+
+    """
+}
+
+const one_resistor_saved = """
+    R1             1%  0.006         5%  0.002
+    all parts          0.006             0.002
+  This saves 0.004 on each copy.
+  """
+
+test "a pull-up that sits at its high limit passes, and can be cheaper" with scenarios {
+  volts = """
+    Volts with exact parts
+      Test point  Low  High   -40 C    25 C    85 C
+      reset       2.3   3.3  3.3000  3.3000  3.3000
+
+    """
+  with_tool(() => {
+    expect run_design("", [
+      "temperatures -40 25 85",
+      "voltage V1 rail gnd 3.3",
+      "resistor R1 rail reset 10k grade=1%",
+      "point reset 2.3 3.3",
+    ]) == CommandResult { stdout: volts + all_pass_with_saving(20_000, one_resistor_saved) }
+  })
+}
+
+test "a gate at its negative low limit passes with the plain solver" with scenarios {
+  volts = """
+    Volts with exact parts
+      Test point  Low  High     -40 C      25 C      85 C
+      gate        -12   -10  -12.0000  -12.0000  -12.0000
+
+    """
+  changes = """
+      R1             1%  0.006         5%  0.002
+      R2             1%  0.006         5%  0.002
+      all parts          0.012             0.004
+    This saves 0.008 on each copy.
+    """
+  with_tool(() => {
+    expect run_design("--plain --copies 1001", [
+      "temperatures -40 25 85",
+      "voltage V1 gnd neg 12",
+      "resistor R1 neg a 4.7k grade=1%",
+      "resistor R2 a gate 47k grade=1%",
+      "point gate -12 -10",
+    ]) == CommandResult { stdout: volts + all_pass_with_saving(1001, changes) }
+  })
+}
+
+test "a clamped input passes between equal limits" with scenarios {
+  volts = """
+    Volts with exact parts
+      Test point  Low  High   -40 C    25 C    85 C
+      in            5     5  5.0000  5.0000  5.0000
+
+    """
+  with_tool(() => {
+    expect run_design("--copies 5000", [
+      "temperatures -40 25 85",
+      "voltage V1 rail gnd 5",
+      "resistor R1 rail in 10k grade=1%",
+      "diode D1 in rail 2.5n emission=1.75",
+      "point in 5 5",
+    ]) == CommandResult { stdout: volts + all_pass_with_saving(5000, one_resistor_saved) }
+  })
+}
+
+const hundred_pass = """
+
+  Yield with the listed grades
+    Temperature  Built  Passed  Failed  Unsolved     Yield
+    25 C           100     100       0         0  100.000%
+    all            100     100       0         0  100.000%
+  This meets the target of 99%.
+
+  Parts behind failures
+    No copy failed.
+
+  Cheaper mix
+    None was found that meets the target.
+
+  """
+
+test "two sources that add up to a limit pass" with scenarios {
+  volts = """
+    Volts with exact parts
+      Test point  Low  High    25 C
+      top           3   3.3  3.3000
+
+    """
+  with_tool(() => {
+    expect run_design("--copies 100", [
+      "temperatures 25",
+      "voltage V1 a gnd 1.1",
+      "voltage V2 top a 2.2",
+      "point top 3 3.3",
+    ]) == CommandResult { stdout: volts + hundred_pass }
+  })
+}
+
+test "0.8 nV beyond a high, a low or a zero limit passes" with scenarios {
+  volts = """
+    Volts with exact parts
+      Test point  Low  High    25 C
+      a             3   3.3  3.3000
+      b           1.8     2  1.8000
+      c            -1     0  0.0000
+
+    """
+  with_tool(() => {
+    expect run_design("--copies 100", [
+      "temperatures 25",
+      "voltage V1 a gnd 3.3000000008",
+      "voltage V2 b gnd 1.7999999992",
+      "voltage V3 c gnd 0.8n",
+      "point a 3 3.3",
+      "point b 1.8 2",
+      "point c -1 0",
+    ]) == CommandResult { stdout: volts + hundred_pass }
+  })
+}
+
+const hundred_fail = """
+
+  Yield with the listed grades
+    Temperature  Built  Passed  Failed  Unsolved   Yield
+    25 C           100       0     100         0  0.000%
+    all            100       0     100         0  0.000%
+  This misses the target of 99%.
+
+  Parts behind failures
+    Part            Grade  Cures     Share
+    no single part           100  100.000%
+  A part cures a failed copy if making it exact makes the copy pass.
+
+  Cheaper mix
+    None was found that meets the target.
+
+  """
+
+test "1.2 nV above a high limit fails" with scenarios {
+  volts = """
+    Volts with exact parts
+      Test point  Low  High              25 C
+      out          20    24  outside: 24.0000
+
+    """
+  with_tool(() => {
+    expect run_design("--copies 100", [
+      "temperatures 25",
+      "voltage V1 rail gnd 24.0000000012",
+      "resistor R1 rail out 10k grade=1%",
+      "point out 20 24",
+    ]) == CommandResult { exit_code: 1, stdout: volts + hundred_fail }
+  })
+}
+
+test "1.2 nV below a negative low limit fails" with scenarios {
+  volts = """
+    Volts with exact parts
+      Test point  Low  High              25 C
+      a            -5    -4  outside: -5.0000
+
+    """
+  with_tool(() => {
+    expect run_design("--copies 100", [
+      "temperatures 25",
+      "voltage V1 a gnd -5.0000000012",
+      "point a -5 -4",
+    ]) == CommandResult { exit_code: 1, stdout: volts + hundred_fail }
+  })
+}
+
+test "an unsolved copy doesn't pass, though its test point is right at its limits" with scenarios {
+  expected = """
+    Volts with exact parts
+      Test point  Low  High      25 C
+      rail          5     5  unsolved
+
+    Yield with the listed grades
+      Temperature  Built  Passed  Failed  Unsolved   Yield
+      25 C           100       0       0       100  0.000%
+      all            100       0       0       100  0.000%
+    This misses the target of 99%.
+
+    Parts behind failures
+      No copy failed.
+
+    Cheaper mix
+      None was found that meets the target.
+
+    """
+  with_tool(() => {
+    expect run_design("--copies 100", [
+      "temperatures 25",
+      "voltage V1 rail gnd 5",
+      "diode D1 rail gnd 10f",
+      "point rail 5 5",
+    ]) == CommandResult { exit_code: 1, stdout: expected }
+  })
+}
