@@ -5,7 +5,7 @@ import ./textbook
 fn textbook_passes(circuit: Design, key: CopyKey, celsius: F64) -> Bool {
   values = variation.spreads(circuit, circuit.listed_mix(), celsius).map(part => part.value(key))
   voltages = textbook.solve(circuit, values, celsius)
-  circuit.test_points.all(point => point.low <= voltages[point.node] <= point.high)
+  circuit.test_points.all(point => point.low - 1e-9 <= voltages[point.node] <= point.high + 1e-9)
 }
 
 fn tally_of(passes: [Bool]) -> Tally {

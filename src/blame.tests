@@ -16,7 +16,9 @@ fn divider(limits: Str) -> Bench {
   ]))
 }
 
-fn passes(top: F64, bottom: F64) -> Bool { 4.85 <= 10.0 * bottom / (top + bottom) <= 5.15 }
+fn passes(top: F64, bottom: F64) -> Bool {
+  4.85 - 1e-9 <= 10.0 * bottom / (top + bottom) <= 5.15 + 1e-9
+}
 
 test "the cures are those that the divider's formula gives" {
   rig = divider("4.85 5.15")
@@ -35,4 +37,17 @@ test "the cures are those that the divider's formula gives" {
 test "no part is blamed when the design itself is wrong" {
   found = assign(divider("6 7"), lot)
   expect found.uncured == lot.size and found.ranking().is_empty()
+}
+
+test "a part cures a copy by bringing it right to its limit" {
+  rig = Bench(samples.of_parts([
+    "grade 1% family=any tolerance=1% price=1",
+    "voltage V1 rail 0 3.3 grade=1%",
+    "resistor R1 rail reset 10k grade=1%",
+    "point reset 2.3 3.3",
+  ]))
+  supply = variation.spreads(rig.circuit, rig.circuit.listed_mix(), 25.0)[0]
+  failed = lot.keys().count(key => supply.value(key) > 3.3 + 1e-9)
+
+  expect failed > 0 and assign(rig, lot) == Blame { failed, cures: [failed, 0], uncured: 0 }
 }

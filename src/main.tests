@@ -1,5 +1,6 @@
 // These tests run the real main on a simulated machine.
 import server/scenarios { CommandResult, run_command }
+import ./bench { Solver }
 import ./samples
 
 const divider = """
@@ -331,4 +332,79 @@ test "an unsolved copy doesn't pass, though its test point is right at its limit
       "point rail 5 5",
     ]) == CommandResult { exit_code: 1, stdout: expected }
   })
+}
+
+type Millivolts = Int where -1_000_000 <= it <= 1_000_000
+
+// How far a voltage is beyond a limit. One that's a nanovolt out may go either way.
+table Excess  | picovolts: Int | is_allowed: Bool {
+  at_limit    | 0              | true
+  barely_out  | 1              | true
+  nearly_over | 990            | true
+  just_over   | 1010           | false
+  far_over    | 1_000_000      | false
+}
+
+// A resistor from the end of a chain to a new node, with or without a diode across it.
+table Stage | ohms: Str | is_clamped: Bool {
+  shunt     | "1m"      | false
+  series    | "470"     | false
+  pull_up   | "10k"     | false
+  bleeder   | "1G"      | false
+  clamped   | "47k"     | true
+}
+
+// Two stacked sources feed a chain that leads nowhere. No current flows, so in every copy the test
+// point at the chain's end is exactly `excess` beyond `limit`, whatever a solver makes of it.
+data Chain {
+  limit: Millivolts,
+  is_high_limit: Bool,
+  has_equal_limits: Bool,
+  excess: Excess,
+  lower_source: Millivolts,
+  stages: List<Stage>,
+}
+
+fn Chain.design(self) -> Text {
+  outward = if @is_high_limit { 1 } else { -1 }
+  other_limit = if @has_equal_limits { @limit } else { @limit - outward * 1000 }
+  upper_source = (@limit - @lower_source) * 1_000_000_000 + outward * @excess.picovolts
+  stages = @stages.first_items(5)
+  var text = """
+    temperatures -40 85
+    target 99%
+    {chip_grades}
+    voltage V1 middle gnd {@lower_source}m
+    voltage V2 rail middle {upper_source}p
+    resistor R rail n0 4.7k grade=1%
+    point n{stages.size} {min(@limit, other_limit)}m {max(@limit, other_limit)}m
+    """
+  for at, stage in stages {
+    text.add("\nresistor R{at} n{at} n{at + 1} {stage.ohms} grade=1%")
+    if stage.is_clamped { text.add("\ndiode D{at} n{at + 1} n{at} 2.5n emission=1.75") }
+  }
+
+  text
+}
+
+test "every part of the report allows a nanovolt beyond a limit, and no more" (
+  chain: Chain,
+  solver: Solver,
+  seed: u64,
+) {
+  rig = Bench(parser.parse(chain.design()), solver)
+  lot = Lot { seed, first: 0, size: 20 }
+  (text, exit) = study(rig, lot)
+  counted = rig.run(rig.circuit.listed_mix(), lot).overall
+
+  if chain.excess.is_allowed {
+    expect counted.passed == 20 and exit is :meets_target
+    expect not text.contains("outside:") and text.contains("No copy failed.")
+    expect text.count("5%  0.002") == rig.circuit.parts.count(part => part.kind is :resistor)
+    expect not text.contains("Rejected")
+  } else {
+    expect counted.failed == 20 and exit is :misses_target
+    expect text.count("outside:") == 2 and text.contains("no single part            20  100.000%")
+    expect text.contains("None was found") and not text.contains("Rejected")
+  }
 }

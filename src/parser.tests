@@ -57,6 +57,7 @@ test "a wrong line is refused, with its number and the reason" {
     ),
     ("point ou 1 2", "no part is connected to 'ou'"),
     ("point out 2 1", "the low limit is above the high one"),
+    ("point out 0.5n 0", "the low limit is above the high one"),
     ("target 90%", "there's already a target line"),
   )
 

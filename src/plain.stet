@@ -9,7 +9,9 @@ pub fn judge(points: [TestPoint], solution: List<F64>?) -> Verdict {
   claim (result is :unsolved) == (solution is none)
   claim if solution is some(volts) {
     (result is :passed) == every point in points {
-      volts.get(point.node) is some(level) and point.low <= level <= point.high
+      volts.get(point.node) is some(level)
+        and point.low - level <= 1e-9
+        and level - point.high <= 1e-9
     }
   }
 

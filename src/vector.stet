@@ -96,7 +96,8 @@ spec fn is_within(points: [TestPoint], voltages: [Row], lane: Int) -> Bool {
   every point in points {
     voltages.get(point.node) is some(volts)
       and volts.get(lane) is some(level)
-      and point.low <= level <= point.high
+      and point.low - level <= 1e-9
+      and level - point.high <= 1e-9
   }
 }
 
