@@ -53,6 +53,18 @@ pub fn Part.other_end(self, node: Node) -> Node? {
 
 pub data TestPoint { node: Node, low: F64, high: F64 }
 
+// How far a voltage may be beyond a limit, since rounding can move one that's right at it.
+const slack_volts = 1e-9
+
+// This is the only place where a voltage meets its limits. It subtracts, because adding the slack
+// to a huge limit could round up to more than a nanovolt.
+pub inline fn TestPoint.allows(self, volts: F64) -> Bool {
+  claim if volts.is_finite() and @low <= volts <= @high { result }
+  claim if result { volts.is_finite() }
+
+  (@low - volts <= slack_volts) & (volts - @high <= slack_volts)
+}
+
 pub data Design {
   nodes: List<Text>,
   grades: List<Grade>,

@@ -16,11 +16,7 @@ pub fn judge(points: [TestPoint], solution: List<F64>?) -> Verdict {
   }
 
   voltages = solution else return :unsolved
-  if points.all(point => point.low <= voltages[point.node] <= point.high) {
-    :passed
-  } else {
-    :failed
-  }
+  if points.all(point => point.allows(voltages[point.node])) { :passed } else { :failed }
 }
 
 // Returns each node's voltage, or none if Newton's method doesn't find them. `values` has a number

@@ -91,3 +91,11 @@ test "a limit itself passes, and a voltage that isn't a number doesn't" {
   expect judge(points, [each(1.0, 2.0)]) == :passed
   expect judge(points, [each(0.999, 2.001, F64.nan())]) == :failed
 }
+
+test "the next float beyond a limit fails once it's more than a nanovolt away" {
+  (limit, verdict) = each((8e6, Verdict.passed), (9e6, Verdict.failed), (1e100, Verdict.failed))
+  points = [TestPoint { node: 0, low: -limit, high: limit }]
+  sign = each(1.0, -1.0)
+  expect judge(points, [sign * limit]) == :passed
+  expect judge(points, [sign * limit.nextafter(F64.infinity())]) == verdict
+}

@@ -19,7 +19,7 @@ pub fn test_points(rig: Bench) -> Text {
       }
 
       volts = voltages[point.node]
-      warning = if point.low <= volts <= point.high { "" } else { "outside: " }
+      warning = if point.allows(volts) { "" } else { "outside: " }
       row.push(warning + volts.round_to(4).to_fixed(4))
     }
 

@@ -80,7 +80,7 @@ inline fn judge(points: [TestPoint], voltages: [Row], solved: Flags) -> [Verdict
 
     volts = voltages[point.node]
     for k in 0..lanes {
-      inside[k] = if (point.low <= volts[k]) & (volts[k] <= point.high) { inside[k] } else { 0 }
+      inside[k] = if point.allows(volts[k]) { inside[k] } else { 0 }
     }
   }
 
