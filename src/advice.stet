@@ -2,6 +2,7 @@
 import ./bench { Bench, Counts }
 import ./design { Mix }
 import ./search
+import ./tally { Tally }
 import ./variation { Lot }
 
 // A mix, the fresh lot that it was tried on, and how it did.
@@ -9,13 +10,14 @@ pub data Trial { mix: Mix, lot: Lot, counts: Counts }
 
 pub data Advice { rejected: List<Trial>, suggested: Trial? }
 
-// `lot` is for the search. Fresh copies come from the lots after it.
-pub fn advise(rig: Bench, lot: Lot) -> Advice {
+// `lot` is for the search, and `listed` is how the listed grades did on it. Fresh copies come from
+// the lots after it.
+pub fn advise(rig: Bench, lot: Lot, listed: Tally) -> Advice {
   claim if result.suggested is some(trial) { is_sound(trial, rig, lot) }
   claim if result.suggested is some(trial) { trial.counts == rig.run(trial.mix, trial.lot) }
-  claim before search.propose(_, searched) { searched == lot }
+  claim before search.propose(_, searched, _) { searched == lot }
 
-  confirm(rig, search.propose(rig, lot), lot)
+  confirm(rig, search.propose(rig, lot, listed), lot)
 }
 
 spec fn is_sound(trial: Trial, rig: Bench, searched: Lot) -> Bool {

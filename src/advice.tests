@@ -31,8 +31,9 @@ test "a mix that was only lucky in the search is caught by fresh copies" {
     rig.run([1], small).overall.failed == 0 and rig.run([1], small.next()).overall.failed > 0
   }) else panic("about one seed in five is lucky")
 
-  expect search.propose(rig, lucky)[0] == [1]
-  expect advise(rig, lucky).suggested is some(trial) and trial.mix == [2]
+  listed = rig.run(rig.circuit.listed_mix(), lucky).overall
+  expect search.propose(rig, lucky, listed)[0] == [1]
+  expect advise(rig, lucky, listed).suggested is some(trial) and trial.mix == [2]
 }
 
 test "a mix isn't suggested on the strength of unsolved copies" {

@@ -39,30 +39,53 @@ pub fn Bench.run(self, mix: [GradeId], lot: Lot) -> Counts {
   claim result.by_temperature.size == @climates.size
   claim result.cover(lot.size)
 
+  @run_and_inspect(mix, lot, failed => failed.size).0
+}
+
+// Also passes the failed copies to `inspect`, a piece of the lot at a time, and returns its
+// results.
+pub fn Bench.run_and_inspect<T: Owned + Copy>(
+  self,
+  mix: [GradeId],
+  lot: Lot,
+  inspect: pure fn([CopyKey]) -> T,
+) -> (Counts, List<T>) {
+  claim result.0.by_temperature.size == @climates.size
+  claim result.0.cover(lot.size)
+
   pieces = lot.pieces()
-  results = parallel.map(pieces, piece => @run_piece(mix, piece))
+  results = parallel.map(pieces, piece => {
+    (counts, failed) = @run_piece(mix, piece)
+    (counts, inspect(failed))
+  })
+
   var total = Counts { by_temperature: List.filled(@climates.size, Tally()), overall: Tally() }
-  for done, counts in results {
+  for done, (counts, _) in results {
     invariant total.by_temperature.size == @climates.size
     invariant total.cover(pieces[..done].sum(piece => piece.size))
 
     total = total.plus(counts)
   }
 
-  total
+  (total, results.map(((_, found)) => found))
 }
 
-fn Bench.run_piece(self, mix: [GradeId], piece: Lot) -> Counts {
-  claim result.by_temperature.size == @climates.size
-  claim result.cover(piece.size)
-  claim result.overall.passed
+// Returns the counts, and the copies that failed.
+fn Bench.run_piece(self, mix: [GradeId], piece: Lot) -> (Counts, List<CopyKey>) {
+  claim result.0.by_temperature.size == @climates.size
+  claim result.0.cover(piece.size)
+  claim result.0.overall.passed
     == @overall_verdicts(mix, piece.keys()).count(verdict => verdict is :passed)
 
-  by_temperature = @verdicts(mix, piece.keys())
-  Counts {
+  keys = piece.keys()
+  by_temperature = @verdicts(mix, keys)
+  overall = combine(by_temperature, piece.size)
+  counts = Counts {
     by_temperature: by_temperature.map(verdicts => Tally.of(verdicts)),
-    overall: Tally.of(combine(by_temperature, piece.size)),
+    overall: Tally.of(overall),
   }
+
+  (counts, tally.positions_of(:failed, overall).map(index => keys[index]))
 }
 
 // Returns each copy's verdict over all temperatures.

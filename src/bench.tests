@@ -46,5 +46,5 @@ test "a lot of several pieces has the counts of one large piece" {
   ])
   (rig, mix) = (Bench(circuit), circuit.listed_mix())
   lot = Lot { seed: 1, first: 9, size: 2100 }
-  expect rig.run(mix, lot) == rig.run_piece(mix, lot)
+  expect rig.run(mix, lot) == rig.run_piece(mix, lot).0
 }

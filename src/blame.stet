@@ -1,7 +1,6 @@
 // Finds the parts behind failures by reworking each failed copy, as a technician would: swap one
 // part for an exact one, and see whether the copy now passes.
-import parallel
-import ./bench { Bench }
+import ./bench { Bench, Counts }
 import ./design
 import ./variation { CopyKey, Lot }
 
@@ -15,9 +14,14 @@ pub data Blame {
   uncured: Size,
 }
 
-// Looks into the lot's failures with the listed grades.
-pub fn assign(rig: Bench, lot: Lot) -> Blame {
-  found = parallel.map(lot.pieces(), piece => rework(rig, failed_copies(rig, piece)))
+// Tries the lot with the listed grades, and looks into its failures.
+pub fn assign(rig: Bench, lot: Lot) -> (Counts, Blame) {
+  (counts, found) =
+    rig.run_and_inspect(rig.circuit.listed_mix(), lot, failed => rework(rig, failed))
+  (counts, total(rig, found))
+}
+
+fn total(rig: Bench, found: [Blame]) -> Blame {
   Blame {
     failed: found.sum(piece => piece.failed),
     cures: List.filled_by(
@@ -34,16 +38,6 @@ pub fn Blame.ranking(self) -> List<Int> {
     .filled_by(@cures.size, part => part)
     .filter(part => @cures[part] > 0)
     .sorted_by(part => -@cures[part])
-}
-
-fn failed_copies(rig: Bench, piece: Lot) -> List<CopyKey> {
-  keys = piece.keys()
-  var failed = List<CopyKey>()
-  for index, verdict in rig.overall_verdicts(rig.circuit.listed_mix(), keys) {
-    if verdict is :failed { failed.push(keys[index]) }
-  }
-
-  failed
 }
 
 fn rework(rig: Bench, failed: [CopyKey]) -> Blame {

@@ -28,14 +28,14 @@ test "the cures are those that the divider's formula gives" {
   cured_by_top = failed.count(((_, bottom)) => passes(1000.0, bottom))
   cured_by_bottom = failed.count(((top, _)) => passes(top, 1000.0))
 
-  found = assign(rig, lot)
+  found = assign(rig, lot).1
   expect found
     == Blame { failed: failed.size, cures: [0, cured_by_top, cured_by_bottom, 0], uncured: 0 }
   expect found.ranking() == [2, 1]
 }
 
 test "no part is blamed when the design itself is wrong" {
-  found = assign(divider("6 7"), lot)
+  found = assign(divider("6 7"), lot).1
   expect found.uncured == lot.size and found.ranking().is_empty()
 }
 
@@ -49,5 +49,5 @@ test "a part cures a copy by bringing it right to its limit" {
   supply = variation.spreads(rig.circuit, rig.circuit.listed_mix(), 25.0)[0]
   failed = lot.keys().count(key => supply.value(key) > 3.3 + 1e-9)
 
-  expect failed > 0 and assign(rig, lot) == Blame { failed, cures: [failed, 0], uncured: 0 }
+  expect failed > 0 and assign(rig, lot).1 == Blame { failed, cures: [failed, 0], uncured: 0 }
 }

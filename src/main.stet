@@ -37,12 +37,12 @@ fn load(options: Options) -> Bench {
 
 // Returns the report, and how the listed grades did.
 fn study(rig: Bench, lot: Lot) -> (Text, Exit) {
-  counts = rig.run(rig.circuit.listed_mix(), lot)
+  (counts, culprits) = blame.assign(rig, lot)
   sections = [
     report.test_points(rig),
     report.listed_yield(rig.circuit, counts),
-    report.culprits(rig.circuit, blame.assign(rig, lot)),
-    report.cheaper_mix(rig.circuit, advice.advise(rig, lot)),
+    report.culprits(rig.circuit, culprits),
+    report.cheaper_mix(rig.circuit, advice.advise(rig, lot, counts.overall)),
   ]
   is_met = counts.overall.meets(rig.circuit.target)
   (sections.join("\n"), if is_met { :meets_target } else { :misses_target })

@@ -6,7 +6,7 @@
 // confirmed on others. It's a local search, and may miss the very cheapest mix.
 import ./bench { Bench }
 import ./design { Design, GradeId, Mix, Money }
-import ./tally { Target }
+import ./tally { Tally, Target }
 import ./variation { Lot }
 
 // A mix is first tried on this many copies, which is enough to rule out most bad ones.
@@ -36,9 +36,10 @@ fn Move.saving(self, circuit: Design, mix: [GradeId]) -> Money {
   circuit.grades[mix[@part]].price - circuit.grades[@grade].price
 }
 
-// Returns mixes in the order in which to try them, cheapest first.
-pub fn propose(rig: Bench, lot: Lot) -> List<Mix> {
-  var search = Search.new(rig, lot)
+// Returns mixes in the order in which to try them, cheapest first. `listed` is how the listed
+// grades did on this lot.
+pub fn propose(rig: Bench, lot: Lot, listed: Tally) -> List<Mix> {
+  var search = Search.new(rig, lot, listed)
   starts = [rig.circuit.listed_mix(), tightest_mix(rig.circuit)]
   ends = starts.filter_map(start => search.loosen(start, held: none))
   if ends.min_by(mix => rig.circuit.cost(mix)) is some(best) { search.trade(search.restart(best)) }
@@ -46,9 +47,8 @@ pub fn propose(rig: Bench, lot: Lot) -> List<Mix> {
   search.shortlist()
 }
 
-fn Search.new(rig: Bench, lot: Lot) -> Search {
+fn Search.new(rig: Bench, lot: Lot, listed: Tally) -> Search {
   // A mix needs no margin if it does as well as listed grades that meet the target.
-  listed = rig.run(rig.circuit.listed_mix(), lot).overall
   accepted = if listed.meets(rig.circuit.target) { listed.built - listed.passed } else { 0 }
   allowed_losses = max(accepted, losses_with_margin(rig.circuit.target, lot.size))
   Search { rig, lot, allowed_losses, tried: Map() }

@@ -21,18 +21,22 @@ fn divider(listed: [Str], limits: Str) -> Bench {
   ]))
 }
 
+fn listed_tally(rig: Bench) -> Tally { rig.run(rig.circuit.listed_mix(), lot).overall }
+
+fn proposals(rig: Bench) -> List<Mix> { propose(rig, lot, listed_tally(rig)) }
+
 test "each part is loosened as far as it can be, and an exact one stays exact" {
-  expect propose(divider(["1%", "1%", "1%"], "4.84 5.16"), lot)[0] == [2, 2, 1, 0]
+  expect proposals(divider(["1%", "1%", "1%"], "4.84 5.16"))[0] == [2, 2, 1, 0]
 }
 
 test "money moves to the parts that matter, even if the listed grades miss the target" {
-  expect propose(divider(["10%", "10%", "1%"], "4.84 5.16"), lot)[0] == [2, 2, 1, 0]
+  expect proposals(divider(["10%", "10%", "1%"], "4.84 5.16"))[0] == [2, 2, 1, 0]
 }
 
 test "nothing is proposed if nothing cheaper is good enough" {
-  expect propose(divider(["3%", "3%", "10%"], "4.84 5.16"), lot).is_empty()
-  expect propose(divider(["10%", "10%", "10%"], "4.84 5.16"), lot).is_empty()
-  expect propose(divider(["1%", "1%", "1%"], "6 7"), lot).is_empty()
+  expect proposals(divider(["3%", "3%", "10%"], "4.84 5.16")).is_empty()
+  expect proposals(divider(["10%", "10%", "10%"], "4.84 5.16")).is_empty()
+  expect proposals(divider(["1%", "1%", "1%"], "6 7")).is_empty()
 }
 
 test "a trade finds two small savings that together beat one large one" {
@@ -54,7 +58,7 @@ test "a trade finds two small savings that together beat one large one" {
   })
 
   listed = rig.circuit.listed_mix()
-  var search = Search.new(rig, lot)
+  var search = Search.new(rig, lot, listed_tally(rig))
   expect search.loosen(listed, held: none) == listed
   search.trade(listed)
   expect search.shortlist()[0] == [2, 3, 3]
@@ -72,7 +76,7 @@ test "a restart finds a saving that needs two other parts tightened" {
   ]))
 
   listed = rig.circuit.listed_mix()
-  var search = Search.new(rig, lot)
+  var search = Search.new(rig, lot, listed_tally(rig))
   search.trade(listed)
   expect search.shortlist().is_empty()
   expect rig.circuit.grades[search.restart(listed)[2]].name == "rough"

@@ -15,6 +15,15 @@ claim every first: Verdict, second: Verdict {
   (both(first, second) is :passed) == (first is :passed and second is :passed)
 }
 
+pub fn positions_of(wanted: Verdict, verdicts: [Verdict]) -> List<Size> {
+  var positions = List<Size>()
+  for index, verdict in verdicts {
+    if verdict == wanted { positions.push(index) }
+  }
+
+  positions
+}
+
 pub type Tally {
   pub readonly built: Size = 0,
   pub readonly passed: Size = 0,
