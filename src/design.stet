@@ -51,6 +51,8 @@ pub fn Part.other_end(self, node: Node) -> Node? {
   if node == @from { @to } else if node == @to { @from } else { none }
 }
 
+pub fn Part.volts_across(self, voltages: [F64]) -> F64 { voltages[@from] - voltages[@to] }
+
 pub data TestPoint { node: Node, low: F64, high: F64 }
 
 // How far a voltage may be beyond a limit, since rounding can move one that's right at it.
