@@ -70,6 +70,12 @@ pub fn Linear.term_sizes(self, heights: [F64]) -> List<F64> {
   sizes
 }
 
+// About how many times over the circuit magnifies a rounding error.
+pub fn Linear.condition(self) -> F64 {
+  errors = @voltages(@term_sizes(List.filled(@wiring.unknowns + 1, 1.0)))
+  errors.max() else panic("there's a ground")
+}
+
 pub type Coupling {
   // For each part, how far a unit of disturbance there moves each node.
   pub readonly transfers: List<List<F64>>,

@@ -32,6 +32,11 @@ pub data Grade {
   price: Price,
 }
 
+// The most that a value is off at this temperature, as a fraction of it.
+pub fn Grade.stray(self, celsius: F64) -> F64 {
+  @tolerance + (1.0 + @tolerance) * @drift * (celsius - room_temperature).abs()
+}
+
 // The constants of a diode's equation, apart from its saturation current.
 pub data DiodeModel { emission: F64, band_gap: F64 }
 
@@ -84,6 +89,12 @@ pub fn Design.cost(self, mix: [GradeId]) -> Money { mix.sum(grade => @grades[gra
 pub fn Design.alternatives(self, grade: GradeId) -> List<GradeId> {
   ids = List.filled_by(@grades.size, id => GradeId(id))
   ids.filter(id => @grades[id].family == @grades[grade].family)
+}
+
+// The most that a part's value can be off at this temperature, in any grade that it's sold in.
+pub fn Design.widest_stray(self, part: Part, celsius: F64) -> F64 {
+  strays = @alternatives(part.grade).map(id => @grades[id].stray(celsius))
+  strays.max() else panic("a grade is in its own family")
 }
 
 // The same mix, but with one part in another grade.

@@ -11,7 +11,7 @@ const volts_per_kelvin = 1.380649e-23 / 1.602176634e-19
 const leakage = 1e-12
 
 // Newton's error is about the square of its last step, so this leaves well under a nanovolt.
-const settled_volts = 1e-6
+pub const settled_volts = 1e-6
 
 const knee_amperes = 0.01
 const ceiling_amperes = 1e6

@@ -1,5 +1,8 @@
 // Designs that the tests of several modules share.
-import ./design { Design }
+import random
+import ./climate { Climate }
+import ./design { Design, Mix }
+import ./network { Network }
 import ./parser
 
 // A design for tests that care only about its parts.
@@ -43,6 +46,71 @@ pub fn generated(picks: [Pick]) -> Design {
   parser.parse(text)
 }
 
+// A circuit of the kind that people build, chosen by the seed: a supply, a few nodes between it and
+// ground, and parts of every kind among them. Each limit is up to 8% beyond the nominal voltages.
+pub fn realistic(seed: u64) -> Design {
+  var rng = random.new(seed)
+  var text = """
+    temperatures {["-40 25 85", "0 70", "125"][rng.below(3)]}
+    target {[80, 90, 97][rng.below(3)]}%
+    grade r0 family=r tolerance={[3, 5, 10][rng.below(3)]}% drift=200ppm price=1
+    grade r1 family=r tolerance=1% drift={[100, 500][rng.below(2)]}ppm price=3
+    grade r2 family=r tolerance=0.1% drift=25ppm price=10
+    grade d0 family=d tolerance=60% drift={[0, 900][rng.below(2)]}ppm price=1
+    grade d1 family=d tolerance=15% price=5
+    grade s0 family=s tolerance=3% drift=100ppm price=8
+    grade s1 family=s tolerance=0.5% price=25
+    voltage V 1 0 {["3.3", "5", "24", "-5"][rng.below(4)]} grade=s{rng.below(2)}
+
+    """
+  nodes = 3 + rng.below(3)
+  for node in 2..nodes {
+    text.add(any_resistor(edit rng, "A{node} {1 + rng.below(node - 1)} {node}"))
+    text.add(any_resistor(edit rng, "B{node} {node} 0") + "point {node} 0 0\n")
+  }
+
+  for at in 0..rng.below(4) {
+    from = rng.below(nodes)
+    to = (from + 1 + rng.below(nodes - 1)) % nodes
+    model = ["10f", "2.5n emission=1.75", "1u gap=0.69"][rng.below(3)] + " grade=d{rng.below(2)}\n"
+    tail = any_resistor(edit rng, "C{at} x{at} {to}")
+    text.add(match rng.below(5) {
+      0 => "current I{at} {from} {to} 50u grade=s{rng.below(2)}\n"
+      1 => "voltage E{at} {from} x{at} 1.2 grade=s{rng.below(2)}\n{tail}"
+      2 => "diode D{at} {from} y{at} {model}diode F{at} y{at} x{at} {model}{tail}"
+      else => "diode D{at} {from} x{at} {model}{tail}"
+    })
+  }
+
+  var circuit = parser.parse(text)
+  wiring = Network.of(circuit)
+  nominals = circuit.temperatures.map(celsius => Climate(circuit, wiring, celsius).start)
+  for edit point in circuit.test_points {
+    levels = nominals.map(voltages => voltages[point.node]).sorted()
+    room = (0.005 + 0.075 * rng.float()) * levels[0].abs()
+    (point.low, point.high) = (levels[0] - room, levels[levels.size - 1] + room)
+  }
+
+  circuit
+}
+
+fn any_resistor(edit rng: random.Rng, name_and_nodes: Str) -> Text {
+  ohms = ["470", "2.2k", "4.7k", "10k", "220k"][rng.below(5)]
+  "resistor {name_and_nodes} {ohms} grade={["r0", "r1", "r2", "r2", "exact"][rng.below(5)]}\n"
+}
+
+// Puts each part in any grade of its family.
+pub fn any_mix(circuit: Design, seed: u64) -> Mix {
+  var rng = random.new(seed), mix = circuit.listed_mix()
+  for edit grade in mix {
+    choices = circuit.alternatives(grade)
+    grade = choices[rng.below(choices.size)]
+  }
+
+  mix
+}
+
+pub const board: Str = embed "../examples/board-31.txt"
 pub const sensor_bias: Str = embed "../examples/sensor-bias.txt"
 
 // A bridge rectifier on a floating source. Many copies fail, and not the same ones at each
