@@ -5,6 +5,8 @@ import ./design { Design, GradeId }
 import ./network { Network }
 import ./plain
 import ./plan { Plan }
+import ./quick
+import ./recipe { Recipe }
 import ./tally { Tally, Verdict }
 import ./variation { CopyKey, Lot }
 import ./vector
@@ -17,6 +19,9 @@ pub type Bench {
   wiring: Network,
   steps: Plan,
   solver: Solver,
+
+  // It's none for the plain solver, and for a design that has no bounds.
+  pub readonly guide: Recipe?,
 }
 
 // Fails if the circuit has no single solution.
@@ -24,7 +29,8 @@ pub fn Bench.new(take circuit: Design, solver: Solver = :vector) -> Bench {
   wiring = Network.of(circuit)
   climates = circuit.temperatures.map(celsius => Climate(circuit, wiring, celsius))
   steps = Plan(circuit, wiring)
-  Bench { circuit, climates, wiring, steps, solver }
+  guide = if solver is :vector { Recipe.of(circuit, wiring, steps, climates) } else { none }
+  Bench { circuit, climates, wiring, steps, solver, guide }
 }
 
 // In `overall`, a copy has passed only if it passed at every temperature.
@@ -97,7 +103,19 @@ pub fn Bench.overall_verdicts(self, mix: [GradeId], keys: [CopyKey]) -> List<Ver
 fn Bench.verdicts(self, mix: [GradeId], keys: [CopyKey]) -> List<List<Verdict>> {
   claim result.size == @climates.size and every verdicts in result { verdicts.size == keys.size }
 
-  @climates.map(setting => @verdicts_in(setting, mix, keys))
+  guide = @guide else return @climates.map(setting => @verdicts_in(setting, mix, keys))
+  var found = quick.verdicts(guide, mix, keys)
+  for index, setting in @climates { @finish(setting, mix, keys, edit found[index]) }
+  found
+}
+
+// Solves in full each copy that the quick solver left unsolved.
+fn Bench.finish(self, setting: Climate, mix: [GradeId], keys: [CopyKey], edit verdicts: [Verdict]) {
+  close = tally.positions_of(:unsolved, verdicts)
+  if close.is_empty() { return }
+  for index, verdict in @verdicts_in(setting, mix, close.map(at => keys[at])) {
+    verdicts[close[index]] = verdict
+  }
 }
 
 fn Bench.verdicts_in(self, setting: Climate, mix: [GradeId], keys: [CopyKey]) -> List<Verdict> {

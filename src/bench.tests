@@ -1,5 +1,5 @@
 import ./parser
-import ./samples
+import ./samples { Pick }
 import ./textbook
 
 fn textbook_passes(circuit: Design, key: CopyKey, celsius: F64) -> Bool {
@@ -47,4 +47,18 @@ test "a lot of several pieces has the counts of one large piece" {
   (rig, mix) = (Bench(circuit), circuit.listed_mix())
   lot = Lot { seed: 1, first: 9, size: 2100 }
   expect rig.run(mix, lot) == rig.run_piece(mix, lot).0
+}
+
+fn expect_full_verdicts(circuit: Design, seed: u64) {
+  rig = Bench(circuit) catch _ { return }
+  (mix, keys) = (samples.any_mix(circuit, seed), Lot { seed, first: 0, size: 40 }.keys())
+  expect rig.verdicts(mix, keys) == rig.climates.map(setting => rig.verdicts_in(setting, mix, keys))
+}
+
+test "the quick solver changes no verdict in a realistic circuit" (seed: u64) {
+  expect_full_verdicts(samples.realistic(seed), seed)
+}
+
+test "nor does it in a wild one" (picks: List<Pick>, seed: u64) {
+  expect_full_verdicts(samples.generated(picks.first_items(4)), seed)
 }

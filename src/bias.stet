@@ -18,6 +18,7 @@ pub data Bias {
 pub data Swing {
   shift: Span,  // Its voltage, less the nominal one.
   forward: Span,
+  lead: Span,   // Its voltage, less that at which it would have the nominal forward current.
   excess: F64,  // The most that its current differs from the nominal tangent's.
 }
 
@@ -27,6 +28,7 @@ pub fn Bias.swing(self, received: F64) -> Swing {
   Swing {
     shift: weak.shift.join(strong.shift),
     forward: weak.forward.join(strong.forward),
+    lead: weak.lead.join(strong.lead),
     excess: max(weak.excess, strong.excess),
   }
 }
@@ -45,7 +47,8 @@ fn Bias.swing_with(self, strength: F64, received: F64) -> Swing {
   }
 
   forward = Span.between(@forward_at(strength, low), @forward_at(strength, high))
-  Swing { shift: Span.between(low, high), forward, excess }
+  lead = Span.between(low - same_current, high - same_current)
+  Swing { shift: Span.between(low, high), forward, lead, excess }
 }
 
 // Solves for the shift when the equivalent source moves by `push`. It's NaN if that fails.

@@ -7,8 +7,8 @@ import ./plan { Plan }
 
 // A circuit of conductances, after its elimination.
 pub type Linear {
-  wiring: read Network,
-  steps: read Plan,
+  pub readonly wiring: read Network,
+  pub readonly steps: read Plan,
   links: List<F64>,        // each link's conductance when its star is eliminated
   resistances: List<F64>,  // for each star, that of its links in parallel
 }

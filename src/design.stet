@@ -61,9 +61,9 @@ pub fn Part.volts_across(self, voltages: [F64]) -> F64 { voltages[@from] - volta
 pub data TestPoint { node: Node, low: F64, high: F64 }
 
 // How far a voltage may be beyond a limit, since rounding can move one that's right at it.
-const slack_volts = 1e-9
+pub const slack_volts = 1e-9
 
-// This is the only place where a voltage meets its limits. It subtracts, because adding the slack
+// Every voltage that's close to a limit is judged here. It subtracts, because adding the slack
 // to a huge limit could round up to more than a nanovolt.
 pub inline fn TestPoint.allows(self, volts: F64) -> Bool {
   claim if volts.is_finite() and @low <= volts <= @high { result }

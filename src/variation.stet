@@ -49,7 +49,7 @@ pub fn spreads(circuit: Design, mix: [GradeId], celsius: F64) -> List<Spread> {
       nominal: circuit.parts[index].value,
       tolerance: grade.tolerance,
       drift: grade.drift * (celsius - design.room_temperature),
-      salt: u64(index + 1) *% golden_step,
+      salt: salt(index),
     }
   })
 }
@@ -57,6 +57,24 @@ pub fn spreads(circuit: Design, mix: [GradeId], celsius: F64) -> List<Spread> {
 pub inline fn Spread.value(self, key: CopyKey) -> F64 {
   bits = scramble(key +% @salt)
   @nominal * (1.0 + @tolerance * signed_unit(bits)) * (1.0 + @drift * signed_unit(bits <<% 32))
+}
+
+// The two numbers from -1 to 1 that `Spread.value` scales by a part's tolerance and by its drift,
+// cut to single precision.
+pub inline fn rough_draw(key: CopyKey, part: Size) -> (F32, F32) {
+  bits = scramble(key +% salt(part))
+  (rough_unit(u32(bits >> 32)), rough_unit(u32.wrap(bits)))
+}
+
+inline fn rough_unit(bits: u32) -> F32 { F32.from_bits(0x40000000 | (bits >> 9)) - 3.0 }
+
+inline fn salt(part: Size) -> u64 { u64(part + 1) *% golden_step }
+
+// A row of the first keys. Spare lanes repeat the first copy, so they never hold up a batch.
+pub inline fn fill_lanes<n>(keys: [CopyKey]) -> [CopyKey; n] {
+  var filled = [keys[0]; n]
+  if keys.size >= n { filled.copy_from(keys[..n]) } else { filled[..keys.size].copy_from(keys) }
+  filled
 }
 
 // This step and `scramble` are those of the SplitMix64 generator.

@@ -53,19 +53,12 @@ pub simd fn verdicts(
   var batch = Batch.new(circuit, steps, setting), found = List<Verdict>()
   while found.size < keys.size {
     group = keys[found.size..].first_items(lanes)
-    batch.build(circuit, wiring, steps, spreads, fill_lanes(group))
+    batch.build(circuit, wiring, steps, spreads, variation.fill_lanes<lanes>(group))
     solved = batch.solve(wiring, steps, setting)
     found.extend(judge(circuit.test_points, batch.voltages, solved)[..group.size])
   }
 
   found
-}
-
-// Spare lanes repeat the first copy, so they never hold up the batch.
-inline fn fill_lanes(group: [CopyKey]) -> [CopyKey; lanes] {
-  var keys = [group[0]; lanes]
-  keys[..group.size].copy_from(group)
-  keys
 }
 
 inline fn judge(points: [TestPoint], voltages: [Row], solved: Flags) -> [Verdict; lanes] {

@@ -1,0 +1,100 @@
+// How far the quick solver's one step can be from the full solvers' answer.
+part of bounds
+
+// For each node, the error that's left after one step, from guesses that give each diode its
+// nominal forward current.
+pub fn Bounds.first_step_errors(self) -> List<F64> {
+  misses = @swings.map(swing => Span { low: -swing.lead.high, high: -swing.lead.low })
+  @reaches(@newton_error(misses, @branches.map(branch => branch.gain())))
+}
+
+// More than a voltage can be off when the full solvers stop, along with the slack in a limit.
+pub fn Bounds.settling_error(self) -> F64 {
+  unsettled = @diodes.sum(one => one.junction.per_volt) * diode.settled_volts.powi(2)
+  10.0 * (unsettled + design.slack_volts)
+}
+
+// For each node, the error in that step when every operation may be off by the fraction `rounding`,
+// and every part by `misfit`. Those errors amount to stray currents at the supernodes.
+pub fn Bounds.rounding_errors(self, rounding: F64, misfit: F64) -> List<F64> {
+  wiring = @linear.wiring
+  var heights = List.filled(wiring.unknowns + 1, 0.0)
+  for node, reach in @reaches(@solved) {
+    edit height = heights[wiring.supernodes[node]]
+    height = max(height, @nominal[node].abs() + reach)
+  }
+
+  // A term is rounded at most 12 times as it's made, and once for each other term in its sum.
+  var roundings = List.filled(heights.size, 12.0)
+  for index, star in @linear.steps.stars { roundings[index] += F64(star.end - star.first) }
+  for supernode in @linear.steps.far_ends { roundings[supernode] += 1.0 }
+
+  heights[wiring.unknowns] = 0.0
+  var amperes = @linear.term_sizes(heights)
+  for index, current in @fixed_currents() {
+    part = @circuit.parts[index]
+    for node in [part.from, part.to] {
+      amperes[wiring.supernodes[node]] += current
+      roundings[wiring.supernodes[node]] += 1.0
+    }
+  }
+
+  swell = @resistor_swell().powi(3)
+  for index, edit amount in amperes { amount *= swell * (roundings[index] * rounding + misfit) }
+  direct = @linear.voltages(amperes)
+  echoes = @reaches(@coupled.ripple((part, received) => {
+    ends = direct[@circuit.parts[part].from] + direct[@circuit.parts[part].to]
+    @branches[part].gain() * (ends + received)
+  }))
+
+  // The sources' own voltages are rounded too, and so is a limit that's near a node's voltage.
+  stacks = @stacked_volts()
+  List.filled_by(direct.size, node => {
+    sums = F64(12 + wiring.rises.size) * (stacks[node] + heights[wiring.supernodes[node]])
+    direct[node] + echoes[node] + rounding * sums
+  })
+}
+
+// For each node, the sizes of the voltage sources between it and its supernode's level, added up.
+fn Bounds.stacked_volts(self) -> List<F64> {
+  var stacks = List.filled(@nominal.size, 0.0)
+  for rise in @linear.wiring.rises {
+    volts = @circuit.parts[rise.part].value.abs() * (1.0 + @branches[rise.part].stray)
+    stacks[rise.node] = stacks[rise.base] + volts
+  }
+
+  stacks
+}
+
+// For each part, the sizes of the terms in its current when its supernodes are at the same level.
+fn Bounds.fixed_currents(self) -> List<F64> {
+  stacks = @stacked_volts()
+  var currents = List.filled_by(@branches.size, index => {
+    (part, branch) = (@circuit.parts[index], @branches[index])
+    if part.kind is :current_source { return (1.0 + branch.stray) * part.value.abs() }
+    branch.conductance * (stacks[part.from] + stacks[part.to])
+  })
+
+  for one in @diodes {
+    exponent = (one.volts * one.junction.per_volt).abs() + 1.0 / (1.0 - one.stray)
+    currents[one.junction.part] += one.forward * exponent + 2.0 * one.saturation
+  }
+
+  currents
+}
+
+// The most that any resistor's conductance grows, as a multiple of the nominal one.
+fn Bounds.resistor_swell(self) -> F64 {
+  var stray = 0.0
+  for index, part in @circuit.parts {
+    if part.kind is :resistor { stray = max(stray, @branches[index].stray) }
+  }
+
+  1.0 / (1.0 - stray)
+}
+
+// The most that a ripple moves each node. That's infinite if it has no bound.
+fn Bounds.reaches(self, ripple: Ripple?) -> List<F64> {
+  found = ripple else return List.filled(@nominal.size, F64.infinity())
+  List.filled_by(@nominal.size, node => @coupled.reach(found.sent, node))
+}

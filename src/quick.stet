@@ -1,0 +1,220 @@
+// Takes one Newton step for a batch of copies, one in each lane, in single precision.
+//
+// It follows the same elimination order as the full solvers, from a better first guess. The error
+// that's left has a known bound, so one step settles the verdict on nearly every copy.
+import ./design { GradeId }
+import ./recipe { Element, Ends, Gauge, Recipe, Season }
+import ./tally { Verdict }
+import ./variation { CopyKey }
+
+const lanes = 32
+
+type Row = [F32; lanes]
+
+const zeros: Row = [0.0; lanes]
+
+// A part's value at room temperature, and the fraction by which that moves for each degree.
+data Drawn { value: Row, drift: Row }
+
+type Batch {
+  parts: List<Drawn>,
+  logarithms: List<Row>,  // for each diode, that of its value
+  offsets: List<Row>,     // for each node, its voltage above its supernode's
+  links: List<Row>,       // a conductance, and after elimination its share of its star's
+  levels: List<Row>,      // for each supernode, the current that it's fed, and then its voltage
+}
+
+// For each temperature, returns a verdict on each copy. One that's too close to a limit to call is
+// left unsolved, for a full solver to finish.
+pub simd fn verdicts(guide: Recipe, mix: [GradeId], keys: [CopyKey]) -> List<List<Verdict>> {
+  var batch = Batch.new(guide)
+  var found =
+    List.filled(guide.seasons.size, List.filled(keys.size.round_up(lanes), Verdict.unsolved))
+  for first in 0..keys.size by lanes {
+    batch.draw(guide, mix, variation.fill_lanes<lanes>(keys[first..]))
+    for index, season in guide.seasons {
+      batch.solve(guide, mix, season)
+      batch.judge(guide, season.gauges, edit found[index][first..first + lanes])
+    }
+  }
+
+  for edit at_temperature in found { at_temperature.truncate(keys.size) }
+  found
+}
+
+fn Batch.new(guide: Recipe) -> Batch {
+  Batch {
+    parts: List.filled(guide.steps.placements.size, Drawn { value: zeros, drift: zeros }),
+    logarithms: List.filled(guide.diodes.size, zeros),
+    offsets: List.filled(guide.wiring.supernodes.size, zeros),
+    links: List.filled(guide.steps.far_ends.size, zeros),
+    levels: List.filled(guide.wiring.unknowns + 1, zeros),
+  }
+}
+
+inline fn Batch.draw(edit self, guide: Recipe, mix: [GradeId], keys: [CopyKey; lanes]) {
+  for index, edit part in @parts {
+    grade = guide.grades[mix[index]]
+    for k in 0..lanes {
+      (error, drift) = variation.rough_draw(keys[k], index)
+      part.value[k] = grade.tolerance.mul_add(error, 1.0)
+      part.drift[k] = grade.drift * drift
+    }
+  }
+
+  for resistor in guide.resistors {
+    edit value = @parts[resistor.part].value
+    for k in 0..lanes { value[k] = resistor.value / value[k] }
+  }
+
+  for index, diode in guide.diodes {
+    value = @parts[diode.part].value
+    edit logarithm = @logarithms[index]
+    for k in 0..lanes { logarithm[k] = value[k].ln() }
+  }
+}
+
+inline fn Batch.solve(edit self, guide: Recipe, mix: [GradeId], season: Season) {
+  for edit link in @links { link = zeros }
+  for edit level in @levels { level = zeros }
+  @connect_sources(guide, season.degrees)
+  @connect_resistors(guide.resistors, season.degrees)
+  @connect_diodes(guide, mix, season)
+  @eliminate(guide)
+  @substitute(guide)
+}
+
+inline fn Drawn.at(self, degrees: F32) -> Row {
+  row(k => @value[k] * @drift[k].mul_add(degrees, 1.0))
+}
+
+inline fn Batch.connect_sources(edit self, guide: Recipe, degrees: F32) {
+  for index, rise in guide.wiring.rises {
+    (scale, volts) = (@parts[rise.part].at(degrees), guide.rise_volts[index])
+    offset = row(k => scale[k].mul_add(volts, @offsets[rise.base][k]))
+    store(edit @offsets[rise.node], offset)
+  }
+
+  for source in guide.currents {
+    scale = @parts[source.part].at(degrees)
+    @feed(source.ends, zeros, row(k => source.value * scale[k]))
+  }
+}
+
+inline fn Batch.connect_resistors(edit self, resistors: [Element], degrees: F32) {
+  for resistor in resistors {
+    drawn = @parts[resistor.part]
+
+    // This is the start of the series for 1 / (1 + drift), which is far quicker than a division.
+    conductance = row(k => {
+      drift = drawn.drift[k] * degrees
+      linear = (-drift).mul_add(drawn.value[k], drawn.value[k])
+      (drift * drift).mul_add(linear, linear)
+    })
+
+    add(edit @links[resistor.ends.link], conductance)
+    if resistor.ends.raised is not none { @feed(resistor.ends, conductance, zeros) }
+  }
+}
+
+inline fn Batch.connect_diodes(edit self, guide: Recipe, mix: [GradeId], season: Season) {
+  for index, diode in guide.diodes {
+    tangent = season.tangents[index]
+    scale = @parts[diode.part].at(season.degrees)
+    edit logarithm = @logarithms[index]
+    if guide.grades[mix[diode.part]].drift != 0.0 {
+      for k in 0..lanes { logarithm[k] = scale[k].ln() }
+    }
+
+    current = row(k => {
+      logarithm[k].mul_add(
+        tangent.forward,
+        scale[k].mul_add(-tangent.saturation, tangent.intercept),
+      )
+    })
+
+    add(edit @links[diode.ends.link], [tangent.slope; lanes])
+    @feed(diode.ends, [tangent.slope; lanes], current)
+  }
+}
+
+// Moves the current that a part carries when its two supernodes are at the same level.
+inline fn Batch.feed(edit self, ends: Ends, conductance: Row, current: Row) {
+  var flow = current
+  if ends.raised is some((from, to)) {
+    flow = row(k => conductance[k].mul_add(@offsets[from][k] - @offsets[to][k], current[k]))
+  }
+
+  add(edit @levels[ends.from], row(k => -flow[k]))
+  add(edit @levels[ends.to], flow)
+}
+
+inline fn Batch.eliminate(edit self, guide: Recipe) {
+  for index, star in guide.steps.stars {
+    var total = zeros
+    for link in @links[star.first..star.end] { total = row(k => total[k] + link[k]) }
+    resistance = row(k => 1.0 / total[k])
+    for bypass in star.bypasses {
+      through = row(k => @links[bypass.near][k] * (@links[bypass.far][k] * resistance[k]))
+      add(edit @links[bypass.direct], through)
+    }
+
+    own = row(k => @levels[index][k] * resistance[k])
+    store(edit @levels[index], own)
+    for at in star.first..star.end {
+      edit link = @links[at]
+      edit fed = @levels[guide.steps.far_ends[at]]
+      for k in 0..lanes { fed[k] = link[k].mul_add(own[k], fed[k]) }
+      for k in 0..lanes { link[k] *= resistance[k] }
+    }
+  }
+}
+
+inline fn Batch.substitute(edit self, guide: Recipe) {
+  store(edit @levels[guide.wiring.unknowns], zeros)
+  for index, star in reverse guide.steps.stars {
+    var level = row(k => @levels[index][k])
+    for at in star.first..star.end {
+      level = row(k => @links[at][k].mul_add(@levels[guide.steps.far_ends[at]][k], level[k]))
+    }
+
+    store(edit @levels[index], level)
+  }
+}
+
+inline fn Batch.volts(self, guide: Recipe, gauge: Gauge) -> Row {
+  row(k => @levels[guide.wiring.supernodes[gauge.node]][k] + @offsets[gauge.node][k])
+}
+
+inline fn Batch.judge(self, guide: Recipe, gauges: [Gauge], edit judged: [Verdict]) {
+  require judged.size == lanes
+
+  var inside = [u32(1); lanes], outside = [u32(0); lanes]
+  for gauge in gauges {
+    volts = @volts(guide, gauge)
+    for k in 0..lanes {
+      excess = gauge.excess(volts[k])
+      inside[k] = if excess < -gauge.error { inside[k] } else { 0 }
+      outside[k] = if excess > gauge.error { 1 } else { outside[k] }
+    }
+  }
+
+  for k in 0..lanes {
+    judged[k] = if outside[k] != 0 { :failed } else if inside[k] != 0 { :passed } else { :unsolved }
+  }
+}
+
+inline fn row(lane: fn(Int) -> F32) -> Row {
+  var made = zeros
+  for k in 0..lanes { made[k] = lane(k) }
+  made
+}
+
+inline fn add(edit sum: Row, added: Row) {
+  for k in 0..lanes { sum[k] += added[k] }
+}
+
+// A plain assignment to a row in a list would copy it through the stack.
+inline fn store(edit place: Row, stored: Row) {
+  for k in 0..lanes { place[k] = stored[k] }
+}

@@ -1,0 +1,45 @@
+import ./climate { Climate }
+import ./design { Design }
+import ./network { Network }
+import ./parser
+import ./plain
+import ./plan { Plan }
+import ./samples { Pick }
+import ./variation { Lot }
+
+// Returns the largest error that any test point allows for.
+fn expect_within_error(circuit: Design, seed: u64) -> F32? {
+  wiring = Network.of(circuit) catch _ { return none }
+  celsius = circuit.temperatures[Int(seed % 16) % circuit.temperatures.size]
+  setting = Climate(circuit, wiring, celsius)
+  guide = try Recipe.of(circuit, wiring, Plan(circuit, wiring), [setting])
+  (mix, keys) = (samples.any_mix(circuit, seed), Lot { seed, first: 0, size: 16 }.keys())
+  var batch = Batch.new(guide)
+  batch.draw(guide, mix, variation.fill_lanes<lanes>(keys))
+  batch.solve(guide, mix, guide.seasons[0])
+
+  spreads = variation.spreads(circuit, mix, celsius)
+  for k, key in keys {
+    values = spreads.map(spread => spread.value(key))
+    voltages = plain.solve(circuit, wiring, setting.junctions, values, setting.start)
+      else panic("it's unsolved")
+    for gauge in guide.seasons[0].gauges {
+      expect F64(batch.volts(guide, gauge)[k]).is_near(voltages[gauge.node], F64(gauge.error))
+    }
+  }
+
+  guide.seasons[0].gauges.map(gauge => gauge.error).max()
+}
+
+test "one step is good to a few millivolts in the examples" {
+  circuit = parser.parse(each(samples.sensor_bias, samples.board))
+  expect expect_within_error(circuit, 2) is some(error) and error < 0.003
+}
+
+test "it's within its error of the plain solver in a realistic circuit" (seed: u64) {
+  _ = expect_within_error(samples.realistic(seed), seed)
+}
+
+test "and in a wild one" (picks: List<Pick>, seed: u64) {
+  _ = expect_within_error(samples.generated(picks.first_items(4)), seed)
+}

@@ -1,0 +1,135 @@
+// What the quick solver does for each part, in single precision, and how far off it can be.
+import parallel
+import ./bounds { Bounds }
+import ./climate { Climate }
+import ./design { Design, Node }
+import ./network { Network }
+import ./plan { Link, Plan }
+
+// Where a part's current flows, from the supernode `from` to the supernode `to`.
+pub data Ends {
+  link: Link,
+  from: Size,
+  to: Size,
+
+  // Its own nodes, if a voltage source holds either of them away from its supernode's level.
+  raised: (Node, Node)?,
+}
+
+// `value` is a resistor's conductance or a current source's current. A diode's are in a Tangent.
+pub data Element { part: Size, ends: Ends, value: F32 }
+
+// The first guess gives a diode its nominal forward current, so every copy's tangent has the same
+// slope. At 0 volts, the tangent of one with s times the nominal saturation current carries
+// `intercept + forward * ln(s) - saturation * s`.
+pub data Tangent { slope: F32, intercept: F32, forward: F32, saturation: F32 }
+
+// A test point's limits, and the most that the quick voltage differs from the full solvers'.
+pub data Gauge { node: Node, low: F32, high: F32, error: F32 }
+
+// How far a voltage is beyond the nearer limit. It's negative between them.
+pub inline fn Gauge.excess(self, volts: F32) -> F32 {
+  (below, above) = (@low - volts, volts - @high)
+  if below > above { below } else { above }
+}
+
+// What depends on the temperature.
+pub data Season {
+  degrees: F32,  // above room temperature
+  tangents: List<Tangent>,
+  gauges: List<Gauge>,
+}
+
+pub data Scatter { tolerance: F32, drift: F32 }
+
+pub data Recipe {
+  wiring: Network,
+  steps: Plan,
+  grades: List<Scatter>,
+  rise_volts: List<F32>,  // for each of the wiring's rises
+  resistors: List<Element>,
+  currents: List<Element>,
+  diodes: List<Element>,
+  seasons: List<Season>,
+}
+
+// Returns none if the design has no bounds at some temperature.
+pub fn Recipe.of(circuit: Design, wiring: Network, steps: Plan, climates: [Climate]) -> Recipe? {
+  var made = Recipe {
+    wiring,
+    steps,
+    grades: circuit.grades.map(grade => Scatter {
+      tolerance: narrow(grade.tolerance),
+      drift: narrow(grade.drift),
+    }),
+    rise_volts: wiring.rises.map(rise => narrow(rise.sign * circuit.parts[rise.part].value)),
+    resistors: [],
+    currents: [],
+    diodes: [],
+    seasons: [],
+  }
+
+  for index, part in circuit.parts {
+    placement = steps.placements[index] else continue
+    is_raised = wiring.rises.any(rise => part.other_end(rise.node) is not none)
+    ends = Ends {
+      link: placement.link,
+      from: wiring.supernodes[part.from],
+      to: wiring.supernodes[part.to],
+      raised: if is_raised { (part.from, part.to) } else { none },
+    }
+
+    match part.kind {
+      :resistor =>
+        made.resistors.push(Element { part: index, ends, value: narrow(1.0 / part.value) })
+      :current_source =>
+        made.currents.push(Element { part: index, ends, value: narrow(part.value) })
+      :diode(_) => made.diodes.push(Element { part: index, ends, value: 0.0 })
+      :voltage_source => panic("both ends of a voltage source are in one supernode")
+    }
+  }
+
+  seasons = parallel.map(climates, setting => {
+    Bounds.of(circuit, wiring, steps, setting).map(known => Season(circuit, steps, setting, known))
+  })
+
+  for season in take seasons { made.seasons.push(try season) }
+  made
+}
+
+fn Season.new(circuit: Design, steps: Plan, setting: Climate, known: Bounds) -> Season {
+  placed = known.diodes.filter(one => steps.placements[one.junction.part] is not none)
+  Season {
+    degrees: narrow(setting.celsius - design.room_temperature),
+    tangents: placed.map(one => Tangent {
+      slope: narrow(known.branches[one.junction.part].conductance),
+      intercept: narrow(one.forward * (1.0 - one.volts * one.junction.per_volt)),
+      forward: narrow(one.forward),
+      saturation: narrow(one.saturation),
+    }),
+    gauges: gauges(circuit, setting, known),
+  }
+}
+
+// The most that rounding to single precision changes a number, as a fraction of it.
+pub const rounding = 6e-8
+
+fn gauges(circuit: Design, setting: Climate, known: Bounds) -> List<Gauge> {
+  drifts = circuit.grades.map(grade => grade.drift * (setting.celsius - design.room_temperature))
+
+  // The solver divides by a drift's factor with a series, which leaves out the fourth power.
+  series = drifts.map(drift => drift.powi(4)).max() else panic("there's an exact grade")
+  rounded = known.rounding_errors(rounding, series)
+  cut_short = known.first_step_errors()
+  circuit.test_points.map(point => Gauge {
+    node: point.node,
+    low: narrow(point.low),
+    high: narrow(point.high),
+    error: narrow(rounded[point.node] + cut_short[point.node] + known.settling_error()),
+  })
+}
+
+// Drops a number that's too small to matter, since subnormal ones are slow.
+fn narrow(number: F64) -> F32 {
+  if number.abs() < 1e-30 { 0.0 } else { F32(number) }
+}
