@@ -97,3 +97,21 @@ pub fn Bias.shortfall(self, forward: F64, miss: F64) -> F64 {
 
   forward * share / @stiffness(forward * growth)
 }
+
+// A conducting diode's voltage follows the logarithm of its saturation current. With this bend,
+// x / (1 + bend * x) follows ln(1 + x) closely, for every x up to `stray` either way.
+pub fn bend(stray: F64) -> F64 { 1.0 / (1.0 + (1.0 - stray * stray).sqrt()) }
+
+// The disturbance that the diode makes for each unit of x / (1 + bend * x), at these currents.
+pub fn Bias.leverage(self, forward: Span) -> Span {
+  (softest, stiffest) = (@stiffness(forward.low), @stiffness(forward.high))
+  conducted = Span.between(forward.low / softest, forward.high / stiffest)
+  leaked =
+    Span.between(@saturation * (1.0 - @stray) / stiffest, @saturation * (1.0 + @stray) / softest)
+
+  // The logarithm's slope against that curve is greatest at the two ends.
+  curve = bend(@stray)
+  misfit =
+    Span.between(4.0 * curve * (1.0 - curve), (1.0 + curve * @stray).powi(2) / (1.0 + @stray))
+  conducted.minus(leaked).times(misfit)
+}

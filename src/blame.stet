@@ -1,7 +1,10 @@
 // Finds the parts behind failures by reworking each failed copy, as a technician would: swap one
 // part for an exact one, and see whether the copy now passes.
 import ./bench { Bench, Counts }
-import ./design
+import ./design { GradeId }
+import ./quick
+import ./recipe { Recipe }
+import ./tally
 import ./variation { CopyKey, Lot }
 
 pub data Blame {
@@ -42,19 +45,47 @@ pub fn Blame.ranking(self) -> List<Int> {
 
 fn rework(rig: Bench, failed: [CopyKey]) -> Blame {
   listed = rig.circuit.listed_mix()
+  breaches = if rig.guide is some(guide) { deepest_breaches(guide, listed, failed) } else { [] }
   var cures = List.filled(listed.size, Size(0)), is_cured = List.filled(failed.size, false)
   for part, grade in listed {
     if grade == design.exact or failed.is_empty() { continue }
-    for index, verdict in rig.overall_verdicts(
-      design.regraded(listed, part, design.exact),
-      failed,
+    var curable = List.filled_by(failed.size, index => index)
+    if rig.guide is some(guide) {
+      // A part can't cure a copy that's further out than the part can move it.
+      steepest = guide.sway.steepest[part]
+      distance = guide.sway.distance(grade, design.exact)
+      curable.retain(index => breaches[index].depth <= steepest[breaches[index].point] * distance)
+    }
+
+    if curable.is_empty() { continue }
+    reworked = design.regraded(listed, part, design.exact)
+    for at in tally.positions_of(
+      :passed,
+      rig.overall_verdicts(reworked, curable.map(index => failed[index])),
     ) {
-      if verdict is :passed {
-        cures[part] += 1
-        is_cured[index] = true
-      }
+      cures[part] += 1
+      is_cured[curable[at]] = true
     }
   }
 
   Blame { failed: failed.size, cures, uncured: is_cured.count(cured => not cured) }
+}
+
+// A test point that's at least `depth` volts beyond a limit.
+data Breach { point: Size, depth: F32 }
+
+fn deepest_breaches(guide: Recipe, mix: [GradeId], failed: [CopyKey]) -> List<Breach> {
+  var deepest = List.filled(failed.size, Breach { point: 0, depth: 0.0 })
+  if failed.is_empty() { return deepest }
+  for season in guide.seasons {
+    for point, voltages in quick.voltages(guide, season, mix, failed) {
+      gauge = season.gauges[point]
+      for index, volts in voltages {
+        depth = gauge.excess(volts) - gauge.error
+        if depth > deepest[index].depth { deepest[index] = Breach { point, depth } }
+      }
+    }
+  }
+
+  deepest
 }

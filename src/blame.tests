@@ -51,3 +51,11 @@ test "a part cures a copy by bringing it right to its limit" {
 
   expect failed > 0 and assign(rig, lot).1 == Blame { failed, cures: [failed, 0], uncured: 0 }
 }
+
+test "skipping the parts that are too weak to cure a copy changes nothing" (seed: u64) {
+  var circuit = samples.realistic(seed)
+  mix = samples.any_mix(circuit, seed)
+  for index, edit part in circuit.parts { part.grade = mix[index] }
+  few = Lot { seed, first: 0, size: 12 }
+  expect assign(Bench(circuit), few) == assign(Bench(circuit, :plain), few)
+}

@@ -4,7 +4,7 @@
 // tangent. Following those disturbances bounds each part's voltage, and that in turn bounds what
 // Newton's method does. Nothing here is sampled or fitted. A design that can't be bounded, such as
 // one with unsolved copies, just has every copy solved in full.
-part accuracy
+part accuracy, slopes
 
 import ./bias { Bias, Swing }
 import ./climate { Climate }

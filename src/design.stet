@@ -91,6 +91,12 @@ pub fn Design.alternatives(self, grade: GradeId) -> List<GradeId> {
   ids.filter(id => @grades[id].family == @grades[grade].family)
 }
 
+// The most degrees between room temperature and any that a copy is tried at.
+pub fn Design.widest_swing(self) -> F64 {
+  swings = @temperatures.map(celsius => (celsius - room_temperature).abs())
+  swings.max() else panic("a design has a temperature")
+}
+
 // The most that a part's value can be off at this temperature, in any grade that it's sold in.
 pub fn Design.widest_stray(self, part: Part, celsius: F64) -> F64 {
   strays = @alternatives(part.grade).map(id => @grades[id].stray(celsius))

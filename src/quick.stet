@@ -42,6 +42,25 @@ pub simd fn verdicts(guide: Recipe, mix: [GradeId], keys: [CopyKey]) -> List<Lis
   found
 }
 
+// For each test point, returns each copy's voltage at one temperature.
+pub simd fn voltages(
+  guide: Recipe,
+  season: Season,
+  mix: [GradeId],
+  keys: [CopyKey],
+) -> List<List<F32>> {
+  var batch = Batch.new(guide), found = List.filled(season.gauges.size, List<F32>())
+  for first in 0..keys.size by lanes {
+    batch.draw(guide, mix, variation.fill_lanes<lanes>(keys[first..]))
+    batch.solve(guide, mix, season)
+    for point, gauge in season.gauges {
+      found[point].extend(batch.volts(guide, gauge).first_items(keys.size - first))
+    }
+  }
+
+  found
+}
+
 fn Batch.new(guide: Recipe) -> Batch {
   Batch {
     parts: List.filled(guide.steps.placements.size, Drawn { value: zeros, drift: zeros }),

@@ -3,6 +3,7 @@ import parallel
 import ./bounds { Bounds }
 import ./climate { Climate }
 import ./design { Design, Node }
+import ./influence { Influence, Trend }
 import ./network { Network }
 import ./plan { Link, Plan }
 
@@ -51,10 +52,19 @@ pub data Recipe {
   currents: List<Element>,
   diodes: List<Element>,
   seasons: List<Season>,
+  sway: Influence,
 }
 
 // Returns none if the design has no bounds at some temperature.
 pub fn Recipe.of(circuit: Design, wiring: Network, steps: Plan, climates: [Climate]) -> Recipe? {
+  studies = parallel.map(climates, setting => study(circuit, wiring, steps, setting))
+  var seasons = List<Season>(), trends = List<List<Trend>>()
+  for studied in take studies {
+    (season, by_point) = try studied
+    seasons.push(season)
+    trends.push(by_point)
+  }
+
   var made = Recipe {
     wiring,
     steps,
@@ -66,7 +76,8 @@ pub fn Recipe.of(circuit: Design, wiring: Network, steps: Plan, climates: [Clima
     resistors: [],
     currents: [],
     diodes: [],
-    seasons: [],
+    seasons,
+    sway: Influence(circuit, trends),
   }
 
   for index, part in circuit.parts {
@@ -89,12 +100,17 @@ pub fn Recipe.of(circuit: Design, wiring: Network, steps: Plan, climates: [Clima
     }
   }
 
-  seasons = parallel.map(climates, setting => {
-    Bounds.of(circuit, wiring, steps, setting).map(known => Season(circuit, steps, setting, known))
-  })
-
-  for season in take seasons { made.seasons.push(try season) }
   made
+}
+
+fn study(
+  circuit: Design,
+  wiring: Network,
+  steps: Plan,
+  setting: Climate,
+) -> (Season, List<Trend>)? {
+  known = try Bounds.of(circuit, wiring, steps, setting)
+  (Season(circuit, steps, setting, known), try influence.trends(circuit, known))
 }
 
 fn Season.new(circuit: Design, steps: Plan, setting: Climate, known: Bounds) -> Season {

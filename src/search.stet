@@ -64,8 +64,7 @@ fn losses_with_margin(target: Target, copies: Size) -> Int {
 
 // Gives each part the grade of its family that strays least at the harshest temperature.
 fn tightest_mix(circuit: Design) -> Mix {
-  swings = circuit.temperatures.map(celsius => (celsius - design.room_temperature).abs())
-  swing = swings.max() else panic("a design has a temperature")
+  swing = circuit.widest_swing()
   circuit.parts.map(part => {
     circuit.alternatives(part.grade).min_by(id => {
       circuit.grades[id].tolerance + circuit.grades[id].drift * swing

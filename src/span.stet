@@ -16,3 +16,16 @@ pub fn Span.largest(self) -> F64 { max(-@low, @high) }
 pub fn Span.join(self, other: Span) -> Span {
   Span { low: min(@low, other.low), high: max(@high, other.high) }
 }
+
+pub fn Span.center(self) -> F64 { (@low + @high) / 2.0 }
+
+pub fn Span.radius(self) -> F64 { (@high - @low) / 2.0 }
+
+pub fn Span.minus(self, other: Span) -> Span {
+  Span { low: @low - other.high, high: @high - other.low }
+}
+
+pub fn Span.times(self, other: Span) -> Span {
+  Span.between(@low * other.low, @low * other.high)
+    .join(Span.between(@high * other.low, @high * other.high))
+}

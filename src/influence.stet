@@ -1,0 +1,80 @@
+// How far a change of grade can move each test point, in any copy.
+import ./bounds { Bounds }
+import ./design { Design, GradeId }
+
+// A voltage moves by `center`, give or take `radius`, for each unit of a part's effect. A part
+// that's off by the fraction x has the effect x / (1 + bend * x).
+pub data Slope { center: F32, radius: F32, bend: F32 }
+
+// One test point at one temperature.
+pub data Trend {
+  nominal: F64,
+  error: F64,           // More than the full solvers can be off.
+  slopes: List<Slope>,  // for each part
+}
+
+// Returns one for each test point.
+pub fn trends(circuit: Design, known: Bounds) -> List<Trend>? {
+  bends = known.bends()
+
+  // The full solvers arrange their sums in another way, so this allows them 1,000 times as much.
+  rounded = known.rounding_errors(1000.0 * F64.epsilon(), 0.0)
+  var found = List<Trend>()
+  for point in circuit.test_points {
+    spans = try known.slopes(point.node)
+    slopes = List.filled_by(spans.size, part => Slope {
+      center: F32(spans[part].center()),
+
+      // The extra covers rounding, here and where slopes are used.
+      radius: F32(spans[part].radius() + 0.001 * spans[part].largest() + 1e-20),
+      bend: F32(bends[part]),
+    })
+
+    error = known.settling_error() + rounded[point.node]
+    found.push(Trend { nominal: known.nominal[point.node], error, slopes })
+  }
+
+  found
+}
+
+pub type Influence {
+  // For each temperature, and each test point.
+  pub readonly trends: List<List<Trend>>,
+
+  // For each part, and each test point, the most volts for each unit of the fraction it's off by.
+  pub readonly steepest: List<List<F32>>,
+
+  // Each grade's tolerance, and its drift at the harshest temperature.
+  extremes: List<(F32, F32)>,
+}
+
+pub fn Influence.new(circuit: Design, take by_temperature: List<List<Trend>>) -> Influence {
+  swing = circuit.widest_swing()
+  steepest = List.filled_by(circuit.parts.size, part => {
+    stray = F32(circuit.widest_stray(circuit.parts[part], design.room_temperature + swing))
+    var most = List.filled(circuit.test_points.size, F32(0))
+    for by_point in by_temperature {
+      for point, trend in by_point {
+        most[point] = max(most[point], trend.slopes[part].steepest(stray))
+      }
+    }
+
+    most
+  })
+
+  extremes = circuit.grades.map(grade => (F32(grade.tolerance), F32(grade.drift * swing)))
+  Influence { trends: by_temperature, steepest, extremes }
+}
+
+fn Slope.steepest(self, stray: F32) -> F32 {
+  (@center.abs() + @radius) / (1.0 - @bend * stray).powi(2)
+}
+
+// The most that a part's value changes between two grades, as a fraction of its nominal value.
+pub fn Influence.distance(self, from: GradeId, to: GradeId) -> F32 {
+  ((tolerance, drift), (new_tolerance, new_drift)) = (@extremes[from], @extremes[to])
+  rounding = F32.epsilon() * (tolerance + drift + new_tolerance + new_drift)
+  (new_tolerance - tolerance).abs() * (1.0 + new_drift)
+    + (new_drift - drift).abs() * (1.0 + tolerance)
+    + rounding
+}
