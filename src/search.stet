@@ -4,30 +4,17 @@
 // It tries every mix on the same copies, so that the difference between two mixes isn't noise. But
 // that also favors a mix that's lucky on those copies, so nothing here is advice until it has been
 // confirmed on others. It's a local search, and may miss the very cheapest mix.
+import ./allowance { Allowance }
 import ./bench { Bench }
 import ./design { Design, GradeId, Mix, Money }
-import ./tally { Tally, Target }
+import ./ledger { Ledger }
+import ./tally { Tally }
 import ./variation { Lot }
-
-// A mix is first tried on this many copies, which is enough to rule out most bad ones.
-const pilot_size = 2048
-
-// How many standard deviations a mix has to be above the target, so that it's likely to be
-// confirmed. Two are too few, since the best of hundreds of mixes is usually a lucky one.
-const margin = 3.0
 
 // How many of the savings that the first descent missed get a descent of their own.
 const restarts = 3
 
-// A copy is lost if it fails or is unsolved.
-type Search {
-  rig: read Bench,
-  lot: Lot,
-  allowed_losses: Size,
-
-  // The losses of each mix that was tried, or none if it had too many.
-  tried: Map<Mix, Size?>,
-}
+type Search { rig: read Bench, lot: Lot, allowed: Allowance, tried: Ledger }
 
 // Buying one part in another grade.
 data Move { part: Size, grade: GradeId }
@@ -48,18 +35,7 @@ pub fn propose(rig: Bench, lot: Lot, listed: Tally) -> List<Mix> {
 }
 
 fn Search.new(rig: Bench, lot: Lot, listed: Tally) -> Search {
-  // A mix needs no margin if it does as well as listed grades that meet the target.
-  accepted = if listed.meets(rig.circuit.target) { listed.built - listed.passed } else { 0 }
-  allowed_losses = max(accepted, losses_with_margin(rig.circuit.target, lot.size))
-  Search { rig, lot, allowed_losses, tried: Map() }
-}
-
-// This is negative if the lot is too small to show a margin.
-fn losses_with_margin(target: Target, copies: Size) -> Int {
-  passes = tally.passes_needed(target, copies)
-  losses = F64(copies - passes)
-  deviation = (losses * F64(passes) / F64(copies)).sqrt()
-  (losses - margin * deviation).floor().to_int() else panic("a lot isn't empty")
+  Search { rig, lot, allowed: Allowance(rig.circuit.target, listed), tried: Ledger(rig.circuit) }
 }
 
 // Gives each part the grade of its family that strays least at the harshest temperature.
@@ -74,9 +50,10 @@ fn tightest_mix(circuit: Design) -> Mix {
 
 // Every move that changes the mix.
 fn moves_from(circuit: Design, mix: [GradeId]) -> List<Move> {
+  families = List.filled_by(circuit.grades.size, grade => circuit.alternatives(grade))
   var moves = List<Move>()
   for part, current in mix {
-    for grade in circuit.alternatives(current) {
+    for grade in families[current] {
       if grade != current { moves.push(Move { part, grade }) }
     }
   }
@@ -84,23 +61,32 @@ fn moves_from(circuit: Design, mix: [GradeId]) -> List<Move> {
   moves
 }
 
+// A move, and what it saved for each copy that it lost when it was last measured, on this `turn`.
+data Offer { move: Move, merit: F64, turn: Size }
+
+fn Offer.is_before(self, other: Offer) -> Bool {
+  @merit > other.merit or (@merit == other.merit and @turn < other.turn)
+}
+
 // Takes the move that saves most for each copy that it loses, until none is left within the allowed
 // losses. The part `held` keeps its grade. Returns none if `start` itself loses too many.
 fn Search.loosen(edit self, start: [GradeId], held: Size?) -> Mix? {
   var mix = copy start, losses = try @losses(start)
 
-  // A move seldom gets better as others are taken, so only the leader's merit is measured again.
-  var queue = moves_from(@rig.circuit, mix).map(move => (move, F64.infinity()))
-  while queue.find_max_by(((_, merit)) => merit) is some(leader) {
-    (move, _) = queue.remove(leader)
+  // Every move is measured once. It seldom gets better as others are taken, so after that only the
+  // leader's merit is measured again.
+  moves = moves_from(@rig.circuit, mix)
+  var offers = Heap<Offer>(), turn: Size = 0
+  while (moves.get(turn) else offers.pop(Offer.is_before)?.move) is some(move) {
+    turn += 1
     saving = move.saving(@rig.circuit, mix)
     if saving <= 0 or held == move.part { continue }
 
     next = design.regraded(mix, move.part, move.grade)
     next_losses = @losses(next) else continue
     merit = F64(saving.units) / F64(max(next_losses - losses, 0) + 1)
-    if queue.any(((_, other)) => other > merit) {
-      queue.push((move, merit))
+    if turn < moves.size or (offers.peek() is some(leader) and leader.merit > merit) {
+      offers.push(Offer { move, merit, turn }, Offer.is_before)
     } else {
       mix = next
       losses = next_losses
@@ -131,19 +117,25 @@ fn Search.restart(edit self, best: [GradeId]) -> Mix {
 
 // Buys one part in a better grade and loosens the others, for as long as that lowers the cost.
 fn Search.trade(edit self, start: [GradeId]) {
-  var best = copy start, has_improved = true
+  var best = copy start, has_improved = true, fruitless = Set<Move>()
   while has_improved {
     has_improved = false
     for move in moves_from(@rig.circuit, best) {
-      tightened = design.regraded(best, move.part, move.grade)
-      if not @loses_fewer(tightened, best) { continue }
-      traded = @loosen(tightened, held: move.part) else continue
-      if @rig.circuit.cost(traded) < @rig.circuit.cost(best) {
-        best = traded
-        has_improved = true
-      }
+      if fruitless.has(move) { continue }
+      fruitless.add(move)
+      best = @try_trade(best, move) else continue
+      has_improved = true
+      fruitless.clear()
     }
   }
+}
+
+// Returns none unless the trade lowers the cost.
+fn Search.try_trade(edit self, best: [GradeId], move: Move) -> Mix? {
+  tightened = design.regraded(best, move.part, move.grade)
+  if not @loses_fewer(tightened, best) { return none }
+  traded = try @loosen(tightened, held: move.part)
+  if @rig.circuit.cost(traded) < @rig.circuit.cost(best) { traded } else { none }
 }
 
 fn Search.loses_fewer(edit self, mix: [GradeId], other: [GradeId]) -> Bool {
@@ -152,22 +144,20 @@ fn Search.loses_fewer(edit self, mix: [GradeId], other: [GradeId]) -> Bool {
 
 // Returns none if the mix loses too many copies.
 fn Search.losses(edit self, mix: [GradeId]) -> Size? {
-  if @tried.get(mix) is some(known) { return known }
+  if @tried.find(mix) is some(known) { return known }
   measured = @measure(mix)
-  @tried[mix] = measured
+  @tried.record(mix, measured)
   measured
 }
 
 fn Search.measure(self, mix: [GradeId]) -> Size? {
-  if @lot.size > 2 * pilot_size {
-    // A mix that's good enough goes over this bound less than once in 10,000 pilots.
-    expected = F64(@allowed_losses) * F64(pilot_size) / F64(@lot.size)
-    pilot = @rig.run(mix, Lot { ..@lot, size: pilot_size }).overall
-    if F64(pilot.built - pilot.passed) > expected + 4.0 * expected.sqrt() + 4.0 { return none }
+  if @allowed.pilot_size > 0 {
+    pilot = @rig.run(mix, Lot { ..@lot, size: @allowed.pilot_size }).overall
+    if pilot.built - pilot.passed > @allowed.pilot_losses { return none }
   }
 
   losses = @lot.size - @rig.run(mix, @lot).overall.passed
-  if losses <= @allowed_losses { losses } else { none }
+  if losses <= @allowed.losses { losses } else { none }
 }
 
 // The cheapest mix, and then fallbacks that lose no more copies than those before them. Each fresh
@@ -175,15 +165,12 @@ fn Search.measure(self, mix: [GradeId]) -> Size? {
 fn Search.shortlist(self) -> List<Mix> {
   circuit = @rig.circuit
   listed_cost = circuit.cost(circuit.listed_mix())
-  var good = @tried.filter_map((mix, losses) => (circuit.cost(mix), try losses, copy mix))
-  good.sort()
-
-  var shortlist = List<Mix>(), fewest = @allowed_losses, rank = 0
-  for (cost, losses, mix) in good {
+  var shortlist = List<Mix>(), fewest = @allowed.losses, rank = 0
+  for (cost, losses, mix) in @tried.good_mixes(circuit) {
     if cost >= listed_cost or losses > fewest { continue }
     fewest = losses
     rank += 1
-    if rank.is_power_of_two() { shortlist.push(mix) }
+    if rank.is_power_of_two() { shortlist.push(@tried.unpack(mix)) }
   }
 
   shortlist

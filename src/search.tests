@@ -1,3 +1,4 @@
+import ./plain_search
 import ./samples
 
 const lot = Lot { seed: 1, first: 0, size: 160 }
@@ -82,7 +83,10 @@ test "a restart finds a saving that needs two other parts tightened" {
   expect rig.circuit.grades[search.restart(listed)[2]].name == "rough"
 }
 
-test "the margin is three standard deviations" {
-  expect losses_with_margin(99, 10_000) == 70
-  expect losses_with_margin(100, 10_000) == 0 and losses_with_margin(0, 10_000) == 10_000
+test "the proposals are the plain search's" (seed: u64) {
+  set_time_limit(120s)
+  rig = Bench(samples.realistic(seed))
+  few = Lot { seed, first: 5, size: 96 }
+  listed = rig.run(rig.circuit.listed_mix(), few).overall
+  expect propose(rig, few, listed) == plain_search.propose(rig, few, listed)
 }
