@@ -9,6 +9,8 @@ pub data Slope { center: F32, radius: F32, bend: F32 }
 // One test point at one temperature.
 pub data Trend {
   nominal: F64,
+  low: F32,  // The limits, less the nominal voltage.
+  high: F32,
   error: F64,           // More than the full solvers can be off.
   slopes: List<Slope>,  // for each part
 }
@@ -31,7 +33,9 @@ pub fn trends(circuit: Design, known: Bounds) -> List<Trend>? {
     })
 
     error = known.settling_error() + rounded[point.node]
-    found.push(Trend { nominal: known.nominal[point.node], error, slopes })
+    nominal = known.nominal[point.node]
+    (low, high) = (F32(point.low - nominal), F32(point.high - nominal))
+    found.push(Trend { nominal, low, high, error, slopes })
   }
 
   found

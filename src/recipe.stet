@@ -41,7 +41,13 @@ pub data Season {
   gauges: List<Gauge>,
 }
 
+// A grade's tolerance, and its drift for each degree.
 pub data Scatter { tolerance: F32, drift: F32 }
+
+// The most that a value drifts over this many degrees, as a fraction of the nominal value.
+pub fn Scatter.drifted(self, degrees: F32) -> F32 { (1.0 + @tolerance) * @drift * degrees.abs() }
+
+pub fn Scatter.stray(self, degrees: F32) -> F32 { @tolerance + @drifted(degrees) }
 
 pub data Recipe {
   wiring: Network,
