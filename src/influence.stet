@@ -15,6 +15,12 @@ pub data Trend {
   slopes: List<Slope>,  // for each part
 }
 
+// How far a voltage is beyond the nearer limit, given how far it's above the nominal one.
+pub inline fn Trend.excess(self, deviation: F32) -> F32 {
+  (below, above) = (@low - deviation, deviation - @high)
+  if below > above { below } else { above }
+}
+
 // Returns one for each test point.
 pub fn trends(circuit: Design, known: Bounds) -> List<Trend>? {
   bends = known.bends()
@@ -48,6 +54,9 @@ pub type Influence {
   // For each part, and each test point, the most volts for each unit of the fraction it's off by.
   pub readonly steepest: List<List<F32>>,
 
+  // For each test point, the least room between its nominal voltage and a limit.
+  pub readonly rooms: List<F32>,
+
   // Each grade's tolerance, and its drift at the harshest temperature.
   extremes: List<(F32, F32)>,
 }
@@ -66,8 +75,13 @@ pub fn Influence.new(circuit: Design, take by_temperature: List<List<Trend>>) ->
     most
   })
 
+  var rooms = List.filled(circuit.test_points.size, F32.infinity())
+  for by_point in by_temperature {
+    for point, trend in by_point { rooms[point] = min(rooms[point], -trend.excess(0.0)) }
+  }
+
   extremes = circuit.grades.map(grade => (F32(grade.tolerance), F32(grade.drift * swing)))
-  Influence { trends: by_temperature, steepest, extremes }
+  Influence { trends: by_temperature, steepest, rooms, extremes }
 }
 
 fn Slope.steepest(self, stray: F32) -> F32 {
@@ -81,4 +95,9 @@ pub fn Influence.distance(self, from: GradeId, to: GradeId) -> F32 {
   (new_tolerance - tolerance).abs() * (1.0 + new_drift)
     + (new_drift - drift).abs() * (1.0 + tolerance)
     + rounding
+}
+
+// The most that a test point moves when a part changes grade.
+pub fn Influence.reach(self, part: Size, point: Size, from: GradeId, to: GradeId) -> F32 {
+  @steepest[part][point] * @distance(from, to)
 }

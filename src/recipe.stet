@@ -49,6 +49,12 @@ pub fn Scatter.drifted(self, degrees: F32) -> F32 { (1.0 + @tolerance) * @drift 
 
 pub fn Scatter.stray(self, degrees: F32) -> F32 { @tolerance + @drifted(degrees) }
 
+// The fraction by which a part is off, given its first draw, and its second times the degrees.
+pub inline fn Scatter.fraction(self, error: F32, drift: F32) -> F32 {
+  at_room = @tolerance * error
+  (@drift * drift).mul_add(1.0 + at_room, at_room)
+}
+
 pub data Recipe {
   wiring: Network,
   steps: Plan,

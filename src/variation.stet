@@ -33,8 +33,11 @@ pub type CopyKey = u64
 pub simd fn Lot.keys(self) -> List<CopyKey> {
   claim result.size == @size
 
-  origin = scramble(@seed)
-  List.filled_by(@size, index => scramble(origin +% u64(@first + index) *% golden_step))
+  List.filled_by(@size, position => @key(position))
+}
+
+pub inline fn Lot.key(self, position: Size) -> CopyKey {
+  scramble(scramble(@seed) +% u64(@first + position) *% golden_step)
 }
 
 // The range of one part's value, at one grade and temperature.
