@@ -1,7 +1,7 @@
 // Builds lots of copies of a design, tries each copy at every temperature, and counts the verdicts.
 import parallel
 import ./climate { Climate }
-import ./design { Design, GradeId }
+import ./design { Design, GradeId, Node }
 import ./network { Network }
 import ./plain
 import ./plan { Plan }
@@ -130,6 +130,22 @@ fn Bench.verdicts_in(self, setting: Climate, mix: [GradeId], keys: [CopyKey]) ->
       plain.judge(@circuit.test_points, solution)
     })
   }
+}
+
+// Solves each copy in full at one temperature, and returns its voltage at the node beside its key.
+pub fn Bench.probe(
+  self,
+  temperature: Size,
+  mix: [GradeId],
+  probes: [(CopyKey, Node)],
+) -> List<F64> {
+  require @guide is not none
+
+  setting = @climates[temperature]
+  spreads = variation.spreads(@circuit, mix, setting.celsius)
+  vector.probe(@circuit, @wiring, @steps, setting, spreads, probes).map(volts => {
+    volts else panic("every copy of a design that has bounds is solved")
+  })
 }
 
 fn combine(by_temperature: [List<Verdict>], copies: Size) -> List<Verdict> {

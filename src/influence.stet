@@ -101,3 +101,14 @@ pub fn Influence.distance(self, from: GradeId, to: GradeId) -> F32 {
 pub fn Influence.reach(self, part: Size, point: Size, from: GradeId, to: GradeId) -> F32 {
   @steepest[part][point] * @distance(from, to)
 }
+
+// The most that each test point moves between two mixes, which differ in the `changed` parts.
+pub fn Influence.reaches(self, from: [GradeId], to: [GradeId], changed: [Size]) -> List<F32> {
+  var reaches = List.filled(@rooms.size, F32(0))
+  for part in changed {
+    distance = @distance(from[part], to[part])
+    for point, steepness in @steepest[part] { reaches[point] += steepness * distance }
+  }
+
+  reaches
+}

@@ -61,6 +61,26 @@ pub simd fn voltages(
   found
 }
 
+// Returns each copy's voltage at a test point of its own.
+pub simd fn probe(
+  guide: Recipe,
+  season: Season,
+  mix: [GradeId],
+  keys: [CopyKey],
+  points: [Size],
+) -> List<F32> {
+  var batch = Batch.new(guide), found = List<F32>()
+  for first in 0..keys.size by lanes {
+    batch.draw(guide, mix, variation.fill_lanes<lanes>(keys[first..]))
+    batch.solve(guide, mix, season)
+    for k, point in points[first..].first_items(lanes) {
+      found.push(batch.volts(guide, season.gauges[point])[k])
+    }
+  }
+
+  found
+}
+
 fn Batch.new(guide: Recipe) -> Batch {
   Batch {
     parts: List.filled(guide.steps.placements.size, Drawn { value: zeros, drift: zeros }),

@@ -2,7 +2,7 @@
 import parallel
 import ./bounds { Bounds }
 import ./climate { Climate }
-import ./design { Design, Node }
+import ./design { Design, GradeId, Node }
 import ./influence { Influence, Trend }
 import ./network { Network }
 import ./plan { Link, Plan }
@@ -49,6 +49,11 @@ pub fn Scatter.drifted(self, degrees: F32) -> F32 { (1.0 + @tolerance) * @drift 
 
 pub fn Scatter.stray(self, degrees: F32) -> F32 { @tolerance + @drifted(degrees) }
 
+// Says that this grade is no looser than the other, in either way.
+pub fn Scatter.is_within(self, other: Scatter) -> Bool {
+  @tolerance <= other.tolerance and @drift <= other.drift
+}
+
 // The fraction by which a part is off, given its first draw, and its second times the degrees.
 pub inline fn Scatter.fraction(self, error: F32, drift: F32) -> F32 {
   at_room = @tolerance * error
@@ -59,7 +64,8 @@ pub data Recipe {
   wiring: Network,
   steps: Plan,
   grades: List<Scatter>,
-  rise_volts: List<F32>,  // for each of the wiring's rises
+  families: List<List<GradeId>>,  // for each grade, all those in its family
+  rise_volts: List<F32>,          // for each of the wiring's rises
   resistors: List<Element>,
   currents: List<Element>,
   diodes: List<Element>,
@@ -84,6 +90,7 @@ pub fn Recipe.of(circuit: Design, wiring: Network, steps: Plan, climates: [Clima
       tolerance: narrow(grade.tolerance),
       drift: narrow(grade.drift),
     }),
+    families: List.filled_by(circuit.grades.size, grade => circuit.alternatives(grade)),
     rise_volts: wiring.rises.map(rise => narrow(rise.sign * circuit.parts[rise.part].value)),
     resistors: [],
     currents: [],

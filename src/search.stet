@@ -8,13 +8,14 @@ import ./allowance { Allowance }
 import ./bench { Bench }
 import ./design { Design, GradeId, Mix, Money }
 import ./ledger { Ledger }
+import ./scout { Scout }
 import ./tally { Tally }
 import ./variation { Lot }
 
 // How many of the savings that the first descent missed get a descent of their own.
 const restarts = 3
 
-type Search { rig: read Bench, lot: Lot, allowed: Allowance, tried: Ledger }
+type Search { rig: read Bench, lot: Lot, allowed: Allowance, tried: Ledger, counter: Scout? }
 
 // Buying one part in another grade.
 data Move { part: Size, grade: GradeId }
@@ -35,7 +36,8 @@ pub fn propose(rig: Bench, lot: Lot, listed: Tally) -> List<Mix> {
 }
 
 fn Search.new(rig: Bench, lot: Lot, listed: Tally) -> Search {
-  Search { rig, lot, allowed: Allowance(rig.circuit.target, listed), tried: Ledger(rig.circuit) }
+  allowed = Allowance(rig.circuit.target, listed)
+  Search { rig, lot, allowed, tried: Ledger(rig.circuit), counter: Scout.of(rig, lot, allowed) }
 }
 
 // Gives each part the grade of its family that strays least at the harshest temperature.
@@ -72,6 +74,7 @@ fn Offer.is_before(self, other: Offer) -> Bool {
 // losses. The part `held` keeps its grade. Returns none if `start` itself loses too many.
 fn Search.loosen(edit self, start: [GradeId], held: Size?) -> Mix? {
   var mix = copy start, losses = try @losses(start)
+  if held is none { @settle(mix) }
 
   // Every move is measured once. It seldom gets better as others are taken, so after that only the
   // leader's merit is measured again.
@@ -83,13 +86,14 @@ fn Search.loosen(edit self, start: [GradeId], held: Size?) -> Mix? {
     if saving <= 0 or held == move.part { continue }
 
     next = design.regraded(mix, move.part, move.grade)
-    next_losses = @losses(next) else continue
+    next_losses = @losses(next, move.part) else continue
     merit = F64(saving.units) / F64(max(next_losses - losses, 0) + 1)
     if turn < moves.size or (offers.peek() is some(leader) and leader.merit > merit) {
       offers.push(Offer { move, merit, turn }, Offer.is_before)
     } else {
       mix = next
       losses = next_losses
+      @settle(mix)
     }
   }
 
@@ -132,6 +136,7 @@ fn Search.trade(edit self, start: [GradeId]) {
 
 // Returns none unless the trade lowers the cost.
 fn Search.try_trade(edit self, best: [GradeId], move: Move) -> Mix? {
+  @settle(best)
   tightened = design.regraded(best, move.part, move.grade)
   if not @loses_fewer(tightened, best) { return none }
   traded = try @loosen(tightened, held: move.part)
@@ -143,14 +148,28 @@ fn Search.loses_fewer(edit self, mix: [GradeId], other: [GradeId]) -> Bool {
 }
 
 // Returns none if the mix loses too many copies.
-fn Search.losses(edit self, mix: [GradeId]) -> Size? {
+fn Search.losses(edit self, mix: [GradeId], latest: Size? = none) -> Size? {
   if @tried.find(mix) is some(known) { return known }
-  measured = @measure(mix)
+  measured = @measure(mix, latest)
   @tried.record(mix, measured)
   measured
 }
 
-fn Search.measure(self, mix: [GradeId]) -> Size? {
+// Says that the next mixes will be close to this good one.
+fn Search.settle(edit self, mix: [GradeId]) {
+  edit counter = @counter else return
+  counter.settle(mix) catch _ { @counter = none }
+}
+
+fn Search.measure(edit self, mix: [GradeId], latest: Size?) -> Size? {
+  edit counter = @counter else return @measure_in_full(mix)
+  counter.losses(mix, latest) catch _ {
+    @counter = none
+    @measure_in_full(mix)
+  }
+}
+
+fn Search.measure_in_full(self, mix: [GradeId]) -> Size? {
   if @allowed.pilot_size > 0 {
     pilot = @rig.run(mix, Lot { ..@lot, size: @allowed.pilot_size }).overall
     if pilot.built - pilot.passed > @allowed.pilot_losses { return none }

@@ -162,12 +162,19 @@ simd fn Pass.keep(self, keys: [CopyKey]) -> List<u32> {
 }
 
 inline fn Draws.draw(edit self, keys: [CopyKey; lanes], part: Size) {
+  var errors: Row = [0.0; lanes], drifts: Row = [0.0; lanes]
+  for k in 0..lanes { (errors[k], drifts[k]) = variation.rough_draw(keys[k], part) }
+  split(errors, edit @errors)
+  split(drifts, edit @drifts)
+}
+
+inline fn split(draws: Row, edit sides: [Row; 2]) {
   for k in 0..lanes {
-    (error, drift) = variation.rough_draw(keys[k], part)
-    @errors[0][k] = if error > 0.0 { error } else { 0.0 }
-    @errors[1][k] = if error > 0.0 { 0.0 } else { -error }
-    @drifts[0][k] = if drift > 0.0 { drift } else { 0.0 }
-    @drifts[1][k] = if drift > 0.0 { 0.0 } else { -drift }
+    sides[0][k] = if draws[k] > 0.0 { draws[k] } else { 0.0 }
+  }
+
+  for k in 0..lanes {
+    sides[1][k] = (if draws[k] > 0.0 { draws[k] } else { 0.0 }) - draws[k]
   }
 }
 

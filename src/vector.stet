@@ -61,6 +61,28 @@ pub simd fn verdicts(
   found
 }
 
+// Returns each copy's voltage at the node beside its key, or none if it's unsolved.
+pub simd fn probe(
+  circuit: Design,
+  wiring: Network,
+  steps: Plan,
+  setting: Climate,
+  spreads: [Spread],
+  probes: [(CopyKey, Node)],
+) -> List<F64?> {
+  var batch = Batch.new(circuit, steps, setting), found = List<F64?>()
+  for group in probes.chunks(lanes) {
+    keys = variation.fill_lanes<lanes>(group.map(((key, _)) => key))
+    batch.build(circuit, wiring, steps, spreads, keys)
+    solved = batch.solve(wiring, steps, setting)
+    for k, (_, node) in group {
+      found.push(if solved[k] == 0 { none } else { batch.voltages[node][k] })
+    }
+  }
+
+  found
+}
+
 inline fn judge(points: [TestPoint], voltages: [Row], solved: Flags) -> [Verdict; lanes] {
   claim every k in 0..lanes { (result[k] is :unsolved) == (solved[k] == 0) }
   claim every k in 0..lanes {

@@ -15,13 +15,8 @@ type Lane = Int where 0 <= it < lanes
 // Voltages at one temperature, less the nominal one.
 data Reading { volts: Row, error: Row }
 
-// A row of copies, by their positions in the lot. `present` and `failing` have a bit for each lane.
-data Group {
-  positions: [u32; lanes],
-  present: u16,
-  failing: u16 = 0,
-  clearance: F32 = 0.0,  // Every verdict is sure, unless a voltage moves by this much.
-}
+// A row of copies, by their positions in the lot, in order.
+data Group { positions: [u32; lanes], present: u16 }
 
 pub type Watch {
   lot: Lot,
@@ -31,14 +26,15 @@ pub type Watch {
   // The mix that the readings are for.
   pub readonly anchor: Mix,
   groups: List<Group> = [],
+  clearances: List<F32> = [],  // for each group, how far its voltages are sure to be within limits
   readings: List<Reading> = [],  // for each group, one for each of those temperatures
 }
 
 // A voltage that may be on either side of a limit. `slot` and `lane` say where its reading is.
 pub data Doubt { position: u32, point: Size, season: Size, error: F32, slot: Size, lane: Lane }
 
-// The positions of copies that are sure to fail, and the voltages that have to be solved for.
-pub data Findings { failing: List<u32> = [], doubts: List<Doubt> = [] }
+// The copies that are sure to fail, and the voltages that have to be solved for.
+pub data Findings { failures: List<Failure> = [], doubts: List<Doubt> = [] }
 
 // A copy whose voltage at a test point is at least `depth` beyond a limit.
 pub data Failure { position: u32, point: Size, depth: F32 }
@@ -52,7 +48,9 @@ pub fn Watch.load(self) -> Size { @readings.size * lanes }
 
 // A change of mix, which moves no voltage by more than `reach`. Parts that barely matter aren't
 // among the `changes`, and only add `blur` to every error.
-data Shift { changes: List<Change>, blur: F32, reach: F32 }
+pub type Shift { changes: List<Change>, blur: F32, reach: F32 }
+
+pub fn Shift.still() -> Shift { Shift { changes: [], blur: 0.0, reach: 0.0 } }
 
 data Change { part: Size, from: Scatter, to: Scatter }
 
@@ -60,6 +58,11 @@ data Change { part: Size, from: Scatter, to: Scatter }
 // shift, or of the room between the nominal voltage and a limit.
 const faint_beside_others: F32 = 0.2
 const faint_beside_room: F32 = 0.0003
+
+// `changed` has the parts in which the mix differs from the anchor.
+pub fn Watch.shift_to(self, guide: Recipe, mix: [GradeId], changed: [Size]) -> Shift {
+  @shift(guide, @anchor, mix, changed)
+}
 
 fn Watch.shift(self, guide: Recipe, from: [GradeId], to: [GradeId], changed: [Size]) -> Shift {
   sway = guide.sway
@@ -85,8 +88,8 @@ fn Watch.shift(self, guide: Recipe, from: [GradeId], to: [GradeId], changed: [Si
   shift
 }
 
-// Starts to follow these copies, and adds what's known of them in the anchor's mix to `found`.
-pub simd fn Watch.admit(edit self, guide: Recipe, positions: [u32], edit found: Findings) {
+// Starts to follow these copies, which come after any that it has.
+pub simd fn Watch.admit(edit self, guide: Recipe, positions: [u32]) {
   all_exact = List.filled(@anchor.size, design.exact)
   shift = @shift(guide, all_exact, @anchor, design.differences(all_exact, @anchor))
   for copies in positions.chunks(lanes) {
@@ -98,63 +101,49 @@ pub simd fn Watch.admit(edit self, guide: Recipe, positions: [u32], edit found: 
       @readings.push(Reading { volts: [0.0; lanes], error: [error; lanes] })
     }
 
-    index = @groups.size - 1
-    @update(guide, index, shift)
-    @report(guide, index, @readings_of(index), edit found)
+    @clearances.push(0.0)
+    @update(guide, @groups.size - 1, shift)
   }
 }
 
-// Makes `mix` the anchor. `changed` has the parts in which the two differ.
-pub simd fn Watch.move_to(edit self, guide: Recipe, mix: [GradeId], changed: [Size]) {
-  if not @groups.is_empty() {
-    shift = @shift(guide, @anchor, mix, changed)
+// Makes `mix` the anchor.
+pub simd fn Watch.move_to(edit self, guide: Recipe, mix: [GradeId]) {
+  if not @groups.is_empty() and @anchor != mix {
+    shift = @shift_to(guide, mix, design.differences(@anchor, mix))
     for index in 0..@groups.size { @update(guide, index, shift) }
   }
 
-  for part in changed { @anchor[part] = mix[part] }
+  @anchor.copy_from(mix)
 }
 
-// Adds what's known of the copies in `mix` to `found`, and leaves the anchor where it is.
+// Adds to `found` what a shift would do to the copies that were admitted from `start` up to `end`.
 pub simd fn Watch.preview(
   self,
   guide: Recipe,
-  mix: [GradeId],
-  changed: [Size],
+  shift: Shift,
+  start: Size,
+  end: Size,
   edit found: Findings,
 ) {
-  if @groups.is_empty() { return }
-  shift = @shift(guide, @anchor, mix, changed)
   var moved = List<Reading>()
-  for index, group in @groups {
-    if group.clearance > shift.reach {
-      each_lane(group.failing, lane => found.failing.push(group.positions[lane]))
-      continue
-    }
-
+  first = @groups.partition_point(group => group.positions[0] < start)
+  for index in first..@groups.partition_point(group => group.positions[0] < end) {
+    if @clearances[index] > shift.reach { continue }
     moved.clear()
     moved.extend(@readings_of(index))
-    apply(guide, @lot, @point, @seasons, group, shift, edit moved)
+    apply(guide, @lot, @point, @seasons, @groups[index], shift, edit moved)
     @report(guide, index, moved, edit found)
   }
 }
 
 // Records a voltage that was solved for in the anchor's mix.
 pub simd fn Watch.correct(edit self, guide: Recipe, doubt: Doubt, volts: F64, error: F32) {
-  deviation = F32(volts - guide.sway.trends[doubt.season][@point].nominal)
+  trend = guide.sway.trends[doubt.season][@point]
+  deviation = F32(volts - trend.nominal)
   @readings[doubt.slot].volts[doubt.lane] = deviation
-  @readings[doubt.slot].error[doubt.lane] = error + 2.0 * F32.epsilon() * deviation.abs()
+  @readings[doubt.slot].error[doubt.lane] =
+    error + F32(trend.error) + 2.0 * F32.epsilon() * deviation.abs()
   @summarize(guide, doubt.slot / @seasons.size)
-}
-
-// The copies that are sure to fail in the anchor's mix.
-pub simd fn Watch.add_failures(self, guide: Recipe, edit failures: List<Failure>) {
-  for index, group in @groups {
-    if group.failing == 0 { continue }
-    (least, _) = @excess(guide, @readings_of(index))
-    each_lane(group.failing, lane => {
-      failures.push(Failure { position: group.positions[lane], point: @point, depth: least[lane] })
-    })
-  }
 }
 
 inline fn Watch.readings_of(self, index: Size) -> [Reading] {
@@ -227,17 +216,13 @@ inline fn Watch.excess(self, guide: Recipe, readings: [Reading]) -> (Row, Row) {
 }
 
 inline fn Watch.summarize(edit self, guide: Recipe, index: Size) {
-  (least, most) = @excess(guide, @readings_of(index))
+  (_, most) = @excess(guide, @readings_of(index))
 
   // Floats that aren't negative sort as their bits do, and a minimum of integers is vectorized.
   var clearance = u32.max_value()
-  for k in 0..lanes {
-    clearance = min(clearance, greater(greater(least[k], -most[k]), 0.0).bits())
-  }
+  for k in 0..lanes { clearance = min(clearance, greater(-most[k], 0.0).bits()) }
 
-  edit group = @groups[index]
-  group.clearance = F32.from_bits(clearance)
-  group.failing = group.present & masks.bitmask_x16(k => least[k] > 0.0)
+  @clearances[index] = F32.from_bits(clearance)
 }
 
 inline fn Watch.report(
@@ -251,7 +236,14 @@ inline fn Watch.report(
   (least, most) = @excess(guide, readings)
   failing = group.present & masks.bitmask_x16(k => least[k] > 0.0)
   unsure = group.present & ~failing & masks.bitmask_x16(k => most[k] >= 0.0)
-  each_lane(failing, lane => found.failing.push(group.positions[lane]))
+  each_lane(failing, lane => {
+    found.failures.push(Failure {
+      position: group.positions[lane],
+      point: @point,
+      depth: least[lane],
+    })
+  })
+
   if unsure == 0 { return }
 
   for at, reading in readings {

@@ -1,0 +1,57 @@
+import random
+import ./design { Design }
+import ./parser
+import ./samples
+
+fn losses_in_full(rig: Bench, lot: Lot, allowed: Allowance, mix: [GradeId]) -> Size? {
+  is_lost = rig.overall_verdicts(mix, lot.keys()).map(verdict => verdict is not :passed)
+  if is_lost[..allowed.pilot_size].count(lost => lost) > allowed.pilot_losses { return none }
+  losses = is_lost.count(lost => lost)
+  if losses <= allowed.losses { losses } else { none }
+}
+
+// Wanders from the listed grades as a search would, and checks every count. Returns the counts.
+fn wander(circuit: Design, seed: u64, steps: Size) -> List<Size?> {
+  (rig, lot) = (Bench(circuit), Lot { seed, first: 9, size: 300 })
+  allowed = Allowance { losses: 40, pilot_size: 100, pilot_losses: 12 }
+  var counter = Scout.of(rig, lot, allowed) else return []
+  var rng = random.new(seed), home = circuit.listed_mix(), counts = List<Size?>()
+  for _ in 0..steps {
+    var mix = copy home, part = 0
+    for _ in 0..=rng.below(3) {
+      part = rng.below(mix.size)
+      choices = circuit.alternatives(mix[part])
+      mix[part] = choices[rng.below(choices.size)]
+    }
+
+    counted = counter.losses(mix, part)
+    expect counted == losses_in_full(rig, lot, allowed, mix)
+    counts.push(counted)
+    if counted is not none and rng.below(2) == 0 {
+      counter.settle(mix)
+      home = mix
+    }
+  }
+
+  counts
+}
+
+test "the example's counts are those of full trials, for good mixes and bad" {
+  set_time_limit(120s)
+  counts = wander(parser.parse(samples.sensor_bias), 1, 40)
+  expect counts.count(counted => counted is none) > 3
+  expect counts.count(counted => counted is some(losses) and losses > 0) > 3
+}
+
+test "so are a realistic circuit's" (seed: u64) {
+  set_time_limit(120s)
+  _ = wander(samples.realistic(seed), seed, 12)
+}
+
+test "a scout gives up rather than hold too many voltages" {
+  rig = Bench(parser.parse(samples.sensor_bias))
+  var counter = Scout.of(rig, Lot { seed: 1, first: 0, size: 300 }, Allowance { losses: 40 })
+    else panic("it has bounds")
+  counter.max_load = 10
+  expect counter.losses(rig.circuit.listed_mix(), none) fails Overloaded {}
+}
