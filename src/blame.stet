@@ -81,7 +81,7 @@ fn deepest_breaches(guide: Recipe, mix: [GradeId], failed: [CopyKey]) -> List<Br
     for point, voltages in quick.voltages(guide, season, mix, failed) {
       gauge = season.gauges[point]
       for index, volts in voltages {
-        depth = gauge.excess(volts) - gauge.error
+        depth = gauge.limits.excess(volts) - gauge.error
         if depth > deepest[index].depth { deepest[index] = Breach { point, depth } }
       }
     }

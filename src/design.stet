@@ -109,15 +109,3 @@ pub fn regraded(mix: [GradeId], part: Size, grade: GradeId) -> Mix {
   changed[part] = grade
   changed
 }
-
-// The parts whose grades differ between two mixes.
-pub fn differences(first: [GradeId], second: [GradeId]) -> List<Size> {
-  require first.size == second.size
-
-  var parts = List<Size>()
-  for part, grade in first {
-    if grade != second[part] { parts.push(part) }
-  }
-
-  parts
-}

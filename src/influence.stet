@@ -9,15 +9,16 @@ pub data Slope { center: F32, radius: F32, bend: F32 }
 // One test point at one temperature.
 pub data Trend {
   nominal: F64,
-  low: F32,  // The limits, less the nominal voltage.
-  high: F32,
+  limits: Window,       // less the nominal voltage
   error: F64,           // More than the full solvers can be off.
   slopes: List<Slope>,  // for each part
 }
 
-// How far a voltage is beyond the nearer limit, given how far it's above the nominal one.
-pub inline fn Trend.excess(self, deviation: F32) -> F32 {
-  (below, above) = (@low - deviation, deviation - @high)
+pub data Window { low: F32, high: F32 }
+
+// How far a voltage is beyond the nearer limit. It's negative between them.
+pub inline fn Window.excess(self, volts: F32) -> F32 {
+  (below, above) = (@low - volts, volts - @high)
   if below > above { below } else { above }
 }
 
@@ -40,8 +41,8 @@ pub fn trends(circuit: Design, known: Bounds) -> List<Trend>? {
 
     error = known.settling_error() + rounded[point.node]
     nominal = known.nominal[point.node]
-    (low, high) = (F32(point.low - nominal), F32(point.high - nominal))
-    found.push(Trend { nominal, low, high, error, slopes })
+    limits = Window { low: F32(point.low - nominal), high: F32(point.high - nominal) }
+    found.push(Trend { nominal, limits, error, slopes })
   }
 
   found
@@ -77,7 +78,7 @@ pub fn Influence.new(circuit: Design, take by_temperature: List<List<Trend>>) ->
 
   var rooms = List.filled(circuit.test_points.size, F32.infinity())
   for by_point in by_temperature {
-    for point, trend in by_point { rooms[point] = min(rooms[point], -trend.excess(0.0)) }
+    for point, trend in by_point { rooms[point] = min(rooms[point], -trend.limits.excess(0.0)) }
   }
 
   extremes = circuit.grades.map(grade => (F32(grade.tolerance), F32(grade.drift * swing)))
@@ -97,17 +98,33 @@ pub fn Influence.distance(self, from: GradeId, to: GradeId) -> F32 {
     + rounding
 }
 
-// The most that a test point moves when a part changes grade.
-pub fn Influence.reach(self, part: Size, point: Size, from: GradeId, to: GradeId) -> F32 {
-  @steepest[part][point] * @distance(from, to)
+// One difference between two mixes.
+pub data Regrade { part: Size, from: GradeId, to: GradeId, distance: F32 }
+
+pub fn Influence.regrades(self, before: [GradeId], after: [GradeId]) -> List<Regrade> {
+  require before.size == after.size
+
+  var found = List<Regrade>()
+  for part, from in before {
+    to = after[part]
+    if from != to {
+      found.push(Regrade { part, from, to, distance: @distance(from, to) })
+    }
+  }
+
+  found
 }
 
-// The most that each test point moves between two mixes, which differ in the `changed` parts.
-pub fn Influence.reaches(self, from: [GradeId], to: [GradeId], changed: [Size]) -> List<F32> {
+pub fn Influence.regrades_from_exact(self, mix: [GradeId]) -> List<Regrade> {
+  @regrades(List.filled(mix.size, design.exact), mix)
+}
+
+// The most that these changes move each test point.
+pub fn Influence.reaches(self, regrades: [Regrade]) -> List<F32> {
   var reaches = List.filled(@rooms.size, F32(0))
-  for part in changed {
-    distance = @distance(from[part], to[part])
-    for point, steepness in @steepest[part] { reaches[point] += steepness * distance }
+  for one in regrades {
+    steepest = @steepest[one.part][..reaches.size]
+    for point, edit reach in reaches { reach += steepest[point] * one.distance }
   }
 
   reaches

@@ -1,16 +1,22 @@
 // Counts the copies that one mix loses, from what the watches find, and settles their doubts.
+import parallel
 import ./allowance { Allowance }
 import ./bench { Bench }
 import ./design { GradeId }
 import ./quick
-import ./recipe { Recipe }
+import ./recipe { Gauge, Recipe }
 import ./variation { Lot }
-import ./watch { Doubt, Failure, Findings }
+import ./shift { Doubt, Failure, Findings }
 
 // Doubts are saved up until there are this many, so that they fill a solver's lanes.
 pub const full_batch = 96
 
+// How many doubts are worth handing to another core.
+const quick_share = 512
+
 pub type Inquest {
+  rig: read Bench,
+  guide: read Recipe,
   allowed: Allowance,
   lot: Lot,
   pub found: Findings = Findings {},
@@ -22,11 +28,8 @@ pub type Inquest {
   lost_in_pilot: Size = 0,
 }
 
-// A doubtful voltage that has been solved for, to within `error`.
-pub data Answer { doubt: Doubt, volts: F64, error: F32 }
-
-pub fn Inquest.new(allowed: Allowance, lot: Lot) -> Inquest {
-  Inquest { allowed, lot, marks: List.filled(lot.size.ceil_div(64), u64(0)) }
+pub fn Inquest.new(rig: Bench, guide: Recipe, allowed: Allowance, lot: Lot) -> Inquest {
+  Inquest { rig, guide, allowed, lot, marks: List.filled(lot.size.ceil_div(64), u64(0)) }
 }
 
 // Forgets the last mix.
@@ -58,88 +61,71 @@ pub fn Inquest.recall(edit self, reaches: [F32], failures: [Failure]) {
 }
 
 // Counts the failures that have been found. Unless they're too many already, it then solves for the
-// doubts, if there are at least `batch` of them.
-pub fn Inquest.resolve(
-  edit self,
-  rig: Bench,
-  guide: Recipe,
-  mix: [GradeId],
-  batch: Size,
-) -> List<Answer> {
+// doubts, if there are at least `batch` of them. It passes `record` each voltage and its error.
+pub fn Inquest.resolve(edit self, mix: [GradeId], batch: Size, record: fn(Doubt, F64, F32)) {
   for index in @counted..@found.failures.size { @lose(@found.failures[index].position) }
   @counted = @found.failures.size
-  if @found.doubts.size < batch or @is_too_high() { return [] }
+  if @found.doubts.size < batch or @is_too_high() { return }
 
-  var by_season = List.filled(guide.seasons.size, List<Doubt>()), answers = List<Answer>()
-  for doubt in @found.doubts { by_season[doubt.season].push(doubt) }
+  // One Newton step helps only if its error is less than the one that there is.
+  var vague = List<Doubt>(), close = List.filled(@guide.seasons.size, List<Doubt>())
+  for doubt in @found.doubts {
+    if @has_lost(doubt.position) { continue }
+    if doubt.error > 2.0 * @gauge(doubt).error {
+      vague.push(doubt)
+    } else {
+      close[doubt.season].push(doubt)
+    }
+  }
+
   @found.doubts.clear()
+  voltages = parallel.map(
+    vague.chunks(quick_share).list(),
+    some_doubts => quick.probe(@guide, mix, @lot, some_doubts),
+  )
+  for index, volts in voltages.flatten() {
+    (doubt, gauge) = (vague[index], @gauge(vague[index]))
+    excess = gauge.limits.excess(volts)
+    if excess > gauge.error { @convict(doubt, excess - gauge.error) }
+    if excess.abs() > gauge.error {
+      record(doubt, volts, gauge.error)
+    } else {
+      close[doubt.season].push(doubt)
+    }
+  }
 
   // A copy that fails at a harsh temperature needn't be solved at the others.
-  by_season.sort_by(doubts => -doubts.size)
-  for edit doubts in by_season { @solve_quickly(guide, mix, edit doubts, edit answers) }
-  for doubts in by_season { @solve_fully(rig, mix, doubts, edit answers) }
-  answers
+  close.sort_by(doubts => -doubts.size)
+  for doubts in close { @solve_fully(mix, doubts, record) }
 }
 
-// Leaves the doubts that one Newton step doesn't settle.
-fn Inquest.solve_quickly(
-  edit self,
-  guide: Recipe,
-  mix: [GradeId],
-  edit doubts: List<Doubt>,
-  edit answers: List<Answer>,
-) {
-  if doubts.is_empty() or @is_ample() { return }
-  season = guide.seasons[doubts[0].season]
-  vague = doubts.filter(
-    doubt => doubt.error > season.gauges[doubt.point].error and not @has_lost(doubt.position)
-  )
-  if vague.is_empty() { return }
+fn Inquest.gauge(self, doubt: Doubt) -> Gauge { @guide.seasons[doubt.season].gauges[doubt.point] }
 
-  doubts.retain(doubt => not (doubt.error > season.gauges[doubt.point].error))
-  voltages = quick.probe(
-    guide,
-    season,
-    mix,
-    vague.map(doubt => @lot.key(doubt.position)),
-    vague.map(doubt => doubt.point),
-  )
-  for index, doubt in vague {
-    (volts, gauge) = (voltages[index], season.gauges[doubt.point])
-    excess = gauge.excess(volts)
-    if not (excess.abs() > gauge.error) {
-      doubts.push(doubt)
-      continue
-    }
-
-    if excess > 0.0 { @convict(doubt, excess - gauge.error) }
-    answers.push(Answer { doubt, volts, error: gauge.error })
-  }
-}
-
-fn Inquest.solve_fully(
-  edit self,
-  rig: Bench,
-  mix: [GradeId],
-  doubts: [Doubt],
-  edit answers: List<Answer>,
-) {
+fn Inquest.solve_fully(edit self, mix: [GradeId], doubts: [Doubt], record: fn(Doubt, F64, F32)) {
   open = doubts.filter(doubt => not @has_lost(doubt.position))
   if open.is_empty() or @is_too_high() { return }
 
-  points = rig.circuit.test_points
+  points = @rig.circuit.test_points
   probes = open.map(doubt => (@lot.key(doubt.position), points[doubt.point].node))
-  for index, volts in rig.probe(open[0].season, mix, probes) {
+  for index, volts in @rig.probe(open[0].season, mix, probes) {
     (doubt, point) = (open[index], points[open[index].point])
+    error = @guide.sway.trends[doubt.season][doubt.point].error
     if not point.allows(volts) {
-      @convict(doubt, F32(max(point.low - volts, volts - point.high) - 1e-6))
+      @convict(doubt, F32(max(point.low - volts, volts - point.high) - error))
     }
 
-    answers.push(Answer { doubt, volts, error: 0.0 })
+    record(doubt, volts, 0.0)
   }
 }
 
+// A copy that fails at several temperatures is kept once, with its deepest failure.
 fn Inquest.convict(edit self, doubt: Doubt, depth: F32) {
+  if edit @found.failures.last() is some(latest)
+      and (latest.position, latest.point) == (doubt.position, doubt.point) {
+    latest.depth = max(latest.depth, depth)
+    return
+  }
+
   @found.failures.push(Failure { position: doubt.position, point: doubt.point, depth })
   @lose(doubt.position)
 }

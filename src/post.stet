@@ -1,16 +1,17 @@
-// Everything that could go wrong at one test point, in any mix within an envelope of grades. Its
-// sieve clears most copies once and for all, and its watch follows the rest.
+// The suspects at one test point: the copies that could break its limits, in any mix within an
+// envelope of grades.
 import parallel
 import ./design { GradeId, Mix }
 import ./recipe { Recipe }
 import ./sieve { Sieve }
 import ./variation { Lot }
-import ./watch { Watch }
 
 pub type Post {
-  lot: Lot,
+  pub readonly lot: Lot,
+  pub readonly point: Size,
   pub readonly envelope: Mix,
-  pub watched: Watch,
+  pub readonly seasons: List<Size>,       // the temperatures at which a copy could break one
+  pub readonly suspects: List<u32> = [],  // by their positions in the lot, in order
 
   // The lot is sifted a stretch at a time, since a bad mix is ruled out long before the end.
   sifted: Size = 0,
@@ -26,7 +27,8 @@ pub fn envelope_of(guide: Recipe, point: Size, mix: [GradeId]) -> Mix {
   var envelope = copy mix
   for part, edit widest in envelope {
     for other in guide.families[mix[part]] {
-      is_cheap = sway.reach(part, point, mix[part], other) <= leeway * sway.rooms[point]
+      reach = sway.steepest[part][point] * sway.distance(mix[part], other)
+      is_cheap = reach <= leeway * sway.rooms[point]
       if is_cheap and guide.grades[widest].is_within(guide.grades[other]) { widest = other }
     }
   }
@@ -34,16 +36,15 @@ pub fn envelope_of(guide: Recipe, point: Size, mix: [GradeId]) -> Mix {
   envelope
 }
 
-// Its watch is anchored at `mix`.
-pub fn Post.new(guide: Recipe, lot: Lot, point: Size, envelope: [GradeId], mix: [GradeId]) -> Post {
+pub fn Post.new(guide: Recipe, lot: Lot, point: Size, envelope: [GradeId]) -> Post {
   made = Sieve(guide, point, envelope)
-  watched = Watch(lot, point, made.seasons, mix)
-  Post { lot, envelope, watched, sifter: if made.seasons.is_empty() { none } else { made } }
-}
-
-// `changed` has the parts in which the mix differs from the watch's anchor.
-pub fn Post.covers(self, guide: Recipe, mix: [GradeId], changed: [Size]) -> Bool {
-  changed.all(part => guide.grades[mix[part]].is_within(guide.grades[@envelope[part]]))
+  Post {
+    lot,
+    point,
+    envelope,
+    seasons: made.seasons,
+    sifter: if made.seasons.is_empty() { none } else { made },
+  }
 }
 
 pub fn Post.is_complete(self) -> Bool { @sifter is none }
@@ -57,8 +58,8 @@ pub fn stretch_end(lot: Lot, start: Size) -> Size {
   min(start + start.clamp(shortest_stretch, longest_stretch), lot.size)
 }
 
-// Has the watch follow every suspect before this position, or as far as the longest stretch goes.
-pub fn Post.sift_up_to(edit self, guide: Recipe, wanted: Size) {
+// Finds every suspect before this position, or as far as the longest stretch goes.
+pub fn Post.sift_up_to(edit self, wanted: Size) {
   sifter = @sifter else return
   end = min(wanted, @sifted + longest_stretch)
   if end <= @sifted { return }
@@ -68,7 +69,16 @@ pub fn Post.sift_up_to(edit self, guide: Recipe, wanted: Size) {
     sifter.suspects(piece).map(position => position + u32(start))
   })
 
-  @watched.admit(guide, suspects.flatten())
+  for found in suspects { @suspects.extend(found) }
   @sifted = end
   if end == @lot.size { @sifter = none }
+}
+
+// The suspects from `start` up to, but not including, `end`.
+pub fn Post.suspects_between(self, start: Size, end: Size) -> [u32] {
+  @suspects[
+    @suspects.partition_point(position => position < start)..@suspects.partition_point(
+      position => position < end
+    )
+  ]
 }

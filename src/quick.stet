@@ -4,8 +4,9 @@
 // that's left has a known bound, so one step settles the verdict on nearly every copy.
 import ./design { GradeId }
 import ./recipe { Element, Ends, Gauge, Recipe, Season }
+import ./shift { Doubt }
 import ./tally { Verdict }
-import ./variation { CopyKey }
+import ./variation { CopyKey, Lot }
 
 const lanes = 32
 
@@ -31,7 +32,7 @@ pub simd fn verdicts(guide: Recipe, mix: [GradeId], keys: [CopyKey]) -> List<Lis
   var found =
     List.filled(guide.seasons.size, List.filled(keys.size.round_up(lanes), Verdict.unsolved))
   for first in 0..keys.size by lanes {
-    batch.draw(guide, mix, variation.fill_lanes<lanes>(keys[first..]))
+    batch.draw(guide, mix, variation.fill_lanes<CopyKey, lanes>(keys[first..]))
     for index, season in guide.seasons {
       batch.solve(guide, mix, season)
       batch.judge(guide, season.gauges, edit found[index][first..first + lanes])
@@ -51,30 +52,41 @@ pub simd fn voltages(
 ) -> List<List<F32>> {
   var batch = Batch.new(guide), found = List.filled(season.gauges.size, List<F32>())
   for first in 0..keys.size by lanes {
-    batch.draw(guide, mix, variation.fill_lanes<lanes>(keys[first..]))
+    batch.draw(guide, mix, variation.fill_lanes<CopyKey, lanes>(keys[first..]))
     batch.solve(guide, mix, season)
     for point, gauge in season.gauges {
-      found[point].extend(batch.volts(guide, gauge).first_items(keys.size - first))
+      found[point].extend(row(k => batch.volts(guide, gauge, k)).first_items(keys.size - first))
     }
   }
 
   found
 }
 
-// Returns each copy's voltage at a test point of its own.
-pub simd fn probe(
-  guide: Recipe,
-  season: Season,
-  mix: [GradeId],
-  keys: [CopyKey],
-  points: [Size],
-) -> List<F32> {
-  var batch = Batch.new(guide), found = List<F32>()
-  for first in 0..keys.size by lanes {
-    batch.draw(guide, mix, variation.fill_lanes<lanes>(keys[first..]))
-    batch.solve(guide, mix, season)
-    for k, point in points[first..].first_items(lanes) {
-      found.push(batch.volts(guide, season.gauges[point])[k])
+// Returns the voltage that each doubt is about. Neighbors that are about one copy share a lane.
+pub simd fn probe(guide: Recipe, mix: [GradeId], lot: Lot, doubts: [Doubt]) -> List<F32> {
+  var batch = Batch.new(guide), found = List.filled(doubts.size, F32(0)), next: Size = 0
+  var asked = List.filled(guide.seasons.size, List<(Size, Size)>()), keys = List<CopyKey>()
+  while next < doubts.size {
+    keys.clear()
+    while next < doubts.size and keys.size < lanes {
+      position = doubts[next].position
+      while doubts.get(next) is some(doubt) and doubt.position == position {
+        asked[doubt.season].push((next, keys.size))
+        next += 1
+      }
+
+      keys.push(lot.key(position))
+    }
+
+    batch.draw(guide, mix, variation.fill_lanes<CopyKey, lanes>(keys))
+    for index, season in guide.seasons {
+      if asked[index].is_empty() { continue }
+      batch.solve(guide, mix, season)
+      for (at, lane) in asked[index] {
+        found[at] = batch.volts(guide, season.gauges[doubts[at].point], lane)
+      }
+
+      asked[index].clear()
     }
   }
 
@@ -221,8 +233,8 @@ inline fn Batch.substitute(edit self, guide: Recipe) {
   }
 }
 
-inline fn Batch.volts(self, guide: Recipe, gauge: Gauge) -> Row {
-  row(k => @levels[guide.wiring.supernodes[gauge.node]][k] + @offsets[gauge.node][k])
+inline fn Batch.volts(self, guide: Recipe, gauge: Gauge, lane: Size) -> F32 {
+  @levels[guide.wiring.supernodes[gauge.node]][lane] + @offsets[gauge.node][lane]
 }
 
 inline fn Batch.judge(self, guide: Recipe, gauges: [Gauge], edit judged: [Verdict]) {
@@ -230,9 +242,9 @@ inline fn Batch.judge(self, guide: Recipe, gauges: [Gauge], edit judged: [Verdic
 
   var inside = [u32(1); lanes], outside = [u32(0); lanes]
   for gauge in gauges {
-    volts = @volts(guide, gauge)
+    volts = row(k => @volts(guide, gauge, k))
     for k in 0..lanes {
-      excess = gauge.excess(volts[k])
+      excess = gauge.limits.excess(volts[k])
       inside[k] = if excess < -gauge.error { inside[k] } else { 0 }
       outside[k] = if excess > gauge.error { 1 } else { outside[k] }
     }

@@ -15,7 +15,7 @@ fn expect_within_error(circuit: Design, seed: u64) -> F32? {
   guide = try Recipe.of(circuit, wiring, Plan(circuit, wiring), [setting])
   (mix, keys) = (samples.any_mix(circuit, seed), Lot { seed, first: 0, size: 16 }.keys())
   var batch = Batch.new(guide)
-  batch.draw(guide, mix, variation.fill_lanes<lanes>(keys))
+  batch.draw(guide, mix, variation.fill_lanes<CopyKey, lanes>(keys))
   batch.solve(guide, mix, guide.seasons[0])
 
   spreads = variation.spreads(circuit, mix, celsius)
@@ -24,7 +24,7 @@ fn expect_within_error(circuit: Design, seed: u64) -> F32? {
     voltages = plain.solve(circuit, wiring, setting.junctions, values, setting.start)
       else panic("it's unsolved")
     for gauge in guide.seasons[0].gauges {
-      expect F64(batch.volts(guide, gauge)[k]).is_near(voltages[gauge.node], F64(gauge.error))
+      expect F64(batch.volts(guide, gauge, k)).is_near(voltages[gauge.node], F64(gauge.error))
     }
   }
 

@@ -3,7 +3,7 @@ import parallel
 import ./bounds { Bounds }
 import ./climate { Climate }
 import ./design { Design, GradeId, Node }
-import ./influence { Influence, Trend }
+import ./influence { Influence, Trend, Window }
 import ./network { Network }
 import ./plan { Link, Plan }
 
@@ -26,13 +26,7 @@ pub data Element { part: Size, ends: Ends, value: F32 }
 pub data Tangent { slope: F32, intercept: F32, forward: F32, saturation: F32 }
 
 // A test point's limits, and the most that the quick voltage differs from the full solvers'.
-pub data Gauge { node: Node, low: F32, high: F32, error: F32 }
-
-// How far a voltage is beyond the nearer limit. It's negative between them.
-pub inline fn Gauge.excess(self, volts: F32) -> F32 {
-  (below, above) = (@low - volts, volts - @high)
-  if below > above { below } else { above }
-}
+pub data Gauge { node: Node, limits: Window, error: F32 }
 
 // What depends on the temperature.
 pub data Season {
@@ -158,8 +152,7 @@ fn gauges(circuit: Design, setting: Climate, known: Bounds) -> List<Gauge> {
   cut_short = known.first_step_errors()
   circuit.test_points.map(point => Gauge {
     node: point.node,
-    low: narrow(point.low),
-    high: narrow(point.high),
+    limits: Window { low: narrow(point.low), high: narrow(point.high) },
     error: narrow(rounded[point.node] + cut_short[point.node] + known.settling_error()),
   })
 }

@@ -83,7 +83,8 @@ fn Limit.new(guide: Recipe, point: Size, season: Size, outward: F32, envelope: [
   (trend, degrees) = (guide.sway.trends[season][point], guide.seasons[season].degrees)
 
   // Giving up a thousandth of the room covers the rounding of the sums.
-  var room = 0.999 * (if outward > 0.0 { trend.high } else { -trend.low }) - F32(trend.error)
+  var room =
+    0.999 * (if outward > 0.0 { trend.limits.high } else { -trend.limits.low }) - F32(trend.error)
   var pushes = List<Push>()
   for part, slope in trend.slopes {
     grade = guide.grades[envelope[part]]
@@ -146,7 +147,7 @@ simd fn Pass.keep(self, keys: [CopyKey]) -> List<u32> {
     List.filled(@parts.size, Draws { errors: [[0.0; lanes]; 2], drifts: [[0.0; lanes]; 2] })
   var kept = List<u32>()
   for first in 0..keys.size by lanes {
-    group = variation.fill_lanes<lanes>(keys[first..])
+    group = variation.fill_lanes<CopyKey, lanes>(keys[first..])
     for index, edit drawn in draws { drawn.draw(group, @parts[index]) }
 
     var suspect: u64 = 0

@@ -33,11 +33,23 @@ pub type CopyKey = u64
 pub simd fn Lot.keys(self) -> List<CopyKey> {
   claim result.size == @size
 
-  List.filled_by(@size, position => @key(position))
+  // Rows of eight get the instructions of AVX-512, which alone has a 64-bit multiplication.
+  var keys = List.filled(@size.round_up(8), CopyKey(0)), states = [u64(0); 8]
+  for k in 0..8 { states[k] = @state(k) }
+  for first in 0..@size by 8 {
+    edit row = keys[first..first + 8]
+    for k in 0..8 { row[k] = scramble(states[k]) }
+    for k in 0..8 { states[k] = states[k] +% 8 *% golden_step }
+  }
+
+  keys.truncate(@size)
+  keys
 }
 
-pub inline fn Lot.key(self, position: Size) -> CopyKey {
-  scramble(scramble(@seed) +% u64(@first + position) *% golden_step)
+pub inline fn Lot.key(self, position: Size) -> CopyKey { scramble(@state(position)) }
+
+inline fn Lot.state(self, position: Size) -> u64 {
+  scramble(@seed) +% u64(@first + position) *% golden_step
 }
 
 // The range of one part's value, at one grade and temperature.
@@ -73,10 +85,15 @@ inline fn rough_unit(bits: u32) -> F32 { F32.from_bits(0x40000000 | (bits >> 9))
 
 inline fn salt(part: Size) -> u64 { u64(part + 1) *% golden_step }
 
-// A row of the first keys. Spare lanes repeat the first copy, so they never hold up a batch.
-pub inline fn fill_lanes<n>(keys: [CopyKey]) -> [CopyKey; n] {
-  var filled = [keys[0]; n]
-  if keys.size >= n { filled.copy_from(keys[..n]) } else { filled[..keys.size].copy_from(keys) }
+// A row of the first copies. Spare lanes repeat the first copy, so they never hold up a batch.
+pub inline fn fill_lanes<T: Plain, n>(copies: [T]) -> [T; n] {
+  var filled = [copies[0]; n]
+  if copies.size >= n {
+    filled.copy_from(copies[..n])
+  } else {
+    filled[..copies.size].copy_from(copies)
+  }
+
   filled
 }
 

@@ -53,7 +53,7 @@ pub simd fn verdicts(
   var batch = Batch.new(circuit, steps, setting), found = List<Verdict>()
   while found.size < keys.size {
     group = keys[found.size..].first_items(lanes)
-    batch.build(circuit, wiring, steps, spreads, variation.fill_lanes<lanes>(group))
+    batch.build(circuit, wiring, steps, spreads, variation.fill_lanes<CopyKey, lanes>(group))
     solved = batch.solve(wiring, steps, setting)
     found.extend(judge(circuit.test_points, batch.voltages, solved)[..group.size])
   }
@@ -72,7 +72,7 @@ pub simd fn probe(
 ) -> List<F64?> {
   var batch = Batch.new(circuit, steps, setting), found = List<F64?>()
   for group in probes.chunks(lanes) {
-    keys = variation.fill_lanes<lanes>(group.map(((key, _)) => key))
+    keys = variation.fill_lanes<CopyKey, lanes>(group.map(((key, _)) => key))
     batch.build(circuit, wiring, steps, spreads, keys)
     solved = batch.solve(wiring, steps, setting)
     for k, (_, node) in group {

@@ -15,7 +15,7 @@ fn compare(circuit: Design, celsius: F64, lot: Lot) -> List<Verdict> {
   })
 
   var batch = Batch.new(circuit, steps, setting)
-  batch.build(circuit, wiring, steps, spreads, variation.fill_lanes<lanes>(keys))
+  batch.build(circuit, wiring, steps, spreads, variation.fill_lanes<CopyKey, lanes>(keys))
   solved = batch.solve(wiring, steps, setting)
   for k, solution in solutions.first_items(lanes) {
     expect (solved[k] == 0) == (solution is none)

@@ -12,26 +12,25 @@ fn expect_sound(rig: Bench, mix: [GradeId], found: Findings) {
   }
 }
 
-fn Watch.findings(self, guide: Recipe, mix: [GradeId]) -> Findings {
-  var found = Findings {}
-  shift = @shift_to(guide, mix, design.differences(@anchor, mix))
-  @preview(guide, shift, 0, 20, edit found)
-  @preview(guide, shift, 20, lot.size, edit found)
-  found
-}
-
 test "what a watch is sure of is true, as it goes from mix to mix" (seed: u64) {
   var circuit = samples.realistic(seed)
   circuit.test_points.truncate(1)
+  circuit.grades[1].drift = 500e-6  // Now the first grade of each family covers the others.
   rig = Bench(circuit)
   guide = rig.guide else return
-  seasons = List.filled_by(guide.seasons.size, season => Size(season))
-  var watched = Watch(lot, 0, seasons, samples.any_mix(circuit, seed))
-  watched.admit(guide, List.filled_by(lot.size, position => u32(position)))
+  loosest = circuit.parts.map(part => circuit.alternatives(part.grade)[0])
+  var source = Post(guide, lot, 0, loosest), mix = circuit.listed_mix()
+  source.sift_up_to(lot.size)
+  var watched = Watch(guide, source, mix)
   for step in 0..4 {
-    mix = samples.any_mix(circuit, seed +% u64(step))
-    expect_sound(rig, mix, watched.findings(guide, mix))
-    watched.move_to(guide, mix)
-    expect_sound(rig, mix, watched.findings(guide, mix))
+    next = samples.any_mix(circuit, seed +% u64(step))
+    var before = Findings {}, after = Findings {}
+    expect watched.covers(guide, guide.sway.regrades_from_exact(next))
+    watched.preview(guide, guide.sway.regrades(mix, next), edit before)
+    watched.follow(guide, guide.sway.regrades(mix, next))
+    watched.preview(guide, [], edit after)
+    expect_sound(rig, next, before)
+    expect_sound(rig, next, after)
+    mix = next
   }
 }
