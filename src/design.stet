@@ -103,6 +103,9 @@ pub fn Design.widest_stray(self, part: Part, celsius: F64) -> F64 {
   strays.max() else panic("a grade is in its own family")
 }
 
+// Buying one part in another grade.
+pub data Move { part: Size, grade: GradeId }
+
 // The same mix, but with one part in another grade.
 pub fn regraded(mix: [GradeId], part: Size, grade: GradeId) -> Mix {
   var changed = copy mix

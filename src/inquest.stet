@@ -32,6 +32,8 @@ pub fn Inquest.new(rig: Bench, guide: Recipe, allowed: Allowance, lot: Lot) -> I
   Inquest { rig, guide, allowed, lot, marks: List.filled(lot.size.ceil_div(64), u64(0)) }
 }
 
+pub fn Inquest.fresh(self) -> Inquest { Inquest(@rig, @guide, @allowed, @lot) }
+
 // Forgets the last mix.
 pub fn Inquest.start(edit self) {
   for position in @lost { @marks[position / 64] = 0 }

@@ -17,9 +17,13 @@ pub fn Ledger.new(circuit: Design) -> Ledger {
   Ledger { parts: circuit.parts.size, bits, losses: Map() }
 }
 
-pub fn Ledger.find(self, mix: [GradeId]) -> Size?? { @losses.get(@pack(mix)) }
+pub fn Ledger.find(self, mix: Packed) -> Size?? { @losses.get(mix) }
 
-pub fn Ledger.record(edit self, mix: [GradeId], losses: Size?) { @losses[@pack(mix)] = losses }
+pub fn Ledger.record(edit self, take mix: Packed, losses: Size?) { @losses[mix] = losses }
+
+pub fn Ledger.merge(edit self, other: Ledger) {
+  for mix, losses in other.losses { @losses[mix] = losses }
+}
 
 // The cost and the losses of each mix that didn't lose too many, in order.
 pub fn Ledger.good_mixes(self, circuit: Design) -> List<(Money, Size, Packed)> {
@@ -31,7 +35,7 @@ pub fn Ledger.good_mixes(self, circuit: Design) -> List<(Money, Size, Packed)> {
   good
 }
 
-fn Ledger.pack(self, mix: [GradeId]) -> Packed {
+pub fn Ledger.pack(self, mix: [GradeId]) -> Packed {
   mix.chunks(64 / @bits).map(grades => {
     var word: u64 = 0
     for grade in grades { word = (word << @bits) | u64(grade) }

@@ -47,7 +47,7 @@ pub fn Post.new(guide: Recipe, lot: Lot, point: Size, envelope: [GradeId]) -> Po
   }
 }
 
-pub fn Post.is_complete(self) -> Bool { @sifter is none }
+pub fn Post.has_sifted(self, end: Size) -> Bool { @sifter is none or end <= @sifted }
 
 const shortest_stretch = 256
 const longest_stretch = 1 << 17

@@ -6,7 +6,8 @@
 import parallel
 import ./allowance { Allowance }
 import ./bench { Bench }
-import ./design { GradeId, Mix }
+import ./design { GradeId, Move }
+import ./archive { Archive, Witnesses }
 import ./inquest { Inquest }
 import ./post { Post }
 import ./recipe { Recipe }
@@ -22,26 +23,19 @@ const max_load = 1 << 24
 
 pub data Overloaded {}
 
-const posts_per_point = 8
-
 // How many suspects are worth handing to another core.
 const estimate_share = 1024
-
-// Copies that are known to fail in a mix. Most of them fail in similar mixes too.
-data Witnesses { mix: Mix, failures: List<Failure> }
 
 pub type Scout {
   guide: read Recipe,
   lot: Lot,
   max_load: Size,
-  home: Witnesses,
+  home: Frozen<Witnesses>,
+  watches: List<Frozen<Watch>>,  // for each test point
 
-  // For each test point, a watch on the home mix, and some posts in the order of their latest use.
-  watches: List<Watch>,
-  posts: List<List<Post>>,
-
-  // For a part and a grade, the witnesses against the latest mixes that were ruled out by it.
-  objections: Map<(Size, GradeId), List<Witnesses>> = Map(),
+  // What it shares with the scouts that it was forked from or has forked, and what it doesn't.
+  common: Frozen<Archive>,
+  own: Archive,
   count: Inquest,
 }
 
@@ -53,58 +47,89 @@ pub fn Scout.of(rig: Bench, lot: Lot, allowed: Allowance) -> Scout? {
 
   home = Witnesses { mix: List.filled(rig.circuit.parts.size, design.exact), failures: [] }
   firsts = List.filled_by(rig.circuit.test_points.size, point => Post(guide, lot, point, home.mix))
-  if not firsts.all(first => first.is_complete()) { return none }
-  watches = firsts.map(first => Watch(guide, first, home.mix))
-  posts = List.filled(watches.size, List<Post>())
-  Scout { guide, lot, max_load, home, watches, posts, count: Inquest(rig, guide, allowed, lot) }
+  if not firsts.all(first => first.seasons.is_empty()) { return none }
+  Scout {
+    guide,
+    lot,
+    max_load,
+    watches: firsts.map(first => Frozen.of(Watch(guide, first, home.mix))),
+    home: Frozen.of(home),
+    common: Frozen.of(Archive()),
+    own: Archive(),
+    count: Inquest(rig, guide, allowed, lot),
+  }
 }
 
-// Returns none if the mix loses too many copies. `latest` is the part that was last regraded.
-pub fn Scout.losses(edit self, mix: [GradeId], latest: Size?) -> Size? {
+// Lets later forks use what this scout has learned.
+pub fn Scout.publish(edit self) {
+  learned = replace(edit @own, Archive())
+  @common.edit_value(common => {
+    if common.load() > @max_load { common = Archive() }
+    common.merge(learned)
+  })
+}
+
+// A scout with the same home, for another core. It copies nothing large.
+pub fn Scout.fork(self) -> Scout { Scout { ..self, own: Archive(), count: @count.fresh() } }
+
+pub fn Scout.lessons(self) -> Archive { @own }
+
+pub fn Scout.learn(edit self, lessons: Archive) { @own.merge(lessons) }
+
+// Returns none if the mix loses too many copies. `latest` is the move that made it.
+pub fn Scout.losses(edit self, mix: [GradeId], latest: Move?) -> Size? {
   sway = @guide.sway
   regrades = sway.regrades(@home.mix, mix)
   @count.start()
   @count.recall(sway.reaches(regrades), @home.failures)
-  move = latest.map(part => (part, mix[part]))
-  if move is some(made) and @objections.get(made) is some(earlier) {
-    for against in earlier {
-      @count.recall(sway.reaches(sway.regrades(against.mix, mix)), against.failures)
-      if @count.is_too_high() { return none }
-    }
+  if latest is some(move) {
+    if are_enough(edit @count, @guide, @common.witnesses(move), mix) { return none }
+    if are_enough(edit @count, @guide, @own.witnesses(move), mix) { return none }
   }
 
   // The test points that have left their envelopes are the likeliest to rule the mix out.
   @survey_strays(mix, regrades)
   @survey_watches(mix, regrades)
   if not @count.is_too_high() { return @count.losses() }
-  if move is some(made) {
-    edit kept = @objections.get_or_insert(made, [])
-    kept.insert(0, Witnesses { mix, failures: @count.found.failures })
-    kept.truncate(2)
+  if latest is some(move) {
+    @own.add_witnesses(move, Frozen.of(Witnesses { mix, failures: @count.found.failures }))
   }
 
   none
 }
 
+// Counts the witnesses that still fail in this mix, and says whether that rules it out.
+fn are_enough(
+  edit count: Inquest,
+  guide: Recipe,
+  earlier: [Frozen<Witnesses>],
+  mix: [GradeId],
+) -> Bool {
+  for against in earlier {
+    count.recall(guide.sway.reaches(guide.sway.regrades(against.mix, mix)), against.failures)
+    if count.is_too_high() { return true }
+  }
+
+  false
+}
+
 // Looks for failures at the test points whose watches don't cover the mix. It takes them all
 // through the lot together, since a few failures at each may be enough.
 fn Scout.survey_strays(edit self, mix: [GradeId], regrades: [Regrade]) {
-  var strays = List<Size>()
-  for point in 0..@watches.size {
-    if @watches[point].covers(@guide, regrades) { continue }
-    @bring_post(point, mix)
-    if not @posts[point][0].seasons.is_empty() { strays.push(point) }
+  var strays = List<Frozen<Post>>()
+  for point, watched in @watches {
+    if not watched.covers(@guide, regrades) { strays.push(@post_for(point, mix)) }
   }
 
   if strays.is_empty() { return }
   whole = @guide.sway.regrades_from_exact(mix)
-  shifts = strays.map(point => Shift(@guide, @lot, point, @posts[point][0].seasons, whole))
+  shifts = strays.map(stray => Shift(@guide, @lot, stray.point, stray.seasons, whole))
   var start: Size = 0
   while start < @lot.size and not @count.is_ample() {
     end = post.stretch_end(@lot, start)
-    for index, point in strays {
-      @posts[point][0].sift_up_to(end)
-      shares = @posts[point][0].suspects_between(start, end).chunks(estimate_share).list()
+    for index, edit stray in strays {
+      @sift(edit stray, end)
+      shares = stray.suspects_between(start, end).chunks(estimate_share).list()
       for found in parallel.map(shares, suspects => shifts[index].estimate(suspects)) {
         @count.found.failures.extend(found.failures)
         @count.found.doubts.extend(found.doubts)
@@ -115,7 +140,7 @@ fn Scout.survey_strays(edit self, mix: [GradeId], regrades: [Regrade]) {
     start = end
   }
 
-  @check_load()
+  for stray in take strays { @own.add_post(stray) }
 }
 
 // Looks for failures at the other test points, starting with those that move most.
@@ -146,15 +171,12 @@ pub fn Scout.settle(edit self, mix: [GradeId]) {
     is_stale =
       regrades.size > 8 and @watches[point].envelope != post.envelope_of(@guide, point, mix)
     if is_stale or not @watches[point].covers(@guide, regrades) {
-      @bring_post(point, mix)
-      while not @posts[point][0].is_complete() {
-        @posts[point][0].sift_up_to(@lot.size)
-        @check_load()
-      }
-
-      @watches[point] = Watch(@guide, @posts[point][0], mix)
-    } else {
-      @watches[point].follow(@guide, regrades)
+      var source = @post_for(point, mix)
+      @sift(edit source, @lot.size)
+      @watches[point] = Frozen.of(Watch(@guide, source, mix))
+      @own.add_post(source)
+    } else if @watches[point].load() > 0 {
+      @watches[point].edit_value(watched => watched.follow(@guide, regrades))
     }
 
     @watches[point].preview(@guide, [], edit @count.found)
@@ -163,27 +185,24 @@ pub fn Scout.settle(edit self, mix: [GradeId]) {
   @count.resolve(
     mix,
     1,
-    (doubt, volts, error) => @watches[doubt.point].correct(@guide, doubt, volts, error),
+    (doubt, volts, error) => @watches[doubt.point].edit_value(
+      watched => watched.correct(@guide, doubt, volts, error)
+    ),
   )
-  @home = Witnesses { mix, failures: @count.found.failures }
+  @home = Frozen.of(Witnesses { mix, failures: @count.found.failures })
 }
 
-// Finds or makes a post that covers the mix, and puts it first.
-fn Scout.bring_post(edit self, point: Size, mix: [GradeId]) {
-  edit shelf = @posts[point]
+// Finds or makes a post whose envelope covers the mix.
+fn Scout.post_for(self, point: Size, mix: [GradeId]) -> Frozen<Post> {
   envelope = post.envelope_of(@guide, point, mix)
-  known = shelf.find_where(one => one.envelope == envelope)
-  chosen = if known is some(index) {
-    shelf.remove(index)
-  } else {
-    Post(@guide, @lot, point, envelope)
-  }
-
-  shelf.insert(0, chosen)
-  shelf.truncate(posts_per_point)
+  known = @own.find_post(point, envelope) else @common.find_post(point, envelope)
+  known else Frozen.of(Post(@guide, @lot, point, envelope))
 }
 
-fn Scout.check_load(self) {
-  suspects = @posts.sum(shelf => shelf.sum(one => one.suspects.size))
-  if suspects + @watches.sum(one => one.load()) > @max_load { fail Overloaded {} }
+// Has a post find every suspect before this position.
+fn Scout.sift(self, edit source: Frozen<Post>, end: Size) {
+  while not source.has_sifted(end) {
+    source.edit_value(unfinished => unfinished.sift_up_to(end))
+    if source.suspects.size * source.seasons.size * @watches.size > @max_load { fail Overloaded {} }
+  }
 }

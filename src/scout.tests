@@ -24,7 +24,7 @@ fn wander(circuit: Design, seed: u64, steps: Size) -> List<Size?> {
       mix[part] = choices[rng.below(choices.size)]
     }
 
-    counted = counter.losses(mix, part)
+    counted = counter.losses(mix, Move { part, grade: mix[part] })
     expect counted == losses_in_full(rig, lot, allowed, mix)
     counts.push(counted)
     if counted is not none and rng.below(2) == 0 {

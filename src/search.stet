@@ -6,38 +6,29 @@
 // confirmed on others. It's a local search, and may miss the very cheapest mix.
 import ./allowance { Allowance }
 import ./bench { Bench }
-import ./design { Design, GradeId, Mix, Money }
-import ./ledger { Ledger }
-import ./scout { Scout }
+import ./design { Design, GradeId, Mix, Money, Move }
+import ./tester { Tester }
 import ./tally { Tally }
 import ./variation { Lot }
 
 // How many of the savings that the first descent missed get a descent of their own.
 const restarts = 3
 
-type Search { rig: read Bench, lot: Lot, allowed: Allowance, tried: Ledger, counter: Scout? }
-
-// Buying one part in another grade.
-data Move { part: Size, grade: GradeId }
-
-fn Move.saving(self, circuit: Design, mix: [GradeId]) -> Money {
-  circuit.grades[mix[@part]].price - circuit.grades[@grade].price
+fn saving_of(move: Move, circuit: Design, mix: [GradeId]) -> Money {
+  circuit.grades[mix[move.part]].price - circuit.grades[move.grade].price
 }
 
 // Returns mixes in the order in which to try them, cheapest first. `listed` is how the listed
 // grades did on this lot.
 pub fn propose(rig: Bench, lot: Lot, listed: Tally) -> List<Mix> {
-  var search = Search.new(rig, lot, listed)
-  starts = [rig.circuit.listed_mix(), tightest_mix(rig.circuit)]
-  ends = starts.filter_map(start => search.loosen(start, held: none))
-  if ends.min_by(mix => rig.circuit.cost(mix)) is some(best) { search.trade(search.restart(best)) }
+  var search = Tester(rig, lot, Allowance(rig.circuit.target, listed))
+  ends = descend(edit search, [rig.circuit.listed_mix(), tightest_mix(rig.circuit)])
+  if ends.min_by(mix => rig.circuit.cost(mix)) is some(best) {
+    restarted = restart(edit search, best)
+    trade(edit search, restarted)
+  }
 
-  search.shortlist()
-}
-
-fn Search.new(rig: Bench, lot: Lot, listed: Tally) -> Search {
-  allowed = Allowance(rig.circuit.target, listed)
-  Search { rig, lot, allowed, tried: Ledger(rig.circuit), counter: Scout.of(rig, lot, allowed) }
+  shortlist(search)
 }
 
 // Gives each part the grade of its family that strays least at the harshest temperature.
@@ -63,6 +54,24 @@ fn moves_from(circuit: Design, mix: [GradeId]) -> List<Move> {
   moves
 }
 
+fn savings_from(circuit: Design, mix: [GradeId]) -> List<Move> {
+  moves_from(circuit, mix).filter(move => saving_of(move, circuit, mix) > 0)
+}
+
+// Loosens each start that doesn't lose too many copies, and returns the results in order.
+fn descend(edit search: Tester, starts: [Mix]) -> List<Mix> {
+  outcomes = search.fan_out(starts, (edit fork, start) => {
+    if fork.losses(start) is not none {
+      fork.try_moves(start, savings_from(fork.rig.circuit, start))
+    }
+
+    loosen(edit fork, start, held: none)
+  })
+
+  for outcome in outcomes { search.accept(outcome) }
+  outcomes.filter_map(outcome => outcome.found)
+}
+
 // A move, and what it saved for each copy that it lost when it was last measured, on this `turn`.
 data Offer { move: Move, merit: F64, turn: Size }
 
@@ -72,28 +81,28 @@ fn Offer.is_before(self, other: Offer) -> Bool {
 
 // Takes the move that saves most for each copy that it loses, until none is left within the allowed
 // losses. The part `held` keeps its grade. Returns none if `start` itself loses too many.
-fn Search.loosen(edit self, start: [GradeId], held: Size?) -> Mix? {
-  var mix = copy start, losses = try @losses(start)
-  if held is none { @settle(mix) }
+fn loosen(edit search: Tester, start: [GradeId], held: Size?) -> Mix? {
+  circuit = search.rig.circuit
+  var mix = copy start, losses = try search.losses(start)
 
   // Every move is measured once. It seldom gets better as others are taken, so after that only the
   // leader's merit is measured again.
-  moves = moves_from(@rig.circuit, mix)
+  moves = moves_from(circuit, mix)
   var offers = Heap<Offer>(), turn: Size = 0
   while (moves.get(turn) else offers.pop(Offer.is_before)?.move) is some(move) {
     turn += 1
-    saving = move.saving(@rig.circuit, mix)
+    saving = saving_of(move, circuit, mix)
     if saving <= 0 or held == move.part { continue }
 
     next = design.regraded(mix, move.part, move.grade)
-    next_losses = @losses(next, move.part) else continue
+    next_losses = search.losses(next, move) else continue
     merit = F64(saving.units) / F64(max(next_losses - losses, 0) + 1)
     if turn < moves.size or (offers.peek() is some(leader) and leader.merit > merit) {
       offers.push(Offer { move, merit, turn }, Offer.is_before)
     } else {
       mix = next
       losses = next_losses
-      @settle(mix)
+      search.settle(mix)
     }
   }
 
@@ -103,94 +112,70 @@ fn Search.loosen(edit self, start: [GradeId], held: Size?) -> Mix? {
 // Small savings can use up the losses that a large one needs. So this starts again from the
 // tightest grades, with one of the largest savings that `best` lacks taken first. Returns the
 // cheapest result.
-fn Search.restart(edit self, best: [GradeId]) -> Mix {
-  circuit = @rig.circuit
-  missed = moves_from(circuit, best)
-    .filter(move => move.saving(circuit, best) > 0)
-    .sorted_by(move => -move.saving(circuit, best))
+fn restart(edit search: Tester, best: Mix) -> Mix {
+  circuit = search.rig.circuit
+  missed = savings_from(circuit, best).sorted_by(move => -saving_of(move, circuit, best))
+  starts = missed.first_items(restarts)
+    .map(move => design.regraded(tightest_mix(circuit), move.part, move.grade))
 
   var cheapest = copy best
-  for move in missed.first_items(restarts) {
-    start = design.regraded(tightest_mix(circuit), move.part, move.grade)
-    found = @loosen(start, held: none) else continue
+  for found in descend(edit search, starts) {
     if circuit.cost(found) < circuit.cost(cheapest) { cheapest = found }
   }
 
   cheapest
 }
 
+// Few trades succeed, so this many are tried at once. Those after a success are tried again.
+const trades_at_once = 96
+
 // Buys one part in a better grade and loosens the others, for as long as that lowers the cost.
-fn Search.trade(edit self, start: [GradeId]) {
+fn trade(edit search: Tester, start: [GradeId]) {
+  circuit = search.rig.circuit
   var best = copy start, has_improved = true, fruitless = Set<Move>()
   while has_improved {
     has_improved = false
-    for move in moves_from(@rig.circuit, best) {
-      if fruitless.has(move) { continue }
-      fruitless.add(move)
-      best = @try_trade(best, move) else continue
-      has_improved = true
-      fruitless.clear()
+    moves = moves_from(circuit, best)
+    var done: Size = 0
+    while done < moves.size {
+      if fruitless.is_empty() { search.rehearse(best, savings_from(circuit, best)) }
+      outcomes = search.fan_out(moves[done..].first_items(trades_at_once), (edit fork, move) => {
+        if fruitless.has(move) { none } else { try_trade(edit fork, best, move) }
+      })
+
+      for outcome in outcomes {
+        search.accept(outcome)
+        fruitless.add(moves[done])
+        done += 1
+        best = outcome.found else continue
+        has_improved = true
+        fruitless.clear()
+        break
+      }
     }
   }
 }
 
 // Returns none unless the trade lowers the cost.
-fn Search.try_trade(edit self, best: [GradeId], move: Move) -> Mix? {
-  @settle(best)
+fn try_trade(edit search: Tester, best: [GradeId], move: Move) -> Mix? {
   tightened = design.regraded(best, move.part, move.grade)
-  if not @loses_fewer(tightened, best) { return none }
-  traded = try @loosen(tightened, held: move.part)
-  if @rig.circuit.cost(traded) < @rig.circuit.cost(best) { traded } else { none }
-}
-
-fn Search.loses_fewer(edit self, mix: [GradeId], other: [GradeId]) -> Bool {
-  @losses(mix) is some(fewer) and @losses(other) is some(more) and fewer < more
-}
-
-// Returns none if the mix loses too many copies.
-fn Search.losses(edit self, mix: [GradeId], latest: Size? = none) -> Size? {
-  if @tried.find(mix) is some(known) { return known }
-  measured = @measure(mix, latest)
-  @tried.record(mix, measured)
-  measured
-}
-
-// Says that the next mixes will be close to this good one.
-fn Search.settle(edit self, mix: [GradeId]) {
-  edit counter = @counter else return
-  counter.settle(mix) catch _ { @counter = none }
-}
-
-fn Search.measure(edit self, mix: [GradeId], latest: Size?) -> Size? {
-  edit counter = @counter else return @measure_in_full(mix)
-  counter.losses(mix, latest) catch _ {
-    @counter = none
-    @measure_in_full(mix)
-  }
-}
-
-fn Search.measure_in_full(self, mix: [GradeId]) -> Size? {
-  if @allowed.pilot_size > 0 {
-    pilot = @rig.run(mix, Lot { ..@lot, size: @allowed.pilot_size }).overall
-    if pilot.built - pilot.passed > @allowed.pilot_losses { return none }
-  }
-
-  losses = @lot.size - @rig.run(mix, @lot).overall.passed
-  if losses <= @allowed.losses { losses } else { none }
+  if (try search.losses(tightened, move)) >= (try search.losses(best)) { return none }
+  traded = try loosen(edit search, tightened, held: move.part)
+  if search.rig.circuit.cost(traded) < search.rig.circuit.cost(best) { traded } else { none }
 }
 
 // The cheapest mix, and then fallbacks that lose no more copies than those before them. Each fresh
 // trial is another chance to pass by luck, so there are only a few, and ever further apart in cost.
-fn Search.shortlist(self) -> List<Mix> {
-  circuit = @rig.circuit
+fn shortlist(search: Tester) -> List<Mix> {
+  circuit = search.rig.circuit
   listed_cost = circuit.cost(circuit.listed_mix())
-  var shortlist = List<Mix>(), fewest = @allowed.losses, rank = 0
-  for (cost, losses, mix) in @tried.good_mixes(circuit) {
+  var chosen = List<Mix>(), fewest = search.allowed.losses, rank = 0
+  for (cost, losses, mix) in search.tried.good_mixes(circuit) {
     if cost >= listed_cost or losses > fewest { continue }
     fewest = losses
     rank += 1
-    if rank.is_power_of_two() { shortlist.push(@tried.unpack(mix)) }
+    if rank.is_power_of_two() { chosen.push(search.tried.unpack(mix)) }
   }
 
-  shortlist
+  chosen
 }

@@ -59,10 +59,10 @@ test "a trade finds two small savings that together beat one large one" {
   })
 
   listed = rig.circuit.listed_mix()
-  var search = Search.new(rig, lot, listed_tally(rig))
-  expect search.loosen(listed, held: none) == listed
-  search.trade(listed)
-  expect search.shortlist()[0] == [2, 3, 3]
+  var search = Tester(rig, lot, Allowance(rig.circuit.target, listed_tally(rig)))
+  expect loosen(edit search, listed, held: none) == listed
+  trade(edit search, listed)
+  expect shortlist(search)[0] == [2, 3, 3]
 }
 
 test "a restart finds a saving that needs two other parts tightened" {
@@ -77,10 +77,10 @@ test "a restart finds a saving that needs two other parts tightened" {
   ]))
 
   listed = rig.circuit.listed_mix()
-  var search = Search.new(rig, lot, listed_tally(rig))
-  search.trade(listed)
-  expect search.shortlist().is_empty()
-  expect rig.circuit.grades[search.restart(listed)[2]].name == "rough"
+  var search = Tester(rig, lot, Allowance(rig.circuit.target, listed_tally(rig)))
+  trade(edit search, listed)
+  expect shortlist(search).is_empty()
+  expect rig.circuit.grades[restart(edit search, listed)[2]].name == "rough"
 }
 
 test "the proposals are the plain search's" (seed: u64) {
