@@ -87,9 +87,10 @@ pub fn Scout.losses(edit self, mix: [GradeId], latest: Move?) -> Size? {
     if are_enough(edit @count, @guide, @own.witnesses(move), mix) { return none }
   }
 
-  // The test points that have left their envelopes are the likeliest to rule the mix out.
-  @survey_strays(mix, regrades)
+  // Most copies that a small change breaks were already being watched, so that's the quickest way
+  // to rule a mix out, even where it has left an envelope.
   @survey_watches(mix, regrades)
+  if not @count.is_too_high() { @survey_strays(mix, regrades) }
   if not @count.is_too_high() { return @count.losses() }
   if latest is some(move) {
     @own.add_witnesses(move, Frozen.of(Witnesses { mix, failures: @count.found.failures }))
@@ -129,7 +130,9 @@ fn Scout.survey_strays(edit self, mix: [GradeId], regrades: [Regrade]) {
     end = post.stretch_end(@lot, start)
     for index, edit stray in strays {
       @sift(edit stray, end)
-      shares = stray.suspects_between(start, end).chunks(estimate_share).list()
+      unwatched =
+        @watches[stray.point].leaves_out(stray.suspects_between(start, end), stray.seasons)
+      shares = unwatched.chunks(estimate_share).list()
       for found in parallel.map(shares, suspects => shifts[index].estimate(suspects)) {
         @count.found.failures.extend(found.failures)
         @count.found.doubts.extend(found.doubts)
@@ -140,21 +143,25 @@ fn Scout.survey_strays(edit self, mix: [GradeId], regrades: [Regrade]) {
     start = end
   }
 
+  @count.resolve(mix, 1, (_, _, _) => {})
   for stray in take strays { @own.add_post(stray) }
 }
 
-// Looks for failures at the other test points, starting with those that move most.
+// Looks for failures among the watched copies, starting at the test points that move most.
 fn Scout.survey_watches(edit self, mix: [GradeId], regrades: [Regrade]) {
-  if @count.is_too_high() { return }
   reaches = @guide.sway.reaches(regrades)
-  points = List.filled_by(@watches.size, point => point).filter(point => {
-    @watches[point].load() > 0 and @watches[point].covers(@guide, regrades)
-  })
+  points = List
+    .filled_by(@watches.size, point => point)
+    .filter(point => { @watches[point].load() > 0 })
+    .sorted_by(point => -reaches[point])
 
-  for point in points.sorted_by(point => -reaches[point]) {
+  first = points.first() else return
+  for point in points {
     @watches[point].preview(@guide, regrades, edit @count.found)
     @count.resolve(mix, inquest.full_batch, (_, _, _) => {})
-    if @count.is_too_high() { return }
+    if @count.is_too_high() and (@count.is_ample() or reaches[point] < reaches[first] / 4.0) {
+      return
+    }
   }
 
   @count.resolve(mix, 1, (_, _, _) => {})

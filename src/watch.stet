@@ -56,6 +56,25 @@ pub fn Watch.covers(self, guide: Recipe, regrades: [Regrade]) -> Bool {
   regrades.all(one => guide.grades[one.to].is_within(guide.grades[@envelope[one.part]]))
 }
 
+// Returns those of the copies that it doesn't follow at all of these seasons. They're in order.
+pub fn Watch.leaves_out(self, positions: [u32], seasons: [Size]) -> List<u32> {
+  var left = copy positions, kept: Size = 0, done: Size = 0
+  if left.is_empty() or not seasons.all(season => @seasons.has(season)) { return left }
+
+  // This merges the two lists with no branch to mispredict.
+  var passed = @suspects.partition_point(position => position < positions[0])
+  while done < positions.size and passed < @suspects.size {
+    (position, watched) = (positions[done], @suspects[passed])
+    left[kept] = position
+    kept += Int(position < watched)
+    done += Int(position <= watched)
+    passed += Int(position >= watched)
+  }
+
+  left.remove_range(kept, done)
+  left
+}
+
 pub simd fn Watch.follow(edit self, guide: Recipe, regrades: [Regrade]) {
   if @suspects.is_empty() { return }
   change = Shift(guide, @lot, @point, @seasons, regrades)
