@@ -5,17 +5,16 @@ import ./post { Post }
 import ./shift { Failure }
 
 const posts_per_point = 8
-const witnesses_per_move = 2
 
 // Copies that are known to fail in a mix. Most of them fail in similar mixes too.
 pub data Witnesses { mix: Mix, failures: List<Failure> }
 
-// In both maps, the latest come first.
 pub type Archive {
+  // For each test point, from the latest used on.
   posts: Map<Size, List<Frozen<Post>>> = Map(),
 
-  // The witnesses against mixes that were ruled out just after a move.
-  objections: Map<Move, List<Frozen<Witnesses>>> = Map(),
+  // The witnesses against each move, from the last time that it alone spoiled the home mix.
+  objections: Map<Move, Frozen<Witnesses>> = Map(),
 }
 
 pub fn Archive.new() -> Archive { Archive {} }
@@ -31,14 +30,10 @@ pub fn Archive.add_post(edit self, take added: Frozen<Post>) {
   shelf.truncate(posts_per_point)
 }
 
-pub fn Archive.witnesses(self, move: Move) -> [Frozen<Witnesses>] {
-  if @objections.get(move) is some(found) { found } else { [] }
-}
+pub fn Archive.witnesses(self, move: Move) -> Frozen<Witnesses>? { @objections.get(move) }
 
-pub fn Archive.add_witnesses(edit self, move: Move, take added: Frozen<Witnesses>) {
-  edit shelf = @objections.get_or_insert(move, [])
-  shelf.insert(0, added)
-  shelf.truncate(witnesses_per_move)
+pub fn Archive.add_witnesses(edit self, move: Move, take added: Witnesses) {
+  @objections[move] = Frozen.of(added)
 }
 
 pub fn Archive.merge(edit self, other: Archive) {
@@ -46,15 +41,13 @@ pub fn Archive.merge(edit self, other: Archive) {
     for known in reverse shelf { @add_post(known) }
   }
 
-  for move, shelf in other.objections {
-    for against in reverse shelf { @add_witnesses(move, against) }
-  }
+  for move, against in other.objections { @objections[move] = against }
 }
 
-// How many copies it holds.
-pub fn Archive.load(self) -> Size {
-  var load: Size = 0
-  for _, shelf in @posts { load += shelf.sum(known => known.suspects.size) }
-  for _, shelf in @objections { load += shelf.sum(against => against.failures.size) }
-  load
+// About how much memory it takes.
+pub fn Archive.bytes(self) -> Size {
+  var bytes: Size = 0
+  for _, shelf in @posts { bytes += shelf.sum(known => known.bytes()) }
+  for _, against in @objections { bytes += 12 * against.failures.size }
+  bytes
 }

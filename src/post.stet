@@ -1,6 +1,7 @@
 // The suspects at one test point: the copies that could break its limits, in any mix within an
 // envelope of grades.
-import parallel
+import masks
+import ./influence { Regrade }
 import ./design { GradeId, Mix }
 import ./recipe { Recipe }
 import ./sieve { Sieve }
@@ -10,8 +11,9 @@ pub type Post {
   pub readonly lot: Lot,
   pub readonly point: Size,
   pub readonly envelope: Mix,
-  pub readonly seasons: List<Size>,       // the temperatures at which a copy could break one
-  pub readonly suspects: List<u32> = [],  // by their positions in the lot, in order
+  pub readonly seasons: List<Size>,  // the temperatures at which a copy could break one
+  marks: List<u64> = [],  // a bit for each copy that has been sifted, which is set for a suspect
+  pub readonly count: Size = 0,  // of the suspects
 
   // The lot is sifted a stretch at a time, since a bad mix is ruled out long before the end.
   sifted: Size = 0,
@@ -20,7 +22,7 @@ pub type Post {
 
 // An envelope allows a looser grade if that adds at most this share of the test point's room. A
 // wider envelope serves more mixes, but has more copies to watch.
-const leeway: F32 = 0.12
+const leeway: F32 = 0.2
 
 pub fn envelope_of(guide: Recipe, point: Size, mix: [GradeId]) -> Mix {
   sway = guide.sway
@@ -58,27 +60,47 @@ pub fn stretch_end(lot: Lot, start: Size) -> Size {
   min(start + start.clamp(shortest_stretch, longest_stretch), lot.size)
 }
 
-// Finds every suspect before this position, or as far as the longest stretch goes.
-pub fn Post.sift_up_to(edit self, wanted: Size) {
+// Finds every suspect before this position.
+pub fn Post.sift_up_to(edit self, end: Size) {
   sifter = @sifter else return
-  end = min(wanted, @sifted + longest_stretch)
   if end <= @sifted { return }
-  suspects = parallel.filled_by((end - @sifted).ceil_div(piece_size), index => {
-    start = @sifted + index * piece_size
+  @marks.grow_to(end.ceil_div(64), 0)
+  @marks[@sifted / 64..].parallel_chunks(piece_size / 64, (offset, edit words) => {
+    start = @sifted + 64 * offset
     piece = Lot { ..@lot, first: @lot.first + start, size: min(piece_size, end - start) }
-    sifter.suspects(piece).map(position => position + u32(start))
+    for position in sifter.suspects(piece) { words[position / 64] |= u64(1) << (position % 64) }
   })
 
-  for found in suspects { @suspects.extend(found) }
+  @count += @marks[@sifted / 64..].sum(word => word.count_ones())
   @sifted = end
   if end == @lot.size { @sifter = none }
 }
 
-// The suspects from `start` up to, but not including, `end`.
-pub fn Post.suspects_between(self, start: Size, end: Size) -> [u32] {
-  @suspects[
-    @suspects.partition_point(position => position < start)..@suspects.partition_point(
-      position => position < end
-    )
-  ]
+// The positions of the suspects in a stretch, in order. It leaves out any that are also suspects of
+// `other`, at all the same temperatures.
+pub fn Post.suspects(self, start: Size, end: Size, other: read Post? = none) -> List<u32> {
+  if @seasons.is_empty() { return [] }
+  known: [u64] = if other is some(given) and @seasons.all(season => given.seasons.has(season)) {
+    given.marks
+  } else {
+    []
+  }
+
+  var positions = List<u32>()
+  for index in start / 64..end.ceil_div(64) {
+    var word = @marks[index] & ~(known.get(index) else 0)
+    while word != 0 {
+      positions.push(u32(64 * index + masks.first_set_bit(word)))
+      word = masks.clear_first_set_bit(word)
+    }
+  }
+
+  positions
 }
+
+// Says that the envelope allows each of these new grades.
+pub fn Post.covers(self, guide: Recipe, regrades: [Regrade]) -> Bool {
+  regrades.all(one => guide.grades[one.to].is_within(guide.grades[@envelope[one.part]]))
+}
+
+pub fn Post.bytes(self) -> Size { 8 * @marks.size }

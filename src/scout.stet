@@ -16,26 +16,29 @@ import ./influence { Regrade }
 import ./shift { Failure, Shift }
 import ./watch { Watch }
 
-// A scout's memory grows with the lot, and a full trial's doesn't. So there's none for more copies
-// than this, and one gives up before it holds more voltages than this.
-const max_copies = 1 << 27
-const max_load = 1 << 24
+// A scout's memory grows with the lot, and a full trial's doesn't. So a scout gives up before its
+// watches take more than this, and forgets an archive that does.
+const max_bytes = 64 << 20
 
 pub data Overloaded {}
 
 // How many suspects are worth handing to another core.
 const estimate_share = 1024
 
+// A long watch is read this many rows at a time, so that its doubts take little memory.
+const rows_at_once = 512
+
 pub type Scout {
   guide: read Recipe,
   lot: Lot,
-  max_load: Size,
+  max_bytes: Size,
   home: Frozen<Witnesses>,
   watches: List<Frozen<Watch>>,  // for each test point
 
   // What it shares with the scouts that it was forked from or has forked, and what it doesn't.
   common: Frozen<Archive>,
   own: Archive,
+  published: Archive,
   count: Inquest,
 }
 
@@ -43,7 +46,9 @@ pub type Scout {
 // of its limits, which leaves no copy above suspicion.
 pub fn Scout.of(rig: Bench, lot: Lot, allowed: Allowance) -> Scout? {
   guide = rig.guide else return none
-  if lot.size > max_copies { return none }
+
+  // A post takes a bit for each copy, and each test point may have eight.
+  if lot.size > max_bytes / rig.circuit.test_points.size { return none }
 
   home = Witnesses { mix: List.filled(rig.circuit.parts.size, design.exact), failures: [] }
   firsts = List.filled_by(rig.circuit.test_points.size, point => Post(guide, lot, point, home.mix))
@@ -51,11 +56,12 @@ pub fn Scout.of(rig: Bench, lot: Lot, allowed: Allowance) -> Scout? {
   Scout {
     guide,
     lot,
-    max_load,
-    watches: firsts.map(first => Frozen.of(Watch(guide, first, home.mix))),
+    max_bytes,
+    watches: firsts.map(first => Frozen.of(Watch(guide, Frozen.of(first), home.mix))),
     home: Frozen.of(home),
     common: Frozen.of(Archive()),
     own: Archive(),
+    published: Archive(),
     count: Inquest(rig, guide, allowed, lot),
   }
 }
@@ -63,16 +69,24 @@ pub fn Scout.of(rig: Bench, lot: Lot, allowed: Allowance) -> Scout? {
 // Lets later forks use what this scout has learned.
 pub fn Scout.publish(edit self) {
   learned = replace(edit @own, Archive())
+  @published.merge(learned)
   @common.edit_value(common => {
-    if common.load() > @max_load { common = Archive() }
+    if common.bytes() > @max_bytes { common = Archive() }
     common.merge(learned)
   })
 }
 
 // A scout with the same home, for another core. It copies nothing large.
-pub fn Scout.fork(self) -> Scout { Scout { ..self, own: Archive(), count: @count.fresh() } }
+pub fn Scout.fork(self) -> Scout {
+  Scout { ..self, own: Archive(), published: Archive(), count: @count.fresh() }
+}
 
-pub fn Scout.lessons(self) -> Archive { @own }
+// What it has learned since it was forked.
+pub fn Scout.lessons(self) -> Archive {
+  var lessons = copy @published
+  lessons.merge(@own)
+  lessons
+}
 
 pub fn Scout.learn(edit self, lessons: Archive) { @own.merge(lessons) }
 
@@ -82,9 +96,9 @@ pub fn Scout.losses(edit self, mix: [GradeId], latest: Move?) -> Size? {
   regrades = sway.regrades(@home.mix, mix)
   @count.start()
   @count.recall(sway.reaches(regrades), @home.failures)
-  if latest is some(move) {
-    if are_enough(edit @count, @guide, @common.witnesses(move), mix) { return none }
-    if are_enough(edit @count, @guide, @own.witnesses(move), mix) { return none }
+  if latest is some(move) and (@own.witnesses(move) else @common.witnesses(move)) is some(against) {
+    @count.recall(sway.reaches(sway.regrades(against.mix, mix)), against.failures)
+    if @count.is_too_high() { return none }
   }
 
   // Most copies that a small change breaks were already being watched, so that's the quickest way
@@ -92,26 +106,11 @@ pub fn Scout.losses(edit self, mix: [GradeId], latest: Move?) -> Size? {
   @survey_watches(mix, regrades)
   if not @count.is_too_high() { @survey_strays(mix, regrades) }
   if not @count.is_too_high() { return @count.losses() }
-  if latest is some(move) {
-    @own.add_witnesses(move, Frozen.of(Witnesses { mix, failures: @count.found.failures }))
+  if latest is some(move) and regrades.size == 1 {
+    @own.add_witnesses(move, Witnesses { mix, failures: @count.found.failures })
   }
 
   none
-}
-
-// Counts the witnesses that still fail in this mix, and says whether that rules it out.
-fn are_enough(
-  edit count: Inquest,
-  guide: Recipe,
-  earlier: [Frozen<Witnesses>],
-  mix: [GradeId],
-) -> Bool {
-  for against in earlier {
-    count.recall(guide.sway.reaches(guide.sway.regrades(against.mix, mix)), against.failures)
-    if count.is_too_high() { return true }
-  }
-
-  false
 }
 
 // Looks for failures at the test points whose watches don't cover the mix. It takes them all
@@ -119,19 +118,18 @@ fn are_enough(
 fn Scout.survey_strays(edit self, mix: [GradeId], regrades: [Regrade]) {
   var strays = List<Frozen<Post>>()
   for point, watched in @watches {
-    if not watched.covers(@guide, regrades) { strays.push(@post_for(point, mix)) }
+    if not watched.source.covers(@guide, regrades) { strays.push(@post_for(point, mix)) }
   }
 
   if strays.is_empty() { return }
   whole = @guide.sway.regrades_from_exact(mix)
-  shifts = strays.map(stray => Shift(@guide, @lot, stray.point, stray.seasons, whole))
+  shifts = strays.map(stray => Shift(@guide, stray, whole))
   var start: Size = 0
   while start < @lot.size and not @count.is_ample() {
     end = post.stretch_end(@lot, start)
     for index, edit stray in strays {
-      @sift(edit stray, end)
-      unwatched =
-        @watches[stray.point].leaves_out(stray.suspects_between(start, end), stray.seasons)
+      sift(edit stray, end)
+      unwatched = stray.suspects(start, end, other: @watches[stray.point].source.value)
       shares = unwatched.chunks(estimate_share).list()
       for found in parallel.map(shares, suspects => shifts[index].estimate(suspects)) {
         @count.found.failures.extend(found.failures)
@@ -152,16 +150,24 @@ fn Scout.survey_watches(edit self, mix: [GradeId], regrades: [Regrade]) {
   reaches = @guide.sway.reaches(regrades)
   points = List
     .filled_by(@watches.size, point => point)
-    .filter(point => { @watches[point].load() > 0 })
+    .filter(point => { @watches[point].rows() > 0 })
     .sorted_by(point => -reaches[point])
 
   first = points.first() else return
   for point in points {
-    @watches[point].preview(@guide, regrades, edit @count.found)
-    @count.resolve(mix, inquest.full_batch, (_, _, _) => {})
-    if @count.is_too_high() and (@count.is_ample() or reaches[point] < reaches[first] / 4.0) {
-      return
+    change = Shift(@guide, @watches[point].source, regrades)
+    for start in 0..@watches[point].rows() by rows_at_once {
+      @watches[point].preview(
+        change,
+        start,
+        min(start + rows_at_once, @watches[point].rows()),
+        edit @count.found,
+      )
+      @count.resolve(mix, inquest.full_batch, (_, _, _) => {})
+      if @count.is_ample() { return }
     }
+
+    if @count.is_too_high() and reaches[point] < reaches[first] / 4.0 { return }
   }
 
   @count.resolve(mix, 1, (_, _, _) => {})
@@ -176,27 +182,37 @@ pub fn Scout.settle(edit self, mix: [GradeId]) {
   for point in 0..@watches.size {
     // After a long jump, a narrower envelope may do.
     is_stale =
-      regrades.size > 8 and @watches[point].envelope != post.envelope_of(@guide, point, mix)
-    if is_stale or not @watches[point].covers(@guide, regrades) {
+      regrades.size > 8 and @watches[point].source.envelope != post.envelope_of(@guide, point, mix)
+    if is_stale or not @watches[point].source.covers(@guide, regrades) {
       var source = @post_for(point, mix)
-      @sift(edit source, @lot.size)
+      sift(edit source, @lot.size)
+      if watch.bytes(source) + @watches.sum(watched => watch.bytes(watched.source)) > @max_bytes {
+        fail Overloaded {}
+      }
+
       @watches[point] = Frozen.of(Watch(@guide, source, mix))
       @own.add_post(source)
-    } else if @watches[point].load() > 0 {
+    } else if @watches[point].rows() > 0 {
       @watches[point].edit_value(watched => watched.follow(@guide, regrades))
     }
 
-    @watches[point].preview(@guide, [], edit @count.found)
+    rows = @watches[point].rows()
+    for start in 0..rows by rows_at_once {
+      still = Shift(@guide, @watches[point].source, [])
+      @watches[point].preview(still, start, min(start + rows_at_once, rows), edit @count.found)
+      @correct_watches(mix, inquest.full_batch)
+    }
   }
 
-  @count.resolve(
-    mix,
-    1,
-    (doubt, volts, error) => @watches[doubt.point].edit_value(
-      watched => watched.correct(@guide, doubt, volts, error)
-    ),
-  )
+  @correct_watches(mix, 1)
   @home = Frozen.of(Witnesses { mix, failures: @count.found.failures })
+}
+
+// Solves for the doubts about a new home mix, and keeps the answers.
+fn Scout.correct_watches(edit self, mix: [GradeId], batch: Size) {
+  @count.resolve(mix, batch, (doubt, volts, error) => {
+    @watches[doubt.point].edit_value(watched => watched.correct(@guide, doubt, volts, error))
+  })
 }
 
 // Finds or makes a post whose envelope covers the mix.
@@ -207,9 +223,6 @@ fn Scout.post_for(self, point: Size, mix: [GradeId]) -> Frozen<Post> {
 }
 
 // Has a post find every suspect before this position.
-fn Scout.sift(self, edit source: Frozen<Post>, end: Size) {
-  while not source.has_sifted(end) {
-    source.edit_value(unfinished => unfinished.sift_up_to(end))
-    if source.suspects.size * source.seasons.size * @watches.size > @max_load { fail Overloaded {} }
-  }
+fn sift(edit source: Frozen<Post>, end: Size) {
+  if not source.has_sifted(end) { source.edit_value(unfinished => unfinished.sift_up_to(end)) }
 }

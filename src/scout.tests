@@ -52,6 +52,6 @@ test "a scout gives up rather than hold too many voltages" {
   rig = Bench(parser.parse(samples.sensor_bias))
   var counter = Scout.of(rig, Lot { seed: 1, first: 0, size: 300 }, Allowance { losses: 40 })
     else panic("it has bounds")
-  counter.max_load = 10
-  expect counter.losses(rig.circuit.listed_mix(), none) fails Overloaded {}
+  counter.max_bytes = 10
+  expect counter.settle(rig.circuit.listed_mix()) fails Overloaded {}
 }

@@ -102,7 +102,9 @@ fn loosen(edit search: Tester, start: [GradeId], held: Size?) -> Mix? {
     } else {
       mix = next
       losses = next_losses
-      search.settle(mix)
+
+      // A trade takes so few moves that settling after each one would cost more than it saves.
+      if held is none { search.settle(mix) }
     }
   }
 
@@ -127,7 +129,7 @@ fn restart(edit search: Tester, best: Mix) -> Mix {
 }
 
 // Few trades succeed, so this many are tried at once. Those after a success are tried again.
-const trades_at_once = 96
+const trades_at_once = 64
 
 // Buys one part in a better grade and loosens the others, for as long as that lowers the cost.
 fn trade(edit search: Tester, start: [GradeId]) {

@@ -5,6 +5,7 @@
 import masks
 import ./design { GradeId }
 import ./influence { Regrade, Slope, Window }
+import ./post { Post }
 import ./recipe { Recipe, Scatter }
 import ./variation { Lot }
 
@@ -46,18 +47,13 @@ data Change { part: Size, from: Scatter, to: Scatter }
 const faint_beside_others: F32 = 0.2
 const faint_beside_room: F32 = 0.0003
 
-pub fn Shift.new(
-  guide: Recipe,
-  lot: Lot,
-  point: Size,
-  seasons: [Size],
-  regrades: [Regrade],
-) -> Shift {
+pub fn Shift.new(guide: Recipe, source: Post, regrades: [Regrade]) -> Shift {
   sway = guide.sway
+  point = source.point
   var made = Shift {
-    lot,
+    lot: source.lot,
     point,
-    seasons: seasons.map(index => {
+    seasons: source.seasons.map(index => {
       trend = sway.trends[index][point]
       Season {
         index: u32(index),
@@ -84,7 +80,7 @@ pub fn Shift.new(
       to: guide.grades[one.to],
     })
 
-    for index in seasons { made.slopes.push(sway.trends[index][point].slopes[one.part]) }
+    for index in source.seasons { made.slopes.push(sway.trends[index][point].slopes[one.part]) }
 
     // Both of the part's values are rounded.
     for grade in [one.from, one.to] {

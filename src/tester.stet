@@ -34,7 +34,12 @@ pub fn Tester.losses(edit self, mix: [GradeId], latest: Move? = none) -> Size? {
   }
 
   // A scout rules a mix out again so quickly that it isn't worth remembering.
-  measured = @measure(mix, latest)
+  measured = if edit @counter is some(counter) {
+    counter.losses(mix, latest)
+  } else {
+    @measure_in_full(mix)
+  }
+
   if measured is not none or @counter is none { @tried.record(packed, measured) }
   measured
 }
@@ -43,14 +48,6 @@ pub fn Tester.losses(edit self, mix: [GradeId], latest: Move? = none) -> Size? {
 pub fn Tester.settle(edit self, mix: [GradeId]) {
   edit counter = @counter else return
   counter.settle(mix) catch Overloaded(_) { @counter = none }
-}
-
-fn Tester.measure(edit self, mix: [GradeId], latest: Move?) -> Size? {
-  edit counter = @counter else return @measure_in_full(mix)
-  counter.losses(mix, latest) catch Overloaded(_) {
-    @counter = none
-    @measure_in_full(mix)
-  }
 }
 
 fn Tester.measure_in_full(self, mix: [GradeId]) -> Size? {
@@ -110,7 +107,7 @@ fn Tester.learn(edit self, lessons: Archive?) {
 }
 
 // How many moves a core takes at a time. Neighbors share most of their work.
-const moves_per_job = 12
+const moves_per_job = 24
 
 // Measures each of these moves from a good mix, on all cores.
 pub fn Tester.try_moves(edit self, mix: [GradeId], moves: [Move]) {

@@ -10,10 +10,7 @@ import ./shift { Doubt, Findings, Reading, Shift, lanes }
 import ./variation { Lot }
 
 pub type Watch {
-  lot: Lot,
-  point: Size,
-  seasons: List<Size>,
-  pub readonly envelope: Mix,
+  pub readonly source: Frozen<Post>,
   suspects: List<u32>,
 
   // For each row of suspects, a reading for each season, and their clearance.
@@ -22,14 +19,11 @@ pub type Watch {
 }
 
 // Follows the suspects of a complete post, starting in this mix.
-pub simd fn Watch.new(guide: Recipe, source: Post, mix: [GradeId]) -> Watch {
-  rows = source.suspects.size.ceil_div(lanes)
+pub simd fn Watch.new(guide: Recipe, source: Frozen<Post>, mix: [GradeId]) -> Watch {
+  rows = source.count.ceil_div(lanes)
   var made = Watch {
-    lot: source.lot,
-    point: source.point,
-    seasons: source.seasons,
-    envelope: source.envelope,
-    suspects: source.suspects,
+    source,
+    suspects: source.suspects(0, source.lot.size),
     readings: List.filled(rows * source.seasons.size, Reading {
       volts: [0.0; lanes],
       error: [0.0; lanes],
@@ -39,7 +33,7 @@ pub simd fn Watch.new(guide: Recipe, source: Post, mix: [GradeId]) -> Watch {
 
   if rows == 0 { return made }
 
-  start = Shift(guide, made.lot, made.point, made.seasons, [])
+  start = Shift(guide, source, [])
   for row in 0..rows {
     start.reset(edit made.readings.chunk(row, source.seasons.size))
   }
@@ -48,52 +42,28 @@ pub simd fn Watch.new(guide: Recipe, source: Post, mix: [GradeId]) -> Watch {
   made
 }
 
-// How many voltages it holds.
-pub fn Watch.load(self) -> Size { @readings.size * lanes }
+// About how much memory a watch on this post takes.
+pub fn bytes(source: Post) -> Size { source.count * (4 + 8 * source.seasons.size) }
 
-// Says that these changes keep the mix within the envelope.
-pub fn Watch.covers(self, guide: Recipe, regrades: [Regrade]) -> Bool {
-  regrades.all(one => guide.grades[one.to].is_within(guide.grades[@envelope[one.part]]))
-}
-
-// Returns those of the copies that it doesn't follow at all of these seasons. They're in order.
-pub fn Watch.leaves_out(self, positions: [u32], seasons: [Size]) -> List<u32> {
-  var left = copy positions, kept: Size = 0, done: Size = 0
-  if left.is_empty() or not seasons.all(season => @seasons.has(season)) { return left }
-
-  // This merges the two lists with no branch to mispredict.
-  var passed = @suspects.partition_point(position => position < positions[0])
-  while done < positions.size and passed < @suspects.size {
-    (position, watched) = (positions[done], @suspects[passed])
-    left[kept] = position
-    kept += Int(position < watched)
-    done += Int(position <= watched)
-    passed += Int(position >= watched)
-  }
-
-  left.remove_range(kept, done)
-  left
-}
+pub fn Watch.rows(self) -> Size { @clearances.size }
 
 pub simd fn Watch.follow(edit self, guide: Recipe, regrades: [Regrade]) {
   if @suspects.is_empty() { return }
-  change = Shift(guide, @lot, @point, @seasons, regrades)
+  change = Shift(guide, @source, regrades)
   for row, edit clearance in @clearances {
-    edit readings = @readings.chunk(row, @seasons.size)
+    edit readings = @readings.chunk(row, @source.seasons.size)
     change.apply(@suspects[row * lanes..], edit readings)
     clearance = change.clearance(readings)
   }
 }
 
-// Adds to `found` what these changes would do, without following them.
-pub simd fn Watch.preview(self, guide: Recipe, regrades: [Regrade], edit found: Findings) {
-  if @suspects.is_empty() { return }
-  change = Shift(guide, @lot, @point, @seasons, regrades)
-  var moved = copy @readings[..@seasons.size]
-  for row, clearance in @clearances {
-    if clearance > change.reach { continue }
+// Adds to `found` what a shift would do to the rows from `start` up to `end`, without following it.
+pub simd fn Watch.preview(self, change: Shift, start: Size, end: Size, edit found: Findings) {
+  var moved = copy @readings.first_items(@source.seasons.size)
+  for row in start..end {
+    if @clearances[row] > change.reach { continue }
     for slot, edit reading in moved {
-      known = @readings[row * @seasons.size + slot]
+      known = @readings[row * @source.seasons.size + slot]
       for k in 0..lanes {
         (reading.volts[k], reading.error[k]) = (known.volts[k], known.error[k])
       }
@@ -106,9 +76,9 @@ pub simd fn Watch.preview(self, guide: Recipe, regrades: [Regrade], edit found: 
 
 // Records a voltage that was solved for. Its row's clearance catches up at the next change.
 pub fn Watch.correct(edit self, guide: Recipe, doubt: Doubt, volts: F64, error: F32) {
-  trend = guide.sway.trends[doubt.season][@point]
-  slot = @seasons.find(doubt.season) else panic("the doubt is this watch's own")
-  edit reading = @readings[Int(doubt.index) / lanes * @seasons.size + slot]
+  trend = guide.sway.trends[doubt.season][doubt.point]
+  slot = @source.seasons.find(doubt.season) else panic("the doubt is this watch's own")
+  edit reading = @readings[Int(doubt.index) / lanes * @source.seasons.size + slot]
   deviation = F32(volts - trend.nominal)
   reading.volts[doubt.index % lanes] = deviation
   reading.error[doubt.index % lanes] =

@@ -21,14 +21,19 @@ test "what a watch is sure of is true, as it goes from mix to mix" (seed: u64) {
   loosest = circuit.parts.map(part => circuit.alternatives(part.grade)[0])
   var source = Post(guide, lot, 0, loosest), mix = circuit.listed_mix()
   source.sift_up_to(lot.size)
-  var watched = Watch(guide, source, mix)
+  var watched = Watch(guide, Frozen.of(source), mix)
   for step in 0..4 {
     next = samples.any_mix(circuit, seed +% u64(step))
     var before = Findings {}, after = Findings {}
-    expect watched.covers(guide, guide.sway.regrades_from_exact(next))
-    watched.preview(guide, guide.sway.regrades(mix, next), edit before)
+    expect source.covers(guide, guide.sway.regrades_from_exact(next))
+    watched.preview(
+      Shift(guide, source, guide.sway.regrades(mix, next)),
+      0,
+      watched.rows(),
+      edit before,
+    )
     watched.follow(guide, guide.sway.regrades(mix, next))
-    watched.preview(guide, [], edit after)
+    watched.preview(Shift(guide, source, []), 0, watched.rows(), edit after)
     expect_sound(rig, next, before)
     expect_sound(rig, next, after)
     mix = next
