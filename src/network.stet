@@ -29,6 +29,11 @@ pub fn Network.of(circuit: Design) -> Network {
   Network { supernodes, unknowns: order.size - 1, rises }
 }
 
+// A node's supernode, or none if that's ground's.
+pub fn Network.unknown_at(self, node: Node) -> Size? {
+  if @supernodes[node] < @unknowns { @supernodes[node] } else { none }
+}
+
 // A current source doesn't count as a path, since it allows any voltage across itself.
 fn check_grounded(circuit: Design) {
   var reached = Set.of([design.ground]), pending: List<Node> = [design.ground]

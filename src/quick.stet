@@ -121,7 +121,7 @@ inline fn Batch.draw(edit self, guide: Recipe, mix: [GradeId], keys: [CopyKey; l
   for index, diode in guide.diodes {
     value = @parts[diode.part].value
     edit logarithm = @logarithms[index]
-    for k in 0..lanes { logarithm[k] = value[k].ln() }
+    for k in 0..lanes { logarithm[k] = ln(value[k]) }
   }
 }
 
@@ -174,7 +174,7 @@ inline fn Batch.connect_diodes(edit self, guide: Recipe, mix: [GradeId], season:
     scale = @parts[diode.part].at(season.degrees)
     edit logarithm = @logarithms[index]
     if guide.grades[mix[diode.part]].drift != 0.0 {
-      for k in 0..lanes { logarithm[k] = scale[k].ln() }
+      for k in 0..lanes { logarithm[k] = ln(scale[k]) }
     }
 
     current = row(k => {
@@ -191,13 +191,13 @@ inline fn Batch.connect_diodes(edit self, guide: Recipe, mix: [GradeId], season:
 
 // Moves the current that a part carries when its two supernodes are at the same level.
 inline fn Batch.feed(edit self, ends: Ends, conductance: Row, current: Row) {
-  var flow = current
+  var flow = row(k => current[k])
   if ends.raised is some((from, to)) {
     flow = row(k => conductance[k].mul_add(@offsets[from][k] - @offsets[to][k], current[k]))
   }
 
-  add(edit @levels[ends.from], row(k => -flow[k]))
-  add(edit @levels[ends.to], flow)
+  if ends.from is some(from) { add(edit @levels[from], row(k => -flow[k])) }
+  if ends.to is some(to) { add(edit @levels[to], flow) }
 }
 
 inline fn Batch.eliminate(edit self, guide: Recipe) {
@@ -212,7 +212,7 @@ inline fn Batch.eliminate(edit self, guide: Recipe) {
 
     own = row(k => @levels[index][k] * resistance[k])
     store(edit @levels[index], own)
-    for at in star.first..star.end {
+    for at in star.first..guide.live_ends[index] {
       edit link = @links[at]
       edit fed = @levels[guide.steps.far_ends[at]]
       for k in 0..lanes { fed[k] = link[k].mul_add(own[k], fed[k]) }
@@ -222,10 +222,9 @@ inline fn Batch.eliminate(edit self, guide: Recipe) {
 }
 
 inline fn Batch.substitute(edit self, guide: Recipe) {
-  store(edit @levels[guide.wiring.unknowns], zeros)
   for index, star in reverse guide.steps.stars {
     var level = row(k => @levels[index][k])
-    for at in star.first..star.end {
+    for at in star.first..guide.live_ends[index] {
       level = row(k => @links[at][k].mul_add(@levels[guide.steps.far_ends[at]][k], level[k]))
     }
 
@@ -253,6 +252,20 @@ inline fn Batch.judge(self, guide: Recipe, gauges: [Gauge], edit judged: [Verdic
   for k in 0..lanes {
     judged[k] = if outside[k] != 0 { :failed } else if inside[k] != 0 { :passed } else { :unsolved }
   }
+}
+
+// The natural logarithm of a number from 1/32 to 2, to within four roundings of the result.
+// The library's takes about three times the instructions.
+inline fn ln(number: F32) -> F32 {
+  // The number is 2^doublings times a rest from the root of 1/2 to the root of 2.
+  bits = number.bits() +% (0x3f800000 - 0x3f3504f3)
+  doublings = F32(i32(bits >> 23) - 127)
+  rest = F32.from_bits((bits & 0x007fffff) + 0x3f3504f3)
+
+  ratio = (rest - 1.0) / (rest + 1.0)
+  square = ratio * ratio
+  series = square.mul_add(2.0 / 7.0, 2.0 / 5.0).mul_add(square, 2.0 / 3.0).mul_add(square, 2.0)
+  doublings.mul_add(0.6931472, ratio * series)
 }
 
 inline fn row(lane: fn(Int) -> F32) -> Row {

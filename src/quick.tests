@@ -43,3 +43,11 @@ test "it's within its error of the plain solver in a realistic circuit" (seed: u
 test "and in a wild one" (picks: List<Pick>, seed: u64) {
   _ = expect_within_error(samples.generated(picks.first_items(4)), seed)
 }
+
+test "the logarithm is good to four roundings" {
+  for step in 64..=4096 {
+    number = F32(step) / 2048.0
+    exact = F64(number).ln()
+    expect F64(ln(number)).is_near(exact, 4.0 * recipe.rounding * exact.abs())
+  }
+}

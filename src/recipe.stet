@@ -7,11 +7,12 @@ import ./influence { Influence, Trend, Window }
 import ./network { Network }
 import ./plan { Link, Plan }
 
-// Where a part's current flows, from the supernode `from` to the supernode `to`.
+// Where a part's current flows, from the supernode `from` to the supernode `to`. Ground's
+// is none, since it takes whatever it's fed.
 pub data Ends {
   link: Link,
-  from: Size,
-  to: Size,
+  from: Size?,
+  to: Size?,
 
   // Its own nodes, if a voltage source holds either of them away from its supernode's level.
   raised: (Node, Node)?,
@@ -57,6 +58,7 @@ pub inline fn Scatter.fraction(self, error: F32, drift: F32) -> F32 {
 pub data Recipe {
   wiring: Network,
   steps: Plan,
+  live_ends: List<Link>,  // for each star, where its links end if the one to ground is left out
   grades: List<Scatter>,
   families: List<List<GradeId>>,  // for each grade, all those in its family
   rise_volts: List<F32>,          // for each of the wiring's rises
@@ -80,6 +82,9 @@ pub fn Recipe.of(circuit: Design, wiring: Network, steps: Plan, climates: [Clima
   var made = Recipe {
     wiring,
     steps,
+    live_ends: steps.stars.map(
+      star => Link(star.end - Int(steps.far_ends[star.end - 1] == wiring.unknowns))
+    ),
     grades: circuit.grades.map(grade => Scatter {
       tolerance: narrow(grade.tolerance),
       drift: narrow(grade.drift),
@@ -98,8 +103,8 @@ pub fn Recipe.of(circuit: Design, wiring: Network, steps: Plan, climates: [Clima
     is_raised = wiring.rises.any(rise => part.other_end(rise.node) is not none)
     ends = Ends {
       link: placement.link,
-      from: wiring.supernodes[part.from],
-      to: wiring.supernodes[part.to],
+      from: wiring.unknown_at(part.from),
+      to: wiring.unknown_at(part.to),
       raised: if is_raised { (part.from, part.to) } else { none },
     }
 

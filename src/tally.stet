@@ -1,4 +1,5 @@
 // What became of each copy, the counts of those verdicts, and whether they meet a yield target.
+import masks
 
 pub type Verdict = passed | failed | unsolved
 
@@ -15,10 +16,20 @@ claim every first: Verdict, second: Verdict {
   (both(first, second) is :passed) == (first is :passed and second is :passed)
 }
 
-pub fn positions_of(wanted: Verdict, verdicts: [Verdict]) -> List<Size> {
+pub simd fn positions_of(wanted: Verdict, verdicts: [Verdict]) -> List<Size> {
   var positions = List<Size>()
-  for index, verdict in verdicts {
-    if verdict == wanted { positions.push(index) }
+  whole_rows = verdicts.size / 32 * 32
+  for first in 0..whole_rows by 32 {
+    row = verdicts[first..first + 32]
+    var found = u64(masks.bitmask_x32(k => row[k] == wanted))
+    while found != 0 {
+      positions.push(first + masks.first_set_bit(found))
+      found = masks.clear_first_set_bit(found)
+    }
+  }
+
+  for index in whole_rows..verdicts.size {
+    if verdicts[index] == wanted { positions.push(index) }
   }
 
   positions
