@@ -27,8 +27,12 @@ pub type Bench {
 // Fails if the circuit has no single solution.
 pub fn Bench.new(take circuit: Design, solver: Solver = :vector) -> Bench {
   wiring = Network.of(circuit)
-  climates = circuit.temperatures.map(celsius => Climate(circuit, wiring, celsius))
   steps = Plan(circuit, wiring)
+  climates = circuit.temperatures.map(celsius => match solver {
+    :vector => vector.climate(circuit, wiring, steps, celsius)
+    :plain => Climate(circuit, wiring, celsius)
+  })
+
   guide = if solver is :vector { Recipe.of(circuit, wiring, steps, climates) } else { none }
   Bench { circuit, climates, wiring, steps, solver, guide }
 }

@@ -15,9 +15,19 @@ pub data Climate {
   start: List<F64>,
 }
 
+// Finds the nominal voltages with the plain solver.
 pub fn Climate.new(circuit: Design, wiring: Network, celsius: F64) -> Climate {
+  blank = Climate.blank(circuit, celsius)
+  values = circuit.parts.map(part => part.value)
+  blank.around(plain.solve(circuit, wiring, blank.junctions, values, blank.start))
+}
+
+// One whose nominal voltages haven't been found yet, so that every guess starts from 0 volts.
+pub fn Climate.blank(circuit: Design, celsius: F64) -> Climate {
   junctions = diode.junctions_at(circuit, celsius)
-  zeros = List.filled(circuit.nodes.size, 0.0)
-  nominal = plain.solve(circuit, wiring, junctions, circuit.parts.map(part => part.value), zeros)
-  Climate { celsius, junctions, nominal, start: nominal else zeros }
+  Climate { celsius, junctions, nominal: none, start: List.filled(circuit.nodes.size, 0.0) }
+}
+
+pub fn Climate.around(self, nominal: List<F64>?) -> Climate {
+  Climate { ..self, nominal, start: nominal else @start }
 }

@@ -101,14 +101,25 @@ pub fn Influence.distance(self, from: GradeId, to: GradeId) -> F32 {
 // One difference between two mixes.
 pub data Regrade { part: Size, from: GradeId, to: GradeId, distance: F32 }
 
-pub fn Influence.regrades(self, before: [GradeId], after: [GradeId]) -> List<Regrade> {
+pub simd fn Influence.regrades(self, before: [GradeId], after: [GradeId]) -> List<Regrade> {
   require before.size == after.size
 
   var found = List<Regrade>()
-  for part, from in before {
-    to = after[part]
-    if from != to {
-      found.push(Regrade { part, from, to, distance: @distance(from, to) })
+  for first in 0..before.size by 8 {
+    // Most of two mixes is the same, and a row of eight is compared at once.
+    end = min(first + 8, before.size)
+    if end == first + 8 {
+      (old_row, new_row) = (before[first..first + 8], after[first..first + 8])
+      var difference = 0
+      for k in 0..8 { difference |= old_row[k] ^ new_row[k] }
+      if difference == 0 { continue }
+    }
+
+    for part in first..end {
+      (from, to) = (before[part], after[part])
+      if from != to {
+        found.push(Regrade { part, from, to, distance: @distance(from, to) })
+      }
     }
   }
 

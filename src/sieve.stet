@@ -27,7 +27,7 @@ data Pass { parts: List<Size>, limits: List<Limit> }
 data Limit { room: F32, pushes: List<Push> }
 
 // Which sign of a draw moves the voltage toward the limit: 0 for plus, and 1 for minus.
-type Side = Int where 0 <= it <= 1
+type Side = u8 where it <= 1
 
 // With draws of the harmful sign and of sizes a and b, a part moves the voltage toward the limit by
 // at most `linear * a + square * a * a + drift * b`.
@@ -48,7 +48,7 @@ fn Push.new(slope: Slope, grade: Scatter, degrees: F32, outward: F32) -> Push {
       square: -linear * bent / (1.0 + bent),
       drift,
       side: 0,
-      drift_side: Int(degrees < 0.0),
+      drift_side: u8(degrees < 0.0),
     }
   }
 
@@ -58,7 +58,7 @@ fn Push.new(slope: Slope, grade: Scatter, degrees: F32, outward: F32) -> Push {
     square: linear * bent / (1.0 - bent),
     drift: drift / (1.0 - slope.bend * stray).powi(2),
     side: 1,
-    drift_side: Int(degrees > 0.0),
+    drift_side: u8(degrees > 0.0),
   }
 }
 

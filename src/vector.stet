@@ -62,7 +62,7 @@ pub simd fn verdicts(
 }
 
 // Returns each copy's voltage at the node beside its key, or none if it's unsolved.
-pub simd fn probe(
+pub fn probe(
   circuit: Design,
   wiring: Network,
   steps: Plan,
@@ -81,6 +81,16 @@ pub simd fn probe(
   }
 
   found
+}
+
+// The same as `Climate.new`, whose plain solver takes the cube of the number of nodes.
+pub fn climate(circuit: Design, wiring: Network, steps: Plan, celsius: F64) -> Climate {
+  blank = Climate.blank(circuit, celsius)
+  spreads = variation.spreads(circuit, List.filled(circuit.parts.size, design.exact), celsius)
+  var batch = Batch.new(circuit, steps, blank)
+  batch.build(circuit, wiring, steps, spreads, [0; lanes])
+  solved = batch.solve(wiring, steps, blank)
+  blank.around(if solved[0] == 0 { none } else { batch.voltages.map(volts => volts[0]) })
 }
 
 inline fn judge(points: [TestPoint], voltages: [Row], solved: Flags) -> [Verdict; lanes] {
@@ -130,7 +140,7 @@ fn Batch.new(circuit: Design, steps: Plan, setting: Climate) -> Batch {
 }
 
 // Draws each lane's parts, and connects those that don't change from one Newton step to the next.
-inline fn Batch.build(
+simd fn Batch.build(
   edit self,
   circuit: Design,
   wiring: Network,
@@ -165,7 +175,7 @@ inline fn Batch.build(
 //
 // A lane that has finished keeps its guesses, so each later step gives it the same voltages again.
 // A copy's answer therefore doesn't depend on how long the other lanes take.
-inline fn Batch.solve(edit self, wiring: Network, steps: Plan, setting: Climate) -> Flags {
+simd fn Batch.solve(edit self, wiring: Network, steps: Plan, setting: Climate) -> Flags {
   for index, junction in setting.junctions {
     @guesses[index] = [setting.start[junction.anode] - setting.start[junction.cathode]; lanes]
   }

@@ -8,6 +8,7 @@ fn compare(circuit: Design, celsius: F64, lot: Lot) -> List<Verdict> {
   wiring = Network.of(circuit)
   (steps, setting) = (Plan(circuit, wiring), Climate(circuit, wiring, celsius))
   spreads = variation.spreads(circuit, circuit.listed_mix(), celsius)
+  expect climate(circuit, wiring, steps, celsius).nominal == setting.nominal
   keys = lot.keys()
   solutions = keys.map(key => {
     values = spreads.map(spread => spread.value(key))
