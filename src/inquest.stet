@@ -26,6 +26,9 @@ pub type Inquest {
   marks: List<u64>,
   lost: List<u32> = [],
   lost_in_pilot: Size = 0,
+
+  // Failures that will serve as witnesses should still be too many when a good share are cured.
+  wants_surplus: Bool = false,
 }
 
 pub fn Inquest.new(rig: Bench, guide: Recipe, allowed: Allowance, lot: Lot) -> Inquest {
@@ -35,7 +38,8 @@ pub fn Inquest.new(rig: Bench, guide: Recipe, allowed: Allowance, lot: Lot) -> I
 pub fn Inquest.fresh(self) -> Inquest { Inquest(@rig, @guide, @allowed, @lot) }
 
 // Forgets the last mix.
-pub fn Inquest.start(edit self) {
+pub fn Inquest.start(edit self, wants_surplus: Bool) {
+  @wants_surplus = wants_surplus
   for position in @lost { @marks[position / 64] = 0 }
   @lost.clear()
   @found.failures.clear()
@@ -49,8 +53,9 @@ pub fn Inquest.is_too_high(self) -> Bool {
   @lost.size > @allowed.losses or @lost_in_pilot > @allowed.pilot_losses
 }
 
-// Says that the losses would still be too high without a good share of them.
-pub fn Inquest.is_ample(self) -> Bool {
+// Says that there's no need to look further.
+pub fn Inquest.is_decided(self) -> Bool {
+  if not @wants_surplus { return @is_too_high() }
   2 * @lost.size > 3 * @allowed.losses or 2 * @lost_in_pilot > 3 * @allowed.pilot_losses
 }
 

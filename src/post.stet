@@ -51,9 +51,10 @@ pub fn Post.new(guide: Recipe, lot: Lot, point: Size, envelope: [GradeId]) -> Po
 
 pub fn Post.has_sifted(self, end: Size) -> Bool { @sifter is none or end <= @sifted }
 
-const shortest_stretch = 256
+// These are multiples of 64, so that no word of the marks is shared.
+const shortest_stretch = 512
 const longest_stretch = 1 << 17
-const piece_size = 4096
+const piece_size = 1024
 
 // Where the stretch that starts at this position ends.
 pub fn stretch_end(lot: Lot, start: Size) -> Size {

@@ -25,8 +25,8 @@ pub data Overloaded {}
 // How many suspects are worth handing to another core.
 const estimate_share = 1024
 
-// A long watch is read this many rows at a time, so that its doubts take little memory.
-const rows_at_once = 512
+// After more changes than this at once, a narrower envelope is worth looking for.
+const long_jump = 8
 
 pub type Scout {
   guide: read Recipe,
@@ -38,7 +38,8 @@ pub type Scout {
   // What it shares with the scouts that it was forked from or has forked, and what it doesn't.
   common: Frozen<Archive>,
   own: Archive,
-  published: Archive,
+  published: Archive,  // its own part of `common`
+
   count: Inquest,
 }
 
@@ -94,7 +95,7 @@ pub fn Scout.learn(edit self, lessons: Archive) { @own.merge(lessons) }
 pub fn Scout.losses(edit self, mix: [GradeId], latest: Move?) -> Size? {
   sway = @guide.sway
   regrades = sway.regrades(@home.mix, mix)
-  @count.start()
+  @count.start(wants_surplus: regrades.size == 1)
   @count.recall(sway.reaches(regrades), @home.failures)
   if latest is some(move) and (@own.witnesses(move) else @common.witnesses(move)) is some(against) {
     @count.recall(sway.reaches(sway.regrades(against.mix, mix)), against.failures)
@@ -125,7 +126,7 @@ fn Scout.survey_strays(edit self, mix: [GradeId], regrades: [Regrade]) {
   whole = @guide.sway.regrades_from_exact(mix)
   shifts = strays.map(stray => Shift(@guide, stray, whole))
   var start: Size = 0
-  while start < @lot.size and not @count.is_ample() {
+  while start < @lot.size and not @count.is_decided() {
     end = post.stretch_end(@lot, start)
     for index, edit stray in strays {
       sift(edit stray, end)
@@ -150,23 +151,19 @@ fn Scout.survey_watches(edit self, mix: [GradeId], regrades: [Regrade]) {
   reaches = @guide.sway.reaches(regrades)
   points = List
     .filled_by(@watches.size, point => point)
-    .filter(point => { @watches[point].rows() > 0 })
+    .filter(point => @watches[point].rows() > 0)
     .sorted_by(point => -reaches[point])
 
   first = points.first() else return
   for point in points {
     change = Shift(@guide, @watches[point].source, regrades)
-    for start in 0..@watches[point].rows() by rows_at_once {
-      @watches[point].preview(
-        change,
-        start,
-        min(start + rows_at_once, @watches[point].rows()),
-        edit @count.found,
-      )
+    for start in 0..@watches[point].rows() by watch.rows_at_once {
+      @watches[point].preview(change, start, edit @count.found)
       @count.resolve(mix, inquest.full_batch, (_, _, _) => {})
-      if @count.is_ample() { return }
+      if @count.is_decided() { return }
     }
 
+    // A test point that barely moves would add no witnesses.
     if @count.is_too_high() and reaches[point] < reaches[first] / 4.0 { return }
   }
 
@@ -178,34 +175,42 @@ pub fn Scout.settle(edit self, mix: [GradeId]) {
   regrades = @guide.sway.regrades(@home.mix, mix)
   if regrades.is_empty() { return }
 
-  @count.start()
+  @count.start(wants_surplus: false)
   for point in 0..@watches.size {
-    // After a long jump, a narrower envelope may do.
-    is_stale =
-      regrades.size > 8 and @watches[point].source.envelope != post.envelope_of(@guide, point, mix)
-    if is_stale or not @watches[point].source.covers(@guide, regrades) {
-      var source = @post_for(point, mix)
-      sift(edit source, @lot.size)
-      if watch.bytes(source) + @watches.sum(watched => watch.bytes(watched.source)) > @max_bytes {
-        fail Overloaded {}
-      }
-
-      @watches[point] = Frozen.of(Watch(@guide, source, mix))
-      @own.add_post(source)
-    } else if @watches[point].rows() > 0 {
-      @watches[point].edit_value(watched => watched.follow(@guide, regrades))
-    }
-
+    @move_watch(point, mix, regrades)
     rows = @watches[point].rows()
-    for start in 0..rows by rows_at_once {
-      still = Shift(@guide, @watches[point].source, [])
-      @watches[point].preview(still, start, min(start + rows_at_once, rows), edit @count.found)
+    if rows == 0 { continue }
+    still = Shift(@guide, @watches[point].source, [])
+    for start in 0..rows by watch.rows_at_once {
+      @watches[point].preview(still, start, edit @count.found)
       @correct_watches(mix, inquest.full_batch)
     }
   }
 
   @correct_watches(mix, 1)
   @home = Frozen.of(Witnesses { mix, failures: @count.found.failures })
+}
+
+// Has a test point's watch follow these changes, or replaces it with one that covers the new mix.
+fn Scout.move_watch(edit self, point: Size, mix: [GradeId], regrades: [Regrade]) {
+  current = @watches[point].source
+  is_stale = regrades.size > long_jump and current.envelope != post.envelope_of(@guide, point, mix)
+  if current.covers(@guide, regrades) and not is_stale {
+    if current.count > 0 {
+      @watches[point].edit_value(watched => watched.follow(@guide, regrades))
+    }
+
+    return
+  }
+
+  var source = @post_for(point, mix)
+  sift(edit source, @lot.size)
+  if watch.bytes(source) + @watches.sum(watched => watch.bytes(watched.source)) > @max_bytes {
+    fail Overloaded {}
+  }
+
+  @watches[point] = Frozen.of(Watch(@guide, source, mix))
+  @own.add_post(source)
 }
 
 // Solves for the doubts about a new home mix, and keeps the answers.

@@ -44,7 +44,7 @@ data Change { part: Size, from: Scatter, to: Scatter }
 
 // A part is blurred if it moves a voltage by less than these shares of the average part in the
 // shift, or of the room between the nominal voltage and a limit.
-const faint_beside_others: F32 = 0.2
+const faint_beside_others: F32 = 0.1
 const faint_beside_room: F32 = 0.0003
 
 pub fn Shift.new(guide: Recipe, source: Post, regrades: [Regrade]) -> Shift {

@@ -13,7 +13,7 @@ type Row = [F32; lanes]
 
 // A pass draws only the parts that matter most, and supposes the worst of the others, up to this
 // share of the room. The first pass is cheap, and the second sees only what's left.
-const neglected_shares = [F32(0.3), 0.04]
+const neglected_shares = [F32(0.3), 0.02]
 
 pub type Sieve {
   // The temperatures at which any copy could break a limit.

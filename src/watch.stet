@@ -57,10 +57,13 @@ pub simd fn Watch.follow(edit self, guide: Recipe, regrades: [Regrade]) {
   }
 }
 
-// Adds to `found` what a shift would do to the rows from `start` up to `end`, without following it.
-pub simd fn Watch.preview(self, change: Shift, start: Size, end: Size, edit found: Findings) {
+// A long watch is read this many rows at a time, so that its doubts take little memory.
+pub const rows_at_once = 256
+
+// Adds to `found` what a shift would do to that many rows from `start` on, without following it.
+pub simd fn Watch.preview(self, change: Shift, start: Size, edit found: Findings) {
   var moved = copy @readings.first_items(@source.seasons.size)
-  for row in start..end {
+  for row in start..min(start + rows_at_once, @rows()) {
     if @clearances[row] > change.reach { continue }
     for slot, edit reading in moved {
       known = @readings[row * @source.seasons.size + slot]

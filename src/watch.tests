@@ -26,14 +26,9 @@ test "what a watch is sure of is true, as it goes from mix to mix" (seed: u64) {
     next = samples.any_mix(circuit, seed +% u64(step))
     var before = Findings {}, after = Findings {}
     expect source.covers(guide, guide.sway.regrades_from_exact(next))
-    watched.preview(
-      Shift(guide, source, guide.sway.regrades(mix, next)),
-      0,
-      watched.rows(),
-      edit before,
-    )
+    watched.preview(Shift(guide, source, guide.sway.regrades(mix, next)), 0, edit before)
     watched.follow(guide, guide.sway.regrades(mix, next))
-    watched.preview(Shift(guide, source, []), 0, watched.rows(), edit after)
+    watched.preview(Shift(guide, source, []), 0, edit after)
     expect_sound(rig, next, before)
     expect_sound(rig, next, after)
     mix = next
