@@ -62,3 +62,16 @@ test "the quick solver changes no verdict in a realistic circuit" (seed: u64) {
 test "nor does it in a wild one" (picks: List<Pick>, seed: u64) {
   expect_full_verdicts(samples.generated(picks.first_items(4)), seed)
 }
+
+test "nor does it when a number is too extreme for single precision" {
+  (celsius, drift) = each(("1e35", "0.{"0".repeat(29)}1ppm"), ("25", "1{"0".repeat(60)}ppm"))
+  rig = Bench(parser.parse("""
+    temperatures {celsius}
+    target 50%
+    grade odd family=a tolerance=3% drift={drift} price=1
+    voltage V a 0 1 grade=odd
+    point a 0.98 1.02
+    """))
+  expect rig.guide is none
+  expect_full_verdicts(rig.circuit, 1)
+}

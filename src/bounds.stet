@@ -23,7 +23,10 @@ const max_stray = 0.95
 const max_volts = 1e5
 const max_condition = 1e7
 const usual_siemens = Span { low: 1e-15, high: 1e9 }
+const usual_saturation = Span { low: 1e-150, high: 1.0 }
 const max_per_volt = 1000.0
+const max_celsius = 1e4
+const max_drift = 1.0
 
 pub type Bounds {
   circuit: read Design,
@@ -48,7 +51,8 @@ pub data Branch {
 // Returns none unless the full solvers are sure to solve every copy.
 pub fn Bounds.of(circuit: Design, wiring: Network, steps: Plan, setting: Climate) -> Bounds? {
   nominal = try setting.nominal
-  if circuit.parts.size > max_parts { return none }
+  if circuit.parts.size > max_parts or setting.celsius > max_celsius { return none }
+  if circuit.grades.any(grade => grade.drift > max_drift) { return none }
 
   conductances = nominal_conductances(circuit, setting)
   linear = Linear(wiring, steps, conductances)
@@ -63,7 +67,9 @@ pub fn Bounds.of(circuit: Design, wiring: Network, steps: Plan, setting: Climate
 
   diodes = biases(circuit, setting, branches)
   if not branches.all(branch => branch.is_usual()) { return none }
-  if not diodes.all(one => one.saturation < 1.0 and one.junction.per_volt < max_per_volt) {
+  if not diodes.all(
+    one => usual_saturation.has(one.saturation) and one.junction.per_volt < max_per_volt
+  ) {
     return none
   }
 
@@ -100,7 +106,7 @@ fn biases(circuit: Design, setting: Climate, branches: [Branch]) -> List<Bias> {
 
 fn Branch.is_usual(self) -> Bool {
   is_source = @conductance == 0.0
-  @stray <= max_stray and (is_source or usual_siemens.low <= @conductance <= usual_siemens.high)
+  @stray <= max_stray and (is_source or usual_siemens.has(@conductance))
 }
 
 // The share of the conductance between a resistor's ends that isn't its own. One that's off by a
@@ -154,6 +160,8 @@ fn Bounds.shortfall(self, index: Size, miss: Span) -> F64 {
 // Runs the full solvers' Newton's method on every copy at once, by following the span of each
 // diode's miss.
 fn Bounds.always_settles(self) -> Bool {
+  noise = @rounding_errors(10.0 * F64.epsilon(), 0.0)
+  if not noise.all(volts => volts < diode.settled_volts / 10.0) { return false }
   for index, one in @diodes {
     if not (one.volts + @swings[index].shift.high + 0.001 < one.junction.ceiling) { return false }
   }

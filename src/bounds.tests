@@ -32,6 +32,15 @@ test "a design with any unsolved copy has none" {
   expect not is_bounded(parser.parse(samples.overdriven))
 }
 
+test "nor has one whose rounding could keep a diode from settling" {
+  expect not is_bounded(samples.of_parts([
+    "current I 0 a 1e9",
+    "current J a 0 1e9",
+    "resistor R a 0 1k",
+    "diode D a 0 1n",
+  ]))
+}
+
 // Solves copies whose parts are all at one end or the other of their widest grades, which random
 // copies never are.
 fn expect_corners_within_bounds(circuit: Design, seed: u64) {

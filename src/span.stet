@@ -10,6 +10,8 @@ pub fn Span.around(center: F64, radius: F64) -> Span {
   Span { low: center - radius, high: center + radius }
 }
 
+pub fn Span.has(self, number: F64) -> Bool { @low <= number <= @high }
+
 // The greatest size of any number in the span.
 pub fn Span.largest(self) -> F64 { max(-@low, @high) }
 
