@@ -23,6 +23,7 @@ pub type Bench {
   // It's none for the plain solver, and for a design that has no bounds.
   pub readonly guide: Recipe?,
 }
+  claim if @guide is some(known) { known.seasons.size == @climates.size }
 
 // Fails if the circuit has no single solution.
 pub fn Bench.new(take circuit: Design, solver: Solver = :vector) -> Bench {

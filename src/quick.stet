@@ -28,6 +28,8 @@ type Batch {
 // For each temperature, returns a verdict on each copy. One that's too close to a limit to call is
 // left unsolved, for a full solver to finish.
 pub simd fn verdicts(guide: Recipe, mix: [GradeId], keys: [CopyKey]) -> List<List<Verdict>> {
+  claim result.size == guide.seasons.size and every judged in result { judged.size == keys.size }
+
   var batch = Batch.new(guide)
   var found =
     List.filled(guide.seasons.size, List.filled(keys.size.round_up(lanes), Verdict.unsolved))
@@ -238,9 +240,25 @@ inline fn Batch.volts(self, guide: Recipe, gauge: Gauge, lane: Size) -> F32 {
 
 inline fn Batch.judge(self, guide: Recipe, gauges: [Gauge], edit judged: [Verdict]) {
   require judged.size == lanes
+  claim every k in 0..lanes {
+    (judged[k] is :failed) == not @may_be_within(guide, gauges, k)
+  }
+
+  claim every k in 0..lanes {
+    (judged[k] is :passed)
+      == (@may_be_within(guide, gauges, k) and @is_well_within(guide, gauges, k))
+  }
 
   var inside = [u32(1); lanes], outside = [u32(0); lanes]
-  for gauge in gauges {
+  for done, gauge in gauges {
+    invariant every k in 0..lanes {
+      (inside[k] != 0) == @is_well_within(guide, gauges[..done], k)
+    }
+
+    invariant every k in 0..lanes {
+      (outside[k] == 0) == @may_be_within(guide, gauges[..done], k)
+    }
+
     volts = row(k => @volts(guide, gauge, k))
     for k in 0..lanes {
       excess = gauge.limits.excess(volts[k])
@@ -251,6 +269,18 @@ inline fn Batch.judge(self, guide: Recipe, gauges: [Gauge], edit judged: [Verdic
 
   for k in 0..lanes {
     judged[k] = if outside[k] != 0 { :failed } else if inside[k] != 0 { :passed } else { :unsolved }
+  }
+}
+
+spec fn Batch.is_well_within(self, guide: Recipe, gauges: [Gauge], lane: Size) -> Bool {
+  every gauge in gauges {
+    gauge.limits.excess(@volts(guide, gauge, lane)) < -gauge.error
+  }
+}
+
+spec fn Batch.may_be_within(self, guide: Recipe, gauges: [Gauge], lane: Size) -> Bool {
+  every gauge in gauges {
+    not (gauge.limits.excess(@volts(guide, gauge, lane)) > gauge.error)
   }
 }
 

@@ -71,6 +71,8 @@ pub data Recipe {
 
 // Returns none if the design has no bounds at some temperature.
 pub fn Recipe.of(circuit: Design, wiring: Network, steps: Plan, climates: [Climate]) -> Recipe? {
+  claim if result is some(found) { found.seasons.size == climates.size }
+
   studies = parallel.map(climates, setting => study(circuit, wiring, steps, setting))
   var seasons = List<Season>(), trends = List<List<Trend>>()
   for studied in take studies {
