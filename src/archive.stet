@@ -1,10 +1,11 @@
 // What a scout has learned about a lot, which holds whatever its home mix is. Forgetting any of it
 // only costs time.
-import ./design { GradeId, Mix, Move }
+import ./design { Design, GradeId, Mix, Move }
 import ./post { Post }
 import ./shift { Failure }
 
 const posts_per_point = 8
+const failure_bytes = 12
 
 // Copies that are known to fail in a mix. Most of them fail in similar mixes too.
 pub data Witnesses { mix: Mix, failures: List<Failure> }
@@ -44,10 +45,16 @@ pub fn Archive.merge(edit self, other: Archive) {
   for move, against in other.objections { @objections[move] = against }
 }
 
+// About how much memory one comes to take, for a lot in which a mix may lose this many copies.
+pub fn likely_bytes(circuit: Design, copies: Size, losses: Size) -> Size {
+  circuit.test_points.size * posts_per_point * (copies / 8) / 2
+    + circuit.parts.size * losses * failure_bytes
+}
+
 // About how much memory it takes.
 pub fn Archive.bytes(self) -> Size {
   var bytes: Size = 0
   for _, shelf in @posts { bytes += shelf.sum(known => known.bytes()) }
-  for _, against in @objections { bytes += 12 * against.failures.size }
+  for _, against in @objections { bytes += failure_bytes * against.failures.size }
   bytes
 }

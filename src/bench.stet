@@ -20,7 +20,7 @@ pub type Bench {
   steps: Plan,
   solver: Solver,
 
-  // It's none for the plain solver, and for a design that has no bounds.
+  // It's none for the plain solver, and for a design that the quick solver can't help with.
   pub readonly guide: Recipe?,
 }
   claim if @guide is some(known) { known.seasons.size == @climates.size }
@@ -34,8 +34,15 @@ pub fn Bench.new(take circuit: Design, solver: Solver = :vector) -> Bench {
     :plain => Climate(circuit, wiring, celsius)
   })
 
-  guide = if solver is :vector { Recipe.of(circuit, wiring, steps, climates) } else { none }
+  guide = if solver is :vector { useful_recipe(circuit, wiring, steps, climates) } else { none }
   Bench { circuit, climates, wiring, steps, solver, guide }
+}
+
+// The quick solver is no help if it can't call any copy, as when a pull-up sits at its limit.
+fn useful_recipe(circuit: Design, wiring: Network, steps: Plan, climates: [Climate]) -> Recipe? {
+  guide = try Recipe.of(circuit, wiring, steps, climates)
+  sample = quick.verdicts(guide, circuit.listed_mix(), Lot { seed: 0, first: 0, size: 32 }.keys())
+  if sample.flatten().all(verdict => verdict is :unsolved) { none } else { guide }
 }
 
 // In `overall`, a copy has passed only if it passed at every temperature.

@@ -43,13 +43,13 @@ pub type Scout {
   count: Inquest,
 }
 
-// Returns none if the design has no bounds, if the lot is huge, or if a nominal voltage isn't clear
-// of its limits, which leaves no copy above suspicion.
+// Returns none if the design has no bounds, or if the lot is huge. It's also none if few copies
+// could be cleared, because most may be lost or a nominal voltage isn't inside its limits.
 pub fn Scout.of(rig: Bench, lot: Lot, allowed: Allowance) -> Scout? {
   guide = rig.guide else return none
 
-  // A post takes a bit for each copy, and each test point may have eight.
-  if lot.size > max_bytes / rig.circuit.test_points.size { return none }
+  if 2 * allowed.losses > lot.size { return none }
+  if archive.likely_bytes(rig.circuit, lot.size, allowed.losses) > max_bytes { return none }
 
   home = Witnesses { mix: List.filled(rig.circuit.parts.size, design.exact), failures: [] }
   firsts = List.filled_by(rig.circuit.test_points.size, point => Post(guide, lot, point, home.mix))

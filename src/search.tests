@@ -1,5 +1,6 @@
 import ./plain_search
 import ./samples
+import ./scout
 
 const lot = Lot { seed: 1, first: 0, size: 160 }
 
@@ -89,4 +90,10 @@ test "the proposals are the plain search's" (seed: u64) {
   few = Lot { seed, first: 5, size: 96 }
   listed = rig.run(rig.circuit.listed_mix(), few).overall
   expect propose(rig, few, listed) == plain_search.propose(rig, few, listed)
+}
+
+test "they are also when a test point at its limit leaves the search with no scout" {
+  rig = divider(["1%", "1%", "1%"], "4.84 5.16")
+  expect scout.Scout.of(rig, lot, Allowance { losses: 0 }) is none
+  expect proposals(rig) == plain_search.propose(rig, lot, listed_tally(rig))
 }
