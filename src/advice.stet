@@ -22,7 +22,7 @@ pub fn advise(rig: Bench, lot: Lot, listed: Tally) -> Advice {
 
 spec fn is_sound(trial: Trial, rig: Bench, searched: Lot) -> Bool {
   circuit = rig.circuit
-  is_cheaper = circuit.cost(trial.mix) < circuit.cost(circuit.listed_mix())
+  is_cheaper = circuit.total_price(trial.mix) < circuit.total_price(circuit.listed_mix())
   is_fresh = trial.lot.seed == searched.seed and trial.lot.first >= searched.first + searched.size
   is_full_size = trial.lot.size == searched.size and trial.counts.cover(searched.size)
   meets_target = trial.counts.overall.passed * 1_000_000 >= circuit.target.units * searched.size

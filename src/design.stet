@@ -81,9 +81,22 @@ pub data Design {
   target: Target,
 }
 
-pub fn Design.listed_mix(self) -> Mix { @parts.map(part => part.grade) }
+pub fn Design.listed_mix(self) -> Mix {
+  claim result.size == @parts.size and every index, part in @parts { result[index] == part.grade }
 
-pub fn Design.cost(self, mix: [GradeId]) -> Money { mix.sum(grade => @grades[grade].price) }
+  @parts.map(part => part.grade)
+}
+
+pub fn Design.cost(self, mix: [GradeId]) -> Money {
+  claim result.units == @total_price(mix)
+
+  mix.sum(grade => @grades[grade].price)
+}
+
+// The sum of the prices, in millionths.
+pub spec fn Design.total_price(self, mix: [GradeId]) -> Int {
+  mix.sum(id => if @grades.get(id) is some(grade) { grade.price.units } else { 0 })
+}
 
 // Every grade in the same family as this one, including itself.
 pub fn Design.alternatives(self, grade: GradeId) -> List<GradeId> {
