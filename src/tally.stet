@@ -14,15 +14,32 @@ pub table both(first: Verdict, second: Verdict) -> Verdict {
 
 claim every first: Verdict, second: Verdict {
   (both(first, second) is :passed) == (first is :passed and second is :passed)
+    and (both(first, second) is :failed) == (first is :failed or second is :failed)
 }
 
 pub simd fn positions_of(wanted: Verdict, verdicts: [Verdict]) -> List<Size> {
+  claim every at in result { verdicts.get(at) == wanted }
+  claim every at, verdict in verdicts { verdict != wanted or result.has(at) }
+
   var positions = List<Size>()
   whole_rows = verdicts.size / 32 * 32
   for first in 0..whole_rows by 32 {
+    invariant every at in positions { verdicts.get(at) == wanted }
+    invariant every at in 0..first { verdicts[at] != wanted or positions.has(at) }
+
     row = verdicts[first..first + 32]
     var found = u64(masks.bitmask_x32(k => row[k] == wanted))
     while found != 0 {
+      invariant every at in positions { verdicts.get(at) == wanted }
+      invariant every at in 0..first { verdicts[at] != wanted or positions.has(at) }
+      invariant every k in 0..64 {
+        if (found >> k) & 1 == 1 { k < 32 and verdicts[first + k] == wanted }
+      }
+
+      invariant every at in first..first + 32 {
+        verdicts[at] != wanted or positions.has(at) or (found >> (at - first)) & 1 == 1
+      }
+
       positions.push(first + masks.first_set_bit(found))
       found = masks.clear_first_set_bit(found)
     }
@@ -63,6 +80,7 @@ pub fn Tally.of(verdicts: [Verdict]) -> Tally {
 
 pub fn Tally.plus(self, other: Tally) -> Tally {
   claim result.passed == @passed + other.passed and result.unsolved == @unsolved + other.unsolved
+  claim result.failed == @failed + other.failed
 
   Tally {
     built: @built + other.built,

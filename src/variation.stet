@@ -3,6 +3,8 @@
 // A value is a hash of the seed, the copy's serial number and the part's position. So a copy is the
 // same in any lane, on any core and at any temperature, and a change of grade only scales its
 // error.
+part proofs/variation
+
 import ./design { Design, GradeId }
 
 // The copies with serial numbers from `first` up to, but not including, `first + size`.
@@ -15,6 +17,11 @@ pub fn Lot.next(self) -> Lot { Lot { ..self, first: @first + @size } }
 // larger pieces instead of more, so that their results fit in memory.
 pub fn Lot.pieces(self) -> List<Lot> {
   claim result.sum(piece => piece.size) == @size
+
+  // Each piece starts where those before it end.
+  claim every index, piece in result {
+    piece.seed == @seed and piece.first == @first + result[..index].sum(earlier => earlier.size)
+  }
 
   full_size = max(1024, @size / 16_384)
   var pieces = List<Lot>(), done: Size = 0
@@ -30,13 +37,32 @@ pub fn Lot.pieces(self) -> List<Lot> {
 // All that's random about one copy. Within a seed, no two serial numbers have the same one.
 pub type CopyKey = u64
 
+pub spec fn key_of(seed: u64, serial: Int) -> CopyKey { scramble(state_of(seed, serial)) }
+
+spec fn state_of(seed: u64, serial: Int) -> u64 {
+  u64((scramble(seed) + serial * golden_step).floor_mod(1 << 64))
+}
+
+// So a fresh lot has none of the copies that the search saw.
+pub proof fn keys_differ(seed: u64, serial: Int, other: Int) {
+  require 0 <= serial < other < 1 << 64
+  claim key_of(seed, serial) != key_of(seed, other)
+
+  states_differ(seed, serial, other)
+  scrambles_differ(state_of(seed, serial), state_of(seed, other))
+}
+
 pub simd fn Lot.keys(self) -> List<CopyKey> {
   claim result.size == @size
+  claim every position in 0..@size { result[position] == key_of(@seed, @first + position) }
 
   // Rows of eight get the instructions of AVX-512, which alone has a 64-bit multiplication.
   var keys = List.filled(@size.round_up(8), CopyKey(0)), states = [u64(0); 8]
   for k in 0..8 { states[k] = @state(k) }
   for first in 0..@size by 8 {
+    invariant every k in 0..8 { states[k] == state_of(@seed, @first + first + k) }
+    invariant every position in 0..first { keys[position] == key_of(@seed, @first + position) }
+
     edit row = keys[first..first + 8]
     for k in 0..8 { row[k] = scramble(states[k]) }
     for k in 0..8 { states[k] = states[k] +% 8 *% golden_step }
@@ -46,9 +72,15 @@ pub simd fn Lot.keys(self) -> List<CopyKey> {
   keys
 }
 
-pub inline fn Lot.key(self, position: Size) -> CopyKey { scramble(@state(position)) }
+pub inline fn Lot.key(self, position: Size) -> CopyKey {
+  claim result == key_of(@seed, @first + position)
+
+  scramble(@state(position))
+}
 
 inline fn Lot.state(self, position: Size) -> u64 {
+  claim result == state_of(@seed, @first + position)
+
   scramble(@seed) +% u64(@first + position) *% golden_step
 }
 
