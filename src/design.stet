@@ -58,16 +58,22 @@ pub fn Part.other_end(self, node: Node) -> Node? {
 
 pub fn Part.volts_across(self, voltages: [F64]) -> F64 { voltages[@from] - voltages[@to] }
 
-pub data TestPoint { node: Node, low: F64, high: F64 }
+pub data TestPoint { node: Node, low: F64, high: F64 } where low <= high
 
 // How far a voltage may be beyond a limit, since rounding can move one that's right at it.
 pub const slack_volts = 1e-9
+
+// The rule for a test point: its voltage is no more than a nanovolt beyond either limit.
+pub spec fn TestPoint.is_kept_by(self, volts: F64) -> Bool {
+  @low - volts <= 1e-9 and volts - @high <= 1e-9
+}
 
 // Every voltage that's close to a limit is judged here. It subtracts, because adding the slack
 // to a huge limit could round up to more than a nanovolt.
 pub inline fn TestPoint.allows(self, volts: F64) -> Bool {
   claim if volts.is_finite() and @low <= volts <= @high { result }
   claim if result { volts.is_finite() }
+  claim result == @is_kept_by(volts)
 
   (@low - volts <= slack_volts) & (volts - @high <= slack_volts)
 }

@@ -188,11 +188,11 @@ fn add_node(edit nodes: List<Text>, name: Str) -> Node {
 
 fn read_test_point(line: Line, nodes: [Text]) -> TestPoint {
   line.allow_options([])
-  [name, low, high] = line.words else fail line.misshapen()
+  [name, first, second] = line.words else fail line.misshapen()
   node = find_node(nodes, name) else fail line.mistake("no part is connected to '{name}'")
-  point = TestPoint { node, low: line.read_number(low), high: line.read_number(high) }
-  if point.low > point.high { fail line.mistake("the low limit is above the high one") }
-  point
+  (low, high) = (line.read_number(first), line.read_number(second))
+  if low > high { fail line.mistake("the low limit is above the high one") }
+  TestPoint { node, low, high }
 }
 
 fn Line.allow_options(self, keys: [Str]) {

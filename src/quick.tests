@@ -25,6 +25,7 @@ fn expect_within_error(circuit: Design, seed: u64) -> F32? {
       else panic("it's unsolved")
     for gauge in guide.seasons[0].gauges {
       expect F64(batch.volts(guide, gauge, k)).is_near(voltages[gauge.node], F64(gauge.error))
+      expect gauge.covers(batch.volts(guide, gauge, k), voltages[gauge.node])
     }
   }
 

@@ -1,8 +1,10 @@
 // What the quick solver does for each part, in single precision, and how far off it can be.
+part proofs/recipe
+
 import parallel
 import ./bounds { Bounds }
 import ./climate { Climate }
-import ./design { Design, GradeId, Node }
+import ./design { Design, GradeId, Node, TestPoint }
 import ./influence { Influence, Trend, Window }
 import ./network { Network }
 import ./plan { Link, Plan }
@@ -29,11 +31,43 @@ pub data Tangent { slope: F32, intercept: F32, forward: F32, saturation: F32 }
 // A test point's limits, and the most that the quick voltage differs from the full solvers'.
 pub data Gauge { node: Node, limits: Window, error: F32 }
 
+// Says that the gauge was made for this test point.
+pub spec fn Gauge.is_for(self, point: TestPoint) -> Bool {
+  @node == point.node
+    and identical(@limits, Window { low: narrow(point.low), high: narrow(point.high) })
+    and @error >= 0.0
+}
+
+// Says that the error covers the gap between a quick voltage and the true one, with enough to spare
+// for a limit's slack and its rounding. That it always does is only tested.
+pub fn Gauge.covers(self, rough: F32, volts: F64) -> Bool {
+  spare = 2e-9 + 3e-7 * (F64(rough).abs() + F64(@error))
+  is_usual = rough.abs() <= 1e6 and volts.abs() <= 1e6
+  @error == F32.infinity() or (is_usual and (F64(rough) - volts).abs() <= F64(@error) - spare)
+}
+
+// A quick voltage that's clear of a gauge's limits gives the verdict of the design's own limits.
+pub proof fn clear_calls_are_right(gauge: Gauge, point: TestPoint, rough: F32, volts: F64) {
+  require gauge.is_for(point), gauge.covers(rough, volts)
+  claim if gauge.limits.excess(rough) < -gauge.error { point.is_kept_by(volts) }
+  claim if gauge.limits.excess(rough) > gauge.error { not point.is_kept_by(volts) }
+
+  if gauge.error < F32.infinity() {
+    one_limit(gauge, point.low, rough, volts)
+    one_limit(gauge, point.high, rough, volts)
+  }
+}
+
 // What depends on the temperature.
 pub data Season {
   degrees: F32,  // above room temperature
   tangents: List<Tangent>,
   gauges: List<Gauge>,
+}
+
+// Says that each test point has its gauge.
+pub spec fn Season.is_for(self, points: [TestPoint]) -> Bool {
+  @gauges.size == points.size and every index, gauge in @gauges { gauge.is_for(points[index]) }
 }
 
 // A grade's tolerance, and its drift for each degree.
@@ -72,6 +106,9 @@ pub data Recipe {
 // Returns none if the design has no bounds at some temperature.
 pub fn Recipe.of(circuit: Design, wiring: Network, steps: Plan, climates: [Climate]) -> Recipe? {
   claim if result is some(found) { found.seasons.size == climates.size }
+  claim if result is some(found) {
+    every season in found.seasons { season.is_for(circuit.test_points) }
+  }
 
   studies = parallel.map(climates, setting => study(circuit, wiring, steps, setting))
   var seasons = List<Season>(), trends = List<List<Trend>>()
@@ -129,8 +166,12 @@ fn study(
   steps: Plan,
   setting: Climate,
 ) -> (Season, List<Trend>)? {
+  claim if result is some((season, _)) { season.is_for(circuit.test_points) }
+
   known = try Bounds.of(circuit, wiring, steps, setting)
-  (Season(circuit, steps, setting, known), try influence.trends(circuit, known))
+  season = Season(circuit, steps, setting, known)
+  if not season.gauges.all(gauge => gauge.error >= 0.0) { return none }
+  (season, try influence.trends(circuit, known))
 }
 
 fn Season.new(circuit: Design, steps: Plan, setting: Climate, known: Bounds) -> Season {

@@ -1,7 +1,7 @@
 // Designs that the tests of several modules share.
 import random
 import ./climate { Climate }
-import ./design { Design, Mix }
+import ./design { Design, Mix, TestPoint }
 import ./network { Network }
 import ./parser
 
@@ -88,7 +88,7 @@ pub fn realistic(seed: u64) -> Design {
   for edit point in circuit.test_points {
     levels = nominals.map(voltages => voltages[point.node]).sorted()
     room = (0.005 + 0.075 * rng.float()) * levels[0].abs()
-    (point.low, point.high) = (levels[0] - room, levels[levels.size - 1] + room)
+    point = TestPoint { ..point, low: levels[0] - room, high: levels[levels.size - 1] + room }
   }
 
   circuit
