@@ -22,6 +22,10 @@ pub data Network {
 
 // Fails if the circuit has no single solution, whatever the values of its parts.
 pub fn Network.of(circuit: Design) -> Network {
+  claim if succeeds {
+    every supernode in result.supernodes { supernode <= result.unknowns }
+  }
+
   check_grounded(circuit)
   (roots, rises) = join_by_sources(circuit)
   order = elimination_order(circuit, roots) + [design.ground]
