@@ -23,6 +23,7 @@ pub type Bench {
   // It's none for the plain solver, and for a design that the quick solver can't help with.
   pub readonly guide: Recipe?,
 }
+  claim @steps.is_for(@circuit, @wiring)
   claim if @guide is some(known) { known.seasons.size == @climates.size }
 
 // Fails if the circuit has no single solution.

@@ -1,6 +1,7 @@
 // What every copy of a design has in common at one temperature.
 import ./design { Design }
 import ./diode { Junction }
+import ./model { Problem }
 import ./network { Network }
 import ./plain
 
@@ -13,6 +14,11 @@ pub data Climate {
 
   // Each copy's first guess. From the nominal voltages, most copies settle in three or four steps.
   start: List<F64>,
+}
+
+// The copy whose parts have these values.
+pub spec fn Climate.problem(self, circuit: Design, wiring: Network, values: [F64]) -> Problem {
+  Problem { circuit, wiring, junctions: @junctions, values, start: @start }
 }
 
 // Finds the nominal voltages with the plain solver.

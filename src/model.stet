@@ -1,12 +1,13 @@
 // What it means to solve one copy in full, for claims to use. None of this is built.
 //
-// The plain solver is proved to follow it, bit for bit.
-part model/matrix
+// Newton's method is described once, and each step's linear circuit twice: as the plain solver's
+// full matrix, and as the links of a plan. Each solver is proved to follow its own, bit for bit.
+part model/links, model/matrix
 
 import ./design { Design, Node, Part, TestPoint }
 import ./diode { Junction }
 import ./network { Network }
-import ./plan { Plan }
+import ./plan { Plan, Star }
 import ./tally { Verdict }
 
 // One copy at one temperature.
@@ -18,11 +19,13 @@ pub spec data Problem {
   start: List<F64>,
 }
 
+pub spec type Method = matrix | links(Plan)
+
 pub spec type Outcome = solved(List<F64>) | unsettled | overflowed
 
 // A solved copy passes if it keeps every test point's limits. No other copy passes.
-pub spec fn Problem.verdict(self) -> Verdict {
-  :solved(voltages) = @outcome() else return :unsolved
+pub spec fn Problem.verdict(self, method: Method) -> Verdict {
+  :solved(voltages) = @outcome(method) else return :unsolved
   if keeps_limits(@circuit.test_points, voltages) { :passed } else { :failed }
 }
 
@@ -32,16 +35,32 @@ pub spec fn keeps_limits(points: [TestPoint], voltages: [F64]) -> Bool {
   }
 }
 
-pub spec fn Problem.outcome(self) -> Outcome { @outcome_from(@first_guesses(), diode.max_steps) }
+pub spec fn Problem.outcome(self, method: Method) -> Outcome {
+  @outcome_from(method, @first_guesses(), diode.max_steps)
+}
 
-pub spec fn Problem.outcome_from(self, guesses: [F64], steps_left: Int) -> Outcome {
+pub spec fn Problem.outcome_from(self, method: Method, guesses: [F64], steps_left: Int) -> Outcome {
   decreases steps_left
 
   if steps_left <= 0 { return :unsettled }
-  voltages = @voltages(guesses)
+  voltages = @voltages(method, guesses)
   if not are_finite(voltages) { return :overflowed }
   if are_settled(@junctions, guesses, voltages) { return :solved(voltages) }
-  @outcome_from(next_guesses(@junctions, guesses, voltages), steps_left - 1)
+  @outcome_from(method, next_guesses(@junctions, guesses, voltages), steps_left - 1)
+}
+
+// A copy that has finished may keep its guesses and take the same step again.
+pub proof fn take_step(problem: Problem, method: Method, guesses: [F64], steps_left: Int) {
+  require steps_left > 0
+
+  spec voltages = problem.voltages(method, guesses)
+  spec outcome = problem.outcome_from(method, guesses, steps_left)
+  claim if are_finite(voltages) and not are_settled(problem.junctions, guesses, voltages) {
+    next = next_guesses(problem.junctions, guesses, voltages)
+    identical(outcome, problem.outcome_from(method, next, steps_left - 1))
+  } else {
+    steps_left == 1 or identical(outcome, problem.outcome_from(method, guesses, steps_left - 1))
+  }
 }
 
 pub spec fn Problem.first_guesses(self) -> [F64] {
@@ -66,9 +85,14 @@ pub spec fn next_guesses(junctions: [Junction], guesses: [F64], voltages: [F64])
 }
 
 // Each node's voltage, with each diode replaced by its tangent at a guess.
-pub spec fn Problem.voltages(self, guesses: [F64]) -> [F64] {
+pub spec fn Problem.voltages(self, method: Method, guesses: [F64]) -> [F64] {
   opaque
-  node_voltages(@wiring, matrix_levels(@matrix(guesses)), @offsets())
+  levels = match method {
+    :matrix => matrix_levels(@matrix(guesses))
+    :links(steps) => link_levels(steps, @links(steps, guesses, @stamp_count()), 0)
+  }
+
+  node_voltages(@wiring, levels, @offsets())
 }
 
 pub spec fn node_voltages(wiring: Network, levels: [F64], offsets: [F64]) -> [F64] {
@@ -105,6 +129,8 @@ pub spec fn stamp(
   added = Link { ..own, current: own.conductance * across(offsets, from, to) + own.current }
   Stamp { part, from: supernode(wiring, from), to: supernode(wiring, to), added }
 }
+
+pub spec fn Problem.stamp_count(self) -> Int { @circuit.parts.size + @junctions.size }
 
 // The stamps of the parts come first, and then those of the diodes' tangents.
 pub spec fn Problem.stamp_at(self, guesses: [F64], index: Int) -> Stamp? {

@@ -22,6 +22,7 @@ pub data Network {
 
 // Fails if the circuit has no single solution, whatever the values of its parts.
 pub fn Network.of(circuit: Design) -> Network {
+  claim if succeeds { result.supernodes.size == circuit.nodes.size }
   claim if succeeds {
     every supernode in result.supernodes { supernode <= result.unknowns }
   }

@@ -32,8 +32,8 @@ pub fn solve(
   start: [F64],
 ) -> List<F64>? {
   spec problem = Problem { circuit, wiring, junctions, values, start }
-  claim (result is none) == (problem.outcome() is not :solved(_))
-  claim if problem.outcome() is :solved(voltages) {
+  claim (result is none) == (problem.outcome(:matrix) is not :solved(_))
+  claim if problem.outcome(:matrix) is :solved(voltages) {
     result is some(found) and identical(found, voltages)
   }
 
@@ -48,7 +48,10 @@ pub fn solve(
   prove identical(guesses, problem.first_guesses())
   for step in 0..diode.max_steps {
     invariant guesses.size == junctions.size
-    invariant identical(problem.outcome(), problem.outcome_from(guesses, diode.max_steps - step))
+    invariant identical(
+      problem.outcome(:matrix),
+      problem.outcome_from(:matrix, guesses, diode.max_steps - step),
+    )
 
     var mesh = Mesh.new(wiring, offsets)
     for index, part in circuit.parts {
@@ -70,7 +73,10 @@ pub fn solve(
     }
 
     voltages = mesh.node_voltages(proof_only(problem.matrix(guesses)))
-    prove identical(voltages, problem.voltages(guesses)) by { unfold problem.voltages(guesses) }
+    prove identical(voltages, problem.voltages(:matrix, guesses)) by {
+      unfold problem.voltages(:matrix, guesses)
+    }
+
     if not voltages.all(volts => volts.is_finite()) { return none }
 
     spec before = guesses

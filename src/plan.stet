@@ -25,6 +25,7 @@ pub data Plan {
 
 pub fn Plan.new(circuit: Design, wiring: Network) -> Plan {
   proved require every supernode in wiring.supernodes { supernode <= wiring.unknowns }
+  proved require wiring.supernodes.size == circuit.nodes.size
   claim result.is_for(circuit, wiring)
 
   ends = circuit.parts.map(part => (wiring.supernodes[part.from], wiring.supernodes[part.to]))

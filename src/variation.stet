@@ -106,6 +106,10 @@ pub inline fn Spread.value(self, key: CopyKey) -> F64 {
   @nominal * (1.0 + @tolerance * signed_unit(bits)) * (1.0 + @drift * signed_unit(bits <<% 32))
 }
 
+pub spec fn drawn_values(ranges: [Spread], key: CopyKey) -> [F64] {
+  ranges.map(spread => spread.value(key))
+}
+
 // The two numbers from -1 to 1 that `Spread.value` scales by a part's tolerance and by its drift,
 // cut to single precision.
 pub inline fn rough_draw(key: CopyKey, part: Size) -> (F32, F32) {

@@ -3,11 +3,14 @@
 // A lane does the same arithmetic as the plain solver, in the same order, and leaves out only terms
 // that are zero. That's what makes their verdicts agree even for a copy that's right at a limit, so
 // don't reorder a sum, or fuse a multiplication with it, in just one of them.
+part vector/step, proofs/vector
+
 import ./climate { Climate }
 import ./design { Design, Node, TestPoint }
 import ./diode { Junction }
+import ./model { Link, Outcome, Problem }
 import ./network { Network }
-import ./plan { Placement, Plan }
+import ./plan { Plan, Star }
 import ./tally { Verdict }
 import ./variation { CopyKey, Spread }
 
@@ -48,13 +51,27 @@ pub simd fn verdicts(
   spreads: [Spread],
   keys: [CopyKey],
 ) -> List<Verdict> {
+  proved require steps.is_for(circuit, wiring) and spreads.size == circuit.parts.size
   claim result.size == keys.size
+
+  // A verdict doesn't depend on the copy's lane, its neighbors or the batches before it.
+  claim every index, key in keys {
+    result[index] == setting.problem(circuit, wiring, variation.drawn_values(spreads, key))
+      .verdict(:links(steps))
+  }
 
   var batch = Batch.new(circuit, steps, setting), found = List<Verdict>()
   while found.size < keys.size {
+    invariant batch.fits(circuit, steps, setting) and found.size <= keys.size
+    invariant every index, verdict in found {
+      verdict
+        == setting.problem(circuit, wiring, variation.drawn_values(spreads, keys[index]))
+          .verdict(:links(steps))
+    }
+
     group = keys[found.size..].first_items(lanes)
-    batch.build(circuit, wiring, steps, spreads, variation.fill_lanes<CopyKey, lanes>(group))
-    solved = batch.solve(wiring, steps, setting)
+    batch.draw(spreads, variation.fill_lanes<CopyKey, lanes>(group))
+    solved = batch.solve(circuit, wiring, steps, setting)
     found.extend(judge(circuit.test_points, batch.voltages, solved)[..group.size])
   }
 
@@ -70,11 +87,15 @@ pub fn probe(
   spreads: [Spread],
   probes: [(CopyKey, Node)],
 ) -> List<F64?> {
+  proved require steps.is_for(circuit, wiring) and spreads.size == circuit.parts.size
+
   var batch = Batch.new(circuit, steps, setting), found = List<F64?>()
   for group in probes.chunks(lanes) {
+    invariant batch.fits(circuit, steps, setting)
+
     keys = variation.fill_lanes<CopyKey, lanes>(group.map(((key, _)) => key))
-    batch.build(circuit, wiring, steps, spreads, keys)
-    solved = batch.solve(wiring, steps, setting)
+    batch.draw(spreads, keys)
+    solved = batch.solve(circuit, wiring, steps, setting)
     for k, (_, node) in group {
       found.push(if solved[k] == 0 { none } else { batch.voltages[node][k] })
     }
@@ -85,23 +106,27 @@ pub fn probe(
 
 // The same as `Climate.new`, whose plain solver takes the cube of the number of nodes.
 pub fn climate(circuit: Design, wiring: Network, steps: Plan, celsius: F64) -> Climate {
+  proved require steps.is_for(circuit, wiring)
+
   blank = Climate.blank(circuit, celsius)
-  spreads = variation.spreads(circuit, List.filled(circuit.parts.size, design.exact), celsius)
   var batch = Batch.new(circuit, steps, blank)
-  batch.build(circuit, wiring, steps, spreads, [0; lanes])
-  solved = batch.solve(wiring, steps, blank)
+  batch.values = circuit.parts.map(part => [part.value; lanes])
+  solved = batch.solve(circuit, wiring, steps, blank)
   blank.around(if solved[0] == 0 { none } else { batch.voltages.map(volts => volts[0]) })
 }
 
 inline fn judge(points: [TestPoint], voltages: [Row], solved: Flags) -> [Verdict; lanes] {
   claim every k in 0..lanes { (result[k] is :unsolved) == (solved[k] == 0) }
   claim every k in 0..lanes {
-    (result[k] is :passed) == (solved[k] != 0 and is_within(points, voltages, k))
+    (result[k] is :passed)
+      == (solved[k] != 0 and model.keeps_limits(points, numbers_in(voltages, k)))
   }
 
   var inside: Flags = [1; lanes]
   for done, point in points {
-    invariant every k in 0..lanes { (inside[k] != 0) == is_within(points[..done], voltages, k) }
+    invariant every k in 0..lanes {
+      (inside[k] != 0) == model.keeps_limits(points[..done], numbers_in(voltages, k))
+    }
 
     volts = voltages[point.node]
     for k in 0..lanes {
@@ -117,16 +142,9 @@ inline fn judge(points: [TestPoint], voltages: [Row], solved: Flags) -> [Verdict
   judged
 }
 
-spec fn is_within(points: [TestPoint], voltages: [Row], lane: Int) -> Bool {
-  every point in points {
-    voltages.get(point.node) is some(volts)
-      and volts.get(lane) is some(level)
-      and point.low - level <= 1e-9
-      and level - point.high <= 1e-9
-  }
-}
-
 fn Batch.new(circuit: Design, steps: Plan, setting: Climate) -> Batch {
+  claim result.fits(circuit, steps, setting)
+
   Batch {
     values: List.filled(circuit.parts.size, zeros),
     offsets: List.filled(circuit.nodes.size, zeros),
@@ -139,27 +157,75 @@ fn Batch.new(circuit: Design, steps: Plan, setting: Climate) -> Batch {
   }
 }
 
-// Draws each lane's parts, and connects those that don't change from one Newton step to the next.
-simd fn Batch.build(
+simd fn Batch.draw(edit self, spreads: [Spread], keys: [CopyKey; lanes]) {
+  proved require @values.size == spreads.size
+  claim every k in 0..lanes {
+    identical(numbers_in(@values, k), variation.drawn_values(spreads, keys[k]))
+  }
+
+  for index, spread in spreads {
+    invariant every done in 0..index {
+      every k in 0..lanes { identical(@values[done][k], spreads[done].value(keys[k])) }
+    }
+
+    set_row(edit @values[index], k => spread.value(keys[k]))
+  }
+}
+
+// Returns the lanes that it solved.
+fn Batch.solve(
   edit self,
   circuit: Design,
   wiring: Network,
   steps: Plan,
-  spreads: [Spread],
-  keys: [CopyKey; lanes],
-) {
-  for index, spread in spreads {
-    for k in 0..lanes { @values[index][k] = spread.value(keys[k]) }
+  setting: Climate,
+) -> Flags {
+  proved require steps.is_for(circuit, wiring) and @fits(circuit, steps, setting)
+  spec load = Load { circuit, wiring, setting, values: old @values }
+  claim @fits(circuit, steps, setting)
+  claim every k in 0..lanes {
+    shows(result[k], @voltages, k, load.problem(k).outcome(:links(steps)))
   }
 
-  for rise in wiring.rises {
-    for k in 0..lanes {
-      @offsets[rise.node][k] = @offsets[rise.base][k] + rise.sign * @values[rise.part][k]
+  @raise_nodes(wiring, proof_only(load))
+  @connect_parts(circuit, steps, proof_only(load))
+  @settle(wiring, steps, setting, proof_only(load))
+}
+
+simd fn Batch.raise_nodes(edit self, wiring: Network, load: ProofOnly<Load>) {
+  proved require identical(load.wiring, wiring) and identical(load.values, @values)
+  proved require @offsets.size == load.circuit.nodes.size
+  claim every k in 0..lanes { has_numbers(@offsets, k, load.problem(k).offsets()) }
+
+  @offsets.fill(zeros)
+  for done, rise in wiring.rises {
+    invariant every k in 0..lanes {
+      has_numbers(@offsets, k, load.problem(k).offsets_after(done))
     }
+
+    raised = row(k => @offsets[rise.base][k] + rise.sign * @values[rise.part][k])
+    prove every k in 0..lanes {
+      base = model.number_at(load.problem(k).offsets_after(done), rise.base)
+      identical(raised[k], base + rise.sign * model.number_at(numbers_in(@values, k), rise.part))
+    }
+
+    set_row(edit @offsets[rise.node], k => raised[k])
   }
+}
+
+// Connects the parts that don't change from one Newton step to the next.
+simd fn Batch.connect_parts(edit self, circuit: Design, steps: Plan, load: ProofOnly<Load>) {
+  proved require identical(load.circuit, circuit) and identical(load.values, @values)
+  proved require @fixed_links.size == steps.far_ends.size
+  proved require every k in 0..lanes { has_numbers(@offsets, k, load.problem(k).offsets()) }
+  claim @is_wired(load, steps)
 
   @fixed_links.fill(open_link)
   for index, part in circuit.parts {
+    invariant every k in 0..lanes {
+      has_links(@fixed_links, k, load.problem(k).links(steps, [], index))
+    }
+
     placement = steps.placements[index] else continue
     added = match part.kind {
       :resistor => LinkRows { conductance: row(k => 1.0 / @values[index][k]), current: zeros }
@@ -167,7 +233,12 @@ simd fn Batch.build(
       :diode(_) | :voltage_source => continue
     }
 
-    connect(edit @fixed_links, placement, across(@offsets, part.from, part.to), added)
+    connect(
+      edit @fixed_links[placement.link],
+      placement.sign,
+      across(@offsets, part.from, part.to),
+      added,
+    )
   }
 }
 
@@ -175,141 +246,163 @@ simd fn Batch.build(
 //
 // A lane that has finished keeps its guesses, so each later step gives it the same voltages again.
 // A copy's answer therefore doesn't depend on how long the other lanes take.
-simd fn Batch.solve(edit self, wiring: Network, steps: Plan, setting: Climate) -> Flags {
+simd fn Batch.settle(
+  edit self,
+  wiring: Network,
+  steps: Plan,
+  setting: Climate,
+  load: ProofOnly<Load>,
+) -> Flags {
+  proved require identical(load.wiring, wiring) and identical(load.setting, setting)
+  proved require steps.is_for(load.circuit, wiring)
+  proved require @fits(load.circuit, steps, setting) and @is_wired(load, steps)
+  claim @fits(load.circuit, steps, setting)
+  claim every k in 0..lanes {
+    shows(result[k], @voltages, k, load.problem(k).outcome(:links(steps)))
+  }
+
   for index, junction in setting.junctions {
+    invariant every done in 0..index {
+      every k in 0..lanes {
+        identical(@guesses[done][k], load.problem(k).first_guesses()[done])
+      }
+    }
+
     @guesses[index] = [setting.start[junction.anode] - setting.start[junction.cathode]; lanes]
   }
 
+  prove every k in 0..lanes {
+    identical(numbers_in(@guesses, k), load.problem(k).first_guesses())
+  }
+
   var solved: Flags = [0; lanes]
-  for _ in 0..diode.max_steps {
-    @connect_diodes(steps, setting.junctions)
-    @eliminate(steps)
-    @substitute(wiring, steps)
+  for step in 0..diode.max_steps {
+    invariant @fits(load.circuit, steps, setting)
+    invariant every k in 0..lanes {
+      if solved[k] != 0 {
+        shows(solved[k], @voltages, k, load.problem(k).outcome(:links(steps)))
+      }
+    }
+
+    invariant every k in 0..lanes {
+      (step == diode.max_steps and solved[k] != 0)
+        or load.goes_on_from(steps, k, numbers_in(@guesses, k), step)
+    }
+
+    @find_voltages(wiring, steps, setting.junctions, load)
     finite = @finite_lanes()
     settled = @settled_lanes(setting.junctions)
 
     var moving: Flags = [0; lanes], any_moving: u64 = 0
     for k in 0..lanes {
+      invariant every done in 0..k {
+        (solved[done] != 0) == (finite[done] == 1 and settled[done] == 1)
+          and (moving[done] != 0) == (finite[done] == 1 and settled[done] == 0)
+          and (any_moving != 0 or moving[done] == 0)
+      }
+
       solved[k] = finite[k] & settled[k]
       moving[k] = finite[k] & ~settled[k]
       any_moving |= moving[k]
     }
 
     if any_moving == 0 { break }
+    prove every k in 0..lanes {
+      spec moved = @moved_guesses(setting.junctions, moving[k], k)
+      (step + 1 == diode.max_steps and solved[k] != 0)
+        or load.goes_on_from(steps, k, moved, step + 1)
+    } by {
+      one_step(load, steps, k, self, moving[k], step)
+    }
+
     @move_guesses(setting.junctions, moving)
   }
 
   solved
 }
 
-inline fn Batch.connect_diodes(edit self, steps: Plan, junctions: [Junction]) {
-  @links.copy_from(@fixed_links)
-  for index, junction in junctions {
-    placement = steps.placements[junction.part] else continue
-    (value, guess) = (@values[junction.part], @guesses[index])
-    var conductance = zeros, current = zeros
-    for k in 0..lanes {
-      (conductance[k], current[k]) = junction.tangent(value[k], guess[k])
-    }
-
-    offset = across(@offsets, junction.anode, junction.cathode)
-    connect(edit @links, placement, offset, LinkRows { conductance, current })
-  }
-}
-
-// `offset` is the voltage across the part when its two supernodes are at the same level.
-inline fn connect(edit links: [LinkRows], placement: Placement, offset: Row, added: LinkRows) {
-  edit link = links[placement.link]
-  for k in 0..lanes { link.conductance[k] += added.conductance[k] }
-  for k in 0..lanes {
-    link.current[k] += placement.sign * (added.conductance[k] * offset[k] + added.current[k])
-  }
-}
-
-inline fn Batch.eliminate(edit self, steps: Plan) {
-  for index, star in steps.stars {
-    var total = zeros
-    for link in @links[star.first..star.end] { total = row(k => total[k] + link.conductance[k]) }
-    resistance = row(k => 1.0 / total[k])
-    @resistances[index] = resistance
-
-    for bypass in star.bypasses {
-      near = @links[bypass.near]
-      far = @links[bypass.far]
-      near_weight = row(k => near.conductance[k] * resistance[k])
-      far_weight = row(k => far.conductance[k] * resistance[k])
-      conductance = row(k => near.conductance[k] * far_weight[k])
-      current = row(k => near_weight[k] * far.current[k] - far_weight[k] * near.current[k])
-
-      edit direct = @links[bypass.direct]
-      for k in 0..lanes { direct.conductance[k] += conductance[k] }
-      for k in 0..lanes { direct.current[k] += current[k] }
-    }
-  }
-}
-
-// Works back from the last star, which has only ground for a neighbor.
-inline fn Batch.substitute(edit self, wiring: Network, steps: Plan) {
-  for index, star in reverse steps.stars {
-    var inflow = zeros
-    for at in star.first..star.end {
-      link = @links[at]
-      level = @levels[steps.far_ends[at]]
-      inflow = row(k => inflow[k] + (link.conductance[k] * level[k] - link.current[k]))
-    }
-
-    for k in 0..lanes { @levels[index][k] = inflow[k] * @resistances[index][k] }
-  }
-
-  for node, supernode in wiring.supernodes {
-    for k in 0..lanes {
-      @voltages[node][k] = @levels[supernode][k] + @offsets[node][k]
-    }
-  }
-}
-
 inline fn Batch.finite_lanes(self) -> Flags {
+  claim every k in 0..lanes { result[k] == u64(model.are_finite(numbers_in(@voltages, k))) }
+
   var finite: Flags = [1; lanes]
-  for volts in @voltages {
-    for k in 0..lanes {
-      finite[k] = if volts[k].is_finite() { finite[k] } else { 0 }
+  for done, volts in @voltages {
+    invariant every k in 0..lanes {
+      finite[k] == u64(model.are_finite(numbers_in(@voltages, k)[..done]))
     }
+
+    keep_where(edit finite, k => volts[k].is_finite())
   }
 
   finite
 }
 
 inline fn Batch.settled_lanes(self, junctions: [Junction]) -> Flags {
+  claim every k in 0..lanes {
+    result[k]
+      == u64(model.are_settled(junctions, numbers_in(@guesses, k), numbers_in(@voltages, k)))
+  }
+
   var settled: Flags = [1; lanes]
   for index, junction in junctions {
+    invariant every k in 0..lanes {
+      settled[k] == u64(
+        model.are_settled(junctions[..index], numbers_in(@guesses, k), numbers_in(@voltages, k))
+      )
+    }
+
     guess = @guesses[index]
     found = across(@voltages, junction.anode, junction.cathode)
-    for k in 0..lanes {
-      settled[k] = if diode.is_settled(guess[k], found[k]) { settled[k] } else { 0 }
-    }
+    keep_where(edit settled, k => diode.is_settled(guess[k], found[k]))
   }
 
   settled
 }
 
 inline fn Batch.move_guesses(edit self, junctions: [Junction], moving: Flags) {
+  proved require @guesses.size == junctions.size
+  claim every k in 0..lanes {
+    identical(numbers_in(@guesses, k), (old self).moved_guesses(junctions, moving[k], k))
+  }
+
   for index, junction in junctions {
+    invariant every later in index..junctions.size {
+      identical(@guesses[later], (old @guesses)[later])
+    }
+
+    invariant every done in 0..index {
+      every k in 0..lanes {
+        identical(@guesses[done][k], (old self).moved_guesses(junctions, moving[k], k)[done])
+      }
+    }
+
     guess = @guesses[index]
     found = across(@voltages, junction.anode, junction.cathode)
     next = row(k => junction.next_guess(guess[k], found[k]))
-    for k in 0..lanes {
-      @guesses[index][k] = if moving[k] == 0 { guess[k] } else { next[k] }
-    }
+    set_row(edit @guesses[index], k => if moving[k] == 0 { guess[k] } else { next[k] })
   }
 }
 
 inline fn across(volts: [Row], from: Node, to: Node) -> Row {
+  claim every k in 0..lanes {
+    identical(result[k], model.across(numbers_in(volts, k), from, to))
+  }
+
   row(k => volts[from][k] - volts[to][k])
 }
 
 // For local rows only. Assigning the result to a row in a list would copy it through the stack.
 inline fn row(lane: fn(Int) -> F64) -> Row {
   var made = zeros
-  for k in 0..lanes { made[k] = lane(k) }
+  set_row(edit made, lane)
   made
+}
+
+inline fn set_row(edit place: Row, lane: fn(Int) -> F64) {
+  for k in 0..lanes { place[k] = lane(k) }
+}
+
+inline fn keep_where(edit flags: Flags, is_kept: fn(Int) -> Bool) {
+  for k in 0..lanes {
+    flags[k] = if is_kept(k) { flags[k] } else { 0 }
+  }
 }

@@ -16,8 +16,8 @@ fn compare(circuit: Design, celsius: F64, lot: Lot) -> List<Verdict> {
   })
 
   var batch = Batch.new(circuit, steps, setting)
-  batch.build(circuit, wiring, steps, spreads, variation.fill_lanes<CopyKey, lanes>(keys))
-  solved = batch.solve(wiring, steps, setting)
+  batch.draw(spreads, variation.fill_lanes<CopyKey, lanes>(keys))
+  solved = batch.solve(circuit, wiring, steps, setting)
   for k, solution in solutions.first_items(lanes) {
     expect (solved[k] == 0) == (solution is none)
     if solution is some(voltages) { expect batch.voltages.map(volts => volts[k]) == voltages }

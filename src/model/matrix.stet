@@ -13,18 +13,17 @@ pub spec fn Matrix.resistance(self, star: Int) -> F64 {
 
 pub spec fn Problem.matrix(self, guesses: [F64]) -> Matrix {
   opaque
-  spec stamps = @circuit.parts.size + @junctions.size
+
   claim result.rows.size == @wiring.unknowns
   claim every from in 0..@wiring.unknowns {
     every to in 0..=@wiring.unknowns {
-      identical(result.at(from, to), @entry(guesses, stamps, from, to))
+      identical(result.at(from, to), @entry(guesses, @stamp_count(), from, to))
     }
   }
 
   Matrix {
     rows: range_list(0, @wiring.unknowns).map(from => {
-      range_list(0, @wiring.unknowns + 1)
-        .map(to => @entry(guesses, @circuit.parts.size + @junctions.size, from, to))
+      range_list(0, @wiring.unknowns + 1).map(to => @entry(guesses, @stamp_count(), from, to))
     }),
   }
 }

@@ -9,6 +9,7 @@ pub spec fn Plan.joins(self, link: Int, from: Int, to: Int) -> Bool {
 // Says that following the plan leaves out no part, and no step of the elimination.
 pub spec fn Plan.is_for(self, circuit: Design, wiring: Network) -> Bool {
   @stars.size == wiring.unknowns
+    and wiring.supernodes.size == circuit.nodes.size
     and @is_in_order()
     and (every star in @stars { @are_bypasses(star.bypasses, star.first, star.end) })
     and @placements.size == circuit.parts.size
