@@ -28,7 +28,18 @@ pub data Junction {
   ceiling: F64,  // No guess goes above this voltage, so a copy that needs more is unsolved.
 }
 
+// Says that each junction is wired as its part is.
+pub spec fn are_in(junctions: [Junction], circuit: Design) -> Bool {
+  every junction in junctions {
+    circuit.parts.get(junction.part) is some(part)
+      and part.from == junction.anode
+      and part.to == junction.cathode
+  }
+}
+
 pub fn junctions_at(circuit: Design, celsius: F64) -> List<Junction> {
+  claim are_in(result, circuit)
+
   var junctions = List<Junction>()
   for index, part in circuit.parts {
     if part.kind is :diode(model) { junctions.push(junction_at(index, part, model, celsius)) }

@@ -2,12 +2,12 @@
 //
 // Newton's method is described once, and each step's linear circuit twice: as the plain solver's
 // full matrix, and as the links of a plan. Each solver is proved to follow its own, bit for bit.
-part model/links, model/matrix
+part model/links, model/matrix, proofs/agreement
 
 import ./design { Design, Node, Part, TestPoint }
 import ./diode { Junction }
 import ./network { Network }
-import ./plan { Plan, Star }
+import ./plan { Placement, Plan, Star }
 import ./tally { Verdict }
 
 // One copy at one temperature.
@@ -22,6 +22,19 @@ pub spec data Problem {
 pub spec type Method = matrix | links(Plan)
 
 pub spec type Outcome = solved(List<F64>) | unsettled | overflowed
+
+// A lane ends as the plain solver does, with exactly its voltages.
+// - That a lane also gives up on a copy that overflows in the plain solver is only tested.
+pub proof fn methods_agree(problem: Problem, steps: Plan) {
+  require problem.fits(steps), problem.outcome(:matrix) is not :overflowed
+  claim identical(problem.outcome(:links(steps)), problem.outcome(:matrix))
+
+  outcomes_agree(problem, steps, problem.first_guesses(), diode.max_steps)
+}
+
+pub spec fn Problem.fits(self, steps: Plan) -> Bool {
+  steps.is_for(@circuit, @wiring) and diode.are_in(@junctions, @circuit)
+}
 
 // A solved copy passes if it keeps every test point's limits. No other copy passes.
 pub spec fn Problem.verdict(self, method: Method) -> Verdict {

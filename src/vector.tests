@@ -1,3 +1,4 @@
+import random
 import ./parser
 import ./plain
 import ./samples { Pick }
@@ -52,4 +53,25 @@ test "agrees with the plain solver on generated circuits" (
   circuit = samples.generated(picks)
   _ = Network.of(circuit) catch _ { return }
   _ = compare(circuit, if is_hot { 125.0 } else { -40.0 }, Lot { seed, first: 0, size: 5 })
+}
+
+// The proof that they agree stops where the plain solver overflows.
+fn compare_at_extremes(seed: u64) -> List<Verdict> {
+  var rng = random.new(seed), circuit = samples.realistic(seed)
+  for edit part in circuit.parts {
+    part.value = [part.value, part.value, 1e-100, 1e-30, 1e30, 1e100][rng.below(6)]
+  }
+
+  celsius = [-273.0, -255.0, 25.0, 1e30, 1e70, 1e100][rng.below(6)]
+  for edit grade in circuit.grades { grade.drift = 0.0 }  // It would reach 100% at most of those.
+  compare(circuit, celsius, Lot { seed, first: 0, size: 2 })
+}
+
+test "agrees with it on the most extreme numbers that a design may have" (seed: u64) {
+  _ = compare_at_extremes(seed)
+}
+
+test "those are often solved, and often not" {
+  found = List.filled_by(60, seed => compare_at_extremes(u64(seed))[0])
+  expect 5 <= found.count(verdict => verdict is :unsolved) <= 55
 }

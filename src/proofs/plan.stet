@@ -10,14 +10,17 @@ pub spec fn Plan.joins(self, link: Int, from: Int, to: Int) -> Bool {
 pub spec fn Plan.is_for(self, circuit: Design, wiring: Network) -> Bool {
   @stars.size == wiring.unknowns
     and wiring.supernodes.size == circuit.nodes.size
-    and @is_in_order()
-    and (every star in @stars { @are_bypasses(star.bypasses, star.first, star.end) })
+    and @is_complete()
     and @placements.size == circuit.parts.size
     and every index, part in circuit.parts {
       wiring.supernodes.get(part.from) is some(from)
         and wiring.supernodes.get(part.to) is some(to)
         and @is_placement(@placements[index], from, to)
     }
+}
+
+pub spec fn Plan.is_complete(self) -> Bool {
+  @is_in_order() and every star in @stars { @are_bypasses(star.bypasses, star.first, star.end) }
 }
 
 // Each star has links of its own, which lead to later supernodes, in order.
