@@ -2,7 +2,10 @@
 //
 // It follows the same elimination order as the full solvers, from a better first guess. The error
 // that's left has a known bound, so one step settles the verdict on nearly every copy.
-import ./design { GradeId }
+part calls, proofs/quick
+
+import ./design { GradeId, TestPoint }
+import ./model
 import ./recipe { Element, Ends, Gauge, Recipe, Season }
 import ./shift { Doubt }
 import ./tally { Verdict }
@@ -29,14 +32,44 @@ type Batch {
 // left unsolved, for a full solver to finish.
 pub simd fn verdicts(guide: Recipe, mix: [GradeId], keys: [CopyKey]) -> List<List<Verdict>> {
   claim result.size == guide.seasons.size and every judged in result { judged.size == keys.size }
+  claim every season, judged in result {
+    every index, verdict in judged { verdict == call_on(guide, mix, keys, season, index) }
+  }
 
   var batch = Batch.new(guide)
   var found =
     List.filled(guide.seasons.size, List.filled(keys.size.round_up(lanes), Verdict.unsolved))
   for first in 0..keys.size by lanes {
+    invariant identical(
+      some(batch),
+      if first == 0 {
+        unused(guide)
+      } else {
+        replayed(guide, mix, keys, first / lanes - 1, guide.seasons.size)
+      },
+    )
+    invariant found.size == guide.seasons.size and every season, judged in found {
+      judged.size == keys.size.round_up(lanes)
+        and are_calls(judged, guide, mix, keys, season, first)
+    }
+
     batch.draw(guide, mix, variation.fill_lanes<CopyKey, lanes>(keys[first..]))
     for index, season in guide.seasons {
+      invariant identical(some(batch), replayed(guide, mix, keys, first / lanes, index))
+      invariant found.size == guide.seasons.size and every other, judged in found {
+        end = if other < index { first + lanes } else { first }
+        judged.size == keys.size.round_up(lanes) and are_calls(judged, guide, mix, keys, other, end)
+      }
+
       batch.solve(guide, mix, season)
+      prove identical(some(batch), replayed(guide, mix, keys, first / lanes, index + 1))
+      prove every at in first..first + lanes {
+        call_on(guide, mix, keys, index, at)
+          == call(season.gauges, batch.readings(guide, season.gauges, at - first))
+      } by {
+        unfold call_on(guide, mix, keys, index, at)
+      }
+
       batch.judge(guide, season.gauges, edit found[index][first..first + lanes])
     }
   }
@@ -240,26 +273,22 @@ inline fn Batch.volts(self, guide: Recipe, gauge: Gauge, lane: Size) -> F32 {
 
 inline fn Batch.judge(self, guide: Recipe, gauges: [Gauge], edit judged: [Verdict]) {
   require judged.size == lanes
-  claim every k in 0..lanes {
-    (judged[k] is :failed) == not @may_be_within(guide, gauges, k)
-  }
-
-  claim every k in 0..lanes {
-    (judged[k] is :passed)
-      == (@may_be_within(guide, gauges, k) and @is_well_within(guide, gauges, k))
+  claim every k in 0..lanes { judged[k] == call(gauges, @readings(guide, gauges, k)) } by {
+    unfold call(gauges, @readings(guide, gauges, k))
   }
 
   var inside = [u32(1); lanes], outside = [u32(0); lanes]
   for done, gauge in gauges {
     invariant every k in 0..lanes {
-      (inside[k] != 0) == @is_well_within(guide, gauges[..done], k)
+      (inside[k] != 0) == is_well_within(gauges[..done], @readings(guide, gauges, k))
     }
 
     invariant every k in 0..lanes {
-      (outside[k] == 0) == @may_be_within(guide, gauges[..done], k)
+      (outside[k] == 0) == may_be_within(gauges[..done], @readings(guide, gauges, k))
     }
 
     volts = row(k => @volts(guide, gauge, k))
+    prove every k in 0..lanes { identical(volts[k], @readings(guide, gauges, k)[done]) }
     for k in 0..lanes {
       excess = gauge.limits.excess(volts[k])
       inside[k] = if excess < -gauge.error { inside[k] } else { 0 }
@@ -269,18 +298,6 @@ inline fn Batch.judge(self, guide: Recipe, gauges: [Gauge], edit judged: [Verdic
 
   for k in 0..lanes {
     judged[k] = if outside[k] != 0 { :failed } else if inside[k] != 0 { :passed } else { :unsolved }
-  }
-}
-
-spec fn Batch.is_well_within(self, guide: Recipe, gauges: [Gauge], lane: Size) -> Bool {
-  every gauge in gauges {
-    gauge.limits.excess(@volts(guide, gauge, lane)) < -gauge.error
-  }
-}
-
-spec fn Batch.may_be_within(self, guide: Recipe, gauges: [Gauge], lane: Size) -> Bool {
-  every gauge in gauges {
-    not (gauge.limits.excess(@volts(guide, gauge, lane)) > gauge.error)
   }
 }
 
