@@ -1,14 +1,17 @@
 // Builds lots of copies of a design, tries each copy at every temperature, and counts the verdicts.
+part promises
+
 import parallel
 import ./climate { Climate }
 import ./design { Design, GradeId, Node }
+import ./model { Problem }
 import ./network { Network }
 import ./plain
 import ./plan { Plan }
 import ./quick
 import ./recipe { Recipe }
 import ./tally { Tally, Verdict }
-import ./variation { CopyKey, Lot }
+import ./variation { CopyKey, Lot, Spread }
 import ./vector
 
 pub type Solver = vector | plain
@@ -24,10 +27,20 @@ pub type Bench {
   pub readonly guide: Recipe?,
 }
   claim @steps.is_for(@circuit, @wiring)
+  claim @climates.size == @circuit.temperatures.size
+  claim every index, setting in @climates {
+    @circuit.temperatures.get(index) is some(celsius) and setting.is_for(@circuit, @wiring, celsius)
+  }
   claim if @guide is some(known) { known.seasons.size == @climates.size }
+  claim if @guide is some(known) {
+    every season in known.seasons { season.is_for(@circuit.test_points) }
+  }
 
 // Fails if the circuit has no single solution.
 pub fn Bench.new(take circuit: Design, solver: Solver = :vector) -> Bench {
+  claim if succeeds { identical(result.circuit, old circuit) }
+  claim if succeeds and solver is :plain { result.guide is none }
+
   wiring = Network.of(circuit)
   steps = Plan(circuit, wiring)
   climates = circuit.temperatures.map(celsius => match solver {
@@ -115,34 +128,72 @@ pub fn Bench.overall_verdicts(self, mix: [GradeId], keys: [CopyKey]) -> List<Ver
 // For each temperature, returns a verdict on each copy.
 fn Bench.verdicts(self, mix: [GradeId], keys: [CopyKey]) -> List<List<Verdict>> {
   claim result.size == @climates.size and every verdicts in result { verdicts.size == keys.size }
+  claim every temperature, verdicts in result { @are_verdicts(verdicts, temperature, mix, keys) }
 
   guide = @guide else return @climates.map(setting => @verdicts_in(setting, mix, keys))
   var found = quick.verdicts(guide, mix, keys)
-  for index, setting in @climates { @finish(setting, mix, keys, edit found[index]) }
+  spec calls = found
+  for index, setting in @climates {
+    invariant found.size == calls.size
+      and every later in index..found.size { found[later] == calls[later] }
+    invariant every done in 0..index { @are_verdicts(found[done], done, mix, keys) }
+
+    @finish(setting, mix, keys, edit found[index])
+  }
+
   found
 }
 
 // Solves in full each copy that the quick solver left unsolved.
 fn Bench.finish(self, setting: Climate, mix: [GradeId], keys: [CopyKey], edit verdicts: [Verdict]) {
+  proved require verdicts.size == keys.size
+  claim every index, called in old verdicts {
+    verdicts[index]
+      == if called is :unsolved { @full_verdict(setting, mix, keys[index]) } else { called }
+  }
+
   close = tally.positions_of(:unsolved, verdicts)
   if close.is_empty() { return }
   for index, verdict in @verdicts_in(setting, mix, close.map(at => keys[at])) {
+    invariant every at in close[..index] { verdicts[at] == @full_verdict(setting, mix, keys[at]) }
+    invariant every at, called in old verdicts { called is :unsolved or verdicts[at] == called }
+
     verdicts[close[index]] = verdict
   }
 }
 
 fn Bench.verdicts_in(self, setting: Climate, mix: [GradeId], keys: [CopyKey]) -> List<Verdict> {
   claim result.size == keys.size
+  claim every index, key in keys { result[index] == @full_verdict(setting, mix, key) }
 
   spreads = variation.spreads(@circuit, mix, setting.celsius)
   match @solver {
     :vector => vector.verdicts(@circuit, @wiring, @steps, setting, spreads, keys)
-    :plain => keys.map(key => {
-      values = spreads.map(spread => spread.value(key))
-      solution = plain.solve(@circuit, @wiring, setting.junctions, values, setting.start)
-      plain.judge(@circuit.test_points, solution)
-    })
+    :plain => @plain_verdicts(setting, spreads, keys)
   }
+}
+
+fn Bench.plain_verdicts(
+  self,
+  setting: Climate,
+  spreads: [Spread],
+  keys: [CopyKey],
+) -> List<Verdict> {
+  spec wanted = keys.map(
+    key => setting.problem(@circuit, @wiring, variation.drawn_values(spreads, key)).verdict(:matrix)
+  )
+  claim result == wanted
+
+  var found = List<Verdict>()
+  for done, key in keys {
+    invariant found == wanted[..done]
+
+    values = spreads.map(spread => spread.value(key))
+    solution = plain.solve(@circuit, @wiring, setting.junctions, values, setting.start)
+    found.push(plain.judge(@circuit.test_points, solution))
+  }
+
+  found
 }
 
 // Solves each copy in full at one temperature, and returns its voltage at the node beside its key.

@@ -21,10 +21,32 @@ pub spec fn Climate.problem(self, circuit: Design, wiring: Network, values: [F64
   Problem { circuit, wiring, junctions: @junctions, values, start: @start }
 }
 
+// The copy whose parts are all exact, with every guess starting from 0 volts.
+pub spec fn Climate.exact_problem(self, circuit: Design, wiring: Network) -> Problem {
+  values = circuit.parts.map(part => part.value)
+  Problem { ..@problem(circuit, wiring, values), start: circuit.nodes.map(_ => 0.0) }
+}
+
+// Says that this is the climate that the plain solver finds, unless that overflows.
+pub spec fn Climate.is_for(self, circuit: Design, wiring: Network, celsius: F64) -> Bool {
+  exact = @exact_problem(circuit, wiring)
+  is_nominal = match exact.outcome(:matrix) {
+    :solved(voltages) =>
+      @nominal is some(found) and identical(found, voltages) and identical(@start, voltages)
+    :unsettled => @nominal is none and identical(@start, exact.start)
+    :overflowed => true
+  }
+
+  is_nominal and identical(@celsius, celsius) and diode.are_in(@junctions, circuit)
+}
+
 // Finds the nominal voltages with the plain solver.
 pub fn Climate.new(circuit: Design, wiring: Network, celsius: F64) -> Climate {
+  claim result.is_for(circuit, wiring, celsius)
+
   blank = Climate.blank(circuit, celsius)
   values = circuit.parts.map(part => part.value)
+  prove identical(blank.problem(circuit, wiring, values), blank.exact_problem(circuit, wiring))
   blank.around(plain.solve(circuit, wiring, blank.junctions, values, blank.start))
 }
 

@@ -23,6 +23,10 @@ pub spec type Method = matrix | links(Plan)
 
 pub spec type Outcome = solved(List<F64>) | unsettled | overflowed
 
+pub spec fn Outcome.volts_at(self, node: Node) -> F64? {
+  if self is :solved(voltages) { voltages.get(node) } else { none }
+}
+
 // A lane ends as the plain solver does, with exactly its voltages.
 // - That a lane also gives up on a copy that overflows in the plain solver is only tested.
 pub proof fn methods_agree(problem: Problem, steps: Plan) {
@@ -38,6 +42,7 @@ pub spec fn Problem.fits(self, steps: Plan) -> Bool {
 
 // A solved copy passes if it keeps every test point's limits. No other copy passes.
 pub spec fn Problem.verdict(self, method: Method) -> Verdict {
+  opaque
   :solved(voltages) = @outcome(method) else return :unsolved
   if keeps_limits(@circuit.test_points, voltages) { :passed } else { :failed }
 }

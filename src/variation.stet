@@ -89,6 +89,7 @@ pub data Spread { nominal: F64, tolerance: F64, drift: F64, salt: u64 }
 
 pub fn spreads(circuit: Design, mix: [GradeId], celsius: F64) -> List<Spread> {
   require mix.size == circuit.parts.size
+  claim identical(result, graded_spreads(circuit, mix, celsius))
 
   List.filled_by(mix.size, index => {
     grade = circuit.grades[mix[index]]
@@ -101,12 +102,34 @@ pub fn spreads(circuit: Design, mix: [GradeId], celsius: F64) -> List<Spread> {
   })
 }
 
+// Each part varies about its own value, by the tolerance and the drift of its grade in the mix.
+pub spec fn graded_spreads(circuit: Design, mix: [GradeId], celsius: F64) -> [Spread] {
+  opaque
+
+  claim result.size == circuit.parts.size
+
+  range_list(0, circuit.parts.size).map(index => {
+    grade = circuit.grades.get(mix.get(index) else design.exact)
+    Spread {
+      nominal: circuit.parts[index].value,
+      tolerance: grade?.tolerance else 0.0,
+      drift: (grade?.drift else 0.0) * (celsius - 25.0),
+      salt: salt(index),
+    }
+  })
+}
+
 pub inline fn Spread.value(self, key: CopyKey) -> F64 {
   bits = scramble(key +% @salt)
   @nominal * (1.0 + @tolerance * signed_unit(bits)) * (1.0 + @drift * signed_unit(bits <<% 32))
 }
 
 pub spec fn drawn_values(ranges: [Spread], key: CopyKey) -> [F64] {
+  opaque
+
+  claim result.size == ranges.size
+  claim every index, spread in ranges { identical(result[index], spread.value(key)) }
+
   ranges.map(spread => spread.value(key))
 }
 

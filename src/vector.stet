@@ -88,15 +88,27 @@ pub fn probe(
   probes: [(CopyKey, Node)],
 ) -> List<F64?> {
   proved require steps.is_for(circuit, wiring) and spreads.size == circuit.parts.size
+  spec wanted = probes.map(((key, node)) => {
+    setting.problem(circuit, wiring, variation.drawn_values(spreads, key))
+      .outcome(:links(steps))
+      .volts_at(node)
+  })
+
+  claim identical(result, wanted)
 
   var batch = Batch.new(circuit, steps, setting), found = List<F64?>()
-  for group in probes.chunks(lanes) {
+  while found.size < probes.size {
     invariant batch.fits(circuit, steps, setting)
+    invariant found.size <= probes.size and identical(found, wanted[..found.size])
 
+    group = probes[found.size..].first_items(lanes)
     keys = variation.fill_lanes<CopyKey, lanes>(group.map(((key, _)) => key))
     batch.draw(spreads, keys)
     solved = batch.solve(circuit, wiring, steps, setting)
+    spec done = found.size
     for k, (_, node) in group {
+      invariant identical(found, wanted[..done + k])
+
       found.push(if solved[k] == 0 { none } else { batch.voltages[node][k] })
     }
   }
@@ -107,10 +119,15 @@ pub fn probe(
 // The same as `Climate.new`, whose plain solver takes the cube of the number of nodes.
 pub fn climate(circuit: Design, wiring: Network, steps: Plan, celsius: F64) -> Climate {
   proved require steps.is_for(circuit, wiring)
+  claim result.is_for(circuit, wiring, celsius)
 
   blank = Climate.blank(circuit, celsius)
   var batch = Batch.new(circuit, steps, blank)
   batch.values = circuit.parts.map(part => [part.value; lanes])
+  spec exact = blank.exact_problem(circuit, wiring)
+  prove identical(blank.problem(circuit, wiring, numbers_in(batch.values, 0)), exact)
+  proof if exact.outcome(:matrix) is not :overflowed { model.methods_agree(exact, steps) }
+
   solved = batch.solve(circuit, wiring, steps, blank)
   blank.around(if solved[0] == 0 { none } else { batch.voltages.map(volts => volts[0]) })
 }
