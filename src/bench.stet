@@ -1,5 +1,5 @@
 // Builds lots of copies of a design, tries each copy at every temperature, and counts the verdicts.
-part promises
+part promises, proofs/bench
 
 import parallel
 import ./climate { Climate }
@@ -26,6 +26,7 @@ pub type Bench {
   // It's none for the plain solver, and for a design that the quick solver can't help with.
   pub readonly guide: Recipe?,
 }
+  claim @solver is :vector or @guide is none
   claim @steps.is_for(@circuit, @wiring)
   claim @climates.size == @circuit.temperatures.size
   claim every index, setting in @climates {
@@ -39,7 +40,7 @@ pub type Bench {
 // Fails if the circuit has no single solution.
 pub fn Bench.new(take circuit: Design, solver: Solver = :vector) -> Bench {
   claim if succeeds { identical(result.circuit, old circuit) }
-  claim if succeeds and solver is :plain { result.guide is none }
+  claim if succeeds { result.solver == solver }
 
   wiring = Network.of(circuit)
   steps = Plan(circuit, wiring)
@@ -70,6 +71,7 @@ pub spec fn Counts.cover(self, built: Int) -> Bool {
 pub fn Bench.run(self, mix: [GradeId], lot: Lot) -> Counts {
   claim result.by_temperature.size == @climates.size
   claim result.cover(lot.size)
+  claim if @is_as_tested(mix, lot) { @are_plain_counts(result, mix, lot) }
 
   @run_and_inspect(mix, lot, failed => failed.size).0
 }
@@ -84,6 +86,7 @@ pub fn Bench.run_and_inspect<T: Owned + Copy>(
 ) -> (Counts, List<T>) {
   claim result.0.by_temperature.size == @climates.size
   claim result.0.cover(lot.size)
+  claim if @is_as_tested(mix, lot) { @are_plain_counts(result.0, mix, lot) }
 
   pieces = lot.pieces()
   results = parallel.map(pieces, piece => {
@@ -92,11 +95,28 @@ pub fn Bench.run_and_inspect<T: Owned + Copy>(
   })
 
   var total = Counts { by_temperature: List.filled(@climates.size, Tally()), overall: Tally() }
+  proof none_are_counted(self, total, mix, lot)
   for done, (counts, _) in results {
     invariant total.by_temperature.size == @climates.size
     invariant total.cover(pieces[..done].sum(piece => piece.size))
+    invariant if @is_as_tested(mix, lot) {
+      @are_plain_counts(total, mix, Lot { ..lot, size: total.overall.built })
+    }
 
+    spec earlier = total
     total = total.plus(counts)
+    proof if @is_as_tested(mix, lot) {
+      pieces_are_as_tested(self, mix, lot, pieces[done])
+      counts_add_up(
+        self,
+        mix,
+        Lot { ..lot, size: earlier.overall.built },
+        pieces[done],
+        earlier,
+        counts,
+        total,
+      )
+    }
   }
 
   (total, results.map(((_, found)) => found))
@@ -106,6 +126,7 @@ pub fn Bench.run_and_inspect<T: Owned + Copy>(
 fn Bench.run_piece(self, mix: [GradeId], piece: Lot) -> (Counts, List<CopyKey>) {
   claim result.0.by_temperature.size == @climates.size
   claim result.0.cover(piece.size)
+  claim if @is_as_tested(mix, piece) { @are_plain_counts(result.0, mix, piece) }
   claim result.0.overall.passed
     == @overall_verdicts(mix, piece.keys()).count(verdict => verdict is :passed)
 
@@ -115,6 +136,10 @@ fn Bench.run_piece(self, mix: [GradeId], piece: Lot) -> (Counts, List<CopyKey>) 
   counts = Counts {
     by_temperature: by_temperature.map(verdicts => Tally.of(verdicts)),
     overall: Tally.of(overall),
+  }
+
+  proof if @is_as_tested(mix, piece) {
+    piece_is_counted(self, mix, piece, keys, by_temperature, overall, counts)
   }
 
   (counts, tally.positions_of(:failed, overall).map(index => keys[index]))
@@ -219,6 +244,10 @@ fn combine(by_temperature: [List<Verdict>], copies: Size) -> List<Verdict> {
     (result[index] is :passed) == every verdicts in by_temperature { verdicts[index] is :passed }
   }
 
+  claim every index in 0..copies {
+    (result[index] is :failed) == any verdicts in by_temperature { verdicts[index] is :failed }
+  }
+
   var overall = List.filled(copies, Verdict.passed)
   for verdicts in by_temperature {
     overall = List.filled_by(copies, index => tally.both(overall[index], verdicts[index]))
@@ -229,6 +258,7 @@ fn combine(by_temperature: [List<Verdict>], copies: Size) -> List<Verdict> {
 
 fn Counts.plus(self, other: Counts) -> Counts {
   require other.by_temperature.size == @by_temperature.size
+  claim result.is_sum_of(self, other)
 
   Counts {
     by_temperature: List.filled_by(@by_temperature.size, index => {

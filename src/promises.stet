@@ -1,6 +1,42 @@
 // The words for what a bench claims about its verdicts and its counts. None of this is built.
 part of bench
 
+// Says that each tally counts the plain solver's verdicts on the copies in the lot.
+pub spec fn Bench.are_plain_counts(self, counts: Counts, mix: [GradeId], lot: Lot) -> Bool {
+  opaque
+  counts.by_temperature.size == @climates.size
+    and counts.overall.counts(lot.copies().map(key => @overall_verdict(mix, key)))
+    and every index, setting in @climates {
+      counts.by_temperature[index].counts(
+        lot.copies().map(key => @plain_verdict(setting, mix, key))
+      )
+    }
+}
+
+// The two things that the proof of the counts takes for granted: the bounds hold, and the plain
+// solver overflows on no copy in the lot.
+pub spec fn Bench.is_as_tested(self, mix: [GradeId], lot: Lot) -> Bool {
+  opaque
+  (every keys: List<CopyKey> { @bounds_hold_for(mix, keys) })
+    and every key in lot.copies() { not @may_differ_on(mix, key) }
+}
+
+pub proof fn plain_counts_take_nothing_for_granted(rig: Bench, mix: [GradeId], lot: Lot) {
+  require rig.solver is :plain
+  claim rig.is_as_tested(mix, lot)
+}
+
+// A copy has to pass at every temperature, and one failure settles it.
+spec fn Bench.overall_verdict(self, mix: [GradeId], key: CopyKey) -> Verdict {
+  opaque
+  if any setting in @climates { @plain_verdict(setting, mix, key) is :failed } { return :failed }
+  if every setting in @climates { @plain_verdict(setting, mix, key) is :passed } {
+    :passed
+  } else {
+    :unsolved
+  }
+}
+
 spec fn Bench.problem(self, setting: Climate, mix: [GradeId], key: CopyKey) -> Problem {
   spreads = variation.graded_spreads(@circuit, mix, setting.celsius)
   setting.problem(@circuit, @wiring, variation.drawn_values(spreads, key))
@@ -8,6 +44,7 @@ spec fn Bench.problem(self, setting: Climate, mix: [GradeId], key: CopyKey) -> P
 
 // What the plain solver makes of one copy at one temperature.
 spec fn Bench.plain_verdict(self, setting: Climate, mix: [GradeId], key: CopyKey) -> Verdict {
+  opaque
   @problem(setting, mix, key).verdict(:matrix)
 }
 
@@ -56,26 +93,4 @@ spec fn Bench.may_differ_on(self, mix: [GradeId], key: CopyKey) -> Bool {
   opaque
   @solver is :vector
     and any setting in @climates { @problem(setting, mix, key).outcome(:matrix) is :overflowed }
-}
-
-pub proof fn verdicts_are_plain(
-  rig: Bench,
-  verdicts: [Verdict],
-  temperature: Int,
-  mix: [GradeId],
-  keys: [CopyKey],
-) {
-  require rig.are_verdicts(verdicts, temperature, mix, keys), rig.bounds_hold_for(mix, keys)
-  require every key in keys { not rig.may_differ_on(mix, key) }
-
-  spec setting = rig.climates[temperature]
-  claim every index, key in keys { verdicts[index] == rig.plain_verdict(setting, mix, key) } by {
-    unfold rig.plain_verdict(setting, mix, key)
-    unfold rig.may_differ_on(mix, key)
-    problem = rig.problem(setting, mix, key)
-    if rig.solver is :vector { model.methods_agree(problem, rig.steps) }
-    if rig.guide is some(guide) and problem.outcome(:matrix) is :solved(voltages) {
-      quick.calls_are_right(guide, mix, keys, temperature, index, rig.circuit.test_points, voltages)
-    }
-  }
 }

@@ -41,7 +41,7 @@ pub spec fn Gauge.is_for(self, point: TestPoint) -> Bool {
 // Says that the error covers the gap between a quick voltage and the true one, with enough to spare
 // for a limit's slack and its rounding. That it always does is only tested.
 pub fn Gauge.covers(self, rough: F32, volts: F64) -> Bool {
-  spare = 2e-9 + 3e-7 * (F64(rough).abs() + F64(@error))
+  spare = 2e-9 + 1e-7 * (F64(rough).abs() + F64(@error))
   is_usual = rough.abs() <= 1e6 and volts.abs() <= 1e6
   @error == F32.infinity() or (is_usual and (F64(rough) - volts).abs() <= F64(@error) - spare)
 }

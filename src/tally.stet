@@ -60,6 +60,13 @@ pub type Tally {
 }
   claim @passed + @failed + @unsolved == @built
 
+// Says that each of these verdicts is counted once, under its own name.
+pub spec fn Tally.counts(self, verdicts: [Verdict]) -> Bool {
+  @passed == verdicts.count(verdict => verdict is :passed)
+    and @failed == verdicts.count(verdict => verdict is :failed)
+    and @unsolved == verdicts.count(verdict => verdict is :unsolved)
+}
+
 pub fn Tally.new() -> Tally { Tally {} }
 
 pub fn Tally.of(verdicts: [Verdict]) -> Tally {

@@ -37,6 +37,15 @@ pub fn Lot.pieces(self) -> List<Lot> {
 // All that's random about one copy. Within a seed, no two serial numbers have the same one.
 pub type CopyKey = u64
 
+pub spec fn Lot.copies(self) -> [CopyKey] {
+  opaque
+
+  claim result.size == @size
+  claim every position in 0..@size { result[position] == key_of(@seed, @first + position) }
+
+  range_list(@first, @first + @size).map(serial => key_of(@seed, serial))
+}
+
 pub spec fn key_of(seed: u64, serial: Int) -> CopyKey { scramble(state_of(seed, serial)) }
 
 spec fn state_of(seed: u64, serial: Int) -> u64 {

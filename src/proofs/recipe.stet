@@ -42,7 +42,7 @@ proof fn true_gap(higher: F32, lower: F32, error: F32) {
 proof fn spare_is_enough(limit: F64, narrowed: F64, rough: F64, error: F64, volts: F64) {
   require limit.abs() <= 1e7, narrowed.abs() <= 2e7, rough.abs() <= 1e6, volts.abs() <= 1e6
   require 0.0 <= error <= 1e8, (narrowed - limit).abs() <= 7e-8 * narrowed.abs() + 1e-20
-  require (rough - volts).abs() <= error - (2e-9 + 3e-7 * (rough.abs() + error))
+  require (rough - volts).abs() <= error - (2e-9 + 1e-7 * (rough.abs() + error))
   claim if narrowed - rough >= error { limit - volts > 1e-9 } by {
     cases narrowed >= 0.0, rough >= 0.0, rough - volts >= 0.0, narrowed - limit >= 0.0
   }

@@ -1,0 +1,116 @@
+// From each copy's verdict to a piece's counts, and from those to a whole lot's.
+part of bench
+
+proof fn verdicts_are_plain(
+  rig: Bench,
+  verdicts: [Verdict],
+  temperature: Int,
+  mix: [GradeId],
+  keys: [CopyKey],
+) {
+  require rig.are_verdicts(verdicts, temperature, mix, keys), rig.bounds_hold_for(mix, keys)
+  require every key in keys { not rig.may_differ_on(mix, key) }
+
+  spec setting = rig.climates[temperature]
+  claim every index, key in keys { verdicts[index] == rig.plain_verdict(setting, mix, key) } by {
+    unfold rig.plain_verdict(setting, mix, key)
+    unfold rig.may_differ_on(mix, key)
+    problem = rig.problem(setting, mix, key)
+    if rig.solver is :vector { model.methods_agree(problem, rig.steps) }
+    if rig.guide is some(guide) and problem.outcome(:matrix) is :solved(voltages) {
+      quick.calls_are_right(guide, mix, keys, temperature, index, rig.circuit.test_points, voltages)
+    }
+  }
+}
+
+proof fn piece_is_counted(
+  rig: Bench,
+  mix: [GradeId],
+  piece: Lot,
+  keys: List<CopyKey>,
+  by_temperature: [List<Verdict>],
+  overall: [Verdict],
+  counts: Counts,
+) {
+  require rig.is_as_tested(mix, piece), keys == piece.copies(), keys.size <= 1 << 48
+  require by_temperature.size == rig.climates.size, counts.by_temperature.size == rig.climates.size
+  require every index, verdicts in by_temperature {
+    rig.are_verdicts(verdicts, index, mix, keys) and counts.by_temperature[index].counts(verdicts)
+  }
+
+  require overall.size == keys.size, counts.overall.counts(overall)
+  require every index in 0..keys.size {
+    (overall[index] is :passed) == (every verdicts in by_temperature { verdicts[index] is :passed })
+      and (overall[index] is :failed)
+        == any verdicts in by_temperature { verdicts[index] is :failed }
+  }
+
+  claim rig.are_plain_counts(counts, mix, piece)
+
+  unfold rig.is_as_tested(mix, piece)
+  unfold rig.are_plain_counts(counts, mix, piece)
+  prove rig.bounds_hold_for(mix, keys)
+  prove every index, setting in rig.climates {
+    by_temperature[index] == keys.map(key => rig.plain_verdict(setting, mix, key))
+  } by {
+    verdicts_are_plain(rig, by_temperature[index], index, mix, keys)
+  }
+
+  prove every index, key in keys { overall[index] == rig.overall_verdict(mix, key) } by {
+    unfold rig.overall_verdict(mix, key)
+  }
+
+  prove overall == keys.map(key => rig.overall_verdict(mix, key))
+}
+
+proof fn pieces_are_as_tested(rig: Bench, mix: [GradeId], lot: Lot, piece: Lot) {
+  require rig.is_as_tested(mix, lot), piece.seed == lot.seed
+  require lot.first <= piece.first, piece.first + piece.size <= lot.first + lot.size
+  claim rig.is_as_tested(mix, piece)
+
+  unfold rig.is_as_tested(mix, lot)
+  unfold rig.is_as_tested(mix, piece)
+  prove every index, key in piece.copies() { key == lot.copies()[piece.first - lot.first + index] }
+}
+
+proof fn none_are_counted(rig: Bench, counts: Counts, mix: [GradeId], lot: Lot) {
+  require counts.cover(0), counts.by_temperature.size == rig.climates.size
+  claim rig.are_plain_counts(counts, mix, Lot { ..lot, size: 0 })
+}
+
+spec fn Counts.is_sum_of(self, first: Counts, second: Counts) -> Bool {
+  @by_temperature.size == first.by_temperature.size
+    and @by_temperature.size == second.by_temperature.size
+    and is_sum(@overall, first.overall, second.overall)
+    and every index, sum in @by_temperature {
+      is_sum(sum, first.by_temperature[index], second.by_temperature[index])
+    }
+}
+
+spec fn is_sum(sum: Tally, first: Tally, second: Tally) -> Bool {
+  sum.passed == first.passed + second.passed
+    and sum.failed == first.failed + second.failed
+    and sum.unsolved == first.unsolved + second.unsolved
+}
+
+proof fn counts_add_up(
+  rig: Bench,
+  mix: [GradeId],
+  lot: Lot,
+  next: Lot,
+  counts: Counts,
+  next_counts: Counts,
+  sum: Counts,
+) {
+  require next.seed == lot.seed, next.first == lot.first + lot.size
+  require rig.are_plain_counts(counts, mix, lot), rig.are_plain_counts(next_counts, mix, next)
+  require sum.is_sum_of(counts, next_counts), sum.overall.built == lot.size + next.size
+
+  spec whole = Lot { ..lot, size: sum.overall.built }
+  claim rig.are_plain_counts(sum, mix, whole)
+
+  prove whole.copies() == lot.copies() + next.copies()
+  unfold rig.are_plain_counts(counts, mix, lot)
+  unfold rig.are_plain_counts(next_counts, mix, next)
+  unfold rig.are_plain_counts(sum, mix, whole)
+}
