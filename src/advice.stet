@@ -26,7 +26,18 @@ spec fn is_sound(trial: Trial, rig: Bench, searched: Lot) -> Bool {
   is_fresh = trial.lot.seed == searched.seed and trial.lot.first >= searched.first + searched.size
   is_full_size = trial.lot.size == searched.size and trial.counts.cover(searched.size)
   meets_target = trial.counts.overall.passed * 1_000_000 >= circuit.target.units * searched.size
-  is_cheaper and is_fresh and is_full_size and meets_target
+  is_counted = rig.has_counted(trial.counts, trial.mix, trial.lot)
+  is_cheaper and is_fresh and is_full_size and is_counted and meets_target
+}
+
+// No copy that confirms a suggestion is one that the search was given.
+pub proof fn fresh_copies_are_unseen(trial: Trial, rig: Bench, searched: Lot) {
+  require is_sound(trial, rig, searched)
+  claim every position, key in trial.lot.copies() {
+    every seen_at, seen in searched.copies() { key != seen }
+  } by {
+    variation.keys_differ(searched.seed, searched.first + seen_at, trial.lot.first + position)
+  }
 }
 
 // Suggests the first cheaper proposal that meets the target. Each gets a lot of its own.
@@ -38,6 +49,14 @@ fn confirm(rig: Bench, proposals: [Mix], searched: Lot) -> Advice {
   }
 
   claim every trial in result.rejected { not trial.counts.overall.meets(rig.circuit.target) }
+  claim every trial in result.rejected { rig.has_counted(trial.counts, trial.mix, trial.lot) }
+
+  // It suggests nothing only if it has rejected every cheaper proposal.
+  spec listed_price = rig.circuit.total_price(rig.circuit.listed_mix())
+  claim if result.suggested is none {
+    result.rejected.map(trial => trial.mix)
+      == proposals.filter(mix => rig.circuit.total_price(mix) < listed_price)
+  }
 
   var rejected = List<Trial>(), lot = searched
   for mix in proposals {

@@ -69,9 +69,7 @@ pub spec fn Counts.cover(self, built: Int) -> Bool {
 }
 
 pub fn Bench.run(self, mix: [GradeId], lot: Lot) -> Counts {
-  claim result.by_temperature.size == @climates.size
-  claim result.cover(lot.size)
-  claim if @is_as_tested(mix, lot) { @are_plain_counts(result, mix, lot) }
+  claim @has_counted(result, mix, lot)
 
   @run_and_inspect(mix, lot, failed => failed.size).0
 }
@@ -84,9 +82,7 @@ pub fn Bench.run_and_inspect<T: Owned + Copy>(
   lot: Lot,
   inspect: pure fn([CopyKey]) -> T,
 ) -> (Counts, List<T>) {
-  claim result.0.by_temperature.size == @climates.size
-  claim result.0.cover(lot.size)
-  claim if @is_as_tested(mix, lot) { @are_plain_counts(result.0, mix, lot) }
+  claim @has_counted(result.0, mix, lot)
 
   pieces = lot.pieces()
   results = parallel.map(pieces, piece => {
@@ -124,9 +120,7 @@ pub fn Bench.run_and_inspect<T: Owned + Copy>(
 
 // Returns the counts, and the copies that failed.
 fn Bench.run_piece(self, mix: [GradeId], piece: Lot) -> (Counts, List<CopyKey>) {
-  claim result.0.by_temperature.size == @climates.size
-  claim result.0.cover(piece.size)
-  claim if @is_as_tested(mix, piece) { @are_plain_counts(result.0, mix, piece) }
+  claim @has_counted(result.0, mix, piece)
   claim result.0.overall.passed
     == @overall_verdicts(mix, piece.keys()).count(verdict => verdict is :passed)
 

@@ -19,6 +19,8 @@ pub data Blame {
 
 // Tries the lot with the listed grades, and looks into its failures.
 pub fn assign(rig: Bench, lot: Lot) -> (Counts, Blame) {
+  claim rig.has_counted(result.0, rig.circuit.listed_mix(), lot)
+
   (counts, found) =
     rig.run_and_inspect(rig.circuit.listed_mix(), lot, failed => rework(rig, failed))
   (counts, total(rig, found))

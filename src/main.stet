@@ -37,6 +37,18 @@ fn load(options: Options) -> Bench {
 
 // Returns the report, and how the listed grades did.
 fn study(rig: Bench, lot: Lot) -> (Text, Exit) {
+  spec found = blame.assign(rig, lot)
+  spec reached = found.0.overall.passed * 1_000_000 >= rig.circuit.target.units * lot.size
+  claim result.1.code == if lot.size > 0 and reached { 0 } else { 1 }
+  claim result.0
+    == report.test_points(rig)
+      + "\n"
+      + report.yield_section("Yield with the listed grades", rig.circuit, found.0)
+      + "\n"
+      + report.culprits(rig.circuit, found.1)
+      + "\n"
+      + report.cheaper_mix(rig.circuit, advice.advise(rig, lot, found.0.overall))
+
   (counts, culprits) = blame.assign(rig, lot)
   sections = [
     report.test_points(rig),
@@ -53,6 +65,19 @@ fn stop(exit: Exit, message: Str) -> u8 {
 }
 
 fn main() -> u8 {
+  claim before study(rig, lot) {
+    (any load(_) returned loaded { identical(loaded, rig) })
+      and any cli.read<Options>(_, _, _, _, _) returned options {
+        lot == Lot { seed: options.seed, first: 0, size: options.copies }
+      }
+  }
+
+  // Once it has been given a design, it exits with 0 or 1 only after printing the study's report.
+  claim if result <= 1 {
+    not load called
+      or any study(_, _) returned found { io.printed() == found.0.bytes and result == found.1.code }
+  }
+
   options = cli.read<Options>("yield") catch e { return cli.report(e) }
   rig = load(options) catch e {
     return stop(:bad_input, match e {

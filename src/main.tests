@@ -408,3 +408,23 @@ test "every part of the report allows a nanovolt beyond a limit, and no more" (
     expect text.contains("None was found") and not text.contains("Rejected")
   }
 }
+
+// The words of the first line that starts with this label.
+fn printed_row(text: Str, label: Str) -> Text? {
+  line = try text.lines().first_where(each => each.starts_with("  {label} "))
+  line.words().list().join(" ")
+}
+
+test "the table shows each count under its heading, and the share that passed" (seed: u64) {
+  rig = Bench(parser.parse(samples.overdriven))
+  lot = Lot { seed, first: 0, size: 10 }
+  (text, _) = study(rig, lot)
+  counts = rig.run(rig.circuit.listed_mix(), lot)
+
+  expect printed_row(text, "Temperature") == "Temperature Built Passed Failed Unsolved Yield"
+  for index, counted in counts.by_temperature + [counts.overall] {
+    label = ["25 C", "85 C", "all"][index]
+    expect printed_row(text, label)
+      == "{label} 10 {counted.passed} {counted.failed} {counted.unsolved} {10 * counted.passed}.000%"
+  }
+}

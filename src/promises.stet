@@ -1,6 +1,13 @@
 // The words for what a bench claims about its verdicts and its counts. None of this is built.
 part of bench
 
+// All that's claimed of a trial's counts.
+pub spec fn Bench.has_counted(self, counts: Counts, mix: [GradeId], lot: Lot) -> Bool {
+  counts.by_temperature.size == @climates.size
+    and counts.cover(lot.size)
+    and (not @is_as_tested(mix, lot) or @are_plain_counts(counts, mix, lot))
+}
+
 // Says that each tally counts the plain solver's verdicts on the copies in the lot.
 pub spec fn Bench.are_plain_counts(self, counts: Counts, mix: [GradeId], lot: Lot) -> Bool {
   opaque

@@ -51,7 +51,15 @@ pub fn culprits(circuit: Design, found: Blame) -> Text {
   title + columns(rows) + "A part cures a failed copy if making it exact makes the copy pass.\n"
 }
 
+const fresh_title = "Yield with the cheaper mix, on fresh copies"
+
 pub fn cheaper_mix(circuit: Design, given: Advice) -> Text {
+  claim if given.suggested is some(trial) {
+    result.ends_with(yield_section(fresh_title, circuit, trial.counts))
+  } else {
+    result.ends_with("  None was found that meets the target.\n")
+  }
+
   var text = "Cheaper mix\n"
   for trial in given.rejected {
     passing = share(trial.counts.overall.passed, trial.counts.overall.built)
@@ -63,7 +71,7 @@ pub fn cheaper_mix(circuit: Design, given: Advice) -> Text {
   saving = circuit.cost(circuit.listed_mix()) - circuit.cost(trial.mix)
   text.add(changes(circuit, trial))
   text.add("This saves {money(saving)} on each copy.\n\n")
-  text + yield_section("Yield with the cheaper mix, on fresh copies", circuit, trial.counts)
+  text + yield_section(fresh_title, circuit, trial.counts)
 }
 
 fn changes(circuit: Design, trial: Trial) -> Text {
@@ -79,23 +87,48 @@ fn changes(circuit: Design, trial: Trial) -> Text {
   columns(rows)
 }
 
-fn yield_section(title: Str, circuit: Design, counts: Counts) -> Text {
+pub fn yield_section(title: Str, circuit: Design, counts: Counts) -> Text {
+  spec reached = counts.overall.passed * 1_000_000 >= circuit.target.units * counts.overall.built
+  spec word = if counts.overall.built > 0 and reached { "meets" } else { "misses" }
+  claim result
+    == "{title}\n{columns(yield_rows(circuit, counts))}"
+      + "This {word} the target of {target_text(circuit.target)}.\n"
+
   outcome = if counts.overall.meets(circuit.target) { "meets" } else { "misses" }
   verdict = "This {outcome} the target of {target_text(circuit.target)}."
-  "{title}\n{yield_table(circuit, counts)}{verdict}\n"
+  "{title}\n{columns(yield_rows(circuit, counts))}{verdict}\n"
 }
 
-fn yield_table(circuit: Design, counts: Counts) -> Text {
+fn yield_rows(circuit: Design, counts: Counts) -> List<List<Text>> {
+  claim result.size == counts.by_temperature.size + 2
+  claim result[0] == ["Temperature", "Built", "Passed", "Failed", "Unsolved", "Yield"]
+  claim is_row(result[result.size - 1], "all", counts.overall)
+  claim every index, counted in counts.by_temperature {
+    circuit.temperatures.get(index) is some(celsius)
+      and is_row(result[index + 1], degrees(celsius), counted)
+  }
+
   var rows: List<List<Text>> = [["Temperature", "Built", "Passed", "Failed", "Unsolved", "Yield"]]
   for index, counted in counts.by_temperature {
     rows.push(yield_row(degrees(circuit.temperatures[index]), counted))
   }
 
   rows.push(yield_row("all", counts.overall))
-  columns(rows)
+  rows
+}
+
+spec fn is_row(cells: [Text], label: [u8], counted: Tally) -> Bool {
+  cells.size == 6
+    and cells[0] == label
+    and cells[1] == signed_decimal(counted.built)
+    and cells[2] == signed_decimal(counted.passed)
+    and cells[3] == signed_decimal(counted.failed)
+    and cells[4] == signed_decimal(counted.unsolved)
 }
 
 fn yield_row(label: Str, counted: Tally) -> List<Text> {
+  claim is_row(result, label, counted)
+
   [
     label,
     "{counted.built}",
