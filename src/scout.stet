@@ -17,8 +17,8 @@ import ./shift { Failure, Shift }
 import ./watch { Watch }
 
 // A scout's memory grows with the lot, and a full trial's doesn't. So a scout gives up before its
-// watches take more than this, and forgets an archive that does.
-const max_bytes = 64 << 20
+// watches take more than its budget, and forgets an archive that does.
+pub const usual_budget = 64 << 20
 
 pub data Overloaded {}
 
@@ -45,7 +45,12 @@ pub type Scout {
 
 // Returns none if the design has no bounds, or if the lot is huge. It's also none if few copies
 // could be cleared, because most may be lost or a nominal voltage isn't inside its limits.
-pub fn Scout.of(rig: Bench, lot: Lot, allowed: Allowance) -> Scout? {
+pub fn Scout.of(
+  rig: Bench,
+  lot: Lot,
+  allowed: Allowance,
+  max_bytes: Size = usual_budget,
+) -> Scout? {
   guide = rig.guide else return none
 
   if 2 * allowed.losses > lot.size { return none }

@@ -22,13 +22,17 @@ fn saving_of(move: Move, circuit: Design, mix: [GradeId]) -> Money {
 // grades did on this lot.
 pub fn propose(rig: Bench, lot: Lot, listed: Tally) -> List<Mix> {
   var search = Tester(rig, lot, Allowance(rig.circuit.target, listed))
-  ends = descend(edit search, [rig.circuit.listed_mix(), tightest_mix(rig.circuit)])
-  if ends.min_by(mix => rig.circuit.cost(mix)) is some(best) {
+  explore(edit search)
+  shortlist(search)
+}
+
+fn explore(edit search: Tester) {
+  circuit = search.rig.circuit
+  ends = descend(edit search, [circuit.listed_mix(), tightest_mix(circuit)])
+  if ends.min_by(mix => circuit.cost(mix)) is some(best) {
     restarted = restart(edit search, best)
     trade(edit search, restarted)
   }
-
-  shortlist(search)
 }
 
 // Gives each part the grade of its family that strays least at the harshest temperature.

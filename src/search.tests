@@ -1,3 +1,5 @@
+import ./archive
+import ./parser
 import ./plain_search
 import ./samples
 import ./scout
@@ -96,4 +98,41 @@ test "they are also when a test point at its limit leaves the search with no sco
   rig = divider(["1%", "1%", "1%"], "4.84 5.16")
   expect scout.Scout.of(rig, lot, Allowance { losses: 0 }) is none
   expect proposals(rig) == plain_search.propose(rig, lot, listed_tally(rig))
+}
+
+// Searches with ever more memory, from the least that a scout sets out with, until one lasts to the
+// end. So they give up at every stage of the search. Returns how many did.
+fn search_on_budgets(circuit: Design, few: Lot) -> Size {
+  rig = Bench(circuit)
+  listed = rig.run(circuit.listed_mix(), few).overall
+  allowed = Allowance(circuit.target, listed)
+  expected = plain_search.propose(rig, few, listed)
+
+  var budget = archive.likely_bytes(circuit, few.size, allowed.losses), gave_up: Size = 0
+  loop {
+    var search = Tester(rig, few, allowed, budget)
+    if search.counter is none { return gave_up }
+    explore(edit search)
+    expect shortlist(search) == expected
+    for (_, losses, mix) in search.tried.good_mixes(circuit) {
+      expect losses == few.size - rig.run(search.tried.unpack(mix), few).overall.passed
+    }
+
+    if search.counter is not none { return gave_up }
+    gave_up += 1
+    budget += budget / 4
+  }
+}
+
+test "and when the scout gives up on the way" (seed: u64) {
+  set_time_limit(120s)
+  _ = search_on_budgets(samples.realistic(seed), Lot { seed, first: 5, size: 64 })
+}
+
+test "scouts often do give up in that test" {
+  set_time_limit(120s)
+  few = Lot { ..lot, size: 64 }
+  expect search_on_budgets(parser.parse(samples.sensor_bias), lot) > 0
+  expect List.filled_by(20, seed => search_on_budgets(samples.realistic(u64(seed)), few)).sum()
+    >= 20
 }

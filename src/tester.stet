@@ -18,11 +18,23 @@ pub type Tester {
   inherited: List<Frozen<Ledger>> = [],
 
   // Without a scout, it builds every copy of every mix.
-  counter: Scout?,
+  pub readonly counter: Scout?,
 }
 
-pub fn Tester.new(rig: Bench, lot: Lot, allowed: Allowance) -> Tester {
-  Tester { rig, lot, allowed, tried: Ledger(rig.circuit), counter: Scout.of(rig, lot, allowed) }
+// `budget` is the scout's, in bytes.
+pub fn Tester.new(
+  rig: Bench,
+  lot: Lot,
+  allowed: Allowance,
+  budget: Size = scout.usual_budget,
+) -> Tester {
+  Tester {
+    rig,
+    lot,
+    allowed,
+    tried: Ledger(rig.circuit),
+    counter: Scout.of(rig, lot, allowed, budget),
+  }
 }
 
 // Returns none if the mix loses too many copies. `latest` is the move that made it.
