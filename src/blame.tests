@@ -59,3 +59,24 @@ test "skipping the parts that are too weak to cure a copy changes nothing" (seed
   few = Lot { seed, first: 0, size: 12 }
   expect assign(Bench(circuit), few) == assign(Bench(circuit, :plain), few)
 }
+
+test "nor does it in harsh circuits" (first: u64) {
+  for seed in samples.seeds_from(first, 4) {
+    (circuit, few) = (samples.harsh(seed), Lot { seed, first: 0, size: 30 })
+    (counts, found) = assign(Bench(circuit), few)
+    expect (counts, found) == assign(Bench(circuit, :plain), few)
+    expect found.failed == counts.overall.failed
+  }
+}
+
+test "a copy is at least as far beyond a limit as its breach says" (first: u64) {
+  for seed in samples.seeds_from(first, 10) {
+    rig = Bench(samples.harsh(seed))
+    guide = rig.guide else continue
+    (mix, few) = (rig.circuit.listed_mix(), Lot { seed, first: 0, size: 32 })
+    depths = samples.depths(rig, mix, few)
+    for index, breach in deepest_breaches(guide, mix, few.keys()) {
+      expect F64(breach.depth) <= max(depths[index], 0.0)
+    }
+  }
+}

@@ -75,3 +75,54 @@ test "the worst copies of a realistic circuit are solved, and within the bounds"
 test "so are those of a wild one, if it has bounds" (picks: List<Pick>, seed: u64) {
   expect_corners_within_bounds(samples.generated(picks), seed)
 }
+
+test "and those of harsh ones" (first: u64) {
+  for seed in samples.seeds_from(first, 20) {
+    expect_corners_within_bounds(samples.harsh(seed), seed)
+  }
+}
+
+test "most harsh circuits have bounds too" {
+  expect samples.seeds_from(0, 100).count(seed => is_bounded(samples.harsh(seed))) >= 70
+}
+
+// For each node, the rounding error at the first temperature.
+fn rounding_errors_of(circuit: Design, rounding: F64, misfit: F64) -> List<F64>? {
+  wiring = Network.of(circuit)
+  steps = Plan(circuit, wiring)
+  setting = Climate(circuit, wiring, circuit.temperatures[0])
+  (try Bounds.of(circuit, wiring, steps, setting)).rounding_errors(rounding, misfit)
+}
+
+// Real roundings mostly cancel, so no run of a solver comes near the bound on them. These tests
+// check its reasoning instead.
+test "a design's rounding errors are at least those of any one copy's own circuit" (first: u64) {
+  for seed in samples.seeds_from(first, 10) {
+    circuit = samples.harsh(seed)
+    if circuit.parts.any(part => part.kind is :diode(_)) { continue }  // Its tangent never varies.
+    allowed = rounding_errors_of(circuit, 1e-7, 1e-4) else continue
+    for corner in 0..1 << circuit.parts.size {
+      var built = copy circuit
+      for index, edit part in built.parts {
+        stray = circuit.widest_stray(part, circuit.temperatures[0])
+        part.value *= if ((corner >> index) & 1) == 0 { 1.0 - stray } else { 1.0 + stray }
+        part.grade = design.exact
+      }
+
+      for node, error in rounding_errors_of(built, 1e-7, 1e-4) else panic("it has no strays") {
+        expect error <= allowed[node] * (1.0 + 1e-12)
+      }
+    }
+  }
+}
+
+test "a divider's rounding error has every term" {
+  circuit = samples.of_parts(["voltage V in 0 12", "resistor A in out 3k", "resistor B out 0 1k"])
+
+  // `out` is at 3 V and sees 750 ohms. Its link carries 4 mA and A feeds it 4 mA, which makes 6 V.
+  // Those are rounded 12 times, and once for the link and each resistor. Its own 3 V is rounded 12
+  // times, and once for the source.
+  expect rounding_errors_of(circuit, 1.0, 0.0) is some(errors)
+    and errors[2].is_near(6.0 * 15.0 + 3.0 * 13.0, 1e-9)
+  expect rounding_errors_of(circuit, 0.0, 1.0) is some(errors) and errors[2].is_near(6.0, 1e-9)
+}

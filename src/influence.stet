@@ -92,7 +92,9 @@ fn Slope.steepest(self, stray: F32) -> F32 {
 // The most that a part's value changes between two grades, as a fraction of its nominal value.
 pub fn Influence.distance(self, from: GradeId, to: GradeId) -> F32 {
   ((tolerance, drift), (new_tolerance, new_drift)) = (@extremes[from], @extremes[to])
-  rounding = F32.epsilon() * (tolerance + drift + new_tolerance + new_drift)
+
+  // A term is rounded up to eight times, by half an epsilon, and is at most twice its two numbers.
+  rounding = 8.0 * F32.epsilon() * (tolerance + drift + new_tolerance + new_drift)
   (new_tolerance - tolerance).abs() * (1.0 + new_drift)
     + (new_drift - drift).abs() * (1.0 + tolerance)
     + rounding

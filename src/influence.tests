@@ -1,10 +1,12 @@
 import random
+import ./bench { Bench }
 import ./climate { Climate }
 import ./network { Network }
 import ./parser
 import ./plain
 import ./plan { Plan }
 import ./samples { Pick }
+import ./variation { Lot }
 
 fn effect(slope: Slope, fraction: F64) -> F64 { fraction / (1.0 + F64(slope.bend) * fraction) }
 
@@ -52,4 +54,53 @@ test "a part moves each test point as its slope says, in a realistic circuit" (s
 
 test "and in a wild one" (picks: List<Pick>, seed: u64) {
   _ = check_slopes(samples.generated(picks.first_items(4)), seed)
+}
+
+test "and in harsh ones" (first: u64) {
+  for seed in samples.seeds_from(first, 20) { _ = check_slopes(samples.harsh(seed), seed) }
+}
+
+test "nowhere within its stray is a part steeper than the steepest" {
+  slope = Slope { center: each(F32(-2), 2.0), radius: 0.5, bend: each(F32(0), 0.5, 1.0) }
+  stray = each(0.01, 0.5, 0.9)
+  for step in -100..100 {
+    (from, to) = (stray * F64(step) / 100.0, stray * F64(step + 1) / 100.0)
+    moved = 2.5 * (effect(slope, to) - effect(slope, from))
+    expect moved <= F64(slope.steepest(F32(stray))) * (to - from) * (1.0 + 1e-6)
+  }
+}
+
+// The circuit's harshest temperature has to be 50 degrees from room temperature.
+fn expect_distances(circuit: Design) {
+  sway = Influence(circuit, [])
+  for from, before in circuit.grades {
+    for to, after in circuit.grades {
+      for (error, degrees) in [(1.0, 50.0), (1.0, -50.0), (-1.0, 50.0), (-1.0, -50.0)] {
+        values = [before, after].map(
+          grade => (1.0 + grade.tolerance * error) * (1.0 + grade.drift * degrees)
+        )
+        expect (values[1] - values[0]).abs() <= F64(sway.distance(from, to))
+      }
+    }
+  }
+}
+
+test "no change of grade moves a part's value further than the distance" (seed: u64) {
+  expect_distances(samples.harsh(seed))
+}
+
+test "not even when the distance's roundings add up" { expect_distances(samples.harsh(13_087)) }
+
+test "no change of mix moves any copy's test point further than its reach" (first: u64) {
+  for seed in samples.seeds_from(first, 10) {
+    rig = Bench(samples.harsh(seed))
+    guide = rig.guide else continue
+    (before, after) = (rig.circuit.listed_mix(), samples.any_mix(rig.circuit, ~seed))
+    reach = F64(guide.sway.reaches(guide.sway.regrades(before, after))[0])
+    lot = Lot { seed, first: 0, size: 64 }
+    moved = samples.voltages(rig, 0, after, lot)
+    for index, volts in samples.voltages(rig, 0, before, lot) {
+      expect moved[index].is_near(volts, reach + guide.sway.trends[0][0].error)
+    }
+  }
 }

@@ -1,3 +1,4 @@
+import ./bench { Bench }
 import ./climate { Climate }
 import ./design { Design }
 import ./network { Network }
@@ -43,6 +44,37 @@ test "it's within its error of the plain solver in a realistic circuit" (seed: u
 
 test "and in a wild one" (picks: List<Pick>, seed: u64) {
   _ = expect_within_error(samples.generated(picks.first_items(4)), seed)
+}
+
+test "and in harsh ones, through several batches" (first: u64) {
+  for seed in samples.seeds_from(first, 20) {
+    rig = Bench(samples.harsh(seed))
+    guide = rig.guide else continue
+    (mix, lot) = (rig.circuit.listed_mix(), Lot { seed, first: 0, size: 100 })
+    for temperature, season in guide.seasons {
+      rough = voltages(guide, season, mix, lot.keys())[0]
+      for index, volts in samples.voltages(rig, temperature, mix, lot) {
+        expect season.gauges[0].covers(rough[index], volts)
+      }
+    }
+  }
+}
+
+// `verdicts` takes one batch through every temperature, where the tests above start with a new one.
+test "a step doesn't depend on what its batch did before" (seed: u64) {
+  rig = Bench(samples.realistic(seed))
+  guide = rig.guide else return
+  mix = samples.any_mix(rig.circuit, seed)
+  var used = Batch.new(guide)
+  for keys in Lot { seed, first: 0, size: lanes + 5 }.keys().chunks(lanes) {
+    used.draw(guide, mix, variation.fill_lanes<CopyKey, lanes>(keys))
+    for season in guide.seasons {
+      used.solve(guide, mix, season)
+      found =
+        season.gauges.map(gauge => List.filled_by(keys.size, k => used.volts(guide, gauge, k)))
+      expect found == voltages(guide, season, mix, keys)
+    }
+  }
 }
 
 test "the logarithm is good to four roundings" {

@@ -1,9 +1,11 @@
 // Designs that the tests of several modules share.
 import random
+import ./bench { Bench }
 import ./climate { Climate }
 import ./design { Design, Mix, TestPoint }
 import ./network { Network }
 import ./parser
+import ./variation { Lot }
 
 // A design for tests that care only about its parts.
 pub fn of_parts(lines: [Str]) -> Design {
@@ -82,12 +84,17 @@ pub fn realistic(seed: u64) -> Design {
     })
   }
 
-  var circuit = parser.parse(text)
+  with_limits(parser.parse(text), () => 0.005 + 0.075 * rng.float())
+}
+
+// Puts each test point's limits beyond its nominal voltages, by a share that `room_share` picks.
+fn with_limits(take parsed: Design, room_share: fn() -> F64) -> Design {
+  var circuit = parsed
   wiring = Network.of(circuit)
   nominals = circuit.temperatures.map(celsius => Climate(circuit, wiring, celsius).start)
   for edit point in circuit.test_points {
     levels = nominals.map(voltages => voltages[point.node]).sorted()
-    room = (0.005 + 0.075 * rng.float()) * levels[0].abs()
+    room = room_share() * levels[0].abs()
     point = TestPoint { ..point, low: levels[0] - room, high: levels[levels.size - 1] + room }
   }
 
@@ -99,6 +106,43 @@ fn any_resistor(edit rng: random.Rng, name_and_nodes: Str) -> Text {
   "resistor {name_and_nodes} {ohms} grade={["r0", "r1", "r2", "r2", "exact"][rng.below(5)]}\n"
 }
 
+const tiny_circuits: List<List<Text>> = [
+  ["voltage V out 0 5"],
+  ["current I 0 out 1m", "resistor R out 0 1k"],
+  ["current I 0 out 1m", "current J out 0 0.99m", "resistor R out 0 1k"],
+  ["current I 0 out 1m", "diode D out 0 10f"],
+  ["current I 0 out 1u", "diode D out 0 1u gap=0.1", "resistor R out 0 100k"],
+  ["voltage V in 0 5", "resistor A in out 1k", "resistor B out 0 10k"],
+  ["voltage V in 0 -5", "resistor A in out 10k", "resistor B out 0 1k"],
+  ["voltage V in 0 5", "resistor R in out 1k", "diode D out 0 2.5n emission=1.75"],
+  ["voltage V in 0 0.8", "diode D in out 10f", "resistor R out 0 1k"],
+  ["voltage V in 0 5", "diode D out in 1u gap=0.1", "resistor R out 0 100k"],
+  ["voltage V in 0 3", "resistor R in a 1k", "diode D a out 10f", "diode E out 0 10f"],
+  ["voltage V in 0 5", "resistor A in a 10k", "resistor B a out 10", "resistor C out 0 10k"],
+]
+
+// A circuit of a few parts with huge tolerances and drifts, chosen by the seed. Its copies come far
+// closer to their bounds than a realistic circuit's do, so even a bound's small terms matter.
+pub fn harsh(seed: u64) -> Design {
+  var rng = random.new(seed)
+  var text = "temperatures {["-25 75", "75", "-25"][rng.below(3)]}\ntarget 80%\npoint out 0 0\n"
+  for grade in 0..3 {
+    (percent, ppm) = ([0, 1, 10, 30, 50][rng.below(5)], [0, 0, 1000, 5000][rng.below(4)])
+    text.add("grade g{grade} family=any tolerance={percent}% drift={ppm}ppm price={grade}\n")
+  }
+
+  for line in tiny_circuits[rng.below(tiny_circuits.size)] {
+    text.add("{line} grade={["g0", "g1", "g2", "exact", "exact"][rng.below(5)]}\n")
+  }
+
+  with_limits(parser.parse(text), () => 0.4 * 0.02.pow(rng.float()))
+}
+
+// A test of harsh circuits tries a run of seeds, since only a few of them strain any one term.
+pub fn seeds_from(first: u64, count: Size) -> List<u64> {
+  List.filled_by(count, step => first *% u64(count) +% u64(step))
+}
+
 // Puts each part in any grade of its family.
 pub fn any_mix(circuit: Design, seed: u64) -> Mix {
   var rng = random.new(seed), mix = circuit.listed_mix()
@@ -108,6 +152,24 @@ pub fn any_mix(circuit: Design, seed: u64) -> Mix {
   }
 
   mix
+}
+
+// Solves each copy in full, and returns its voltage at the first test point.
+pub fn voltages(rig: Bench, temperature: Size, mix: Mix, lot: Lot) -> List<F64> {
+  rig.probe(temperature, mix, lot.keys().map(key => (key, rig.circuit.test_points[0].node)))
+}
+
+// How far each copy is beyond that test point's limits at its worst. It's negative within them.
+pub fn depths(rig: Bench, mix: Mix, lot: Lot) -> List<F64> {
+  point = rig.circuit.test_points[0]
+  var deepest = List.filled(lot.size, -F64.infinity())
+  for temperature in 0..rig.climates.size {
+    for index, volts in voltages(rig, temperature, mix, lot) {
+      deepest[index] = max(deepest[index], max(point.low - volts, volts - point.high))
+    }
+  }
+
+  deepest
 }
 
 pub const board: Str = embed "../examples/board-31.txt"
