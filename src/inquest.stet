@@ -118,7 +118,9 @@ fn Inquest.solve_fully(edit self, mix: [GradeId], doubts: [Doubt], record: fn(Do
     (doubt, point) = (open[index], points[open[index].point])
     error = @guide.sway.trends[doubt.season][doubt.point].error
     if not point.allows(volts) {
-      @convict(doubt, F32(max(point.low - volts, volts - point.high) - error))
+      // Rounding to single precision mustn't make the failure look deeper than it is.
+      excess = max(point.low - volts, volts - point.high)
+      @convict(doubt, F32(excess * (1.0 - recipe.rounding) - error))
     }
 
     record(doubt, volts, 0.0)

@@ -48,6 +48,11 @@ test "so are a realistic circuit's" (seed: u64) {
   _ = wander(samples.realistic(seed), seed, 12)
 }
 
+test "and those of harsh ones" (first: u64) {
+  set_time_limit(120s)
+  for seed in samples.seeds_from(first, 4) { _ = wander(samples.harsh(seed), seed, 8) }
+}
+
 test "a scout gives up rather than hold too many voltages" {
   rig = Bench(parser.parse(samples.sensor_bias))
   var counter = Scout.of(rig, Lot { seed: 1, first: 0, size: 300 }, Allowance { losses: 40 })

@@ -1,4 +1,6 @@
 import ./bench { Bench }
+import ./parser
+import ./quick
 import ./samples
 
 const lot = Lot { seed: 7, first: 11, size: 40 }
@@ -33,4 +35,60 @@ test "what a watch is sure of is true, as it goes from mix to mix" (seed: u64) {
     expect_sound(rig, next, after)
     mix = next
   }
+}
+
+fn expect_true_readings(rig: Bench, guide: Recipe, mix: Mix, watched: Watch) {
+  for slot, season in watched.source.seasons {
+    voltages = samples.voltages(rig, season, mix, lot)
+    for index, position in watched.suspects {
+      reading = watched.readings[index / lanes * watched.source.seasons.size + slot]
+      volts = guide.sway.trends[season][0].nominal + F64(reading.volts[index % lanes])
+      expect volts.is_near(voltages[position], F64(reading.error[index % lanes]))
+    }
+  }
+}
+
+test "in harsh circuits, readings are within their errors, and failures are as deep as they say" (
+  first: u64,
+) {
+  for seed in samples.seeds_from(first, 5) {
+    rig = Bench(samples.harsh(seed))
+    guide = rig.guide else continue
+    (mix, next) = (rig.circuit.listed_mix(), samples.any_mix(rig.circuit, ~seed))
+    var source = Post(guide, lot, 0, mix), found = Findings {}
+    source.sift_up_to(lot.size)
+    var watched = Watch(guide, Frozen.of(source), mix)
+    expect_true_readings(rig, guide, mix, watched)
+
+    watched.follow(guide, guide.sway.regrades(mix, next))
+    expect_true_readings(rig, guide, next, watched)
+
+    watched.preview(Shift(guide, source, []), 0, edit found)
+    depths = samples.depths(rig, next, lot)
+    expect found.failures.all(failure => F64(failure.depth) <= depths[failure.position])
+
+    for index, volts in quick.probe(guide, next, lot, found.doubts) {
+      doubt = found.doubts[index]
+      watched.correct(guide, doubt, volts, guide.seasons[doubt.season].gauges[0].error)
+    }
+
+    expect_true_readings(rig, guide, next, watched)
+  }
+}
+
+test "a preview doesn't skip a row that the change only just pushes over a limit" {
+  rig = Bench(parser.parse("""
+    temperatures 25
+    target 50%
+    grade loose family=a tolerance=10% price=1
+    voltage V out 0 1 grade=loose
+    point out 0.91 1.09
+    """))
+  guide = rig.guide else panic("it has bounds")
+  var source = Post(guide, lot, 0, [1]), found = Findings {}
+  source.sift_up_to(lot.size)
+  change = Shift(guide, source, guide.sway.regrades_from_exact([1]))
+  Watch(guide, Frozen.of(source), [design.exact]).preview(change, 0, edit found)
+  expect not found.failures.is_empty()
+  expect_sound(rig, [1], found)
 }

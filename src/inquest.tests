@@ -1,0 +1,46 @@
+import ./samples
+
+test "doubts about every copy are settled as a full trial would settle them" (first: u64) {
+  for seed in samples.seeds_from(first, 5) {
+    rig = Bench(samples.harsh(seed))
+    guide = rig.guide else continue
+    (mix, lot) = (rig.circuit.listed_mix(), Lot { seed, first: 3, size: 70 })
+    var count = Inquest(rig, guide, Allowance { losses: lot.size }, lot)
+    for position in 0..u32(lot.size) {
+      for season in 0..u32(guide.seasons.size) {
+        count.found.doubts.push(Doubt {
+          position,
+          index: position,
+          point: 0,
+          season,
+          error: F32.infinity(),
+        })
+      }
+    }
+
+    voltages = List.filled_by(guide.seasons.size, season => samples.voltages(rig, season, mix, lot))
+    count.resolve(mix, 1, (doubt, volts, error) => {
+      expect volts.is_near(voltages[doubt.season][doubt.position], F64(error))
+    })
+
+    depths = samples.depths(rig, mix, lot)
+    expect count.losses() == depths.count(depth => depth > 1e-9)
+    expect count.found.failures.all(failure => F64(failure.depth) <= depths[failure.position])
+  }
+}
+
+test "an earlier failure counts only if it's deeper than its test point's reach, and only once" {
+  rig = Bench(samples.realistic(1))
+  guide = rig.guide else panic("it has bounds")
+  var count = Inquest(rig, guide, Allowance { losses: 9 }, Lot { seed: 1, first: 0, size: 100 })
+  count.recall(
+    [1.0, 4.0],
+    [
+      Failure { position: 1, point: 0, depth: 1.0 },
+      Failure { position: 2, point: 1, depth: 3.9 },
+      Failure { position: 70, point: 0, depth: 1.1 },
+      Failure { position: 70, point: 1, depth: 4.1 },
+    ],
+  )
+  expect count.lost == [70]
+}
