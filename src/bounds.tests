@@ -126,3 +126,53 @@ test "a divider's rounding error has every term" {
     and errors[2].is_near(6.0 * 15.0 + 3.0 * 13.0, 1e-9)
   expect rounding_errors_of(circuit, 0.0, 1.0) is some(errors) and errors[2].is_near(6.0, 1e-9)
 }
+
+const half = "grade half family=any tolerance=50% price=1"
+
+test "so has a loose resistor's" {
+  circuit = samples.of_parts([half, "current I 0 out 1m", "resistor R out 0 1k grade=half"])
+
+  // `out` reaches 1.5 V, and the source's term adds 1 V. The conductance can double, and that's
+  // allowed for three times over. Then the resistor passes on half of the error again.
+  expect rounding_errors_of(circuit, 0.0, 1.0) is some(errors)
+    and 1.0 <= errors[1] / (2.5 * 8.0 * 1.5) <= 1.01
+}
+
+test "and a diode's" {
+  circuit = samples.of_parts(["current I 0 out 1u", "diode D out 0 1u"])
+
+  // These are the link's term, the source's, the tangent's and the saturation current's. The
+  // forward current is 2 uA, so each microampere makes half of a thermal voltage.
+  microamperes = 2.0 * 2.0.ln() + 1.0 + 2.0 * (2.0.ln() + 1.0) + 2.0
+  expect rounding_errors_of(circuit, 0.0, 1.0) is some(errors)
+    and errors[1].is_near(microamperes * 0.02569258 / 2.0, 1e-6)
+}
+
+fn with_bounds(lines: [Str], check: fn(Bounds)) {
+  circuit = samples.of_parts(lines)
+  wiring = Network.of(circuit)
+  steps = Plan(circuit, wiring)
+  found =
+    Bounds.of(circuit, wiring, steps, Climate(circuit, wiring, 25.0)) else panic("it has bounds")
+  check(found)
+}
+
+test "the first step's error allows for a resistor that's at its weakest" {
+  with_bounds(
+    [half, "current I 0 out 1u", "diode D out 0 1u", "resistor R out 0 10k grade=half"],
+    found => {
+      lead = found.swings[0].lead
+      amperes = found.shortfall(0, Span.between(-lead.low, -lead.high))
+      ohms = 1.0 / (found.branches[1].conductance + 1.0 / 15_000.0)
+      expect found.first_step_errors()[1] >= amperes * ohms
+    },
+  )
+}
+
+test "the next misses allow for a guess that may only climb a little way" {
+  with_bounds(["current I 0 out 1", "diode D out 0 10f"], found => {
+    one = found.diodes[0]
+    climbed = one.junction.next_guess(one.volts - 0.11, one.volts + 1.0) - one.volts
+    expect found.next_misses([Span.around(-0.11, 0.0)]) is some(misses) and misses[0].has(climbed)
+  })
+}

@@ -23,3 +23,11 @@ test "a ripple that grows, or isn't a number, has no bound" {
   gain = each(1.0 / 750.0, 1.0, F64.nan())
   expect divider().ripple((part, volts) => if part == 0 { 0.0 } else { 1.0 + gain * volts }) is none
 }
+
+test "a star's terms are rounded again at the neighbors that they're passed to" {
+  circuit = samples.of_parts(["resistor A tip hub 1", "resistor B hub 0 0.5"])
+  wiring = Network.of(circuit)
+  steps = Plan(circuit, wiring)
+  sizes = Linear(wiring, steps, [1.0, 2.0]).term_sizes([5.0, 3.0, 0.0])
+  expect sizes[..2] == [5.0 + 3.0, (5.0 + 3.0) + 2.0 * 3.0]
+}

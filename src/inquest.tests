@@ -1,6 +1,6 @@
 import ./samples
 
-test "doubts about every copy are settled as a full trial would settle them" (first: u64) {
+fn settle_every_copy(first: u64) {
   for seed in samples.seeds_from(first, 5) {
     rig = Bench(samples.harsh(seed))
     guide = rig.guide else continue
@@ -28,6 +28,12 @@ test "doubts about every copy are settled as a full trial would settle them" (fi
     expect count.found.failures.all(failure => F64(failure.depth) <= depths[failure.position])
   }
 }
+
+test "doubts about every copy are settled as a full trial would settle them" (first: u64) {
+  settle_every_copy(first)
+}
+
+test "even when single precision would round a depth up" { settle_every_copy(1_966_083) }
 
 test "an earlier failure counts only if it's deeper than its test point's reach, and only once" {
   rig = Bench(samples.realistic(1))

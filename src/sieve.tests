@@ -103,3 +103,11 @@ test "a pass takes the parts that it neglects out of the room" {
   pass = Pass([Limit { room: 1.0, pushes }], 0.3)
   expect pass.parts == [1] and pass.limits[0].room == 0.8125
 }
+
+test "a tiny room leaves out the full solvers' error" {
+  rig = Bench(parser.parse(samples.sensor_bias + "\nvoltage Z tiny 0 0\npoint tiny -1u 1u"))
+  guide = rig.guide else panic("it has bounds")
+  point = rig.circuit.test_points.size - 1
+  limit = Limit(guide, point, 0, 1.0, rig.circuit.listed_mix())
+  expect F64(limit.room) <= 1e-6 - guide.sway.trends[0][point].error
+}

@@ -59,3 +59,10 @@ test "the pieces of a lot hold each of its copies once" {
   lot = Lot { seed: 3, first: 77, size: each(0, 1, 1024, 1025, 2500) }
   expect lot.pieces().flat_map(piece => piece.keys()) == lot.keys()
 }
+
+test "values come close to their grade's stray, and never pass it" {
+  grade = design.Grade { name: "loose", family: "a", tolerance: 0.1, drift: 0.001, price: 1 }
+  celsius = each(-175.0, 25.0, 525.0)
+  widest = values_of(0, celsius).map(value => (value / 100.0 - 1.0).abs()).max()
+  expect widest is some(fraction) and 0.97 <= fraction / grade.stray(celsius) <= 1.0
+}
