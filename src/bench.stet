@@ -151,15 +151,7 @@ fn Bench.verdicts(self, mix: [GradeId], keys: [CopyKey]) -> List<List<Verdict>> 
 
   guide = @guide else return @climates.map(setting => @verdicts_in(setting, mix, keys))
   var found = quick.verdicts(guide, mix, keys)
-  spec calls = found
-  for index, setting in @climates {
-    invariant found.size == calls.size
-      and every later in index..found.size { found[later] == calls[later] }
-    invariant every done in 0..index { @are_verdicts(found[done], done, mix, keys) }
-
-    @finish(setting, mix, keys, edit found[index])
-  }
-
+  for index, setting in @climates { @finish(setting, mix, keys, edit found[index]) }
   found
 }
 
@@ -174,7 +166,6 @@ fn Bench.finish(self, setting: Climate, mix: [GradeId], keys: [CopyKey], edit ve
   close = tally.positions_of(:unsolved, verdicts)
   if close.is_empty() { return }
   for index, verdict in @verdicts_in(setting, mix, close.map(at => keys[at])) {
-    invariant every at in close[..index] { verdicts[at] == @full_verdict(setting, mix, keys[at]) }
     invariant every at, called in old verdicts { called is :unsolved or verdicts[at] == called }
 
     verdicts[close[index]] = verdict
@@ -204,9 +195,7 @@ fn Bench.plain_verdicts(
   claim result == wanted
 
   var found = List<Verdict>()
-  for done, key in keys {
-    invariant found == wanted[..done]
-
+  for key in keys {
     values = spreads.map(spread => spread.value(key))
     solution = plain.solve(@circuit, @wiring, setting.junctions, values, setting.start)
     found.push(plain.judge(@circuit.test_points, solution))

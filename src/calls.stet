@@ -74,8 +74,6 @@ pub proof fn calls_are_right(
   claim called is :unsolved or (called is :passed) == model.keeps_limits(points, solution)
 
   (gauges, rough) = (gauges_at(guide, season), readings(guide, mix, keys, season, index))
-  unfold call_on(guide, mix, keys, season, index)
-  unfold call(gauges, rough)
   prove every at, point in points {
     excess = gauges[at].limits.excess(rough[at])
     solution.get(point.node) is some(volts)

@@ -46,7 +46,6 @@ pub fn Climate.new(circuit: Design, wiring: Network, celsius: F64) -> Climate {
 
   blank = Climate.blank(circuit, celsius)
   values = circuit.parts.map(part => part.value)
-  prove identical(blank.problem(circuit, wiring, values), blank.exact_problem(circuit, wiring))
   blank.around(plain.solve(circuit, wiring, blank.junctions, values, blank.start))
 }
 

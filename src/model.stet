@@ -67,20 +67,6 @@ pub spec fn Problem.outcome_from(self, method: Method, guesses: [F64], steps_lef
   @outcome_from(method, next_guesses(@junctions, guesses, voltages), steps_left - 1)
 }
 
-// A copy that has finished may keep its guesses and take the same step again.
-pub proof fn take_step(problem: Problem, method: Method, guesses: [F64], steps_left: Int) {
-  require steps_left > 0
-
-  spec voltages = problem.voltages(method, guesses)
-  spec outcome = problem.outcome_from(method, guesses, steps_left)
-  claim if are_finite(voltages) and not are_settled(problem.junctions, guesses, voltages) {
-    next = next_guesses(problem.junctions, guesses, voltages)
-    identical(outcome, problem.outcome_from(method, next, steps_left - 1))
-  } else {
-    steps_left == 1 or identical(outcome, problem.outcome_from(method, guesses, steps_left - 1))
-  }
-}
-
 pub spec fn Problem.first_guesses(self) -> [F64] {
   @junctions.map(junction => across(@start, junction.anode, junction.cathode))
 }

@@ -131,11 +131,7 @@ fn Mesh.node_voltages(edit self, matrix: ProofOnly<Matrix>) -> List<F64> {
   claim identical(result, model.node_voltages(@wiring, model.matrix_levels(matrix), @offsets))
 
   ground = @wiring.unknowns
-  for star in 0..ground {
-    invariant @holds((a, b) => matrix.eliminated(star).at(a, b))
-
-    @eliminate(star, proof_only(matrix.eliminated(star)))
-  }
+  for star in 0..ground { @eliminate(star, proof_only(matrix.eliminated(star))) }
 
   spec reduced = matrix.eliminated(ground)
   var levels = List.filled(ground + 1, 0.0)
@@ -149,7 +145,6 @@ fn Mesh.node_voltages(edit self, matrix: ProofOnly<Matrix>) -> List<F64> {
         model.inflow(reduced.row(star), range_list(0, ground + 1), levels, star + 1, a),
       )
 
-      prove identical(@at(star, a), reduced.at(star, a))
       inflow += @conductance[star][a] * levels[a] - @current[star][a]
     }
 

@@ -53,8 +53,6 @@ fn later_neighbors(ends: [(Size, Size)], unknowns: Size) -> List<List<Size>> {
 
   var neighbors = List.filled(unknowns, List<Size>())
   for (from, to) in ends {
-    invariant neighbors.size == unknowns and are_later(neighbors)
-
     if from != to { neighbors[min(from, to)].push(max(from, to)) }
   }
 
@@ -80,16 +78,8 @@ fn Plan.bypasses_of(self, star: Star) -> List<Bypass> {
   var bypasses = List<Bypass>()
   for near in star.first..star.end {
     invariant are_distinct(bypasses)
-    invariant every bypass in bypasses {
-      @is_bypass(bypass, star.first, star.end) and bypass.near < near
-    }
-
-    invariant every done in star.first..near {
-      every far in done + 1..star.end { has_pair(bypasses, done, far) }
-    }
 
     for far in near + 1..star.end {
-      invariant are_distinct(bypasses)
       invariant every bypass in bypasses {
         @is_bypass(bypass, star.first, star.end)
           and (bypass.near < near or (bypass.near == near and bypass.far < far))
@@ -98,8 +88,6 @@ fn Plan.bypasses_of(self, star: Star) -> List<Bypass> {
       invariant every done in star.first..near {
         every other in done + 1..star.end { has_pair(bypasses, done, other) }
       }
-
-      invariant every other in near + 1..far { has_pair(bypasses, near, other) }
 
       bypasses.push(Bypass { near, far, direct: @link(@far_ends[near], @far_ends[far]) })
     }

@@ -24,13 +24,11 @@ pub simd fn positions_of(wanted: Verdict, verdicts: [Verdict]) -> List<Size> {
   var positions = List<Size>()
   whole_rows = verdicts.size / 32 * 32
   for first in 0..whole_rows by 32 {
-    invariant every at in positions { verdicts.get(at) == wanted }
     invariant every at in 0..first { verdicts[at] != wanted or positions.has(at) }
 
     row = verdicts[first..first + 32]
     var found = u64(masks.bitmask_x32(k => row[k] == wanted))
     while found != 0 {
-      invariant every at in positions { verdicts.get(at) == wanted }
       invariant every at in 0..first { verdicts[at] != wanted or positions.has(at) }
       invariant every k in 0..64 {
         if (found >> k) & 1 == 1 { k < 32 and verdicts[first + k] == wanted }

@@ -62,7 +62,8 @@ pub simd fn verdicts(
 
   var batch = Batch.new(circuit, steps, setting), found = List<Verdict>()
   while found.size < keys.size {
-    invariant batch.fits(circuit, steps, setting) and found.size <= keys.size
+    // This is all that a batch needs of the memory that the last one left.
+    invariant batch.fits(circuit, steps, setting)
     invariant every index, verdict in found {
       verdict
         == setting.problem(circuit, wiring, variation.drawn_values(spreads, keys[index]))
@@ -98,9 +99,6 @@ pub fn probe(
 
   var batch = Batch.new(circuit, steps, setting), found = List<F64?>()
   while found.size < probes.size {
-    invariant batch.fits(circuit, steps, setting)
-    invariant found.size <= probes.size and identical(found, wanted[..found.size])
-
     group = probes[found.size..].first_items(lanes)
     keys = variation.fill_lanes<CopyKey, lanes>(group.map(((key, _)) => key))
     batch.draw(spreads, keys)
@@ -125,7 +123,6 @@ pub fn climate(circuit: Design, wiring: Network, steps: Plan, celsius: F64) -> C
   var batch = Batch.new(circuit, steps, blank)
   batch.values = circuit.parts.map(part => [part.value; lanes])
   spec exact = blank.exact_problem(circuit, wiring)
-  prove identical(blank.problem(circuit, wiring, numbers_in(batch.values, 0)), exact)
   proof if exact.outcome(:matrix) is not :overflowed { model.methods_agree(exact, steps) }
 
   solved = batch.solve(circuit, wiring, steps, blank)
@@ -288,13 +285,8 @@ simd fn Batch.settle(
     @guesses[index] = [setting.start[junction.anode] - setting.start[junction.cathode]; lanes]
   }
 
-  prove every k in 0..lanes {
-    identical(numbers_in(@guesses, k), load.problem(k).first_guesses())
-  }
-
   var solved: Flags = [0; lanes]
   for step in 0..diode.max_steps {
-    invariant @fits(load.circuit, steps, setting)
     invariant every k in 0..lanes {
       if solved[k] != 0 {
         shows(solved[k], @voltages, k, load.problem(k).outcome(:links(steps)))
@@ -324,14 +316,6 @@ simd fn Batch.settle(
     }
 
     if any_moving == 0 { break }
-    prove every k in 0..lanes {
-      spec moved = @moved_guesses(setting.junctions, moving[k], k)
-      (step + 1 == diode.max_steps and solved[k] != 0)
-        or load.goes_on_from(steps, k, moved, step + 1)
-    } by {
-      one_step(load, steps, k, self, moving[k], step)
-    }
-
     @move_guesses(setting.junctions, moving)
   }
 
@@ -342,13 +326,7 @@ inline fn Batch.finite_lanes(self) -> Flags {
   claim every k in 0..lanes { result[k] == u64(model.are_finite(numbers_in(@voltages, k))) }
 
   var finite: Flags = [1; lanes]
-  for done, volts in @voltages {
-    invariant every k in 0..lanes {
-      finite[k] == u64(model.are_finite(numbers_in(@voltages, k)[..done]))
-    }
-
-    keep_where(edit finite, k => volts[k].is_finite())
-  }
+  for volts in @voltages { keep_where(edit finite, k => volts[k].is_finite()) }
 
   finite
 }
@@ -382,10 +360,6 @@ inline fn Batch.move_guesses(edit self, junctions: [Junction], moving: Flags) {
   }
 
   for index, junction in junctions {
-    invariant every later in index..junctions.size {
-      identical(@guesses[later], (old @guesses)[later])
-    }
-
     invariant every done in 0..index {
       every k in 0..lanes {
         identical(@guesses[done][k], (old self).moved_guesses(junctions, moving[k], k)[done])

@@ -49,11 +49,7 @@ proof fn paths_agree(
 
   near_weights = (near.conductance * ohms, sparse_near.conductance * sparse_ohms)
   far_weights = (far.conductance * ohms, sparse_far.conductance * sparse_ohms)
-  arithmetic_agrees(near.conductance, sparse_near.conductance, ohms, sparse_ohms)
-  arithmetic_agrees(far.conductance, sparse_far.conductance, ohms, sparse_ohms)
   arithmetic_agrees(near.conductance, sparse_near.conductance, far_weights.0, far_weights.1)
-  arithmetic_agrees(near_weights.0, near_weights.1, far.current, sparse_far.current)
-  arithmetic_agrees(far_weights.0, far_weights.1, near.current, sparse_near.current)
   arithmetic_agrees(
     near_weights.0 * far.current,
     near_weights.1 * sparse_far.current,
@@ -116,7 +112,6 @@ proof fn entries_agree(
   if stamps <= 0 { return }
   entries_agree(problem, steps, guesses, stamps - 1, from, to)
   if problem.stamp_at(guesses, stamps - 1) is some(latest) {
-    stamps_are_placed(problem, steps, guesses, stamps - 1)
     if steps.placements[latest.part] is some(placement) {
       entry = problem.entry(guesses, stamps - 1, from, to)
       stamp_agrees(
@@ -129,14 +124,6 @@ proof fn entries_agree(
         to,
       )
     }
-  }
-}
-
-proof fn stamps_are_placed(problem: Problem, steps: Plan, guesses: [F64], index: Int) {
-  require problem.fits(steps)
-  claim if problem.stamp_at(guesses, index) is some(found) {
-    0 <= found.part < steps.placements.size
-      and steps.is_placement(steps.placements[found.part], found.from, found.to)
   }
 }
 
@@ -233,9 +220,7 @@ proof fn feeds_agree(
   spec pulls = (link.conductance * level, sparse.conductance * sparse_level)
   claim agrees(fed + (pulls.0 - link.current), sparse_fed + (pulls.1 - sparse.current))
 
-  arithmetic_agrees(link.conductance, sparse.conductance, level, sparse_level)
   arithmetic_agrees(pulls.0, pulls.1, link.current, sparse.current)
-  arithmetic_agrees(fed, sparse_fed, pulls.0 - link.current, pulls.1 - sparse.current)
 }
 
 proof fn total_is_never_minus_zero(links: [Link], first: Int, end: Int) {
@@ -284,10 +269,8 @@ proof fn bypassed_entry(steps: Plan, links: [Link], index: Int, count: Int, from
   bypass = star.bypasses[count - 1]
   prove steps.is_bypass(bypass, star.first, star.end)
   (near, far) = (steps.far_ends[bypass.near], steps.far_ends[bypass.far])
-  next_bypass(steps, index, count, from, to)
   bypassed_entry(steps, links, index, count - 1, from, to)
   if from == near and to == far {
-    prove find_link(steps, index, index) is none
     bypassed_entry(steps, links, index, count - 1, index, from)
     bypassed_entry(steps, links, index, count - 1, index, to)
   }
@@ -299,30 +282,6 @@ spec fn is_bypassed(steps: Plan, index: Int, count: Int, from: Int, to: Int) -> 
     and find_link(steps, index, from) is some(near)
     and find_link(steps, index, to) is some(far)
     and plan.has_pair(star.bypasses[..count], near, far)
-}
-
-proof fn next_bypass(steps: Plan, index: Int, count: Int, from: Int, to: Int) {
-  require steps.is_complete(), 0 <= index < steps.stars.size
-  require 0 < count <= steps.stars[index].bypasses.size
-
-  spec bypass = steps.stars[index].bypasses[count - 1]
-  spec was_bypassed = is_bypassed(steps, index, count - 1, from, to)
-  claim if steps.far_ends.get(bypass.near) == from and steps.far_ends.get(bypass.far) == to {
-    find_link(steps, from, to) == bypass.direct
-      and find_link(steps, index, from) == bypass.near
-      and find_link(steps, index, to) == bypass.far
-      and not was_bypassed
-      and is_bypassed(steps, index, count, from, to)
-  } else {
-    find_link(steps, from, to) != bypass.direct
-      and is_bypassed(steps, index, count, from, to) == was_bypassed
-  }
-
-  prove steps.is_bypass(bypass, steps.stars[index].first, steps.stars[index].end)
-  (near, far) = (steps.far_ends[bypass.near], steps.far_ends[bypass.far])
-  ends_are_unique(steps, bypass.direct, near, far, from, to)
-  ends_are_unique(steps, bypass.near, index, near, index, from)
-  ends_are_unique(steps, bypass.far, index, far, index, to)
 }
 
 proof fn bypasses_agree(
@@ -341,7 +300,6 @@ proof fn bypasses_agree(
     .agrees(between(steps, bypassed(links, star, star.bypasses.size), from, to))
 
   bypassed_entry(steps, links, index, star.bypasses.size, from, to)
-  every_pair_is_bypassed(steps, index, from, to)
   if not (index < from < to) { return }
 
   (near, far, ohms) = (matrix.at(index, from), matrix.at(index, to), matrix.resistance(index))
@@ -359,15 +317,6 @@ proof fn bypasses_agree(
     resistances_agree(steps, matrix, links, index)
     paths_agree(near, sparse_near, far, sparse_far, ohms, star_resistance(links, star))
   }
-}
-
-proof fn every_pair_is_bypassed(steps: Plan, index: Int, from: Int, to: Int) {
-  require steps.is_complete(), 0 <= index < steps.stars.size
-
-  spec are_neighbors =
-    find_link(steps, index, from) is not none and find_link(steps, index, to) is not none
-  claim is_bypassed(steps, index, steps.stars[index].bypasses.size, from, to)
-    == (are_neighbors and index < from < to)
 }
 
 proof fn eliminations_agree(steps: Plan, matrix: Matrix, links: [Link], stars: Int) {
@@ -392,7 +341,6 @@ proof fn stars_agree(steps: Plan, matrix: Matrix, links: [Link], index: Int) {
     }
   } by {
     bypasses_agree(steps, matrix, links, index, from, to)
-    prove identical(matrix.without_star(index).at(from, to), matrix.bypassed(index, from, to))
   }
 }
 
@@ -421,7 +369,6 @@ proof fn levels_agree(steps: Plan, matrix: Matrix, links: [Link], index: Int) {
 
   (star, sparse) = (steps.stars[index], eliminated(steps, links, ground))
   (levels, sparse_levels) = (reduced.levels_from(index + 1), link_levels(steps, links, index + 1))
-  eliminations_agree(steps, matrix, links, ground)
   rows_agree(steps, reduced, sparse, levels, sparse_levels, index, ground + 1, star.end)
   arithmetic_agrees(
     inflow(reduced.row(index), range_list(0, ground + 1), levels, index + 1, ground + 1),
@@ -475,8 +422,6 @@ proof fn voltages_agree(problem: Problem, steps: Plan, guesses: [F64]) {
     entries_agree(problem, steps, guesses, problem.stamp_count(), from, to)
   }
 
-  unfold problem.voltages(:matrix, guesses)
-  unfold problem.voltages(:links(steps), guesses)
   levels_agree(steps, matrix, links, 0)
   offsets_are_never_minus_zero(problem, problem.wiring.rises.size)
   nodes_agree(

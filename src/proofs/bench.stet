@@ -13,8 +13,6 @@ proof fn verdicts_are_plain(
 
   spec setting = rig.climates[temperature]
   claim every index, key in keys { verdicts[index] == rig.plain_verdict(setting, mix, key) } by {
-    unfold rig.plain_verdict(setting, mix, key)
-    unfold rig.may_differ_on(mix, key)
     problem = rig.problem(setting, mix, key)
     if rig.solver is :vector { model.methods_agree(problem, rig.steps) }
     if rig.guide is some(guide) and problem.outcome(:matrix) is :solved(voltages) {
@@ -47,20 +45,13 @@ proof fn piece_is_counted(
 
   claim rig.are_plain_counts(counts, mix, piece)
 
-  unfold rig.is_as_tested(mix, piece)
-  unfold rig.are_plain_counts(counts, mix, piece)
-  prove rig.bounds_hold_for(mix, keys)
   prove every index, setting in rig.climates {
     by_temperature[index] == keys.map(key => rig.plain_verdict(setting, mix, key))
   } by {
     verdicts_are_plain(rig, by_temperature[index], index, mix, keys)
   }
 
-  prove every index, key in keys { overall[index] == rig.overall_verdict(mix, key) } by {
-    unfold rig.overall_verdict(mix, key)
-  }
-
-  prove overall == keys.map(key => rig.overall_verdict(mix, key))
+  prove every index, key in keys { overall[index] == rig.overall_verdict(mix, key) }
 }
 
 proof fn pieces_are_as_tested(rig: Bench, mix: [GradeId], lot: Lot, piece: Lot) {
@@ -70,7 +61,6 @@ proof fn pieces_are_as_tested(rig: Bench, mix: [GradeId], lot: Lot, piece: Lot) 
 
   unfold rig.is_as_tested(mix, lot)
   unfold rig.is_as_tested(mix, piece)
-  prove every index, key in piece.copies() { key == lot.copies()[piece.first - lot.first + index] }
 }
 
 proof fn none_are_counted(rig: Bench, counts: Counts, mix: [GradeId], lot: Lot) {

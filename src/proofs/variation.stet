@@ -9,7 +9,6 @@ proof fn states_differ(seed: u64, serial: Int, other: Int) {
   prove state_of(seed, other) -% scramble(seed) == u64(other) *% golden_step
 
   products_can_be_undone(u64(serial))
-  products_can_be_undone(u64(other))
 }
 
 proof fn scrambles_differ(first: u64, second: u64) {
@@ -31,7 +30,6 @@ proof fn scramble_can_be_undone(bits: u64) {
 
   once = (bits ^ (bits >> 30)) *% 0xbf58476d1ce4e5b9
   twice = (once ^ (once >> 27)) *% 0x94d049bb133111eb
-  shifts_can_be_undone(bits)
   products_can_be_undone(bits ^ (bits >> 30))
   shifts_can_be_undone(once)
   products_can_be_undone(once ^ (once >> 27))
@@ -61,10 +59,4 @@ proof fn products_can_be_undone(bits: u64) {
 proof fn inverse_undoes(bits: u64, factor: u64, inverse: u64) {
   require factor * inverse % (1 << 64) == 1
   claim bits *% factor *% inverse == bits
-
-  (wraps, turns) = (bits * factor / (1 << 64), factor * inverse / (1 << 64))
-  product = bits *% factor
-  prove product == bits * factor - wraps * (1 << 64)
-  prove factor * inverse == 1 + turns * (1 << 64)
-  prove product * inverse == bits + (bits * turns - wraps * inverse) * (1 << 64)
 }

@@ -110,21 +110,3 @@ spec fn Load.goes_on_from(self, steps: Plan, lane: Int, guesses: [F64], taken: I
   outcome = @problem(lane).outcome(:links(steps))
   if taken == diode.max_steps { outcome is not :solved(_) } else { identical(outcome, rest) }
 }
-
-proof fn one_step(load: Load, steps: Plan, lane: Int, batch: Batch, moving: u64, taken: Int) {
-  spec junctions = load.setting.junctions
-  spec guesses = numbers_in(batch.guesses, lane)
-  spec voltages = numbers_in(batch.voltages, lane)
-
-  require taken < diode.max_steps, load.goes_on_from(steps, lane, guesses, taken)
-  require identical(voltages, load.problem(lane).voltages(:links(steps), guesses))
-
-  spec is_solved = model.are_finite(voltages) and model.are_settled(junctions, guesses, voltages)
-
-  require (moving != 0) == (model.are_finite(voltages) and not is_solved)
-
-  claim (is_solved and taken + 1 == diode.max_steps)
-    or load.goes_on_from(steps, lane, batch.moved_guesses(junctions, moving, lane), taken + 1)
-
-  model.take_step(load.problem(lane), :links(steps), guesses, diode.max_steps - taken)
-}

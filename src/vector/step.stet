@@ -17,8 +17,6 @@ inline fn Batch.find_voltages(
       numbers_in(@voltages, k),
       load.problem(k).voltages(:links(steps), numbers_in(@guesses, k)),
     )
-  } by {
-    unfold load.problem(k).voltages(:links(steps), numbers_in(@guesses, k))
   }
 
   @connect_diodes(steps, junctions, load)
@@ -100,8 +98,6 @@ inline fn Batch.eliminate(edit self, steps: Plan) {
   claim @has_eliminated(steps, old @links, steps.stars.size)
 
   for index, star in steps.stars {
-    invariant @has_eliminated(steps, old @links, index)
-
     prove every k in 0..lanes {
       identical(links_in(@links, k), model.eliminated(steps, links_in(old @links, k), index))
     }
