@@ -72,9 +72,9 @@ fn main() -> u8 {
       }
   }
 
-  // Once it has been given a design, it exits with 0 or 1 only after printing the study's report.
+  // Apart from --help, it exits with 0 or 1 only after printing the study's report.
   claim if result <= 1 {
-    not load called
+    cli.read<Options> failed _
       or any study(_, _) returned found { io.printed() == found.0.bytes and result == found.1.code }
   }
 
