@@ -4,6 +4,7 @@ part promises, proofs/bench
 import parallel
 import ./climate { Climate }
 import ./design { Design, GradeId, Node }
+import ./diode
 import ./model { Problem }
 import ./network { Network }
 import ./plain
@@ -21,7 +22,7 @@ pub type Bench {
   pub readonly climates: List<Climate>,
   wiring: Network,
   steps: Plan,
-  solver: Solver,
+  pub readonly solver: Solver,
 
   // It's none for the plain solver, and for a design that the quick solver can't help with.
   pub readonly guide: Recipe?,
@@ -41,6 +42,13 @@ pub type Bench {
 pub fn Bench.new(take circuit: Design, solver: Solver = :vector) -> Bench {
   claim if succeeds { identical(result.circuit, old circuit) }
   claim if succeeds { result.solver == solver }
+
+  // Both solvers are given the same diodes.
+  claim if succeeds {
+    every setting in result.climates {
+      identical(setting.junctions, diode.junctions_at(result.circuit, setting.celsius))
+    }
+  }
 
   wiring = Network.of(circuit)
   steps = Plan(circuit, wiring)

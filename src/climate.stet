@@ -43,6 +43,7 @@ pub spec fn Climate.is_for(self, circuit: Design, wiring: Network, celsius: F64)
 // Finds the nominal voltages with the plain solver.
 pub fn Climate.new(circuit: Design, wiring: Network, celsius: F64) -> Climate {
   claim result.is_for(circuit, wiring, celsius)
+  claim identical(result.junctions, diode.junctions_at(circuit, celsius))
 
   blank = Climate.blank(circuit, celsius)
   values = circuit.parts.map(part => part.value)

@@ -30,6 +30,8 @@ table Exit      | code: u8 {
 }
 
 fn load(options: Options) -> Bench {
+  claim if succeeds { (result.solver is :plain) == options.plain }
+
   bytes = io.reader_or_stdin(options.design.path()).read_all()
   text = bytes.utf8() else fail Mistake { line_number: none, message: "the design isn't UTF-8" }
   Bench(parser.parse(text), if options.plain { :plain } else { :vector })

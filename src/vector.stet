@@ -118,6 +118,7 @@ pub fn probe(
 pub fn climate(circuit: Design, wiring: Network, steps: Plan, celsius: F64) -> Climate {
   proved require steps.is_for(circuit, wiring)
   claim result.is_for(circuit, wiring, celsius)
+  claim identical(result.junctions, diode.junctions_at(circuit, celsius))
 
   blank = Climate.blank(circuit, celsius)
   var batch = Batch.new(circuit, steps, blank)
