@@ -428,3 +428,22 @@ test "the table shows each count under its heading, and the share that passed" (
       == "{label} 10 {counted.passed} {counted.failed} {counted.unsolved} {10 * counted.passed}.000%"
   }
 }
+
+test "an ideal diode doesn't hold up a supply that's too low" with scenarios {
+  (options, design) = (each("", " --plain"), samples.clamp(each("1m", "10u", "1u")))
+  circuit = parser.parse(design)
+  supply = variation.spreads(circuit, circuit.listed_mix(), 25.0)[0]
+  low = Lot { seed: 1, first: 0, size: 100 }.keys().count(key => supply.value(key) < 4.75)
+  with_tool(() => {
+    ran = run_command("- -n 100{options}", input: design)
+    expect printed_row(ran.stdout, "all") == "all 100 {100 - low} {low} 0 {100 - low}.000%"
+    expect ran.exit_code == 1
+  })
+}
+
+test "a diode that's too steep or too flat for the arithmetic is unsolved" with scenarios {
+  with_tool(() => {
+    ran = run_command("- -n 2", input: samples.clamp(each("1e-30", "1e20")))
+    expect printed_row(ran.stdout, "all") == "all 2 0 0 2 0.000%"
+  })
+}

@@ -204,3 +204,17 @@ pub const overdriven = """
   diode D1 in gnd 10f
   point in 1 2
   """
+
+// A 5 V supply that's clamped to 4.8 V. Below that the diode is off, and `out` follows the supply.
+pub fn clamp(emission: Str) -> Text {
+  """
+    temperatures 25
+    target 99%
+    grade rough family=supply tolerance=10% price=1
+    voltage V1 in gnd 5 grade=rough
+    voltage V2 ref gnd 4.8
+    resistor R1 in out 1k
+    diode D1 out ref 10f emission={emission}
+    point out 4.75 4.85
+    """
+}
