@@ -1,5 +1,8 @@
-import ./samples { Pick }
+import ./climate { Climate }
+import ./parser
+import ./samples { Decade, Pick, UsualDecade }
 import ./textbook
+import ./variation { Lot }
 
 fn solve_exact(circuit: Design, celsius: F64 = 25.0) -> List<F64>? {
   values = circuit.parts.map(part => part.value)
@@ -98,4 +101,34 @@ test "the next float beyond a limit fails once it's more than a nanovolt away" {
   sign = each(1.0, -1.0)
   expect judge(points, [sign * limit]) == :passed
   expect judge(points, [sign * limit.nextafter(F64.infinity())]) == verdict
+}
+
+// Solves a copy as the bench does, starting from the nominal voltages. Returns whether it could.
+fn expect_kirchhoff_of_copy(circuit: Design, seed: u64) -> Bool {
+  wiring = Network.of(circuit) catch _ { return false }
+  (setting, key) = (Climate(circuit, wiring, 25.0), Lot { seed, first: 0, size: 1 }.key(0))
+  values = variation.spreads(circuit, circuit.listed_mix(), 25.0).map(spread => spread.value(key))
+  voltages = solve(circuit, wiring, setting.junctions, values, setting.start) else return false
+
+  var built = copy circuit
+  for index, edit part in built.parts { part.value = values[index] }
+  expect_kirchhoff(built, 25.0, voltages)
+  true
+}
+
+test "a solved copy obeys them however steep or flat its diodes are" (
+  picks: List<Pick>,
+  decade: Decade,
+  usual: UsualDecade,
+  seed: u64,
+) {
+  _ = expect_kirchhoff_of_copy(
+    samples.with_emission(samples.generated(picks), each(decade, usual)),
+    seed,
+  )
+}
+
+test "a diode that turns off in some copies is solved, from an emission of 1u to 1M" (seed: u64) {
+  circuit = samples.with_emission(parser.parse(samples.clamp("1")), each(-6..=6))
+  expect expect_kirchhoff_of_copy(circuit, seed)
 }

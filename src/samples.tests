@@ -2,7 +2,7 @@
 import random
 import ./bench { Bench }
 import ./climate { Climate }
-import ./design { Design, Mix, TestPoint }
+import ./design { Design, DiodeModel, Mix, TestPoint }
 import ./network { Network }
 import ./parser
 import ./variation { Lot }
@@ -46,6 +46,23 @@ pub fn generated(picks: [Pick]) -> Design {
   }
 
   parser.parse(text)
+}
+
+// The power of ten in a diode's emission: any that a design may have, or one from 1u to 1M.
+pub type Decade = Int where -100 <= it <= 100
+pub type UsualDecade = Int where -6 <= it <= 6
+
+// Gives every diode this emission. A flat one keeps its slope at 0 volts, so that it still matters.
+pub fn with_emission(take original: Design, decade: Decade) -> Design {
+  var circuit = original
+  emission = 10.0.powi(decade)
+  for edit part in circuit.parts {
+    :diode(model) = part.kind else continue
+    part.kind = :diode(DiodeModel { ..model, emission })
+    part.value *= max(emission, 1.0)
+  }
+
+  circuit
 }
 
 // A circuit of the kind that people build, chosen by the seed: a supply, a few nodes between it and
