@@ -15,7 +15,7 @@
 
 ## Other rules
 - A copy that fails at one temperature and is unsolved at another counts as failed overall.
-- A copy is solved when a Newton step moves no diode by more than a microvolt. It's unsolved if that takes over 200 steps, if a voltage overflows, or if a diode would have to carry about a million amperes, as one straight across a supply would. A lane may stop sooner, but only when it's sure of the verdict that this rule would give.
+- A copy is solved when a Newton step moves no diode by more than a microvolt, or by more than a thousandth of its thermal voltage (its emission times kT/q, which is 26 mV at 25 °C). It's unsolved if that takes over 200 steps, if a voltage overflows, or if a diode would have to carry about a million amperes, as one straight across a supply would. It's also unsolved if a thermal voltage is below 10 nV or above 1 MV, where the arithmetic can't be trusted. A lane may stop sooner, but only when it's sure of the verdict that this rule would give.
 - Every diode leaks as a teraohm would, as in SPICE. So a current that's forced backward through one gives a huge voltage or an unsolved copy.
 - A design is refused if it has a loop of voltage sources, or a node with no path to ground other than through current sources.
 - A tolerance, and a drift at any listed temperature, has to be below 100%. A value other than 0 has to be from 1e-100 to 1e100 in size, a price at most 1,000,000 with 6 decimal places, and a trial at most ten billion copies. These keep the arithmetic from overflowing.

@@ -1,5 +1,5 @@
 import ./parser
-import ./samples { Pick }
+import ./samples { Decade, Pick, UsualDecade }
 import ./textbook
 
 fn textbook_passes(circuit: Design, key: CopyKey, celsius: F64) -> Bool {
@@ -61,6 +61,10 @@ test "the quick solver changes no verdict in a realistic circuit" (seed: u64) {
 
 test "nor does it in a wild one" (picks: List<Pick>, seed: u64) {
   expect_full_verdicts(samples.generated(picks.first_items(4)), seed)
+}
+
+test "nor does it with steep or flat diodes" (decade: Decade, usual: UsualDecade, seed: u64) {
+  expect_full_verdicts(samples.with_emission(samples.harsh(seed), each(decade, usual)), seed)
 }
 
 test "nor does it when a number is too extreme for single precision" {

@@ -13,6 +13,7 @@ fn fed_through(ohms: F64, stray: F64) -> Bias {
     knee: 1.0,
     longest_climb: 0.05,
     ceiling: 2.0,
+    settled_step: 1e-6,
   }
 
   impedance = 1.0 / (1.0 / ohms + 0.04)

@@ -24,7 +24,7 @@ const max_volts = 1e5
 const max_condition = 1e7
 const usual_siemens = Span { low: 1e-15, high: 1e9 }
 const usual_saturation = Span { low: 1e-150, high: 1.0 }
-const max_per_volt = 1000.0
+const max_per_volt = 1000.0  // A steeper diode needs a shorter step than `settled_volts` to settle.
 const max_celsius = 1e4
 const max_drift = 1.0
 

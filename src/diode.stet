@@ -1,5 +1,6 @@
 // Shockley's diode equation, and the rules by which Newton's method steps along it.
 import ./design { Design, DiodeModel, Node, Part }
+import ./span { Span }
 
 // A copy that hasn't settled after this many steps is unsolved.
 pub const max_steps = 200
@@ -10,8 +11,15 @@ const volts_per_kelvin = 1.380649e-23 / 1.602176634e-19
 // A conductance across each diode, in siemens, which fixes a node between two that are off.
 const leakage = 1e-12
 
-// Newton's error is about the square of its last step, so this leaves well under a nanovolt.
+// A diode has settled when a step moves it by no more than this, and by no more than this share of
+// its thermal voltage. Newton's error is about the square of its last step over twice the thermal
+// voltage, so that leaves under a nanovolt.
 pub const settled_volts = 1e-6
+const settled_share = 1e-3
+
+// Outside these thermal voltages, rounding can hide a step or the current, so a diode never
+// settles.
+const solvable_thermal_volts = Span { low: 1e-8, high: 1e6 }
 
 const knee_amperes = 0.01
 const ceiling_amperes = 1e6
@@ -25,7 +33,8 @@ pub data Junction {
   per_volt: F64,  // The current grows as e to the power of this times the voltage.
   knee: F64,  // Above this voltage, a step may overshoot by orders of magnitude in current.
   longest_climb: F64,
-  ceiling: F64,  // No guess goes above this voltage, so a copy that needs more is unsolved.
+  ceiling: F64,       // No guess goes above this voltage, so a copy that needs more is unsolved.
+  settled_step: F64,  // The longest step that counts as settled. It's negative if none does.
 }
 
 // Says that each junction is wired as its part is.
@@ -66,7 +75,13 @@ fn junction_at(index: Size, part: Part, model: DiodeModel, celsius: F64) -> Junc
     knee: thermal_volts * (knee_amperes / saturation).log1p(),
     longest_climb: 2.0 * thermal_volts,
     ceiling: thermal_volts * (ceiling_amperes / saturation).log1p(),
+    settled_step: settled_step(thermal_volts),
   }
+}
+
+fn settled_step(thermal_volts: F64) -> F64 {
+  if not solvable_thermal_volts.has(thermal_volts) { return -1.0 }
+  min(settled_volts, settled_share * thermal_volts)
 }
 
 // Returns the slope of the tangent at `guess` volts, and the tangent's current at 0 volts. `value`
@@ -90,4 +105,6 @@ pub inline fn Junction.next_guess(self, guess: F64, found: F64) -> F64 {
 }
 
 // This is false if either voltage isn't a number.
-pub inline fn is_settled(guess: F64, found: F64) -> Bool { (found - guess).abs() <= settled_volts }
+pub inline fn Junction.is_settled(self, guess: F64, found: F64) -> Bool {
+  (found - guess).abs() <= @settled_step
+}

@@ -77,7 +77,10 @@ pub spec fn are_finite(voltages: [F64]) -> Bool {
 
 pub spec fn are_settled(junctions: [Junction], guesses: [F64], voltages: [F64]) -> Bool {
   every index, junction in junctions {
-    diode.is_settled(number_at(guesses, index), across(voltages, junction.anode, junction.cathode))
+    junction.is_settled(
+      number_at(guesses, index),
+      across(voltages, junction.anode, junction.cathode),
+    )
   }
 }
 

@@ -87,7 +87,7 @@ pub fn solve(
       invariant identical(guesses, next[..index] + before[index..])
 
       found = voltages[junction.anode] - voltages[junction.cathode]
-      if not diode.is_settled(guesses[index], found) { is_settled = false }
+      if not junction.is_settled(guesses[index], found) { is_settled = false }
       guesses[index] = junction.next_guess(guesses[index], found)
     }
 

@@ -348,7 +348,7 @@ inline fn Batch.settled_lanes(self, junctions: [Junction]) -> Flags {
 
     guess = @guesses[index]
     found = across(@voltages, junction.anode, junction.cathode)
-    keep_where(edit settled, k => diode.is_settled(guess[k], found[k]))
+    keep_where(edit settled, k => junction.is_settled(guess[k], found[k]))
   }
 
   settled
