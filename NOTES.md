@@ -9,7 +9,7 @@
 1. Every copy that's built is counted once: passed, failed and unsolved add up to the number built.
 2. The counts are the same as a plain solver's, which takes one copy at a time.
 3. A solved copy passes if its test points are all within their limits, or right at them. A copy that's unsolved, or more than a nanovolt beyond a limit, never passes.
-4. A mix is suggested only if it's cheaper than mine, and met my yield target on fresh copies that played no part in choosing it.
+4. A mix is suggested only if it keeps each part in its family, is cheaper than mine, and met my yield target on fresh copies that played no part in choosing it.
 5. The voltages of a solved copy are those of my circuit.
 6. The same design, number of copies and seed always give the same report.
 

@@ -27,7 +27,12 @@ spec fn is_sound(trial: Trial, rig: Bench, searched: Lot) -> Bool {
   is_full_size = trial.lot.size == searched.size and trial.counts.cover(searched.size)
   meets_target = trial.counts.overall.passed * 1_000_000 >= circuit.target.units * searched.size
   is_counted = rig.has_counted(trial.counts, trial.mix, trial.lot)
-  is_cheaper and is_fresh and is_full_size and is_counted and meets_target
+  circuit.allows(trial.mix)
+    and is_cheaper
+    and is_fresh
+    and is_full_size
+    and is_counted
+    and meets_target
 }
 
 // No copy that confirms a suggestion is one that the search was given.
@@ -42,6 +47,7 @@ pub proof fn fresh_copies_are_unseen(trial: Trial, rig: Bench, searched: Lot) {
 
 // Suggests the first cheaper proposal that meets the target. Each gets a lot of its own.
 fn confirm(rig: Bench, proposals: [Mix], searched: Lot) -> Advice {
+  require proposals.all(mix => rig.circuit.allows(mix))
   claim if result.suggested is some(trial) { is_sound(trial, rig, searched) }
   claim if result.suggested is some(trial) { trial.counts == rig.run(trial.mix, trial.lot) }
   claim if result.suggested is some(trial) {

@@ -48,3 +48,18 @@ test "a mix isn't suggested on the strength of unsolved copies" {
   counted = given.rejected[0].counts.overall
   expect given.suggested is none and counted.failed == 0 and counted.unsolved > 0
 }
+
+test "a part can be moved only within its family, however much the families look alike" {
+  rig = Bench(samples.of_parts([
+    "grade listed family=regulator-5V tolerance=1% price=3",
+    "grade sibling family=regulator-5V tolerance=2% price=2",
+    "grade stranger family=regulator-5V3 tolerance=1% price=1",
+    "voltage V1 out 0 5 grade=listed",
+  ]))
+
+  expect rig.circuit.allows([each(1, 2)])
+  expect not rig.circuit.allows(each(Mix(), [0], [3], [4], [1, 1]))
+
+  listed = rig.run(rig.circuit.listed_mix(), lot).overall
+  expect advise(rig, lot, listed).suggested is some(trial) and trial.mix == [2]
+}

@@ -110,6 +110,15 @@ pub fn Design.alternatives(self, grade: GradeId) -> List<GradeId> {
   ids.filter(id => @grades[id].family == @grades[grade].family)
 }
 
+// Says that the mix gives each part a grade of the family that it's listed in.
+pub fn Design.allows(self, mix: [GradeId]) -> Bool {
+  mix.size == @parts.size and every index, part in @parts {
+    @grades.get(mix[index]) is some(chosen)
+      and @grades.get(part.grade) is some(listed)
+      and chosen.family == listed.family
+  }
+}
+
 // The most degrees between room temperature and any that a copy is tried at.
 pub fn Design.widest_swing(self) -> F64 {
   swings = @temperatures.map(celsius => (celsius - room_temperature).abs())
