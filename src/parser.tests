@@ -77,3 +77,11 @@ test "the target and the temperatures have to be possible" {
 
   expect parse(sample.replace("-20", "-273.15")) fails Mistake { line_number: 9, .. }
 }
+
+test "a drift can't reach 100% in the cold either" {
+  cold = sample.replace("-20 85", "-75 85")
+  expect parse("{cold}\ngrade b family=a tolerance=1% drift=1% price=1") fails Mistake {
+    line_number: 11,
+    message: "the drift reaches 100% at -75 C",
+  }
+}

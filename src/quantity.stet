@@ -42,6 +42,11 @@ test "a prefix scales a number, and its case matters" {
   expect number("3300m") == 3.3 and number("1M") == 1e6
 }
 
+test "each prefix is a thousand times the one before it" {
+  expect ["1f", "1p", "1n", "1u", "1m", "1", "1k", "1M", "1G"].filter_map(word => number(word))
+    == [1e-15, 1e-12, 1e-9, 1e-6, 1e-3, 1.0, 1e3, 1e6, 1e9]
+}
+
 test "what isn't a usable number is refused" {
   expect number(each("", "k", "4k7", "5V", "1e3k", "nan", "inf", "1e101", "1e-101")) is none
 }

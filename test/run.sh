@@ -37,5 +37,8 @@ expect_text out 'This misses the target of 99%.'
 expect_exit 2 "$PROGRAM" missing
 expect_text err 'no such file or folder'
 
+expect_exit 3 sh -c '"$PROGRAM" divider > /dev/full'
+expect_text err 'the report is incomplete'
+
 expect_exit 0 "$PROGRAM" --help
 expect_text out usage
