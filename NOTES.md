@@ -4,6 +4,8 @@
 - **How are parts spread within a tolerance?** SPEC.md doesn't say. They're spread evenly and independently, since parts from any supplier needn't cluster at the middle as one supplier's do.
 - **Is the yield target for each temperature, or for all at once?** It's for all at once, which is the stricter reading: the same copy has to pass at every temperature.
 - **What if the listed grades miss the target?** A cheaper mix that meets it is still looked for. One that costs the same or more is never suggested, even if it would meet the target.
+- **Should a fresh trial need a margin?** It doesn't: meeting the target is enough, and a rejected mix is followed by a few others. So for a design whose true yield is 98.95% in every mix, one seed in five suggests a mix for a target of 99%. A margin, or a single fresh trial, would stop most of those, and would also lose some sound savings.
+- **Should a node with only one part on it be refused?** It's accepted, since an unloaded output is a real circuit. But node names other than `gnd` are case-sensitive, so writing `Out` for `out` quietly leaves a part unconnected.
 
 ## Rules that must always hold
 1. Every copy that's built is counted once: passed, failed and unsolved add up to the number built.
@@ -18,9 +20,9 @@
 - A copy is solved when a Newton step moves no diode by more than a microvolt, or by more than a thousandth of its thermal voltage (its emission times kT/q, which is 26 mV at 25 °C). It's unsolved if that takes over 200 steps, if a voltage overflows, or if a diode would have to carry about a million amperes, as one straight across a supply would. It's also unsolved if a thermal voltage is below 10 nV or above 1 MV, where the arithmetic can't be trusted. A lane may stop sooner, but only when it's sure of the verdict that this rule would give.
 - Every diode leaks as a teraohm would, as in SPICE. So a current that's forced backward through one gives a huge voltage or an unsolved copy.
 - A design is refused if it has a loop of voltage sources, or a node with no path to ground other than through current sources.
-- A tolerance, and a drift at any listed temperature, has to be below 100%. A value other than 0 has to be from 1e-100 to 1e100 in size, a price at most 1,000,000 with 6 decimal places, and a trial at most ten billion copies. These keep the arithmetic from overflowing.
+- A tolerance, and a drift at any listed temperature, has to be below 100%. A value other than 0 has to be from 1e-100 to 1e100 in size, a price at most 1,000,000 with 6 decimal places, and a trial at most ten billion copies. These keep the arithmetic from overflowing. A value too small for the arithmetic to hold at all, such as 1e-400, is read as 0.
 - A yield that equals the target meets it. Printed shares are rounded down.
 - Several parts may cure the same failed copy, so their shares can add up to more than 100%. Unsolved copies are blamed on no part.
-- The search proposes only mixes that are three standard deviations above the target, or that do as well as listed grades that meet it. So more copies can find a cheaper mix.
+- The search proposes only mixes that are three standard deviations above the target, or that do as well as listed grades that meet it. So more copies can find a cheaper mix. If a trial is too small to show that margin, it proposes mixes that lose no copy.
 - If fresh copies reject a mix, the report says so, and a dearer one is tried on other fresh copies.
 - The grade name `exact` is taken: it's the grade of a part that names none.
