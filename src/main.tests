@@ -447,3 +447,48 @@ test "a diode that's too steep or too flat for the arithmetic is unsolved" with 
     expect printed_row(ran.stdout, "all") == "all 2 0 0 2 0.000%"
   })
 }
+
+// Runs the tool on a 10k/10k divider with these lines added, of which the first is line 8.
+fn run_divider_with(options: Str, lines: Str) -> CommandResult {
+  run_design(options, [
+    "temperatures 25",
+    "voltage V1 rail gnd 5",
+    "resistor R1 rail out 10k grade=1%",
+    "resistor R2 out gnd 10k grade=1%",
+    lines,
+    "point out 2.4 2.6",
+  ])
+}
+
+test "a loose end is refused, and the first one is named" with scenarios {
+  (lines, name, node) = each(
+    ("resistor RL otu gnd 47k", "RL", "otu"),
+    ("voltage V2 vref gnd 3.3\ndiode D1 out ref 2.5n", "V2", "vref"),
+  )
+
+  options = each("-n 1", "-n 1 --plain")
+  with_tool(() => {
+    expect run_divider_with(options, lines)
+      == refusal("line 8: only {name} is connected to '{node}', and it isn't a test point")
+  })
+}
+
+test "an unloaded test point, GND beside gnd, and R1 beside r1 are all accepted" with scenarios {
+  volts = """
+    Volts with exact parts
+      Test point  Low  High    25 C
+      tap         2.4   2.6  2.5000
+
+    """
+  with_tool(() => {
+    expect run_design("--copies 100", [
+      "point tap 2.4 2.6",
+      "temperatures 25",
+      "voltage V1 rail GND 5",
+      "resistor R1 rail out 10k",
+      "resistor r1 out 0 20k",
+      "resistor R2 out Gnd 20k",
+      "resistor R3 out tap 1k",
+    ]) == CommandResult { stdout: volts + hundred_pass }
+  })
+}
