@@ -87,6 +87,15 @@ pub data Design {
   target: Target,
 }
 
+// Says that a node other than ground has only one part on it, and no test point.
+pub spec fn Design.has_loose_end(self) -> Bool {
+  any node in 0..@nodes.size {
+    node != ground
+      and @parts.count(part => part.from == node or part.to == node) == 1
+      and every point in @test_points { point.node != node }
+  }
+}
+
 pub fn Design.listed_mix(self) -> Mix {
   claim result.size == @parts.size and every index, part in @parts { result[index] == part.grade }
 

@@ -74,6 +74,9 @@ fn main() -> u8 {
       }
   }
 
+  // A design that shows signs of a mistyped node never gets a report.
+  claim before study(rig, _) { not rig.circuit.has_loose_end() }
+
   // Apart from --help, it exits with 0 or 1 only after printing the study's report.
   claim if result <= 1 {
     cli.read<Options> failed _
