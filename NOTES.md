@@ -5,7 +5,6 @@
 - **Is the yield target for each temperature, or for all at once?** It's for all at once, which is the stricter reading: the same copy has to pass at every temperature.
 - **What if the listed grades miss the target?** A cheaper mix that meets it is still looked for. One that costs the same or more is never suggested, even if it would meet the target.
 - **Should a fresh trial need a margin?** It doesn't: meeting the target is enough, and a rejected mix is followed by a few others. So for a design whose true yield is 98.95% in every mix, one seed in five suggests a mix for a target of 99%. A margin, or a single fresh trial, would stop most of those, and would also lose some sound savings.
-- **Should a node with only one part on it be refused?** It's accepted, since an unloaded output is a real circuit. But node names other than `gnd` are case-sensitive, so writing `Out` for `out` quietly leaves a part unconnected.
 
 ## Rules that must always hold
 1. Every copy that's built is counted once: passed, failed and unsolved add up to the number built.
@@ -14,6 +13,7 @@
 4. A mix is suggested only if it keeps each part in its family, is cheaper than mine, and met my yield target on fresh copies that played no part in choosing it.
 5. The voltages of a solved copy are those of my circuit.
 6. The same design, number of copies and seed always give the same report.
+7. A design with a loose end never gets a report, whatever the order of its lines.
 
 ## Other rules
 - A copy that fails at one temperature and is unsolved at another counts as failed overall.

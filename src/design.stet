@@ -49,7 +49,8 @@ pub data Part {
   to: Node,
   value: F64,  // Ohms, volts or amperes. For a diode, it's the saturation current.
   grade: GradeId,
-}
+  line_number: Int,
+} where from != to
 
 // Returns none if the part doesn't touch the node.
 pub fn Part.other_end(self, node: Node) -> Node? {

@@ -7,6 +7,7 @@ import ./bench { Bench }
 import ./blame
 import ./parser { Mistake }
 import ./report
+import ./typos
 import ./variation { Lot }
 
 // The limit keeps counts, in millionths, well inside an Int.
@@ -31,10 +32,13 @@ table Exit      | code: u8 {
 
 fn load(options: Options) -> Bench {
   claim if succeeds { (result.solver is :plain) == options.plain }
+  claim if succeeds { not result.circuit.has_loose_end() }
 
   bytes = io.reader_or_stdin(options.design.path()).read_all()
   text = bytes.utf8() else fail Mistake { line_number: none, message: "the design isn't UTF-8" }
-  Bench(parser.parse(text), if options.plain { :plain } else { :vector })
+  rig = Bench(parser.parse(text), if options.plain { :plain } else { :vector })
+  typos.check(rig.circuit)  // Every other reason to refuse a design comes first.
+  rig
 }
 
 // Returns the report, and how the listed grades did.

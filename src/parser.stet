@@ -167,7 +167,7 @@ fn add_part(edit parsed: Design, line: Line, kind: Kind) {
   }
 
   grade = find_grade(line, parsed.grades)
-  parsed.parts.push(Part { name, kind, from, to, value, grade })
+  parsed.parts.push(Part { name, kind, from, to, value, grade, line_number: line.number })
 }
 
 fn find_grade(line: Line, grades: [Grade]) -> GradeId {

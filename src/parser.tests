@@ -21,10 +21,34 @@ test "reads every kind of line" {
 
   model = DiodeModel { emission: 1.9, band_gap: 0.69 }
   expect parsed.parts == [
-    Part { name: "V1", kind: :voltage_source, from: 1, to: 0, value: 5.0, grade: 0 },
-    Part { name: "R1", kind: :resistor, from: 1, to: 2, value: 4700.0, grade: 1 },
-    Part { name: "D1", kind: :diode(model), from: 2, to: 0, value: 2.5e-9, grade: 0 },
-    Part { name: "I1", kind: :current_source, from: 0, to: 2, value: -1e-6, grade: 0 },
+    Part {
+      name: "V1",
+      kind: :voltage_source,
+      from: 1,
+      to: 0,
+      value: 5.0,
+      grade: 0,
+      line_number: 3,
+    },
+    Part { name: "R1", kind: :resistor, from: 1, to: 2, value: 4700.0, grade: 1, line_number: 4 },
+    Part {
+      name: "D1",
+      kind: :diode(model),
+      from: 2,
+      to: 0,
+      value: 2.5e-9,
+      grade: 0,
+      line_number: 5,
+    },
+    Part {
+      name: "I1",
+      kind: :current_source,
+      from: 0,
+      to: 2,
+      value: -1e-6,
+      grade: 0,
+      line_number: 6,
+    },
   ]
   expect parsed.cost(parsed.listed_mix()) == 0.004
 }
