@@ -492,3 +492,21 @@ test "an unloaded test point, GND beside gnd, and R1 beside r1 are all accepted"
     ]) == CommandResult { stdout: volts + hundred_pass }
   })
 }
+
+test "nodes that differ only in case are refused, even if neither is a loose end" with scenarios {
+  options = each("-n 1", "-n 1 --plain")
+  with_tool(() => {
+    expect run_divider_with(options, "resistor RL OUT gnd 47k\ndiode D1 gnd OUT 2.5n")
+      == refusal("line 8: the nodes 'OUT' and 'out' differ only in case")
+  })
+}
+
+test "a clash of case comes before a loose end, and after any other mistake" with scenarios {
+  both = "point Out 0 5\npoint out 2.4 2.6\nresistor R3 rail spare 1k\nresistor RL gnd Out 47k"
+  with_tool(() => {
+    expect run_divider_with("-n 1", both)
+      == refusal("line 11: the nodes 'Out' and 'out' differ only in case")
+    expect run_divider_with("-n 1", "resistor RL Out gnd 47k\nresistor R3 a b 1k")
+      == refusal("'a' has no path to gnd through resistors, diodes or voltage sources")
+  })
+}
