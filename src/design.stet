@@ -97,6 +97,13 @@ pub spec fn Design.has_loose_end(self) -> Bool {
   }
 }
 
+// Says that the names of two nodes differ only in the case of the letters A to Z.
+pub spec fn Design.has_case_clash(self) -> Bool {
+  any name in @nodes {
+    any other in @nodes { name != other and name.lower_ascii() == other.lower_ascii() }
+  }
+}
+
 pub fn Design.listed_mix(self) -> Mix {
   claim result.size == @parts.size and every index, part in @parts { result[index] == part.grade }
 

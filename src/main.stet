@@ -80,6 +80,7 @@ fn main() -> u8 {
 
   // A design that shows signs of a mistyped node never gets a report.
   claim before study(rig, _) { not rig.circuit.has_loose_end() }
+  claim before study(rig, _) { not rig.circuit.has_case_clash() }
 
   // Apart from --help, it exits with 0 or 1 only after printing the study's report.
   claim if result <= 1 {

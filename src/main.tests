@@ -2,6 +2,7 @@
 import server/scenarios { CommandResult, run_command }
 import ./bench { Solver }
 import ./samples
+import ./sketch { Sketch }
 
 const divider = """
   temperatures 0 70
@@ -509,4 +510,30 @@ test "a clash of case comes before a loose end, and after any other mistake" wit
     expect run_divider_with("-n 1", "resistor RL Out gnd 47k\nresistor R3 a b 1k")
       == refusal("'a' has no path to gnd through resistors, diodes or voltage sources")
   })
+}
+
+// What the tool should make of one copy of a sketch.
+fn expected_run(drawn: Sketch) -> CommandResult {
+  rig = Bench(parser.parse(drawn.design())) catch mistake { return refusal(mistake.explain()) }
+  if drawn.first_typo() is some(typo) { return refusal(typo) }
+  (text, exit) = study(rig, Lot { seed: 1, first: 0, size: 1 })
+  CommandResult { exit_code: exit.code, stdout: text }
+}
+
+test "a design is refused for its first typo, and gets its report if it has none" (first: u64)
+    with scenarios {
+  with_tool(() => {
+    for seed in samples.seeds_from(first, 10) {
+      drawn = Sketch(seed)
+      expect run_command("- -n 1", input: drawn.design()) == expected_run(drawn)
+    }
+  })
+}
+
+test "sketches have every kind of outcome" {
+  runs = samples.seeds_from(0, 200).map(seed => expected_run(Sketch(seed)))
+  expect runs.count(ran => ran.stderr.is_empty()) >= 20
+  for reason in ["isn't a test point", "only in case", "no path to gnd"] {
+    expect runs.count(ran => ran.stderr.contains(reason)) >= 20
+  }
 }
