@@ -13,13 +13,15 @@
 4. A mix is suggested only if it keeps each part in its family, is cheaper than mine, and met my yield target on fresh copies that played no part in choosing it.
 5. The voltages of a solved copy are those of my circuit.
 6. The same design, number of copies and seed always give the same report.
-7. A design with a loose end never gets a report, whatever the order of its lines.
+7. A design with a loose end, or with two nodes that differ only in case, never gets a report, whatever the order of its lines.
 
 ## Other rules
 - A copy that fails at one temperature and is unsolved at another counts as failed overall.
 - A copy is solved when a Newton step moves no diode by more than a microvolt, or by more than a thousandth of its thermal voltage (its emission times kT/q, which is 26 mV at 25 °C). It's unsolved if that takes over 200 steps, if a voltage overflows, or if a diode would have to carry about a million amperes, as one straight across a supply would. It's also unsolved if a thermal voltage is below 10 nV or above 1 MV, where the arithmetic can't be trusted. A lane may stop sooner, but only when it's sure of the verdict that this rule would give.
 - Every diode leaks as a teraohm would, as in SPICE. So a current that's forced backward through one gives a huge voltage or an unsolved copy.
 - A design is refused if it has a loop of voltage sources, or a node with no path to ground other than through current sources.
+- Only one mistake is reported. Every other reason to refuse a design comes first, then a clash of case, then a loose end. Among several clashes, or several loose ends, the earliest line wins, and then its first node. A loose end is given its part's line. A clash is given the line of the first part that has the later spelling, and that spelling is named first.
+- Parts, grades and families may have names that differ only in case, and those are different names.
 - A tolerance, and a drift at any listed temperature, has to be below 100%. A value other than 0 has to be from 1e-100 to 1e100 in size, a price at most 1,000,000 with 6 decimal places, and a trial at most ten billion copies. These keep the arithmetic from overflowing. A value too small for the arithmetic to hold at all, such as 1e-400, is read as 0.
 - A yield that equals the target meets it. Printed shares are rounded down.
 - Several parts may cure the same failed copy, so their shares can add up to more than 100%. Unsolved copies are blamed on no part.

@@ -32,7 +32,9 @@ table Exit      | code: u8 {
 
 fn load(options: Options) -> Bench {
   claim if succeeds { (result.solver is :plain) == options.plain }
-  claim if succeeds { not result.circuit.has_loose_end() }
+  claim if succeeds {
+    not result.circuit.has_loose_end() and not result.circuit.has_case_clash()
+  }
 
   bytes = io.reader_or_stdin(options.design.path()).read_all()
   text = bytes.utf8() else fail Mistake { line_number: none, message: "the design isn't UTF-8" }

@@ -2,8 +2,35 @@
 import ./design { Design }
 import ./parser { Mistake }
 
-// Fails with the first mistake, in the order of the parts and then of each part's nodes.
+// Fails with the first clash of case, or else the first loose end.
 pub fn check(circuit: Design) {
+  claim fails == (circuit.has_case_clash() or circuit.has_loose_end())
+
+  check_case(circuit)
+  check_ends(circuit)
+}
+
+// Nodes are in the order that parts first name them, so this finds the earliest clash.
+fn check_case(circuit: Design) {
+  claim fails == circuit.has_case_clash()
+
+  var spellings = Map<Text, Text>()
+  for node, name in circuit.nodes {
+    invariant every seen in circuit.nodes[..node] { spellings.get(seen.lower_ascii()) == seen }
+    invariant every lower, seen in spellings {
+      lower == seen.lower_ascii() and circuit.nodes.has(seen)
+    }
+
+    first = spellings.get_or_insert(name.lower_ascii(), name)
+    if name == first { continue }
+    part = circuit.parts.first_where(each => each.other_end(node) is not none)
+      else panic("every node but ground was named by a part")
+    message = "the nodes '{name}' and '{first}' differ only in case"
+    fail Mistake { line_number: part.line_number, message }
+  }
+}
+
+fn check_ends(circuit: Design) {
   claim fails == circuit.has_loose_end()
 
   counts = count_parts(circuit)
