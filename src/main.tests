@@ -537,3 +537,30 @@ test "sketches have every kind of outcome" {
     expect runs.count(ran => ran.stderr.contains(reason)) >= 20
   }
 }
+
+test "a value that's too small for the arithmetic is refused, and not read as 0" with scenarios {
+  with_tool(() => {
+    expect run_divider_with("-n 1", "current I1 rail out -1e-400")
+      == refusal("line 8: '-1e-400' isn't a usable number, such as 3.3 or 4.7k")
+  })
+}
+
+test "a value that's written as zero is accepted, and so is 1e-100" with scenarios {
+  volts = """
+    Volts with exact parts
+      Test point  Low  High    25 C
+      out           4     6  5.0000
+
+    """
+  with_tool(() => {
+    expect run_design("--copies 100", [
+      "temperatures 25",
+      "voltage V1 rail gnd 5",
+      "voltage V2 rail a 0e-400",
+      "resistor R1 a out 1k",
+      "current I1 a out -0.0",
+      "current I2 a out 1e-100",
+      "point out 4 6",
+    ]) == CommandResult { stdout: volts + hundred_pass }
+  })
+}
