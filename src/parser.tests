@@ -109,3 +109,29 @@ test "a drift can't reach 100% in the cold either" {
     message: "the drift reaches 100% at -75 C",
   }
 }
+
+test "a tiny value is refused wherever a number goes" {
+  tiny = "0.{"0".repeat(each(200, 400))}1"
+  line = each(
+    "resistor R2 in out #",
+    "voltage V2 a 0 #",
+    "current I2 in out #",
+    "diode D2 in out #",
+    "diode D2 in out 1n emission=#",
+    "diode D2 in out 1n gap=#",
+    "point out # 1",
+    "point out -1 #",
+  )
+
+  message = "'{tiny}' isn't a usable number, such as 3.3 or 4.7k"
+  expect parse("{sample}\n{line.replace("#", tiny)}") fails Mistake { line_number: 11, message }
+  expect parse(sample.replace("-20", tiny)) fails Mistake { line_number: 9, message }
+}
+
+test "a tiny tolerance or drift is refused" {
+  tiny = "0.{"0".repeat(each(200, 400))}1%"
+  expect parse(sample.replace(each("1%", "100ppm"), tiny)) fails Mistake {
+    line_number: 8,
+    message: "'{tiny}' isn't a share, such as 5% or 100ppm",
+  }
+}
