@@ -22,7 +22,7 @@
 - A design is refused if it has a loop of voltage sources, or a node with no path to ground other than through current sources.
 - Only one mistake is reported. Every other reason to refuse a design comes first, then a clash of case, then a loose end. Among several clashes, or several loose ends, the earliest line wins, and then its first node. A loose end is given its part's line. A clash is given the line of the first part that has the later spelling, and that spelling is named first.
 - Parts, grades and families may have names that differ only in case, and those are different names.
-- A tolerance, and a drift at any listed temperature, has to be below 100%. A value other than 0 has to be from 1e-100 to 1e100 in size, a price at most 1,000,000 with 6 decimal places, and a trial at most ten billion copies. These keep the arithmetic from overflowing. A value too small for the arithmetic to hold at all, such as 1e-400, is read as 0.
+- A tolerance, and a drift at any listed temperature, has to be below 100%. A value that isn't written as zero has to be from 1e-100 to 1e100 in size, a price at most 1,000,000 with 6 decimal places, and a trial at most ten billion copies. These keep the arithmetic from overflowing. So `1e-400` is refused however it's spelled, while `0`, `-0.0` and `0e-400` are zero. A size is judged to about 16 digits.
 - A yield that equals the target meets it. Printed shares are rounded down.
 - Several parts may cure the same failed copy, so their shares can add up to more than 100%. Unsolved copies are blamed on no part.
 - The search proposes only mixes that are three standard deviations above the target, or that do as well as listed grades that meet it. So more copies can find a cheaper mix. If a trial is too small to show that margin, it proposes mixes that lose no copy.

@@ -21,7 +21,7 @@ pub fn number(word: Str) -> F64? {
     if word.strip_suffix(prefix) is some(digits) { return scaled(digits, exponent) }
   }
 
-  in_range(try word.to_float())
+  decimal(word)
 }
 
 // Reads a fraction. It needs its unit, since a bare 0.5 could mean a half or 0.5%.
@@ -31,10 +31,16 @@ pub fn fraction(word: Str) -> F64? {
 }
 
 // Scaling the text rounds only once, so that 3300m is exactly the same number as 3.3.
-fn scaled(digits: Str, exponent: Int) -> F64? { in_range(try "{digits}e{exponent}".to_float()) }
+fn scaled(digits: Str, exponent: Int) -> F64? { decimal("{digits}e{exponent}") }
 
-fn in_range(value: F64) -> F64? {
-  if value == 0.0 or smallest <= value.abs() <= largest { value } else { none }
+fn decimal(text: Str) -> F64? {
+  value = try text.to_float()
+  if smallest <= value.abs() <= largest or is_written_as_zero(text) { value } else { none }
+}
+
+// This goes by the digits, since a value as small as 1e-400 also rounds to 0.
+fn is_written_as_zero(text: Str) -> Bool {
+  not text.lower_ascii().cut('e').0.bytes.any(byte => byte is '1'..='9')
 }
 
 test "a prefix scales a number, and its case matters" {

@@ -42,3 +42,6 @@ expect_text err 'the report is incomplete'
 
 expect_exit 0 "$PROGRAM" --help
 expect_text out usage
+
+expect_exit 3 sh -c '"$PROGRAM" --help > /dev/full'
+expect_text err 'the help is incomplete'
