@@ -2,6 +2,7 @@
 import cli
 import io
 import system
+import tasks
 import ./advice
 import ./bench { Bench }
 import ./blame
@@ -89,6 +90,12 @@ fn main() -> u8 {
     cli.read<Options> failed _
       or any study(_, _) returned found { io.printed() == found.0.bytes and result == found.1.code }
   }
+
+  // No library exits or prints by itself, and the exit code is 3 exactly when output was lost.
+  claim tasks.Exit.quit never called
+  claim Console.print never called and Console.line never called
+  claim never uses Stdout except [io.with_stdout, cli.read, cli.report]
+  claim result <= 3 and (result == 3) == (io.with_stdout failed _)
 
   options = cli.read<Options>("yield") catch e { return cli.report(e) }
   rig = load(options) catch e {
