@@ -73,6 +73,14 @@ fn stop(exit: Exit, message: Str) -> u8 {
   io.report(exit.code, "yield: {system.unquoted_line(message)}")
 }
 
+fn print_help(lines: [LogLine]) -> u8 {
+  io.with_stdout(print => for line in lines { print("{line}\n") }) catch e {
+    return stop(:lost_output, "the help is incomplete: {e}")
+  }
+
+  0
+}
+
 fn main() -> u8 {
   claim before study(rig, lot) {
     (any load(_) returned loaded { identical(loaded, rig) })
@@ -97,7 +105,10 @@ fn main() -> u8 {
   claim never uses Stdout except [io.with_stdout, cli.read, cli.report]
   claim result <= 3 and (result == 3) == (io.with_stdout failed _)
 
-  options = cli.read<Options>("yield") catch e { return cli.report(e) }
+  options = cli.read<Options>("yield", prints_help: false) catch e {
+    return if e.reason is :help { print_help(e.help) } else { cli.report(e) }
+  }
+
   rig = load(options) catch e {
     return stop(:bad_input, match e {
       io.Error(reason) => "{reason}"
