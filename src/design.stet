@@ -49,7 +49,6 @@ pub data Part {
   to: Node,
   value: F64,  // Ohms, volts or amperes. For a diode, it's the saturation current.
   grade: GradeId,
-  line_number: Int,
 } where from != to
 
 // Returns none if the part doesn't touch the node.
@@ -81,6 +80,7 @@ pub inline fn TestPoint.allows(self, volts: F64) -> Bool {
 
 pub data Design {
   nodes: List<Text>,
+  first_lines: List<Int?>,  // For each node but ground, the line of the first part that's on it.
   grades: List<Grade>,
   parts: List<Part>,
   test_points: List<TestPoint>,

@@ -31,6 +31,7 @@ pub fn parse(text: Str) -> Design {
   lines = split_lines(text)
   var parsed = Design {
     nodes: ["gnd"],
+    first_lines: [none],
     grades: [Grade { name: "exact", family: "", tolerance: 0.0, drift: 0.0, price: 0 }],
     parts: [],
     test_points: [],
@@ -160,14 +161,14 @@ fn add_part(edit parsed: Design, line: Line, kind: Kind) {
     fail line.mistake("the value of {name} has to be above 0")
   }
 
-  from = add_node(edit parsed.nodes, first)
-  to = add_node(edit parsed.nodes, second)
+  from = add_node(edit parsed, line, first)
+  to = add_node(edit parsed, line, second)
   if from == to {
     fail line.mistake("both ends of {name} are on the same node")
   }
 
   grade = find_grade(line, parsed.grades)
-  parsed.parts.push(Part { name, kind, from, to, value, grade, line_number: line.number })
+  parsed.parts.push(Part { name, kind, from, to, value, grade })
 }
 
 fn find_grade(line: Line, grades: [Grade]) -> GradeId {
@@ -180,10 +181,11 @@ fn find_node(nodes: [Text], name: Str) -> Node? {
   if name == "0" or name.equals_no_case_ascii("gnd") { design.ground } else { nodes.find(name) }
 }
 
-fn add_node(edit nodes: List<Text>, name: Str) -> Node {
-  if find_node(nodes, name) is some(node) { return node }
-  nodes.push(name)
-  nodes.size - 1
+fn add_node(edit parsed: Design, line: Line, name: Str) -> Node {
+  if find_node(parsed.nodes, name) is some(node) { return node }
+  parsed.nodes.push(name)
+  parsed.first_lines.push(line.number)
+  parsed.nodes.size - 1
 }
 
 fn read_test_point(line: Line, nodes: [Text]) -> TestPoint {

@@ -13,7 +13,7 @@ const sample = """
 
 test "reads every kind of line" {
   parsed = parse(sample)
-  expect parsed.nodes == ["gnd", "in", "out"]
+  expect parsed.nodes == ["gnd", "in", "out"] and parsed.first_lines == [none, 3, 4]
   expect parsed.temperatures == [-20.0, 85.0] and parsed.target == 99.5
   expect parsed.test_points == [TestPoint { node: 2, low: 0.6, high: 0.7 }]
   expect parsed.grades[1..]
@@ -21,34 +21,10 @@ test "reads every kind of line" {
 
   model = DiodeModel { emission: 1.9, band_gap: 0.69 }
   expect parsed.parts == [
-    Part {
-      name: "V1",
-      kind: :voltage_source,
-      from: 1,
-      to: 0,
-      value: 5.0,
-      grade: 0,
-      line_number: 3,
-    },
-    Part { name: "R1", kind: :resistor, from: 1, to: 2, value: 4700.0, grade: 1, line_number: 4 },
-    Part {
-      name: "D1",
-      kind: :diode(model),
-      from: 2,
-      to: 0,
-      value: 2.5e-9,
-      grade: 0,
-      line_number: 5,
-    },
-    Part {
-      name: "I1",
-      kind: :current_source,
-      from: 0,
-      to: 2,
-      value: -1e-6,
-      grade: 0,
-      line_number: 6,
-    },
+    Part { name: "V1", kind: :voltage_source, from: 1, to: 0, value: 5.0, grade: 0 },
+    Part { name: "R1", kind: :resistor, from: 1, to: 2, value: 4700.0, grade: 1 },
+    Part { name: "D1", kind: :diode(model), from: 2, to: 0, value: 2.5e-9, grade: 0 },
+    Part { name: "I1", kind: :current_source, from: 0, to: 2, value: -1e-6, grade: 0 },
   ]
   expect parsed.cost(parsed.listed_mix()) == 0.004
 }

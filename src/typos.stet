@@ -23,10 +23,8 @@ fn check_case(circuit: Design) {
 
     first = spellings.get_or_insert(name.lower_ascii(), name)
     if name == first { continue }
-    part = circuit.parts.first_where(each => each.other_end(node) is not none)
-      else panic("every node but ground was named by a part")
     message = "the nodes '{name}' and '{first}' differ only in case"
-    fail Mistake { line_number: part.line_number, message }
+    fail Mistake { line_number: circuit.first_lines[node], message }
   }
 }
 
@@ -40,7 +38,7 @@ fn check_ends(circuit: Design) {
       if node == design.ground or counts[node] != 1 or tested.has(node) { continue }
       name = circuit.nodes[node]
       message = "only {part.name} is connected to '{name}', and it isn't a test point"
-      fail Mistake { line_number: part.line_number, message }
+      fail Mistake { line_number: circuit.first_lines[node], message }
     }
   }
 }
