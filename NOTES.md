@@ -1,10 +1,7 @@
 # Notes
 
 ## Open questions
-- **How are parts spread within a tolerance?** SPEC.md doesn't say. They're spread evenly and independently, since parts from any supplier needn't cluster at the middle as one supplier's do.
-- **Is the yield target for each temperature, or for all at once?** It's for all at once, which is the stricter reading: the same copy has to pass at every temperature.
-- **What if the listed grades miss the target?** A cheaper mix that meets it is still looked for. One that costs the same or more is never suggested, even if it would meet the target.
-- **Should a fresh trial need a margin?** It doesn't: meeting the target is enough, and a rejected mix is followed by a few others. So for a design whose true yield is 98.95% in every mix, one seed in five suggests a mix for a target of 99%. A margin, or a single fresh trial, would stop most of those, and would also lose some sound savings.
+None.
 
 ## Rules that must always hold
 1. Every copy that's built is counted once: passed, failed and unsolved add up to the number built.
@@ -16,6 +13,8 @@
 7. A design with a loose end, or with two nodes that differ only in case, never gets a report, whatever the order of its lines.
 
 ## Other rules
+- Parts are spread evenly within their tolerances, and independently of each other.
+- The target is for all temperatures at once: the same copy has to pass at every one.
 - A copy that fails at one temperature and is unsolved at another counts as failed overall.
 - A copy is solved when a Newton step moves no diode by more than a microvolt, or by more than a thousandth of its thermal voltage (its emission times kT/q, which is 26 mV at 25 °C). It's unsolved if that takes over 200 steps, if a voltage overflows, or if a diode would have to carry about a million amperes, as one straight across a supply would. It's also unsolved if a thermal voltage is below 10 nV or above 1 MV, where the arithmetic can't be trusted. A lane may stop sooner, but only when it's sure of the verdict that this rule would give.
 - Every diode leaks as a teraohm would, as in SPICE. So a current that's forced backward through one gives a huge voltage or an unsolved copy.
@@ -26,5 +25,6 @@
 - A yield that equals the target meets it. Printed shares are rounded down.
 - Several parts may cure the same failed copy, so their shares can add up to more than 100%. Unsolved copies are blamed on no part.
 - The search proposes only mixes that are three standard deviations above the target, or that do as well as listed grades that meet it. So more copies can find a cheaper mix. If a trial is too small to show that margin, it proposes mixes that lose no copy.
-- If fresh copies reject a mix, the report says so, and a dearer one is tried on other fresh copies.
+- A suggested mix is always cheaper than the listed grades, even when those miss the target.
+- A fresh trial needs no margin: meeting the target is enough. If fresh copies reject a mix, the report says so, and a dearer one is tried on other fresh copies.
 - The grade name `exact` is taken: it's the grade of a part that names none.
