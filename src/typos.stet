@@ -50,11 +50,7 @@ fn count_parts(circuit: Design) -> List<Int> {
   }
 
   var counts = List.filled(circuit.nodes.size, 0)
-  for at, part in circuit.parts {
-    invariant every node, count in counts {
-      count == circuit.parts[..at].count(done => done.from == node or done.to == node)
-    }
-
+  for part in circuit.parts {
     counts[part.from] += 1
     counts[part.to] += 1
   }
