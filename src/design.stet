@@ -58,7 +58,23 @@ pub fn Part.other_end(self, node: Node) -> Node? {
 
 pub fn Part.volts_across(self, voltages: [F64]) -> F64 { voltages[@from] - voltages[@to] }
 
-pub data TestPoint { node: Node, low: F64, high: F64 } where low <= high
+// One way that the circuit is used, such as with a low supply or a heavy load.
+pub data Condition {
+  name: Text,
+  // For some positions in `Design.parts`, the value that the part has here.
+  values: Map<Size, F64>,
+}
+
+pub data TestPoint {
+  node: Node,
+  low: F64,
+  high: F64,
+  condition: Size? = none,  // A position in `Design.conditions`, or none if it applies in all.
+} where low <= high
+
+pub fn TestPoint.applies_in(self, condition: Size) -> Bool {
+  @condition is none or @condition == condition
+}
 
 // How far a voltage may be beyond a limit, since rounding can move one that's right at it.
 pub const slack_volts = 1e-9
@@ -84,8 +100,40 @@ pub data Design {
   grades: List<Grade>,
   parts: List<Part>,
   test_points: List<TestPoint>,
+  conditions: List<Condition> = [],
   temperatures: List<F64>,
   target: Target,
+}
+
+// One condition as a design of its own. Parts keep their positions, so a seed draws the same
+// copies.
+pub fn Design.under(self, condition: Size) -> Design {
+  require condition < @conditions.size
+  claim result.is_under(self, condition)
+
+  values = @conditions[condition].values
+  Design {
+    ..self,
+    parts: List.filled_by(@parts.size, index => Part {
+      ..@parts[index],
+      value: values.get(index) else @parts[index].value,
+    }),
+    test_points: @test_points.filter(point => point.applies_in(condition)),
+    conditions: [],
+  }
+}
+
+// Says that this is `whole` with one condition's values written in, and just its test points.
+pub spec fn Design.is_under(self, whole: Design, condition: Int) -> Bool {
+  given = whole.conditions.get(condition) else return false
+  points =
+    whole.test_points.filter(point => point.condition is none or point.condition == condition)
+  identical(self, Design { ..whole, parts: @parts, test_points: @test_points, conditions: [] })
+    and identical(@test_points, points)
+    and @parts.size == whole.parts.size
+    and every index, part in whole.parts {
+      identical(@parts[index], Part { ..part, value: given.values.get(index) else part.value })
+    }
 }
 
 // Says that a node other than ground has only one part on it, and no test point.
