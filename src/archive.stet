@@ -1,17 +1,18 @@
 // What a scout has learned about a lot, which holds whatever its home mix is. Forgetting any of it
 // only costs time.
-import ./design { Design, GradeId, Mix, Move }
+import ./design { GradeId, Mix, Move }
+import ./influence { Influence }
 import ./post { Post }
 import ./shift { Failure }
 
-const posts_per_point = 8
+const posts_per_site = 8
 const failure_bytes = 12
 
 // Copies that are known to fail in a mix. Most of them fail in similar mixes too.
 pub data Witnesses { mix: Mix, failures: List<Failure> }
 
 pub type Archive {
-  // For each test point, from the latest used on.
+  // For each site, from the latest used on.
   posts: Map<Size, List<Frozen<Post>>> = Map(),
 
   // The witnesses against each move, from the last time that it alone spoiled the home mix.
@@ -20,15 +21,15 @@ pub type Archive {
 
 pub fn Archive.new() -> Archive { Archive {} }
 
-pub fn Archive.find_post(self, point: Size, envelope: [GradeId]) -> Frozen<Post>? {
-  (try @posts.get(point)).first_where(known => known.envelope == envelope)
+pub fn Archive.find_post(self, site: Size, envelope: [GradeId]) -> Frozen<Post>? {
+  (try @posts.get(site)).first_where(known => known.envelope == envelope)
 }
 
 pub fn Archive.add_post(edit self, take added: Frozen<Post>) {
-  edit shelf = @posts.get_or_insert(added.point, [])
+  edit shelf = @posts.get_or_insert(added.site, [])
   shelf.retain(known => known.envelope != added.envelope)
   shelf.insert(0, added)
-  shelf.truncate(posts_per_point)
+  shelf.truncate(posts_per_site)
 }
 
 pub fn Archive.witnesses(self, move: Move) -> Frozen<Witnesses>? { @objections.get(move) }
@@ -46,9 +47,9 @@ pub fn Archive.merge(edit self, other: Archive) {
 }
 
 // About how much memory one comes to take, for a lot in which a mix may lose this many copies.
-pub fn likely_bytes(circuit: Design, copies: Size, losses: Size) -> Size {
-  circuit.test_points.size * posts_per_point * (copies / 8) / 2
-    + circuit.parts.size * losses * failure_bytes
+pub fn likely_bytes(sway: Influence, copies: Size, losses: Size) -> Size {
+  parts = sway.steepest.size
+  sway.sites.count * posts_per_site * (copies / 8) / 2 + parts * losses * failure_bytes
 }
 
 // About how much memory it takes.

@@ -56,7 +56,7 @@ fn rework(rig: Bench, failed: [CopyKey]) -> Blame {
       // A part can't cure a copy that's further out than the part can move it.
       steepest = guide.sway.steepest[part]
       distance = guide.sway.distance(grade, design.exact)
-      curable.retain(index => breaches[index].depth <= steepest[breaches[index].point] * distance)
+      curable.retain(index => breaches[index].depth <= steepest[breaches[index].site] * distance)
     }
 
     if curable.is_empty() { continue }
@@ -73,18 +73,18 @@ fn rework(rig: Bench, failed: [CopyKey]) -> Blame {
   Blame { failed: failed.size, cures, uncured: is_cured.count(cured => not cured) }
 }
 
-// A test point that's at least `depth` volts beyond a limit.
-data Breach { point: Size, depth: F32 }
+// A site whose voltage is at least `depth` volts beyond a limit.
+data Breach { site: Size, depth: F32 }
 
 fn deepest_breaches(guide: Recipe, mix: [GradeId], failed: [CopyKey]) -> List<Breach> {
-  var deepest = List.filled(failed.size, Breach { point: 0, depth: 0.0 })
+  var deepest = List.filled(failed.size, Breach { site: 0, depth: 0.0 })
   if failed.is_empty() { return deepest }
-  for season in guide.seasons {
+  for at, season in guide.seasons {
     for point, voltages in quick.voltages(guide, season, mix, failed) {
-      gauge = season.gauges[point]
+      (gauge, site) = (season.gauges[point], guide.sway.sites.of_points[at][point])
       for index, volts in voltages {
         depth = gauge.limits.excess(volts) - gauge.error
-        if depth > deepest[index].depth { deepest[index] = Breach { point, depth } }
+        if depth > deepest[index].depth { deepest[index] = Breach { site, depth } }
       }
     }
   }

@@ -1,6 +1,7 @@
 // How far a change of grade can move each test point, in any copy.
 import ./bounds { Bounds }
-import ./design { Design, GradeId }
+import ./design { Design, GradeId, Node }
+import ./sites { Sites }
 
 // A voltage moves by `center`, give or take `radius`, for each unit of a part's effect. A part
 // that's off by the fraction x has the effect x / (1 + bend * x).
@@ -8,6 +9,7 @@ pub data Slope { center: F32, radius: F32, bend: F32 }
 
 // One test point at one temperature.
 pub data Trend {
+  node: Node,
   nominal: F64,
   limits: Window,       // less the nominal voltage
   error: F64,           // More than the full solvers can be off.
@@ -42,47 +44,56 @@ pub fn trends(circuit: Design, known: Bounds) -> List<Trend>? {
     error = known.settling_error() + rounded[point.node]
     nominal = known.nominal[point.node]
     limits = Window { low: F32(point.low - nominal), high: F32(point.high - nominal) }
-    found.push(Trend { nominal, limits, error, slopes })
+    found.push(Trend { node: point.node, nominal, limits, error, slopes })
   }
 
   found
 }
 
 pub type Influence {
-  // For each temperature, and each test point.
+  // For each season, and each of its test points.
   pub readonly trends: List<List<Trend>>,
+  pub readonly sites: Sites,
 
-  // For each part, and each test point, the most volts for each unit of the fraction it's off by.
+  // For each part, and each site, the most volts for each unit of the fraction it's off by.
   pub readonly steepest: List<List<F32>>,
 
-  // For each test point, the least room between its nominal voltage and a limit.
+  // For each site, the least room between its nominal voltage and a limit.
   pub readonly rooms: List<F32>,
 
   // Each grade's tolerance, and its drift at the harshest temperature.
   extremes: List<(F32, F32)>,
 }
 
-pub fn Influence.new(circuit: Design, take by_temperature: List<List<Trend>>) -> Influence {
+pub fn Influence.new(circuit: Design, take by_season: List<List<Trend>>) -> Influence {
+  grouped = Sites(by_season.map(by_point => by_point.map(trend => trend.node)))
   swing = circuit.widest_swing()
   steepest = List.filled_by(circuit.parts.size, part => {
     stray = F32(circuit.widest_stray(circuit.parts[part], design.room_temperature + swing))
-    var most = List.filled(circuit.test_points.size, F32(0))
-    for by_point in by_temperature {
-      for point, trend in by_point {
-        most[point] = max(most[point], trend.slopes[part].steepest(stray))
+    var most = List.filled(grouped.count, F32(0))
+    for season, by_point in by_season {
+      for point, site in grouped.of_points[season] {
+        most[site] = max(most[site], by_point[point].slopes[part].steepest(stray))
       }
     }
 
     most
   })
 
-  var rooms = List.filled(circuit.test_points.size, F32.infinity())
-  for by_point in by_temperature {
-    for point, trend in by_point { rooms[point] = min(rooms[point], -trend.limits.excess(0.0)) }
+  var rooms = List.filled(grouped.count, F32.infinity())
+  for season, by_point in by_season {
+    for point, site in grouped.of_points[season] {
+      rooms[site] = min(rooms[site], -by_point[point].limits.excess(0.0))
+    }
   }
 
   extremes = circuit.grades.map(grade => (F32(grade.tolerance), F32(grade.drift * swing)))
-  Influence { trends: by_temperature, steepest, rooms, extremes }
+  Influence { trends: by_season, sites: grouped, steepest, rooms, extremes }
+}
+
+// The season has to have a test point at the site.
+pub inline fn Influence.trend(self, season: Size, site: Size) -> read Trend {
+  @trends[season][@sites.point(season, site)]
 }
 
 fn Slope.steepest(self, stray: F32) -> F32 {
@@ -132,12 +143,12 @@ pub fn Influence.regrades_from_exact(self, mix: [GradeId]) -> List<Regrade> {
   @regrades(List.filled(mix.size, design.exact), mix)
 }
 
-// The most that these changes move each test point.
+// The most that these changes move each site.
 pub fn Influence.reaches(self, regrades: [Regrade]) -> List<F32> {
   var reaches = List.filled(@rooms.size, F32(0))
   for one in regrades {
     steepest = @steepest[one.part][..reaches.size]
-    for point, edit reach in reaches { reach += steepest[point] * one.distance }
+    for site, edit reach in reaches { reach += steepest[site] * one.distance }
   }
 
   reaches

@@ -59,11 +59,11 @@ pub fn Inquest.is_decided(self) -> Bool {
   2 * @lost.size > 3 * @allowed.losses or 2 * @lost_in_pilot > 3 * @allowed.pilot_losses
 }
 
-// Counts the failures in another mix that are too deep to be cured, when each test point has moved
+// Counts the failures in another mix that are too deep to be cured, when each site has moved
 // by no more than its reach.
 pub fn Inquest.recall(edit self, reaches: [F32], failures: [Failure]) {
   for failure in failures {
-    if failure.depth > reaches[failure.point] { @lose(failure.position) }
+    if failure.depth > reaches[failure.site] { @lose(failure.position) }
   }
 }
 
@@ -106,17 +106,20 @@ pub fn Inquest.resolve(edit self, mix: [GradeId], batch: Size, record: fn(Doubt,
   for doubts in close { @solve_fully(mix, doubts, record) }
 }
 
-fn Inquest.gauge(self, doubt: Doubt) -> Gauge { @guide.seasons[doubt.season].gauges[doubt.point] }
+// The position of the test point that's in doubt, among those of its season.
+fn Inquest.point(self, doubt: Doubt) -> Size { @guide.sway.sites.point(doubt.season, doubt.site) }
+
+fn Inquest.gauge(self, doubt: Doubt) -> Gauge { @guide.seasons[doubt.season].gauges[@point(doubt)] }
 
 fn Inquest.solve_fully(edit self, mix: [GradeId], doubts: [Doubt], record: fn(Doubt, F64, F32)) {
   open = doubts.filter(doubt => not @has_lost(doubt.position))
   if open.is_empty() or @is_too_high() { return }
 
   points = @rig.circuit.test_points
-  probes = open.map(doubt => (@lot.key(doubt.position), points[doubt.point].node))
+  probes = open.map(doubt => (@lot.key(doubt.position), points[@point(doubt)].node))
   for index, volts in @rig.probe(open[0].season, mix, probes) {
-    (doubt, point) = (open[index], points[open[index].point])
-    error = @guide.sway.trends[doubt.season][doubt.point].error
+    (doubt, point) = (open[index], points[@point(open[index])])
+    error = @guide.sway.trend(doubt.season, doubt.site).error
     if not point.allows(volts) {
       // Rounding to single precision mustn't make the failure look deeper than it is.
       excess = max(point.low - volts, volts - point.high)
@@ -130,12 +133,12 @@ fn Inquest.solve_fully(edit self, mix: [GradeId], doubts: [Doubt], record: fn(Do
 // A copy that fails at several temperatures is kept once, with its deepest failure.
 fn Inquest.convict(edit self, doubt: Doubt, depth: F32) {
   if edit @found.failures.last() is some(latest)
-      and (latest.position, latest.point) == (doubt.position, doubt.point) {
+      and (latest.position, latest.site) == (doubt.position, doubt.site) {
     latest.depth = max(latest.depth, depth)
     return
   }
 
-  @found.failures.push(Failure { position: doubt.position, point: doubt.point, depth })
+  @found.failures.push(Failure { position: doubt.position, site: doubt.site, depth })
   @lose(doubt.position)
 }
 

@@ -11,7 +11,7 @@ fn settle_every_copy(first: u64) {
         count.found.doubts.push(Doubt {
           position,
           index: position,
-          point: 0,
+          site: 0,
           season,
           error: F32.infinity(),
         })
@@ -42,10 +42,10 @@ test "an earlier failure counts only if it's deeper than its test point's reach,
   count.recall(
     [1.0, 4.0],
     [
-      Failure { position: 1, point: 0, depth: 1.0 },
-      Failure { position: 2, point: 1, depth: 3.9 },
-      Failure { position: 70, point: 0, depth: 1.1 },
-      Failure { position: 70, point: 1, depth: 4.1 },
+      Failure { position: 1, site: 0, depth: 1.0 },
+      Failure { position: 2, site: 1, depth: 3.9 },
+      Failure { position: 70, site: 0, depth: 1.1 },
+      Failure { position: 70, site: 1, depth: 4.1 },
     ],
   )
   expect count.lost == [70]

@@ -1,4 +1,4 @@
-// The suspects at one test point: the copies that could break its limits, in any mix within an
+// The suspects at one site: the copies that could break its limits, in any mix within an
 // envelope of grades.
 import masks
 import ./influence { Regrade }
@@ -9,7 +9,7 @@ import ./variation { Lot }
 
 pub type Post {
   pub readonly lot: Lot,
-  pub readonly point: Size,
+  pub readonly site: Size,
   pub readonly envelope: Mix,
   pub readonly seasons: List<Size>,  // the temperatures at which a copy could break one
   marks: List<u64> = [],  // a bit for each copy that has been sifted, which is set for a suspect
@@ -20,17 +20,17 @@ pub type Post {
   sifter: Sieve?,  // It's none once the whole lot has been sifted.
 }
 
-// An envelope allows a looser grade if that adds at most this share of the test point's room. A
+// An envelope allows a looser grade if that adds at most this share of the site's room. A
 // wider envelope serves more mixes, but has more copies to watch.
 const leeway: F32 = 0.2
 
-pub fn envelope_of(guide: Recipe, point: Size, mix: [GradeId]) -> Mix {
+pub fn envelope_of(guide: Recipe, site: Size, mix: [GradeId]) -> Mix {
   sway = guide.sway
   var envelope = copy mix
   for part, edit widest in envelope {
     for other in guide.families[mix[part]] {
-      reach = sway.steepest[part][point] * sway.distance(mix[part], other)
-      is_cheap = reach <= leeway * sway.rooms[point]
+      reach = sway.steepest[part][site] * sway.distance(mix[part], other)
+      is_cheap = reach <= leeway * sway.rooms[site]
       if is_cheap and guide.grades[widest].is_within(guide.grades[other]) { widest = other }
     }
   }
@@ -38,11 +38,11 @@ pub fn envelope_of(guide: Recipe, point: Size, mix: [GradeId]) -> Mix {
   envelope
 }
 
-pub fn Post.new(guide: Recipe, lot: Lot, point: Size, envelope: [GradeId]) -> Post {
-  made = Sieve(guide, point, envelope)
+pub fn Post.new(guide: Recipe, lot: Lot, site: Size, envelope: [GradeId]) -> Post {
+  made = Sieve(guide, site, envelope)
   Post {
     lot,
-    point,
+    site,
     envelope,
     seasons: made.seasons,
     sifter: if made.seasons.is_empty() { none } else { made },

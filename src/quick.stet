@@ -118,7 +118,8 @@ pub simd fn probe(guide: Recipe, mix: [GradeId], lot: Lot, doubts: [Doubt]) -> L
       if asked[index].is_empty() { continue }
       batch.solve(guide, mix, season)
       for (at, lane) in asked[index] {
-        found[at] = batch.volts(guide, season.gauges[doubts[at].point], lane)
+        point = guide.sway.sites.point(index, doubts[at].site)
+        found[at] = batch.volts(guide, season.gauges[point], lane)
       }
 
       asked[index].clear()

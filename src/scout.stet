@@ -33,7 +33,7 @@ pub type Scout {
   lot: Lot,
   max_bytes: Size,
   home: Frozen<Witnesses>,
-  watches: List<Frozen<Watch>>,  // for each test point
+  watches: List<Frozen<Watch>>,  // for each site
 
   // What it shares with the scouts that it was forked from or has forked, and what it doesn't.
   common: Frozen<Archive>,
@@ -54,10 +54,10 @@ pub fn Scout.of(
   guide = rig.guide else return none
 
   if 2 * allowed.losses > lot.size { return none }
-  if archive.likely_bytes(rig.circuit, lot.size, allowed.losses) > max_bytes { return none }
+  if archive.likely_bytes(guide.sway, lot.size, allowed.losses) > max_bytes { return none }
 
   home = Witnesses { mix: List.filled(rig.circuit.parts.size, design.exact), failures: [] }
-  firsts = List.filled_by(rig.circuit.test_points.size, point => Post(guide, lot, point, home.mix))
+  firsts = List.filled_by(guide.sway.sites.count, site => Post(guide, lot, site, home.mix))
   if not firsts.all(first => first.seasons.is_empty()) { return none }
   Scout {
     guide,
@@ -119,12 +119,12 @@ pub fn Scout.losses(edit self, mix: [GradeId], latest: Move?) -> Size? {
   none
 }
 
-// Looks for failures at the test points whose watches don't cover the mix. It takes them all
+// Looks for failures at the sites whose watches don't cover the mix. It takes them all
 // through the lot together, since a few failures at each may be enough.
 fn Scout.survey_strays(edit self, mix: [GradeId], regrades: [Regrade]) {
   var strays = List<Frozen<Post>>()
-  for point, watched in @watches {
-    if not watched.source.covers(@guide, regrades) { strays.push(@post_for(point, mix)) }
+  for site, watched in @watches {
+    if not watched.source.covers(@guide, regrades) { strays.push(@post_for(site, mix)) }
   }
 
   if strays.is_empty() { return }
@@ -135,7 +135,7 @@ fn Scout.survey_strays(edit self, mix: [GradeId], regrades: [Regrade]) {
     end = post.stretch_end(@lot, start)
     for index, edit stray in strays {
       sift(edit stray, end)
-      unwatched = stray.suspects(start, end, other: @watches[stray.point].source.value)
+      unwatched = stray.suspects(start, end, other: @watches[stray.site].source.value)
       shares = unwatched.chunks(estimate_share).list()
       for found in parallel.map(shares, suspects => shifts[index].estimate(suspects)) {
         @count.found.failures.extend(found.failures)
@@ -151,25 +151,25 @@ fn Scout.survey_strays(edit self, mix: [GradeId], regrades: [Regrade]) {
   for stray in take strays { @own.add_post(stray) }
 }
 
-// Looks for failures among the watched copies, starting at the test points that move most.
+// Looks for failures among the watched copies, starting at the sites that move most.
 fn Scout.survey_watches(edit self, mix: [GradeId], regrades: [Regrade]) {
   reaches = @guide.sway.reaches(regrades)
-  points = List
-    .filled_by(@watches.size, point => point)
-    .filter(point => @watches[point].rows() > 0)
-    .sorted_by(point => -reaches[point])
+  sites = List
+    .filled_by(@watches.size, site => site)
+    .filter(site => @watches[site].rows() > 0)
+    .sorted_by(site => -reaches[site])
 
-  first = points.first() else return
-  for point in points {
-    change = Shift(@guide, @watches[point].source, regrades)
-    for start in 0..@watches[point].rows() by watch.rows_at_once {
-      @watches[point].preview(change, start, edit @count.found)
+  first = sites.first() else return
+  for site in sites {
+    change = Shift(@guide, @watches[site].source, regrades)
+    for start in 0..@watches[site].rows() by watch.rows_at_once {
+      @watches[site].preview(change, start, edit @count.found)
       @count.resolve(mix, inquest.full_batch, (_, _, _) => {})
       if @count.is_decided() { return }
     }
 
-    // A test point that barely moves would add no witnesses.
-    if @count.is_too_high() and reaches[point] < reaches[first] / 4.0 { return }
+    // A site that barely moves would add no witnesses.
+    if @count.is_too_high() and reaches[site] < reaches[first] / 4.0 { return }
   }
 
   @count.resolve(mix, 1, (_, _, _) => {})
@@ -181,13 +181,13 @@ pub fn Scout.settle(edit self, mix: [GradeId]) {
   if regrades.is_empty() { return }
 
   @count.start(wants_surplus: false)
-  for point in 0..@watches.size {
-    @move_watch(point, mix, regrades)
-    rows = @watches[point].rows()
+  for site in 0..@watches.size {
+    @move_watch(site, mix, regrades)
+    rows = @watches[site].rows()
     if rows == 0 { continue }
-    still = Shift(@guide, @watches[point].source, [])
+    still = Shift(@guide, @watches[site].source, [])
     for start in 0..rows by watch.rows_at_once {
-      @watches[point].preview(still, start, edit @count.found)
+      @watches[site].preview(still, start, edit @count.found)
       @correct_watches(mix, inquest.full_batch)
     }
   }
@@ -196,40 +196,40 @@ pub fn Scout.settle(edit self, mix: [GradeId]) {
   @home = Frozen.of(Witnesses { mix, failures: @count.found.failures })
 }
 
-// Has a test point's watch follow these changes, or replaces it with one that covers the new mix.
-fn Scout.move_watch(edit self, point: Size, mix: [GradeId], regrades: [Regrade]) {
-  current = @watches[point].source
-  is_stale = regrades.size > long_jump and current.envelope != post.envelope_of(@guide, point, mix)
+// Has a site's watch follow these changes, or replaces it with one that covers the new mix.
+fn Scout.move_watch(edit self, site: Size, mix: [GradeId], regrades: [Regrade]) {
+  current = @watches[site].source
+  is_stale = regrades.size > long_jump and current.envelope != post.envelope_of(@guide, site, mix)
   if current.covers(@guide, regrades) and not is_stale {
     if current.count > 0 {
-      @watches[point].edit_value(watched => watched.follow(@guide, regrades))
+      @watches[site].edit_value(watched => watched.follow(@guide, regrades))
     }
 
     return
   }
 
-  var source = @post_for(point, mix)
+  var source = @post_for(site, mix)
   sift(edit source, @lot.size)
   if watch.bytes(source) + @watches.sum(watched => watch.bytes(watched.source)) > @max_bytes {
     fail Overloaded {}
   }
 
-  @watches[point] = Frozen.of(Watch(@guide, source, mix))
+  @watches[site] = Frozen.of(Watch(@guide, source, mix))
   @own.add_post(source)
 }
 
 // Solves for the doubts about a new home mix, and keeps the answers.
 fn Scout.correct_watches(edit self, mix: [GradeId], batch: Size) {
   @count.resolve(mix, batch, (doubt, volts, error) => {
-    @watches[doubt.point].edit_value(watched => watched.correct(@guide, doubt, volts, error))
+    @watches[doubt.site].edit_value(watched => watched.correct(@guide, doubt, volts, error))
   })
 }
 
 // Finds or makes a post whose envelope covers the mix.
-fn Scout.post_for(self, point: Size, mix: [GradeId]) -> Frozen<Post> {
-  envelope = post.envelope_of(@guide, point, mix)
-  known = @own.find_post(point, envelope) else @common.find_post(point, envelope)
-  known else Frozen.of(Post(@guide, @lot, point, envelope))
+fn Scout.post_for(self, site: Size, mix: [GradeId]) -> Frozen<Post> {
+  envelope = post.envelope_of(@guide, site, mix)
+  known = @own.find_post(site, envelope) else @common.find_post(site, envelope)
+  known else Frozen.of(Post(@guide, @lot, site, envelope))
 }
 
 // Has a post find every suspect before this position.

@@ -108,7 +108,8 @@ fn search_on_budgets(circuit: Design, few: Lot) -> Size {
   allowed = Allowance(circuit.target, listed)
   expected = plain_search.propose(rig, few, listed)
 
-  var budget = archive.likely_bytes(circuit, few.size, allowed.losses), gave_up: Size = 0
+  guide = rig.guide else return 0
+  var budget = archive.likely_bytes(guide.sway, few.size, allowed.losses), gave_up: Size = 0
   loop {
     var search = Tester(rig, few, allowed, budget)
     if search.counter is none { return gave_up }

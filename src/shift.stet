@@ -1,4 +1,4 @@
-// What a change of mix does to one test point's voltage, in a row of copies.
+// What a change of mix does to one site's voltage, in a row of copies.
 //
 // Each voltage is known to within an error. A change of grade moves the voltage by the part's
 // slope, and adds to the error.
@@ -17,17 +17,17 @@ type Row = [F32; lanes]
 pub data Reading { volts: Row, error: Row }
 
 // A copy, by its position in the lot, whose voltage is at least `depth` beyond a limit.
-pub data Failure { position: u32, point: u32, depth: F32 }
+pub data Failure { position: u32, site: u32, depth: F32 }
 
 // A voltage that may be on either side of a limit. `index` is its copy's place among the suspects.
-pub data Doubt { position: u32, index: u32, point: u32, season: u32, error: F32 }
+pub data Doubt { position: u32, index: u32, site: u32, season: u32, error: F32 }
 
-// A copy's doubts at one test point are next to each other.
+// A copy's doubts at one site are next to each other.
 pub data Findings { failures: List<Failure> = [], doubts: List<Doubt> = [] }
 
 pub type Shift {
   lot: Lot,
-  point: Size,
+  site: Size,
   seasons: List<Season>,
   changes: List<Change> = [],
   slopes: List<Slope> = [],  // for each change, one for each season
@@ -49,12 +49,12 @@ const faint_beside_room: F32 = 0.0003
 
 pub fn Shift.new(guide: Recipe, source: Post, regrades: [Regrade]) -> Shift {
   sway = guide.sway
-  point = source.point
+  site = source.site
   var made = Shift {
     lot: source.lot,
-    point,
+    site,
     seasons: source.seasons.map(index => {
-      trend = sway.trends[index][point]
+      trend = sway.trend(index, site)
       Season {
         index: u32(index),
         degrees: guide.seasons[index].degrees,
@@ -62,13 +62,13 @@ pub fn Shift.new(guide: Recipe, source: Post, regrades: [Regrade]) -> Shift {
         error: F32(trend.error),
       }
     }),
-    reach: regrades.sum(one => sway.steepest[one.part][point] * one.distance),
+    reach: regrades.sum(one => sway.steepest[one.part][site] * one.distance),
   }
 
   average = made.reach / F32(regrades.size + 1)
-  faint = max(faint_beside_others * average, faint_beside_room * sway.rooms[point])
+  faint = max(faint_beside_others * average, faint_beside_room * sway.rooms[site])
   for one in regrades {
-    steepness = sway.steepest[one.part][point]
+    steepness = sway.steepest[one.part][site]
     if steepness * one.distance <= faint {
       made.blur += steepness * one.distance
       continue
@@ -80,7 +80,7 @@ pub fn Shift.new(guide: Recipe, source: Post, regrades: [Regrade]) -> Shift {
       to: guide.grades[one.to],
     })
 
-    for index in source.seasons { made.slopes.push(sway.trends[index][point].slopes[one.part]) }
+    for index in source.seasons { made.slopes.push(sway.trend(index, site).slopes[one.part]) }
 
     // Both of the part's values are rounded.
     for grade in [one.from, one.to] {
@@ -182,14 +182,14 @@ pub inline fn Shift.report(
     open = masks.clear_first_set_bit(open)
     position = positions.get(first + lane) else return
     if least[lane] > 0.0 {
-      found.failures.push(Failure { position, point: u32(@point), depth: least[lane] })
+      found.failures.push(Failure { position, site: u32(@site), depth: least[lane] })
       continue
     }
 
     for slot, season in @seasons {
       (index, error) = (u32(first + lane), readings[slot].error[lane])
       if season.limits.excess(readings[slot].volts[lane]) + error < 0.0 { continue }
-      found.doubts.push(Doubt { position, index, point: u32(@point), season: season.index, error })
+      found.doubts.push(Doubt { position, index, site: u32(@site), season: season.index, error })
     }
   }
 }

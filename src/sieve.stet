@@ -1,4 +1,4 @@
-// Picks out the copies that could break one test point's limits, in any mix whose grades are no
+// Picks out the copies that could break one site's limits, in any mix whose grades are no
 // looser than those of an envelope. It lets each part push as hard as its draws allow, and none
 // help.
 import masks
@@ -62,11 +62,12 @@ fn Push.new(slope: Slope, grade: Scatter, degrees: F32, outward: F32) -> Push {
   }
 }
 
-pub fn Sieve.new(guide: Recipe, point: Size, envelope: [GradeId]) -> Sieve {
+pub fn Sieve.new(guide: Recipe, site: Size, envelope: [GradeId]) -> Sieve {
   var limits = List<Limit>(), seasons = List<Size>()
   for season in 0..guide.seasons.size {
+    if guide.sway.sites.points[season][site] is none { continue }
     for outward in [F32(-1), 1.0] {
-      limit = Limit(guide, point, season, outward, envelope)
+      limit = Limit(guide, site, season, outward, envelope)
       if limit.pushes.sum(push => push.most()) < limit.room { continue }
       limits.push(limit)
       seasons.push_unique(season)
@@ -79,8 +80,8 @@ pub fn Sieve.new(guide: Recipe, point: Size, envelope: [GradeId]) -> Sieve {
   Sieve { seasons, passes }
 }
 
-fn Limit.new(guide: Recipe, point: Size, season: Size, outward: F32, envelope: [GradeId]) -> Limit {
-  (trend, degrees) = (guide.sway.trends[season][point], guide.seasons[season].degrees)
+fn Limit.new(guide: Recipe, site: Size, season: Size, outward: F32, envelope: [GradeId]) -> Limit {
+  (trend, degrees) = (guide.sway.trend(season, site), guide.seasons[season].degrees)
 
   // Giving up a thousandth of the room covers the rounding of the sums.
   var room =

@@ -6,9 +6,7 @@ import ./samples
 fn suspects_at_any_point(rig: Bench, envelope: [GradeId], lot: Lot) -> Set<u32>? {
   guide = try rig.guide
   var found = Set<u32>()
-  for point in 0..rig.circuit.test_points.size {
-    found.extend(Sieve(guide, point, envelope).suspects(lot))
-  }
+  for site in 0..guide.sway.sites.count { found.extend(Sieve(guide, site, envelope).suspects(lot)) }
 
   found
 }

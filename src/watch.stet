@@ -1,4 +1,4 @@
-// Follows one test point's voltage in its suspects, as the search goes from mix to mix.
+// Follows one site's voltage in its suspects, as the search goes from mix to mix.
 //
 // A small change of mix adds little to a voltage's error, and solving the copy takes the error away
 // again. So far fewer verdicts are in doubt than if each mix were estimated afresh.
@@ -79,7 +79,7 @@ pub simd fn Watch.preview(self, change: Shift, start: Size, edit found: Findings
 
 // Records a voltage that was solved for. Its row's clearance catches up at the next change.
 pub fn Watch.correct(edit self, guide: Recipe, doubt: Doubt, volts: F64, error: F32) {
-  trend = guide.sway.trends[doubt.season][doubt.point]
+  trend = guide.sway.trend(doubt.season, doubt.site)
   slot = @source.seasons.find(doubt.season) else panic("the doubt is this watch's own")
   edit reading = @readings[Int(doubt.index) / lanes * @source.seasons.size + slot]
   deviation = F32(volts - trend.nominal)
