@@ -1,8 +1,9 @@
-// Builds lots of copies of a design, tries each copy at every temperature, and counts the verdicts.
+// Builds lots of copies of a design, tries each copy in every corner, and counts the verdicts.
 part promises, proofs/bench
 
 import parallel
 import ./climate { Climate }
+import ./corner { Corner }
 import ./design { Design, GradeId, Node }
 import ./diode
 import ./model { Problem }
@@ -19,7 +20,7 @@ pub type Solver = vector | plain
 
 pub type Bench {
   pub readonly circuit: Design,
-  pub readonly climates: List<Climate>,
+  pub readonly corners: List<Corner>,  // each variant of the design in turn, at each temperature
   wiring: Network,
   steps: Plan,
   pub readonly solver: Solver,
@@ -28,15 +29,13 @@ pub type Bench {
   pub readonly guide: Recipe?,
 }
   claim @solver is :vector or @guide is none
-  claim @steps.is_for(@circuit, @wiring)
-  claim @climates.size == @circuit.temperatures.size
-  claim every index, setting in @climates {
-    @circuit.temperatures.get(index) is some(celsius) and setting.is_for(@circuit, @wiring, celsius)
+  claim @corners.size == @circuit.variant_count() * @circuit.temperatures.size
+  claim every place in @corners { @steps.is_for(place.circuit, @wiring) }
+  claim every index, place in @corners {
+    width = @circuit.temperatures.size
+    width > 0 and place.is_for(@circuit, @wiring, index / width, index % width)
   }
-  claim if @guide is some(known) { known.seasons.size == @climates.size }
-  claim if @guide is some(known) {
-    every season in known.seasons { season.is_for(@circuit.test_points) }
-  }
+  claim if @guide is some(known) { known.is_for(@corners) }
 
 // Fails if the circuit has no single solution.
 pub fn Bench.new(take circuit: Design, solver: Solver = :vector) -> Bench {
@@ -45,35 +44,41 @@ pub fn Bench.new(take circuit: Design, solver: Solver = :vector) -> Bench {
 
   // Both solvers are given the same diodes.
   claim if succeeds {
-    every setting in result.climates {
-      identical(setting.junctions, diode.junctions_at(result.circuit, setting.celsius))
+    every place in result.corners {
+      identical(place.setting.junctions, diode.junctions_at(place.circuit, place.setting.celsius))
     }
   }
 
   wiring = Network.of(circuit)
   steps = Plan(circuit, wiring)
-  climates = circuit.temperatures.map(celsius => match solver {
-    :vector => vector.climate(circuit, wiring, steps, celsius)
-    :plain => Climate(circuit, wiring, celsius)
+  (variants, width) = (circuit.variants(), circuit.temperatures.size)
+  corners = List.filled_by(variants.size * width, index => {
+    (variant, celsius) = (variants[index / width], circuit.temperatures[index % width])
+    setting = match solver {
+      :vector => vector.climate(variant, wiring, steps, celsius)
+      :plain => Climate(variant, wiring, celsius)
+    }
+
+    Corner { circuit: variant, setting }
   })
 
-  guide = if solver is :vector { useful_recipe(circuit, wiring, steps, climates) } else { none }
-  Bench { circuit, climates, wiring, steps, solver, guide }
+  guide = if solver is :vector { useful_recipe(circuit, wiring, steps, corners) } else { none }
+  Bench { circuit, corners, wiring, steps, solver, guide }
 }
 
 // The quick solver is no help if it can't call any copy, as when a pull-up sits at its limit.
-fn useful_recipe(circuit: Design, wiring: Network, steps: Plan, climates: [Climate]) -> Recipe? {
-  guide = try Recipe.of(circuit, wiring, steps, climates)
+fn useful_recipe(circuit: Design, wiring: Network, steps: Plan, corners: [Corner]) -> Recipe? {
+  guide = try Recipe.of(circuit, wiring, steps, corners)
   sample = quick.verdicts(guide, circuit.listed_mix(), Lot { seed: 0, first: 0, size: 32 }.keys())
   if sample.flatten().all(verdict => verdict is :unsolved) { none } else { guide }
 }
 
-// In `overall`, a copy has passed only if it passed at every temperature.
-pub data Counts { by_temperature: List<Tally>, overall: Tally }
+// In `overall`, a copy has passed only if it passed in every corner.
+pub data Counts { by_corner: List<Tally>, overall: Tally }
 
 // Says that each tally counts `built` copies.
 pub spec fn Counts.cover(self, built: Int) -> Bool {
-  @overall.built == built and every counted in @by_temperature { counted.built == built }
+  @overall.built == built and every counted in @by_corner { counted.built == built }
 }
 
 pub fn Bench.run(self, mix: [GradeId], lot: Lot) -> Counts {
@@ -98,10 +103,10 @@ pub fn Bench.run_and_inspect<T: Owned + Copy>(
     (counts, inspect(failed))
   })
 
-  var total = Counts { by_temperature: List.filled(@climates.size, Tally()), overall: Tally() }
+  var total = Counts { by_corner: List.filled(@corners.size, Tally()), overall: Tally() }
   proof none_are_counted(self, total, mix, lot)
   for done, (counts, _) in results {
-    invariant total.by_temperature.size == @climates.size
+    invariant total.by_corner.size == @corners.size
     invariant total.cover(pieces[..done].sum(piece => piece.size))
     invariant if @is_as_tested(mix, lot) {
       @are_plain_counts(total, mix, Lot { ..lot, size: total.overall.built })
@@ -133,114 +138,111 @@ fn Bench.run_piece(self, mix: [GradeId], piece: Lot) -> (Counts, List<CopyKey>) 
     == @overall_verdicts(mix, piece.keys()).count(verdict => verdict is :passed)
 
   keys = piece.keys()
-  by_temperature = @verdicts(mix, keys)
-  overall = combine(by_temperature, piece.size)
+  by_corner = @verdicts(mix, keys)
+  overall = combine(by_corner, piece.size)
   counts = Counts {
-    by_temperature: by_temperature.map(verdicts => Tally.of(verdicts)),
+    by_corner: by_corner.map(verdicts => Tally.of(verdicts)),
     overall: Tally.of(overall),
   }
 
   proof if @is_as_tested(mix, piece) {
-    piece_is_counted(self, mix, piece, keys, by_temperature, overall, counts)
+    piece_is_counted(self, mix, piece, keys, by_corner, overall, counts)
   }
 
   (counts, tally.positions_of(:failed, overall).map(index => keys[index]))
 }
 
-// Returns each copy's verdict over all temperatures.
+// Returns each copy's verdict over all corners.
 pub fn Bench.overall_verdicts(self, mix: [GradeId], keys: [CopyKey]) -> List<Verdict> {
   combine(@verdicts(mix, keys), keys.size)
 }
 
-// For each temperature, returns a verdict on each copy.
+// For each corner, returns a verdict on each copy.
 fn Bench.verdicts(self, mix: [GradeId], keys: [CopyKey]) -> List<List<Verdict>> {
-  claim result.size == @climates.size and every verdicts in result { verdicts.size == keys.size }
-  claim every temperature, verdicts in result { @are_verdicts(verdicts, temperature, mix, keys) }
+  claim result.size == @corners.size and every verdicts in result { verdicts.size == keys.size }
+  claim every index, verdicts in result { @are_verdicts(verdicts, index, mix, keys) }
 
-  guide = @guide else return @climates.map(setting => @verdicts_in(setting, mix, keys))
+  guide = @guide else return @corners.map(place => @verdicts_in(place, mix, keys))
   var found = quick.verdicts(guide, mix, keys)
-  for index, setting in @climates { @finish(setting, mix, keys, edit found[index]) }
+  for index, place in @corners { @finish(place, mix, keys, edit found[index]) }
   found
 }
 
 // Solves in full each copy that the quick solver left unsolved.
-fn Bench.finish(self, setting: Climate, mix: [GradeId], keys: [CopyKey], edit verdicts: [Verdict]) {
+fn Bench.finish(self, place: Corner, mix: [GradeId], keys: [CopyKey], edit verdicts: [Verdict]) {
   proved require verdicts.size == keys.size
   claim every index, called in old verdicts {
     verdicts[index]
-      == if called is :unsolved { @full_verdict(setting, mix, keys[index]) } else { called }
+      == if called is :unsolved { @full_verdict(place, mix, keys[index]) } else { called }
   }
 
   close = tally.positions_of(:unsolved, verdicts)
   if close.is_empty() { return }
-  for index, verdict in @verdicts_in(setting, mix, close.map(at => keys[at])) {
+  for index, verdict in @verdicts_in(place, mix, close.map(at => keys[at])) {
     invariant every at, called in old verdicts { called is :unsolved or verdicts[at] == called }
 
     verdicts[close[index]] = verdict
   }
 }
 
-fn Bench.verdicts_in(self, setting: Climate, mix: [GradeId], keys: [CopyKey]) -> List<Verdict> {
+fn Bench.verdicts_in(self, place: Corner, mix: [GradeId], keys: [CopyKey]) -> List<Verdict> {
   claim result.size == keys.size
-  claim every index, key in keys { result[index] == @full_verdict(setting, mix, key) }
+  claim every index, key in keys { result[index] == @full_verdict(place, mix, key) }
 
-  spreads = variation.spreads(@circuit, mix, setting.celsius)
+  spreads = variation.spreads(place.circuit, mix, place.setting.celsius)
   match @solver {
-    :vector => vector.verdicts(@circuit, @wiring, @steps, setting, spreads, keys)
-    :plain => @plain_verdicts(setting, spreads, keys)
+    :vector => vector.verdicts(place.circuit, @wiring, @steps, place.setting, spreads, keys)
+    :plain => @plain_verdicts(place, spreads, keys)
   }
 }
 
-fn Bench.plain_verdicts(
-  self,
-  setting: Climate,
-  spreads: [Spread],
-  keys: [CopyKey],
-) -> List<Verdict> {
+fn Bench.plain_verdicts(self, place: Corner, spreads: [Spread], keys: [CopyKey]) -> List<Verdict> {
   spec wanted = keys.map(
-    key => setting.problem(@circuit, @wiring, variation.drawn_values(spreads, key)).verdict(:matrix)
+    key => place.setting.problem(place.circuit, @wiring, variation.drawn_values(spreads, key))
+      .verdict(:matrix)
   )
   claim result == wanted
 
   var found = List<Verdict>()
   for key in keys {
     values = spreads.map(spread => spread.value(key))
-    solution = plain.solve(@circuit, @wiring, setting.junctions, values, setting.start)
-    found.push(plain.judge(@circuit.test_points, solution))
+    solution =
+      plain.solve(place.circuit, @wiring, place.setting.junctions, values, place.setting.start)
+    found.push(plain.judge(place.circuit.test_points, solution))
   }
 
   found
 }
 
-// Solves each copy in full at one temperature, and returns its voltage at the node beside its key.
+// Solves each copy in full in one corner, and returns its voltage at the node beside its key.
 pub fn Bench.probe(
   self,
-  temperature: Size,
+  corner_index: Size,
   mix: [GradeId],
   probes: [(CopyKey, Node)],
 ) -> List<F64> {
   require @guide is not none
 
-  setting = @climates[temperature]
-  spreads = variation.spreads(@circuit, mix, setting.celsius)
-  vector.probe(@circuit, @wiring, @steps, setting, spreads, probes).map(volts => {
+  place = @corners[corner_index]
+  spreads = variation.spreads(place.circuit, mix, place.setting.celsius)
+  vector.probe(place.circuit, @wiring, @steps, place.setting, spreads, probes).map(volts => {
     volts else panic("every copy of a design that has bounds is solved")
   })
 }
 
-fn combine(by_temperature: [List<Verdict>], copies: Size) -> List<Verdict> {
-  require every verdicts in by_temperature { verdicts.size == copies }
+fn combine(by_corner: [List<Verdict>], copies: Size) -> List<Verdict> {
+  require every verdicts in by_corner { verdicts.size == copies }
   claim result.size == copies
   claim every index in 0..copies {
-    (result[index] is :passed) == every verdicts in by_temperature { verdicts[index] is :passed }
+    (result[index] is :passed) == every verdicts in by_corner { verdicts[index] is :passed }
   }
 
   claim every index in 0..copies {
-    (result[index] is :failed) == any verdicts in by_temperature { verdicts[index] is :failed }
+    (result[index] is :failed) == any verdicts in by_corner { verdicts[index] is :failed }
   }
 
   var overall = List.filled(copies, Verdict.passed)
-  for verdicts in by_temperature {
+  for verdicts in by_corner {
     overall = List.filled_by(copies, index => tally.both(overall[index], verdicts[index]))
   }
 
@@ -248,12 +250,12 @@ fn combine(by_temperature: [List<Verdict>], copies: Size) -> List<Verdict> {
 }
 
 fn Counts.plus(self, other: Counts) -> Counts {
-  require other.by_temperature.size == @by_temperature.size
+  require other.by_corner.size == @by_corner.size
   claim result.is_sum_of(self, other)
 
   Counts {
-    by_temperature: List.filled_by(@by_temperature.size, index => {
-      @by_temperature[index].plus(other.by_temperature[index])
+    by_corner: List.filled_by(@by_corner.size, index => {
+      @by_corner[index].plus(other.by_corner[index])
     }),
     overall: @overall.plus(other.overall),
   }

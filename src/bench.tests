@@ -20,9 +20,9 @@ test "the counts are those of a textbook solver" {
   })
 
   counts = Bench(circuit).run(circuit.listed_mix(), lot)
-  expect counts.by_temperature == [0, 1].map(at => tally_of(passes.map(row => row[at])))
+  expect counts.by_corner == [0, 1].map(at => tally_of(passes.map(row => row[at])))
   expect counts.overall == tally_of(passes.map(row => not row.has(false)))
-  expect counts.by_temperature.all(counted => 0 < counts.overall.passed < counted.passed)
+  expect counts.by_corner.all(counted => 0 < counts.overall.passed < counted.passed)
 }
 
 test "an unsolved copy doesn't pass, though its test point is within limits" {
@@ -32,7 +32,7 @@ test "an unsolved copy doesn't pass, though its test point is within limits" {
   supplies = lot.keys().map(key => source.value(key))
   million_amperes = 0.02569258 * (1e6 / 1e-14).ln()
 
-  counted = Bench(circuit).run(circuit.listed_mix(), lot).by_temperature[0]
+  counted = Bench(circuit).run(circuit.listed_mix(), lot).by_corner[0]
   expect counted.failed == supplies.count(volts => volts < 1.0)
   expect counted.unsolved == supplies.count(volts => volts > million_amperes)
   expect counted.built == 100 and counted.failed > 0 and counted.unsolved > 0
@@ -52,7 +52,7 @@ test "a lot of several pieces has the counts of one large piece" {
 fn expect_full_verdicts(circuit: Design, seed: u64) {
   rig = Bench(circuit) catch _ { return }
   (mix, keys) = (samples.any_mix(circuit, seed), Lot { seed, first: 0, size: 40 }.keys())
-  expect rig.verdicts(mix, keys) == rig.climates.map(setting => rig.verdicts_in(setting, mix, keys))
+  expect rig.verdicts(mix, keys) == rig.corners.map(place => rig.verdicts_in(place, mix, keys))
 }
 
 test "the quick solver changes no verdict in a realistic circuit" (seed: u64) {
@@ -61,6 +61,10 @@ test "the quick solver changes no verdict in a realistic circuit" (seed: u64) {
 
 test "nor does it in a wild one" (picks: List<Pick>, seed: u64) {
   expect_full_verdicts(samples.generated(picks.first_items(4)), seed)
+}
+
+test "nor does it in several conditions" (seed: u64) {
+  for circuit in samples.with_conditions(seed) { expect_full_verdicts(circuit, seed) }
 }
 
 test "nor does it with steep or flat diodes" (decade: Decade, usual: UsualDecade, seed: u64) {

@@ -69,6 +69,13 @@ test "nor does it in harsh circuits" (first: u64) {
   }
 }
 
+test "nor in several conditions" (seed: u64) {
+  for circuit in samples.with_conditions(seed) {
+    few = Lot { seed, first: 0, size: 12 }
+    expect assign(Bench(circuit), few) == assign(Bench(circuit, :plain), few)
+  }
+}
+
 test "a copy is at least as far beyond a limit as its breach says" (first: u64) {
   for seed in samples.seeds_from(first, 10) {
     rig = Bench(samples.harsh(seed))

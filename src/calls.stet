@@ -1,7 +1,7 @@
 // What the quick solver's verdicts mean, and when they're right. None of this is built.
 part of quick
 
-// One copy's voltage at each gauge, after its step at one temperature.
+// One copy's voltage at each gauge, after its step in one season.
 spec fn readings(guide: Recipe, mix: [GradeId], keys: [CopyKey], season: Int, index: Int) -> [F32] {
   batch = replayed(guide, mix, keys, index / lanes, season + 1) else return []
   batch.readings(guide, gauges_at(guide, season), index % lanes)

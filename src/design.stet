@@ -136,6 +136,21 @@ pub spec fn Design.is_under(self, whole: Design, condition: Int) -> Bool {
     }
 }
 
+// The designs that a copy is tried as: one for each condition, or this one if it has none.
+pub fn Design.variants(self) -> List<Frozen<Design>> {
+  claim result.size == @variant_count()
+  claim every index, variant in result { variant.is_variant_of(self, index) }
+
+  if @conditions.is_empty() { return [Frozen.of(self)] }
+  List.filled_by(@conditions.size, condition => Frozen.of(@under(condition)))
+}
+
+pub fn Design.variant_count(self) -> Size { max(@conditions.size, 1) }
+
+pub spec fn Design.is_variant_of(self, whole: Design, index: Int) -> Bool {
+  if whole.conditions.is_empty() { identical(self, whole) } else { @is_under(whole, index) }
+}
+
 // Says that a node other than ground has only one part on it, and no test point.
 pub spec fn Design.has_loose_end(self) -> Bool {
   any node in 0..@nodes.size {

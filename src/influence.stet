@@ -7,7 +7,7 @@ import ./sites { Sites }
 // that's off by the fraction x has the effect x / (1 + bend * x).
 pub data Slope { center: F32, radius: F32, bend: F32 }
 
-// One test point at one temperature.
+// One test point in one season.
 pub data Trend {
   node: Node,
   nominal: F64,

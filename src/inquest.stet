@@ -101,7 +101,7 @@ pub fn Inquest.resolve(edit self, mix: [GradeId], batch: Size, record: fn(Doubt,
     }
   }
 
-  // A copy that fails at a harsh temperature needn't be solved at the others.
+  // A copy that fails in a harsh season needn't be solved in the others.
   close.sort_by(doubts => -doubts.size)
   for doubts in close { @solve_fully(mix, doubts, record) }
 }
@@ -115,7 +115,7 @@ fn Inquest.solve_fully(edit self, mix: [GradeId], doubts: [Doubt], record: fn(Do
   open = doubts.filter(doubt => not @has_lost(doubt.position))
   if open.is_empty() or @is_too_high() { return }
 
-  points = @rig.circuit.test_points
+  points = @rig.corners[open[0].season].circuit.test_points
   probes = open.map(doubt => (@lot.key(doubt.position), points[@point(doubt)].node))
   for index, volts in @rig.probe(open[0].season, mix, probes) {
     (doubt, point) = (open[index], points[@point(open[index])])
@@ -130,7 +130,7 @@ fn Inquest.solve_fully(edit self, mix: [GradeId], doubts: [Doubt], record: fn(Do
   }
 }
 
-// A copy that fails at several temperatures is kept once, with its deepest failure.
+// A copy that fails in several seasons is kept once, with its deepest failure.
 fn Inquest.convict(edit self, doubt: Doubt, depth: F32) {
   if edit @found.failures.last() is some(latest)
       and (latest.position, latest.site) == (doubt.position, doubt.site) {

@@ -11,7 +11,7 @@ pub type Post {
   pub readonly lot: Lot,
   pub readonly site: Size,
   pub readonly envelope: Mix,
-  pub readonly seasons: List<Size>,  // the temperatures at which a copy could break one
+  pub readonly seasons: List<Size>,  // the seasons in which a copy could break one
   marks: List<u64> = [],  // a bit for each copy that has been sifted, which is set for a suspect
   pub readonly count: Size = 0,  // of the suspects
 
@@ -78,7 +78,7 @@ pub fn Post.sift_up_to(edit self, end: Size) {
 }
 
 // The positions of the suspects in a stretch, in order. It leaves out any that are also suspects of
-// `other`, at all the same temperatures.
+// `other`, in all the same seasons.
 pub fn Post.suspects(self, start: Size, end: Size, other: read Post? = none) -> List<u32> {
   if @seasons.is_empty() { return [] }
   known: [u64] = if other is some(given) and @seasons.all(season => given.seasons.has(season)) {

@@ -3,7 +3,7 @@ part of bench
 
 // All that's claimed of a trial's counts.
 pub spec fn Bench.has_counted(self, counts: Counts, mix: [GradeId], lot: Lot) -> Bool {
-  counts.by_temperature.size == @climates.size
+  counts.by_corner.size == @corners.size
     and counts.cover(lot.size)
     and (not @is_as_tested(mix, lot) or @are_plain_counts(counts, mix, lot))
 }
@@ -11,12 +11,10 @@ pub spec fn Bench.has_counted(self, counts: Counts, mix: [GradeId], lot: Lot) ->
 // Says that each tally counts the plain solver's verdicts on the copies in the lot.
 pub spec fn Bench.are_plain_counts(self, counts: Counts, mix: [GradeId], lot: Lot) -> Bool {
   opaque
-  counts.by_temperature.size == @climates.size
+  counts.by_corner.size == @corners.size
     and counts.overall.counts(lot.copies().map(key => @overall_verdict(mix, key)))
-    and every index, setting in @climates {
-      counts.by_temperature[index].counts(
-        lot.copies().map(key => @plain_verdict(setting, mix, key))
-      )
+    and every index, place in @corners {
+      counts.by_corner[index].counts(lot.copies().map(key => @plain_verdict(place, mix, key)))
     }
 }
 
@@ -33,33 +31,33 @@ pub proof fn plain_counts_take_nothing_for_granted(rig: Bench, mix: [GradeId], l
   claim rig.is_as_tested(mix, lot)
 }
 
-// A copy has to pass at every temperature, and one failure settles it.
+// A copy has to pass in every corner, and one failure settles it.
 spec fn Bench.overall_verdict(self, mix: [GradeId], key: CopyKey) -> Verdict {
   opaque
-  if any setting in @climates { @plain_verdict(setting, mix, key) is :failed } { return :failed }
-  if every setting in @climates { @plain_verdict(setting, mix, key) is :passed } {
+  if any place in @corners { @plain_verdict(place, mix, key) is :failed } { return :failed }
+  if every place in @corners { @plain_verdict(place, mix, key) is :passed } {
     :passed
   } else {
     :unsolved
   }
 }
 
-spec fn Bench.problem(self, setting: Climate, mix: [GradeId], key: CopyKey) -> Problem {
-  spreads = variation.graded_spreads(@circuit, mix, setting.celsius)
-  setting.problem(@circuit, @wiring, variation.drawn_values(spreads, key))
+spec fn Bench.problem(self, place: Corner, mix: [GradeId], key: CopyKey) -> Problem {
+  spreads = variation.graded_spreads(place.circuit, mix, place.setting.celsius)
+  place.setting.problem(place.circuit, @wiring, variation.drawn_values(spreads, key))
 }
 
-// What the plain solver makes of one copy at one temperature.
-spec fn Bench.plain_verdict(self, setting: Climate, mix: [GradeId], key: CopyKey) -> Verdict {
+// What the plain solver makes of one copy in one corner.
+spec fn Bench.plain_verdict(self, place: Corner, mix: [GradeId], key: CopyKey) -> Verdict {
   opaque
-  @problem(setting, mix, key).verdict(:matrix)
+  @problem(place, mix, key).verdict(:matrix)
 }
 
 // The same, for this bench's own solver.
-spec fn Bench.full_verdict(self, setting: Climate, mix: [GradeId], key: CopyKey) -> Verdict {
+spec fn Bench.full_verdict(self, place: Corner, mix: [GradeId], key: CopyKey) -> Verdict {
   match @solver {
-    :vector => @problem(setting, mix, key).verdict(:links(@steps))
-    :plain => @plain_verdict(setting, mix, key)
+    :vector => @problem(place, mix, key).verdict(:links(@steps))
+    :plain => @plain_verdict(place, mix, key)
   }
 }
 
@@ -67,19 +65,19 @@ spec fn Bench.full_verdict(self, setting: Climate, mix: [GradeId], key: CopyKey)
 spec fn Bench.are_verdicts(
   self,
   verdicts: [Verdict],
-  temperature: Int,
+  corner_index: Int,
   mix: [GradeId],
   keys: [CopyKey],
 ) -> Bool {
-  setting = @climates.get(temperature) else return false
+  place = @corners.get(corner_index) else return false
   verdicts.size == keys.size and every index, key in keys {
     called = if @guide is some(guide) {
-      quick.call_on(guide, mix, keys, temperature, index)
+      quick.call_on(guide, mix, keys, corner_index, index)
     } else {
       Verdict.unsolved
     }
 
-    verdicts[index] == if called is :unsolved { @full_verdict(setting, mix, key) } else { called }
+    verdicts[index] == if called is :unsolved { @full_verdict(place, mix, key) } else { called }
   }
 }
 
@@ -87,10 +85,10 @@ spec fn Bench.are_verdicts(
 // step is within its error of those voltages. This is only tested.
 spec fn Bench.bounds_hold_for(self, mix: [GradeId], keys: [CopyKey]) -> Bool {
   guide = @guide else return true
-  every temperature, setting in @climates {
+  every corner_index, place in @corners {
     every index, key in keys {
-      @problem(setting, mix, key).outcome(:matrix) is :solved(voltages)
-        and quick.is_close(guide, mix, keys, temperature, index, voltages)
+      @problem(place, mix, key).outcome(:matrix) is :solved(voltages)
+        and quick.is_close(guide, mix, keys, corner_index, index, voltages)
     }
   }
 }
@@ -99,5 +97,5 @@ spec fn Bench.bounds_hold_for(self, mix: [GradeId], keys: [CopyKey]) -> Bool {
 spec fn Bench.may_differ_on(self, mix: [GradeId], key: CopyKey) -> Bool {
   opaque
   @solver is :vector
-    and any setting in @climates { @problem(setting, mix, key).outcome(:matrix) is :overflowed }
+    and any place in @corners { @problem(place, mix, key).outcome(:matrix) is :overflowed }
 }

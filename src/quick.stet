@@ -6,7 +6,7 @@ part calls, proofs/quick
 
 import ./design { GradeId, TestPoint }
 import ./model
-import ./recipe { Element, Ends, Gauge, Recipe, Season }
+import ./recipe { Ends, Gauge, Recipe, Season }
 import ./shift { Doubt }
 import ./tally { Verdict }
 import ./variation { CopyKey, Lot }
@@ -28,7 +28,7 @@ type Batch {
   levels: List<Row>,      // for each supernode, the current that it's fed, and then its voltage
 }
 
-// For each temperature, returns a verdict on each copy. One that's too close to a limit to call is
+// For each season, returns a verdict on each copy. One that's too close to a limit to call is
 // left unsolved, for a full solver to finish.
 pub simd fn verdicts(guide: Recipe, mix: [GradeId], keys: [CopyKey]) -> List<List<Verdict>> {
   claim result.size == guide.seasons.size and every judged in result { judged.size == keys.size }
@@ -74,11 +74,11 @@ pub simd fn verdicts(guide: Recipe, mix: [GradeId], keys: [CopyKey]) -> List<Lis
     }
   }
 
-  for edit at_temperature in found { at_temperature.truncate(keys.size) }
+  for edit in_season in found { in_season.truncate(keys.size) }
   found
 }
 
-// For each test point, returns each copy's voltage at one temperature.
+// For each of a season's test points, returns each copy's voltage.
 pub simd fn voltages(
   guide: Recipe,
   season: Season,
@@ -149,9 +149,11 @@ inline fn Batch.draw(edit self, guide: Recipe, mix: [GradeId], keys: [CopyKey; l
     }
   }
 
-  for resistor in guide.resistors {
+  // These divisions are done once, and serve every season.
+  for resistor in guide.steady_resistors {
+    siemens = guide.seasons[0].values[resistor.part]
     edit value = @parts[resistor.part].value
-    for k in 0..lanes { value[k] = resistor.value / value[k] }
+    for k in 0..lanes { value[k] = siemens / value[k] }
   }
 
   for index, diode in guide.diodes {
@@ -164,8 +166,8 @@ inline fn Batch.draw(edit self, guide: Recipe, mix: [GradeId], keys: [CopyKey; l
 inline fn Batch.solve(edit self, guide: Recipe, mix: [GradeId], season: Season) {
   for edit link in @links { link = zeros }
   for edit level in @levels { level = zeros }
-  @connect_sources(guide, season.degrees)
-  @connect_resistors(guide.resistors, season.degrees)
+  @connect_sources(guide, season)
+  @connect_resistors(guide, season)
   @connect_diodes(guide, mix, season)
   @eliminate(guide)
   @substitute(guide)
@@ -175,33 +177,45 @@ inline fn Drawn.at(self, degrees: F32) -> Row {
   row(k => @value[k] * @drift[k].mul_add(degrees, 1.0))
 }
 
-inline fn Batch.connect_sources(edit self, guide: Recipe, degrees: F32) {
-  for index, rise in guide.wiring.rises {
-    (scale, volts) = (@parts[rise.part].at(degrees), guide.rise_volts[index])
+inline fn Batch.connect_sources(edit self, guide: Recipe, season: Season) {
+  for rise in guide.wiring.rises {
+    scale = @parts[rise.part].at(season.degrees)
+    volts = F32(rise.sign) * season.values[rise.part]
     offset = row(k => scale[k].mul_add(volts, @offsets[rise.base][k]))
     store(edit @offsets[rise.node], offset)
   }
 
   for source in guide.currents {
-    scale = @parts[source.part].at(degrees)
-    @feed(source.ends, zeros, row(k => source.value * scale[k]))
+    (scale, amperes) = (@parts[source.part].at(season.degrees), season.values[source.part])
+    @feed(source.ends, zeros, row(k => amperes * scale[k]))
   }
 }
 
-inline fn Batch.connect_resistors(edit self, resistors: [Element], degrees: F32) {
-  for resistor in resistors {
-    drawn = @parts[resistor.part]
-
-    // This is the start of the series for 1 / (1 + drift), which is far quicker than a division.
-    conductance = row(k => {
-      drift = drawn.drift[k] * degrees
-      linear = (-drift).mul_add(drawn.value[k], drawn.value[k])
-      (drift * drift).mul_add(linear, linear)
-    })
-
-    add(edit @links[resistor.ends.link], conductance)
-    if resistor.ends.raised is not none { @feed(resistor.ends, conductance, zeros) }
+inline fn Batch.connect_resistors(edit self, guide: Recipe, season: Season) {
+  for resistor in guide.steady_resistors {
+    @conduct(resistor.ends, @parts[resistor.part].conductance_at(season.degrees))
   }
+
+  for resistor in guide.changing_resistors {
+    (drawn, siemens) = (@parts[resistor.part], season.values[resistor.part])
+    inverted = Drawn { ..drawn, value: row(k => siemens / drawn.value[k]) }
+    @conduct(resistor.ends, inverted.conductance_at(season.degrees))
+  }
+}
+
+// For a resistor whose value has been turned into its conductance at room temperature.
+inline fn Drawn.conductance_at(self, degrees: F32) -> Row {
+  // This is the start of the series for 1 / (1 + drift), which is far quicker than a division.
+  row(k => {
+    drift = @drift[k] * degrees
+    linear = (-drift).mul_add(@value[k], @value[k])
+    (drift * drift).mul_add(linear, linear)
+  })
+}
+
+inline fn Batch.conduct(edit self, ends: Ends, conductance: Row) {
+  add(edit @links[ends.link], conductance)
+  if ends.raised is not none { @feed(ends, conductance, zeros) }
 }
 
 inline fn Batch.connect_diodes(edit self, guide: Recipe, mix: [GradeId], season: Season) {

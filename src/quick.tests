@@ -1,5 +1,6 @@
 import ./bench { Bench }
 import ./climate { Climate }
+import ./corner { Corner }
 import ./design { Design }
 import ./network { Network }
 import ./parser
@@ -13,7 +14,8 @@ fn expect_within_error(circuit: Design, seed: u64) -> F32? {
   wiring = Network.of(circuit) catch _ { return none }
   celsius = circuit.temperatures[Int(seed % 16) % circuit.temperatures.size]
   setting = Climate(circuit, wiring, celsius)
-  guide = try Recipe.of(circuit, wiring, Plan(circuit, wiring), [setting])
+  place = Corner { circuit: Frozen.of(circuit), setting }
+  guide = try Recipe.of(circuit, wiring, Plan(circuit, wiring), [place])
   (mix, keys) = (samples.any_mix(circuit, seed), Lot { seed, first: 0, size: 16 }.keys())
   var batch = Batch.new(guide)
   batch.draw(guide, mix, variation.fill_lanes<CopyKey, lanes>(keys))
@@ -55,6 +57,22 @@ test "and in harsh ones, through several batches" (first: u64) {
       rough = voltages(guide, season, mix, lot.keys())[0]
       for index, volts in samples.voltages(rig, temperature, mix, lot) {
         expect season.gauges[0].covers(rough[index], volts)
+      }
+    }
+  }
+}
+
+test "and at each test point of each condition" (seed: u64) {
+  for circuit in samples.with_conditions(seed) {
+    rig = Bench(circuit)
+    guide = rig.guide else continue
+    (mix, keys) = (samples.any_mix(circuit, seed), Lot { seed, first: 0, size: 16 }.keys())
+    for at, season in guide.seasons {
+      for point, rough in voltages(guide, season, mix, keys) {
+        gauge = season.gauges[point]
+        for index, volts in rig.probe(at, mix, keys.map(key => (key, gauge.node))) {
+          expect gauge.covers(rough[index], volts)
+        }
       }
     }
   }

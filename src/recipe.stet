@@ -4,6 +4,7 @@ part proofs/recipe
 import parallel
 import ./bounds { Bounds }
 import ./climate { Climate }
+import ./corner { Corner }
 import ./design { Design, GradeId, Node, TestPoint }
 import ./influence { Influence, Trend, Window }
 import ./network { Network }
@@ -20,8 +21,7 @@ pub data Ends {
   raised: (Node, Node)?,
 }
 
-// `value` is a resistor's conductance or a current source's current. A diode's are in a Tangent.
-pub data Element { part: Size, ends: Ends, value: F32 }
+pub data Element { part: Size, ends: Ends }
 
 // The first guess gives a diode its nominal forward current, so every copy's tangent has the same
 // slope. At 0 volts, the tangent of one with s times the nominal saturation current carries
@@ -58,9 +58,10 @@ pub proof fn clear_calls_are_right(gauge: Gauge, point: TestPoint, rough: F32, v
   }
 }
 
-// What depends on the temperature.
+// What depends on the corner.
 pub data Season {
-  degrees: F32,  // above room temperature
+  degrees: F32,       // above room temperature
+  values: List<F32>,  // for each part, its nominal value, or a resistor's conductance
   tangents: List<Tangent>,
   gauges: List<Gauge>,
 }
@@ -94,23 +95,26 @@ pub data Recipe {
   steps: Plan,
   live_ends: List<Link>,  // for each star, where its links end if the one to ground is left out
   grades: List<Scatter>,
-  families: List<List<GradeId>>,  // for each grade, all those in its family
-  rise_volts: List<F32>,          // for each of the wiring's rises
-  resistors: List<Element>,
+  families: List<List<GradeId>>,    // for each grade, all those in its family
+  steady_resistors: List<Element>,  // those that have the same value in every season
+  changing_resistors: List<Element>,
   currents: List<Element>,
   diodes: List<Element>,
   seasons: List<Season>,
   sway: Influence,
 }
 
-// Returns none if the design has no bounds at some temperature.
-pub fn Recipe.of(circuit: Design, wiring: Network, steps: Plan, climates: [Climate]) -> Recipe? {
-  claim if result is some(found) { found.seasons.size == climates.size }
-  claim if result is some(found) {
-    every season in found.seasons { season.is_for(circuit.test_points) }
-  }
+// Says that each corner has its season, with a gauge for each of its own test points.
+pub spec fn Recipe.is_for(self, corners: [Corner]) -> Bool {
+  @seasons.size == corners.size
+    and every index, season in @seasons { season.is_for(corners[index].circuit.test_points) }
+}
 
-  studies = parallel.map(climates, setting => study(circuit, wiring, steps, setting))
+// Returns none if the design has no bounds in some corner.
+pub fn Recipe.of(circuit: Design, wiring: Network, steps: Plan, corners: [Corner]) -> Recipe? {
+  claim if result is some(found) { found.is_for(corners) }
+
+  studies = parallel.map(corners, place => study(place.circuit, wiring, steps, place.setting))
   var seasons = List<Season>(), trends = List<List<Trend>>()
   for studied in take studies {
     (season, by_point) = try studied
@@ -129,8 +133,8 @@ pub fn Recipe.of(circuit: Design, wiring: Network, steps: Plan, climates: [Clima
       drift: narrow(grade.drift),
     }),
     families: List.filled_by(circuit.grades.size, grade => circuit.alternatives(grade)),
-    rise_volts: wiring.rises.map(rise => narrow(rise.sign * circuit.parts[rise.part].value)),
-    resistors: [],
+    steady_resistors: [],
+    changing_resistors: [],
     currents: [],
     diodes: [],
     seasons,
@@ -147,17 +151,21 @@ pub fn Recipe.of(circuit: Design, wiring: Network, steps: Plan, climates: [Clima
       raised: if is_raised { (part.from, part.to) } else { none },
     }
 
+    element = Element { part: index, ends }
     match part.kind {
-      :resistor =>
-        made.resistors.push(Element { part: index, ends, value: narrow(1.0 / part.value) })
-      :current_source =>
-        made.currents.push(Element { part: index, ends, value: narrow(part.value) })
-      :diode(_) => made.diodes.push(Element { part: index, ends, value: 0.0 })
+      :resistor if made.is_steady(index) => made.steady_resistors.push(element)
+      :resistor => made.changing_resistors.push(element)
+      :current_source => made.currents.push(element)
+      :diode(_) => made.diodes.push(element)
       :voltage_source => panic("both ends of a voltage source are in one supernode")
     }
   }
 
   made
+}
+
+fn Recipe.is_steady(self, part: Size) -> Bool {
+  @seasons.all(season => season.values[part] == @seasons[0].values[part])
 }
 
 fn study(
@@ -178,6 +186,9 @@ fn Season.new(circuit: Design, steps: Plan, setting: Climate, known: Bounds) -> 
   placed = known.diodes.filter(one => steps.placements[one.junction.part] is not none)
   Season {
     degrees: narrow(setting.celsius - design.room_temperature),
+    values: circuit.parts.map(
+      part => narrow(if part.kind is :resistor { 1.0 / part.value } else { part.value })
+    ),
     tangents: placed.map(one => Tangent {
       slope: narrow(known.branches[one.junction.part].conductance),
       intercept: narrow(one.forward * (1.0 - one.volts * one.junction.per_volt)),

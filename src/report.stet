@@ -12,8 +12,8 @@ pub fn test_points(rig: Bench) -> Text {
   rows[0].append(rig.circuit.temperatures.map(celsius => degrees(celsius)))
   for point in rig.circuit.test_points {
     var row: List<Text> = [rig.circuit.nodes[point.node], "{point.low}", "{point.high}"]
-    for setting in rig.climates {
-      voltages = setting.nominal else {
+    for place in rig.corners {
+      voltages = place.setting.nominal else {
         row.push("unsolved")
         continue
       }
@@ -100,16 +100,16 @@ pub fn yield_section(title: Str, circuit: Design, counts: Counts) -> Text {
 }
 
 fn yield_rows(circuit: Design, counts: Counts) -> List<List<Text>> {
-  claim result.size == counts.by_temperature.size + 2
+  claim result.size == counts.by_corner.size + 2
   claim result[0] == ["Temperature", "Built", "Passed", "Failed", "Unsolved", "Yield"]
   claim is_row(result[result.size - 1], "all", counts.overall)
-  claim every index, counted in counts.by_temperature {
+  claim every index, counted in counts.by_corner {
     circuit.temperatures.get(index) is some(celsius)
       and is_row(result[index + 1], degrees(celsius), counted)
   }
 
   var rows: List<List<Text>> = [["Temperature", "Built", "Passed", "Failed", "Unsolved", "Yield"]]
-  for index, counted in counts.by_temperature {
+  for index, counted in counts.by_corner {
     rows.push(yield_row(degrees(circuit.temperatures[index]), counted))
   }
 

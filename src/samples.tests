@@ -2,7 +2,7 @@
 import random
 import ./bench { Bench }
 import ./climate { Climate }
-import ./design { Design, DiodeModel, Mix, TestPoint }
+import ./design { Condition, Design, DiodeModel, Mix, TestPoint }
 import ./network { Network }
 import ./parser
 import ./variation { Lot }
@@ -155,6 +155,47 @@ pub fn harsh(seed: u64) -> Design {
   with_limits(parser.parse(text), () => 0.4 * 0.02.pow(rng.float()))
 }
 
+// A realistic circuit and a harsh one, each with up to three conditions that may be far apart.
+pub fn with_conditions(seed: u64) -> List<Design> {
+  [add_conditions(realistic(seed), ~seed), add_conditions(harsh(seed), ~seed)]
+}
+
+// Each condition changes parts of any kind, and has its own choice of test points, with repeats.
+fn add_conditions(listed: Design, seed: u64) -> Design {
+  var rng = random.new(seed), circuit = Design { ..listed, test_points: [] }
+  for condition in 0..=rng.below(3) {
+    var own = copy listed, values = Map<Size, F64>()
+    for _ in 0..rng.below(3) {
+      index = rng.below(own.parts.size)
+      edit part = own.parts[index]
+      is_source = part.kind is :voltage_source | :current_source
+      part.value *= [0.01, 0.5, 0.95, 1.1, 2.0, -1.0, 0.0][rng.below(if is_source { 7 } else { 5 })]
+      values[index] = part.value
+    }
+
+    circuit.conditions.push(Condition { name: "c{condition}", values })
+    for _ in 0..=rng.below(3) {
+      points = with_limits(own, () => 0.4 * 0.05.pow(rng.float())).test_points
+      point = points[rng.below(points.size)]
+      (low, high) = (point.low - 1e-4, point.high + 1e-4)
+      circuit.test_points.push(TestPoint { ..point, low, high, condition })
+    }
+  }
+
+  // One that applies in all conditions has to span their limits.
+  if rng.below(2) == 0 {
+    var wide = TestPoint { ..circuit.test_points[0], condition: none }
+    for point in circuit.test_points.filter(other => other.node == wide.node) {
+      wide = TestPoint { ..wide, low: min(wide.low, point.low), high: max(wide.high, point.high) }
+    }
+
+    circuit.test_points[0] = wide
+  }
+
+  rng.shuffle(edit circuit.test_points)
+  circuit
+}
+
 // A test of harsh circuits tries a run of seeds, since only a few of them strain any one term.
 pub fn seeds_from(first: u64, count: Size) -> List<u64> {
   List.filled_by(count, step => first *% u64(count) +% u64(step))
@@ -180,7 +221,7 @@ pub fn voltages(rig: Bench, temperature: Size, mix: Mix, lot: Lot) -> List<F64> 
 pub fn depths(rig: Bench, mix: Mix, lot: Lot) -> List<F64> {
   point = rig.circuit.test_points[0]
   var deepest = List.filled(lot.size, -F64.infinity())
-  for temperature in 0..rig.climates.size {
+  for temperature in 0..rig.corners.size {
     for index, volts in voltages(rig, temperature, mix, lot) {
       deepest[index] = max(deepest[index], max(point.low - volts, volts - point.high))
     }

@@ -53,6 +53,22 @@ test "and those of harsh ones" (first: u64) {
   for seed in samples.seeds_from(first, 4) { _ = wander(samples.harsh(seed), seed, 8) }
 }
 
+fn wander_in_conditions(seed: u64) -> List<Size?> {
+  samples.with_conditions(seed).flat_map(circuit => wander(circuit, seed, 8))
+}
+
+test "and those in several conditions" (seed: u64) {
+  set_time_limit(120s)
+  _ = wander_in_conditions(seed)
+}
+
+test "that test has many good mixes that lose copies, and many bad ones" {
+  set_time_limit(120s)
+  counts = samples.seeds_from(0, 30).flat_map(seed => wander_in_conditions(seed))
+  expect counts.count(counted => counted is none) >= 30
+  expect counts.count(counted => counted is some(losses) and losses > 0) >= 15
+}
+
 test "a scout gives up rather than hold too many voltages" {
   rig = Bench(parser.parse(samples.sensor_bias))
   var counter = Scout.of(rig, Lot { seed: 1, first: 0, size: 300 }, Allowance { losses: 40 })

@@ -94,6 +94,15 @@ test "the proposals are the plain search's" (seed: u64) {
   expect propose(rig, few, listed) == plain_search.propose(rig, few, listed)
 }
 
+test "they are in several conditions too" (seed: u64) {
+  set_time_limit(120s)
+  for circuit in samples.with_conditions(seed) {
+    (rig, few) = (Bench(circuit), Lot { seed, first: 5, size: 64 })
+    listed = rig.run(circuit.listed_mix(), few).overall
+    expect propose(rig, few, listed) == plain_search.propose(rig, few, listed)
+  }
+}
+
 test "they are also when a test point at its limit leaves the search with no scout" {
   rig = divider(["1%", "1%", "1%"], "4.84 5.16")
   expect scout.Scout.of(rig, lot, Allowance { losses: 0 }) is none

@@ -13,7 +13,7 @@ pub const lanes = 16
 
 type Row = [F32; lanes]
 
-// Voltages at one temperature, less the nominal one.
+// Voltages in one season, less the nominal one.
 pub data Reading { volts: Row, error: Row }
 
 // A copy, by its position in the lot, whose voltage is at least `depth` beyond a limit.

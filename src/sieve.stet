@@ -16,14 +16,14 @@ type Row = [F32; lanes]
 const neglected_shares = [F32(0.3), 0.02]
 
 pub type Sieve {
-  // The temperatures at which any copy could break a limit.
+  // The seasons in which any copy could break a limit.
   pub readonly seasons: List<Size>,
   passes: List<Pass>,
 }
 
 data Pass { parts: List<Size>, limits: List<Limit> }
 
-// One limit at one temperature, which is `room` volts from the nominal voltage.
+// One limit in one season, which is `room` volts from the nominal voltage.
 data Limit { room: F32, pushes: List<Push> }
 
 // Which sign of a draw moves the voltage toward the limit: 0 for plus, and 1 for minus.

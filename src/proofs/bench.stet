@@ -4,19 +4,21 @@ part of bench
 proof fn verdicts_are_plain(
   rig: Bench,
   verdicts: [Verdict],
-  temperature: Int,
+  corner_index: Int,
   mix: [GradeId],
   keys: [CopyKey],
 ) {
-  require rig.are_verdicts(verdicts, temperature, mix, keys), rig.bounds_hold_for(mix, keys)
+  require rig.are_verdicts(verdicts, corner_index, mix, keys), rig.bounds_hold_for(mix, keys)
   require every key in keys { not rig.may_differ_on(mix, key) }
 
-  spec setting = rig.climates[temperature]
-  claim every index, key in keys { verdicts[index] == rig.plain_verdict(setting, mix, key) } by {
-    problem = rig.problem(setting, mix, key)
+  spec place = rig.corners[corner_index]
+  claim every index, key in keys { verdicts[index] == rig.plain_verdict(place, mix, key) } by {
+    problem = rig.problem(place, mix, key)
     if rig.solver is :vector { model.methods_agree(problem, rig.steps) }
     if rig.guide is some(guide) and problem.outcome(:matrix) is :solved(voltages) {
-      quick.calls_are_right(guide, mix, keys, temperature, index, rig.circuit.test_points, voltages)
+      quick.calls_are_right(
+        guide, mix, keys, corner_index, index, place.circuit.test_points, voltages,
+      )
     }
   }
 }
@@ -26,29 +28,28 @@ proof fn piece_is_counted(
   mix: [GradeId],
   piece: Lot,
   keys: List<CopyKey>,
-  by_temperature: [List<Verdict>],
+  by_corner: [List<Verdict>],
   overall: [Verdict],
   counts: Counts,
 ) {
   require rig.is_as_tested(mix, piece), keys == piece.copies(), keys.size <= 1 << 48
-  require by_temperature.size == rig.climates.size, counts.by_temperature.size == rig.climates.size
-  require every index, verdicts in by_temperature {
-    rig.are_verdicts(verdicts, index, mix, keys) and counts.by_temperature[index].counts(verdicts)
+  require by_corner.size == rig.corners.size, counts.by_corner.size == rig.corners.size
+  require every index, verdicts in by_corner {
+    rig.are_verdicts(verdicts, index, mix, keys) and counts.by_corner[index].counts(verdicts)
   }
 
   require overall.size == keys.size, counts.overall.counts(overall)
   require every index in 0..keys.size {
-    (overall[index] is :passed) == (every verdicts in by_temperature { verdicts[index] is :passed })
-      and (overall[index] is :failed)
-        == any verdicts in by_temperature { verdicts[index] is :failed }
+    (overall[index] is :passed) == (every verdicts in by_corner { verdicts[index] is :passed })
+      and (overall[index] is :failed) == any verdicts in by_corner { verdicts[index] is :failed }
   }
 
   claim rig.are_plain_counts(counts, mix, piece)
 
-  prove every index, setting in rig.climates {
-    by_temperature[index] == keys.map(key => rig.plain_verdict(setting, mix, key))
+  prove every index, place in rig.corners {
+    by_corner[index] == keys.map(key => rig.plain_verdict(place, mix, key))
   } by {
-    verdicts_are_plain(rig, by_temperature[index], index, mix, keys)
+    verdicts_are_plain(rig, by_corner[index], index, mix, keys)
   }
 
   prove every index, key in keys { overall[index] == rig.overall_verdict(mix, key) }
@@ -64,16 +65,16 @@ proof fn pieces_are_as_tested(rig: Bench, mix: [GradeId], lot: Lot, piece: Lot) 
 }
 
 proof fn none_are_counted(rig: Bench, counts: Counts, mix: [GradeId], lot: Lot) {
-  require counts.cover(0), counts.by_temperature.size == rig.climates.size
+  require counts.cover(0), counts.by_corner.size == rig.corners.size
   claim rig.are_plain_counts(counts, mix, Lot { ..lot, size: 0 })
 }
 
 spec fn Counts.is_sum_of(self, first: Counts, second: Counts) -> Bool {
-  @by_temperature.size == first.by_temperature.size
-    and @by_temperature.size == second.by_temperature.size
+  @by_corner.size == first.by_corner.size
+    and @by_corner.size == second.by_corner.size
     and is_sum(@overall, first.overall, second.overall)
-    and every index, sum in @by_temperature {
-      is_sum(sum, first.by_temperature[index], second.by_temperature[index])
+    and every index, sum in @by_corner {
+      is_sum(sum, first.by_corner[index], second.by_corner[index])
     }
 }
 

@@ -2,7 +2,7 @@
 // close they are to the true ones.
 part of quick
 
-// The batch for this row of copies, once it has been solved at this many temperatures.
+// The batch for this row of copies, once it has been solved in this many seasons.
 spec fn replayed(
   guide: Recipe,
   mix: [GradeId],
