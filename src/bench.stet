@@ -12,6 +12,7 @@ import ./plain
 import ./plan { Plan }
 import ./quick
 import ./recipe { Recipe }
+import ./scope { Scope }
 import ./tally { Tally, Verdict }
 import ./variation { CopyKey, Lot, Spread }
 import ./vector
@@ -73,12 +74,13 @@ fn useful_recipe(circuit: Design, wiring: Network, steps: Plan, corners: [Corner
   if sample.flatten().all(verdict => verdict is :unsolved) { none } else { guide }
 }
 
-// In `overall`, a copy has passed only if it passed in every corner.
-pub data Counts { by_corner: List<Tally>, overall: Tally }
+// A tally for each of `scope.rows`, and one for everywhere. In each, a copy has passed only if it
+// passed in every corner that's covered.
+pub data Counts { rows: List<Tally>, overall: Tally }
 
 // Says that each tally counts `built` copies.
 pub spec fn Counts.cover(self, built: Int) -> Bool {
-  @overall.built == built and every counted in @by_corner { counted.built == built }
+  @overall.built == built and every counted in @rows { counted.built == built }
 }
 
 pub fn Bench.run(self, mix: [GradeId], lot: Lot) -> Counts {
@@ -103,10 +105,10 @@ pub fn Bench.run_and_inspect<T: Owned + Copy>(
     (counts, inspect(failed))
   })
 
-  var total = Counts { by_corner: List.filled(@corners.size, Tally()), overall: Tally() }
+  var total = Counts { rows: scope.rows(@circuit).map(_ => Tally()), overall: Tally() }
   proof none_are_counted(self, total, mix, lot)
   for done, (counts, _) in results {
-    invariant total.by_corner.size == @corners.size
+    invariant total.rows.size == scope.row_count(@circuit)
     invariant total.cover(pieces[..done].sum(piece => piece.size))
     invariant if @is_as_tested(mix, lot) {
       @are_plain_counts(total, mix, Lot { ..lot, size: total.overall.built })
@@ -139,14 +141,12 @@ fn Bench.run_piece(self, mix: [GradeId], piece: Lot) -> (Counts, List<CopyKey>) 
 
   keys = piece.keys()
   by_corner = @verdicts(mix, keys)
-  overall = combine(by_corner, piece.size)
-  counts = Counts {
-    by_corner: by_corner.map(verdicts => Tally.of(verdicts)),
-    overall: Tally.of(overall),
-  }
+  by_row = scope.rows(@circuit).map(row => @combine(by_corner, row, piece.size))
+  overall = @combine(by_corner, scope.everywhere, piece.size)
+  counts = Counts { rows: by_row.map(verdicts => Tally.of(verdicts)), overall: Tally.of(overall) }
 
   proof if @is_as_tested(mix, piece) {
-    piece_is_counted(self, mix, piece, keys, by_corner, overall, counts)
+    piece_is_counted(self, mix, piece, keys, by_corner, by_row, overall, counts)
   }
 
   (counts, tally.positions_of(:failed, overall).map(index => keys[index]))
@@ -154,7 +154,7 @@ fn Bench.run_piece(self, mix: [GradeId], piece: Lot) -> (Counts, List<CopyKey>) 
 
 // Returns each copy's verdict over all corners.
 pub fn Bench.overall_verdicts(self, mix: [GradeId], keys: [CopyKey]) -> List<Verdict> {
-  combine(@verdicts(mix, keys), keys.size)
+  @combine(@verdicts(mix, keys), scope.everywhere, keys.size)
 }
 
 // For each corner, returns a verdict on each copy.
@@ -230,33 +230,27 @@ pub fn Bench.probe(
   })
 }
 
-fn combine(by_corner: [List<Verdict>], copies: Size) -> List<Verdict> {
-  require every verdicts in by_corner { verdicts.size == copies }
-  claim result.size == copies
-  claim every index in 0..copies {
-    (result[index] is :passed) == every verdicts in by_corner { verdicts[index] is :passed }
+// Returns each copy's verdict over the corners that a row covers.
+fn Bench.combine(self, by_corner: [List<Verdict>], row: Scope, copies: Size) -> List<Verdict> {
+  proved require by_corner.size == @corners.size
+  proved require every verdicts in by_corner { verdicts.size == copies }
+  claim result.size == copies and @are_combined(result, by_corner, row)
+
+  var combined = List.filled(copies, Verdict.passed)
+  for at in row.corners(@circuit) {
+    verdicts = by_corner[at]
+    combined = List.filled_by(copies, index => tally.both(combined[index], verdicts[index]))
   }
 
-  claim every index in 0..copies {
-    (result[index] is :failed) == any verdicts in by_corner { verdicts[index] is :failed }
-  }
-
-  var overall = List.filled(copies, Verdict.passed)
-  for verdicts in by_corner {
-    overall = List.filled_by(copies, index => tally.both(overall[index], verdicts[index]))
-  }
-
-  overall
+  combined
 }
 
 fn Counts.plus(self, other: Counts) -> Counts {
-  require other.by_corner.size == @by_corner.size
+  require other.rows.size == @rows.size
   claim result.is_sum_of(self, other)
 
   Counts {
-    by_corner: List.filled_by(@by_corner.size, index => {
-      @by_corner[index].plus(other.by_corner[index])
-    }),
+    rows: List.filled_by(@rows.size, index => { @rows[index].plus(other.rows[index]) }),
     overall: @overall.plus(other.overall),
   }
 }

@@ -20,9 +20,9 @@ test "the counts are those of a textbook solver" {
   })
 
   counts = Bench(circuit).run(circuit.listed_mix(), lot)
-  expect counts.by_corner == [0, 1].map(at => tally_of(passes.map(row => row[at])))
+  expect counts.rows == [0, 1].map(at => tally_of(passes.map(row => row[at])))
   expect counts.overall == tally_of(passes.map(row => not row.has(false)))
-  expect counts.by_corner.all(counted => 0 < counts.overall.passed < counted.passed)
+  expect counts.rows.all(counted => 0 < counts.overall.passed < counted.passed)
 }
 
 test "an unsolved copy doesn't pass, though its test point is within limits" {
@@ -32,7 +32,7 @@ test "an unsolved copy doesn't pass, though its test point is within limits" {
   supplies = lot.keys().map(key => source.value(key))
   million_amperes = 0.02569258 * (1e6 / 1e-14).ln()
 
-  counted = Bench(circuit).run(circuit.listed_mix(), lot).by_corner[0]
+  counted = Bench(circuit).run(circuit.listed_mix(), lot).rows[0]
   expect counted.failed == supplies.count(volts => volts < 1.0)
   expect counted.unsolved == supplies.count(volts => volts > million_amperes)
   expect counted.built == 100 and counted.failed > 0 and counted.unsolved > 0
@@ -47,6 +47,62 @@ test "a lot of several pieces has the counts of one large piece" {
   (rig, mix) = (Bench(circuit), circuit.listed_mix())
   lot = Lot { seed: 1, first: 9, size: 2100 }
   expect rig.run(mix, lot) == rig.run_piece(mix, lot).0
+}
+
+// Writes a condition's values in, without `Design.under`.
+fn design_of_its_own(circuit: Design, condition: Size) -> Design {
+  var own = Design { ..circuit, conditions: [] }
+  for part, value in circuit.conditions[condition].values { own.parts[part].value = value }
+  own.test_points.retain(point => (point.condition else condition) == condition)
+  for edit point in own.test_points { point.condition = none }
+  own
+}
+
+test "each condition has the counts that it gets as a design of its own" (
+  seed: u64,
+  solver: Solver,
+) {
+  lot = Lot { seed, first: 3, size: 12 }
+  for circuit in samples.with_conditions(seed) {
+    mix = samples.any_mix(circuit, seed)
+    counts = Bench(circuit, solver).run(mix, lot)
+    for condition in 0..circuit.conditions.size {
+      alone = Bench(design_of_its_own(circuit, condition), :plain).run(mix, lot)
+      expect counts.rows.chunk(condition, alone.rows.size + 1) == alone.rows + [alone.overall]
+    }
+  }
+}
+
+test "over all conditions, one failure fails a copy, and otherwise one unsolved corner loses it" {
+  var circuit = parser.parse(samples.overdriven)
+  for volts in [1.15, 0.95, 1.3].first_items(each(1..=3)) {
+    circuit.conditions.push(design.Condition {
+      name: "{volts}",
+      values: Map.of_pairs([(0, volts)]),
+    })
+  }
+
+  (mix, lot) = (circuit.listed_mix(), Lot { seed: 1, first: 0, size: 30 })
+  alone = List.filled_by(circuit.conditions.size, condition => {
+    Bench(design_of_its_own(circuit, condition)).verdicts(mix, lot.keys())
+  })
+
+  counts = Bench(circuit).run(mix, lot)
+  expect counts.rows.last_items(2) == [0, 1].map(at => tally_of_worst(alone.map(own => own[at])))
+  expect counts.overall == tally_of_worst(alone.flatten())
+}
+
+fn tally_of_worst(trials: [List<Verdict>]) -> Tally {
+  Tally.of(List.filled_by(trials[0].size, index => {
+    seen = trials.map(verdicts => verdicts[index])
+    if seen.has(:failed) {
+      Verdict.failed
+    } else if seen.has(:unsolved) {
+      :unsolved
+    } else {
+      :passed
+    }
+  }))
 }
 
 fn expect_full_verdicts(circuit: Design, seed: u64) {

@@ -423,7 +423,7 @@ test "the table shows each count under its heading, and the share that passed" (
   counts = rig.run(rig.circuit.listed_mix(), lot)
 
   expect printed_row(text, "Temperature") == "Temperature Built Passed Failed Unsolved Yield"
-  for index, counted in counts.by_corner + [counts.overall] {
+  for index, counted in counts.rows + [counts.overall] {
     label = ["25 C", "85 C", "all"][index]
     expect printed_row(text, label)
       == "{label} 10 {counted.passed} {counted.failed} {counted.unsolved} {10 * counted.passed}.000%"

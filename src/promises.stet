@@ -3,7 +3,7 @@ part of bench
 
 // All that's claimed of a trial's counts.
 pub spec fn Bench.has_counted(self, counts: Counts, mix: [GradeId], lot: Lot) -> Bool {
-  counts.by_corner.size == @corners.size
+  counts.rows.size == scope.row_count(@circuit)
     and counts.cover(lot.size)
     and (not @is_as_tested(mix, lot) or @are_plain_counts(counts, mix, lot))
 }
@@ -11,10 +11,12 @@ pub spec fn Bench.has_counted(self, counts: Counts, mix: [GradeId], lot: Lot) ->
 // Says that each tally counts the plain solver's verdicts on the copies in the lot.
 pub spec fn Bench.are_plain_counts(self, counts: Counts, mix: [GradeId], lot: Lot) -> Bool {
   opaque
-  counts.by_corner.size == @corners.size
-    and counts.overall.counts(lot.copies().map(key => @overall_verdict(mix, key)))
-    and every index, place in @corners {
-      counts.by_corner[index].counts(lot.copies().map(key => @plain_verdict(place, mix, key)))
+  counts.rows.size == scope.row_count(@circuit)
+    and counts.overall.counts(lot.copies().map(key => @verdict_over(scope.everywhere, mix, key)))
+    and every index, counted in counts.rows {
+      counted.counts(
+        lot.copies().map(key => @verdict_over(scope.row_at(@circuit, index), mix, key))
+      )
     }
 }
 
@@ -31,14 +33,37 @@ pub proof fn plain_counts_take_nothing_for_granted(rig: Bench, mix: [GradeId], l
   claim rig.is_as_tested(mix, lot)
 }
 
-// A copy has to pass in every corner, and one failure settles it.
-spec fn Bench.overall_verdict(self, mix: [GradeId], key: CopyKey) -> Verdict {
+// A copy has to pass in every corner that the row covers, and one failure settles it.
+spec fn Bench.verdict_over(self, row: Scope, mix: [GradeId], key: CopyKey) -> Verdict {
   opaque
-  if any place in @corners { @plain_verdict(place, mix, key) is :failed } { return :failed }
-  if every place in @corners { @plain_verdict(place, mix, key) is :passed } {
-    :passed
-  } else {
-    :unsolved
+  has_failed = any at, place in @corners {
+    row.covers(@circuit, at) and @plain_verdict(place, mix, key) is :failed
+  }
+
+  has_passed = every at, place in @corners {
+    not row.covers(@circuit, at) or @plain_verdict(place, mix, key) is :passed
+  }
+
+  if has_failed { :failed } else if has_passed { :passed } else { :unsolved }
+}
+
+// The same rule, for the verdicts that were found in each corner.
+spec fn Bench.are_combined(
+  self,
+  combined: [Verdict],
+  by_corner: [List<Verdict>],
+  row: Scope,
+) -> Bool {
+  every index, verdict in combined {
+    has_failed = any at, verdicts in by_corner {
+      row.covers(@circuit, at) and verdicts.get(index) == Verdict.failed
+    }
+
+    has_passed = every at, verdicts in by_corner {
+      not row.covers(@circuit, at) or verdicts.get(index) == Verdict.passed
+    }
+
+    (verdict is :failed) == has_failed and (verdict is :passed) == has_passed
   }
 }
 

@@ -4,6 +4,7 @@ import ./advice { Advice, Trial }
 import ./bench { Bench, Counts }
 import ./blame { Blame }
 import ./design { Design, Money }
+import ./scope { Scope }
 import ./tally { Tally, Target }
 
 // Each test point's limits, beside its voltage when every part is exact.
@@ -100,43 +101,79 @@ pub fn yield_section(title: Str, circuit: Design, counts: Counts) -> Text {
 }
 
 fn yield_rows(circuit: Design, counts: Counts) -> List<List<Text>> {
-  claim result.size == counts.by_corner.size + 2
-  claim result[0] == ["Temperature", "Built", "Passed", "Failed", "Unsolved", "Yield"]
-  claim is_row(result[result.size - 1], "all", counts.overall)
-  claim every index, counted in counts.by_corner {
-    circuit.temperatures.get(index) is some(celsius)
-      and is_row(result[index + 1], degrees(celsius), counted)
+  spec headings = ["Condition", "Temperature", "Built", "Passed", "Failed", "Unsolved", "Yield"]
+  claim result.size == counts.rows.size + 2
+  claim result[0] == headings[Int(circuit.conditions.is_empty())..]
+  claim is_row(result[result.size - 1], circuit, "all", "all", counts.overall)
+  claim every index, counted in counts.rows {
+    row = scope.row_at(circuit, index)
+    is_row(
+      result[index + 1],
+      circuit,
+      condition_label(circuit, row),
+      temperature_label(circuit, row),
+      counted,
+    )
   }
 
-  var rows: List<List<Text>> = [["Temperature", "Built", "Passed", "Failed", "Unsolved", "Yield"]]
-  for index, counted in counts.by_corner {
-    rows.push(yield_row(degrees(circuit.temperatures[index]), counted))
+  var rows: List<List<Text>> = [
+    under(circuit, "Condition", ["Temperature", "Built", "Passed", "Failed", "Unsolved", "Yield"]),
+  ]
+  for index, counted in counts.rows {
+    rows.push(yield_row(circuit, scope.row_at(circuit, index), counted))
   }
 
-  rows.push(yield_row("all", counts.overall))
+  rows.push(yield_row(circuit, scope.everywhere, counts.overall))
   rows
 }
 
-spec fn is_row(cells: [Text], label: [u8], counted: Tally) -> Bool {
-  cells.size == 6
-    and cells[0] == label
-    and cells[1] == signed_decimal(counted.built)
-    and cells[2] == signed_decimal(counted.passed)
-    and cells[3] == signed_decimal(counted.failed)
-    and cells[4] == signed_decimal(counted.unsolved)
+spec fn is_row(
+  cells: [Text],
+  circuit: Design,
+  condition: [u8],
+  temperature: [u8],
+  counted: Tally,
+) -> Bool {
+  first = if circuit.conditions.is_empty() { 0 } else { 1 }
+  cells.size == first + 6
+    and (first == 0 or cells[0] == condition)
+    and cells[first] == temperature
+    and cells[first + 1] == signed_decimal(counted.built)
+    and cells[first + 2] == signed_decimal(counted.passed)
+    and cells[first + 3] == signed_decimal(counted.failed)
+    and cells[first + 4] == signed_decimal(counted.unsolved)
 }
 
-fn yield_row(label: Str, counted: Tally) -> List<Text> {
-  claim is_row(result, label, counted)
+fn yield_row(circuit: Design, row: Scope, counted: Tally) -> List<Text> {
+  claim is_row(
+    result,
+    circuit,
+    condition_label(circuit, row),
+    temperature_label(circuit, row),
+    counted,
+  )
 
-  [
-    label,
+  under(circuit, condition_label(circuit, row), [
+    temperature_label(circuit, row),
     "{counted.built}",
     "{counted.passed}",
     "{counted.failed}",
     "{counted.unsolved}",
     share(counted.passed, counted.built),
-  ]
+  ])
+}
+
+fn condition_label(circuit: Design, row: Scope) -> Text {
+  if row.condition is some(at) { circuit.conditions[at].name } else { "all" }
+}
+
+fn temperature_label(circuit: Design, row: Scope) -> Text {
+  if row.temperature is some(at) { degrees(circuit.temperatures[at]) } else { "all" }
+}
+
+// Adds the column for conditions, if the design has any.
+fn under(circuit: Design, label: Str, take cells: List<Text>) -> List<Text> {
+  if circuit.conditions.is_empty() { cells } else { [label] + cells }
 }
 
 // This rounds down, so that a yield never looks as if it meets a target that it misses.

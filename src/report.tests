@@ -8,7 +8,7 @@ fn trial_of(grade: Size, verdicts: [Verdict]) -> Trial {
   Trial {
     mix: [grade],
     lot: Lot { seed: 1, first: 4, size: 4 },
-    counts: Counts { by_corner: [counted], overall: counted },
+    counts: Counts { rows: [counted], overall: counted },
   }
 }
 

@@ -23,27 +23,47 @@ proof fn verdicts_are_plain(
   }
 }
 
+proof fn row_is_plain(
+  rig: Bench,
+  mix: [GradeId],
+  keys: [CopyKey],
+  by_corner: [List<Verdict>],
+  row: Scope,
+  combined: [Verdict],
+) {
+  require by_corner.size == rig.corners.size, combined.size == keys.size
+  require every index, place in rig.corners {
+    by_corner[index] == keys.map(key => rig.plain_verdict(place, mix, key))
+  }
+
+  require rig.are_combined(combined, by_corner, row)
+  claim combined == keys.map(key => rig.verdict_over(row, mix, key))
+
+  prove every index, key in keys { combined[index] == rig.verdict_over(row, mix, key) }
+}
+
 proof fn piece_is_counted(
   rig: Bench,
   mix: [GradeId],
   piece: Lot,
   keys: List<CopyKey>,
   by_corner: [List<Verdict>],
+  by_row: [List<Verdict>],
   overall: [Verdict],
   counts: Counts,
 ) {
   require rig.is_as_tested(mix, piece), keys == piece.copies(), keys.size <= 1 << 48
-  require by_corner.size == rig.corners.size, counts.by_corner.size == rig.corners.size
-  require every index, verdicts in by_corner {
-    rig.are_verdicts(verdicts, index, mix, keys) and counts.by_corner[index].counts(verdicts)
+  require by_corner.size == rig.corners.size
+  require every index, verdicts in by_corner { rig.are_verdicts(verdicts, index, mix, keys) }
+  require by_row.size == scope.row_count(rig.circuit), counts.rows.size == by_row.size
+  require every index, verdicts in by_row {
+    verdicts.size == keys.size
+      and rig.are_combined(verdicts, by_corner, scope.row_at(rig.circuit, index))
+      and counts.rows[index].counts(verdicts)
   }
 
   require overall.size == keys.size, counts.overall.counts(overall)
-  require every index in 0..keys.size {
-    (overall[index] is :passed) == (every verdicts in by_corner { verdicts[index] is :passed })
-      and (overall[index] is :failed) == any verdicts in by_corner { verdicts[index] is :failed }
-  }
-
+  require rig.are_combined(overall, by_corner, scope.everywhere)
   claim rig.are_plain_counts(counts, mix, piece)
 
   prove every index, place in rig.corners {
@@ -52,7 +72,12 @@ proof fn piece_is_counted(
     verdicts_are_plain(rig, by_corner[index], index, mix, keys)
   }
 
-  prove every index, key in keys { overall[index] == rig.overall_verdict(mix, key) }
+  row_is_plain(rig, mix, keys, by_corner, scope.everywhere, overall)
+  prove every index, verdicts in by_row {
+    verdicts == keys.map(key => rig.verdict_over(scope.row_at(rig.circuit, index), mix, key))
+  } by {
+    row_is_plain(rig, mix, keys, by_corner, scope.row_at(rig.circuit, index), verdicts)
+  }
 }
 
 proof fn pieces_are_as_tested(rig: Bench, mix: [GradeId], lot: Lot, piece: Lot) {
@@ -65,17 +90,15 @@ proof fn pieces_are_as_tested(rig: Bench, mix: [GradeId], lot: Lot, piece: Lot) 
 }
 
 proof fn none_are_counted(rig: Bench, counts: Counts, mix: [GradeId], lot: Lot) {
-  require counts.cover(0), counts.by_corner.size == rig.corners.size
+  require counts.cover(0), counts.rows.size == scope.row_count(rig.circuit)
   claim rig.are_plain_counts(counts, mix, Lot { ..lot, size: 0 })
 }
 
 spec fn Counts.is_sum_of(self, first: Counts, second: Counts) -> Bool {
-  @by_corner.size == first.by_corner.size
-    and @by_corner.size == second.by_corner.size
+  @rows.size == first.rows.size
+    and @rows.size == second.rows.size
     and is_sum(@overall, first.overall, second.overall)
-    and every index, sum in @by_corner {
-      is_sum(sum, first.by_corner[index], second.by_corner[index])
-    }
+    and every index, sum in @rows { is_sum(sum, first.rows[index], second.rows[index]) }
 }
 
 spec fn is_sum(sum: Tally, first: Tally, second: Tally) -> Bool {

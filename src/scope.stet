@@ -1,0 +1,57 @@
+// What each row of a yield table covers.
+import ./design { Design }
+
+// Positions among a design's conditions and its temperatures. Either is none to cover them all.
+pub data Scope { condition: Size?, temperature: Size? }
+
+pub const everywhere = Scope { condition: none, temperature: none }
+
+// The rows that come before the one for `everywhere`. A table has each temperature and then all of
+// them, under each condition and then under all of them.
+pub fn rows(circuit: Design) -> List<Scope> {
+  claim result.size == row_count(circuit)
+  claim every index, row in result { row == row_at(circuit, index) }
+
+  List.filled_by(
+    circuit.conditions.size * (circuit.temperatures.size + 1) + circuit.temperatures.size,
+    index => row_at(circuit, index),
+  )
+}
+
+pub spec fn row_count(circuit: Design) -> Int {
+  (circuit.conditions.size + 1) * (circuit.temperatures.size + 1) - 1
+}
+
+pub fn row_at(circuit: Design, index: Size) -> Scope {
+  height = circuit.temperatures.size + 1
+  (condition, temperature) = (index / height, index % height)
+  Scope {
+    condition: if condition < circuit.conditions.size { condition } else { none },
+    temperature: if temperature < circuit.temperatures.size { temperature } else { none },
+  }
+}
+
+// Says that it covers the corner at this position on a bench.
+pub spec fn Scope.covers(self, circuit: Design, corner: Int) -> Bool {
+  width = circuit.temperatures.size
+  width > 0
+    and (@condition is none or @condition == corner / width)
+    and (@temperature is none or @temperature == corner % width)
+}
+
+pub fn Scope.corners(self, circuit: Design) -> List<Int> {
+  require if @temperature is some(at) { at < circuit.temperatures.size }
+  claim every corner in result { @covers(circuit, corner) }
+  claim every corner in 0..circuit.variant_count() * circuit.temperatures.size {
+    if @covers(circuit, corner) { result.has(corner) }
+  }
+
+  width = circuit.temperatures.size
+  match (@condition, @temperature) {
+    (some(condition), some(temperature)) => [condition * width + temperature]
+    (some(condition), none) => List.filled_by(width, temperature => condition * width + temperature)
+    (none, some(temperature)) =>
+      List.filled_by(circuit.variant_count(), variant => variant * width + temperature)
+    (none, none) => List.filled_by(circuit.variant_count() * width, corner => corner)
+  }
+}
