@@ -3,31 +3,33 @@ import unicode
 import ./advice { Advice, Trial }
 import ./bench { Bench, Counts }
 import ./blame { Blame }
-import ./design { Design, Money }
+import ./climate { Climate }
+import ./design { Design, Money, TestPoint }
 import ./scope { Scope }
 import ./tally { Tally, Target }
 
 // Each test point's limits, beside its voltage when every part is exact.
 pub fn test_points(rig: Bench) -> Text {
-  var rows: List<List<Text>> = [["Test point", "Low", "High"]]
-  rows[0].append(rig.circuit.temperatures.map(celsius => degrees(celsius)))
-  for point in rig.circuit.test_points {
-    var row: List<Text> = [rig.circuit.nodes[point.node], "{point.low}", "{point.high}"]
-    for place in rig.corners {
-      voltages = place.setting.nominal else {
-        row.push("unsolved")
-        continue
-      }
-
-      volts = voltages[point.node]
-      warning = if point.allows(volts) { "" } else { "outside: " }
-      row.push(warning + volts.round_to(4).to_fixed(4))
+  circuit = rig.circuit
+  var rows: List<List<Text>> = [under(circuit, "Condition", ["Test point", "Low", "High"])]
+  rows[0].append(circuit.temperatures.map(celsius => degrees(celsius)))
+  for variant in 0..circuit.variant_count() {
+    corners = rig.corners.chunk(variant, circuit.temperatures.size)
+    for point in corners[0].circuit.test_points {
+      var row: List<Text> = [circuit.nodes[point.node], "{point.low}", "{point.high}"]
+      if circuit.conditions.get(variant) is some(condition) { row.insert(0, condition.name) }
+      rows.push(row + corners.map(place => nominal_volts(point, place.setting)))
     }
-
-    rows.push(row)
   }
 
   "Volts with exact parts\n" + columns(rows)
+}
+
+fn nominal_volts(point: TestPoint, setting: Climate) -> Text {
+  voltages = setting.nominal else return "unsolved"
+  volts = voltages[point.node]
+  warning = if point.allows(volts) { "" } else { "outside: " }
+  warning + volts.round_to(4).to_fixed(4)
 }
 
 pub fn listed_yield(circuit: Design, counts: Counts) -> Text {

@@ -1,3 +1,4 @@
+import ./design { Condition }
 import ./samples
 import ./tally { Verdict }
 import ./variation { Lot }
@@ -29,6 +30,18 @@ test "each rejected mix is shown with its own cost, and the share that passed" {
       Rejected a mix that costs 0.5: only 25.000% of fresh copies passed.
       Rejected a mix that costs 1.25: only 75.000% of fresh copies passed.
       None was found that meets the target.
+
+    """
+}
+
+test "even one condition gets a column in the table of volts, with its own voltages" {
+  var circuit = samples.of_parts(["voltage V1 out 0 5", "point out 4.75 5.25"])
+  circuit.conditions = [Condition { name: "low", values: Map.of_pairs([(0, 4.5)]) }]
+  expect test_points(Bench(circuit)) == """
+    Volts with exact parts
+      Condition  Test point   Low  High             25 C
+      low               gnd     0     0           0.0000
+      low               out  4.75  5.25  outside: 4.5000
 
     """
 }
