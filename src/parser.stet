@@ -1,5 +1,7 @@
 // Reads the text of a design. README.md describes the format.
-import ./design { Design, DiodeModel, Grade, GradeId, Kind, Money, Node, Part, Price, TestPoint }
+import ./design {
+  Condition, Design, DiodeModel, Grade, GradeId, Kind, Money, Node, Part, Price, TestPoint,
+}
 import ./quantity
 import ./tally { Percent, Target }
 
@@ -18,7 +20,8 @@ table Keyword  | usage: Str {
   diode        | "diode NAME ANODE CATHODE AMPS [emission=N] [gap=VOLTS] [grade=NAME]"
   voltage      | "voltage NAME PLUS MINUS VOLTS [grade=NAME]"
   current      | "current NAME FROM TO AMPS [grade=NAME]"
-  point        | "point NODE LOW HIGH"
+  point        | "point NODE LOW HIGH [when=NAME]"
+  condition    | "condition NAME [PART=VALUE...]"
 }
 
 const silicon = DiodeModel { emission: 1.0, band_gap: 1.11 }
@@ -26,7 +29,7 @@ const silicon = DiodeModel { emission: 1.0, band_gap: 1.11 }
 // A keyword, then plain words, and options that are written as `key=value`.
 type Line { number: Int, keyword: Keyword, words: List<Text>, options: Map<Text, Text> }
 
-// Grades are read before parts, and parts before test points, so lines may come in any order.
+// It reads grades, then parts, then conditions, then test points, so lines may come in any order.
 pub fn parse(text: Str) -> Design {
   lines = split_lines(text)
   var parsed = Design {
@@ -47,8 +50,17 @@ pub fn parse(text: Str) -> Design {
     if read_kind(line) is some(kind) { add_part(edit parsed, line, kind) }
   }
 
+  condition_lines = lines.filter(line => line.keyword is :condition)
+  for line in condition_lines { parsed.conditions.push(read_condition(line, parsed)) }
+
   for line in lines {
-    if line.keyword is :point { parsed.test_points.push(read_test_point(line, parsed.nodes)) }
+    if line.keyword is :point { parsed.test_points.push(read_test_point(line, parsed)) }
+  }
+
+  for index, condition in parsed.conditions {
+    if not parsed.test_points.any(point => point.applies_in(index)) {
+      fail condition_lines[index].mistake("no test point applies in '{condition.name}'")
+    }
   }
 
   if parsed.test_points.is_empty() { fail missing(:point) }
@@ -71,6 +83,10 @@ fn split_lines(text: Str) -> List<Line> {
       (key, some(value)) = word.cut('=') else {
         line.words.push(word)
         continue
+      }
+
+      if keyword is :condition and line.options.has(key) {
+        fail line.mistake("'{key}' is given a value twice")
       }
 
       if value.is_empty() or line.options.has(key) { fail line.misshapen() }
@@ -145,7 +161,7 @@ fn read_kind(line: Line) -> Kind? {
       emission: line.positive_option("emission") else silicon.emission,
       band_gap: line.positive_option("gap") else silicon.band_gap,
     })
-    :temperatures | :target | :grade | :point => none
+    :temperatures | :target | :grade | :point | :condition => none
   }
 }
 
@@ -156,11 +172,7 @@ fn add_part(edit parsed: Design, line: Line, kind: Kind) {
     fail line.mistake("there's already a part called '{name}'")
   }
 
-  value = line.read_number(amount)
-  if kind is :resistor | :diode(_) and value <= 0.0 {
-    fail line.mistake("the value of {name} has to be above 0")
-  }
-
+  value = line.read_value(name, kind, amount)
   from = add_node(edit parsed, line, first)
   to = add_node(edit parsed, line, second)
   if from == to {
@@ -188,13 +200,39 @@ fn add_node(edit parsed: Design, line: Line, name: Str) -> Node {
   parsed.nodes.size - 1
 }
 
-fn read_test_point(line: Line, nodes: [Text]) -> TestPoint {
-  line.allow_options([])
+fn read_condition(line: Line, parsed: Design) -> Condition {
+  [name] = line.words else fail line.misshapen()
+
+  // The report has rows for `all`.
+  if name == "all" or parsed.conditions.any(condition => condition.name == name) {
+    fail line.mistake("there's already a condition called '{name}'")
+  }
+
+  var values = Map<Size, F64>()
+  for part_name, amount in line.options {
+    index = parsed.parts.find_where(part => part.name == part_name)
+      else fail line.mistake("no part is called '{part_name}'")
+    values[index] = line.read_value(part_name, parsed.parts[index].kind, amount)
+  }
+
+  Condition { name, values }
+}
+
+// Returns none if the line names no condition.
+fn find_condition(line: Line, conditions: [Condition]) -> Size? {
+  name = try line.options.get("when")
+  found = conditions.find_where(condition => condition.name == name)
+    else fail line.mistake("no condition is called '{name}'")
+  found
+}
+
+fn read_test_point(line: Line, parsed: Design) -> TestPoint {
+  line.allow_options(["when"])
   [name, first, second] = line.words else fail line.misshapen()
-  node = find_node(nodes, name) else fail line.mistake("no part is connected to '{name}'")
+  node = find_node(parsed.nodes, name) else fail line.mistake("no part is connected to '{name}'")
   (low, high) = (line.read_number(first), line.read_number(second))
   if low > high { fail line.mistake("the low limit is above the high one") }
-  TestPoint { node, low, high }
+  TestPoint { node, low, high, condition: find_condition(line, parsed.conditions) }
 }
 
 fn Line.allow_options(self, keys: [Str]) {
@@ -206,6 +244,16 @@ fn Line.required(self, key: Str) -> Text { @options.get(key) else fail @misshape
 fn Line.positive_option(self, key: Str) -> F64? {
   value = @read_number(try @options.get(key))
   if value <= 0.0 { fail @mistake("{key} has to be above 0") }
+  value
+}
+
+// A part's value, on its own line or in a condition.
+fn Line.read_value(self, name: Str, kind: Kind, word: Str) -> F64 {
+  value = @read_number(word)
+  if kind is :resistor | :diode(_) and value <= 0.0 {
+    fail @mistake("the value of {name} has to be above 0")
+  }
+
   value
 }
 

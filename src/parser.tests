@@ -64,6 +64,57 @@ test "a wrong line is refused, with its number and the reason" {
   expect parse("{sample}\n{line}") fails Mistake { line_number: 11, message }
 }
 
+test "reads conditions, which may come after the test points that name them" {
+  parsed = parse("""
+    point in 1 2 when=Low
+    condition low V1=-4.5 R1=1M D1=1u I1=0
+    {sample}
+    condition Low
+    """)
+
+  expect parsed.test_points.map(point => point.condition) == [1, none]
+  expect parsed.conditions == [
+    Condition { name: "low", values: Map.of_pairs([(0, -4.5), (1, 1e6), (2, 1e-6), (3, 0.0)]) },
+    Condition { name: "Low", values: Map() },
+  ]
+}
+
+test "a wrong condition is refused, and so is a test point that names one that isn't there" {
+  (line, message) = each(
+    ("condition", "expected {Keyword.condition.usage}"),
+    ("condition V1=5", "expected {Keyword.condition.usage}"),
+    ("condition high V1 5", "expected {Keyword.condition.usage}"),
+    ("condition high V1=", "expected {Keyword.condition.usage}"),
+    ("condition high v1=5", "no part is called 'v1'"),
+    ("condition high V1=5 R1=1k V1=5", "'V1' is given a value twice"),
+    ("condition high R1=0", "the value of R1 has to be above 0"),
+    ("condition high D1=-1n", "the value of D1 has to be above 0"),
+    ("condition high V1=1e-400", "'1e-400' isn't a usable number, such as 3.3 or 4.7k"),
+    ("condition low", "there's already a condition called 'low'"),
+    ("condition all", "there's already a condition called 'all'"),
+    ("point out 1 2 when=Low", "no condition is called 'Low'"),
+    ("point out 1 2 when=all", "no condition is called 'all'"),
+    ("point out 1 2 when=low when=low", "expected {Keyword.point.usage}"),
+  )
+
+  expect parse("{sample}\ncondition low\n{line}") fails Mistake { line_number: 12, message }
+}
+
+test "a test point can't name a condition in a design that has none" {
+  expect parse("{sample}\npoint out 1 2 when=low") fails Mistake {
+    line_number: 11,
+    message: "no condition is called 'low'",
+  }
+}
+
+test "a condition that would check nothing is refused" {
+  text = sample.replace("point out 600m 0.7", each("point out 0 1 when=low", ""))
+  expect parse("{text}\ncondition high\ncondition low") fails Mistake {
+    line_number: 11,
+    message: "no test point applies in 'high'",
+  }
+}
+
 test "the target, the temperatures and a test point are required" {
   keyword = each(Keyword.target, Keyword.temperatures, Keyword.point)
   expect parse(sample.replace("\n{keyword.name}", "\n#")) fails missing(keyword)
