@@ -73,7 +73,7 @@ fn rework(rig: Bench, failed: [CopyKey]) -> Blame {
   Blame { failed: failed.size, cures, uncured: is_cured.count(cured => not cured) }
 }
 
-// A site whose voltage is at least `depth` volts beyond a limit.
+// A site whose weighted voltage is at least `depth` beyond a limit.
 data Breach { site: Size, depth: F32 }
 
 fn deepest_breaches(guide: Recipe, mix: [GradeId], failed: [CopyKey]) -> List<Breach> {
@@ -82,8 +82,9 @@ fn deepest_breaches(guide: Recipe, mix: [GradeId], failed: [CopyKey]) -> List<Br
   for at, season in guide.seasons {
     for point, voltages in quick.voltages(guide, season, mix, failed) {
       (gauge, site) = (season.gauges[point], guide.sway.sites.of_points[at][point])
+      weight = guide.sway.trend(at, site).weight
       for index, volts in voltages {
-        depth = gauge.limits.excess(volts) - gauge.error
+        depth = weight * (gauge.limits.excess(volts) - gauge.error)
         if depth > deepest[index].depth { deepest[index] = Breach { site, depth } }
       }
     }

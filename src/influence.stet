@@ -14,6 +14,10 @@ pub data Trend {
   limits: Window,       // less the nominal voltage
   error: F64,           // More than the full solvers can be off.
   slopes: List<Slope>,  // for each part
+
+  // What one of its volts counts for at its site. Reaches, depths and clearances are in those
+  // units.
+  weight: F32 = 1.0,
 }
 
 pub data Window { low: F32, high: F32 }
@@ -55,7 +59,8 @@ pub type Influence {
   pub readonly trends: List<List<Trend>>,
   pub readonly sites: Sites,
 
-  // For each part, and each site, the most volts for each unit of the fraction it's off by.
+  // For each part, and each site, the most weighted volts for each unit of the fraction it's off
+  // by.
   pub readonly steepest: List<List<F32>>,
 
   // For each site, the least room between its nominal voltage and a limit.
@@ -65,30 +70,55 @@ pub type Influence {
   extremes: List<(F32, F32)>,
 }
 
-pub fn Influence.new(circuit: Design, take by_season: List<List<Trend>>) -> Influence {
+pub fn Influence.new(circuit: Design, take unweighted: List<List<Trend>>) -> Influence {
+  var by_season = unweighted
   grouped = Sites(by_season.map(by_point => by_point.map(trend => trend.node)))
+  rooms = least_rooms(by_season, grouped, 0, by_season.size)
+  for first in 0..by_season.size by circuit.temperatures.size {
+    end = min(first + circuit.temperatures.size, by_season.size)
+    own_rooms = least_rooms(by_season, grouped, first, end)
+    for season in first..end {
+      for point, site in grouped.of_points[season] {
+        by_season[season][point].weight = weight(own_rooms[site], rooms[site])
+      }
+    }
+  }
+
   swing = circuit.widest_swing()
   steepest = List.filled_by(circuit.parts.size, part => {
     stray = F32(circuit.widest_stray(circuit.parts[part], design.room_temperature + swing))
     var most = List.filled(grouped.count, F32(0))
     for season, by_point in by_season {
       for point, site in grouped.of_points[season] {
-        most[site] = max(most[site], by_point[point].slopes[part].steepest(stray))
+        trend = by_point[point]
+        most[site] = max(most[site], trend.weight * trend.slopes[part].steepest(stray))
       }
     }
 
     most
   })
 
+  extremes = circuit.grades.map(grade => (F32(grade.tolerance), F32(grade.drift * swing)))
+  Influence { trends: by_season, sites: grouped, steepest, rooms, extremes }
+}
+
+// For each site, the least room that it has in the seasons from `first` up to `end`.
+fn least_rooms(by_season: [List<Trend>], grouped: Sites, first: Size, end: Size) -> List<F32> {
   var rooms = List.filled(grouped.count, F32.infinity())
-  for season, by_point in by_season {
+  for season in first..end {
     for point, site in grouped.of_points[season] {
-      rooms[site] = min(rooms[site], -by_point[point].limits.excess(0.0))
+      rooms[site] = min(rooms[site], -by_season[season][point].limits.excess(0.0))
     }
   }
 
-  extremes = circuit.grades.map(grade => (F32(grade.tolerance), F32(grade.drift * swing)))
-  Influence { trends: by_season, sites: grouped, steepest, rooms, extremes }
+  rooms
+}
+
+// Weighs a condition so that it has as much room as the tightest one at its site. Otherwise one
+// with large voltages would leave every verdict in doubt in one with small ones. Any positive
+// weight gives the same counts.
+fn weight(room: F32, least_room: F32) -> F32 {
+  if 0.0 < least_room < room { max(least_room / room, 1e-6) } else { 1.0 }
 }
 
 // The season has to have a test point at the site.

@@ -104,3 +104,36 @@ test "no change of mix moves any copy's test point further than its reach" (firs
     }
   }
 }
+
+test "nor does it in any condition, once the voltage is weighted" (seed: u64) {
+  for circuit in samples.with_conditions(seed) {
+    rig = Bench(circuit)
+    guide = rig.guide else continue
+    (before, after) = (circuit.listed_mix(), samples.any_mix(circuit, ~seed))
+    reaches = guide.sway.reaches(guide.sway.regrades(before, after))
+    for season, tested in guide.sway.sites.of_points {
+      for site in tested {
+        trend = guide.sway.trend(season, site)
+        probes = Lot { seed, first: 0, size: 16 }.keys().map(key => (key, trend.node))
+        moved = rig.probe(season, after, probes)
+        for index, volts in rig.probe(season, before, probes) {
+          expect moved[index].is_near(volts, F64(reaches[site] / trend.weight) + trend.error)
+        }
+      }
+    }
+  }
+}
+
+test "a condition with larger voltages, and as much more room, doesn't lengthen a site's reach" {
+  rig = Bench(parser.parse("""
+    temperatures 25
+    target 99%
+    voltage V out 0 1
+    condition small
+    condition large V=1024
+    point out 0.5 1.5 when=small
+    point out 512 1536 when=large
+    """))
+  guide = rig.guide else panic("it has bounds")
+  expect guide.sway.steepest[0] is [steepest] and F64(steepest).is_near(1.0, 0.01)
+}

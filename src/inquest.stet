@@ -131,7 +131,8 @@ fn Inquest.solve_fully(edit self, mix: [GradeId], doubts: [Doubt], record: fn(Do
 }
 
 // A copy that fails in several seasons is kept once, with its deepest failure.
-fn Inquest.convict(edit self, doubt: Doubt, depth: F32) {
+fn Inquest.convict(edit self, doubt: Doubt, volts_beyond: F32) {
+  depth = @guide.sway.trend(doubt.season, doubt.site).weight * volts_beyond
   if edit @found.failures.last() is some(latest)
       and (latest.position, latest.site) == (doubt.position, doubt.site) {
     latest.depth = max(latest.depth, depth)

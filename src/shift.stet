@@ -16,7 +16,7 @@ type Row = [F32; lanes]
 // Voltages in one season, less the nominal one.
 pub data Reading { volts: Row, error: Row }
 
-// A copy, by its position in the lot, whose voltage is at least `depth` beyond a limit.
+// A copy, by its position in the lot, whose weighted voltage is at least `depth` beyond a limit.
 pub data Failure { position: u32, site: u32, depth: F32 }
 
 // A voltage that may be on either side of a limit. `index` is its copy's place among the suspects.
@@ -32,14 +32,14 @@ pub type Shift {
   changes: List<Change> = [],
   slopes: List<Slope> = [],  // for each change, one for each season
 
-  // Parts that barely matter aren't among the changes, and only add this to every error.
+  // Parts that barely matter aren't among the changes, and only add this to every weighted error.
   blur: F32 = 0.0,
 
-  // No voltage moves by more than this.
+  // No weighted voltage moves by more than this.
   pub readonly reach: F32,
 }
 
-data Season { index: u32, degrees: F32, limits: Window, error: F32 }
+data Season { index: u32, degrees: F32, limits: Window, error: F32, weight: F32 }
 data Change { part: Size, from: Scatter, to: Scatter }
 
 // A part is blurred if it moves a voltage by less than these shares of the average part in the
@@ -60,6 +60,7 @@ pub fn Shift.new(guide: Recipe, source: Post, regrades: [Regrade]) -> Shift {
         degrees: guide.seasons[index].degrees,
         limits: trend.limits,
         error: F32(trend.error),
+        weight: trend.weight,
       }
     }),
     reach: regrades.sum(one => sway.steepest[one.part][site] * one.distance),
@@ -101,8 +102,9 @@ pub inline fn Shift.reset(self, edit readings: [Reading]) {
 
 // Shifts the readings of the row of copies that `positions` starts with.
 pub inline fn Shift.apply(self, positions: [u32], edit readings: [Reading]) {
-  for edit reading in readings {
-    for k in 0..lanes { reading.error[k] += @blur }
+  for slot, edit reading in readings {
+    blur = @blur / @seasons[slot].weight
+    for k in 0..lanes { reading.error[k] += blur }
   }
 
   if @changes.is_empty() { return }
@@ -142,15 +144,15 @@ pub simd fn Shift.estimate(self, positions: [u32]) -> Findings {
   found
 }
 
-// The least and the most that each copy's worst voltage can be beyond a limit.
+// The least and the most that each copy's worst weighted voltage can be beyond a limit.
 inline fn Shift.excess(self, readings: [Reading]) -> (Row, Row) {
   var least: Row = [F32.min_value(); lanes], most: Row = [F32.min_value(); lanes]
   for slot, reading in readings {
-    limits = @seasons[slot].limits
+    (limits, weight) = (@seasons[slot].limits, @seasons[slot].weight)
     for k in 0..lanes {
       excess = limits.excess(reading.volts[k])
-      least[k] = greater(least[k], excess - reading.error[k])
-      most[k] = greater(most[k], excess + reading.error[k])
+      least[k] = greater(least[k], weight * (excess - reading.error[k]))
+      most[k] = greater(most[k], weight * (excess + reading.error[k]))
     }
   }
 
