@@ -170,7 +170,7 @@ fn Bench.verdicts(self, mix: [GradeId], keys: [CopyKey]) -> List<List<Verdict>> 
 
 // Solves in full each copy that the quick solver left unsolved.
 fn Bench.finish(self, place: Corner, mix: [GradeId], keys: [CopyKey], edit verdicts: [Verdict]) {
-  proved require verdicts.size == keys.size
+  proved require verdicts.size == keys.size and @steps.is_for(place.circuit, @wiring)
   claim every index, called in old verdicts {
     verdicts[index]
       == if called is :unsolved { @full_verdict(place, mix, keys[index]) } else { called }
@@ -186,6 +186,7 @@ fn Bench.finish(self, place: Corner, mix: [GradeId], keys: [CopyKey], edit verdi
 }
 
 fn Bench.verdicts_in(self, place: Corner, mix: [GradeId], keys: [CopyKey]) -> List<Verdict> {
+  proved require @steps.is_for(place.circuit, @wiring)
   claim result.size == keys.size
   claim every index, key in keys { result[index] == @full_verdict(place, mix, key) }
 

@@ -47,6 +47,35 @@ spec fn Bench.verdict_over(self, row: Scope, mix: [GradeId], key: CopyKey) -> Ve
   if has_failed { :failed } else if has_passed { :passed } else { :unsolved }
 }
 
+// A copy that passes overall is solved, and keeps the limits of each test point that applies, in
+// every condition at every temperature.
+pub proof fn a_pass_holds_everywhere(
+  rig: Bench,
+  mix: [GradeId],
+  key: CopyKey,
+  variant: Size,
+  temperature: Size,
+) {
+  require variant < rig.circuit.variant_count(), temperature < rig.circuit.temperatures.size
+  require rig.verdict_over(scope.everywhere, mix, key) is :passed
+
+  spec place = rig.corners[variant * rig.circuit.temperatures.size + temperature]
+  claim place.is_for(rig.circuit, rig.wiring, variant, temperature)
+  claim rig.problem(place, mix, key).outcome(:matrix) is :solved(voltages)
+    and every point in rig.circuit.test_points {
+      not point.applies_in(variant)
+        or (voltages.get(point.node) is some(volts) and point.is_kept_by(volts))
+    }
+}
+
+// A condition's rows count only corners that have its own values and test points.
+pub proof fn a_condition_is_judged_alone(rig: Bench, row: Scope, condition: Size) {
+  require row.condition == condition, condition < rig.circuit.conditions.size
+  claim every at, place in rig.corners {
+    if row.covers(rig.circuit, at) { place.circuit.is_under(rig.circuit, condition) }
+  }
+}
+
 // The same rule, for the verdicts that were found in each corner.
 spec fn Bench.are_combined(
   self,

@@ -166,10 +166,22 @@ fn yield_row(circuit: Design, row: Scope, counted: Tally) -> List<Text> {
 }
 
 fn condition_label(circuit: Design, row: Scope) -> Text {
+  claim if row.condition is some(at) {
+    circuit.conditions.get(at) is some(condition) and result == condition.name
+  } else {
+    result == "all"
+  }
+
   if row.condition is some(at) { circuit.conditions[at].name } else { "all" }
 }
 
 fn temperature_label(circuit: Design, row: Scope) -> Text {
+  claim if row.temperature is some(at) {
+    circuit.temperatures.get(at) is some(celsius) and result == degrees(celsius)
+  } else {
+    result == "all"
+  }
+
   if row.temperature is some(at) { degrees(circuit.temperatures[at]) } else { "all" }
 }
 

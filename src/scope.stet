@@ -44,6 +44,17 @@ pub fn Scope.corners(self, circuit: Design) -> List<Int> {
   claim every corner in result { @covers(circuit, corner) }
   claim every corner in 0..circuit.variant_count() * circuit.temperatures.size {
     if @covers(circuit, corner) { result.has(corner) }
+  } by {
+    (variant, temperature) =
+      (corner / circuit.temperatures.size, corner % circuit.temperatures.size)
+    prove if @covers(circuit, corner) {
+      match (@condition, @temperature) {
+        (some(_), some(_)) => result[0] == corner
+        (some(_), none) => result[temperature] == corner
+        (none, some(_)) => result[variant] == corner
+        (none, none) => result[corner] == corner
+      }
+    }
   }
 
   width = circuit.temperatures.size
