@@ -251,7 +251,7 @@ fn Counts.plus(self, other: Counts) -> Counts {
   claim result.is_sum_of(self, other)
 
   Counts {
-    rows: List.filled_by(@rows.size, index => { @rows[index].plus(other.rows[index]) }),
+    rows: List.filled_by(@rows.size, index => @rows[index].plus(other.rows[index])),
     overall: @overall.plus(other.overall),
   }
 }

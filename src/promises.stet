@@ -76,7 +76,7 @@ pub proof fn a_condition_is_judged_alone(rig: Bench, row: Scope, condition: Size
   }
 }
 
-// The same rule, for the verdicts that were found in each corner.
+// The rule of `verdict_over`, for the verdicts that were found in each corner.
 spec fn Bench.are_combined(
   self,
   combined: [Verdict],

@@ -70,3 +70,31 @@ awk '$1 == "all" && $3 > 0 && $4 > 0 && $5 > 0 && $3 + $4 + $5 == 20000 { found 
 
 report reseeded 1 overdriven --seed 2
 if cmp -s vector reseeded; then echo "another seed gave the same report"; exit 1; fi
+
+# The ring in conditions that change a source, a resistor and a diode, with different test points.
+grep -v '^point' ring > conditions
+cat >> conditions <<'END'
+condition typical
+condition reversed V1=-0.05 D2=1u
+condition loaded V1=24 B0=1k
+point n0 2.635 2.86 when=typical
+point n1 2.635 2.86 when=typical
+point n1 -0.051 -0.04 when=reversed
+point n0 2.87 3.27 when=loaded
+point n3 -1 11.8
+END
+report vector 0 conditions --copies 10001
+report plain 0 conditions --copies 10001 --plain
+diff vector plain
+grep -q 'A part cures' vector
+grep -q 'This saves' vector
+
+# A design may have any number of conditions, and the others don't change one's counts.
+sed 's/gnd 10$/gnd 10.2/' divider > alone
+awk 'BEGIN { for (i = 1; i <= 3000; i++) printf "condition c%d V1=10.%04d\n", i, i }' |
+  cat divider - > many
+report one 1 alone --copies 2000
+report all 1 many --copies 2000
+expected=$(awk '$1 == "all" { print $2, $3, $4, $5 }' one)
+[ -n "$expected" ]
+[ "$(awk '$1 == "c2000" && $2 == "all" { print $3, $4, $5, $6 }' all)" = "$expected" ]

@@ -1,6 +1,6 @@
 #!/bin/sh
 # Compares whole reports from the built program, $PROGRAM, with those in examples/. They were
-# written before any tuning, when every copy of every mix was solved in full.
+# written before any tuning or with --plain, so every copy of every mix was solved in full.
 set -eu
 examples=$(dirname "$0")/../examples
 
@@ -14,3 +14,4 @@ expect_report board-31
 expect_report board-59
 expect_report board-101
 expect_report sensor-bias --copies 2000000
+expect_report input-stage
