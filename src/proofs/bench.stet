@@ -38,8 +38,6 @@ proof fn row_is_plain(
 
   require rig.are_combined(combined, by_corner, row)
   claim combined == keys.map(key => rig.verdict_over(row, mix, key))
-
-  prove every index, key in keys { combined[index] == rig.verdict_over(row, mix, key) }
 }
 
 proof fn piece_is_counted(
@@ -84,9 +82,6 @@ proof fn pieces_are_as_tested(rig: Bench, mix: [GradeId], lot: Lot, piece: Lot) 
   require rig.is_as_tested(mix, lot), piece.seed == lot.seed
   require lot.first <= piece.first, piece.first + piece.size <= lot.first + lot.size
   claim rig.is_as_tested(mix, piece)
-
-  unfold rig.is_as_tested(mix, lot)
-  unfold rig.is_as_tested(mix, piece)
 }
 
 proof fn none_are_counted(rig: Bench, counts: Counts, mix: [GradeId], lot: Lot) {
