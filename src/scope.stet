@@ -31,6 +31,19 @@ pub fn row_at(circuit: Design, index: Size) -> Scope {
   }
 }
 
+// Each condition, and then all, has a row for each temperature, and then one for all.
+pub proof fn rows_are_in_order(circuit: Design, row: Scope, index: Size) {
+  spec conditions = circuit.conditions.size
+  spec temperatures = circuit.temperatures.size
+
+  require if row.condition is some(at) { at < conditions }
+  require if row.temperature is some(at) { at < temperatures }
+  require index
+    == (row.condition else conditions) * (temperatures + 1) + (row.temperature else temperatures)
+
+  claim index <= row_count(circuit) and row_at(circuit, index) == row
+}
+
 // Says that it covers the corner at this position on a bench.
 pub spec fn Scope.covers(self, circuit: Design, corner: Int) -> Bool {
   width = circuit.temperatures.size
