@@ -42,6 +42,10 @@ pub data DiodeModel { emission: F64, band_gap: F64 }
 
 pub type Kind = resistor | diode(DiodeModel) | voltage_source | current_source
 
+// The value of a resistor that's open. No tolerance or drift changes it, and its conductance is
+// exactly 0, so the solvers treat it as any other.
+pub const open_ohms = F64.infinity()
+
 pub data Part {
   name: Text,
   kind: Kind,

@@ -249,6 +249,11 @@ fn Line.positive_option(self, key: Str) -> F64? {
 
 // A part's value, on its own line or in a condition.
 fn Line.read_value(self, name: Str, kind: Kind, word: Str) -> F64 {
+  if word == "open" {
+    if kind is not :resistor { fail @mistake("only a resistor can be open") }
+    return design.open_ohms
+  }
+
   value = @read_number(word)
   if kind is :resistor | :diode(_) and value <= 0.0 {
     fail @mistake("the value of {name} has to be above 0")

@@ -162,3 +162,56 @@ test "a tiny tolerance or drift is refused" {
     message: "'{tiny}' isn't a share, such as 5% or 100ppm",
   }
 }
+
+test "a resistor may be open on its own line or in a condition, which may also close it" {
+  parsed = parse("{sample}\nresistor S in out open grade=fine\ncondition swapped R1=open S=0.1")
+  expect parsed.parts[4]
+    == Part { name: "S", kind: :resistor, from: 1, to: 2, value: design.open_ohms, grade: 1 }
+  expect parsed.conditions[0].values == Map.of_pairs([(1, design.open_ohms), (4, 0.1)])
+  expect parsed.cost(parsed.listed_mix()) == 0.008
+}
+
+test "no other kind of part can be open" {
+  line = each(
+    "diode D2 in out open",
+    "voltage V2 a 0 open",
+    "current I2 in out open",
+    "condition off D1=open",
+    "condition off V1=open",
+    "condition off R1=open I1=open",
+  )
+
+  message = "only a resistor can be open"
+  expect parse("{sample}\n{line}") fails Mistake { line_number: 11, message }
+}
+
+test "only the lower-case word means open, and only as a part's value" {
+  (line, word) = each(
+    ("resistor R2 in out #", "OPEN"),
+    ("resistor R2 in out #", "inf"),
+    ("resistor R2 in out #", "1e400"),
+    ("voltage V2 a 0 #", "Open"),
+    ("condition off R1=#", "-open"),
+    ("diode D2 in out 1n emission=#", "open"),
+    ("point out 0 #", "open"),
+  )
+
+  message = "'{word}' isn't a usable number, such as 3.3 or 4.7k"
+  expect parse("{sample}\n{line.replace("#", word)}") fails Mistake { line_number: 11, message }
+}
+
+test "a node, a part, a grade and a condition may all be called open" {
+  parsed = parse("""
+    {sample}
+    grade open family=open tolerance=1% price=1
+    resistor open open out 1k grade=open
+    condition open open=open
+    point open 0 1 when=open
+    """)
+
+  expect parsed.parts[4]
+    == Part { name: "open", kind: :resistor, from: 3, to: 2, value: 1000.0, grade: 2 }
+  expect parsed.conditions
+    == [Condition { name: "open", values: Map.of_pairs([(4, design.open_ohms)]) }]
+  expect parsed.test_points[1] == TestPoint { node: 3, low: 0.0, high: 1.0, condition: 0 }
+}

@@ -132,3 +132,8 @@ test "a diode that turns off in some copies is solved, from an emission of 1u to
   circuit = samples.with_emission(parser.parse(samples.clamp("1")), each(-6..=6))
   expect expect_kirchhoff_of_copy(circuit, seed)
 }
+
+test "an open resistor carries nothing, even beside the largest that has a number" {
+  expect output_of(["voltage V in 0 1e100", "resistor A in out open", "resistor B out 0 1e100"])
+    == 0.0
+}
