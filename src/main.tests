@@ -1115,3 +1115,20 @@ test "for loose ends, an open resistor is a part on both of its nodes" with scen
       == run_divider_with("-n 9", "")
   })
 }
+
+test "a node that's cut off in one condition is refused, before a loose end" with scenarios {
+  lines = """
+    resistor S1 rail tap 0.1
+    resistor S2 tap out open
+    resistor RL otu gnd 47k
+    condition one
+    condition neither S1=open
+    """
+  options = each("-n 1", "-n 1 --plain")
+  with_tool(() => {
+    expect run_divider_with(options, lines) == refusal(
+      "'tap' has no path to gnd through resistors, diodes or voltage sources"
+        + " while S1 is open in 'neither'"
+    )
+  })
+}

@@ -2,8 +2,9 @@
 //
 // Nodes that voltage sources join are one supernode, with one unknown voltage. That leaves only
 // positive conductances between the unknowns, so they can be eliminated in any order, with no
-// pivoting. One order is chosen here, and every copy uses it.
-import ./design { Design, Node }
+// pivoting. One order is chosen here, and every copy uses it in every condition. So an open
+// resistor keeps its link, and just adds nothing to it.
+import ./design { Condition, Design, Node }
 import ./parser { Mistake }
 
 // A voltage source holds `node` at `sign` times its value above `base`.
@@ -20,7 +21,7 @@ pub data Network {
   rises: List<Rise>,
 }
 
-// Fails if the circuit has no single solution, whatever the values of its parts.
+// Fails if the circuit has no single solution in some condition, whatever numbers its parts have.
 pub fn Network.of(circuit: Design) -> Network {
   claim if succeeds { result.supernodes.size == circuit.nodes.size }
   claim if succeeds {
@@ -39,24 +40,59 @@ pub fn Network.unknown_at(self, node: Node) -> Size? {
   if @supernodes[node] < @unknowns { @supernodes[node] } else { none }
 }
 
-// A current source doesn't count as a path, since it allows any voltage across itself.
+// Each condition may open other resistors. The listed values matter only where one leaves them.
 fn check_grounded(circuit: Design) {
-  var reached = Set.of([design.ground]), pending: List<Node> = [design.ground]
+  var by_node = List.filled(circuit.nodes.size, List<Size>())
+  for index, part in circuit.parts {
+    for node in [part.from, part.to] { by_node[node].push(index) }
+  }
+
+  if circuit.conditions.is_empty() { check_paths(circuit, by_node, none) }
+  for condition in circuit.conditions { check_paths(circuit, by_node, condition) }
+}
+
+// `by_node` has the positions of the parts on each node.
+fn check_paths(circuit: Design, by_node: [List<Size>], condition: read Condition?) {
+  var is_open = circuit.parts.map(part => part.value == design.open_ohms)
+  if condition is some(given) {
+    for part, value in given.values { is_open[part] = value == design.open_ohms }
+  }
+
+  floating = reached_from(design.ground, circuit, by_node, is_open).find(false) else return
+  var message =
+    "'{circuit.nodes[floating]}' has no path to gnd through resistors, diodes or voltage sources"
+  island = reached_from(floating, circuit, by_node, is_open)
+  for index, part in circuit.parts {
+    if not is_open[index] or island[part.from] == island[part.to] { continue }
+    message.add(" while {part.name} is open")
+    if condition is some(given) { message.add(" in '{given.name}'") }
+    break
+  }
+
+  fail Mistake { line_number: none, message }
+}
+
+// Says for each node whether a path leads there. Neither a current source nor an open resistor
+// counts as one, since each allows any voltage across itself.
+fn reached_from(
+  start: Node,
+  circuit: Design,
+  by_node: [List<Size>],
+  is_open: [Bool],
+) -> List<Bool> {
+  var is_reached = List.filled(by_node.size, false), pending: List<Node> = [start]
+  is_reached[start] = true
   while pending.pop() is some(node) {
-    for part in circuit.parts {
-      other = part.other_end(node) else continue
-      if part.kind is :current_source or reached.has(other) { continue }
-      reached.add(other)
+    for index in by_node[node] {
+      part = circuit.parts[index]
+      other = part.other_end(node) else panic("the part is on this node")
+      if part.kind is :current_source or is_open[index] or is_reached[other] { continue }
+      is_reached[other] = true
       pending.push(other)
     }
   }
 
-  for node, name in circuit.nodes {
-    if not reached.has(node) {
-      message = "'{name}' has no path to gnd through resistors, diodes or voltage sources"
-      fail Mistake { line_number: none, message }
-    }
-  }
+  is_reached
 }
 
 // Returns each node's root, which is the first node of its supernode, and the rises from the roots.
