@@ -105,6 +105,30 @@ fn tally_of_worst(trials: [List<Verdict>]) -> Tally {
   }))
 }
 
+test "a copy with an open resistor has the verdict that it would with a number there, unsoldered" (
+  seed: u64,
+  solver: Solver,
+) {
+  whole = samples.switched(seed)
+  (released, pressed) = (whole.under(0), whole.under(1))
+  switch = whole.parts.find_where(part => part.name == "S") else panic("it has a switch")
+  var unsoldered = copy pressed
+  _ = unsoldered.parts.remove(switch)
+  wiring = Network.of(unsoldered)
+
+  (mix, keys) = (samples.any_mix(whole, seed), Lot { seed, first: 0, size: 20 }.keys())
+  found = Bench(released, solver).verdicts(mix, keys)
+  for at, celsius in whole.temperatures {
+    setting = Climate(unsoldered, wiring, celsius)
+    for index, key in keys {
+      var values = variation.spreads(pressed, mix, celsius).map(spread => spread.value(key))
+      _ = values.remove(switch)
+      solution = plain.solve(unsoldered, wiring, setting.junctions, values, setting.start)
+      expect found[at][index] == plain.judge(released.test_points, solution)
+    }
+  }
+}
+
 fn expect_full_verdicts(circuit: Design, seed: u64) {
   rig = Bench(circuit) catch _ { return }
   (mix, keys) = (samples.any_mix(circuit, seed), Lot { seed, first: 0, size: 40 }.keys())

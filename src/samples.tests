@@ -155,9 +155,10 @@ pub fn harsh(seed: u64) -> Design {
   with_limits(parser.parse(text), () => 0.4 * 0.02.pow(rng.float()))
 }
 
-// A realistic circuit and a harsh one, each with up to three conditions that may be far apart.
+// A realistic circuit and a harsh one, each with up to three conditions that may be far apart, and
+// one with a switch.
 pub fn with_conditions(seed: u64) -> List<Design> {
-  [add_conditions(realistic(seed), ~seed), add_conditions(harsh(seed), ~seed)]
+  [add_conditions(realistic(seed), ~seed), add_conditions(harsh(seed), ~seed), switched(seed)]
 }
 
 // Each condition changes parts of any kind, and has its own choice of test points, with repeats.
@@ -194,6 +195,69 @@ fn add_conditions(listed: Design, seed: u64) -> Design {
 
   rng.shuffle(edit circuit.test_points)
   circuit
+}
+
+// The ends of a switch, and the parts that it works. Opening it leaves most of them with no
+// current.
+const switched_loads: List<(Text, List<Text>)> = [
+  ("out 0", ["resistor R mid out"]),
+  ("out 0", ["resistor R in out"]),
+  ("in out", ["resistor R out 0"]),
+  ("a 0", ["resistor R in a", "resistor T a out", "diode D out in"]),
+  ("in out", ["resistor R out 0", "diode D 0 out", "diode E out in"]),
+  ("out 0", ["diode D in out"]),
+  ("in a", ["resistor R a out", "diode D out 0"]),
+  ("out 0", ["diode D in a", "resistor R a out"]),
+  ("out 0", ["diode D mid a", "resistor R a b", "resistor T b out"]),
+  ("out 0", ["voltage E a out 1.5", "resistor R a b", "resistor T b out", "diode D mid b"]),
+]
+
+// A divider, and a load whose switch is open in the first of two conditions. There, `out` often
+// sits right at a limit, or is held only by a diode's leakage.
+pub fn switched(seed: u64) -> Design {
+  var rng = random.new(seed)
+  (ends, load) = switched_loads[rng.below(switched_loads.size)]
+  var text = """
+    temperatures {["-40 85", "25"][rng.below(2)]}
+    target 80%
+    grade r0 family=r tolerance={[5, 30][rng.below(2)]}% drift=200ppm price=1
+    grade r1 family=r tolerance=1% drift=100ppm price=3
+    grade r2 family=r tolerance=0.1% price=10
+    grade d family=d tolerance={[15, 60][rng.below(2)]}% price=1
+    grade s family=s tolerance=1% price=1
+    voltage V in 0 {["3.3", "24", "-5"][rng.below(3)]} grade={["exact", "s"][rng.below(2)]}
+    resistor S {ends} {["open", "47"][rng.below(2)]} grade=r1
+    condition released S=open
+    condition pressed S=100
+    point mid 0 0
+    point out 0 0
+
+    """
+  text.add(any_resistor(edit rng, "A in mid") + any_resistor(edit rng, "B mid 0"))
+  for line in load {
+    value = match line.cut(' ').0 {
+      "resistor" => ["0.1", "330", "10k"][rng.below(3)] + " grade=r{rng.below(3)}"
+      "diode" => Element.diode.values[rng.below(4)] + " grade=d"
+      else => "grade=s"
+    }
+
+    text.add("{line} {value}\n")
+  }
+
+  parsed = parser.parse(text)
+  var points = List<TestPoint>()
+  for condition in 0..2 {
+    for point in with_limits(
+      parsed.under(condition),
+      () => 0.005 + 0.05 * rng.float(),
+    ).test_points {
+      points.push(TestPoint { ..point, condition })
+    }
+  }
+
+  tight = with_limits(parsed.under(0), () => 0.0).test_points[1]
+  if rng.below(2) == 0 { points[1] = TestPoint { ..points[1], high: tight.high } }
+  Design { ..parsed, test_points: points }
 }
 
 // A test of harsh circuits tries a run of seeds, since only a few of them strain any one term.

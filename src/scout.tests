@@ -65,8 +65,8 @@ test "and those in several conditions" (seed: u64) {
 test "that test has many good mixes that lose copies, and many bad ones" {
   set_time_limit(120s)
   counts = samples.seeds_from(0, 30).flat_map(seed => wander_in_conditions(seed))
-  expect counts.count(counted => counted is none) >= 30
-  expect counts.count(counted => counted is some(losses) and losses > 0) >= 15
+  expect counts.count(counted => counted is none) >= 45
+  expect counts.count(counted => counted is some(losses) and losses > 0) >= 23
 }
 
 test "a scout gives up rather than hold too many voltages" {
