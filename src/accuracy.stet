@@ -55,6 +55,22 @@ pub fn Bounds.rounding_errors(self, rounding: F64, misfit: F64) -> List<F64> {
   })
 }
 
+// For each node, all the voltages that the full solvers can find there, in any copy. Where no part
+// has any effect, that's usually well under a nanovolt wide.
+pub fn Bounds.ranges(self) -> List<Span> {
+  misses = @diodes.map(_ => Span.around(0.0, diode.settled_volts))
+  unsettled = @reaches(@newton_error(misses, @gains(@swings.map(swing => swing.forward))))
+  (moved, noise) = (@reaches(@solved), @noise())
+
+  // The nominal voltage can be as far off as a copy's, and this allows twice that for each.
+  List.filled_by(@nominal.size, node => {
+    Span.around(@nominal[node], moved[node] + 4.0 * (unsettled[node] + noise[node]))
+  })
+}
+
+// For each node, the rounding error in one of the full solvers' steps.
+fn Bounds.noise(self) -> List<F64> { @rounding_errors(10.0 * F64.epsilon(), 0.0) }
+
 // For each node, the sizes of the voltage sources between it and its supernode's level, added up.
 fn Bounds.stacked_volts(self) -> List<F64> {
   var stacks = List.filled(@nominal.size, 0.0)

@@ -163,3 +163,17 @@ test "nor does it when a number is too extreme for single precision" {
   expect rig.guide is none
   expect_full_verdicts(rig.circuit, 1)
 }
+
+test "nor does it at a limit that only the loosest grade can pass by more than a nanovolt" {
+  (nanovolts, has_failures) = each((9, false), (12, true))
+  circuit = samples.of_parts([
+    "grade tight family=a tolerance=1% price=2",
+    "grade loose family=a tolerance=10% price=1",
+    "voltage V a 0 {nanovolts}n grade=tight",
+    each("point a -1 {nanovolts}n", "point a {nanovolts}n 1"),
+  ])
+  lot = Lot { seed: 1, first: 0, size: 100 }
+  counts = Bench(circuit).run([2], lot)
+  expect counts == Bench(circuit, :plain).run([2], lot)
+  expect (counts.overall.failed > 0) == has_failures
+}

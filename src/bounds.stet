@@ -160,8 +160,7 @@ fn Bounds.shortfall(self, index: Size, miss: Span) -> F64 {
 // Runs the full solvers' Newton's method on every copy at once, by following the span of each
 // diode's miss.
 fn Bounds.always_settles(self) -> Bool {
-  noise = @rounding_errors(10.0 * F64.epsilon(), 0.0)
-  if not noise.all(volts => volts < diode.settled_volts / 10.0) { return false }
+  if not @noise().all(volts => volts < diode.settled_volts / 10.0) { return false }
   for index, one in @diodes {
     if not (one.volts + @swings[index].shift.high + 0.001 < one.junction.ceiling) { return false }
   }

@@ -49,6 +49,7 @@ fn expect_corners_within_bounds(circuit: Design, seed: u64) {
   steps = Plan(circuit, wiring)
   setting = Climate(circuit, wiring, circuit.temperatures[rng.below(circuit.temperatures.size)])
   found = Bounds.of(circuit, wiring, steps, setting) else return
+  ranges = found.ranges()
   for _ in 0..6 {
     var values = circuit.parts.map(part => part.value)
     for index, branch in found.branches {
@@ -59,6 +60,7 @@ fn expect_corners_within_bounds(circuit: Design, seed: u64) {
       else panic("it's unsolved")
     for node, volts in voltages {
       expect volts.is_near(found.nominal[node], found.coupled.reach(found.solved.sent, node) + 1e-8)
+      expect ranges[node].has(volts)
     }
 
     for index, one in found.diodes {
@@ -79,6 +81,12 @@ test "so are those of a wild one, if it has bounds" (picks: List<Pick>, seed: u6
 test "and those of harsh ones" (first: u64) {
   for seed in samples.seeds_from(first, 20) {
     expect_corners_within_bounds(samples.harsh(seed), seed)
+  }
+}
+
+test "and those of ones with an open switch" (first: u64) {
+  for seed in samples.seeds_from(first, 10) {
+    expect_corners_within_bounds(samples.switched(seed).under(0), seed)
   }
 }
 

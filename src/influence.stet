@@ -22,6 +22,8 @@ pub data Trend {
 
 pub data Window { low: F32, high: F32 }
 
+pub const unlimited = Window { low: -F32.infinity(), high: F32.infinity() }
+
 // How far a voltage is beyond the nearer limit. It's negative between them.
 pub inline fn Window.excess(self, volts: F32) -> F32 {
   (below, above) = (@low - volts, volts - @high)

@@ -9,6 +9,7 @@ import ./design { Design, GradeId, Node, TestPoint }
 import ./influence { Influence, Trend, Window }
 import ./network { Network }
 import ./plan { Link, Plan }
+import ./span { Span }
 
 // Where a part's current flows, from the supernode `from` to the supernode `to`. Ground's
 // is none, since it takes whatever it's fed.
@@ -29,18 +30,33 @@ pub data Element { part: Size, ends: Ends }
 pub data Tangent { slope: F32, intercept: F32, forward: F32, saturation: F32 }
 
 // A test point's limits, and the most that the quick voltage differs from the full solvers'.
-pub data Gauge { node: Node, limits: Window, error: F32 }
+pub data Gauge {
+  node: Node,
+  limits: Window,
+  error: F32,
+
+  // If the limits are waived, every copy's voltage is in this range, and the test point allows it.
+  waiver: Span? = none,
+}
 
 // Says that the gauge was made for this test point.
 pub spec fn Gauge.is_for(self, point: TestPoint) -> Bool {
-  @node == point.node
-    and identical(@limits, Window { low: narrow(point.low), high: narrow(point.high) })
-    and @error >= 0.0
+  has_its_limits = if @waiver is some(range) {
+    identical(@limits, influence.unlimited)
+      and point.is_kept_by(range.low)
+      and point.is_kept_by(range.high)
+  } else {
+    identical(@limits, Window { low: narrow(point.low), high: narrow(point.high) })
+  }
+
+  @node == point.node and has_its_limits and @error >= 0.0
 }
 
 // Says that the error covers the gap between a quick voltage and the true one, with enough to spare
-// for a limit's slack and its rounding. That it always does is only tested.
+// for a limit's slack and its rounding, and that any waiver covers the true one. That they always
+// do is only tested.
 pub fn Gauge.covers(self, rough: F32, volts: F64) -> Bool {
+  if @waiver is some(range) and not range.has(volts) { return false }
   spare = 2e-9 + 1e-7 * (F64(rough).abs() + F64(@error))
   is_usual = rough.abs() <= 1e6 and volts.abs() <= 1e6
   @error == F32.infinity() or (is_usual and (F64(rough) - volts).abs() <= F64(@error) - spare)
@@ -52,7 +68,7 @@ pub proof fn clear_calls_are_right(gauge: Gauge, point: TestPoint, rough: F32, v
   claim if gauge.limits.excess(rough) < -gauge.error { point.is_kept_by(volts) }
   claim if gauge.limits.excess(rough) > gauge.error { not point.is_kept_by(volts) }
 
-  if gauge.error < F32.infinity() {
+  if gauge.waiver is none and gauge.error < F32.infinity() {
     one_limit(gauge, point.low, rough, volts)
     one_limit(gauge, point.high, rough, volts)
   }
@@ -177,9 +193,35 @@ fn study(
   claim if result is some((season, _)) { season.is_for(circuit.test_points) }
 
   known = try Bounds.of(circuit, wiring, steps, setting)
-  season = Season(circuit, steps, setting, known)
+  var season = Season(circuit, steps, setting, known)
   if not season.gauges.all(gauge => gauge.error >= 0.0) { return none }
-  (season, try influence.trends(circuit, known))
+  var trends = try influence.trends(circuit, known)
+  waive_limits(circuit.test_points, known, edit season.gauges, edit trends)
+  (season, trends)
+}
+
+// A pull-up whose switch is open sits right at its limit, where neither the quick solver nor the
+// search could call any copy. But no part can move it, so they needn't check it at all.
+fn waive_limits(points: [TestPoint], known: Bounds, edit made: [Gauge], edit trends: [Trend]) {
+  require made.size == points.size
+  claim every index, gauge in old made {
+    if gauge.is_for(points[index]) { made[index].is_for(points[index]) }
+  }
+
+  if not made.any(gauge => gauge.is_too_close(known)) { return }
+  ranges = known.ranges()
+  for index, point in points {
+    range = ranges[point.node]
+    if made[index].is_too_close(known) and point.allows(range.low) and point.allows(range.high) {
+      made[index] = Gauge { ..made[index], limits: influence.unlimited, waiver: range }
+      trends[index].limits = influence.unlimited
+    }
+  }
+}
+
+// Says that even a copy with the nominal voltage might not be called a pass.
+fn Gauge.is_too_close(self, known: Bounds) -> Bool {
+  @limits.excess(F32(known.nominal[@node])) >= -2.0 * @error
 }
 
 fn Season.new(circuit: Design, steps: Plan, setting: Climate, known: Bounds) -> Season {

@@ -76,3 +76,24 @@ test "a scout gives up rather than hold too many voltages" {
   counter.max_bytes = 10
   expect counter.settle(rig.circuit.listed_mix()) fails Overloaded {}
 }
+
+// Without a scout, a report takes hundreds of times as long.
+fn keeps_scout(lines: [Str]) -> Bool {
+  rig = Bench(parser.parse("{samples.sensor_bias}\nvoltage VX io gnd 3.3\n" + lines.join("\n")))
+  Scout.of(rig, Lot { seed: 1, first: 0, size: 100 }, Allowance { losses: 1 }) is not none
+}
+
+test "an open switch that leaves a test point right at its limit doesn't cost the scout" {
+  clamp = each("", "diode DX io pin 2.5n emission=1.75 grade=generic")
+  expect keeps_scout([
+    "resistor S pin gnd open",
+    "resistor RX io pin 10k grade=1%",
+    clamp,
+    "point pin 3 3.3",
+  ])
+  expect keeps_scout([
+    "resistor S pin io open",
+    "resistor RX gnd pin 10k grade=1%",
+    "point pin 0 0.8",
+  ])
+}

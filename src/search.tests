@@ -103,9 +103,10 @@ test "they are in several conditions too" (seed: u64) {
   }
 }
 
-test "they are also when a test point at its limit leaves the search with no scout" {
-  rig = divider(["1%", "1%", "1%"], "4.84 5.16")
-  expect scout.Scout.of(rig, lot, Allowance { losses: 0 }) is none
+test "they are also with a test point at its limit, or so far beyond that there's no scout" {
+  (volts, has_scout) = each(("0", true), ("1n", false))
+  rig = divider(["1%", "1%", "1%"], "4.84 5.16\nvoltage V2 edge 0 {volts}\npoint edge -1 0")
+  expect (scout.Scout.of(rig, lot, Allowance { losses: 0 }) is not none) == has_scout
   expect proposals(rig) == plain_search.propose(rig, lot, listed_tally(rig))
 }
 
