@@ -30,29 +30,56 @@ pub fn Bounds.rounding_errors(self, rounding: F64, misfit: F64) -> List<F64> {
   for supernode in @linear.steps.far_ends { roundings[supernode] += 1.0 }
 
   heights[wiring.unknowns] = 0.0
-  var amperes = @linear.term_sizes(heights)
+  var amperes = @linear.term_sizes(heights), fed = List.filled(heights.size, 0.0)
   for index, current in @fixed_currents() {
     part = @circuit.parts[index]
     for node in [part.from, part.to] {
       amperes[wiring.supernodes[node]] += current
+      fed[wiring.supernodes[node]] += current
       roundings[wiring.supernodes[node]] += 1.0
     }
   }
 
   swell = @resistor_swell().powi(3)
   for index, edit amount in amperes { amount *= swell * (roundings[index] * rounding + misfit) }
+  var errors = @response_to(amperes)
+
+  // That's far too much where an open switch leaves a resistor hanging by a diode's leakage. No
+  // conductance is ever subtracted, so rounding can also only scale the effect of each current
+  // that's fed in, by a factor that doesn't depend on the parts' values.
+  in_all = @total_roundings()
+  if in_all < 12.0 * @magnification {
+    share = in_all * rounding + F64(2 * wiring.unknowns + 1) * misfit
+    for node, error in @response_to(fed.map(current => swell * share * current)) {
+      errors[node] = min(errors[node], error)
+    }
+  }
+
+  // The sources' own voltages are rounded too, and so is a limit that's near a node's voltage.
+  stacks = @stacked_volts()
+  List.filled_by(errors.size, node => {
+    sums = F64(12 + wiring.rises.size) * (stacks[node] + heights[wiring.supernodes[node]])
+    errors[node] + rounding * sums
+  })
+}
+
+// The most that these stray currents at the supernodes move each node, in any copy.
+fn Bounds.response_to(self, take amperes: List<F64>) -> List<F64> {
   direct = @linear.voltages(amperes)
   echoes = @reaches(@coupled.ripple((part, received) => {
     ends = direct[@circuit.parts[part].from] + direct[@circuit.parts[part].to]
     @branches[part].gain() * (ends + received)
   }))
 
-  // The sources' own voltages are rounded too, and so is a limit that's near a node's voltage.
-  stacks = @stacked_volts()
-  List.filled_by(direct.size, node => {
-    sums = F64(12 + wiring.rises.size) * (stacks[node] + heights[wiring.supernodes[node]])
-    direct[node] + echoes[node] + rounding * sums
-  })
+  List.filled_by(direct.size, node => direct[node] + echoes[node])
+}
+
+// How many roundings can add up in the transfer from a current to a voltage. By the matrix-tree
+// theorem, that's a ratio of two sums of products of conductances. Each product has at most one
+// part for each unknown, and fewer of a star's bypasses than the star has links.
+fn Bounds.total_roundings(self) -> F64 {
+  in_stars = @linear.steps.stars.sum(star => 2 * (12 + (star.end - star.first + 2).pow(2)))
+  F64(12 + 3 * @branches.size + in_stars)
 }
 
 // For each node, all the voltages that the full solvers can find there, in any copy. Where no part

@@ -21,7 +21,7 @@ const max_parts = 1500
 // Within these, rounding has no effect on a bound, and nothing overflows even in single precision.
 const max_stray = 0.95
 const max_volts = 1e5
-const max_condition = 1e7
+const max_condition = 1e14  // Beyond it, a transfer's rounding could grow as parts pass it around.
 const usual_siemens = Span { low: 1e-15, high: 1e9 }
 const usual_saturation = Span { low: 1e-150, high: 1.0 }
 const max_per_volt = 1000.0  // A steeper diode needs a shorter step than `settled_volts` to settle.
@@ -32,6 +32,7 @@ pub type Bounds {
   circuit: read Design,
   pub readonly nominal: List<F64>,
   pub readonly linear: Linear,
+  magnification: F64,  // of rounding errors, from `Linear.condition`
   pub readonly coupled: Coupling,
   pub readonly branches: List<Branch>,
   pub readonly diodes: List<Bias>,
@@ -56,7 +57,8 @@ pub fn Bounds.of(circuit: Design, wiring: Network, steps: Plan, setting: Climate
 
   conductances = nominal_conductances(circuit, setting)
   linear = Linear(wiring, steps, conductances)
-  if not (linear.condition() < max_condition) { return none }
+  magnification = linear.condition()
+  if not (magnification < max_condition) { return none }
 
   coupled = Coupling(circuit, linear, conductances)
   branches = List.filled_by(circuit.parts.size, index => Branch {
@@ -79,7 +81,18 @@ pub fn Bounds.of(circuit: Design, wiring: Network, steps: Plan, setting: Climate
   }
 
   swings = diodes.map(one => one.swing(solved.received[one.junction.part]))
-  found = Bounds { circuit, nominal, linear, coupled, branches, diodes, swings, solved }
+  found = Bounds {
+    circuit,
+    nominal,
+    linear,
+    magnification,
+    coupled,
+    branches,
+    diodes,
+    swings,
+    solved,
+  }
+
   if found.always_settles() { found } else { none }
 }
 

@@ -156,6 +156,18 @@ test "and a diode's" {
     and errors[1].is_near(microamperes * 0.02569258 / 2.0, 1e-6)
 }
 
+test "a link that only a weak one holds doesn't magnify them" {
+  circuit =
+    samples.of_parts(["current I 0 a 1n", "resistor A a 0 1G", "resistor B a b {each("1m", "1k")}"])
+
+  // Both nodes are at 1 V, which is rounded 12 times as a current, 3 times for each part and 12
+  // times as a voltage. The stars have two links and one, and each may have a part's misfit twice
+  // over.
+  expect rounding_errors_of(circuit, 1.0, 0.0) is some(errors)
+    and errors[2].is_near(12.0 + 9.0 + 12.0 + 2.0 * (12.0 + 16.0) + 2.0 * (12.0 + 9.0), 1e-9)
+  expect rounding_errors_of(circuit, 0.0, 1.0) is some(errors) and errors[2].is_near(5.0, 1e-9)
+}
+
 fn with_bounds(lines: [Str], check: fn(Bounds)) {
   circuit = samples.of_parts(lines)
   wiring = Network.of(circuit)

@@ -60,6 +60,12 @@ test "and in harsh ones" (first: u64) {
   for seed in samples.seeds_from(first, 20) { _ = check_slopes(samples.harsh(seed), seed) }
 }
 
+test "and in ones with an open switch" (first: u64) {
+  for seed in samples.seeds_from(first, 10) {
+    _ = check_slopes(samples.switched(seed).under(0), seed)
+  }
+}
+
 test "nowhere within its stray is a part steeper than the steepest" {
   slope = Slope { center: each(F32(-2), 2.0), radius: 0.5, bend: each(F32(0), 0.5, 1.0) }
   stray = each(0.01, 0.5, 0.9)

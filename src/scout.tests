@@ -97,3 +97,13 @@ test "an open switch that leaves a test point right at its limit doesn't cost th
     "point pin 0 0.8",
   ])
 }
+
+test "nor does one that leaves a resistor hanging by a diode's leakage" {
+  (switch, led) = each(("io a", "b gnd"), ("a gnd", "io b"))
+  expect keeps_scout([
+    "resistor S {switch} open",
+    "resistor RX a b {each("0.1", "330")} grade=1%",
+    "diode DX {led} 1e-20 emission=2 gap=1.9 grade=generic",
+    each("", "point a 0 3.3"),
+  ])
+}
