@@ -142,6 +142,35 @@ pub spec fn drawn_values(ranges: [Spread], key: CopyKey) -> [F64] {
   ranges.map(spread => spread.value(key))
 }
 
+// An open resistor has no conductance in any copy, at any tolerance and drift below 100%.
+pub proof fn an_open_resistor_stays_open(spread: Spread, key: CopyKey) {
+  require spread.nominal == design.open_ohms,
+    0.0 <= spread.tolerance < 1.0,
+    spread.drift.abs() < 1.0
+  claim 1.0 / spread.value(key) == 0.0
+
+  bits = scramble(key +% spread.salt)
+  factor_is_positive(spread.tolerance, bits)
+  factor_is_positive(spread.drift, bits <<% 32)
+}
+
+// A part's value in a copy doesn't depend on the values of the others, or on which are open.
+pub proof fn a_part_is_drawn_alone(
+  circuit: Design,
+  other: Design,
+  part: Size,
+  mix: [GradeId],
+  celsius: F64,
+  key: CopyKey,
+) {
+  require part < circuit.parts.size, part < other.parts.size
+  require identical(circuit.grades, other.grades), identical(circuit.parts[part], other.parts[part])
+  claim identical(
+    drawn_values(graded_spreads(circuit, mix, celsius), key)[part],
+    drawn_values(graded_spreads(other, mix, celsius), key)[part],
+  )
+}
+
 // The two numbers from -1 to 1 that `Spread.value` scales by a part's tolerance and by its drift,
 // cut to single precision.
 pub inline fn rough_draw(key: CopyKey, part: Size) -> (F32, F32) {

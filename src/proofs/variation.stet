@@ -1,4 +1,5 @@
-// Each step from a serial number to its key can be undone, so no two have the same key.
+// Each step from a serial number to its key can be undone, so no two have the same key. And no
+// draw scales a part by zero.
 part of variation
 
 proof fn states_differ(seed: u64, serial: Int, other: Int) {
@@ -59,4 +60,22 @@ proof fn products_can_be_undone(bits: u64) {
 proof fn inverse_undoes(bits: u64, factor: u64, inverse: u64) {
   require factor * inverse % (1 << 64) == 1
   claim bits *% factor *% inverse == bits
+}
+
+proof fn factor_is_positive(share: F64, bits: u64) {
+  require share.abs() < 1.0
+  claim 1.0 + share * signed_unit(bits) > 0.0
+
+  pattern = 0x4000000000000000 | ((bits >> 32) << 20)
+  prove 0x4000000000000000 <= pattern < 0x4010000000000000 by bits
+  prove 2.0 <= F64.from_bits(pattern) <= 4.0
+  prove signed_unit(bits).abs() <= 1.0
+  product_is_small(share, signed_unit(bits))
+}
+
+proof fn product_is_small(share: F64, unit: F64) {
+  require share.abs() < 1.0, unit.abs() <= 1.0
+  claim share * unit > -1.0
+
+  prove share.abs() <= 0.9999999999999999  // This is the last float below 1.
 }
