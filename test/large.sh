@@ -89,6 +89,26 @@ diff vector plain
 grep -q 'A part cures' vector
 grep -q 'This saves' vector
 
+# The ring with two switches. Released, one leaves a pull-up right at its limit, and the other leaves
+# an LED's resistor hanging by its leakage.
+cat ring - > switched <<'END'
+resistor P rail pin 10k grade=1%
+resistor S1 pin gnd open grade=1%
+diode LED rail led 1e-20 emission=2 gap=1.9 grade=generic
+resistor L led sink 330 grade=1%
+resistor S2 sink gnd 0.1
+condition released S2=open C0=open
+condition pressed S1=1k
+point pin 4 5 when=released
+point sink 4 5 when=released
+point pin 0.43 0.48 when=pressed
+END
+report vector 0 switched --copies 5001
+report plain 0 switched --copies 5001 --plain
+diff vector plain
+grep -q 'A part cures' vector
+grep -q 'This saves' vector
+
 # A design may have any number of conditions, and the others don't change one's counts.
 sed 's/gnd 10$/gnd 10.2/' divider > alone
 awk 'BEGIN { for (i = 1; i <= 3000; i++) printf "condition c%d V1=10.%04d\n", i, i }' |
