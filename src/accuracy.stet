@@ -89,9 +89,10 @@ pub fn Bounds.ranges(self) -> List<Span> {
   unsettled = @reaches(@newton_error(misses, @gains(@swings.map(swing => swing.forward))))
   (moved, noise) = (@reaches(@solved), @noise())
 
-  // The nominal voltage can be as far off as a copy's, and this allows twice that for each.
+  // The nominal voltage can be as unsettled as a copy's, and this allows twice that for each. The
+  // noise already covers ten times the rounding of both.
   List.filled_by(@nominal.size, node => {
-    Span.around(@nominal[node], moved[node] + 4.0 * (unsettled[node] + noise[node]))
+    Span.around(@nominal[node], moved[node] + 4.0 * unsettled[node] + noise[node])
   })
 }
 

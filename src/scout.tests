@@ -107,3 +107,13 @@ test "nor does one that leaves a resistor hanging by a diode's leakage" {
     each("", "point a 0 3.3"),
   ])
 }
+
+test "nor does a pull-up to a high voltage, with a closed switch in series with the open one" {
+  expect keeps_scout([
+    "voltage VH high gnd 400",
+    "resistor RX high a 100k grade=1%",
+    "resistor S1 a pin 0.1",
+    "resistor S2 pin gnd open",
+    "point pin 300 400",
+  ])
+}
