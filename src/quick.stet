@@ -48,6 +48,8 @@ pub simd fn verdicts(guide: Recipe, mix: [GradeId], keys: [CopyKey]) -> List<Lis
         replayed(guide, mix, keys, first / lanes - 1, guide.seasons.size)
       },
     )
+
+    // The copies before this batch have been called in every season.
     invariant found.size == guide.seasons.size and every season, judged in found {
       judged.size == keys.size.round_up(lanes)
         and are_calls(judged, guide, mix, keys, season, first)

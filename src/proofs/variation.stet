@@ -67,9 +67,7 @@ proof fn factor_is_positive(share: F64, bits: u64) {
   claim 1.0 + share * signed_unit(bits) > 0.0
 
   pattern = 0x4000000000000000 | ((bits >> 32) << 20)
-  prove 0x4000000000000000 <= pattern < 0x4010000000000000 by bits
   prove 2.0 <= F64.from_bits(pattern) <= 4.0
-  prove signed_unit(bits).abs() <= 1.0
   product_is_small(share, signed_unit(bits))
 }
 
