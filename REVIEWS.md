@@ -77,3 +77,61 @@ README.md or NOTES.md allows each of these, but it could hurt a user.
 - Bridges, diode ORs, LEDs, relay coils, pull-ups and pull-downs behind open switches.
 - Odd prices, targets, numbers, temperatures, names and line endings; from 1 to 20 million copies; and the largest seed.
 - A design that's empty, doubled or behind a link, a report piped back in, a full disk and a closed output.
+
+## 2027-01-08, a second review, at 9bd0fbf
+
+One more bug was found, and it's about time. I found no wrong count and no panic. The program wasn't changed, so the two bugs above are still there.
+
+### Bug 3: everyday diode circuits take minutes, with no resistor open
+
+Each of these is a change to examples/board-101.txt, which takes 0.07 s by itself.
+
+**A reversed supply, or a brown-out.** Put `when=on` on each `point` line, and add:
+
+    condition on
+    condition low V1=-5
+    point ref -3 3 when=low
+
+**A backup battery, behind a diode OR.** Add:
+
+    voltage VB bat gnd 4.5 grade=ldo-3%
+    diode DA rail sys 2.5n emission=1.75 grade=generic
+    diode DB bat sys 2.5n emission=1.75 grade=generic
+    resistor RL sys gnd 1k
+    point sys 4 5
+
+**Two LEDs on one resistor.** Add:
+
+    resistor RX rail a 330 grade=5%
+    diode L1 a gnd 1e-18 emission=2 gap=1.9 grade=generic
+    diode L2 a gnd 1e-18 emission=2 gap=1.9 grade=generic
+    point a 1.5 2.3
+
+**The right time** is seconds at most. No copy is unsolved, and the overall counts and the saving are those of the board without the change. README.md says that a condition with a diode about to turn on "can take ten times as long". It does warn that a design with no bounds is slow, but a user couldn't tell from its examples that the brown-out, the OR or the LEDs would be.
+
+**The program** takes over a thousand times as long, on four cores, and prints nothing meanwhile:
+
+| Change | Time | A design that's nearly the same |
+|-|-|-|
+| `condition low V1=-5` | 532 s | 0.08 s with `V1=0` |
+| `condition low V1=1` | 177 s | 0.09 s with `V1=1.8` |
+| The diode OR | 104 s, and 112 s with a 5 V battery | under 0.1 s with a 3 V or a 9 V battery |
+| The two LEDs | 102 s | 0.08 s without L2 |
+
+The 5 V OR and its supply, without the rest of the board, take 0.03 s. For a quicker try, the same changes take board-31.txt from 0.01 s to between 6 and 33 s.
+
+### More gaps, for the owner to decide
+
+- **A high target is "met" by a trial that's too small to show it.** Give board-31.txt `target 99.999%` and `--seed 3`. After two rejected mixes, it suggests one with "100.000%" and "This meets the target". On 10 million other copies that mix loses 1,342, where the target allows 100. The default seed's mix loses 434. NOTES.md says that a fresh trial needs no margin, but nothing in the report says that 20,000 copies are too few for this target.
+- **Fahrenheit is read as femtodegrees, which can give a false pass.** Feed 1 mA to a `1e-14` diode, with limits of 0.65 and 0.75. `temperatures 0 70` exits with 1. `temperatures 32f 158f` tries 0 °C twice and exits with 0. The only sign is headings such as `1.58e-13 C`. README.md offers suffixes only for values and limits.
+- **Small voltages are shown as zero.** 20 mA in a `1m` shunt, with limits of `19.5u` and `20.5u`, is judged as it should be, but its volts with exact parts are `0.0000`.
+- **A saving that has no risk can be missed.** Give input-stage.txt `target 99.99%`, and a last part `resistor RL rail gnd 10k grade=2%`, in a family of its own with 2% at 0.003 and 10% at 0.001. RL can't move any test point, and with it at 10% the design yields 99.998%. `--seed 54` rejects two other mixes and says "None was found". Of 500 seeds, 12 found none.
+- **Many conditions can cost far more than as many temperatures.** An 8-bit R-2R ladder, with a condition for each code, limits of half a step and three temperatures, takes 14 s. Its top code at 768 temperatures takes 0.12 s.
+
+### What else was tried, with nothing found
+
+- About 3,500 random designs with up to nine grades in a family, prices out of order, drifts up to 3,900 ppm, one-sided limits up to 1e100, targets from 30% to 100% and shuffled lines. Every report matched `--plain`, apart from three where I didn't wait for it.
+- About 32,000 more with extreme values, tolerances, emissions, prices and temperatures, and with test points on ground. All matched `--plain`, and none panicked.
+- On about 700 of the first kind, writing any suggested mix back into the design. Its printed saving was right, and it met its target on 100,000 other copies, except for three with a target of 100%. Where none was suggested, no single cheaper grade clearly met the target.
+- 1,296 LED matrices, strips and bar graphs, diode ladders and stacks, shaded solar strings, sampling gates, and three-phase and twin bridges, from -40 to 125 °C. No copy was unsolved.
+- Five billion copies, the search at 30 million, and the same report on one to four cores.
