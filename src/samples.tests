@@ -340,3 +340,20 @@ pub fn clamp(emission: Str) -> Text {
     point out 4.75 4.85
     """
 }
+
+// A bridge rectifier with a power LED, which charges a battery. It has no temperatures or test
+// points. Once PLUG is open, the bridge and the LED are held only by leakage.
+pub const charger = """
+  target 99%
+  grade generic family=diode tolerance=60% price=0.01
+  voltage VIN src b 15
+  resistor PLUG src a 0.1
+  resistor R1 a led 2.2k
+  diode LED led b 1e-18 emission=2 gap=1.9
+  diode D1 a out 2.5n emission=1.75 grade=generic
+  diode D2 b out 2.5n emission=1.75 grade=generic
+  diode D3 gnd a 2.5n emission=1.75 grade=generic
+  diode D4 gnd b 2.5n emission=1.75 grade=generic
+  resistor R2 out bat 10
+  voltage BAT bat gnd 12
+  """
