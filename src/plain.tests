@@ -104,15 +104,16 @@ test "the next float beyond a limit fails once it's more than a nanovolt away" {
 }
 
 // Solves a copy as the bench does, starting from the nominal voltages. Returns whether it could.
-fn expect_kirchhoff_of_copy(circuit: Design, seed: u64) -> Bool {
+fn expect_kirchhoff_of_copy(circuit: Design, seed: u64, celsius: F64 = 25.0) -> Bool {
   wiring = Network.of(circuit) catch _ { return false }
-  (setting, key) = (Climate(circuit, wiring, 25.0), Lot { seed, first: 0, size: 1 }.key(0))
-  values = variation.spreads(circuit, circuit.listed_mix(), 25.0).map(spread => spread.value(key))
+  (setting, key) = (Climate(circuit, wiring, celsius), Lot { seed, first: 0, size: 1 }.key(0))
+  spreads = variation.spreads(circuit, circuit.listed_mix(), celsius)
+  values = spreads.map(spread => spread.value(key))
   voltages = solve(circuit, wiring, setting.junctions, values, setting.start) else return false
 
   var built = copy circuit
   for index, edit part in built.parts { part.value = values[index] }
-  expect_kirchhoff(built, 25.0, voltages)
+  expect_kirchhoff(built, celsius, voltages)
   true
 }
 
@@ -131,6 +132,13 @@ test "a solved copy obeys them however steep or flat its diodes are" (
 test "a diode that turns off in some copies is solved, from an emission of 1u to 1M" (seed: u64) {
   circuit = samples.with_emission(parser.parse(samples.clamp("1")), each(-6..=6))
   expect expect_kirchhoff_of_copy(circuit, seed)
+}
+
+test "every copy of a tangle of diodes is solved, and obeys Kirchhoff's laws" (first: u64) {
+  for seed in samples.seeds_from(first, 60) {
+    circuit = samples.tangle(seed)
+    expect expect_kirchhoff_of_copy(circuit, seed, circuit.temperatures[0])
+  }
 }
 
 test "an open resistor carries nothing, even beside the largest that has a number" {

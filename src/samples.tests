@@ -48,6 +48,36 @@ pub fn generated(picks: [Pick]) -> Design {
   parser.parse(text)
 }
 
+// A tangle of diodes, with a few resistors and batteries, in which many nodes are held only by
+// leakage. Each battery has a resistance, so every copy has a solution with modest currents.
+pub fn tangle(seed: u64) -> Design {
+  var rng = random.new(seed)
+  var text = """
+    temperatures {[-40, 25, 70, 125][rng.below(4)]}
+    target 90%
+    grade chip family=chip tolerance=5% price=1
+    grade generic family=signal tolerance=60% price=1
+    point 1 -1k 1k
+
+    """
+  nodes = 4 + rng.below(16)
+  for at in 1..2 * nodes {
+    // The first parts join each node to an earlier one, so none is cut off.
+    first = if at < nodes { at } else { 1 + rng.below(nodes - 1) }
+    var ends = [first, rng.below(first)]
+    rng.shuffle(edit ends)
+    (from, to, ohms) = (ends[0], ends[1], Element.resistor.values[rng.below(4)])
+    text.add(match rng.below(6) {
+      0 => "resistor R{at} {from} {to} {ohms} grade=chip\n"
+      1 => "voltage V{at} {from} x{at} {[3, 12, 24, 400][rng.below(4)]} grade=chip\n"
+        + "resistor R{at} x{at} {to} {ohms} grade=chip\n"
+      else => "diode D{at} {from} {to} {Element.diode.values[rng.below(4)]} grade=generic\n"
+    })
+  }
+
+  parser.parse(text)
+}
+
 // The power of ten in a diode's emission: any that a design may have, or one from 1u to 1M.
 pub type Decade = Int where -100 <= it <= 100
 pub type UsualDecade = Int where -6 <= it <= 6

@@ -55,6 +55,14 @@ test "agrees with the plain solver on generated circuits" (
   _ = compare(circuit, if is_hot { 125.0 } else { -40.0 }, Lot { seed, first: 0, size: 5 })
 }
 
+test "every lane solves its copy of a tangle of diodes, as the plain solver does" (first: u64) {
+  for seed in samples.seeds_from(first, 10) {
+    circuit = samples.tangle(seed)
+    found = compare(circuit, circuit.temperatures[0], Lot { seed, first: 0, size: lanes })
+    expect not found.has(:unsolved)
+  }
+}
+
 // The proof that they agree stops where the plain solver overflows.
 fn compare_at_extremes(seed: u64) -> List<Verdict> {
   var rng = random.new(seed), circuit = samples.realistic(seed)
