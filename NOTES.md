@@ -18,7 +18,7 @@
 - Parts are spread evenly within their tolerances, and independently of each other.
 - The target is for all conditions and temperatures at once: the same copy has to pass in every one.
 - A copy that fails in one condition or at one temperature, and is unsolved in another, counts as failed in any row that covers both.
-- A copy is solved when a Newton step moves no diode by more than a microvolt, or by more than a thousandth of its thermal voltage (its emission times kT/q, which is 26 mV at 25 °C). It's unsolved if that takes over 200 steps, if a voltage overflows, or if a diode would have to carry about a million amperes, as one straight across a supply would. It's also unsolved if a thermal voltage is below 10 nV or above 1 MV, where the arithmetic can't be trusted. A lane may stop sooner, but only when it's sure of the verdict that this rule would give.
+- A copy is solved when a Newton step moves no diode by more than a microvolt, or by more than a thousandth of its thermal voltage (its emission times kT/q, which is 26 mV at 25 °C). After 50 steps, each is shortened so that they can't go round in a cycle. It's unsolved if it takes over 200 steps, if a voltage overflows, or if a diode would have to carry about a million amperes, as one straight across a supply would. It's also unsolved if a thermal voltage is below 10 nV or above 1 MV, where the arithmetic can't be trusted. A lane may stop sooner, but only when it's sure of the verdict that this rule would give.
 - Every diode leaks as a teraohm would, as in SPICE. So a current that's forced backward through one gives a huge voltage or an unsolved copy.
 - A design is refused if it has a loop of voltage sources, or a node with no path to ground other than through current sources and open resistors. Paths are checked in each condition, and the refusal names the first condition that cuts a node off. So a resistor that's listed as open is a path if every condition gives it a number.
 - Only one mistake is reported. Every other reason to refuse a design comes first, then a clash of case, then a loose end. Among several clashes, or several loose ends, the earliest line wins, and then its first node. A loose end is given its part's line. A clash is given the line of the first part that has the later spelling, and that spelling is named first.

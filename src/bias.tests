@@ -10,6 +10,7 @@ fn fed_through(ohms: F64, stray: F64) -> Bias {
     cathode: 0,
     saturation_scale: 1.0,
     per_volt: 40.0,
+    onset: 0.0,
     knee: 1.0,
     longest_climb: 0.05,
     ceiling: 2.0,

@@ -170,8 +170,8 @@ fn Bounds.shortfall(self, index: Size, miss: Span) -> F64 {
   max(one.shortfall(forward, miss.low), one.shortfall(forward, miss.high))
 }
 
-// Runs the full solvers' Newton's method on every copy at once, by following the span of each
-// diode's miss.
+// Runs the bold steps of the full solvers' Newton's method on every copy at once, by following the
+// span of each diode's miss.
 fn Bounds.always_settles(self) -> Bool {
   if not @noise().all(volts => volts < diode.settled_volts / 10.0) { return false }
   for index, one in @diodes {
@@ -179,7 +179,7 @@ fn Bounds.always_settles(self) -> Bool {
   }
 
   var misses = @swings.map(swing => Span { low: -swing.shift.high, high: -swing.shift.low })
-  for _ in 0..diode.max_steps / 4 {
+  for _ in 0..diode.bold_steps {
     if misses.all(miss => miss.largest() < diode.settled_volts / 10.0) { return true }
     misses = @next_misses(misses) else return false
   }

@@ -5,6 +5,10 @@ import ./span { Span }
 // A copy that hasn't settled after this many steps is unsolved.
 pub const max_steps = 200
 
+// In this many first steps, each guess moves on its own. That's quick, but it can go round in a
+// cycle. After them, all guesses move by one share of the way, which every diode finds safe.
+pub const bold_steps = 50
+
 // Boltzmann's constant over the charge of an electron, in volts per kelvin.
 const volts_per_kelvin = 1.380649e-23 / 1.602176634e-19
 
@@ -21,6 +25,7 @@ const settled_share = 1e-3
 // settles.
 const solvable_thermal_volts = Span { low: 1e-8, high: 1e6 }
 
+const onset_siemens = leakage / 10.0
 const knee_amperes = 0.01
 const ceiling_amperes = 1e6
 
@@ -31,6 +36,7 @@ pub data Junction {
   cathode: Node,
   saturation_scale: F64,  // The saturation current, as a multiple of that at room temperature.
   per_volt: F64,  // The current grows as e to the power of this times the voltage.
+  onset: F64,  // Below this voltage, the slope is little more than the leakage.
   knee: F64,  // Above this voltage, a step may overshoot by orders of magnitude in current.
   longest_climb: F64,
   ceiling: F64,       // No guess goes above this voltage, so a copy that needs more is unsolved.
@@ -72,6 +78,7 @@ fn junction_at(index: Size, part: Part, model: DiodeModel, celsius: F64) -> Junc
     cathode: part.to,
     saturation_scale,
     per_volt: 1.0 / thermal_volts,
+    onset: thermal_volts * (onset_siemens * thermal_volts / saturation).ln(),
     knee: thermal_volts * (knee_amperes / saturation).log1p(),
     longest_climb: 2.0 * thermal_volts,
     ceiling: thermal_volts * (ceiling_amperes / saturation).log1p(),
@@ -102,6 +109,23 @@ pub inline fn Junction.next_guess(self, guess: F64, found: F64) -> F64 {
   climbed = (if guess > @knee { guess } else { @knee }) + @longest_climb
   limit = if climbed < @ceiling { climbed } else { @ceiling }
   if found > limit { limit } else { found }
+}
+
+// Lowers `share`, the part of its way that a step goes, until this diode would carry no more than
+// its tangent does at `found`. A solution is the one minimum of a convex function, the circuit's
+// co-content. A step that's this short for every diode lowers that, so such steps can't cycle.
+pub inline fn Junction.limit_share(self, share: F64, guess: F64, found: F64) -> F64 {
+  climb = found - guess
+  base = if guess > @onset { guess } else { @onset }
+  safe = (@next_guess(guess, base + (climb * @per_volt).log1p() / @per_volt) - guess) / climb
+
+  // Over one thermal voltage, the tangent is close enough.
+  if climb * @per_volt > 1.0 and safe < share { safe } else { share }
+}
+
+// The voltage that's this share of the way from `guess` to `found`.
+pub inline fn part_way(guess: F64, found: F64, share: F64) -> F64 {
+  if share < 1.0 { guess + share * (found - guess) } else { found }
 }
 
 // This is false if either voltage isn't a number.

@@ -64,7 +64,8 @@ pub spec fn Problem.outcome_from(self, method: Method, guesses: [F64], steps_lef
   voltages = @voltages(method, guesses)
   if not are_finite(voltages) { return :overflowed }
   if are_settled(@junctions, guesses, voltages) { return :solved(voltages) }
-  @outcome_from(method, next_guesses(@junctions, guesses, voltages), steps_left - 1)
+  share = step_share(@junctions, guesses, voltages, diode.max_steps - steps_left)
+  @outcome_from(method, next_guesses(@junctions, guesses, voltages, share), steps_left - 1)
 }
 
 pub spec fn Problem.first_guesses(self) -> [F64] {
@@ -84,10 +85,35 @@ pub spec fn are_settled(junctions: [Junction], guesses: [F64], voltages: [F64]) 
   }
 }
 
-pub spec fn next_guesses(junctions: [Junction], guesses: [F64], voltages: [F64]) -> [F64] {
+// The share of the way that the guesses move in this step, counting from 0.
+pub spec fn step_share(junctions: [Junction], guesses: [F64], voltages: [F64], step: Int) -> F64 {
+  if step < diode.bold_steps {
+    1.0
+  } else {
+    safe_share(junctions, guesses, voltages, junctions.size)
+  }
+}
+
+// The share that's safe for this many of the diodes.
+pub spec fn safe_share(junctions: [Junction], guesses: [F64], voltages: [F64], count: Int) -> F64 {
+  junction = junctions.get(count - 1) else return 1.0
+  junction.limit_share(
+    safe_share(junctions, guesses, voltages, count - 1),
+    number_at(guesses, count - 1),
+    across(voltages, junction.anode, junction.cathode),
+  )
+}
+
+pub spec fn next_guesses(
+  junctions: [Junction],
+  guesses: [F64],
+  voltages: [F64],
+  share: F64,
+) -> [F64] {
   range_list(0, junctions.size).map(index => {
+    guess = number_at(guesses, index)
     found = across(voltages, junctions[index].anode, junctions[index].cathode)
-    junctions[index].next_guess(number_at(guesses, index), found)
+    junctions[index].next_guess(guess, diode.part_way(guess, found, share))
   })
 }
 

@@ -79,8 +79,9 @@ pub fn solve(
 
     if not voltages.all(volts => volts.is_finite()) { return none }
 
+    share = step_share(junctions, guesses, voltages, step)
     spec before = guesses
-    spec next = model.next_guesses(junctions, before, voltages)
+    spec next = model.next_guesses(junctions, before, voltages, share)
     var is_settled = true
     for index, junction in junctions {
       invariant is_settled == model.are_settled(junctions[..index], before, voltages)
@@ -88,13 +89,29 @@ pub fn solve(
 
       found = voltages[junction.anode] - voltages[junction.cathode]
       if not junction.is_settled(guesses[index], found) { is_settled = false }
-      guesses[index] = junction.next_guess(guesses[index], found)
+      guesses[index] =
+        junction.next_guess(guesses[index], diode.part_way(guesses[index], found, share))
     }
 
     if is_settled { return voltages }
   }
 
   none
+}
+
+fn step_share(junctions: [Junction], guesses: [F64], voltages: [F64], step: Int) -> F64 {
+  claim identical(result, model.step_share(junctions, guesses, voltages, step))
+
+  if step < diode.bold_steps { return 1.0 }
+  var share = 1.0
+  for index, junction in junctions {
+    invariant identical(share, model.safe_share(junctions, guesses, voltages, index))
+
+    found = voltages[junction.anode] - voltages[junction.cathode]
+    share = junction.limit_share(share, guesses[index], found)
+  }
+
+  share
 }
 
 // A linear circuit. For supernodes a < b, the current from a to b is

@@ -317,7 +317,7 @@ simd fn Batch.settle(
     }
 
     if any_moving == 0 { break }
-    @move_guesses(setting.junctions, moving)
+    @move_guesses(setting.junctions, moving, @step_shares(setting.junctions, step))
   }
 
   solved
@@ -354,22 +354,51 @@ inline fn Batch.settled_lanes(self, junctions: [Junction]) -> Flags {
   settled
 }
 
-inline fn Batch.move_guesses(edit self, junctions: [Junction], moving: Flags) {
+inline fn Batch.step_shares(self, junctions: [Junction], step: Int) -> Row {
+  claim every k in 0..lanes {
+    identical(
+      result[k],
+      model.step_share(junctions, numbers_in(@guesses, k), numbers_in(@voltages, k), step),
+    )
+  }
+
+  var shares: Row = [1.0; lanes]
+  if step < diode.bold_steps { return shares }
+  for index, junction in junctions {
+    invariant every k in 0..lanes {
+      identical(
+        shares[k],
+        model.safe_share(junctions, numbers_in(@guesses, k), numbers_in(@voltages, k), index),
+      )
+    }
+
+    guess = @guesses[index]
+    found = across(@voltages, junction.anode, junction.cathode)
+    shares = row(k => junction.limit_share(shares[k], guess[k], found[k]))
+  }
+
+  shares
+}
+
+inline fn Batch.move_guesses(edit self, junctions: [Junction], moving: Flags, shares: Row) {
   proved require @guesses.size == junctions.size
   claim every k in 0..lanes {
-    identical(numbers_in(@guesses, k), (old self).moved_guesses(junctions, moving[k], k))
+    identical(numbers_in(@guesses, k), (old self).moved_guesses(junctions, moving[k], shares[k], k))
   }
 
   for index, junction in junctions {
     invariant every done in 0..index {
       every k in 0..lanes {
-        identical(@guesses[done][k], (old self).moved_guesses(junctions, moving[k], k)[done])
+        identical(
+          @guesses[done][k],
+          (old self).moved_guesses(junctions, moving[k], shares[k], k)[done],
+        )
       }
     }
 
     guess = @guesses[index]
     found = across(@voltages, junction.anode, junction.cathode)
-    next = row(k => junction.next_guess(guess[k], found[k]))
+    next = row(k => junction.next_guess(guess[k], diode.part_way(guess[k], found[k], shares[k])))
     set_row(edit @guesses[index], k => if moving[k] == 0 { guess[k] } else { next[k] })
   }
 }

@@ -444,10 +444,11 @@ proof fn outcomes_agree(problem: Problem, steps: Plan, guesses: [F64], steps_lef
   voltages = problem.voltages(:matrix, guesses)
   voltages_agree(problem, steps, guesses)
   if not are_settled(problem.junctions, guesses, voltages) {
+    share = step_share(problem.junctions, guesses, voltages, diode.max_steps - steps_left)
     outcomes_agree(
       problem,
       steps,
-      next_guesses(problem.junctions, guesses, voltages),
+      next_guesses(problem.junctions, guesses, voltages, share),
       steps_left - 1,
     )
   }

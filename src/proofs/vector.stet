@@ -95,12 +95,18 @@ spec fn Batch.has_eliminated(self, steps: Plan, connected: [LinkRows], stars: In
   }
 }
 
-spec fn Batch.moved_guesses(self, junctions: [Junction], moving: u64, lane: Int) -> [F64] {
+spec fn Batch.moved_guesses(
+  self,
+  junctions: [Junction],
+  moving: u64,
+  share: F64,
+  lane: Int,
+) -> [F64] {
   guesses = numbers_in(@guesses, lane)
   if moving == 0 {
     guesses
   } else {
-    model.next_guesses(junctions, guesses, numbers_in(@voltages, lane))
+    model.next_guesses(junctions, guesses, numbers_in(@voltages, lane), share)
   }
 }
 
