@@ -1270,3 +1270,110 @@ test "the plain solver solves every copy of a charger with Schottky diodes" with
       == CommandResult { stdout: expected }
   })
 }
+
+test "a # in a condition's name doesn't drop its values" with scenarios {
+  design = """
+    temperatures 25
+    target 99%
+    voltage V1 in gnd 5
+    resistor R1 in out 10k
+    resistor R2 out gnd 10k
+    point out 2.3 2.7
+    condition sw#1 V1=1
+    """
+  expected = """
+    Volts with exact parts
+      Condition  Test point  Low  High             25 C
+      sw#1              out  2.3   2.7  outside: 0.5000
+
+    Yield with the listed grades
+      Condition  Temperature  Built  Passed  Failed  Unsolved   Yield
+      sw#1              25 C    100       0     100         0  0.000%
+      sw#1               all    100       0     100         0  0.000%
+      all               25 C    100       0     100         0  0.000%
+      all                all    100       0     100         0  0.000%
+    This misses the target of 99%.
+
+    Parts behind failures
+      Part            Grade  Cures     Share
+      no single part           100  100.000%
+    A part cures a failed copy if making it exact makes the copy pass.
+
+    Cheaper mix
+      None was found that meets the target.
+
+    """
+  with_tool(() => {
+    expect run_command("- --copies 100", input: design)
+      == CommandResult { exit_code: 1, stdout: expected }
+  })
+}
+
+test "parts, nodes and conditions may have a # in their names, beside comments" with scenarios {
+  design = """
+    #A reset line, with button #1.
+    temperatures -40 37.5 1e2 #Celsius
+    target 99%
+    grade 5% family=chip tolerance=5% drift=200ppm price=0.002
+      # The pull-up
+    voltage V1 rail gnd 3.3\t#after a tab
+    resistor R#1 rail RESET# 10k grade=5% # R#2 is in series with the button
+    resistor R#2 RESET# tap 1k grade=5%
+    resistor S#1 tap gnd open
+    condition sw#0 #S#1=0.1
+    condition sw#1 S#1=0.1
+    point RESET# 3 3.3 when=sw#0
+    point RESET# 0 0.32 when=sw#1
+    """
+  expected = """
+    Volts with exact parts
+      Condition  Test point  Low  High   -40 C  37.5 C   100 C
+      sw#0           RESET#    3   3.3  3.3000  3.3000  3.3000
+      sw#1           RESET#    0  0.32  0.3000  0.3000  0.3000
+
+    Yield with the listed grades
+      Condition  Temperature  Built  Passed  Failed  Unsolved     Yield
+      sw#0             -40 C   1000    1000       0         0  100.000%
+      sw#0            37.5 C   1000    1000       0         0  100.000%
+      sw#0             100 C   1000    1000       0         0  100.000%
+      sw#0               all   1000    1000       0         0  100.000%
+      sw#1             -40 C   1000     948      52         0   94.800%
+      sw#1            37.5 C   1000     954      46         0   95.400%
+      sw#1             100 C   1000     952      48         0   95.200%
+      sw#1               all   1000     925      75         0   92.500%
+      all              -40 C   1000     948      52         0   94.800%
+      all             37.5 C   1000     954      46         0   95.400%
+      all              100 C   1000     952      48         0   95.200%
+      all                all   1000     925      75         0   92.500%
+    This misses the target of 99%.
+
+    Parts behind failures
+      Part  Grade  Cures     Share
+      R#1      5%     75  100.000%
+      R#2      5%     75  100.000%
+    A part cures a failed copy if making it exact makes the copy pass.
+
+    Cheaper mix
+      None was found that meets the target.
+
+    """
+  with_tool(() => {
+    expect run_command("- --copies 1000", input: design)
+      == CommandResult { exit_code: 1, stdout: expected }
+  })
+}
+
+test "a # straight after a number spoils it" with scenarios {
+  design = """
+    temperatures 25
+    target 99%
+    voltage V1 in gnd 5
+    resistor R1 in out 10k#top
+    resistor R2 out gnd 10k
+    point out 2.3 2.7
+    """
+  with_tool(() => {
+    expect run_command("-", input: design)
+      == refusal("line 4: '10k#top' isn't a usable number, such as 3.3 or 4.7k")
+  })
+}
