@@ -33,6 +33,26 @@ test "reads a file that was saved on Windows" {
   expect parse("\u{feff}" + sample.replace("\n", "\r\n")) == parse(sample)
 }
 
+test "no character in a name hides any of its line, and a comment hides just its own words" {
+  mark = Char(u8(each(33..=126)))
+  if mark == '=' { return }  // It makes a word an option.
+  name = each("x{mark}", "x{mark}1")
+  comment = each("", " #", "\t#V1=2 #", "\n#V1=2", "\n  # point")
+  with_names = """
+    grade @ family=@ tolerance=1% price=1 drift=5ppm
+    resistor @ @ out 1k grade=@
+    condition @ @=2k V1=1
+    point @ 0 1 when=@
+    """
+
+  var expected = parse("{with_names.replace("@", "plain")}\n{sample}")
+  (expected.grades[1].name, expected.grades[1].family) = (name, name)
+  (expected.parts[0].name, expected.nodes[1], expected.conditions[0].name) = (name, name, name)
+  lines = with_names.replace("@", name).lines().map(line => line + comment)
+  found = parse("{lines.join("\n")}\n{sample}")
+  expect Design { ..found, first_lines: expected.first_lines } == expected
+}
+
 test "a wrong line is refused, with its number and the reason" {
   (line, message) = each(
     ("resistor R2 in out", "expected {Keyword.resistor.usage}"),
