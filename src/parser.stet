@@ -71,7 +71,7 @@ fn split_lines(text: Str) -> List<Line> {
   var lines = List<Line>()
   for index, whole in text.trim_prefix("\u{feff}").lines() {
     number = index + 1
-    words = whole.cut('#').0.words().list()
+    words = words_before_comment(whole)
     first = words.first() else continue
     keyword = Keyword.from_name(first) else {
       known = Keyword.all.map(each => each.name).join(", ")
@@ -97,6 +97,13 @@ fn split_lines(text: Str) -> List<Line> {
   }
 
   lines
+}
+
+// A comment starts with a word that starts with #. Names such as RESET# have one elsewhere.
+fn words_before_comment(line: Str) -> List<Str> {
+  var words = line.words().list()
+  if words.find_where(word => word.starts_with("#")) is some(comment) { words.truncate(comment) }
+  words
 }
 
 fn only_line(lines: [Line], keyword: Keyword) -> Line {
