@@ -1377,3 +1377,18 @@ test "a # straight after a number spoils it" with scenarios {
       == refusal("line 4: '10k#top' isn't a usable number, such as 3.3 or 4.7k")
   })
 }
+
+test "a temperature with a suffix is refused, and the first one is named" with scenarios {
+  (temperatures, word) = each(("32f 158f", "32f"), ("25 343k 70C", "343k"))
+  design = """
+    target 99%
+    current I1 gnd a 1m
+    diode D1 a gnd 1e-14
+    point a 0.65 0.75
+    """
+  with_tool(() => {
+    expect run_command("-", input: "temperatures 0 70\n{design}").exit_code == 1
+    expect run_command("-", input: "temperatures {temperatures}\n{design}")
+      == refusal("line 1: '{word}' isn't a temperature in Celsius, such as -20 or 85")
+  })
+}
