@@ -149,6 +149,20 @@ test "the target and the temperatures have to be possible" {
   expect parse(sample.replace("-20", "-273.15")) fails Mistake { line_number: 9, .. }
 }
 
+test "a temperature is read as just the number that's written, or else it's refused" {
+  (digits, celsius) = each(("70", 70.0), ("-37.5", -37.5), ("1e2", 100.0), ("0", 0.0))
+  expect parse(sample.replace("-20", digits)).temperatures == [celsius, 85.0]
+
+  mark = Char(u8(each(33..=126)))
+  if mark is '0'..='9' | '.' { return }
+  word = "{digits}{mark}"
+  message = "'{word}' isn't a temperature in Celsius, such as -20 or 85"
+  expect parse(sample.replace("-20 85", each("{word} 85", "25 {word} 1k"))) fails Mistake {
+    line_number: 9,
+    message,
+  }
+}
+
 test "a drift can't reach 100% in the cold either" {
   cold = sample.replace("-20 85", "-75 85")
   expect parse("{cold}\ngrade b family=a tolerance=1% drift=1% price=1") fails Mistake {
