@@ -30,4 +30,6 @@
 - The search proposes only mixes that are three standard deviations above the target, or that do as well as listed grades that meet it. So more copies can find a cheaper mix. If a trial is too small to show that margin, it proposes mixes that lose no copy.
 - A suggested mix is always cheaper than the listed grades, even when those miss the target.
 - A fresh trial needs no margin: meeting the target is enough. If fresh copies reject a mix, the report says so, and a dearer one is tried on other fresh copies.
+- White space, which separates words and lets a `#` start a comment, is ASCII's. A no-break space is part of its word.
+- On the `temperatures` line, a word such as `unit=F` is refused as no temperature. A word that's no temperature is named before any that's below absolute zero.
 - The grade name `exact` is taken: it's the grade of a part that names none. The condition name `all` is refused in the same words, and `when=all` names no condition.

@@ -80,6 +80,12 @@ fn split_lines(text: Str) -> List<Line> {
 
     var line = Line { number, keyword, words: [], options: Map() }
     for word in words[1..] {
+      // Every word on that line has to be a temperature, even one that looks like an option.
+      if keyword is :temperatures {
+        line.words.push(word)
+        continue
+      }
+
       (key, some(value)) = word.cut('=') else {
         line.words.push(word)
         continue
@@ -113,9 +119,8 @@ fn only_line(lines: [Line], keyword: Keyword) -> Line {
 }
 
 fn read_temperatures(line: Line) -> List<F64> {
-  line.allow_options([])
   if line.words.is_empty() { fail line.misshapen() }
-  temperatures = line.words.map(word => line.read_number(word))
+  temperatures = line.words.map(word => line.read_celsius(word))
   if temperatures.any(celsius => celsius <= design.absolute_zero) {
     fail line.mistake("a temperature has to be above {design.absolute_zero}")
   }
@@ -271,6 +276,12 @@ fn Line.read_value(self, name: Str, kind: Kind, word: Str) -> F64 {
 
 fn Line.read_number(self, word: Str) -> F64 {
   quantity.number(word) else fail @mistake("'{word}' isn't a usable number, such as 3.3 or 4.7k")
+}
+
+// It takes no suffix, or 32f would be femtodegrees.
+fn Line.read_celsius(self, word: Str) -> F64 {
+  quantity.decimal(word)
+    else fail @mistake("'{word}' isn't a temperature in Celsius, such as -20 or 85")
 }
 
 fn Line.read_fraction(self, word: Str) -> F64 {

@@ -186,7 +186,10 @@ test "a tiny value is refused wherever a number goes" {
 
   message = "'{tiny}' isn't a usable number, such as 3.3 or 4.7k"
   expect parse("{sample}\n{line.replace("#", tiny)}") fails Mistake { line_number: 11, message }
-  expect parse(sample.replace("-20", tiny)) fails Mistake { line_number: 9, message }
+  expect parse(sample.replace("-20", tiny)) fails Mistake {
+    line_number: 9,
+    message: "'{tiny}' isn't a temperature in Celsius, such as -20 or 85",
+  }
 }
 
 test "a tiny tolerance or drift is refused" {

@@ -33,7 +33,8 @@ pub fn fraction(word: Str) -> F64? {
 // Scaling the text rounds only once, so that 3300m is exactly the same number as 3.3.
 fn scaled(digits: Str, exponent: Int) -> F64? { decimal("{digits}e{exponent}") }
 
-fn decimal(text: Str) -> F64? {
+// Reads a plain number, with no suffix.
+pub fn decimal(text: Str) -> F64? {
   value = try text.to_float()
   if smallest <= value.abs() <= largest or is_written_as_zero(text) { value } else { none }
 }
