@@ -1,0 +1,81 @@
+#!/bin/sh
+# Runs the built program, $PROGRAM, on examples/board-101.txt with additions that have no bounds,
+# or that leave a test point right at its limit. It runs in an empty folder.
+set -eu
+board=$(dirname "$0")/../examples/board-101.txt
+
+# Saves the report on the file `design` in `report`, and expects this exit code. A board may take
+# five seconds on four cores. That's counted as processor time, so a busy machine doesn't matter.
+run() {
+  code=0
+  (ulimit -t 20 && exec "$PROGRAM" design > report) || code=$?
+  [ "$code" = "$2" ] || { echo "$1: exited with $code, which is over 128 if it was slow"; exit 1; }
+}
+
+# The second argument is what a search that builds every copy of every mix saves.
+expect_saving() {
+  run "$1" 0
+  awk -v best="$2" '$2 == "saves" && $3 >= 0.98 * best { found = 1 } END { exit !found }' report ||
+    { echo "$1: it saves under 98% of $2"; cat report; exit 1; }
+}
+
+# Each of these writes a design. This one takes the battery's volts and the limits.
+backup_battery() {
+  cat "$board" - > design <<END
+voltage VB bat gnd $1 grade=ldo-3%
+diode DA rail sys 2.5n emission=1.75 grade=generic
+diode DB bat sys 2.5n emission=1.75 grade=generic
+resistor RL sys gnd 1k
+point sys $2
+END
+}
+
+# It takes the node that feeds them, the resistor's ohms and the limits.
+two_leds() {
+  cat "$board" - > design <<END
+resistor RX $1 a $2 grade=5%
+diode L1 a gnd 1e-18 emission=2 gap=1.9 grade=generic
+diode L2 a gnd 1e-18 emission=2 gap=1.9 grade=generic
+point a $3
+END
+}
+
+# It takes the supply's volts and a test point.
+low_supply() {
+  sed '/^point/s/$/ when=on/' "$board" > design
+  printf 'condition on\ncondition low V1=%s\npoint %s when=low\n' "$1" "$2" >> design
+}
+
+# It takes the bus's volts.
+released_switch() {
+  cat "$board" - > design <<END
+voltage VX bus gnd $1
+resistor RP bus pin 100k grade=1%
+resistor RS pin tap 10 grade=1%
+resistor S1 tap gnd open
+point pin 20 $1
+END
+}
+
+# It takes the clamps' value, the ohms to the input, and the limits.
+clamped_input() {
+  cat "$board" - > design <<END
+diode DA pin rail $1 grade=binned
+diode DB gnd pin $1 grade=binned
+resistor S1 pin ref $2
+point pin $3
+END
+}
+
+backup_battery 4.5 '4 5'
+expect_saving 'a backup battery' 4.184
+two_leds rail 330 '1.5 2.3'
+expect_saving 'two LEDs' 4.184
+low_supply -5 'ref -3 3'
+expect_saving 'a reversed supply' 4.184
+low_supply 1 'ref -3 3'
+expect_saving 'a brown-out' 4.184
+released_switch 400
+expect_saving 'a released switch' 4.192
+clamped_input 1e-14 open '-0.3 5.5'
+expect_saving 'an unplugged input' 4.264
