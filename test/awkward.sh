@@ -79,3 +79,33 @@ released_switch 400
 expect_saving 'a released switch' 4.192
 clamped_input 1e-14 open '-0.3 5.5'
 expect_saving 'an unplugged input' 4.264
+
+# Whether a board has bounds turns on small changes of value, so each kind is swept across the range
+# where its diodes turn on. No copy fails for these, so the board's own saving is still there.
+for volts in 4 4.2 5 5.8 6; do
+  backup_battery $volts '4 6'
+  expect_saving "a battery of $volts V" 4.184
+done
+
+for volts in -1 0 0.1 0.5 1.3 1.4; do
+  low_supply $volts 'bias3 -1.1 1.2'
+  expect_saving "a supply of $volts V" 4.184
+done
+
+for volts in 24 230 50k; do
+  released_switch $volts
+  expect_saving "a bus of $volts V" 4.184
+done
+
+for clamp in 1e-14 '2.5n emission=1.75' '30u emission=1.4 gap=0.69'; do
+  for ohms in open 1G; do
+    clamped_input "$clamp" $ohms '-0.3 5.5'
+    expect_saving "clamps of $clamp with $ohms" 4.184
+  done
+done
+
+# These do cost copies: one loads the board's reference, and the other has tight limits.
+two_leds ref 47k '1 2.3'
+expect_saving 'two LEDs on the reference' 4.18
+backup_battery 5 '4.2 4.7'
+expect_saving 'a battery with tight limits' 4.18
