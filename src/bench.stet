@@ -22,8 +22,8 @@ pub type Solver = vector | plain
 pub type Bench {
   pub readonly circuit: Design,
   pub readonly corners: List<Corner>,  // each variant of the design in turn, at each temperature
-  wiring: Network,
-  steps: Plan,
+  pub readonly wiring: Network,
+  pub readonly steps: Plan,
   pub readonly solver: Solver,
 
   // It's none for the plain solver, and for a design that the quick solver can't help with.
@@ -215,20 +215,17 @@ fn Bench.plain_verdicts(self, place: Corner, spreads: [Spread], keys: [CopyKey])
   found
 }
 
-// Solves each copy in full in one corner, and returns its voltage at the node beside its key.
+// Solves each copy in full in one corner, and returns its voltage at the node beside its key, or
+// none if it's unsolved.
 pub fn Bench.probe(
   self,
   corner_index: Size,
   mix: [GradeId],
   probes: [(CopyKey, Node)],
-) -> List<F64> {
-  require @guide is not none
-
+) -> List<F64?> {
   place = @corners[corner_index]
   spreads = variation.spreads(place.circuit, mix, place.setting.celsius)
-  vector.probe(place.circuit, @wiring, @steps, place.setting, spreads, probes).map(volts => {
-    volts else panic("every copy of a design that has bounds is solved")
-  })
+  vector.probe(place.circuit, @wiring, @steps, place.setting, spreads, probes)
 }
 
 // Returns each copy's verdict over the corners that a row covers.

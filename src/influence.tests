@@ -121,8 +121,8 @@ test "nor does it in any condition, once the voltage is weighted" (seed: u64) {
       for site in tested {
         trend = guide.sway.trend(season, site)
         probes = Lot { seed, first: 0, size: 16 }.keys().map(key => (key, trend.node))
-        moved = rig.probe(season, after, probes)
-        for index, volts in rig.probe(season, before, probes) {
+        moved = samples.probe(rig, season, after, probes)
+        for index, volts in samples.probe(rig, season, before, probes) {
           expect moved[index].is_near(volts, F64(reaches[site] / trend.weight) + trend.error)
         }
       }

@@ -117,8 +117,13 @@ fn Inquest.solve_fully(edit self, mix: [GradeId], doubts: [Doubt], record: fn(Do
 
   points = @rig.corners[open[0].season].circuit.test_points
   probes = open.map(doubt => (@lot.key(doubt.position), points[@point(doubt)].node))
-  for index, volts in @rig.probe(open[0].season, mix, probes) {
+  for index, solved in @rig.probe(open[0].season, mix, probes) {
     (doubt, point) = (open[index], points[@point(open[index])])
+    volts = solved else {
+      @convict(doubt, 0.0)  // An unsolved copy is lost, but may not be in any other mix.
+      continue
+    }
+
     error = @guide.sway.trend(doubt.season, doubt.site).error
     if not point.allows(volts) {
       // Rounding to single precision mustn't make the failure look deeper than it is.

@@ -70,7 +70,7 @@ test "and at each test point of each condition" (seed: u64) {
     for at, season in guide.seasons {
       for point, rough in voltages(guide, season, mix, keys) {
         gauge = season.gauges[point]
-        for index, volts in rig.probe(at, mix, keys.map(key => (key, gauge.node))) {
+        for index, volts in samples.probe(rig, at, mix, keys.map(key => (key, gauge.node))) {
           expect gauge.covers(rough[index], volts)
         }
       }

@@ -138,25 +138,7 @@ pub fn Recipe.of(circuit: Design, wiring: Network, steps: Plan, corners: [Corner
     trends.push(by_point)
   }
 
-  var made = Recipe {
-    wiring,
-    steps,
-    live_ends: steps.stars.map(
-      star => Link(star.end - Int(steps.far_ends[star.end - 1] == wiring.unknowns))
-    ),
-    grades: circuit.grades.map(grade => Scatter {
-      tolerance: narrow(grade.tolerance),
-      drift: narrow(grade.drift),
-    }),
-    families: List.filled_by(circuit.grades.size, grade => circuit.alternatives(grade)),
-    steady_resistors: [],
-    changing_resistors: [],
-    currents: [],
-    diodes: [],
-    seasons,
-    sway: Influence(circuit, trends),
-  }
-
+  var made = without_elements(circuit, wiring, steps, seasons, trends)
   for index, part in circuit.parts {
     placement = steps.placements[index] else continue
     is_raised = wiring.rises.any(rise => part.other_end(rise.node) is not none)
@@ -178,6 +160,56 @@ pub fn Recipe.of(circuit: Design, wiring: Network, steps: Plan, corners: [Corner
   }
 
   made
+}
+
+// One that only a scout can use, with trends that don't come from bounds. It has no quick step,
+// which its gauges say by their endless errors, so every doubt is solved in full.
+pub fn Recipe.for_scout(
+  circuit: Design,
+  wiring: Network,
+  steps: Plan,
+  corners: [Corner],
+  take trends: List<List<Trend>>,
+) -> Recipe {
+  seasons = corners.map(place => Season {
+    degrees: narrow(place.setting.celsius - design.room_temperature),
+    values: [],
+    tangents: [],
+    gauges: place.circuit.test_points.map(point => Gauge {
+      node: point.node,
+      limits: influence.unlimited,
+      error: F32.infinity(),
+    }),
+  })
+
+  without_elements(circuit, wiring, steps, seasons, trends)
+}
+
+fn without_elements(
+  circuit: Design,
+  wiring: Network,
+  steps: Plan,
+  take seasons: List<Season>,
+  take trends: List<List<Trend>>,
+) -> Recipe {
+  Recipe {
+    wiring,
+    steps,
+    live_ends: steps.stars.map(
+      star => Link(star.end - Int(steps.far_ends[star.end - 1] == wiring.unknowns))
+    ),
+    grades: circuit.grades.map(grade => Scatter {
+      tolerance: narrow(grade.tolerance),
+      drift: narrow(grade.drift),
+    }),
+    families: List.filled_by(circuit.grades.size, grade => circuit.alternatives(grade)),
+    steady_resistors: [],
+    changing_resistors: [],
+    currents: [],
+    diodes: [],
+    seasons,
+    sway: Influence(circuit, trends),
+  }
 }
 
 fn Recipe.is_steady(self, part: Size) -> Bool {

@@ -2,10 +2,10 @@
 import random
 import ./bench { Bench }
 import ./climate { Climate }
-import ./design { Condition, Design, DiodeModel, Mix, TestPoint }
+import ./design { Condition, Design, DiodeModel, Mix, Node, TestPoint }
 import ./network { Network }
 import ./parser
-import ./variation { Lot }
+import ./variation { CopyKey, Lot }
 
 // A design for tests that care only about its parts.
 pub fn of_parts(lines: [Str]) -> Design {
@@ -306,9 +306,14 @@ pub fn any_mix(circuit: Design, seed: u64) -> Mix {
   mix
 }
 
+// The same as `Bench.probe`, for copies that have to be solved.
+pub fn probe(rig: Bench, corner: Size, mix: Mix, probes: [(CopyKey, Node)]) -> List<F64> {
+  rig.probe(corner, mix, probes).map(volts => volts else panic("it's unsolved"))
+}
+
 // Solves each copy in full, and returns its voltage at the first test point.
 pub fn voltages(rig: Bench, temperature: Size, mix: Mix, lot: Lot) -> List<F64> {
-  rig.probe(temperature, mix, lot.keys().map(key => (key, rig.circuit.test_points[0].node)))
+  probe(rig, temperature, mix, lot.keys().map(key => (key, rig.circuit.test_points[0].node)))
 }
 
 // How far each copy is beyond that test point's limits at its worst. It's negative within them.

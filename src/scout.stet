@@ -54,6 +54,17 @@ pub fn Scout.of(
   guide = rig.guide else return none
 
   if 2 * allowed.losses > lot.size { return none }
+  Scout.guided_by(guide, rig, lot, allowed, max_bytes)
+}
+
+// One that goes by another guide than the bench's. Its counts are exact if that one's trends hold.
+pub fn Scout.guided_by(
+  guide: Recipe,
+  rig: Bench,
+  lot: Lot,
+  allowed: Allowance,
+  max_bytes: Size = usual_budget,
+) -> Scout? {
   if archive.likely_bytes(guide.sway, lot.size, allowed.losses) > max_bytes { return none }
 
   home = Witnesses { mix: List.filled(rig.circuit.parts.size, design.exact), failures: [] }

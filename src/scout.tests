@@ -1,5 +1,6 @@
 import random
 import ./design { Design }
+import ./influence { Slope, Trend, Window }
 import ./parser
 import ./samples
 
@@ -67,6 +68,25 @@ test "that test has many good mixes that lose copies, and many bad ones" {
   counts = samples.seeds_from(0, 30).flat_map(seed => wander_in_conditions(seed))
   expect counts.count(counted => counted is none) >= 45
   expect counts.count(counted => counted is some(losses) and losses > 0) >= 23
+}
+
+test "a scout whose trends leave every copy in doubt counts the unsolved ones as lost too" {
+  (rig, lot) = (Bench(parser.parse(samples.overdriven)), Lot { seed: 1, first: 0, size: 100 })
+  vague = Trend {
+    node: 1,
+    nominal: 1.15,
+    limits: Window { low: -0.15, high: 0.85 },
+    error: 0.0,
+    slopes: List.filled(2, Slope { center: 0.0, radius: 1e6, bend: 0.0 }),
+  }
+
+  guide = Recipe.for_scout(rig.circuit, rig.wiring, rig.steps, rig.corners, [[vague], [vague]])
+  var counter = Scout.guided_by(guide, rig, lot, Allowance { losses: 100 }) else panic("it's small")
+  mix = rig.circuit.listed_mix()
+  counted = rig.run(mix, lot).overall
+  expect counted.unsolved > 0 and counter.losses(mix, none) == counted.failed + counted.unsolved
+  counter.settle(mix)
+  expect counter.losses(mix, none) == counted.failed + counted.unsolved
 }
 
 test "a scout gives up rather than hold too many voltages" {
