@@ -228,6 +228,20 @@ pub fn Bench.probe(
   vector.probe(place.circuit, @wiring, @steps, place.setting, spreads, probes)
 }
 
+// Solves each copy in full in one corner, and returns their voltages at each of its test points.
+// Returns none if any is unsolved.
+pub fn Bench.readings(
+  self,
+  corner_index: Size,
+  spreads: [Spread],
+  keys: [CopyKey],
+) -> List<List<F64>>? {
+  require spreads.size == @corners[corner_index].circuit.parts.size
+
+  place = @corners[corner_index]
+  vector.readings(place.circuit, @wiring, @steps, place.setting, spreads, keys)
+}
+
 // Returns each copy's verdict over the corners that a row covers.
 fn Bench.combine(self, by_corner: [List<Verdict>], row: Scope, copies: Size) -> List<Verdict> {
   proved require by_corner.size == @corners.size

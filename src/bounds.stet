@@ -19,8 +19,8 @@ import ./span { Span }
 const max_parts = 1500
 
 // Within these, rounding has no effect on a bound, and nothing overflows even in single precision.
-const max_stray = 0.95
-const max_volts = 1e5
+pub const max_stray = 0.95
+pub const max_volts = 1e5
 const max_condition = 1e14  // Beyond it, a transfer's rounding could grow as parts pass it around.
 const usual_siemens = Span { low: 1e-15, high: 1e9 }
 const usual_saturation = Span { low: 1e-150, high: 1.0 }
@@ -52,8 +52,9 @@ pub data Branch {
 // Returns none unless the full solvers are sure to solve every copy.
 pub fn Bounds.of(circuit: Design, wiring: Network, steps: Plan, setting: Climate) -> Bounds? {
   nominal = try setting.nominal
-  if circuit.parts.size > max_parts or setting.celsius > max_celsius { return none }
-  if circuit.grades.any(grade => grade.drift > max_drift) { return none }
+  if circuit.parts.size > max_parts or not has_usual_drifts(circuit, setting.celsius) {
+    return none
+  }
 
   conductances = nominal_conductances(circuit, setting)
   linear = Linear(wiring, steps, conductances)
@@ -94,6 +95,10 @@ pub fn Bounds.of(circuit: Design, wiring: Network, steps: Plan, setting: Climate
   }
 
   if found.always_settles() { found } else { none }
+}
+
+pub fn has_usual_drifts(circuit: Design, celsius: F64) -> Bool {
+  celsius <= max_celsius and circuit.grades.all(grade => grade.drift <= max_drift)
 }
 
 fn nominal_conductances(circuit: Design, setting: Climate) -> List<F64> {

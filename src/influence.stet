@@ -2,10 +2,21 @@
 import ./bounds { Bounds }
 import ./design { Design, GradeId, Node }
 import ./sites { Sites }
+import ./span { Span }
 
 // A voltage moves by `center`, give or take `radius`, for each unit of a part's effect. A part
 // that's off by the fraction x has the effect x / (1 + bend * x).
 pub data Slope { center: F32, radius: F32, bend: F32 }
+
+pub fn Slope.of(span: Span, bend: F64) -> Slope {
+  Slope {
+    center: F32(span.center()),
+
+    // The extra covers rounding, here and where slopes are used.
+    radius: F32(span.radius() + 0.001 * span.largest() + 1e-20),
+    bend: F32(bend),
+  }
+}
 
 // One test point in one season.
 pub data Trend {
@@ -39,14 +50,7 @@ pub fn trends(circuit: Design, known: Bounds) -> List<Trend>? {
   var found = List<Trend>()
   for point in circuit.test_points {
     spans = try known.slopes(point.node)
-    slopes = List.filled_by(spans.size, part => Slope {
-      center: F32(spans[part].center()),
-
-      // The extra covers rounding, here and where slopes are used.
-      radius: F32(spans[part].radius() + 0.001 * spans[part].largest() + 1e-20),
-      bend: F32(bends[part]),
-    })
-
+    slopes = List.filled_by(spans.size, part => Slope.of(spans[part], bends[part]))
     error = known.settling_error() + rounded[point.node]
     nominal = known.nominal[point.node]
     limits = Window { low: F32(point.low - nominal), high: F32(point.high - nominal) }

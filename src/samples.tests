@@ -290,6 +290,47 @@ pub fn switched(seed: u64) -> Design {
   Design { ..parsed, test_points: points }
 }
 
+// Everyday ways to hang `out` from the node `feed`, which bounds can seldom follow.
+const awkward_loads: List<List<Text>> = [
+  ["resistor R feed out", "diode D out 0", "diode E out 0"],
+  ["resistor R feed out", "diode D a out", "diode E 0 a"],
+  ["resistor R out 0", "diode D feed out", "diode E a out", "voltage W a 0"],
+  ["resistor R feed a", "diode D out a", "diode E 0 out"],
+]
+
+// A divider, and one of those loads, with limits that many mixes break.
+pub fn awkward(seed: u64) -> Design {
+  var rng = random.new(seed)
+  var text = """
+    temperatures {["-20 70", "25"][rng.below(2)]}
+    target {[80, 90][rng.below(2)]}%
+    grade r0 family=r tolerance=5% drift=200ppm price=1
+    grade r1 family=r tolerance=1% drift=100ppm price=3
+    grade r2 family=r tolerance=0.1% price=10
+    grade d0 family=d tolerance=60% price=1
+    grade d1 family=d tolerance=15% price=5
+    grade s0 family=s tolerance=3% price=8
+    grade s1 family=s tolerance=1% price=25
+    voltage V in 0 5 grade=s1
+    point mid 0 0
+    point out 0 0
+
+    """
+  text.add(any_resistor(edit rng, "A in mid") + any_resistor(edit rng, "B mid 0"))
+  (feed, model) = (["in", "in", "mid"][rng.below(3)], Element.diode.values[rng.below(4)])
+  for line in awkward_loads[rng.below(awkward_loads.size)] {
+    value = match line.cut(' ').0 {
+      "resistor" => ["330", "10k"][rng.below(2)] + " grade=r1"
+      "diode" => model + " grade=d1"
+      else => "4.9 grade=s1"
+    }
+
+    text.add("{line.replace("feed", feed)} {value}\n")
+  }
+
+  with_limits(parser.parse(text), () => 0.015 + 0.04 * rng.float())
+}
+
 // A test of harsh circuits tries a run of seeds, since only a few of them strain any one term.
 pub fn seeds_from(first: u64, count: Size) -> List<u64> {
   List.filled_by(count, step => first *% u64(count) +% u64(step))

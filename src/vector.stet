@@ -114,6 +114,30 @@ pub fn probe(
   found
 }
 
+// For each test point, returns each copy's voltage. Returns none if any copy is unsolved.
+pub fn readings(
+  circuit: Design,
+  wiring: Network,
+  steps: Plan,
+  setting: Climate,
+  spreads: [Spread],
+  keys: [CopyKey],
+) -> List<List<F64>>? {
+  proved require steps.is_for(circuit, wiring) and spreads.size == circuit.parts.size
+
+  var batch = Batch.new(circuit, steps, setting)
+  var found = List.filled(circuit.test_points.size, List<F64>())
+  for group in keys.chunks(lanes) {
+    batch.draw(spreads, variation.fill_lanes<CopyKey, lanes>(group))
+    if batch.solve(circuit, wiring, steps, setting).has(0) { return none }
+    for index, point in circuit.test_points {
+      found[index].extend(batch.voltages[point.node][..group.size])
+    }
+  }
+
+  found
+}
+
 // The same as `Climate.new`, whose plain solver takes the cube of the number of nodes.
 pub fn climate(circuit: Design, wiring: Network, steps: Plan, celsius: F64) -> Climate {
   proved require steps.is_for(circuit, wiring)
