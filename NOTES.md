@@ -28,6 +28,7 @@
 - A yield that equals the target meets it. Printed shares are rounded down.
 - Several parts may cure the same failed copy, so their shares can add up to more than 100%. Unsolved copies are blamed on no part.
 - The search proposes only mixes that are three standard deviations above the target, or that do as well as listed grades that meet it. So more copies can find a cheaper mix. If a trial is too small to show that margin, it proposes mixes that lose no copy.
+- A design that has no usable bounds is searched by a survey of sample copies, if its changes of grade, parts, copies, conditions and temperatures multiply to over 50 million. That may, rarely, propose other mixes than building every copy would. `--plain` proposes the same ones, and no count in a report comes from the survey.
 - A suggested mix is always cheaper than the listed grades, even when those miss the target.
 - A fresh trial needs no margin: meeting the target is enough. If fresh copies reject a mix, the report says so, and a dearer one is tried on other fresh copies.
 - White space, which separates words and lets a `#` start a comment, is ASCII's. A no-break space is part of its word.

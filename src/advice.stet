@@ -15,7 +15,7 @@ pub data Advice { rejected: List<Trial>, suggested: Trial? }
 pub fn advise(rig: Bench, lot: Lot, listed: Tally) -> Advice {
   claim if result.suggested is some(trial) { is_sound(trial, rig, lot) }
   claim if result.suggested is some(trial) { trial.counts == rig.run(trial.mix, trial.lot) }
-  claim before search.propose(_, searched, _) { searched == lot }
+  claim before search.propose(_, searched, _, _) { searched == lot }
 
   confirm(rig, search.propose(rig, lot, listed), lot)
 }

@@ -67,6 +67,11 @@ pub fn Bench.new(take circuit: Design, solver: Solver = :vector) -> Bench {
   Bench { circuit, corners, wiring, steps, solver, guide }
 }
 
+// The guide that it would have with the vector solver.
+pub fn Bench.guide_for_lanes(self) -> Recipe? {
+  if @solver is :vector { @guide } else { useful_recipe(@circuit, @wiring, @steps, @corners) }
+}
+
 // The quick solver is no help if it can't call any copy, as when a pull-up sits at its limit.
 fn useful_recipe(circuit: Design, wiring: Network, steps: Plan, corners: [Corner]) -> Recipe? {
   guide = try Recipe.of(circuit, wiring, steps, corners)

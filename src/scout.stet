@@ -6,7 +6,7 @@
 import parallel
 import ./allowance { Allowance }
 import ./bench { Bench }
-import ./design { GradeId, Move }
+import ./design { Design, GradeId, Move }
 import ./archive { Archive, Witnesses }
 import ./inquest { Inquest }
 import ./post { Post }
@@ -68,8 +68,7 @@ pub fn Scout.guided_by(
   if archive.likely_bytes(guide.sway, lot.size, allowed.losses) > max_bytes { return none }
 
   home = Witnesses { mix: List.filled(rig.circuit.parts.size, design.exact), failures: [] }
-  firsts = List.filled_by(guide.sway.sites.count, site => Post(guide, lot, site, home.mix))
-  if not firsts.all(first => first.seasons.is_empty()) { return none }
+  firsts = try first_posts(guide, lot, home.mix)
   Scout {
     guide,
     lot,
@@ -81,6 +80,17 @@ pub fn Scout.guided_by(
     published: Archive(),
     count: Inquest(rig, guide, allowed, lot),
   }
+}
+
+// Says that the guide shows a copy with exact parts to be clear of every limit.
+pub fn can_set_out(guide: Recipe, circuit: Design, lot: Lot) -> Bool {
+  first_posts(guide, lot, List.filled(circuit.parts.size, design.exact)) is not none
+}
+
+// A post for each site, or none if any has suspects even in the mix of exact parts.
+fn first_posts(guide: Recipe, lot: Lot, exact_mix: [GradeId]) -> List<Post>? {
+  firsts = List.filled_by(guide.sway.sites.count, site => Post(guide, lot, site, exact_mix))
+  if firsts.all(first => first.seasons.is_empty()) { firsts } else { none }
 }
 
 // Lets later forks use what this scout has learned.

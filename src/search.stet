@@ -7,6 +7,8 @@
 import ./allowance { Allowance }
 import ./bench { Bench }
 import ./design { Design, GradeId, Mix, Money, Move }
+import ./scout
+import ./survey
 import ./tester { Tester }
 import ./tally { Tally }
 import ./variation { Lot }
@@ -14,16 +16,33 @@ import ./variation { Lot }
 // How many of the savings that the first descent missed get a descent of their own.
 const restarts = 3
 
+// A search that builds every copy takes about as long as its moves, parts, copies and corners
+// multiplied together. This many take from half a second to five, on four cores.
+const usual_patience = 5e7
+
 fn saving_of(move: Move, circuit: Design, mix: [GradeId]) -> Money {
   circuit.grades[mix[move.part]].price - circuit.grades[move.grade].price
 }
 
 // Returns mixes in the order in which to try them, cheapest first. `listed` is how the listed
 // grades did on this lot.
-pub fn propose(rig: Bench, lot: Lot, listed: Tally) -> List<Mix> {
-  var search = Tester(rig, lot, Allowance(rig.circuit.target, listed))
+pub fn propose(rig: Bench, lot: Lot, listed: Tally, patience: F64 = usual_patience) -> List<Mix> {
+  surveyed = if needs_survey(rig, lot, patience) { survey.guide(rig, lot) } else { none }
+  var search = Tester(rig, lot, Allowance(rig.circuit.target, listed), surveyed: surveyed)
   explore(edit search)
   shortlist(search)
+}
+
+// A survey may miscount, so it's only for a long search that bounds can't shorten. The answer
+// mustn't depend on the solver or the clock, or the report would.
+fn needs_survey(rig: Bench, lot: Lot, patience: F64) -> Bool {
+  circuit = rig.circuit
+  moves = moves_from(circuit, circuit.listed_mix())
+  work = F64(moves.size) * F64(circuit.parts.size) * F64(lot.size) * F64(rig.corners.size)
+  if work <= patience { return false }
+
+  guide = rig.guide_for_lanes() else return true
+  not scout.can_set_out(guide, circuit, lot)
 }
 
 fn explore(edit search: Tester) {

@@ -147,3 +147,36 @@ test "scouts often do give up in that test" {
   expect List.filled_by(20, seed => search_on_budgets(samples.realistic(u64(seed)), few)).sum()
     >= 20
 }
+
+// A survey promises nothing, so this has fixed seeds.
+test "a search that goes by a survey proposes what the plain search does, on awkward circuits" {
+  set_time_limit(120s)
+  var with_proposals = 0
+  for seed in samples.seeds_from(0, 40) {
+    rig = Bench(samples.awkward(seed))
+    found = propose(rig, lot, listed_tally(rig), patience: 0.0)
+    expect found == plain_search.propose(rig, lot, listed_tally(rig))
+    with_proposals += Int(not found.is_empty())
+  }
+
+  expect with_proposals >= 20
+}
+
+test "both solvers get the same proposals, even from a survey" (seed: u64) {
+  set_time_limit(120s)
+  few = Lot { seed, first: 5, size: 32 }
+  for circuit in [samples.awkward(seed), samples.switched(seed)] {
+    (rig, slow_rig) = (Bench(circuit), Bench(circuit, :plain))
+    listed = rig.run(circuit.listed_mix(), few).overall
+    expect needs_survey(rig, few, 0.0) == needs_survey(slow_rig, few, 0.0)
+    expect propose(rig, few, listed, patience: 0.0) == propose(slow_rig, few, listed, patience: 0.0)
+  }
+}
+
+test "only a long search that has no use of bounds gets a survey" {
+  leds =
+    "resistor RX rail a 330\ndiode L1 a gnd 1e-18 grade=generic\ndiode L2 a gnd 1e-18 grade=generic"
+  (added, copies, expected) = each(("", 20_000, false), (leds, 20_000, true), (leds, 2000, false))
+  rig = Bench(parser.parse("{samples.board}\n{added}"), each(bench.Solver.all))
+  expect needs_survey(rig, Lot { ..lot, size: copies }, usual_patience) == expected
+}

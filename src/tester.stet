@@ -5,6 +5,7 @@ import ./archive { Archive }
 import ./bench { Bench }
 import ./design { GradeId, Move }
 import ./ledger { Ledger }
+import ./recipe { Recipe }
 import ./scout { Overloaded, Scout }
 import ./variation { Lot }
 
@@ -21,19 +22,25 @@ pub type Tester {
   pub readonly counter: Scout?,
 }
 
-// `budget` is the scout's, in bytes.
+// `budget` is the scout's, in bytes. If there's a survey, the scout follows that and not the
+// bounds.
 pub fn Tester.new(
   rig: Bench,
   lot: Lot,
   allowed: Allowance,
   budget: Size = scout.usual_budget,
+  surveyed: read Recipe? = none,
 ) -> Tester {
   Tester {
     rig,
     lot,
     allowed,
     tried: Ledger(rig.circuit),
-    counter: Scout.of(rig, lot, allowed, budget),
+    counter: if surveyed is some(guide) {
+      Scout.guided_by(guide, rig, lot, allowed, budget)
+    } else {
+      Scout.of(rig, lot, allowed, budget)
+    },
   }
 }
 

@@ -2,7 +2,17 @@
 # Runs the built program, $PROGRAM, on examples/board-101.txt with additions that have no bounds,
 # or that leave a test point right at its limit. It runs in an empty folder.
 set -eu
-board=$(dirname "$0")/../examples/board-101.txt
+examples=$(dirname "$0")/../examples
+board=$examples/board-101.txt
+
+# Without --thorough, stet test gives scripts a build whose lanes are over ten times as slow. This
+# takes it 5 s, and an optimized one 0.3 s.
+code=0
+(ulimit -t 2 && exec "$PROGRAM" "$examples/sensor-bias.txt" -n 2000000 > report) || code=$?
+if [ "$code" = 137 ]; then
+  echo "it needs an optimized build, which --thorough makes" > "$SKIP_FILE"
+  exit 0
+fi
 
 # Saves the report on the file `design` in `report`, and expects this exit code. A board may take
 # five seconds on four cores. That's counted as processor time, so a busy machine doesn't matter.
