@@ -173,6 +173,16 @@ fn Bench.verdicts(self, mix: [GradeId], keys: [CopyKey]) -> List<List<Verdict>> 
   found
 }
 
+// Solves each copy in full in one corner, and returns its verdict there.
+pub fn Bench.verdicts_at(
+  self,
+  corner_index: Size,
+  mix: [GradeId],
+  keys: [CopyKey],
+) -> List<Verdict> {
+  @verdicts_in(@corners[corner_index], mix, keys)
+}
+
 // Solves in full each copy that the quick solver left unsolved.
 fn Bench.finish(self, place: Corner, mix: [GradeId], keys: [CopyKey], edit verdicts: [Verdict]) {
   proved require verdicts.size == keys.size and @steps.is_for(place.circuit, @wiring)

@@ -48,19 +48,29 @@ pub fn Blame.ranking(self) -> List<Int> {
 fn rework(rig: Bench, failed: [CopyKey]) -> Blame {
   listed = rig.circuit.listed_mix()
   breaches = if rig.guide is some(guide) { deepest_breaches(guide, listed, failed) } else { [] }
+  groups = if rig.guide is none and rig.corners.size > 1 {
+    by_first_failure(rig, listed, failed)
+  } else {
+    []
+  }
+
   var cures = List.filled(listed.size, Size(0)), is_cured = List.filled(failed.size, false)
   for part, grade in listed {
     if grade == design.exact or failed.is_empty() { continue }
+    reworked = design.regraded(listed, part, design.exact)
     var curable = List.filled_by(failed.size, index => index)
     if rig.guide is some(guide) {
       // A part can't cure a copy that's further out than the part can move it.
       steepest = guide.sway.steepest[part]
       distance = guide.sway.distance(grade, design.exact)
       curable.retain(index => breaches[index].depth <= steepest[breaches[index].site] * distance)
+    } else if not groups.is_empty() {
+      // Nor can it cure one that still fails where it first did.
+      curable =
+        groups.flat_map(group => passes_in(rig, group.corner, reworked, failed, group.members))
     }
 
     if curable.is_empty() { continue }
-    reworked = design.regraded(listed, part, design.exact)
     for at in tally.positions_of(
       :passed,
       rig.overall_verdicts(reworked, curable.map(index => failed[index])),
@@ -71,6 +81,34 @@ fn rework(rig: Bench, failed: [CopyKey]) -> Blame {
   }
 
   Blame { failed: failed.size, cures, uncured: is_cured.count(cured => not cured) }
+}
+
+// The positions of the failed copies for which this is the first corner that they don't pass.
+data Group { corner: Size, members: List<Int> }
+
+fn by_first_failure(rig: Bench, mix: [GradeId], failed: [CopyKey]) -> List<Group> {
+  var groups = List<Group>(), left = List.filled_by(failed.size, index => index)
+  for corner in 0..rig.corners.size {
+    if left.is_empty() { break }
+    passes = passes_in(rig, corner, mix, failed, left)
+    members = Set.of(left).difference(Set.of(passes)).keys()
+    if not members.is_empty() { groups.push(Group { corner, members }) }
+    left = passes
+  }
+
+  groups
+}
+
+// Of the failed copies at these positions, returns those that pass in one corner with this mix.
+fn passes_in(
+  rig: Bench,
+  corner: Size,
+  mix: [GradeId],
+  failed: [CopyKey],
+  members: [Int],
+) -> List<Int> {
+  verdicts = rig.verdicts_at(corner, mix, members.map(index => failed[index]))
+  tally.positions_of(:passed, verdicts).map(at => members[at])
 }
 
 // A site whose weighted voltage is at least `depth` beyond a limit.

@@ -76,6 +76,21 @@ test "nor in several conditions" (seed: u64) {
   }
 }
 
+test "with no bounds, the cures are still the failed copies that pass everywhere once reworked" (
+  seed: u64,
+) {
+  for circuit in samples.with_conditions(seed) + [samples.awkward(seed)] {
+    (rig, listed) = (Bench(circuit, :plain), circuit.listed_mix())
+    few = Lot { seed, first: 0, size: 12 }
+    failed =
+      tally.positions_of(:failed, rig.overall_verdicts(listed, few.keys())).map(at => few.key(at))
+    expect assign(rig, few).1.cures == List.filled_by(listed.size, part => {
+      reworked = design.regraded(listed, part, design.exact)
+      Size(rig.overall_verdicts(reworked, failed).count(verdict => verdict is :passed))
+    })
+  }
+}
+
 test "a copy is at least as far beyond a limit as its breach says" (first: u64) {
   for seed in samples.seeds_from(first, 10) {
     rig = Bench(samples.harsh(seed))

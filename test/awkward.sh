@@ -119,3 +119,8 @@ two_leds ref 47k '1 2.3'
 expect_saving 'two LEDs on the reference' 4.18
 backup_battery 5 '4.2 4.7'
 expect_saving 'a battery with tight limits' 4.18
+
+# Each part is tried as a cure for each of the 20,000 failures.
+low_supply 1 'ref 2 3'
+run 'a brown-out that every copy fails' 1
+grep -q 'no single part  *20000' report
