@@ -11,8 +11,9 @@ import ./shift { Doubt, Failure, Findings }
 // Doubts are saved up until there are this many, so that they fill a solver's lanes.
 pub const full_batch = 96
 
-// How many doubts are worth handing to another core.
+// How many doubts are worth handing to another core, for one quick step or to be solved in full.
 const quick_share = 512
+const full_share = 128
 
 pub type Inquest {
   rig: read Bench,
@@ -117,7 +118,9 @@ fn Inquest.solve_fully(edit self, mix: [GradeId], doubts: [Doubt], record: fn(Do
 
   points = @rig.corners[open[0].season].circuit.test_points
   probes = open.map(doubt => (@lot.key(doubt.position), points[@point(doubt)].node))
-  for index, solved in @rig.probe(open[0].season, mix, probes) {
+  shares =
+    parallel.map(probes.chunks(full_share).list(), share => @rig.probe(open[0].season, mix, share))
+  for index, solved in shares.flatten() {
     (doubt, point) = (open[index], points[@point(open[index])])
     volts = solved else {
       @convict(doubt, 0.0)  // An unsolved copy is lost, but may not be in any other mix.
