@@ -1,7 +1,7 @@
 # Notes
 
 ## Open questions
-- What should happen when open resistors cut a node off from ground, as two released switches in series do to the node between them? Any number of resistors may be open, but such a node has no voltage. For now the design is refused, like any other with a floating node, even if that node has no test point. A large resistor from the node to ground gets it a report.
+None.
 
 ## Rules that must always hold
 1. Every copy that's built is counted once: passed, failed and unsolved add up to the number built.
@@ -20,7 +20,7 @@
 - A copy that fails in one condition or at one temperature, and is unsolved in another, counts as failed in any row that covers both.
 - A copy is solved when a Newton step moves no diode by more than a microvolt, or by more than a thousandth of its thermal voltage (its emission times kT/q, which is 26 mV at 25 °C). After 50 steps, each is shortened so that they can't go round in a cycle. It's unsolved if it takes over 200 steps, if a voltage overflows, or if a diode would have to carry about a million amperes, as one straight across a supply would. It's also unsolved if a thermal voltage is below 10 nV or above 1 MV, where the arithmetic can't be trusted. A lane may stop sooner, but only when it's sure of the verdict that this rule would give.
 - Every diode leaks as a teraohm would, as in SPICE. So a current that's forced backward through one gives a huge voltage or an unsolved copy.
-- A design is refused if it has a loop of voltage sources, or a node with no path to ground other than through current sources and open resistors. Paths are checked in each condition, and the refusal names the first condition that cuts a node off. So a resistor that's listed as open is a path if every condition gives it a number.
+- A design is refused if it has a loop of voltage sources, or a node with no path to ground other than through current sources and open resistors, whether or not that node has a test point. Paths are checked in each condition, and the refusal names the first condition that cuts a node off. So a resistor that's listed as open is a path if every condition gives it a number.
 - Only one mistake is reported. Every other reason to refuse a design comes first, then a clash of case, then a loose end. Among several clashes, or several loose ends, the earliest line wins, and then its first node. A loose end is given its part's line. A clash is given the line of the first part that has the later spelling, and that spelling is named first.
 - Mistakes in conditions' own lines come before those in test points, and a condition that checks nothing comes after both. So a mistyped `when=` is named, and not the condition that it left empty. A design with conditions and no test point at all is refused at its first condition.
 - Parts, grades, families and conditions may have names that differ only in case, and those are different names.
