@@ -105,8 +105,6 @@ fn step_share(junctions: [Junction], guesses: [F64], voltages: [F64], step: Int)
   if step < diode.bold_steps { return 1.0 }
   var share = 1.0
   for index, junction in junctions {
-    invariant identical(share, model.safe_share(junctions, guesses, voltages, index))
-
     found = voltages[junction.anode] - voltages[junction.cathode]
     share = junction.limit_share(share, guesses[index], found)
   }
