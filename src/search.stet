@@ -27,8 +27,12 @@ fn saving_of(move: Move, circuit: Design, mix: [GradeId]) -> Money {
 // Returns mixes in the order in which to try them, cheapest first. `listed` is how the listed
 // grades did on this lot.
 pub fn propose(rig: Bench, lot: Lot, listed: Tally, patience: F64 = usual_patience) -> List<Mix> {
-  surveyed = if needs_survey(rig, lot, patience) { survey.guide(rig, lot) } else { none }
-  var search = Tester(rig, lot, Allowance(rig.circuit.target, listed), surveyed: surveyed)
+  allowed = Allowance(rig.circuit.target, listed)
+  is_surveyed = needs_survey(rig, lot, patience)
+  if is_surveyed and not has_good_start(rig, lot, allowed, listed) { return [] }
+
+  surveyed = if is_surveyed { survey.guide(rig, lot) } else { none }
+  var search = Tester(rig, lot, allowed, surveyed: surveyed)
   explore(edit search)
   shortlist(search)
 }
@@ -43,6 +47,13 @@ fn needs_survey(rig: Bench, lot: Lot, patience: F64) -> Bool {
 
   guide = rig.guide_for_lanes() else return true
   not scout.can_set_out(guide, circuit, lot)
+}
+
+// With no good mix to start from, a search ends at once, and a survey would take far longer.
+fn has_good_start(rig: Bench, lot: Lot, allowed: Allowance, listed: Tally) -> Bool {
+  if listed.built - listed.passed <= allowed.losses { return true }
+  var exact = Tester(rig, lot, allowed)
+  exact.losses(tightest_mix(rig.circuit)) is not none
 }
 
 fn explore(edit search: Tester) {

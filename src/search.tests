@@ -1,7 +1,7 @@
 import ./archive
 import ./parser
 import ./plain_search
-import ./samples
+import ./samples { Pick }
 import ./scout
 
 const lot = Lot { seed: 1, first: 0, size: 160 }
@@ -179,4 +179,27 @@ test "only a long search that has no use of bounds gets a survey" {
   (added, copies, expected) = each(("", 20_000, false), (leds, 20_000, true), (leds, 2000, false))
   rig = Bench(parser.parse("{samples.board}\n{added}"), each(bench.Solver.all))
   expect needs_survey(rig, Lot { ..lot, size: copies }, usual_patience) == expected
+}
+
+test "a survey is no trouble in harsh or wild circuits, and its mixes keep each part's family" (
+  picks: List<Pick>,
+  seed: u64,
+) {
+  set_time_limit(120s)
+  few = Lot { seed, first: 0, size: 20 }
+  for circuit in [samples.harsh(seed), samples.generated(picks.first_items(4))] {
+    rig = Bench(circuit) catch _ { continue }
+    surveyed = survey.guide(rig, few) else continue
+    var search = Tester(rig, few, Allowance { losses: 10 }, surveyed: surveyed)
+    explore(edit search)
+    expect shortlist(search).all(mix => circuit.allows(mix))
+  }
+}
+
+test "with a survey too, nothing is proposed just if even the tightest grades lose too many" {
+  (limits, has_any) = each(("4.84 5.16", true), ("4.999 5.001", false))
+  rig = divider(["10%", "10%", "1%"], "{limits}\ngrade 90% family=chip tolerance=90% price=1")
+  expect needs_survey(rig, lot, 0.0)
+  found = propose(rig, lot, listed_tally(rig), patience: 0.0)
+  expect found == plain_search.propose(rig, lot, listed_tally(rig)) and found.is_empty() != has_any
 }
