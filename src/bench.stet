@@ -31,10 +31,10 @@ pub type Bench {
 }
   claim @solver is :vector or @guide is none
   claim @corners.size == @circuit.variant_count() * @circuit.temperatures.size
-  claim every place in @corners { @steps.is_for(place.circuit, @wiring) }
-  claim every index, place in @corners {
+  claim every corner in @corners { @steps.is_for(corner.circuit, @wiring) }
+  claim every index, corner in @corners {
     width = @circuit.temperatures.size
-    width > 0 and place.is_for(@circuit, @wiring, index / width, index % width)
+    width > 0 and corner.is_for(@circuit, @wiring, index / width, index % width)
   }
   claim if @guide is some(known) { known.is_for(@corners) }
 
@@ -45,8 +45,11 @@ pub fn Bench.new(take circuit: Design, solver: Solver = :vector) -> Bench {
 
   // Both solvers are given the same diodes.
   claim if succeeds {
-    every place in result.corners {
-      identical(place.setting.junctions, diode.junctions_at(place.circuit, place.setting.celsius))
+    every corner in result.corners {
+      identical(
+        corner.setting.junctions,
+        diode.junctions_at(corner.circuit, corner.setting.celsius),
+      )
     }
   }
 
@@ -167,9 +170,9 @@ fn Bench.verdicts(self, mix: [GradeId], keys: [CopyKey]) -> List<List<Verdict>> 
   claim result.size == @corners.size and every verdicts in result { verdicts.size == keys.size }
   claim every index, verdicts in result { @are_verdicts(verdicts, index, mix, keys) }
 
-  guide = @guide else return @corners.map(place => @verdicts_in(place, mix, keys))
+  guide = @guide else return @corners.map(corner => @verdicts_in(corner, mix, keys))
   var found = quick.verdicts(guide, mix, keys)
-  for index, place in @corners { @finish(place, mix, keys, edit found[index]) }
+  for index, corner in @corners { @finish(corner, mix, keys, edit found[index]) }
   found
 }
 
@@ -184,37 +187,37 @@ pub fn Bench.verdicts_at(
 }
 
 // Solves in full each copy that the quick solver left unsolved.
-fn Bench.finish(self, place: Corner, mix: [GradeId], keys: [CopyKey], edit verdicts: [Verdict]) {
-  proved require verdicts.size == keys.size and @steps.is_for(place.circuit, @wiring)
+fn Bench.finish(self, corner: Corner, mix: [GradeId], keys: [CopyKey], edit verdicts: [Verdict]) {
+  proved require verdicts.size == keys.size and @steps.is_for(corner.circuit, @wiring)
   claim every index, called in old verdicts {
     verdicts[index]
-      == if called is :unsolved { @full_verdict(place, mix, keys[index]) } else { called }
+      == if called is :unsolved { @full_verdict(corner, mix, keys[index]) } else { called }
   }
 
   close = tally.positions_of(:unsolved, verdicts)
   if close.is_empty() { return }
-  for index, verdict in @verdicts_in(place, mix, close.map(at => keys[at])) {
+  for index, verdict in @verdicts_in(corner, mix, close.map(at => keys[at])) {
     invariant every at, called in old verdicts { called is :unsolved or verdicts[at] == called }
 
     verdicts[close[index]] = verdict
   }
 }
 
-fn Bench.verdicts_in(self, place: Corner, mix: [GradeId], keys: [CopyKey]) -> List<Verdict> {
-  proved require @steps.is_for(place.circuit, @wiring)
+fn Bench.verdicts_in(self, corner: Corner, mix: [GradeId], keys: [CopyKey]) -> List<Verdict> {
+  proved require @steps.is_for(corner.circuit, @wiring)
   claim result.size == keys.size
-  claim every index, key in keys { result[index] == @full_verdict(place, mix, key) }
+  claim every index, key in keys { result[index] == @full_verdict(corner, mix, key) }
 
-  spreads = variation.spreads(place.circuit, mix, place.setting.celsius)
+  spreads = variation.spreads(corner.circuit, mix, corner.setting.celsius)
   match @solver {
-    :vector => vector.verdicts(place.circuit, @wiring, @steps, place.setting, spreads, keys)
-    :plain => @plain_verdicts(place, spreads, keys)
+    :vector => vector.verdicts(corner.circuit, @wiring, @steps, corner.setting, spreads, keys)
+    :plain => @plain_verdicts(corner, spreads, keys)
   }
 }
 
-fn Bench.plain_verdicts(self, place: Corner, spreads: [Spread], keys: [CopyKey]) -> List<Verdict> {
+fn Bench.plain_verdicts(self, corner: Corner, spreads: [Spread], keys: [CopyKey]) -> List<Verdict> {
   spec wanted = keys.map(
-    key => place.setting.problem(place.circuit, @wiring, variation.drawn_values(spreads, key))
+    key => corner.setting.problem(corner.circuit, @wiring, variation.drawn_values(spreads, key))
       .verdict(:matrix)
   )
   claim result == wanted
@@ -223,8 +226,8 @@ fn Bench.plain_verdicts(self, place: Corner, spreads: [Spread], keys: [CopyKey])
   for key in keys {
     values = spreads.map(spread => spread.value(key))
     solution =
-      plain.solve(place.circuit, @wiring, place.setting.junctions, values, place.setting.start)
-    found.push(plain.judge(place.circuit.test_points, solution))
+      plain.solve(corner.circuit, @wiring, corner.setting.junctions, values, corner.setting.start)
+    found.push(plain.judge(corner.circuit.test_points, solution))
   }
 
   found
@@ -238,9 +241,9 @@ pub fn Bench.probe(
   mix: [GradeId],
   probes: [(CopyKey, Node)],
 ) -> List<F64?> {
-  place = @corners[corner_index]
-  spreads = variation.spreads(place.circuit, mix, place.setting.celsius)
-  vector.probe(place.circuit, @wiring, @steps, place.setting, spreads, probes)
+  corner = @corners[corner_index]
+  spreads = variation.spreads(corner.circuit, mix, corner.setting.celsius)
+  vector.probe(corner.circuit, @wiring, @steps, corner.setting, spreads, probes)
 }
 
 // Solves each copy in full in one corner, and returns their voltages at each of its test points.
@@ -253,8 +256,8 @@ pub fn Bench.readings(
 ) -> List<List<F64>>? {
   require spreads.size == @corners[corner_index].circuit.parts.size
 
-  place = @corners[corner_index]
-  vector.readings(place.circuit, @wiring, @steps, place.setting, spreads, keys)
+  corner = @corners[corner_index]
+  vector.readings(corner.circuit, @wiring, @steps, corner.setting, spreads, keys)
 }
 
 // Returns each copy's verdict over the corners that a row covers.

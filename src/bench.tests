@@ -132,7 +132,7 @@ test "a copy with an open resistor has the verdict that it would with a number t
 fn expect_full_verdicts(circuit: Design, seed: u64) {
   rig = Bench(circuit) catch _ { return }
   (mix, keys) = (samples.any_mix(circuit, seed), Lot { seed, first: 0, size: 40 }.keys())
-  expect rig.verdicts(mix, keys) == rig.corners.map(place => rig.verdicts_in(place, mix, keys))
+  expect rig.verdicts(mix, keys) == rig.corners.map(corner => rig.verdicts_in(corner, mix, keys))
 }
 
 test "the quick solver changes no verdict in a realistic circuit" (seed: u64) {

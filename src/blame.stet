@@ -117,9 +117,9 @@ data Breach { site: Size, depth: F32 }
 fn deepest_breaches(guide: Recipe, mix: [GradeId], failed: [CopyKey]) -> List<Breach> {
   var deepest = List.filled(failed.size, Breach { site: 0, depth: 0.0 })
   if failed.is_empty() { return deepest }
-  for at, season in guide.seasons {
-    for point, voltages in quick.voltages(guide, season, mix, failed) {
-      (gauge, site) = (season.gauges[point], guide.sway.sites.of_points[at][point])
+  for at, corner in guide.corners {
+    for point, voltages in quick.voltages(guide, corner, mix, failed) {
+      (gauge, site) = (corner.gauges[point], guide.sway.sites.of_points[at][point])
       weight = guide.sway.trend(at, site).weight
       for index, volts in voltages {
         depth = weight * (gauge.limits.excess(volts) - gauge.error)

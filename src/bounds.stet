@@ -1,4 +1,4 @@
-// Bounds that hold for every copy of a design at one temperature, in every mix of grades.
+// Bounds that hold for every copy of a design in one corner, in every mix of grades.
 //
 // A copy is seen as the nominal circuit, disturbed by each part's difference from its nominal
 // tangent. Following those disturbances bounds each part's voltage, and that in turn bounds what

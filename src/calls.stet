@@ -1,25 +1,25 @@
 // What the quick solver's verdicts mean, and when they're right. None of this is built.
 part of quick
 
-// One copy's voltage at each gauge, after its step in one season.
-spec fn readings(guide: Recipe, mix: [GradeId], keys: [CopyKey], season: Int, index: Int) -> [F32] {
-  batch = replayed(guide, mix, keys, index / lanes, season + 1) else return []
-  batch.readings(guide, gauges_at(guide, season), index % lanes)
+// One copy's voltage at each gauge, after its step in one corner.
+spec fn readings(guide: Recipe, mix: [GradeId], keys: [CopyKey], corner: Int, index: Int) -> [F32] {
+  batch = replayed(guide, mix, keys, index / lanes, corner + 1) else return []
+  batch.readings(guide, gauges_at(guide, corner), index % lanes)
 }
 
-spec fn gauges_at(guide: Recipe, season: Int) -> [Gauge] {
-  if guide.seasons.get(season) is some(known) { known.gauges } else { [] }
+spec fn gauges_at(guide: Recipe, corner: Int) -> [Gauge] {
+  if guide.corners.get(corner) is some(known) { known.gauges } else { [] }
 }
 
 pub spec fn call_on(
   guide: Recipe,
   mix: [GradeId],
   keys: [CopyKey],
-  season: Int,
+  corner: Int,
   index: Int,
 ) -> Verdict {
   opaque
-  call(gauges_at(guide, season), readings(guide, mix, keys, season, index))
+  call(gauges_at(guide, corner), readings(guide, mix, keys, corner, index))
 }
 
 // A copy is left unsolved unless its voltages are clear of the limits by more than their errors.
@@ -46,12 +46,12 @@ pub spec fn is_close(
   guide: Recipe,
   mix: [GradeId],
   keys: [CopyKey],
-  season: Int,
+  corner: Int,
   index: Int,
   solution: [F64],
 ) -> Bool {
-  every point, gauge in gauges_at(guide, season) {
-    readings(guide, mix, keys, season, index).get(point) is some(rough)
+  every point, gauge in gauges_at(guide, corner) {
+    readings(guide, mix, keys, corner, index).get(point) is some(rough)
       and solution.get(gauge.node) is some(volts)
       and gauge.covers(rough, volts)
   }
@@ -62,18 +62,18 @@ pub proof fn calls_are_right(
   guide: Recipe,
   mix: [GradeId],
   keys: [CopyKey],
-  season: Int,
+  corner: Int,
   index: Int,
   points: [TestPoint],
   solution: [F64],
 ) {
-  require guide.seasons.get(season) is some(known) and known.is_for(points)
-  require is_close(guide, mix, keys, season, index, solution)
+  require guide.corners.get(corner) is some(known) and known.is_for(points)
+  require is_close(guide, mix, keys, corner, index, solution)
 
-  spec called = call_on(guide, mix, keys, season, index)
+  spec called = call_on(guide, mix, keys, corner, index)
   claim called is :unsolved or (called is :passed) == model.keeps_limits(points, solution)
 
-  (gauges, rough) = (gauges_at(guide, season), readings(guide, mix, keys, season, index))
+  (gauges, rough) = (gauges_at(guide, corner), readings(guide, mix, keys, corner, index))
   prove every at, point in points {
     excess = gauges[at].limits.excess(rough[at])
     solution.get(point.node) is some(volts)

@@ -1,4 +1,4 @@
-// What every copy of a design has in common at one temperature.
+// What every copy of a design has in common in one corner.
 import ./design { Design }
 import ./diode { Junction }
 import ./model { Problem }

@@ -18,7 +18,7 @@ pub fn Slope.of(span: Span, bend: F64) -> Slope {
   }
 }
 
-// One test point in one season.
+// One test point in one corner.
 pub data Trend {
   node: Node,
   nominal: F64,
@@ -61,7 +61,7 @@ pub fn trends(circuit: Design, known: Bounds) -> List<Trend>? {
 }
 
 pub type Influence {
-  // For each season, and each of its test points.
+  // For each corner, and each of its test points.
   pub readonly trends: List<List<Trend>>,
   pub readonly sites: Sites,
 
@@ -77,15 +77,15 @@ pub type Influence {
 }
 
 pub fn Influence.new(circuit: Design, take unweighted: List<List<Trend>>) -> Influence {
-  var by_season = unweighted
-  grouped = Sites(by_season.map(by_point => by_point.map(trend => trend.node)))
-  rooms = least_rooms(by_season, grouped, 0, by_season.size)
-  for first in 0..by_season.size by circuit.temperatures.size {
-    end = min(first + circuit.temperatures.size, by_season.size)
-    own_rooms = least_rooms(by_season, grouped, first, end)
-    for season in first..end {
-      for point, site in grouped.of_points[season] {
-        by_season[season][point].weight = weight(own_rooms[site], rooms[site])
+  var by_corner = unweighted
+  grouped = Sites(by_corner.map(by_point => by_point.map(trend => trend.node)))
+  rooms = least_rooms(by_corner, grouped, 0, by_corner.size)
+  for first in 0..by_corner.size by circuit.temperatures.size {
+    end = min(first + circuit.temperatures.size, by_corner.size)
+    own_rooms = least_rooms(by_corner, grouped, first, end)
+    for corner in first..end {
+      for point, site in grouped.of_points[corner] {
+        by_corner[corner][point].weight = weight(own_rooms[site], rooms[site])
       }
     }
   }
@@ -94,8 +94,8 @@ pub fn Influence.new(circuit: Design, take unweighted: List<List<Trend>>) -> Inf
   steepest = List.filled_by(circuit.parts.size, part => {
     stray = F32(circuit.widest_stray(circuit.parts[part], design.room_temperature + swing))
     var most = List.filled(grouped.count, F32(0))
-    for season, by_point in by_season {
-      for point, site in grouped.of_points[season] {
+    for corner, by_point in by_corner {
+      for point, site in grouped.of_points[corner] {
         trend = by_point[point]
         most[site] = max(most[site], trend.weight * trend.slopes[part].steepest(stray))
       }
@@ -105,15 +105,15 @@ pub fn Influence.new(circuit: Design, take unweighted: List<List<Trend>>) -> Inf
   })
 
   extremes = circuit.grades.map(grade => (F32(grade.tolerance), F32(grade.drift * swing)))
-  Influence { trends: by_season, sites: grouped, steepest, rooms, extremes }
+  Influence { trends: by_corner, sites: grouped, steepest, rooms, extremes }
 }
 
-// For each site, the least room that it has in the seasons from `first` up to `end`.
-fn least_rooms(by_season: [List<Trend>], grouped: Sites, first: Size, end: Size) -> List<F32> {
+// For each site, the least room that it has in the corners from `first` up to `end`.
+fn least_rooms(by_corner: [List<Trend>], grouped: Sites, first: Size, end: Size) -> List<F32> {
   var rooms = List.filled(grouped.count, F32.infinity())
-  for season in first..end {
-    for point, site in grouped.of_points[season] {
-      rooms[site] = min(rooms[site], -by_season[season][point].limits.excess(0.0))
+  for corner in first..end {
+    for point, site in grouped.of_points[corner] {
+      rooms[site] = min(rooms[site], -by_corner[corner][point].limits.excess(0.0))
     }
   }
 
@@ -127,9 +127,9 @@ fn weight(room: F32, least_room: F32) -> F32 {
   if 0.0 < least_room < room { max(least_room / room, 1e-6) } else { 1.0 }
 }
 
-// The season has to have a test point at the site.
-pub inline fn Influence.trend(self, season: Size, site: Size) -> read Trend {
-  @trends[season][@sites.point(season, site)]
+// The corner has to have a test point at the site.
+pub inline fn Influence.trend(self, corner: Size, site: Size) -> read Trend {
+  @trends[corner][@sites.point(corner, site)]
 }
 
 fn Slope.steepest(self, stray: F32) -> F32 {

@@ -117,12 +117,12 @@ test "nor does it in any condition, once the voltage is weighted" (seed: u64) {
     guide = rig.guide else continue
     (before, after) = (circuit.listed_mix(), samples.any_mix(circuit, ~seed))
     reaches = guide.sway.reaches(guide.sway.regrades(before, after))
-    for season, tested in guide.sway.sites.of_points {
+    for corner, tested in guide.sway.sites.of_points {
       for site in tested {
-        trend = guide.sway.trend(season, site)
+        trend = guide.sway.trend(corner, site)
         probes = Lot { seed, first: 0, size: 16 }.keys().map(key => (key, trend.node))
-        moved = samples.probe(rig, season, after, probes)
-        for index, volts in samples.probe(rig, season, before, probes) {
+        moved = samples.probe(rig, corner, after, probes)
+        for index, volts in samples.probe(rig, corner, before, probes) {
           expect moved[index].is_near(volts, F64(reaches[site] / trend.weight) + trend.error)
         }
       }

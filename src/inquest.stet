@@ -76,13 +76,13 @@ pub fn Inquest.resolve(edit self, mix: [GradeId], batch: Size, record: fn(Doubt,
   if @found.doubts.size < batch or @is_too_high() { return }
 
   // One Newton step helps only if its error is less than the one that there is.
-  var vague = List<Doubt>(), close = List.filled(@guide.seasons.size, List<Doubt>())
+  var vague = List<Doubt>(), close = List.filled(@guide.corners.size, List<Doubt>())
   for doubt in @found.doubts {
     if @has_lost(doubt.position) { continue }
     if doubt.error > 2.0 * @gauge(doubt).error {
       vague.push(doubt)
     } else {
-      close[doubt.season].push(doubt)
+      close[doubt.corner].push(doubt)
     }
   }
 
@@ -98,28 +98,28 @@ pub fn Inquest.resolve(edit self, mix: [GradeId], batch: Size, record: fn(Doubt,
     if excess.abs() > gauge.error {
       record(doubt, volts, gauge.error)
     } else {
-      close[doubt.season].push(doubt)
+      close[doubt.corner].push(doubt)
     }
   }
 
-  // A copy that fails in a harsh season needn't be solved in the others.
+  // A copy that fails in a harsh corner needn't be solved in the others.
   close.sort_by(doubts => -doubts.size)
   for doubts in close { @solve_fully(mix, doubts, record) }
 }
 
-// The position of the test point that's in doubt, among those of its season.
-fn Inquest.point(self, doubt: Doubt) -> Size { @guide.sway.sites.point(doubt.season, doubt.site) }
+// The position of the test point that's in doubt, among those of its corner.
+fn Inquest.point(self, doubt: Doubt) -> Size { @guide.sway.sites.point(doubt.corner, doubt.site) }
 
-fn Inquest.gauge(self, doubt: Doubt) -> Gauge { @guide.seasons[doubt.season].gauges[@point(doubt)] }
+fn Inquest.gauge(self, doubt: Doubt) -> Gauge { @guide.corners[doubt.corner].gauges[@point(doubt)] }
 
 fn Inquest.solve_fully(edit self, mix: [GradeId], doubts: [Doubt], record: fn(Doubt, F64, F32)) {
   open = doubts.filter(doubt => not @has_lost(doubt.position))
   if open.is_empty() or @is_too_high() { return }
 
-  points = @rig.corners[open[0].season].circuit.test_points
+  points = @rig.corners[open[0].corner].circuit.test_points
   probes = open.map(doubt => (@lot.key(doubt.position), points[@point(doubt)].node))
   shares =
-    parallel.map(probes.chunks(full_share).list(), share => @rig.probe(open[0].season, mix, share))
+    parallel.map(probes.chunks(full_share).list(), share => @rig.probe(open[0].corner, mix, share))
   for index, solved in shares.flatten() {
     (doubt, point) = (open[index], points[@point(open[index])])
     volts = solved else {
@@ -127,7 +127,7 @@ fn Inquest.solve_fully(edit self, mix: [GradeId], doubts: [Doubt], record: fn(Do
       continue
     }
 
-    error = @guide.sway.trend(doubt.season, doubt.site).error
+    error = @guide.sway.trend(doubt.corner, doubt.site).error
     if not point.allows(volts) {
       // Rounding to single precision mustn't make the failure look deeper than it is.
       excess = max(point.low - volts, volts - point.high)
@@ -138,9 +138,9 @@ fn Inquest.solve_fully(edit self, mix: [GradeId], doubts: [Doubt], record: fn(Do
   }
 }
 
-// A copy that fails in several seasons is kept once, with its deepest failure.
+// A copy that fails in several corners is kept once, with its deepest failure.
 fn Inquest.convict(edit self, doubt: Doubt, volts_beyond: F32) {
-  depth = @guide.sway.trend(doubt.season, doubt.site).weight * volts_beyond
+  depth = @guide.sway.trend(doubt.corner, doubt.site).weight * volts_beyond
   if edit @found.failures.last() is some(latest)
       and (latest.position, latest.site) == (doubt.position, doubt.site) {
     latest.depth = max(latest.depth, depth)

@@ -7,20 +7,20 @@ fn settle_every_copy(first: u64) {
     (mix, lot) = (rig.circuit.listed_mix(), Lot { seed, first: 3, size: 70 })
     var count = Inquest(rig, guide, Allowance { losses: lot.size }, lot)
     for position in 0..u32(lot.size) {
-      for season in 0..u32(guide.seasons.size) {
+      for corner in 0..u32(guide.corners.size) {
         count.found.doubts.push(Doubt {
           position,
           index: position,
           site: 0,
-          season,
+          corner,
           error: F32.infinity(),
         })
       }
     }
 
-    voltages = List.filled_by(guide.seasons.size, season => samples.voltages(rig, season, mix, lot))
+    voltages = List.filled_by(guide.corners.size, corner => samples.voltages(rig, corner, mix, lot))
     count.resolve(mix, 1, (doubt, volts, error) => {
-      expect volts.is_near(voltages[doubt.season][doubt.position], F64(error))
+      expect volts.is_near(voltages[doubt.corner][doubt.position], F64(error))
     })
 
     depths = samples.depths(rig, mix, lot)

@@ -10,7 +10,7 @@ import ./network { Network }
 import ./plan { Placement, Plan, Star }
 import ./tally { Verdict }
 
-// One copy at one temperature.
+// One copy in one corner.
 pub spec data Problem {
   circuit: Design,
   wiring: Network,

@@ -11,7 +11,7 @@ pub type Post {
   pub readonly lot: Lot,
   pub readonly site: Size,
   pub readonly envelope: Mix,
-  pub readonly seasons: List<Size>,  // the seasons in which a copy could break one
+  pub readonly corners: List<Size>,  // the corners in which a copy could break one
   marks: List<u64> = [],  // a bit for each copy that has been sifted, which is set for a suspect
   pub readonly count: Size = 0,  // of the suspects
 
@@ -44,8 +44,8 @@ pub fn Post.new(guide: Recipe, lot: Lot, site: Size, envelope: [GradeId]) -> Pos
     lot,
     site,
     envelope,
-    seasons: made.seasons,
-    sifter: if made.seasons.is_empty() { none } else { made },
+    corners: made.corners,
+    sifter: if made.corners.is_empty() { none } else { made },
   }
 }
 
@@ -78,10 +78,10 @@ pub fn Post.sift_up_to(edit self, end: Size) {
 }
 
 // The positions of the suspects in a stretch, in order. It leaves out any that are also suspects of
-// `other`, in all the same seasons.
+// `other`, in all the same corners.
 pub fn Post.suspects(self, start: Size, end: Size, other: read Post? = none) -> List<u32> {
-  if @seasons.is_empty() { return [] }
-  known: [u64] = if other is some(given) and @seasons.all(season => given.seasons.has(season)) {
+  if @corners.is_empty() { return [] }
+  known: [u64] = if other is some(given) and @corners.all(corner => given.corners.has(corner)) {
     given.marks
   } else {
     []

@@ -36,12 +36,12 @@ pub proof fn plain_counts_take_nothing_for_granted(rig: Bench, mix: [GradeId], l
 // A copy has to pass in every corner that the row covers, and one failure settles it.
 spec fn Bench.verdict_over(self, row: Scope, mix: [GradeId], key: CopyKey) -> Verdict {
   opaque
-  has_failed = any at, place in @corners {
-    row.covers(@circuit, at) and @plain_verdict(place, mix, key) is :failed
+  has_failed = any at, corner in @corners {
+    row.covers(@circuit, at) and @plain_verdict(corner, mix, key) is :failed
   }
 
-  has_passed = every at, place in @corners {
-    not row.covers(@circuit, at) or @plain_verdict(place, mix, key) is :passed
+  has_passed = every at, corner in @corners {
+    not row.covers(@circuit, at) or @plain_verdict(corner, mix, key) is :passed
   }
 
   if has_failed { :failed } else if has_passed { :passed } else { :unsolved }
@@ -59,9 +59,9 @@ pub proof fn a_pass_holds_everywhere(
   require variant < rig.circuit.variant_count(), temperature < rig.circuit.temperatures.size
   require rig.verdict_over(scope.everywhere, mix, key) is :passed
 
-  spec place = rig.corners[variant * rig.circuit.temperatures.size + temperature]
-  claim place.is_for(rig.circuit, rig.wiring, variant, temperature)
-  claim rig.problem(place, mix, key).outcome(:matrix) is :solved(voltages)
+  spec corner = rig.corners[variant * rig.circuit.temperatures.size + temperature]
+  claim corner.is_for(rig.circuit, rig.wiring, variant, temperature)
+  claim rig.problem(corner, mix, key).outcome(:matrix) is :solved(voltages)
     and every point in rig.circuit.test_points {
       not point.applies_in(variant)
         or (voltages.get(point.node) is some(volts) and point.is_kept_by(volts))
@@ -71,8 +71,8 @@ pub proof fn a_pass_holds_everywhere(
 // A condition's rows count only corners that have its own values and test points.
 pub proof fn a_condition_is_judged_alone(rig: Bench, row: Scope, condition: Size) {
   require row.condition == condition, condition < rig.circuit.conditions.size
-  claim every at, place in rig.corners {
-    if row.covers(rig.circuit, at) { place.circuit.is_under(rig.circuit, condition) }
+  claim every at, corner in rig.corners {
+    if row.covers(rig.circuit, at) { corner.circuit.is_under(rig.circuit, condition) }
   }
 }
 
@@ -96,22 +96,22 @@ spec fn Bench.are_combined(
   }
 }
 
-spec fn Bench.problem(self, place: Corner, mix: [GradeId], key: CopyKey) -> Problem {
-  spreads = variation.graded_spreads(place.circuit, mix, place.setting.celsius)
-  place.setting.problem(place.circuit, @wiring, variation.drawn_values(spreads, key))
+spec fn Bench.problem(self, corner: Corner, mix: [GradeId], key: CopyKey) -> Problem {
+  spreads = variation.graded_spreads(corner.circuit, mix, corner.setting.celsius)
+  corner.setting.problem(corner.circuit, @wiring, variation.drawn_values(spreads, key))
 }
 
 // What the plain solver makes of one copy in one corner.
-spec fn Bench.plain_verdict(self, place: Corner, mix: [GradeId], key: CopyKey) -> Verdict {
+spec fn Bench.plain_verdict(self, corner: Corner, mix: [GradeId], key: CopyKey) -> Verdict {
   opaque
-  @problem(place, mix, key).verdict(:matrix)
+  @problem(corner, mix, key).verdict(:matrix)
 }
 
 // The same, for this bench's own solver.
-spec fn Bench.full_verdict(self, place: Corner, mix: [GradeId], key: CopyKey) -> Verdict {
+spec fn Bench.full_verdict(self, corner: Corner, mix: [GradeId], key: CopyKey) -> Verdict {
   match @solver {
-    :vector => @problem(place, mix, key).verdict(:links(@steps))
-    :plain => @plain_verdict(place, mix, key)
+    :vector => @problem(corner, mix, key).verdict(:links(@steps))
+    :plain => @plain_verdict(corner, mix, key)
   }
 }
 
@@ -123,7 +123,7 @@ spec fn Bench.are_verdicts(
   mix: [GradeId],
   keys: [CopyKey],
 ) -> Bool {
-  place = @corners.get(corner_index) else return false
+  corner = @corners.get(corner_index) else return false
   verdicts.size == keys.size and every index, key in keys {
     called = if @guide is some(guide) {
       quick.call_on(guide, mix, keys, corner_index, index)
@@ -131,7 +131,7 @@ spec fn Bench.are_verdicts(
       Verdict.unsolved
     }
 
-    verdicts[index] == if called is :unsolved { @full_verdict(place, mix, key) } else { called }
+    verdicts[index] == if called is :unsolved { @full_verdict(corner, mix, key) } else { called }
   }
 }
 
@@ -139,9 +139,9 @@ spec fn Bench.are_verdicts(
 // step is within its error of those voltages. This is only tested.
 spec fn Bench.bounds_hold_for(self, mix: [GradeId], keys: [CopyKey]) -> Bool {
   guide = @guide else return true
-  every corner_index, place in @corners {
+  every corner_index, corner in @corners {
     every index, key in keys {
-      @problem(place, mix, key).outcome(:matrix) is :solved(voltages)
+      @problem(corner, mix, key).outcome(:matrix) is :solved(voltages)
         and quick.is_close(guide, mix, keys, corner_index, index, voltages)
     }
   }
@@ -151,5 +151,5 @@ spec fn Bench.bounds_hold_for(self, mix: [GradeId], keys: [CopyKey]) -> Bool {
 spec fn Bench.may_differ_on(self, mix: [GradeId], key: CopyKey) -> Bool {
   opaque
   @solver is :vector
-    and any place in @corners { @problem(place, mix, key).outcome(:matrix) is :overflowed }
+    and any corner in @corners { @problem(corner, mix, key).outcome(:matrix) is :overflowed }
 }

@@ -6,7 +6,7 @@ part calls, proofs/quick
 
 import ./design { GradeId, TestPoint }
 import ./model
-import ./recipe { Ends, Gauge, Recipe, Season }
+import ./recipe { Ends, Gauge, Recipe, QuickCorner }
 import ./shift { Doubt }
 import ./tally { Verdict }
 import ./variation { CopyKey, Lot }
@@ -28,70 +28,70 @@ type Batch {
   levels: List<Row>,      // for each supernode, the current that it's fed, and then its voltage
 }
 
-// For each season, returns a verdict on each copy. One that's too close to a limit to call is
+// For each corner, returns a verdict on each copy. One that's too close to a limit to call is
 // left unsolved, for a full solver to finish.
 pub simd fn verdicts(guide: Recipe, mix: [GradeId], keys: [CopyKey]) -> List<List<Verdict>> {
-  claim result.size == guide.seasons.size and every judged in result { judged.size == keys.size }
-  claim every season, judged in result {
-    every index, verdict in judged { verdict == call_on(guide, mix, keys, season, index) }
+  claim result.size == guide.corners.size and every judged in result { judged.size == keys.size }
+  claim every corner, judged in result {
+    every index, verdict in judged { verdict == call_on(guide, mix, keys, corner, index) }
   }
 
   var batch = Batch.new(guide)
   var found =
-    List.filled(guide.seasons.size, List.filled(keys.size.round_up(lanes), Verdict.unsolved))
+    List.filled(guide.corners.size, List.filled(keys.size.round_up(lanes), Verdict.unsolved))
   for first in 0..keys.size by lanes {
     invariant identical(
       some(batch),
       if first == 0 {
         unused(guide)
       } else {
-        replayed(guide, mix, keys, first / lanes - 1, guide.seasons.size)
+        replayed(guide, mix, keys, first / lanes - 1, guide.corners.size)
       },
     )
 
-    // The copies before this batch have been called in every season.
-    invariant found.size == guide.seasons.size and every season, judged in found {
+    // The copies before this batch have been called in every corner.
+    invariant found.size == guide.corners.size and every corner, judged in found {
       judged.size == keys.size.round_up(lanes)
-        and are_calls(judged, guide, mix, keys, season, first)
+        and are_calls(judged, guide, mix, keys, corner, first)
     }
 
     batch.draw(guide, mix, variation.fill_lanes<CopyKey, lanes>(keys[first..]))
-    for index, season in guide.seasons {
+    for index, corner in guide.corners {
       invariant identical(some(batch), replayed(guide, mix, keys, first / lanes, index))
-      invariant found.size == guide.seasons.size and every other, judged in found {
+      invariant found.size == guide.corners.size and every other, judged in found {
         end = if other < index { first + lanes } else { first }
         judged.size == keys.size.round_up(lanes) and are_calls(judged, guide, mix, keys, other, end)
       }
 
-      batch.solve(guide, mix, season)
+      batch.solve(guide, mix, corner)
       prove identical(some(batch), replayed(guide, mix, keys, first / lanes, index + 1))
       prove every at in first..first + lanes {
         call_on(guide, mix, keys, index, at)
-          == call(season.gauges, batch.readings(guide, season.gauges, at - first))
+          == call(corner.gauges, batch.readings(guide, corner.gauges, at - first))
       } by {
         unfold call_on(guide, mix, keys, index, at)
       }
 
-      batch.judge(guide, season.gauges, edit found[index][first..first + lanes])
+      batch.judge(guide, corner.gauges, edit found[index][first..first + lanes])
     }
   }
 
-  for edit in_season in found { in_season.truncate(keys.size) }
+  for edit in_corner in found { in_corner.truncate(keys.size) }
   found
 }
 
-// For each of a season's test points, returns each copy's voltage.
+// For each of a corner's test points, returns each copy's voltage.
 pub simd fn voltages(
   guide: Recipe,
-  season: Season,
+  corner: QuickCorner,
   mix: [GradeId],
   keys: [CopyKey],
 ) -> List<List<F32>> {
-  var batch = Batch.new(guide), found = List.filled(season.gauges.size, List<F32>())
+  var batch = Batch.new(guide), found = List.filled(corner.gauges.size, List<F32>())
   for first in 0..keys.size by lanes {
     batch.draw(guide, mix, variation.fill_lanes<CopyKey, lanes>(keys[first..]))
-    batch.solve(guide, mix, season)
-    for point, gauge in season.gauges {
+    batch.solve(guide, mix, corner)
+    for point, gauge in corner.gauges {
       found[point].extend(row(k => batch.volts(guide, gauge, k)).first_items(keys.size - first))
     }
   }
@@ -102,13 +102,13 @@ pub simd fn voltages(
 // Returns the voltage that each doubt is about. Neighbors that are about one copy share a lane.
 pub simd fn probe(guide: Recipe, mix: [GradeId], lot: Lot, doubts: [Doubt]) -> List<F32> {
   var batch = Batch.new(guide), found = List.filled(doubts.size, F32(0)), next: Size = 0
-  var asked = List.filled(guide.seasons.size, List<(Size, Size)>()), keys = List<CopyKey>()
+  var asked = List.filled(guide.corners.size, List<(Size, Size)>()), keys = List<CopyKey>()
   while next < doubts.size {
     keys.clear()
     while next < doubts.size and keys.size < lanes {
       position = doubts[next].position
       while doubts.get(next) is some(doubt) and doubt.position == position {
-        asked[doubt.season].push((next, keys.size))
+        asked[doubt.corner].push((next, keys.size))
         next += 1
       }
 
@@ -116,12 +116,12 @@ pub simd fn probe(guide: Recipe, mix: [GradeId], lot: Lot, doubts: [Doubt]) -> L
     }
 
     batch.draw(guide, mix, variation.fill_lanes<CopyKey, lanes>(keys))
-    for index, season in guide.seasons {
+    for index, corner in guide.corners {
       if asked[index].is_empty() { continue }
-      batch.solve(guide, mix, season)
+      batch.solve(guide, mix, corner)
       for (at, lane) in asked[index] {
         point = guide.sway.sites.point(index, doubts[at].site)
-        found[at] = batch.volts(guide, season.gauges[point], lane)
+        found[at] = batch.volts(guide, corner.gauges[point], lane)
       }
 
       asked[index].clear()
@@ -151,9 +151,9 @@ inline fn Batch.draw(edit self, guide: Recipe, mix: [GradeId], keys: [CopyKey; l
     }
   }
 
-  // These divisions are done once, and serve every season.
+  // These divisions are done once, and serve every corner.
   for resistor in guide.steady_resistors {
-    siemens = guide.seasons[0].values[resistor.part]
+    siemens = guide.corners[0].values[resistor.part]
     edit value = @parts[resistor.part].value
     for k in 0..lanes { value[k] = siemens / value[k] }
   }
@@ -165,12 +165,12 @@ inline fn Batch.draw(edit self, guide: Recipe, mix: [GradeId], keys: [CopyKey; l
   }
 }
 
-inline fn Batch.solve(edit self, guide: Recipe, mix: [GradeId], season: Season) {
+inline fn Batch.solve(edit self, guide: Recipe, mix: [GradeId], corner: QuickCorner) {
   for edit link in @links { link = zeros }
   for edit level in @levels { level = zeros }
-  @connect_sources(guide, season)
-  @connect_resistors(guide, season)
-  @connect_diodes(guide, mix, season)
+  @connect_sources(guide, corner)
+  @connect_resistors(guide, corner)
+  @connect_diodes(guide, mix, corner)
   @eliminate(guide)
   @substitute(guide)
 }
@@ -179,29 +179,29 @@ inline fn Drawn.at(self, degrees: F32) -> Row {
   row(k => @value[k] * @drift[k].mul_add(degrees, 1.0))
 }
 
-inline fn Batch.connect_sources(edit self, guide: Recipe, season: Season) {
+inline fn Batch.connect_sources(edit self, guide: Recipe, corner: QuickCorner) {
   for rise in guide.wiring.rises {
-    scale = @parts[rise.part].at(season.degrees)
-    volts = F32(rise.sign) * season.values[rise.part]
+    scale = @parts[rise.part].at(corner.degrees)
+    volts = F32(rise.sign) * corner.values[rise.part]
     offset = row(k => scale[k].mul_add(volts, @offsets[rise.base][k]))
     store(edit @offsets[rise.node], offset)
   }
 
   for source in guide.currents {
-    (scale, amperes) = (@parts[source.part].at(season.degrees), season.values[source.part])
+    (scale, amperes) = (@parts[source.part].at(corner.degrees), corner.values[source.part])
     @feed(source.ends, zeros, row(k => amperes * scale[k]))
   }
 }
 
-inline fn Batch.connect_resistors(edit self, guide: Recipe, season: Season) {
+inline fn Batch.connect_resistors(edit self, guide: Recipe, corner: QuickCorner) {
   for resistor in guide.steady_resistors {
-    @conduct(resistor.ends, @parts[resistor.part].conductance_at(season.degrees))
+    @conduct(resistor.ends, @parts[resistor.part].conductance_at(corner.degrees))
   }
 
   for resistor in guide.changing_resistors {
-    (drawn, siemens) = (@parts[resistor.part], season.values[resistor.part])
+    (drawn, siemens) = (@parts[resistor.part], corner.values[resistor.part])
     inverted = Drawn { ..drawn, value: row(k => siemens / drawn.value[k]) }
-    @conduct(resistor.ends, inverted.conductance_at(season.degrees))
+    @conduct(resistor.ends, inverted.conductance_at(corner.degrees))
   }
 }
 
@@ -220,10 +220,10 @@ inline fn Batch.conduct(edit self, ends: Ends, conductance: Row) {
   if ends.raised is not none { @feed(ends, conductance, zeros) }
 }
 
-inline fn Batch.connect_diodes(edit self, guide: Recipe, mix: [GradeId], season: Season) {
+inline fn Batch.connect_diodes(edit self, guide: Recipe, mix: [GradeId], corner: QuickCorner) {
   for index, diode in guide.diodes {
-    tangent = season.tangents[index]
-    scale = @parts[diode.part].at(season.degrees)
+    tangent = corner.tangents[index]
+    scale = @parts[diode.part].at(corner.degrees)
     edit logarithm = @logarithms[index]
     if guide.grades[mix[diode.part]].drift != 0.0 {
       for k in 0..lanes { logarithm[k] = ln(scale[k]) }

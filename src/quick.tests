@@ -14,25 +14,25 @@ fn expect_within_error(circuit: Design, seed: u64) -> F32? {
   wiring = Network.of(circuit) catch _ { return none }
   celsius = circuit.temperatures[Int(seed % 16) % circuit.temperatures.size]
   setting = Climate(circuit, wiring, celsius)
-  place = Corner { circuit: Frozen.of(circuit), setting }
-  guide = try Recipe.of(circuit, wiring, Plan(circuit, wiring), [place])
+  corner = Corner { circuit: Frozen.of(circuit), setting }
+  guide = try Recipe.of(circuit, wiring, Plan(circuit, wiring), [corner])
   (mix, keys) = (samples.any_mix(circuit, seed), Lot { seed, first: 0, size: 16 }.keys())
   var batch = Batch.new(guide)
   batch.draw(guide, mix, variation.fill_lanes<CopyKey, lanes>(keys))
-  batch.solve(guide, mix, guide.seasons[0])
+  batch.solve(guide, mix, guide.corners[0])
 
   spreads = variation.spreads(circuit, mix, celsius)
   for k, key in keys {
     values = spreads.map(spread => spread.value(key))
     voltages = plain.solve(circuit, wiring, setting.junctions, values, setting.start)
       else panic("it's unsolved")
-    for gauge in guide.seasons[0].gauges {
+    for gauge in guide.corners[0].gauges {
       expect F64(batch.volts(guide, gauge, k)).is_near(voltages[gauge.node], F64(gauge.error))
       expect gauge.covers(batch.volts(guide, gauge, k), voltages[gauge.node])
     }
   }
 
-  guide.seasons[0].gauges.map(gauge => gauge.error).max()
+  guide.corners[0].gauges.map(gauge => gauge.error).max()
 }
 
 test "one step is good to a few millivolts in the examples" {
@@ -53,10 +53,10 @@ test "and in harsh ones, through several batches" (first: u64) {
     rig = Bench(samples.harsh(seed))
     guide = rig.guide else continue
     (mix, lot) = (rig.circuit.listed_mix(), Lot { seed, first: 0, size: 100 })
-    for temperature, season in guide.seasons {
-      rough = voltages(guide, season, mix, lot.keys())[0]
-      for index, volts in samples.voltages(rig, temperature, mix, lot) {
-        expect season.gauges[0].covers(rough[index], volts)
+    for at, corner in guide.corners {
+      rough = voltages(guide, corner, mix, lot.keys())[0]
+      for index, volts in samples.voltages(rig, at, mix, lot) {
+        expect corner.gauges[0].covers(rough[index], volts)
       }
     }
   }
@@ -67,9 +67,9 @@ test "and at each test point of each condition" (seed: u64) {
     rig = Bench(circuit)
     guide = rig.guide else continue
     (mix, keys) = (samples.any_mix(circuit, seed), Lot { seed, first: 0, size: 16 }.keys())
-    for at, season in guide.seasons {
-      for point, rough in voltages(guide, season, mix, keys) {
-        gauge = season.gauges[point]
+    for at, corner in guide.corners {
+      for point, rough in voltages(guide, corner, mix, keys) {
+        gauge = corner.gauges[point]
         for index, volts in samples.probe(rig, at, mix, keys.map(key => (key, gauge.node))) {
           expect gauge.covers(rough[index], volts)
         }
@@ -78,7 +78,7 @@ test "and at each test point of each condition" (seed: u64) {
   }
 }
 
-// `verdicts` takes one batch through every temperature, where the tests above start with a new one.
+// `verdicts` takes one batch through every corner, where the tests above start with a new one.
 test "a step doesn't depend on what its batch did before" (seed: u64) {
   rig = Bench(samples.realistic(seed))
   guide = rig.guide else return
@@ -86,11 +86,11 @@ test "a step doesn't depend on what its batch did before" (seed: u64) {
   var used = Batch.new(guide)
   for keys in Lot { seed, first: 0, size: lanes + 5 }.keys().chunks(lanes) {
     used.draw(guide, mix, variation.fill_lanes<CopyKey, lanes>(keys))
-    for season in guide.seasons {
-      used.solve(guide, mix, season)
+    for corner in guide.corners {
+      used.solve(guide, mix, corner)
       found =
-        season.gauges.map(gauge => List.filled_by(keys.size, k => used.volts(guide, gauge, k)))
-      expect found == voltages(guide, season, mix, keys)
+        corner.gauges.map(gauge => List.filled_by(keys.size, k => used.volts(guide, gauge, k)))
+      expect found == voltages(guide, corner, mix, keys)
     }
   }
 }

@@ -74,8 +74,8 @@ pub proof fn clear_calls_are_right(gauge: Gauge, point: TestPoint, rough: F32, v
   }
 }
 
-// What depends on the corner.
-pub data Season {
+// What the quick solver knows of one corner.
+pub data QuickCorner {
   degrees: F32,       // above room temperature
   values: List<F32>,  // for each part, its nominal value, or a resistor's conductance
   tangents: List<Tangent>,
@@ -83,7 +83,7 @@ pub data Season {
 }
 
 // Says that each test point has its gauge.
-pub spec fn Season.is_for(self, points: [TestPoint]) -> Bool {
+pub spec fn QuickCorner.is_for(self, points: [TestPoint]) -> Bool {
   @gauges.size == points.size and every index, gauge in @gauges { gauge.is_for(points[index]) }
 }
 
@@ -112,33 +112,33 @@ pub data Recipe {
   live_ends: List<Link>,  // for each star, where its links end if the one to ground is left out
   grades: List<Scatter>,
   families: List<List<GradeId>>,    // for each grade, all those in its family
-  steady_resistors: List<Element>,  // those that have the same value in every season
+  steady_resistors: List<Element>,  // those that have the same value in every corner
   changing_resistors: List<Element>,
   currents: List<Element>,
   diodes: List<Element>,
-  seasons: List<Season>,
+  corners: List<QuickCorner>,
   sway: Influence,
 }
 
-// Says that each corner has its season, with a gauge for each of its own test points.
+// Says that it has each of these corners, with a gauge for each of that one's test points.
 pub spec fn Recipe.is_for(self, corners: [Corner]) -> Bool {
-  @seasons.size == corners.size
-    and every index, season in @seasons { season.is_for(corners[index].circuit.test_points) }
+  @corners.size == corners.size
+    and every index, corner in @corners { corner.is_for(corners[index].circuit.test_points) }
 }
 
 // Returns none if the design has no bounds in some corner.
 pub fn Recipe.of(circuit: Design, wiring: Network, steps: Plan, corners: [Corner]) -> Recipe? {
   claim if result is some(found) { found.is_for(corners) }
 
-  studies = parallel.map(corners, place => study(place.circuit, wiring, steps, place.setting))
-  var seasons = List<Season>(), trends = List<List<Trend>>()
+  studies = parallel.map(corners, corner => study(corner.circuit, wiring, steps, corner.setting))
+  var quick_corners = List<QuickCorner>(), trends = List<List<Trend>>()
   for studied in take studies {
-    (season, by_point) = try studied
-    seasons.push(season)
+    (corner, by_point) = try studied
+    quick_corners.push(corner)
     trends.push(by_point)
   }
 
-  var made = without_elements(circuit, wiring, steps, seasons, trends)
+  var made = without_elements(circuit, wiring, steps, quick_corners, trends)
   for index, part in circuit.parts {
     placement = steps.placements[index] else continue
     is_raised = wiring.rises.any(rise => part.other_end(rise.node) is not none)
@@ -171,25 +171,25 @@ pub fn Recipe.for_scout(
   corners: [Corner],
   take trends: List<List<Trend>>,
 ) -> Recipe {
-  seasons = corners.map(place => Season {
-    degrees: narrow(place.setting.celsius - design.room_temperature),
+  quick_corners = corners.map(corner => QuickCorner {
+    degrees: narrow(corner.setting.celsius - design.room_temperature),
     values: [],
     tangents: [],
-    gauges: place.circuit.test_points.map(point => Gauge {
+    gauges: corner.circuit.test_points.map(point => Gauge {
       node: point.node,
       limits: influence.unlimited,
       error: F32.infinity(),
     }),
   })
 
-  without_elements(circuit, wiring, steps, seasons, trends)
+  without_elements(circuit, wiring, steps, quick_corners, trends)
 }
 
 fn without_elements(
   circuit: Design,
   wiring: Network,
   steps: Plan,
-  take seasons: List<Season>,
+  take corners: List<QuickCorner>,
   take trends: List<List<Trend>>,
 ) -> Recipe {
   Recipe {
@@ -207,13 +207,13 @@ fn without_elements(
     changing_resistors: [],
     currents: [],
     diodes: [],
-    seasons,
+    corners,
     sway: Influence(circuit, trends),
   }
 }
 
 fn Recipe.is_steady(self, part: Size) -> Bool {
-  @seasons.all(season => season.values[part] == @seasons[0].values[part])
+  @corners.all(corner => corner.values[part] == @corners[0].values[part])
 }
 
 fn study(
@@ -221,15 +221,15 @@ fn study(
   wiring: Network,
   steps: Plan,
   setting: Climate,
-) -> (Season, List<Trend>)? {
-  claim if result is some((season, _)) { season.is_for(circuit.test_points) }
+) -> (QuickCorner, List<Trend>)? {
+  claim if result is some((corner, _)) { corner.is_for(circuit.test_points) }
 
   known = try Bounds.of(circuit, wiring, steps, setting)
-  var season = Season(circuit, steps, setting, known)
-  if not season.gauges.all(gauge => gauge.error >= 0.0) { return none }
+  var corner = QuickCorner(circuit, steps, setting, known)
+  if not corner.gauges.all(gauge => gauge.error >= 0.0) { return none }
   var trends = try influence.trends(circuit, known)
-  waive_limits(circuit.test_points, known, edit season.gauges, edit trends)
-  (season, trends)
+  waive_limits(circuit.test_points, known, edit corner.gauges, edit trends)
+  (corner, trends)
 }
 
 // A pull-up whose switch is open sits right at its limit, where neither the quick solver nor the
@@ -256,9 +256,9 @@ fn Gauge.is_too_close(self, known: Bounds) -> Bool {
   @limits.excess(F32(known.nominal[@node])) >= -2.0 * @error
 }
 
-fn Season.new(circuit: Design, steps: Plan, setting: Climate, known: Bounds) -> Season {
+fn QuickCorner.new(circuit: Design, steps: Plan, setting: Climate, known: Bounds) -> QuickCorner {
   placed = known.diodes.filter(one => steps.placements[one.junction.part] is not none)
-  Season {
+  QuickCorner {
     degrees: narrow(setting.celsius - design.room_temperature),
     values: circuit.parts.map(
       part => narrow(if part.kind is :resistor { 1.0 / part.value } else { part.value })

@@ -18,7 +18,7 @@ pub fn test_points(rig: Bench) -> Text {
     for point in corners[0].circuit.test_points {
       var row: List<Text> = [circuit.nodes[point.node], "{point.low}", "{point.high}"]
       if circuit.conditions.get(variant) is some(condition) { row.insert(0, condition.name) }
-      rows.push(row + corners.map(place => nominal_volts(point, place.setting)))
+      rows.push(row + corners.map(corner => nominal_volts(point, corner.setting)))
     }
   }
 

@@ -353,16 +353,16 @@ pub fn probe(rig: Bench, corner: Size, mix: Mix, probes: [(CopyKey, Node)]) -> L
 }
 
 // Solves each copy in full, and returns its voltage at the first test point.
-pub fn voltages(rig: Bench, temperature: Size, mix: Mix, lot: Lot) -> List<F64> {
-  probe(rig, temperature, mix, lot.keys().map(key => (key, rig.circuit.test_points[0].node)))
+pub fn voltages(rig: Bench, corner: Size, mix: Mix, lot: Lot) -> List<F64> {
+  probe(rig, corner, mix, lot.keys().map(key => (key, rig.circuit.test_points[0].node)))
 }
 
 // How far each copy is beyond that test point's limits at its worst. It's negative within them.
 pub fn depths(rig: Bench, mix: Mix, lot: Lot) -> List<F64> {
   point = rig.circuit.test_points[0]
   var deepest = List.filled(lot.size, -F64.infinity())
-  for temperature in 0..rig.corners.size {
-    for index, volts in voltages(rig, temperature, mix, lot) {
+  for corner in 0..rig.corners.size {
+    for index, volts in voltages(rig, corner, mix, lot) {
       deepest[index] = max(deepest[index], max(point.low - volts, volts - point.high))
     }
   }

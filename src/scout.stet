@@ -90,7 +90,7 @@ pub fn can_set_out(guide: Recipe, circuit: Design, lot: Lot) -> Bool {
 // A post for each site, or none if any has suspects even in the mix of exact parts.
 fn first_posts(guide: Recipe, lot: Lot, exact_mix: [GradeId]) -> List<Post>? {
   firsts = List.filled_by(guide.sway.sites.count, site => Post(guide, lot, site, exact_mix))
-  if firsts.all(first => first.seasons.is_empty()) { firsts } else { none }
+  if firsts.all(first => first.corners.is_empty()) { firsts } else { none }
 }
 
 // Lets later forks use what this scout has learned.

@@ -13,14 +13,14 @@ pub const lanes = 16
 
 type Row = [F32; lanes]
 
-// Voltages in one season, less the nominal one.
+// Voltages in one corner, less the nominal one.
 pub data Reading { volts: Row, error: Row }
 
 // A copy, by its position in the lot, whose weighted voltage is at least `depth` beyond a limit.
 pub data Failure { position: u32, site: u32, depth: F32 }
 
 // A voltage that may be on either side of a limit. `index` is its copy's place among the suspects.
-pub data Doubt { position: u32, index: u32, site: u32, season: u32, error: F32 }
+pub data Doubt { position: u32, index: u32, site: u32, corner: u32, error: F32 }
 
 // A copy's doubts at one site are next to each other.
 pub data Findings { failures: List<Failure> = [], doubts: List<Doubt> = [] }
@@ -28,9 +28,9 @@ pub data Findings { failures: List<Failure> = [], doubts: List<Doubt> = [] }
 pub type Shift {
   lot: Lot,
   site: Size,
-  seasons: List<Season>,
+  corners: List<SiteCorner>,
   changes: List<Change> = [],
-  slopes: List<Slope> = [],  // for each change, one for each season
+  slopes: List<Slope> = [],  // for each change, one for each corner
 
   // Parts that barely matter aren't among the changes, and only add this to every weighted error.
   blur: F32 = 0.0,
@@ -39,7 +39,8 @@ pub type Shift {
   pub readonly reach: F32,
 }
 
-data Season { index: u32, degrees: F32, limits: Window, error: F32, weight: F32 }
+// The site's test point in the corner at this position.
+data SiteCorner { index: u32, degrees: F32, limits: Window, error: F32, weight: F32 }
 data Change { part: Size, from: Scatter, to: Scatter }
 
 // A part is blurred if it moves a voltage by less than these shares of the average part in the
@@ -53,11 +54,11 @@ pub fn Shift.new(guide: Recipe, source: Post, regrades: [Regrade]) -> Shift {
   var made = Shift {
     lot: source.lot,
     site,
-    seasons: source.seasons.map(index => {
+    corners: source.corners.map(index => {
       trend = sway.trend(index, site)
-      Season {
+      SiteCorner {
         index: u32(index),
-        degrees: guide.seasons[index].degrees,
+        degrees: guide.corners[index].degrees,
         limits: trend.limits,
         error: F32(trend.error),
         weight: trend.weight,
@@ -81,7 +82,7 @@ pub fn Shift.new(guide: Recipe, source: Post, regrades: [Regrade]) -> Shift {
       to: guide.grades[one.to],
     })
 
-    for index in source.seasons { made.slopes.push(sway.trend(index, site).slopes[one.part]) }
+    for index in source.corners { made.slopes.push(sway.trend(index, site).slopes[one.part]) }
 
     // Both of the part's values are rounded.
     for grade in [one.from, one.to] {
@@ -92,10 +93,10 @@ pub fn Shift.new(guide: Recipe, source: Post, regrades: [Regrade]) -> Shift {
   made
 }
 
-// Sets a row's readings, one for each season, to those of copies whose parts are all exact.
+// Sets a row's readings, one for each corner, to those of copies whose parts are all exact.
 pub inline fn Shift.reset(self, edit readings: [Reading]) {
   for slot, edit reading in readings {
-    error = @seasons[slot].error
+    error = @corners[slot].error
     for k in 0..lanes { (reading.volts[k], reading.error[k]) = (0.0, error) }
   }
 }
@@ -103,7 +104,7 @@ pub inline fn Shift.reset(self, edit readings: [Reading]) {
 // Shifts the readings of the row of copies that `positions` starts with.
 pub inline fn Shift.apply(self, positions: [u32], edit readings: [Reading]) {
   for slot, edit reading in readings {
-    blur = @blur / @seasons[slot].weight
+    blur = @blur / @corners[slot].weight
     for k in 0..lanes { reading.error[k] += blur }
   }
 
@@ -117,7 +118,7 @@ pub inline fn Shift.apply(self, positions: [u32], edit readings: [Reading]) {
     }
 
     for slot, edit reading in readings {
-      (degrees, slope) = (@seasons[slot].degrees, @slopes[index * @seasons.size + slot])
+      (degrees, slope) = (@corners[slot].degrees, @slopes[index * @corners.size + slot])
       for k in 0..lanes {
         from = change.from.fraction(errors[k], drifts[k] * degrees)
         to = change.to.fraction(errors[k], drifts[k] * degrees)
@@ -134,7 +135,7 @@ pub inline fn Shift.apply(self, positions: [u32], edit readings: [Reading]) {
 // For a shift from exact parts, returns what's known of these copies after it.
 pub simd fn Shift.estimate(self, positions: [u32]) -> Findings {
   var found = Findings {}
-  var readings = List.filled(@seasons.size, Reading { volts: [0.0; lanes], error: [0.0; lanes] })
+  var readings = List.filled(@corners.size, Reading { volts: [0.0; lanes], error: [0.0; lanes] })
   for first in 0..positions.size by lanes {
     @reset(edit readings)
     @apply(positions[first..], edit readings)
@@ -148,7 +149,7 @@ pub simd fn Shift.estimate(self, positions: [u32]) -> Findings {
 inline fn Shift.excess(self, readings: [Reading]) -> (Row, Row) {
   var least: Row = [F32.min_value(); lanes], most: Row = [F32.min_value(); lanes]
   for slot, reading in readings {
-    (limits, weight) = (@seasons[slot].limits, @seasons[slot].weight)
+    (limits, weight) = (@corners[slot].limits, @corners[slot].weight)
     for k in 0..lanes {
       excess = limits.excess(reading.volts[k])
       least[k] = greater(least[k], weight * (excess - reading.error[k]))
@@ -188,10 +189,10 @@ pub inline fn Shift.report(
       continue
     }
 
-    for slot, season in @seasons {
+    for slot, corner in @corners {
       (index, error) = (u32(first + lane), readings[slot].error[lane])
-      if season.limits.excess(readings[slot].volts[lane]) + error < 0.0 { continue }
-      found.doubts.push(Doubt { position, index, site: u32(@site), season: season.index, error })
+      if corner.limits.excess(readings[slot].volts[lane]) + error < 0.0 { continue }
+      found.doubts.push(Doubt { position, index, site: u32(@site), corner: corner.index, error })
     }
   }
 }

@@ -16,14 +16,14 @@ type Row = [F32; lanes]
 const neglected_shares = [F32(0.3), 0.02]
 
 pub type Sieve {
-  // The seasons in which any copy could break a limit.
-  pub readonly seasons: List<Size>,
+  // The corners in which any copy could break a limit.
+  pub readonly corners: List<Size>,
   passes: List<Pass>,
 }
 
 data Pass { parts: List<Size>, limits: List<Limit> }
 
-// One limit in one season, which is `room` volts from the nominal voltage.
+// One limit in one corner, which is `room` volts from the nominal voltage.
 data Limit { room: F32, pushes: List<Push> }
 
 // Which sign of a draw moves the voltage toward the limit: 0 for plus, and 1 for minus.
@@ -63,25 +63,25 @@ fn Push.new(slope: Slope, grade: Scatter, degrees: F32, outward: F32) -> Push {
 }
 
 pub fn Sieve.new(guide: Recipe, site: Size, envelope: [GradeId]) -> Sieve {
-  var limits = List<Limit>(), seasons = List<Size>()
-  for season in 0..guide.seasons.size {
-    if guide.sway.sites.points[season][site] is none { continue }
+  var limits = List<Limit>(), corners = List<Size>()
+  for corner in 0..guide.corners.size {
+    if guide.sway.sites.points[corner][site] is none { continue }
     for outward in [F32(-1), 1.0] {
-      limit = Limit(guide, site, season, outward, envelope)
+      limit = Limit(guide, site, corner, outward, envelope)
       if limit.pushes.sum(push => push.most()) < limit.room { continue }
       limits.push(limit)
-      seasons.push_unique(season)
+      corners.push_unique(corner)
     }
   }
 
-  if limits.is_empty() { return Sieve { seasons, passes: [] } }
+  if limits.is_empty() { return Sieve { corners, passes: [] } }
   var passes = neglected_shares.map(share => Pass(limits, share))
   passes.dedup_by(pass => pass.parts.size)
-  Sieve { seasons, passes }
+  Sieve { corners, passes }
 }
 
-fn Limit.new(guide: Recipe, site: Size, season: Size, outward: F32, envelope: [GradeId]) -> Limit {
-  (trend, degrees) = (guide.sway.trend(season, site), guide.seasons[season].degrees)
+fn Limit.new(guide: Recipe, site: Size, corner: Size, outward: F32, envelope: [GradeId]) -> Limit {
+  (trend, degrees) = (guide.sway.trend(corner, site), guide.corners[corner].degrees)
 
   // Giving up a thousandth of the room covers the rounding of the sums.
   var room =

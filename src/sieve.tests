@@ -74,7 +74,7 @@ test "a limit's pushes cover all that the slopes allow" (first: u64, is_high: Bo
         most = harm(
           trend.slopes[part],
           guide.grades[mix[part]],
-          guide.seasons[0].degrees,
+          guide.corners[0].degrees,
           outward,
           error,
           drift,

@@ -25,15 +25,15 @@ const caution = 2.0
 // Builds only copies of this lot. Returns none if a nominal voltage is outside its limits, if a
 // sample is unsolved, or if a number is too extreme for a scout's arithmetic.
 pub fn guide(rig: Bench, lot: Lot) -> Recipe? {
-  if not rig.corners.all(place => can_survey(place)) { return none }
+  if not rig.corners.all(corner => can_survey(corner)) { return none }
   var trends = List<List<Trend>>()
   for corner in 0..rig.corners.size { trends.push(try Survey(rig, corner).trends(lot)) }
   Recipe.for_scout(rig.circuit, rig.wiring, rig.steps, rig.corners, trends)
 }
 
-fn can_survey(place: Corner) -> Bool {
-  (circuit, celsius) = (place.circuit, place.setting.celsius)
-  nominal = place.setting.nominal else return false
+fn can_survey(corner: Corner) -> Bool {
+  (circuit, celsius) = (corner.circuit, corner.setting.celsius)
+  nominal = corner.setting.nominal else return false
   circuit.test_points.all(point => point.allows(nominal[point.node]))
     and bounds.has_usual_drifts(circuit, celsius)
     and circuit.parts.all(part => circuit.widest_stray(part, celsius) <= bounds.max_stray)

@@ -13,7 +13,7 @@ pub type Watch {
   pub readonly source: Frozen<Post>,
   suspects: List<u32>,
 
-  // For each row of suspects, a reading for each season, and their clearance.
+  // For each row of suspects, a reading for each corner, and their clearance.
   readings: List<Reading>,
   clearances: List<F32>,
 }
@@ -24,7 +24,7 @@ pub simd fn Watch.new(guide: Recipe, source: Frozen<Post>, mix: [GradeId]) -> Wa
   var made = Watch {
     source,
     suspects: source.suspects(0, source.lot.size),
-    readings: List.filled(rows * source.seasons.size, Reading {
+    readings: List.filled(rows * source.corners.size, Reading {
       volts: [0.0; lanes],
       error: [0.0; lanes],
     }),
@@ -35,7 +35,7 @@ pub simd fn Watch.new(guide: Recipe, source: Frozen<Post>, mix: [GradeId]) -> Wa
 
   start = Shift(guide, source, [])
   for row in 0..rows {
-    start.reset(edit made.readings.chunk(row, source.seasons.size))
+    start.reset(edit made.readings.chunk(row, source.corners.size))
   }
 
   made.follow(guide, guide.sway.regrades_from_exact(mix))
@@ -43,7 +43,7 @@ pub simd fn Watch.new(guide: Recipe, source: Frozen<Post>, mix: [GradeId]) -> Wa
 }
 
 // About how much memory a watch on this post takes.
-pub fn bytes(source: Post) -> Size { source.count * (4 + 8 * source.seasons.size) }
+pub fn bytes(source: Post) -> Size { source.count * (4 + 8 * source.corners.size) }
 
 pub fn Watch.rows(self) -> Size { @clearances.size }
 
@@ -51,7 +51,7 @@ pub simd fn Watch.follow(edit self, guide: Recipe, regrades: [Regrade]) {
   if @suspects.is_empty() { return }
   change = Shift(guide, @source, regrades)
   for row, edit clearance in @clearances {
-    edit readings = @readings.chunk(row, @source.seasons.size)
+    edit readings = @readings.chunk(row, @source.corners.size)
     change.apply(@suspects[row * lanes..], edit readings)
     clearance = change.clearance(readings)
   }
@@ -62,11 +62,11 @@ pub const rows_at_once = 256
 
 // Adds to `found` what a shift would do to that many rows from `start` on, without following it.
 pub simd fn Watch.preview(self, change: Shift, start: Size, edit found: Findings) {
-  var moved = copy @readings.first_items(@source.seasons.size)
+  var moved = copy @readings.first_items(@source.corners.size)
   for row in start..min(start + rows_at_once, @rows()) {
     if @clearances[row] > change.reach { continue }
     for slot, edit reading in moved {
-      known = @readings[row * @source.seasons.size + slot]
+      known = @readings[row * @source.corners.size + slot]
       for k in 0..lanes {
         (reading.volts[k], reading.error[k]) = (known.volts[k], known.error[k])
       }
@@ -79,9 +79,9 @@ pub simd fn Watch.preview(self, change: Shift, start: Size, edit found: Findings
 
 // Records a voltage that was solved for. Its row's clearance catches up at the next change.
 pub fn Watch.correct(edit self, guide: Recipe, doubt: Doubt, volts: F64, error: F32) {
-  trend = guide.sway.trend(doubt.season, doubt.site)
-  slot = @source.seasons.find(doubt.season) else panic("the doubt is this watch's own")
-  edit reading = @readings[Int(doubt.index) / lanes * @source.seasons.size + slot]
+  trend = guide.sway.trend(doubt.corner, doubt.site)
+  slot = @source.corners.find(doubt.corner) else panic("the doubt is this watch's own")
+  edit reading = @readings[Int(doubt.index) / lanes * @source.corners.size + slot]
   deviation = F32(volts - trend.nominal)
   reading.volts[doubt.index % lanes] = deviation
   reading.error[doubt.index % lanes] =

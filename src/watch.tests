@@ -38,11 +38,11 @@ test "what a watch is sure of is true, as it goes from mix to mix" (seed: u64) {
 }
 
 fn expect_true_readings(rig: Bench, guide: Recipe, mix: Mix, watched: Watch) {
-  for slot, season in watched.source.seasons {
-    voltages = samples.voltages(rig, season, mix, lot)
+  for slot, corner in watched.source.corners {
+    voltages = samples.voltages(rig, corner, mix, lot)
     for index, position in watched.suspects {
-      reading = watched.readings[index / lanes * watched.source.seasons.size + slot]
-      volts = guide.sway.trends[season][0].nominal + F64(reading.volts[index % lanes])
+      reading = watched.readings[index / lanes * watched.source.corners.size + slot]
+      volts = guide.sway.trends[corner][0].nominal + F64(reading.volts[index % lanes])
       expect volts.is_near(voltages[position], F64(reading.error[index % lanes]))
     }
   }
@@ -69,7 +69,7 @@ test "in harsh circuits, readings are within their errors, and failures are as d
 
     for index, volts in quick.probe(guide, next, lot, found.doubts) {
       doubt = found.doubts[index]
-      watched.correct(guide, doubt, volts, guide.seasons[doubt.season].gauges[0].error)
+      watched.correct(guide, doubt, volts, guide.corners[doubt.corner].gauges[0].error)
     }
 
     expect_true_readings(rig, guide, next, watched)

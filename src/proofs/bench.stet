@@ -11,13 +11,13 @@ proof fn verdicts_are_plain(
   require rig.are_verdicts(verdicts, corner_index, mix, keys), rig.bounds_hold_for(mix, keys)
   require every key in keys { not rig.may_differ_on(mix, key) }
 
-  spec place = rig.corners[corner_index]
-  claim every index, key in keys { verdicts[index] == rig.plain_verdict(place, mix, key) } by {
-    problem = rig.problem(place, mix, key)
+  spec corner = rig.corners[corner_index]
+  claim every index, key in keys { verdicts[index] == rig.plain_verdict(corner, mix, key) } by {
+    problem = rig.problem(corner, mix, key)
     if rig.solver is :vector { model.methods_agree(problem, rig.steps) }
     if rig.guide is some(guide) and problem.outcome(:matrix) is :solved(voltages) {
       quick.calls_are_right(
-        guide, mix, keys, corner_index, index, place.circuit.test_points, voltages,
+        guide, mix, keys, corner_index, index, corner.circuit.test_points, voltages,
       )
     }
   }
@@ -32,8 +32,8 @@ proof fn row_is_plain(
   combined: [Verdict],
 ) {
   require by_corner.size == rig.corners.size, combined.size == keys.size
-  require every index, place in rig.corners {
-    by_corner[index] == keys.map(key => rig.plain_verdict(place, mix, key))
+  require every index, corner in rig.corners {
+    by_corner[index] == keys.map(key => rig.plain_verdict(corner, mix, key))
   }
 
   require rig.are_combined(combined, by_corner, row)
@@ -64,8 +64,8 @@ proof fn piece_is_counted(
   require rig.are_combined(overall, by_corner, scope.everywhere)
   claim rig.are_plain_counts(counts, mix, piece)
 
-  prove every index, place in rig.corners {
-    by_corner[index] == keys.map(key => rig.plain_verdict(place, mix, key))
+  prove every index, corner in rig.corners {
+    by_corner[index] == keys.map(key => rig.plain_verdict(corner, mix, key))
   } by {
     verdicts_are_plain(rig, by_corner[index], index, mix, keys)
   }

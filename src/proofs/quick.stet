@@ -2,25 +2,25 @@
 // close they are to the true ones.
 part of quick
 
-// The batch for this row of copies, once it has been solved in this many seasons.
+// The batch for this row of copies, once it has been solved in this many corners.
 spec fn replayed(
   guide: Recipe,
   mix: [GradeId],
   keys: [CopyKey],
   rows_before: Int,
-  seasons: Int,
+  corners: Int,
 ) -> Batch? {
-  decreases (rows_before, seasons)
+  decreases (rows_before, corners)
 
   if not (0 <= rows_before * lanes < keys.size <= 1 << 48 and mix.size <= 1 << 48) { return none }
-  if guide.seasons.get(seasons - 1) is some(season) {
-    return solved(try replayed(guide, mix, keys, rows_before, seasons - 1), guide, mix, season)
+  if guide.corners.get(corners - 1) is some(corner) {
+    return solved(try replayed(guide, mix, keys, rows_before, corners - 1), guide, mix, corner)
   }
 
   used = if rows_before == 0 {
     unused(guide)
   } else {
-    replayed(guide, mix, keys, rows_before - 1, guide.seasons.size)
+    replayed(guide, mix, keys, rows_before - 1, guide.corners.size)
   }
 
   drawn(try used, guide, mix, keys[rows_before * lanes..])
@@ -34,9 +34,9 @@ fn drawn(before: Batch, guide: Recipe, mix: [GradeId], keys: [CopyKey]) -> Batch
   batch
 }
 
-fn solved(before: Batch, guide: Recipe, mix: [GradeId], season: Season) -> Batch? {
+fn solved(before: Batch, guide: Recipe, mix: [GradeId], corner: QuickCorner) -> Batch? {
   var batch = copy before
-  batch.solve(guide, mix, season)
+  batch.solve(guide, mix, corner)
   batch
 }
 
@@ -57,10 +57,10 @@ spec fn are_calls(
   guide: Recipe,
   mix: [GradeId],
   keys: [CopyKey],
-  season: Int,
+  corner: Int,
   end: Int,
 ) -> Bool {
   every index in 0..min(end, keys.size) {
-    judged.get(index) == call_on(guide, mix, keys, season, index)
+    judged.get(index) == call_on(guide, mix, keys, corner, index)
   }
 }
