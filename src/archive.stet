@@ -47,9 +47,9 @@ pub fn Archive.merge(edit self, other: Archive) {
 }
 
 // About how much memory one comes to take, for a lot in which a mix may lose this many copies.
-pub fn likely_bytes(sway: Influence, copies: Size, losses: Size) -> Size {
-  parts = sway.steepest.size
-  sway.sites.count * posts_per_site * (copies / 8) / 2 + parts * losses * failure_bytes
+pub fn likely_bytes(influence: Influence, copies: Size, losses: Size) -> Size {
+  parts = influence.steepest.size
+  influence.sites.count * posts_per_site * (copies / 8) / 2 + parts * losses * failure_bytes
 }
 
 // About how much memory it takes.

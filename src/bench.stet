@@ -27,16 +27,16 @@ pub type Bench {
   pub readonly solver: Solver,
 
   // It's none for the plain solver, and for a design that the quick solver can't help with.
-  pub readonly guide: Recipe?,
+  pub readonly recipe: Recipe?,
 }
-  claim @solver is :vector or @guide is none
+  claim @solver is :vector or @recipe is none
   claim @corners.size == @circuit.variant_count() * @circuit.temperatures.size
   claim every corner in @corners { @steps.is_for(corner.circuit, @wiring) }
   claim every index, corner in @corners {
     width = @circuit.temperatures.size
     width > 0 and corner.is_for(@circuit, @wiring, index / width, index % width)
   }
-  claim if @guide is some(known) { known.is_for(@corners) }
+  claim if @recipe is some(known) { known.is_for(@corners) }
 
 // Fails if the circuit has no single solution.
 pub fn Bench.new(take circuit: Design, solver: Solver = :vector) -> Bench {
@@ -66,20 +66,20 @@ pub fn Bench.new(take circuit: Design, solver: Solver = :vector) -> Bench {
     Corner { circuit: variant, setting }
   })
 
-  guide = if solver is :vector { useful_recipe(circuit, wiring, steps, corners) } else { none }
-  Bench { circuit, corners, wiring, steps, solver, guide }
+  recipe = if solver is :vector { useful_recipe(circuit, wiring, steps, corners) } else { none }
+  Bench { circuit, corners, wiring, steps, solver, recipe }
 }
 
-// The guide that it would have with the vector solver.
-pub fn Bench.guide_for_lanes(self) -> Recipe? {
-  if @solver is :vector { @guide } else { useful_recipe(@circuit, @wiring, @steps, @corners) }
+// The recipe that it would have with the vector solver.
+pub fn Bench.recipe_for_lanes(self) -> Recipe? {
+  if @solver is :vector { @recipe } else { useful_recipe(@circuit, @wiring, @steps, @corners) }
 }
 
 // The quick solver is no help if it can't call any copy, as when a pull-up sits at its limit.
 fn useful_recipe(circuit: Design, wiring: Network, steps: Plan, corners: [Corner]) -> Recipe? {
-  guide = try Recipe.of(circuit, wiring, steps, corners)
-  sample = quick.verdicts(guide, circuit.listed_mix(), Lot { seed: 0, first: 0, size: 32 }.keys())
-  if sample.flatten().all(verdict => verdict is :unsolved) { none } else { guide }
+  recipe = try Recipe.of(circuit, wiring, steps, corners)
+  sample = quick.verdicts(recipe, circuit.listed_mix(), Lot { seed: 0, first: 0, size: 32 }.keys())
+  if sample.flatten().all(verdict => verdict is :unsolved) { none } else { recipe }
 }
 
 // A tally for each of `scope.rows`, and one for everywhere. In each, a copy has passed only if it
@@ -170,8 +170,8 @@ fn Bench.verdicts(self, mix: [GradeId], keys: [CopyKey]) -> List<List<Verdict>> 
   claim result.size == @corners.size and every verdicts in result { verdicts.size == keys.size }
   claim every index, verdicts in result { @are_verdicts(verdicts, index, mix, keys) }
 
-  guide = @guide else return @corners.map(corner => @verdicts_in(corner, mix, keys))
-  var found = quick.verdicts(guide, mix, keys)
+  recipe = @recipe else return @corners.map(corner => @verdicts_in(corner, mix, keys))
+  var found = quick.verdicts(recipe, mix, keys)
   for index, corner in @corners { @finish(corner, mix, keys, edit found[index]) }
   found
 }

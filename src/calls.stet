@@ -2,24 +2,30 @@
 part of quick
 
 // One copy's voltage at each gauge, after its step in one corner.
-spec fn readings(guide: Recipe, mix: [GradeId], keys: [CopyKey], corner: Int, index: Int) -> [F32] {
-  batch = replayed(guide, mix, keys, index / lanes, corner + 1) else return []
-  batch.readings(guide, gauges_at(guide, corner), index % lanes)
+spec fn readings(
+  recipe: Recipe,
+  mix: [GradeId],
+  keys: [CopyKey],
+  corner: Int,
+  index: Int,
+) -> [F32] {
+  batch = replayed(recipe, mix, keys, index / lanes, corner + 1) else return []
+  batch.readings(recipe, gauges_at(recipe, corner), index % lanes)
 }
 
-spec fn gauges_at(guide: Recipe, corner: Int) -> [Gauge] {
-  if guide.corners.get(corner) is some(known) { known.gauges } else { [] }
+spec fn gauges_at(recipe: Recipe, corner: Int) -> [Gauge] {
+  if recipe.corners.get(corner) is some(known) { known.gauges } else { [] }
 }
 
 pub spec fn call_on(
-  guide: Recipe,
+  recipe: Recipe,
   mix: [GradeId],
   keys: [CopyKey],
   corner: Int,
   index: Int,
 ) -> Verdict {
   opaque
-  call(gauges_at(guide, corner), readings(guide, mix, keys, corner, index))
+  call(gauges_at(recipe, corner), readings(recipe, mix, keys, corner, index))
 }
 
 // A copy is left unsolved unless its voltages are clear of the limits by more than their errors.
@@ -43,15 +49,15 @@ spec fn may_be_within(gauges: [Gauge], rough: [F32]) -> Bool {
 
 // Says that one copy's step is within each gauge's error of these voltages at the nodes.
 pub spec fn is_close(
-  guide: Recipe,
+  recipe: Recipe,
   mix: [GradeId],
   keys: [CopyKey],
   corner: Int,
   index: Int,
   solution: [F64],
 ) -> Bool {
-  every point, gauge in gauges_at(guide, corner) {
-    readings(guide, mix, keys, corner, index).get(point) is some(rough)
+  every point, gauge in gauges_at(recipe, corner) {
+    readings(recipe, mix, keys, corner, index).get(point) is some(rough)
       and solution.get(gauge.node) is some(volts)
       and gauge.covers(rough, volts)
   }
@@ -59,7 +65,7 @@ pub spec fn is_close(
 
 // If the step is that close, a call is the verdict of the design's own test points and limits.
 pub proof fn calls_are_right(
-  guide: Recipe,
+  recipe: Recipe,
   mix: [GradeId],
   keys: [CopyKey],
   corner: Int,
@@ -67,13 +73,13 @@ pub proof fn calls_are_right(
   points: [TestPoint],
   solution: [F64],
 ) {
-  require guide.corners.get(corner) is some(known) and known.is_for(points)
-  require is_close(guide, mix, keys, corner, index, solution)
+  require recipe.corners.get(corner) is some(known) and known.is_for(points)
+  require is_close(recipe, mix, keys, corner, index, solution)
 
-  spec called = call_on(guide, mix, keys, corner, index)
+  spec called = call_on(recipe, mix, keys, corner, index)
   claim called is :unsolved or (called is :passed) == model.keeps_limits(points, solution)
 
-  (gauges, rough) = (gauges_at(guide, corner), readings(guide, mix, keys, corner, index))
+  (gauges, rough) = (gauges_at(recipe, corner), readings(recipe, mix, keys, corner, index))
   prove every at, point in points {
     excess = gauges[at].limits.excess(rough[at])
     solution.get(point.node) is some(volts)
@@ -83,6 +89,6 @@ pub proof fn calls_are_right(
         excess < -gauges[at].error
       })
   } by {
-    recipe.clear_calls_are_right(gauges[at], point, rough[at], solution[point.node])
+    clear_calls_are_right(gauges[at], point, rough[at], solution[point.node])
   }
 }

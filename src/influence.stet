@@ -42,7 +42,7 @@ pub inline fn Window.excess(self, volts: F32) -> F32 {
 }
 
 // Returns one for each test point.
-pub fn trends(circuit: Design, known: Bounds) -> List<Trend>? {
+pub fn bounded_trends(circuit: Design, known: Bounds) -> List<Trend>? {
   bends = known.bends()
 
   // The full solvers arrange their sums in another way, so this allows them 1,000 times as much.

@@ -17,7 +17,7 @@ const full_share = 128
 
 pub type Inquest {
   rig: read Bench,
-  guide: read Recipe,
+  recipe: read Recipe,
   allowed: Allowance,
   lot: Lot,
   pub found: Findings = Findings {},
@@ -32,11 +32,11 @@ pub type Inquest {
   wants_surplus: Bool = false,
 }
 
-pub fn Inquest.new(rig: Bench, guide: Recipe, allowed: Allowance, lot: Lot) -> Inquest {
-  Inquest { rig, guide, allowed, lot, marks: List.filled(lot.size.ceil_div(64), u64(0)) }
+pub fn Inquest.new(rig: Bench, recipe: Recipe, allowed: Allowance, lot: Lot) -> Inquest {
+  Inquest { rig, recipe, allowed, lot, marks: List.filled(lot.size.ceil_div(64), u64(0)) }
 }
 
-pub fn Inquest.fresh(self) -> Inquest { Inquest(@rig, @guide, @allowed, @lot) }
+pub fn Inquest.fresh(self) -> Inquest { Inquest(@rig, @recipe, @allowed, @lot) }
 
 // Forgets the last mix.
 pub fn Inquest.start(edit self, wants_surplus: Bool) {
@@ -76,7 +76,7 @@ pub fn Inquest.resolve(edit self, mix: [GradeId], batch: Size, record: fn(Doubt,
   if @found.doubts.size < batch or @is_too_high() { return }
 
   // One Newton step helps only if its error is less than the one that there is.
-  var vague = List<Doubt>(), close = List.filled(@guide.corners.size, List<Doubt>())
+  var vague = List<Doubt>(), close = List.filled(@recipe.corners.size, List<Doubt>())
   for doubt in @found.doubts {
     if @has_lost(doubt.position) { continue }
     if doubt.error > 2.0 * @gauge(doubt).error {
@@ -89,7 +89,7 @@ pub fn Inquest.resolve(edit self, mix: [GradeId], batch: Size, record: fn(Doubt,
   @found.doubts.clear()
   voltages = parallel.map(
     vague.chunks(quick_share).list(),
-    some_doubts => quick.probe(@guide, mix, @lot, some_doubts),
+    some_doubts => quick.probe(@recipe, mix, @lot, some_doubts),
   )
   for index, volts in voltages.flatten() {
     (doubt, gauge) = (vague[index], @gauge(vague[index]))
@@ -108,9 +108,13 @@ pub fn Inquest.resolve(edit self, mix: [GradeId], batch: Size, record: fn(Doubt,
 }
 
 // The position of the test point that's in doubt, among those of its corner.
-fn Inquest.point(self, doubt: Doubt) -> Size { @guide.sway.sites.point(doubt.corner, doubt.site) }
+fn Inquest.point(self, doubt: Doubt) -> Size {
+  @recipe.influence.sites.point(doubt.corner, doubt.site)
+}
 
-fn Inquest.gauge(self, doubt: Doubt) -> Gauge { @guide.corners[doubt.corner].gauges[@point(doubt)] }
+fn Inquest.gauge(self, doubt: Doubt) -> Gauge {
+  @recipe.corners[doubt.corner].gauges[@point(doubt)]
+}
 
 fn Inquest.solve_fully(edit self, mix: [GradeId], doubts: [Doubt], record: fn(Doubt, F64, F32)) {
   open = doubts.filter(doubt => not @has_lost(doubt.position))
@@ -127,7 +131,7 @@ fn Inquest.solve_fully(edit self, mix: [GradeId], doubts: [Doubt], record: fn(Do
       continue
     }
 
-    error = @guide.sway.trend(doubt.corner, doubt.site).error
+    error = @recipe.influence.trend(doubt.corner, doubt.site).error
     if not point.allows(volts) {
       // Rounding to single precision mustn't make the failure look deeper than it is.
       excess = max(point.low - volts, volts - point.high)
@@ -140,7 +144,7 @@ fn Inquest.solve_fully(edit self, mix: [GradeId], doubts: [Doubt], record: fn(Do
 
 // A copy that fails in several corners is kept once, with its deepest failure.
 fn Inquest.convict(edit self, doubt: Doubt, volts_beyond: F32) {
-  depth = @guide.sway.trend(doubt.corner, doubt.site).weight * volts_beyond
+  depth = @recipe.influence.trend(doubt.corner, doubt.site).weight * volts_beyond
   if edit @found.failures.last() is some(latest)
       and (latest.position, latest.site) == (doubt.position, doubt.site) {
     latest.depth = max(latest.depth, depth)

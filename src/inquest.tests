@@ -3,12 +3,12 @@ import ./samples
 fn settle_every_copy(first: u64) {
   for seed in samples.seeds_from(first, 5) {
     rig = Bench(samples.harsh(seed))
-    guide = rig.guide else continue
+    recipe = rig.recipe else continue
     (mix, lot) = (rig.circuit.listed_mix(), Lot { seed, first: 3, size: 70 })
-    var count = Inquest(rig, guide, Allowance { losses: lot.size }, lot)
+    var inquest = Inquest(rig, recipe, Allowance { losses: lot.size }, lot)
     for position in 0..u32(lot.size) {
-      for corner in 0..u32(guide.corners.size) {
-        count.found.doubts.push(Doubt {
+      for corner in 0..u32(recipe.corners.size) {
+        inquest.found.doubts.push(Doubt {
           position,
           index: position,
           site: 0,
@@ -18,14 +18,15 @@ fn settle_every_copy(first: u64) {
       }
     }
 
-    voltages = List.filled_by(guide.corners.size, corner => samples.voltages(rig, corner, mix, lot))
-    count.resolve(mix, 1, (doubt, volts, error) => {
+    voltages =
+      List.filled_by(recipe.corners.size, corner => samples.voltages(rig, corner, mix, lot))
+    inquest.resolve(mix, 1, (doubt, volts, error) => {
       expect volts.is_near(voltages[doubt.corner][doubt.position], F64(error))
     })
 
     depths = samples.depths(rig, mix, lot)
-    expect count.losses() == depths.count(depth => depth > 1e-9)
-    expect count.found.failures.all(failure => F64(failure.depth) <= depths[failure.position])
+    expect inquest.losses() == depths.count(depth => depth > 1e-9)
+    expect inquest.found.failures.all(failure => F64(failure.depth) <= depths[failure.position])
   }
 }
 
@@ -37,9 +38,9 @@ test "even when single precision would round a depth up" { settle_every_copy(1_9
 
 test "an earlier failure counts only if it's deeper than its test point's reach, and only once" {
   rig = Bench(samples.realistic(1))
-  guide = rig.guide else panic("it has bounds")
-  var count = Inquest(rig, guide, Allowance { losses: 9 }, Lot { seed: 1, first: 0, size: 100 })
-  count.recall(
+  recipe = rig.recipe else panic("it has bounds")
+  var inquest = Inquest(rig, recipe, Allowance { losses: 9 }, Lot { seed: 1, first: 0, size: 100 })
+  inquest.recall(
     [1.0, 4.0],
     [
       Failure { position: 1, site: 0, depth: 1.0 },
@@ -48,5 +49,5 @@ test "an earlier failure counts only if it's deeper than its test point's reach,
       Failure { position: 70, site: 1, depth: 4.1 },
     ],
   )
-  expect count.lost == [70]
+  expect inquest.lost == [70]
 }

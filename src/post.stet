@@ -24,22 +24,22 @@ pub type Post {
 // wider envelope serves more mixes, but has more copies to watch.
 const leeway: F32 = 0.2
 
-pub fn envelope_of(guide: Recipe, site: Size, mix: [GradeId]) -> Mix {
-  sway = guide.sway
+pub fn envelope_of(recipe: Recipe, site: Size, mix: [GradeId]) -> Mix {
+  influence = recipe.influence
   var envelope = copy mix
   for part, edit widest in envelope {
-    for other in guide.families[mix[part]] {
-      reach = sway.steepest[part][site] * sway.distance(mix[part], other)
-      is_cheap = reach <= leeway * sway.rooms[site]
-      if is_cheap and guide.grades[widest].is_within(guide.grades[other]) { widest = other }
+    for other in recipe.families[mix[part]] {
+      reach = influence.steepest[part][site] * influence.distance(mix[part], other)
+      is_cheap = reach <= leeway * influence.rooms[site]
+      if is_cheap and recipe.grades[widest].is_within(recipe.grades[other]) { widest = other }
     }
   }
 
   envelope
 }
 
-pub fn Post.new(guide: Recipe, lot: Lot, site: Size, envelope: [GradeId]) -> Post {
-  made = Sieve(guide, site, envelope)
+pub fn Post.new(recipe: Recipe, lot: Lot, site: Size, envelope: [GradeId]) -> Post {
+  made = Sieve(recipe, site, envelope)
   Post {
     lot,
     site,
@@ -100,8 +100,8 @@ pub fn Post.suspects(self, start: Size, end: Size, other: read Post? = none) -> 
 }
 
 // Says that the envelope allows each of these new grades.
-pub fn Post.covers(self, guide: Recipe, regrades: [Regrade]) -> Bool {
-  regrades.all(one => guide.grades[one.to].is_within(guide.grades[@envelope[one.part]]))
+pub fn Post.covers(self, recipe: Recipe, regrades: [Regrade]) -> Bool {
+  regrades.all(one => recipe.grades[one.to].is_within(recipe.grades[@envelope[one.part]]))
 }
 
 pub fn Post.bytes(self) -> Size { 8 * @marks.size }

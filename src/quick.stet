@@ -6,7 +6,7 @@ part calls, proofs/quick
 
 import ./design { GradeId, TestPoint }
 import ./model
-import ./recipe { Ends, Gauge, Recipe, QuickCorner }
+import ./recipe { Ends, Gauge, QuickCorner, Recipe, clear_calls_are_right }
 import ./shift { Doubt }
 import ./tally { Verdict }
 import ./variation { CopyKey, Lot }
@@ -30,49 +30,50 @@ type Batch {
 
 // For each corner, returns a verdict on each copy. One that's too close to a limit to call is
 // left unsolved, for a full solver to finish.
-pub simd fn verdicts(guide: Recipe, mix: [GradeId], keys: [CopyKey]) -> List<List<Verdict>> {
-  claim result.size == guide.corners.size and every judged in result { judged.size == keys.size }
+pub simd fn verdicts(recipe: Recipe, mix: [GradeId], keys: [CopyKey]) -> List<List<Verdict>> {
+  claim result.size == recipe.corners.size and every judged in result { judged.size == keys.size }
   claim every corner, judged in result {
-    every index, verdict in judged { verdict == call_on(guide, mix, keys, corner, index) }
+    every index, verdict in judged { verdict == call_on(recipe, mix, keys, corner, index) }
   }
 
-  var batch = Batch.new(guide)
+  var batch = Batch.new(recipe)
   var found =
-    List.filled(guide.corners.size, List.filled(keys.size.round_up(lanes), Verdict.unsolved))
+    List.filled(recipe.corners.size, List.filled(keys.size.round_up(lanes), Verdict.unsolved))
   for first in 0..keys.size by lanes {
     invariant identical(
       some(batch),
       if first == 0 {
-        unused(guide)
+        unused(recipe)
       } else {
-        replayed(guide, mix, keys, first / lanes - 1, guide.corners.size)
+        replayed(recipe, mix, keys, first / lanes - 1, recipe.corners.size)
       },
     )
 
     // The copies before this batch have been called in every corner.
-    invariant found.size == guide.corners.size and every corner, judged in found {
+    invariant found.size == recipe.corners.size and every corner, judged in found {
       judged.size == keys.size.round_up(lanes)
-        and are_calls(judged, guide, mix, keys, corner, first)
+        and are_calls(judged, recipe, mix, keys, corner, first)
     }
 
-    batch.draw(guide, mix, variation.fill_lanes<CopyKey, lanes>(keys[first..]))
-    for index, corner in guide.corners {
-      invariant identical(some(batch), replayed(guide, mix, keys, first / lanes, index))
-      invariant found.size == guide.corners.size and every other, judged in found {
+    batch.draw(recipe, mix, variation.fill_lanes<CopyKey, lanes>(keys[first..]))
+    for index, corner in recipe.corners {
+      invariant identical(some(batch), replayed(recipe, mix, keys, first / lanes, index))
+      invariant found.size == recipe.corners.size and every other, judged in found {
         end = if other < index { first + lanes } else { first }
-        judged.size == keys.size.round_up(lanes) and are_calls(judged, guide, mix, keys, other, end)
+        judged.size == keys.size.round_up(lanes)
+          and are_calls(judged, recipe, mix, keys, other, end)
       }
 
-      batch.solve(guide, mix, corner)
-      prove identical(some(batch), replayed(guide, mix, keys, first / lanes, index + 1))
+      batch.solve(recipe, mix, corner)
+      prove identical(some(batch), replayed(recipe, mix, keys, first / lanes, index + 1))
       prove every at in first..first + lanes {
-        call_on(guide, mix, keys, index, at)
-          == call(corner.gauges, batch.readings(guide, corner.gauges, at - first))
+        call_on(recipe, mix, keys, index, at)
+          == call(corner.gauges, batch.readings(recipe, corner.gauges, at - first))
       } by {
-        unfold call_on(guide, mix, keys, index, at)
+        unfold call_on(recipe, mix, keys, index, at)
       }
 
-      batch.judge(guide, corner.gauges, edit found[index][first..first + lanes])
+      batch.judge(recipe, corner.gauges, edit found[index][first..first + lanes])
     }
   }
 
@@ -82,17 +83,17 @@ pub simd fn verdicts(guide: Recipe, mix: [GradeId], keys: [CopyKey]) -> List<Lis
 
 // For each of a corner's test points, returns each copy's voltage.
 pub simd fn voltages(
-  guide: Recipe,
+  recipe: Recipe,
   corner: QuickCorner,
   mix: [GradeId],
   keys: [CopyKey],
 ) -> List<List<F32>> {
-  var batch = Batch.new(guide), found = List.filled(corner.gauges.size, List<F32>())
+  var batch = Batch.new(recipe), found = List.filled(corner.gauges.size, List<F32>())
   for first in 0..keys.size by lanes {
-    batch.draw(guide, mix, variation.fill_lanes<CopyKey, lanes>(keys[first..]))
-    batch.solve(guide, mix, corner)
+    batch.draw(recipe, mix, variation.fill_lanes<CopyKey, lanes>(keys[first..]))
+    batch.solve(recipe, mix, corner)
     for point, gauge in corner.gauges {
-      found[point].extend(row(k => batch.volts(guide, gauge, k)).first_items(keys.size - first))
+      found[point].extend(row(k => batch.volts(recipe, gauge, k)).first_items(keys.size - first))
     }
   }
 
@@ -100,9 +101,9 @@ pub simd fn voltages(
 }
 
 // Returns the voltage that each doubt is about. Neighbors that are about one copy share a lane.
-pub simd fn probe(guide: Recipe, mix: [GradeId], lot: Lot, doubts: [Doubt]) -> List<F32> {
-  var batch = Batch.new(guide), found = List.filled(doubts.size, F32(0)), next: Size = 0
-  var asked = List.filled(guide.corners.size, List<(Size, Size)>()), keys = List<CopyKey>()
+pub simd fn probe(recipe: Recipe, mix: [GradeId], lot: Lot, doubts: [Doubt]) -> List<F32> {
+  var batch = Batch.new(recipe), found = List.filled(doubts.size, F32(0)), next: Size = 0
+  var asked = List.filled(recipe.corners.size, List<(Size, Size)>()), keys = List<CopyKey>()
   while next < doubts.size {
     keys.clear()
     while next < doubts.size and keys.size < lanes {
@@ -115,13 +116,13 @@ pub simd fn probe(guide: Recipe, mix: [GradeId], lot: Lot, doubts: [Doubt]) -> L
       keys.push(lot.key(position))
     }
 
-    batch.draw(guide, mix, variation.fill_lanes<CopyKey, lanes>(keys))
-    for index, corner in guide.corners {
+    batch.draw(recipe, mix, variation.fill_lanes<CopyKey, lanes>(keys))
+    for index, corner in recipe.corners {
       if asked[index].is_empty() { continue }
-      batch.solve(guide, mix, corner)
+      batch.solve(recipe, mix, corner)
       for (at, lane) in asked[index] {
-        point = guide.sway.sites.point(index, doubts[at].site)
-        found[at] = batch.volts(guide, corner.gauges[point], lane)
+        point = recipe.influence.sites.point(index, doubts[at].site)
+        found[at] = batch.volts(recipe, corner.gauges[point], lane)
       }
 
       asked[index].clear()
@@ -131,19 +132,19 @@ pub simd fn probe(guide: Recipe, mix: [GradeId], lot: Lot, doubts: [Doubt]) -> L
   found
 }
 
-fn Batch.new(guide: Recipe) -> Batch {
+fn Batch.new(recipe: Recipe) -> Batch {
   Batch {
-    parts: List.filled(guide.steps.placements.size, Drawn { value: zeros, drift: zeros }),
-    logarithms: List.filled(guide.diodes.size, zeros),
-    offsets: List.filled(guide.wiring.supernodes.size, zeros),
-    links: List.filled(guide.steps.far_ends.size, zeros),
-    levels: List.filled(guide.wiring.unknowns + 1, zeros),
+    parts: List.filled(recipe.steps.placements.size, Drawn { value: zeros, drift: zeros }),
+    logarithms: List.filled(recipe.diodes.size, zeros),
+    offsets: List.filled(recipe.wiring.supernodes.size, zeros),
+    links: List.filled(recipe.steps.far_ends.size, zeros),
+    levels: List.filled(recipe.wiring.unknowns + 1, zeros),
   }
 }
 
-inline fn Batch.draw(edit self, guide: Recipe, mix: [GradeId], keys: [CopyKey; lanes]) {
+inline fn Batch.draw(edit self, recipe: Recipe, mix: [GradeId], keys: [CopyKey; lanes]) {
   for index, edit part in @parts {
-    grade = guide.grades[mix[index]]
+    grade = recipe.grades[mix[index]]
     for k in 0..lanes {
       (error, drift) = variation.rough_draw(keys[k], index)
       part.value[k] = grade.tolerance.mul_add(error, 1.0)
@@ -152,53 +153,53 @@ inline fn Batch.draw(edit self, guide: Recipe, mix: [GradeId], keys: [CopyKey; l
   }
 
   // These divisions are done once, and serve every corner.
-  for resistor in guide.steady_resistors {
-    siemens = guide.corners[0].values[resistor.part]
+  for resistor in recipe.steady_resistors {
+    siemens = recipe.corners[0].values[resistor.part]
     edit value = @parts[resistor.part].value
     for k in 0..lanes { value[k] = siemens / value[k] }
   }
 
-  for index, diode in guide.diodes {
+  for index, diode in recipe.diodes {
     value = @parts[diode.part].value
     edit logarithm = @logarithms[index]
     for k in 0..lanes { logarithm[k] = ln(value[k]) }
   }
 }
 
-inline fn Batch.solve(edit self, guide: Recipe, mix: [GradeId], corner: QuickCorner) {
+inline fn Batch.solve(edit self, recipe: Recipe, mix: [GradeId], corner: QuickCorner) {
   for edit link in @links { link = zeros }
   for edit level in @levels { level = zeros }
-  @connect_sources(guide, corner)
-  @connect_resistors(guide, corner)
-  @connect_diodes(guide, mix, corner)
-  @eliminate(guide)
-  @substitute(guide)
+  @connect_sources(recipe, corner)
+  @connect_resistors(recipe, corner)
+  @connect_diodes(recipe, mix, corner)
+  @eliminate(recipe)
+  @substitute(recipe)
 }
 
 inline fn Drawn.at(self, degrees: F32) -> Row {
   row(k => @value[k] * @drift[k].mul_add(degrees, 1.0))
 }
 
-inline fn Batch.connect_sources(edit self, guide: Recipe, corner: QuickCorner) {
-  for rise in guide.wiring.rises {
+inline fn Batch.connect_sources(edit self, recipe: Recipe, corner: QuickCorner) {
+  for rise in recipe.wiring.rises {
     scale = @parts[rise.part].at(corner.degrees)
     volts = F32(rise.sign) * corner.values[rise.part]
     offset = row(k => scale[k].mul_add(volts, @offsets[rise.base][k]))
     store(edit @offsets[rise.node], offset)
   }
 
-  for source in guide.currents {
+  for source in recipe.currents {
     (scale, amperes) = (@parts[source.part].at(corner.degrees), corner.values[source.part])
     @feed(source.ends, zeros, row(k => amperes * scale[k]))
   }
 }
 
-inline fn Batch.connect_resistors(edit self, guide: Recipe, corner: QuickCorner) {
-  for resistor in guide.steady_resistors {
+inline fn Batch.connect_resistors(edit self, recipe: Recipe, corner: QuickCorner) {
+  for resistor in recipe.steady_resistors {
     @conduct(resistor.ends, @parts[resistor.part].conductance_at(corner.degrees))
   }
 
-  for resistor in guide.changing_resistors {
+  for resistor in recipe.changing_resistors {
     (drawn, siemens) = (@parts[resistor.part], corner.values[resistor.part])
     inverted = Drawn { ..drawn, value: row(k => siemens / drawn.value[k]) }
     @conduct(resistor.ends, inverted.conductance_at(corner.degrees))
@@ -220,12 +221,12 @@ inline fn Batch.conduct(edit self, ends: Ends, conductance: Row) {
   if ends.raised is not none { @feed(ends, conductance, zeros) }
 }
 
-inline fn Batch.connect_diodes(edit self, guide: Recipe, mix: [GradeId], corner: QuickCorner) {
-  for index, diode in guide.diodes {
+inline fn Batch.connect_diodes(edit self, recipe: Recipe, mix: [GradeId], corner: QuickCorner) {
+  for index, diode in recipe.diodes {
     tangent = corner.tangents[index]
     scale = @parts[diode.part].at(corner.degrees)
     edit logarithm = @logarithms[index]
-    if guide.grades[mix[diode.part]].drift != 0.0 {
+    if recipe.grades[mix[diode.part]].drift != 0.0 {
       for k in 0..lanes { logarithm[k] = ln(scale[k]) }
     }
 
@@ -252,8 +253,8 @@ inline fn Batch.feed(edit self, ends: Ends, conductance: Row, current: Row) {
   if ends.to is some(to) { add(edit @levels[to], flow) }
 }
 
-inline fn Batch.eliminate(edit self, guide: Recipe) {
-  for index, star in guide.steps.stars {
+inline fn Batch.eliminate(edit self, recipe: Recipe) {
+  for index, star in recipe.steps.stars {
     var total = zeros
     for link in @links[star.first..star.end] { total = row(k => total[k] + link[k]) }
     resistance = row(k => 1.0 / total[k])
@@ -264,48 +265,48 @@ inline fn Batch.eliminate(edit self, guide: Recipe) {
 
     own = row(k => @levels[index][k] * resistance[k])
     store(edit @levels[index], own)
-    for at in star.first..guide.live_ends[index] {
+    for at in star.first..recipe.live_ends[index] {
       edit link = @links[at]
-      edit fed = @levels[guide.steps.far_ends[at]]
+      edit fed = @levels[recipe.steps.far_ends[at]]
       for k in 0..lanes { fed[k] = link[k].mul_add(own[k], fed[k]) }
       for k in 0..lanes { link[k] *= resistance[k] }
     }
   }
 }
 
-inline fn Batch.substitute(edit self, guide: Recipe) {
-  for index, star in reverse guide.steps.stars {
+inline fn Batch.substitute(edit self, recipe: Recipe) {
+  for index, star in reverse recipe.steps.stars {
     var level = row(k => @levels[index][k])
-    for at in star.first..guide.live_ends[index] {
-      level = row(k => @links[at][k].mul_add(@levels[guide.steps.far_ends[at]][k], level[k]))
+    for at in star.first..recipe.live_ends[index] {
+      level = row(k => @links[at][k].mul_add(@levels[recipe.steps.far_ends[at]][k], level[k]))
     }
 
     store(edit @levels[index], level)
   }
 }
 
-inline fn Batch.volts(self, guide: Recipe, gauge: Gauge, lane: Size) -> F32 {
-  @levels[guide.wiring.supernodes[gauge.node]][lane] + @offsets[gauge.node][lane]
+inline fn Batch.volts(self, recipe: Recipe, gauge: Gauge, lane: Size) -> F32 {
+  @levels[recipe.wiring.supernodes[gauge.node]][lane] + @offsets[gauge.node][lane]
 }
 
-inline fn Batch.judge(self, guide: Recipe, gauges: [Gauge], edit judged: [Verdict]) {
+inline fn Batch.judge(self, recipe: Recipe, gauges: [Gauge], edit judged: [Verdict]) {
   require judged.size == lanes
-  claim every k in 0..lanes { judged[k] == call(gauges, @readings(guide, gauges, k)) } by {
-    unfold call(gauges, @readings(guide, gauges, k))
+  claim every k in 0..lanes { judged[k] == call(gauges, @readings(recipe, gauges, k)) } by {
+    unfold call(gauges, @readings(recipe, gauges, k))
   }
 
   var inside = [u32(1); lanes], outside = [u32(0); lanes]
   for done, gauge in gauges {
     invariant every k in 0..lanes {
-      (inside[k] != 0) == is_well_within(gauges[..done], @readings(guide, gauges, k))
+      (inside[k] != 0) == is_well_within(gauges[..done], @readings(recipe, gauges, k))
     }
 
     invariant every k in 0..lanes {
-      (outside[k] == 0) == may_be_within(gauges[..done], @readings(guide, gauges, k))
+      (outside[k] == 0) == may_be_within(gauges[..done], @readings(recipe, gauges, k))
     }
 
-    volts = row(k => @volts(guide, gauge, k))
-    prove every k in 0..lanes { identical(volts[k], @readings(guide, gauges, k)[done]) }
+    volts = row(k => @volts(recipe, gauge, k))
+    prove every k in 0..lanes { identical(volts[k], @readings(recipe, gauges, k)[done]) }
     for k in 0..lanes {
       excess = gauge.limits.excess(volts[k])
       inside[k] = if excess < -gauge.error { inside[k] } else { 0 }

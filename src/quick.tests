@@ -15,24 +15,24 @@ fn expect_within_error(circuit: Design, seed: u64) -> F32? {
   celsius = circuit.temperatures[Int(seed % 16) % circuit.temperatures.size]
   setting = Climate(circuit, wiring, celsius)
   corner = Corner { circuit: Frozen.of(circuit), setting }
-  guide = try Recipe.of(circuit, wiring, Plan(circuit, wiring), [corner])
+  recipe = try Recipe.of(circuit, wiring, Plan(circuit, wiring), [corner])
   (mix, keys) = (samples.any_mix(circuit, seed), Lot { seed, first: 0, size: 16 }.keys())
-  var batch = Batch.new(guide)
-  batch.draw(guide, mix, variation.fill_lanes<CopyKey, lanes>(keys))
-  batch.solve(guide, mix, guide.corners[0])
+  var batch = Batch.new(recipe)
+  batch.draw(recipe, mix, variation.fill_lanes<CopyKey, lanes>(keys))
+  batch.solve(recipe, mix, recipe.corners[0])
 
   spreads = variation.spreads(circuit, mix, celsius)
   for k, key in keys {
     values = spreads.map(spread => spread.value(key))
     voltages = plain.solve(circuit, wiring, setting.junctions, values, setting.start)
       else panic("it's unsolved")
-    for gauge in guide.corners[0].gauges {
-      expect F64(batch.volts(guide, gauge, k)).is_near(voltages[gauge.node], F64(gauge.error))
-      expect gauge.covers(batch.volts(guide, gauge, k), voltages[gauge.node])
+    for gauge in recipe.corners[0].gauges {
+      expect F64(batch.volts(recipe, gauge, k)).is_near(voltages[gauge.node], F64(gauge.error))
+      expect gauge.covers(batch.volts(recipe, gauge, k), voltages[gauge.node])
     }
   }
 
-  guide.corners[0].gauges.map(gauge => gauge.error).max()
+  recipe.corners[0].gauges.map(gauge => gauge.error).max()
 }
 
 test "one step is good to a few millivolts in the examples" {
@@ -51,10 +51,10 @@ test "and in a wild one" (picks: List<Pick>, seed: u64) {
 test "and in harsh ones, through several batches" (first: u64) {
   for seed in samples.seeds_from(first, 20) {
     rig = Bench(samples.harsh(seed))
-    guide = rig.guide else continue
+    recipe = rig.recipe else continue
     (mix, lot) = (rig.circuit.listed_mix(), Lot { seed, first: 0, size: 100 })
-    for at, corner in guide.corners {
-      rough = voltages(guide, corner, mix, lot.keys())[0]
+    for at, corner in recipe.corners {
+      rough = voltages(recipe, corner, mix, lot.keys())[0]
       for index, volts in samples.voltages(rig, at, mix, lot) {
         expect corner.gauges[0].covers(rough[index], volts)
       }
@@ -65,10 +65,10 @@ test "and in harsh ones, through several batches" (first: u64) {
 test "and at each test point of each condition" (seed: u64) {
   for circuit in samples.with_conditions(seed) {
     rig = Bench(circuit)
-    guide = rig.guide else continue
+    recipe = rig.recipe else continue
     (mix, keys) = (samples.any_mix(circuit, seed), Lot { seed, first: 0, size: 16 }.keys())
-    for at, corner in guide.corners {
-      for point, rough in voltages(guide, corner, mix, keys) {
+    for at, corner in recipe.corners {
+      for point, rough in voltages(recipe, corner, mix, keys) {
         gauge = corner.gauges[point]
         for index, volts in samples.probe(rig, at, mix, keys.map(key => (key, gauge.node))) {
           expect gauge.covers(rough[index], volts)
@@ -81,16 +81,16 @@ test "and at each test point of each condition" (seed: u64) {
 // `verdicts` takes one batch through every corner, where the tests above start with a new one.
 test "a step doesn't depend on what its batch did before" (seed: u64) {
   rig = Bench(samples.realistic(seed))
-  guide = rig.guide else return
+  recipe = rig.recipe else return
   mix = samples.any_mix(rig.circuit, seed)
-  var used = Batch.new(guide)
+  var used = Batch.new(recipe)
   for keys in Lot { seed, first: 0, size: lanes + 5 }.keys().chunks(lanes) {
-    used.draw(guide, mix, variation.fill_lanes<CopyKey, lanes>(keys))
-    for corner in guide.corners {
-      used.solve(guide, mix, corner)
+    used.draw(recipe, mix, variation.fill_lanes<CopyKey, lanes>(keys))
+    for corner in recipe.corners {
+      used.solve(recipe, mix, corner)
       found =
-        corner.gauges.map(gauge => List.filled_by(keys.size, k => used.volts(guide, gauge, k)))
-      expect found == voltages(guide, corner, mix, keys)
+        corner.gauges.map(gauge => List.filled_by(keys.size, k => used.volts(recipe, gauge, k)))
+      expect found == voltages(recipe, corner, mix, keys)
     }
   }
 }

@@ -117,7 +117,7 @@ pub data Recipe {
   currents: List<Element>,
   diodes: List<Element>,
   corners: List<QuickCorner>,
-  sway: Influence,
+  influence: Influence,
 }
 
 // Says that it has each of these corners, with a gauge for each of that one's test points.
@@ -208,7 +208,7 @@ fn without_elements(
     currents: [],
     diodes: [],
     corners,
-    sway: Influence(circuit, trends),
+    influence: Influence(circuit, trends),
   }
 }
 
@@ -227,7 +227,7 @@ fn study(
   known = try Bounds.of(circuit, wiring, steps, setting)
   var corner = QuickCorner(circuit, steps, setting, known)
   if not corner.gauges.all(gauge => gauge.error >= 0.0) { return none }
-  var trends = try influence.trends(circuit, known)
+  var trends = try influence.bounded_trends(circuit, known)
   waive_limits(circuit.test_points, known, edit corner.gauges, edit trends)
   (corner, trends)
 }

@@ -29,7 +29,7 @@ const estimate_share = 1024
 const long_jump = 8
 
 pub type Scout {
-  guide: read Recipe,
+  recipe: read Recipe,
   lot: Lot,
   max_bytes: Size,
   home: Frozen<Witnesses>,
@@ -40,7 +40,7 @@ pub type Scout {
   own: Archive,
   published: Archive,  // its own part of `common`
 
-  count: Inquest,
+  inquest: Inquest,
 }
 
 // Returns none if the design has no bounds, or if the lot is huge. It's also none if few copies
@@ -51,45 +51,45 @@ pub fn Scout.of(
   allowed: Allowance,
   max_bytes: Size = usual_budget,
 ) -> Scout? {
-  guide = rig.guide else return none
+  recipe = rig.recipe else return none
 
   if 2 * allowed.losses > lot.size { return none }
-  Scout.guided_by(guide, rig, lot, allowed, max_bytes)
+  Scout.guided_by(recipe, rig, lot, allowed, max_bytes)
 }
 
-// One that goes by another guide than the bench's. Its counts are exact if that one's trends hold.
+// One that goes by another recipe than the bench's. Its counts are exact if that one's trends hold.
 pub fn Scout.guided_by(
-  guide: Recipe,
+  recipe: Recipe,
   rig: Bench,
   lot: Lot,
   allowed: Allowance,
   max_bytes: Size = usual_budget,
 ) -> Scout? {
-  if archive.likely_bytes(guide.sway, lot.size, allowed.losses) > max_bytes { return none }
+  if archive.likely_bytes(recipe.influence, lot.size, allowed.losses) > max_bytes { return none }
 
   home = Witnesses { mix: List.filled(rig.circuit.parts.size, design.exact), failures: [] }
-  firsts = try first_posts(guide, lot, home.mix)
+  firsts = try first_posts(recipe, lot, home.mix)
   Scout {
-    guide,
+    recipe,
     lot,
     max_bytes,
-    watches: firsts.map(first => Frozen.of(Watch(guide, Frozen.of(first), home.mix))),
+    watches: firsts.map(first => Frozen.of(Watch(recipe, Frozen.of(first), home.mix))),
     home: Frozen.of(home),
     common: Frozen.of(Archive()),
     own: Archive(),
     published: Archive(),
-    count: Inquest(rig, guide, allowed, lot),
+    inquest: Inquest(rig, recipe, allowed, lot),
   }
 }
 
-// Says that the guide shows a copy with exact parts to be clear of every limit.
-pub fn can_set_out(guide: Recipe, circuit: Design, lot: Lot) -> Bool {
-  first_posts(guide, lot, List.filled(circuit.parts.size, design.exact)) is not none
+// Says that the recipe shows a copy with exact parts to be clear of every limit.
+pub fn can_set_out(recipe: Recipe, circuit: Design, lot: Lot) -> Bool {
+  first_posts(recipe, lot, List.filled(circuit.parts.size, design.exact)) is not none
 }
 
 // A post for each site, or none if any has suspects even in the mix of exact parts.
-fn first_posts(guide: Recipe, lot: Lot, exact_mix: [GradeId]) -> List<Post>? {
-  firsts = List.filled_by(guide.sway.sites.count, site => Post(guide, lot, site, exact_mix))
+fn first_posts(recipe: Recipe, lot: Lot, exact_mix: [GradeId]) -> List<Post>? {
+  firsts = List.filled_by(recipe.influence.sites.count, site => Post(recipe, lot, site, exact_mix))
   if firsts.all(first => first.corners.is_empty()) { firsts } else { none }
 }
 
@@ -105,7 +105,7 @@ pub fn Scout.publish(edit self) {
 
 // A scout with the same home, for another core. It copies nothing large.
 pub fn Scout.fork(self) -> Scout {
-  Scout { ..self, own: Archive(), published: Archive(), count: @count.fresh() }
+  Scout { ..self, own: Archive(), published: Archive(), inquest: @inquest.fresh() }
 }
 
 // What it has learned since it was forked.
@@ -119,22 +119,22 @@ pub fn Scout.learn(edit self, lessons: Archive) { @own.merge(lessons) }
 
 // Returns none if the mix loses too many copies. `latest` is the move that made it.
 pub fn Scout.losses(edit self, mix: [GradeId], latest: Move?) -> Size? {
-  sway = @guide.sway
-  regrades = sway.regrades(@home.mix, mix)
-  @count.start(wants_surplus: regrades.size == 1)
-  @count.recall(sway.reaches(regrades), @home.failures)
+  influence = @recipe.influence
+  regrades = influence.regrades(@home.mix, mix)
+  @inquest.start(wants_surplus: regrades.size == 1)
+  @inquest.recall(influence.reaches(regrades), @home.failures)
   if latest is some(move) and (@own.witnesses(move) else @common.witnesses(move)) is some(against) {
-    @count.recall(sway.reaches(sway.regrades(against.mix, mix)), against.failures)
-    if @count.is_too_high() { return none }
+    @inquest.recall(influence.reaches(influence.regrades(against.mix, mix)), against.failures)
+    if @inquest.is_too_high() { return none }
   }
 
   // Most copies that a small change breaks were already being watched, so that's the quickest way
   // to rule a mix out, even where it has left an envelope.
-  @survey_watches(mix, regrades)
-  if not @count.is_too_high() { @survey_strays(mix, regrades) }
-  if not @count.is_too_high() { return @count.losses() }
+  @check_watches(mix, regrades)
+  if not @inquest.is_too_high() { @check_strays(mix, regrades) }
+  if not @inquest.is_too_high() { return @inquest.losses() }
   if latest is some(move) and regrades.size == 1 {
-    @own.add_witnesses(move, Witnesses { mix, failures: @count.found.failures })
+    @own.add_witnesses(move, Witnesses { mix, failures: @inquest.found.failures })
   }
 
   none
@@ -142,39 +142,39 @@ pub fn Scout.losses(edit self, mix: [GradeId], latest: Move?) -> Size? {
 
 // Looks for failures at the sites whose watches don't cover the mix. It takes them all
 // through the lot together, since a few failures at each may be enough.
-fn Scout.survey_strays(edit self, mix: [GradeId], regrades: [Regrade]) {
+fn Scout.check_strays(edit self, mix: [GradeId], regrades: [Regrade]) {
   var strays = List<Frozen<Post>>()
   for site, watched in @watches {
-    if not watched.source.covers(@guide, regrades) { strays.push(@post_for(site, mix)) }
+    if not watched.source.covers(@recipe, regrades) { strays.push(@post_for(site, mix)) }
   }
 
   if strays.is_empty() { return }
-  whole = @guide.sway.regrades_from_exact(mix)
-  shifts = strays.map(stray => Shift(@guide, stray, whole))
+  whole = @recipe.influence.regrades_from_exact(mix)
+  shifts = strays.map(stray => Shift(@recipe, stray, whole))
   var start: Size = 0
-  while start < @lot.size and not @count.is_decided() {
+  while start < @lot.size and not @inquest.is_decided() {
     end = post.stretch_end(@lot, start)
     for index, edit stray in strays {
       sift(edit stray, end)
       unwatched = stray.suspects(start, end, other: @watches[stray.site].source.value)
       shares = unwatched.chunks(estimate_share).list()
       for found in parallel.map(shares, suspects => shifts[index].estimate(suspects)) {
-        @count.found.failures.extend(found.failures)
-        @count.found.doubts.extend(found.doubts)
+        @inquest.found.failures.extend(found.failures)
+        @inquest.found.doubts.extend(found.doubts)
       }
     }
 
-    @count.resolve(mix, inquest.full_batch, (_, _, _) => {})
+    @inquest.resolve(mix, inquest.full_batch, (_, _, _) => {})
     start = end
   }
 
-  @count.resolve(mix, 1, (_, _, _) => {})
+  @inquest.resolve(mix, 1, (_, _, _) => {})
   for stray in take strays { @own.add_post(stray) }
 }
 
 // Looks for failures among the watched copies, starting at the sites that move most.
-fn Scout.survey_watches(edit self, mix: [GradeId], regrades: [Regrade]) {
-  reaches = @guide.sway.reaches(regrades)
+fn Scout.check_watches(edit self, mix: [GradeId], regrades: [Regrade]) {
+  reaches = @recipe.influence.reaches(regrades)
   sites = List
     .filled_by(@watches.size, site => site)
     .filter(site => @watches[site].rows() > 0)
@@ -182,48 +182,48 @@ fn Scout.survey_watches(edit self, mix: [GradeId], regrades: [Regrade]) {
 
   first = sites.first() else return
   for site in sites {
-    change = Shift(@guide, @watches[site].source, regrades)
+    change = Shift(@recipe, @watches[site].source, regrades)
     for start in 0..@watches[site].rows() by watch.rows_at_once {
-      @watches[site].preview(change, start, edit @count.found)
-      @count.resolve(mix, inquest.full_batch, (_, _, _) => {})
-      if @count.is_decided() { return }
+      @watches[site].preview(change, start, edit @inquest.found)
+      @inquest.resolve(mix, inquest.full_batch, (_, _, _) => {})
+      if @inquest.is_decided() { return }
     }
 
     // A site that barely moves would add no witnesses.
-    if @count.is_too_high() and reaches[site] < reaches[first] / 4.0 { return }
+    if @inquest.is_too_high() and reaches[site] < reaches[first] / 4.0 { return }
   }
 
-  @count.resolve(mix, 1, (_, _, _) => {})
+  @inquest.resolve(mix, 1, (_, _, _) => {})
 }
 
 // Makes this the home mix.
 pub fn Scout.settle(edit self, mix: [GradeId]) {
-  regrades = @guide.sway.regrades(@home.mix, mix)
+  regrades = @recipe.influence.regrades(@home.mix, mix)
   if regrades.is_empty() { return }
 
-  @count.start(wants_surplus: false)
+  @inquest.start(wants_surplus: false)
   for site in 0..@watches.size {
     @move_watch(site, mix, regrades)
     rows = @watches[site].rows()
     if rows == 0 { continue }
-    still = Shift(@guide, @watches[site].source, [])
+    still = Shift(@recipe, @watches[site].source, [])
     for start in 0..rows by watch.rows_at_once {
-      @watches[site].preview(still, start, edit @count.found)
+      @watches[site].preview(still, start, edit @inquest.found)
       @correct_watches(mix, inquest.full_batch)
     }
   }
 
   @correct_watches(mix, 1)
-  @home = Frozen.of(Witnesses { mix, failures: @count.found.failures })
+  @home = Frozen.of(Witnesses { mix, failures: @inquest.found.failures })
 }
 
 // Has a site's watch follow these changes, or replaces it with one that covers the new mix.
 fn Scout.move_watch(edit self, site: Size, mix: [GradeId], regrades: [Regrade]) {
   current = @watches[site].source
-  is_stale = regrades.size > long_jump and current.envelope != post.envelope_of(@guide, site, mix)
-  if current.covers(@guide, regrades) and not is_stale {
+  is_stale = regrades.size > long_jump and current.envelope != post.envelope_of(@recipe, site, mix)
+  if current.covers(@recipe, regrades) and not is_stale {
     if current.count > 0 {
-      @watches[site].edit_value(watched => watched.follow(@guide, regrades))
+      @watches[site].edit_value(watched => watched.follow(@recipe, regrades))
     }
 
     return
@@ -235,22 +235,22 @@ fn Scout.move_watch(edit self, site: Size, mix: [GradeId], regrades: [Regrade]) 
     fail Overloaded {}
   }
 
-  @watches[site] = Frozen.of(Watch(@guide, source, mix))
+  @watches[site] = Frozen.of(Watch(@recipe, source, mix))
   @own.add_post(source)
 }
 
 // Solves for the doubts about a new home mix, and keeps the answers.
 fn Scout.correct_watches(edit self, mix: [GradeId], batch: Size) {
-  @count.resolve(mix, batch, (doubt, volts, error) => {
-    @watches[doubt.site].edit_value(watched => watched.correct(@guide, doubt, volts, error))
+  @inquest.resolve(mix, batch, (doubt, volts, error) => {
+    @watches[doubt.site].edit_value(watched => watched.correct(@recipe, doubt, volts, error))
   })
 }
 
 // Finds or makes a post whose envelope covers the mix.
 fn Scout.post_for(self, site: Size, mix: [GradeId]) -> Frozen<Post> {
-  envelope = post.envelope_of(@guide, site, mix)
+  envelope = post.envelope_of(@recipe, site, mix)
   known = @own.find_post(site, envelope) else @common.find_post(site, envelope)
-  known else Frozen.of(Post(@guide, @lot, site, envelope))
+  known else Frozen.of(Post(@recipe, @lot, site, envelope))
 }
 
 // Has a post find every suspect before this position.

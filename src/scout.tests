@@ -15,7 +15,7 @@ fn losses_in_full(rig: Bench, lot: Lot, allowed: Allowance, mix: [GradeId]) -> S
 fn wander(circuit: Design, seed: u64, steps: Size) -> List<Size?> {
   (rig, lot) = (Bench(circuit), Lot { seed, first: 9, size: 300 })
   allowed = Allowance { losses: 40, pilot_size: 100, pilot_losses: 12 }
-  var counter = Scout.of(rig, lot, allowed) else return []
+  var scout = Scout.of(rig, lot, allowed) else return []
   var rng = random.new(seed), home = circuit.listed_mix(), counts = List<Size?>()
   for _ in 0..steps {
     var mix = copy home, part = 0
@@ -25,11 +25,11 @@ fn wander(circuit: Design, seed: u64, steps: Size) -> List<Size?> {
       mix[part] = choices[rng.below(choices.size)]
     }
 
-    counted = counter.losses(mix, Move { part, grade: mix[part] })
+    counted = scout.losses(mix, Move { part, grade: mix[part] })
     expect counted == losses_in_full(rig, lot, allowed, mix)
     counts.push(counted)
     if counted is not none and rng.below(2) == 0 {
-      counter.settle(mix)
+      scout.settle(mix)
       home = mix
     }
   }
@@ -80,21 +80,21 @@ test "a scout whose trends leave every copy in doubt counts the unsolved ones as
     slopes: List.filled(2, Slope { center: 0.0, radius: 1e6, bend: 0.0 }),
   }
 
-  guide = Recipe.for_scout(rig.circuit, rig.wiring, rig.steps, rig.corners, [[vague], [vague]])
-  var counter = Scout.guided_by(guide, rig, lot, Allowance { losses: 100 }) else panic("it's small")
+  recipe = Recipe.for_scout(rig.circuit, rig.wiring, rig.steps, rig.corners, [[vague], [vague]])
+  var scout = Scout.guided_by(recipe, rig, lot, Allowance { losses: 100 }) else panic("it's small")
   mix = rig.circuit.listed_mix()
   counted = rig.run(mix, lot).overall
-  expect counted.unsolved > 0 and counter.losses(mix, none) == counted.failed + counted.unsolved
-  counter.settle(mix)
-  expect counter.losses(mix, none) == counted.failed + counted.unsolved
+  expect counted.unsolved > 0 and scout.losses(mix, none) == counted.failed + counted.unsolved
+  scout.settle(mix)
+  expect scout.losses(mix, none) == counted.failed + counted.unsolved
 }
 
 test "a scout gives up rather than hold too many voltages" {
   rig = Bench(parser.parse(samples.sensor_bias))
-  var counter = Scout.of(rig, Lot { seed: 1, first: 0, size: 300 }, Allowance { losses: 40 })
+  var scout = Scout.of(rig, Lot { seed: 1, first: 0, size: 300 }, Allowance { losses: 40 })
     else panic("it has bounds")
-  counter.max_bytes = 10
-  expect counter.settle(rig.circuit.listed_mix()) fails Overloaded {}
+  scout.max_bytes = 10
+  expect scout.settle(rig.circuit.listed_mix()) fails Overloaded {}
 }
 
 // Without a scout, a report takes hundreds of times as long.

@@ -31,7 +31,7 @@ pub fn propose(rig: Bench, lot: Lot, listed: Tally, patience: F64 = usual_patien
   is_surveyed = needs_survey(rig, lot, patience)
   if is_surveyed and not has_good_start(rig, lot, allowed, listed) { return [] }
 
-  surveyed = if is_surveyed { survey.guide(rig, lot) } else { none }
+  surveyed = if is_surveyed { survey.measure(rig, lot) } else { none }
   var search = Tester(rig, lot, allowed, surveyed: surveyed)
   explore(edit search)
   shortlist(search)
@@ -45,8 +45,8 @@ fn needs_survey(rig: Bench, lot: Lot, patience: F64) -> Bool {
   work = F64(moves.size) * F64(circuit.parts.size) * F64(lot.size) * F64(rig.corners.size)
   if work <= patience { return false }
 
-  guide = rig.guide_for_lanes() else return true
-  not scout.can_set_out(guide, circuit, lot)
+  recipe = rig.recipe_for_lanes() else return true
+  not scout.can_set_out(recipe, circuit, lot)
 }
 
 // With no good mix to start from, a search ends at once, and a survey would take far longer.

@@ -118,18 +118,18 @@ fn search_on_budgets(circuit: Design, few: Lot) -> Size {
   allowed = Allowance(circuit.target, listed)
   expected = plain_search.propose(rig, few, listed)
 
-  guide = rig.guide else return 0
-  var budget = archive.likely_bytes(guide.sway, few.size, allowed.losses), gave_up: Size = 0
+  recipe = rig.recipe else return 0
+  var budget = archive.likely_bytes(recipe.influence, few.size, allowed.losses), gave_up: Size = 0
   loop {
     var search = Tester(rig, few, allowed, budget)
-    if search.counter is none { return gave_up }
+    if search.scout is none { return gave_up }
     explore(edit search)
     expect shortlist(search) == expected
     for (_, losses, mix) in search.tried.good_mixes(circuit) {
       expect losses == few.size - rig.run(search.tried.unpack(mix), few).overall.passed
     }
 
-    if search.counter is not none { return gave_up }
+    if search.scout is not none { return gave_up }
     gave_up += 1
     budget += budget / 4
   }
@@ -189,7 +189,7 @@ test "a survey is no trouble in harsh or wild circuits, and its mixes keep each 
   few = Lot { seed, first: 0, size: 20 }
   for circuit in [samples.harsh(seed), samples.generated(picks.first_items(4))] {
     rig = Bench(circuit) catch _ { continue }
-    surveyed = survey.guide(rig, few) else continue
+    surveyed = survey.measure(rig, few) else continue
     var search = Tester(rig, few, Allowance { losses: 10 }, surveyed: surveyed)
     explore(edit search)
     expect shortlist(search).all(mix => circuit.allows(mix))

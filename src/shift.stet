@@ -48,29 +48,29 @@ data Change { part: Size, from: Scatter, to: Scatter }
 const faint_beside_others: F32 = 0.1
 const faint_beside_room: F32 = 0.0003
 
-pub fn Shift.new(guide: Recipe, source: Post, regrades: [Regrade]) -> Shift {
-  sway = guide.sway
+pub fn Shift.new(recipe: Recipe, source: Post, regrades: [Regrade]) -> Shift {
+  influence = recipe.influence
   site = source.site
   var made = Shift {
     lot: source.lot,
     site,
     corners: source.corners.map(index => {
-      trend = sway.trend(index, site)
+      trend = influence.trend(index, site)
       SiteCorner {
         index: u32(index),
-        degrees: guide.corners[index].degrees,
+        degrees: recipe.corners[index].degrees,
         limits: trend.limits,
         error: F32(trend.error),
         weight: trend.weight,
       }
     }),
-    reach: regrades.sum(one => sway.steepest[one.part][site] * one.distance),
+    reach: regrades.sum(one => influence.steepest[one.part][site] * one.distance),
   }
 
   average = made.reach / F32(regrades.size + 1)
-  faint = max(faint_beside_others * average, faint_beside_room * sway.rooms[site])
+  faint = max(faint_beside_others * average, faint_beside_room * influence.rooms[site])
   for one in regrades {
-    steepness = sway.steepest[one.part][site]
+    steepness = influence.steepest[one.part][site]
     if steepness * one.distance <= faint {
       made.blur += steepness * one.distance
       continue
@@ -78,15 +78,17 @@ pub fn Shift.new(guide: Recipe, source: Post, regrades: [Regrade]) -> Shift {
 
     made.changes.push(Change {
       part: one.part,
-      from: guide.grades[one.from],
-      to: guide.grades[one.to],
+      from: recipe.grades[one.from],
+      to: recipe.grades[one.to],
     })
 
-    for index in source.corners { made.slopes.push(sway.trend(index, site).slopes[one.part]) }
+    for index in source.corners {
+      made.slopes.push(influence.trend(index, site).slopes[one.part])
+    }
 
     // Both of the part's values are rounded.
     for grade in [one.from, one.to] {
-      made.blur += 1e-6 * steepness * sway.distance(design.exact, grade)
+      made.blur += 1e-6 * steepness * influence.distance(design.exact, grade)
     }
   }
 

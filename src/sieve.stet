@@ -62,12 +62,12 @@ fn Push.new(slope: Slope, grade: Scatter, degrees: F32, outward: F32) -> Push {
   }
 }
 
-pub fn Sieve.new(guide: Recipe, site: Size, envelope: [GradeId]) -> Sieve {
+pub fn Sieve.new(recipe: Recipe, site: Size, envelope: [GradeId]) -> Sieve {
   var limits = List<Limit>(), corners = List<Size>()
-  for corner in 0..guide.corners.size {
-    if guide.sway.sites.points[corner][site] is none { continue }
+  for corner in 0..recipe.corners.size {
+    if recipe.influence.sites.points[corner][site] is none { continue }
     for outward in [F32(-1), 1.0] {
-      limit = Limit(guide, site, corner, outward, envelope)
+      limit = Limit(recipe, site, corner, outward, envelope)
       if limit.pushes.sum(push => push.most()) < limit.room { continue }
       limits.push(limit)
       corners.push_unique(corner)
@@ -80,15 +80,15 @@ pub fn Sieve.new(guide: Recipe, site: Size, envelope: [GradeId]) -> Sieve {
   Sieve { corners, passes }
 }
 
-fn Limit.new(guide: Recipe, site: Size, corner: Size, outward: F32, envelope: [GradeId]) -> Limit {
-  (trend, degrees) = (guide.sway.trend(corner, site), guide.corners[corner].degrees)
+fn Limit.new(recipe: Recipe, site: Size, corner: Size, outward: F32, envelope: [GradeId]) -> Limit {
+  (trend, degrees) = (recipe.influence.trend(corner, site), recipe.corners[corner].degrees)
 
   // Giving up a thousandth of the room covers the rounding of the sums.
   var room =
     0.999 * (if outward > 0.0 { trend.limits.high } else { -trend.limits.low }) - F32(trend.error)
   var pushes = List<Push>()
   for part, slope in trend.slopes {
-    grade = guide.grades[envelope[part]]
+    grade = recipe.grades[envelope[part]]
     pushes.push(Push(slope, grade, degrees, outward))
 
     // If a slope may have either sign, a draw of either sign may do harm.

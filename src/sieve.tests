@@ -4,9 +4,11 @@ import ./parser
 import ./samples
 
 fn suspects_at_any_point(rig: Bench, envelope: [GradeId], lot: Lot) -> Set<u32>? {
-  guide = try rig.guide
+  recipe = try rig.recipe
   var found = Set<u32>()
-  for site in 0..guide.sway.sites.count { found.extend(Sieve(guide, site, envelope).suspects(lot)) }
+  for site in 0..recipe.influence.sites.count {
+    found.extend(Sieve(recipe, site, envelope).suspects(lot))
+  }
 
   found
 }
@@ -65,16 +67,16 @@ test "a limit's pushes cover all that the slopes allow" (first: u64, is_high: Bo
   draws = [F32(-1), -0.5, 0.0, 0.5, 1.0]
   for seed in samples.seeds_from(first, 10) {
     rig = Bench(samples.harsh(seed))
-    guide = rig.guide else continue
-    (mix, trend) = (rig.circuit.listed_mix(), guide.sway.trends[0][0])
-    limit = Limit(guide, 0, 0, outward, mix)
+    recipe = rig.recipe else continue
+    (mix, trend) = (rig.circuit.listed_mix(), recipe.influence.trends[0][0])
+    limit = Limit(recipe, 0, 0, outward, mix)
     var uncovered = F32(trend.error)
     for part, push in limit.pushes {
       shortfalls = draws.flat_map(error => draws.map(drift => {
         most = harm(
           trend.slopes[part],
-          guide.grades[mix[part]],
-          guide.corners[0].degrees,
+          recipe.grades[mix[part]],
+          recipe.corners[0].degrees,
           outward,
           error,
           drift,
@@ -104,8 +106,8 @@ test "a pass takes the parts that it neglects out of the room" {
 
 test "a tiny room leaves out the full solvers' error" {
   rig = Bench(parser.parse(samples.sensor_bias + "\nvoltage Z tiny 0 0\npoint tiny -1u 1u"))
-  guide = rig.guide else panic("it has bounds")
+  recipe = rig.recipe else panic("it has bounds")
   point = rig.circuit.test_points.size - 1
-  limit = Limit(guide, point, 0, 1.0, rig.circuit.listed_mix())
-  expect F64(limit.room) <= 1e-6 - guide.sway.trends[0][point].error
+  limit = Limit(recipe, point, 0, 1.0, rig.circuit.listed_mix())
+  expect F64(limit.room) <= 1e-6 - recipe.influence.trends[0][point].error
 }

@@ -24,7 +24,7 @@ const caution = 2.0
 
 // Builds only copies of this lot. Returns none if a nominal voltage is outside its limits, if a
 // sample is unsolved, or if a number is too extreme for a scout's arithmetic.
-pub fn guide(rig: Bench, lot: Lot) -> Recipe? {
+pub fn measure(rig: Bench, lot: Lot) -> Recipe? {
   if not rig.corners.all(corner => can_survey(corner)) { return none }
   var trends = List<List<Trend>>()
   for corner in 0..rig.corners.size { trends.push(try Survey(rig, corner).trends(lot)) }

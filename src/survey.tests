@@ -13,8 +13,8 @@ const grades = """
 
 // The trend of the last test point.
 fn trend_of(lines: [Str]) -> Trend {
-  found = guide(Bench(samples.of_parts([grades[..]] + lines)), lot) else panic("it has a survey")
-  found.sway.trends[0].last() else panic("it has a test point")
+  found = measure(Bench(samples.of_parts([grades[..]] + lines)), lot) else panic("it has a survey")
+  found.influence.trends[0].last() else panic("it has a test point")
 }
 
 test "a divider's slopes and bend are those of its formula, across the loosest grade" {
@@ -59,7 +59,7 @@ test "a limit on a node between two clamps is waived only if the loosest grades 
 }
 
 test "there's none with an unsolved copy, a wrong nominal voltage or a number that's too extreme" {
-  expect guide(Bench(parser.parse(samples.overdriven)), lot) is none
+  expect measure(Bench(parser.parse(samples.overdriven)), lot) is none
   (tolerance, volts, has_one) =
     each(("5%", "1", true), ("5%", "-1", false), ("99%", "1", false), ("5%", "1e50", false))
   rig = Bench(samples.of_parts([
@@ -68,12 +68,13 @@ test "there's none with an unsolved copy, a wrong nominal voltage or a number th
     "point a 0 1e100",
   ]))
 
-  expect (guide(rig, lot) is not none) == has_one
+  expect (measure(rig, lot) is not none) == has_one
 }
 
 test "the plain solver's bench gets the same survey" (seed: u64) {
   (circuit, few) = (samples.awkward(seed), Lot { seed, first: 0, size: 20 })
-  expect guide(Bench(circuit), few)?.sway.trends == guide(Bench(circuit, :plain), few)?.sway.trends
+  expect measure(Bench(circuit), few)?.influence.trends
+    == measure(Bench(circuit, :plain), few)?.influence.trends
 }
 
 // A survey promises nothing, so this has fixed seeds. It fails if the survey gets less careful.
@@ -82,16 +83,16 @@ test "a scout that follows one has the counts of full trials, on awkward circuit
   var lossy = 0
   for seed in samples.seeds_from(0, 60) {
     (rig, few) = (Bench(samples.awkward(seed)), Lot { ..lot, seed })
-    surveyed = guide(rig, few) else panic("it has a survey")
-    var counter = Scout.guided_by(surveyed, rig, few, Allowance { losses: few.size })
+    surveyed = measure(rig, few) else panic("it has a survey")
+    var scout = Scout.guided_by(surveyed, rig, few, Allowance { losses: few.size })
       else panic("it has a scout")
     var rng = random.new(seed)
     for _ in 0..6 {
       mix = samples.any_mix(rig.circuit, u64(rng.below(1000)))
       losses = few.size - rig.run(mix, few).overall.passed
-      expect counter.losses(mix, none) == losses
+      expect scout.losses(mix, none) == losses
       lossy += Int(losses > 0)
-      if rng.below(2) == 0 { counter.settle(mix) }
+      if rng.below(2) == 0 { scout.settle(mix) }
     }
   }
 
@@ -99,5 +100,5 @@ test "a scout that follows one has the counts of full trials, on awkward circuit
 }
 
 test "most awkward circuits have no bounds" {
-  expect samples.seeds_from(0, 60).count(seed => Bench(samples.awkward(seed)).guide is none) >= 40
+  expect samples.seeds_from(0, 60).count(seed => Bench(samples.awkward(seed)).recipe is none) >= 40
 }

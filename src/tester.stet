@@ -19,7 +19,7 @@ pub type Tester {
   inherited: List<Frozen<Ledger>> = [],
 
   // Without a scout, it builds every copy of every mix.
-  pub readonly counter: Scout?,
+  pub readonly scout: Scout?,
 }
 
 // `budget` is the scout's, in bytes. If there's a survey, the scout follows that and not the
@@ -36,8 +36,8 @@ pub fn Tester.new(
     lot,
     allowed,
     tried: Ledger(rig.circuit),
-    counter: if surveyed is some(guide) {
-      Scout.guided_by(guide, rig, lot, allowed, budget)
+    scout: if surveyed is some(recipe) {
+      Scout.guided_by(recipe, rig, lot, allowed, budget)
     } else {
       Scout.of(rig, lot, allowed, budget)
     },
@@ -53,20 +53,20 @@ pub fn Tester.losses(edit self, mix: [GradeId], latest: Move? = none) -> Size? {
   }
 
   // A scout rules a mix out again so quickly that it isn't worth remembering.
-  measured = if edit @counter is some(counter) {
-    counter.losses(mix, latest)
+  measured = if edit @scout is some(scout) {
+    scout.losses(mix, latest)
   } else {
     @measure_in_full(mix)
   }
 
-  if measured is not none or @counter is none { @tried.record(packed, measured) }
+  if measured is not none or @scout is none { @tried.record(packed, measured) }
   measured
 }
 
 // Says that the next mixes will be close to this good one.
 pub fn Tester.settle(edit self, mix: [GradeId]) {
-  edit counter = @counter else return
-  counter.settle(mix) catch Overloaded(_) { @counter = none }
+  edit scout = @scout else return
+  scout.settle(mix) catch Overloaded(_) { @scout = none }
 }
 
 fn Tester.measure_in_full(self, mix: [GradeId]) -> Size? {
@@ -88,21 +88,17 @@ pub fn Tester.fan_out<J, T: Owned>(
   jobs: [J],
   work: pure fn(edit Tester, J) -> T,
 ) -> List<Outcome<T>> {
-  if edit @counter is some(counter) { counter.publish() }
+  if edit @scout is some(scout) { scout.publish() }
   tried = Frozen.of(replace(edit @tried, Ledger(@rig.circuit)))
   outcomes = parallel.map(jobs, job => {
     var fork = Tester {
       ..self,
       inherited: @inherited + [tried],
-      counter: if @counter is some(counter) { counter.fork() } else { none },
+      scout: if @scout is some(scout) { scout.fork() } else { none },
     }
 
     found = work(edit fork, job)
-    Outcome {
-      found,
-      lessons: fork.counter.map(counter => counter.lessons()),
-      tried: take fork.tried,
-    }
+    Outcome { found, lessons: fork.scout.map(scout => scout.lessons()), tried: take fork.tried }
   })
 
   @tried = tried.into_owned()
@@ -118,10 +114,10 @@ pub fn Tester.accept<T>(edit self, outcome: Outcome<T>) {
 
 // If a fork's scout gave up, this one does too.
 fn Tester.learn(edit self, lessons: Archive?) {
-  if edit @counter is some(counter) and lessons is some(learned) {
-    counter.learn(learned)
+  if edit @scout is some(scout) and lessons is some(learned) {
+    scout.learn(learned)
   } else {
-    @counter = none
+    @scout = none
   }
 }
 
@@ -135,7 +131,7 @@ pub fn Tester.try_moves(edit self, mix: [GradeId], moves: [Move]) {
 
 // Lets the scout find witnesses against these moves from a good mix, without counting any as tried.
 pub fn Tester.rehearse(edit self, mix: [GradeId], moves: [Move]) {
-  if @counter is none { return }
+  if @scout is none { return }
   for outcome in @measure_moves(mix, moves) { @learn(outcome.lessons) }
 }
 

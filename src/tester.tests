@@ -15,6 +15,6 @@ test "a mix may lose just as many copies as it's allowed, with a scout or withou
 
   budget = each(0, scout.usual_budget)
   var search = Tester(rig, lot, allowed, budget)
-  expect (search.counter is none) == (budget == 0)
+  expect (search.scout is none) == (budget == 0)
   expect search.losses(mix) == if fewer + fewer_in_pilot == 0 { some(losses) } else { none }
 }

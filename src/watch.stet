@@ -19,7 +19,7 @@ pub type Watch {
 }
 
 // Follows the suspects of a complete post, starting in this mix.
-pub simd fn Watch.new(guide: Recipe, source: Frozen<Post>, mix: [GradeId]) -> Watch {
+pub simd fn Watch.new(recipe: Recipe, source: Frozen<Post>, mix: [GradeId]) -> Watch {
   rows = source.count.ceil_div(lanes)
   var made = Watch {
     source,
@@ -33,12 +33,12 @@ pub simd fn Watch.new(guide: Recipe, source: Frozen<Post>, mix: [GradeId]) -> Wa
 
   if rows == 0 { return made }
 
-  start = Shift(guide, source, [])
+  start = Shift(recipe, source, [])
   for row in 0..rows {
     start.reset(edit made.readings.chunk(row, source.corners.size))
   }
 
-  made.follow(guide, guide.sway.regrades_from_exact(mix))
+  made.follow(recipe, recipe.influence.regrades_from_exact(mix))
   made
 }
 
@@ -47,9 +47,9 @@ pub fn bytes(source: Post) -> Size { source.count * (4 + 8 * source.corners.size
 
 pub fn Watch.rows(self) -> Size { @clearances.size }
 
-pub simd fn Watch.follow(edit self, guide: Recipe, regrades: [Regrade]) {
+pub simd fn Watch.follow(edit self, recipe: Recipe, regrades: [Regrade]) {
   if @suspects.is_empty() { return }
-  change = Shift(guide, @source, regrades)
+  change = Shift(recipe, @source, regrades)
   for row, edit clearance in @clearances {
     edit readings = @readings.chunk(row, @source.corners.size)
     change.apply(@suspects[row * lanes..], edit readings)
@@ -78,8 +78,8 @@ pub simd fn Watch.preview(self, change: Shift, start: Size, edit found: Findings
 }
 
 // Records a voltage that was solved for. Its row's clearance catches up at the next change.
-pub fn Watch.correct(edit self, guide: Recipe, doubt: Doubt, volts: F64, error: F32) {
-  trend = guide.sway.trend(doubt.corner, doubt.site)
+pub fn Watch.correct(edit self, recipe: Recipe, doubt: Doubt, volts: F64, error: F32) {
+  trend = recipe.influence.trend(doubt.corner, doubt.site)
   slot = @source.corners.find(doubt.corner) else panic("the doubt is this watch's own")
   edit reading = @readings[Int(doubt.index) / lanes * @source.corners.size + slot]
   deviation = F32(volts - trend.nominal)

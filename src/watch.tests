@@ -19,30 +19,30 @@ test "what a watch is sure of is true, as it goes from mix to mix" (seed: u64) {
   circuit.test_points.truncate(1)
   circuit.grades[1].drift = 500e-6  // Now the first grade of each family covers the others.
   rig = Bench(circuit)
-  guide = rig.guide else return
+  recipe = rig.recipe else return
   loosest = circuit.parts.map(part => circuit.alternatives(part.grade)[0])
-  var source = Post(guide, lot, 0, loosest), mix = circuit.listed_mix()
+  var source = Post(recipe, lot, 0, loosest), mix = circuit.listed_mix()
   source.sift_up_to(lot.size)
-  var watched = Watch(guide, Frozen.of(source), mix)
+  var watched = Watch(recipe, Frozen.of(source), mix)
   for step in 0..4 {
     next = samples.any_mix(circuit, seed +% u64(step))
     var before = Findings {}, after = Findings {}
-    expect source.covers(guide, guide.sway.regrades_from_exact(next))
-    watched.preview(Shift(guide, source, guide.sway.regrades(mix, next)), 0, edit before)
-    watched.follow(guide, guide.sway.regrades(mix, next))
-    watched.preview(Shift(guide, source, []), 0, edit after)
+    expect source.covers(recipe, recipe.influence.regrades_from_exact(next))
+    watched.preview(Shift(recipe, source, recipe.influence.regrades(mix, next)), 0, edit before)
+    watched.follow(recipe, recipe.influence.regrades(mix, next))
+    watched.preview(Shift(recipe, source, []), 0, edit after)
     expect_sound(rig, next, before)
     expect_sound(rig, next, after)
     mix = next
   }
 }
 
-fn expect_true_readings(rig: Bench, guide: Recipe, mix: Mix, watched: Watch) {
+fn expect_true_readings(rig: Bench, recipe: Recipe, mix: Mix, watched: Watch) {
   for slot, corner in watched.source.corners {
     voltages = samples.voltages(rig, corner, mix, lot)
     for index, position in watched.suspects {
       reading = watched.readings[index / lanes * watched.source.corners.size + slot]
-      volts = guide.sway.trends[corner][0].nominal + F64(reading.volts[index % lanes])
+      volts = recipe.influence.trends[corner][0].nominal + F64(reading.volts[index % lanes])
       expect volts.is_near(voltages[position], F64(reading.error[index % lanes]))
     }
   }
@@ -53,26 +53,26 @@ test "in harsh circuits, readings are within their errors, and failures are as d
 ) {
   for seed in samples.seeds_from(first, 5) {
     rig = Bench(samples.harsh(seed))
-    guide = rig.guide else continue
+    recipe = rig.recipe else continue
     (mix, next) = (rig.circuit.listed_mix(), samples.any_mix(rig.circuit, ~seed))
-    var source = Post(guide, lot, 0, mix), found = Findings {}
+    var source = Post(recipe, lot, 0, mix), found = Findings {}
     source.sift_up_to(lot.size)
-    var watched = Watch(guide, Frozen.of(source), mix)
-    expect_true_readings(rig, guide, mix, watched)
+    var watched = Watch(recipe, Frozen.of(source), mix)
+    expect_true_readings(rig, recipe, mix, watched)
 
-    watched.follow(guide, guide.sway.regrades(mix, next))
-    expect_true_readings(rig, guide, next, watched)
+    watched.follow(recipe, recipe.influence.regrades(mix, next))
+    expect_true_readings(rig, recipe, next, watched)
 
-    watched.preview(Shift(guide, source, []), 0, edit found)
+    watched.preview(Shift(recipe, source, []), 0, edit found)
     depths = samples.depths(rig, next, lot)
     expect found.failures.all(failure => F64(failure.depth) <= depths[failure.position])
 
-    for index, volts in quick.probe(guide, next, lot, found.doubts) {
+    for index, volts in quick.probe(recipe, next, lot, found.doubts) {
       doubt = found.doubts[index]
-      watched.correct(guide, doubt, volts, guide.corners[doubt.corner].gauges[0].error)
+      watched.correct(recipe, doubt, volts, recipe.corners[doubt.corner].gauges[0].error)
     }
 
-    expect_true_readings(rig, guide, next, watched)
+    expect_true_readings(rig, recipe, next, watched)
   }
 }
 
@@ -84,11 +84,11 @@ test "a preview doesn't skip a row that the change only just pushes over a limit
     voltage V out 0 1 grade=loose
     point out 0.91 1.09
     """))
-  guide = rig.guide else panic("it has bounds")
-  var source = Post(guide, lot, 0, [1]), found = Findings {}
+  recipe = rig.recipe else panic("it has bounds")
+  var source = Post(recipe, lot, 0, [1]), found = Findings {}
   source.sift_up_to(lot.size)
-  change = Shift(guide, source, guide.sway.regrades_from_exact([1]))
-  Watch(guide, Frozen.of(source), [design.exact]).preview(change, 0, edit found)
+  change = Shift(recipe, source, recipe.influence.regrades_from_exact([1]))
+  Watch(recipe, Frozen.of(source), [design.exact]).preview(change, 0, edit found)
   expect not found.failures.is_empty()
   expect_sound(rig, [1], found)
 }
