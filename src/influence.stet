@@ -3,6 +3,7 @@ import ./bounds { Bounds }
 import ./design { Design, GradeId, Node }
 import ./sites { Sites }
 import ./span { Span }
+import ./single { Window }
 
 // A voltage moves by `center`, give or take `radius`, for each unit of a part's effect. A part
 // that's off by the fraction x has the effect x / (1 + bend * x).
@@ -29,16 +30,6 @@ pub data Trend {
   // What one of its volts counts for at its site. Reaches, depths and clearances are in those
   // units.
   weight: F32 = 1.0,
-}
-
-pub data Window { low: F32, high: F32 }
-
-pub const unlimited = Window { low: -F32.infinity(), high: F32.infinity() }
-
-// How far a voltage is beyond the nearer limit. It's negative between them.
-pub inline fn Window.excess(self, volts: F32) -> F32 {
-  (below, above) = (@low - volts, volts - @high)
-  if below > above { below } else { above }
 }
 
 // Returns one for each test point.

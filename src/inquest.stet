@@ -7,6 +7,7 @@ import ./quick
 import ./recipe { Gauge, Recipe }
 import ./variation { Lot }
 import ./shift { Doubt, Failure, Findings }
+import ./single
 
 // Doubts are saved up until there are this many, so that they fill a solver's lanes.
 pub const full_batch = 96
@@ -135,7 +136,7 @@ fn Inquest.solve_fully(edit self, mix: [GradeId], doubts: [Doubt], record: fn(Do
     if not point.allows(volts) {
       // Rounding to single precision mustn't make the failure look deeper than it is.
       excess = max(point.low - volts, volts - point.high)
-      @convict(doubt, F32(excess * (1.0 - recipe.rounding) - error))
+      @convict(doubt, F32(excess * (1.0 - single.rounding) - error))
     }
 
     record(doubt, volts, 0.0)

@@ -8,6 +8,7 @@ import ./plain
 import ./plan { Plan }
 import ./samples { Pick }
 import ./variation { Lot }
+import ./single
 
 // Returns the largest error that any test point allows for.
 fn expect_within_error(circuit: Design, seed: u64) -> F32? {
@@ -99,6 +100,6 @@ test "the logarithm is good to four roundings" {
   for step in 64..=4096 {
     number = F32(step) / 2048.0
     exact = F64(number).ln()
-    expect F64(ln(number)).is_near(exact, 4.0 * recipe.rounding * exact.abs())
+    expect F64(ln(number)).is_near(exact, 4.0 * single.rounding * exact.abs())
   }
 }

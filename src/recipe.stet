@@ -6,10 +6,11 @@ import ./bounds { Bounds }
 import ./climate { Climate }
 import ./corner { Corner }
 import ./design { Design, GradeId, Node, TestPoint }
-import ./influence { Influence, Trend, Window }
+import ./influence { Influence, Trend }
 import ./network { Network }
 import ./plan { Link, Plan }
 import ./span { Span }
+import ./single { Scatter, Window, narrow }
 
 // Where a part's current flows, from the supernode `from` to the supernode `to`. Ground's
 // is none, since it takes whatever it's fed.
@@ -42,7 +43,7 @@ pub data Gauge {
 // Says that the gauge was made for this test point.
 pub spec fn Gauge.is_for(self, point: TestPoint) -> Bool {
   has_its_limits = if @waiver is some(range) {
-    identical(@limits, influence.unlimited)
+    identical(@limits, single.unlimited)
       and point.is_kept_by(range.low)
       and point.is_kept_by(range.high)
   } else {
@@ -85,25 +86,6 @@ pub data QuickCorner {
 // Says that each test point has its gauge.
 pub spec fn QuickCorner.is_for(self, points: [TestPoint]) -> Bool {
   @gauges.size == points.size and every index, gauge in @gauges { gauge.is_for(points[index]) }
-}
-
-// A grade's tolerance, and its drift for each degree.
-pub data Scatter { tolerance: F32, drift: F32 }
-
-// The most that a value drifts over this many degrees, as a fraction of the nominal value.
-pub fn Scatter.drifted(self, degrees: F32) -> F32 { (1.0 + @tolerance) * @drift * degrees.abs() }
-
-pub fn Scatter.stray(self, degrees: F32) -> F32 { @tolerance + @drifted(degrees) }
-
-// Says that this grade is no looser than the other, in either way.
-pub fn Scatter.is_within(self, other: Scatter) -> Bool {
-  @tolerance <= other.tolerance and @drift <= other.drift
-}
-
-// The fraction by which a part is off, given its first draw, and its second times the degrees.
-pub inline fn Scatter.fraction(self, error: F32, drift: F32) -> F32 {
-  at_room = @tolerance * error
-  (@drift * drift).mul_add(1.0 + at_room, at_room)
 }
 
 pub data Recipe {
@@ -172,12 +154,12 @@ pub fn Recipe.for_scout(
   take trends: List<List<Trend>>,
 ) -> Recipe {
   quick_corners = corners.map(corner => QuickCorner {
-    degrees: narrow(corner.setting.celsius - design.room_temperature),
+    degrees: single.degrees_above_room(corner.setting.celsius),
     values: [],
     tangents: [],
     gauges: corner.circuit.test_points.map(point => Gauge {
       node: point.node,
-      limits: influence.unlimited,
+      limits: single.unlimited,
       error: F32.infinity(),
     }),
   })
@@ -198,10 +180,7 @@ fn without_elements(
     live_ends: steps.stars.map(
       star => Link(star.end - Int(steps.far_ends[star.end - 1] == wiring.unknowns))
     ),
-    grades: circuit.grades.map(grade => Scatter {
-      tolerance: narrow(grade.tolerance),
-      drift: narrow(grade.drift),
-    }),
+    grades: circuit.grades.map(grade => Scatter.of(grade)),
     families: List.filled_by(circuit.grades.size, grade => circuit.alternatives(grade)),
     steady_resistors: [],
     changing_resistors: [],
@@ -245,8 +224,8 @@ fn waive_limits(points: [TestPoint], known: Bounds, edit made: [Gauge], edit tre
   for index, point in points {
     range = ranges[point.node]
     if made[index].is_too_close(known) and point.allows(range.low) and point.allows(range.high) {
-      made[index] = Gauge { ..made[index], limits: influence.unlimited, waiver: range }
-      trends[index].limits = influence.unlimited
+      made[index] = Gauge { ..made[index], limits: single.unlimited, waiver: range }
+      trends[index].limits = single.unlimited
     }
   }
 }
@@ -259,7 +238,7 @@ fn Gauge.is_too_close(self, known: Bounds) -> Bool {
 fn QuickCorner.new(circuit: Design, steps: Plan, setting: Climate, known: Bounds) -> QuickCorner {
   placed = known.diodes.filter(one => steps.placements[one.junction.part] is not none)
   QuickCorner {
-    degrees: narrow(setting.celsius - design.room_temperature),
+    degrees: single.degrees_above_room(setting.celsius),
     values: circuit.parts.map(
       part => narrow(if part.kind is :resistor { 1.0 / part.value } else { part.value })
     ),
@@ -273,24 +252,16 @@ fn QuickCorner.new(circuit: Design, steps: Plan, setting: Climate, known: Bounds
   }
 }
 
-// The most that rounding to single precision changes a number, as a fraction of it.
-pub const rounding = 6e-8
-
 fn gauges(circuit: Design, setting: Climate, known: Bounds) -> List<Gauge> {
   drifts = circuit.grades.map(grade => grade.drift * (setting.celsius - design.room_temperature))
 
   // The solver divides by a drift's factor with a series, which leaves out the fourth power.
   series = drifts.map(drift => drift.powi(4)).max() else panic("there's an exact grade")
-  rounded = known.rounding_errors(rounding, series)
+  rounded = known.rounding_errors(single.rounding, series)
   cut_short = known.first_step_errors()
   circuit.test_points.map(point => Gauge {
     node: point.node,
     limits: Window { low: narrow(point.low), high: narrow(point.high) },
     error: narrow(rounded[point.node] + cut_short[point.node] + known.settling_error()),
   })
-}
-
-// Drops a number that's too small to matter, since subnormal ones are slow.
-fn narrow(number: F64) -> F32 {
-  if number.abs() < 1e-30 { 0.0 } else { F32(number) }
 }

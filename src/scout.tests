@@ -1,8 +1,9 @@
 import random
 import ./design { Design }
-import ./influence { Slope, Trend, Window }
+import ./influence { Slope, Trend }
 import ./parser
 import ./samples
+import ./single { Window }
 
 fn losses_in_full(rig: Bench, lot: Lot, allowed: Allowance, mix: [GradeId]) -> Size? {
   is_lost = rig.overall_verdicts(mix, lot.keys()).map(verdict => verdict is not :passed)

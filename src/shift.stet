@@ -4,10 +4,11 @@
 // slope, and adds to the error.
 import masks
 import ./design { GradeId }
-import ./influence { Regrade, Slope, Window }
+import ./influence { Regrade, Slope }
 import ./post { Post }
-import ./recipe { Recipe, Scatter }
+import ./recipe { Recipe }
 import ./variation { Lot }
+import ./single { Scatter, Window }
 
 pub const lanes = 16
 

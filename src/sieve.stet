@@ -4,8 +4,9 @@
 import masks
 import ./design { Design, GradeId }
 import ./influence { Slope }
-import ./recipe { Recipe, Scatter }
+import ./recipe { Recipe }
 import ./variation { CopyKey, Lot }
+import ./single { Scatter }
 
 const lanes = 64
 

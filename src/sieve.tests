@@ -2,6 +2,7 @@ import ./bench { Bench }
 import ./design { Design }
 import ./parser
 import ./samples
+import ./single { Scatter }
 
 fn suspects_at_any_point(rig: Bench, envelope: [GradeId], lot: Lot) -> Set<u32>? {
   recipe = try rig.recipe

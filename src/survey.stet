@@ -8,10 +8,11 @@ import ./bench { Bench }
 import ./bounds
 import ./corner { Corner }
 import ./design { Design, Mix, TestPoint }
-import ./influence { Slope, Trend, Window }
+import ./influence { Slope, Trend }
 import ./recipe { Recipe }
 import ./span { Span }
 import ./variation { CopyKey, Lot, Spread }
+import ./single { Window }
 
 // Slopes are measured in this many ordinary copies, as well as in the most extreme ones.
 const ordinary_copies = 32
@@ -146,11 +147,11 @@ fn Survey.trend(self, point: TestPoint, slopes: [Slope], seen: [F64]) -> Trend {
   (low, high) = (point.low - design.slack_volts, point.high + design.slack_volts)
   var limits = Window { low: F32(low - nominal), high: F32(high - nominal) }
   if nominal - low < 2.0 * doubt and seen.all(volts => volts >= low) {
-    limits.low = influence.unlimited.low
+    limits.low = single.unlimited.low
   }
 
   if high - nominal < 2.0 * doubt and seen.all(volts => volts <= high) {
-    limits.high = influence.unlimited.high
+    limits.high = single.unlimited.high
   }
 
   Trend { node: point.node, nominal, limits, error: 0.0, slopes }

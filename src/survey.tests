@@ -3,6 +3,7 @@ import ./allowance { Allowance }
 import ./parser
 import ./samples
 import ./scout { Scout }
+import ./single { Window }
 
 const lot = Lot { seed: 1, first: 0, size: 200 }
 
