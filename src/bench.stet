@@ -11,8 +11,8 @@ import ./network { Network }
 import ./plain
 import ./plan { Plan }
 import ./quick
-import ./recipe { Recipe }
 import ./scope { Scope }
+import ./shortcuts { Shortcuts }
 import ./tally { Tally, Verdict }
 import ./variation { CopyKey, Lot, Spread }
 import ./vector
@@ -27,16 +27,16 @@ pub type Bench {
   pub readonly solver: Solver,
 
   // It's none for the plain solver, and for a design that the quick solver can't help with.
-  pub readonly recipe: Recipe?,
+  pub readonly shortcuts: Shortcuts?,
 }
-  claim @solver is :vector or @recipe is none
+  claim @solver is :vector or @shortcuts is none
   claim @corners.size == @circuit.variant_count() * @circuit.temperatures.size
   claim every corner in @corners { @steps.is_for(corner.circuit, @wiring) }
   claim every index, corner in @corners {
     width = @circuit.temperatures.size
     width > 0 and corner.is_for(@circuit, @wiring, index / width, index % width)
   }
-  claim if @recipe is some(known) { known.is_for(@corners) }
+  claim if @shortcuts is some(known) { known.recipe.is_for(@corners) }
 
 // Fails if the circuit has no single solution.
 pub fn Bench.new(take circuit: Design, solver: Solver = :vector) -> Bench {
@@ -66,20 +66,38 @@ pub fn Bench.new(take circuit: Design, solver: Solver = :vector) -> Bench {
     Corner { circuit: variant, setting }
   })
 
-  recipe = if solver is :vector { useful_recipe(circuit, wiring, steps, corners) } else { none }
-  Bench { circuit, corners, wiring, steps, solver, recipe }
+  shortcuts = if solver is :vector {
+    useful_shortcuts(circuit, wiring, steps, corners)
+  } else {
+    none
+  }
+
+  Bench { circuit, corners, wiring, steps, solver, shortcuts }
 }
 
-// The recipe that it would have with the vector solver.
-pub fn Bench.recipe_for_lanes(self) -> Recipe? {
-  if @solver is :vector { @recipe } else { useful_recipe(@circuit, @wiring, @steps, @corners) }
+// The shortcuts that it would have with the vector solver.
+pub fn Bench.shortcuts_for_lanes(self) -> Shortcuts? {
+  if @solver is :vector {
+    @shortcuts
+  } else {
+    useful_shortcuts(@circuit, @wiring, @steps, @corners)
+  }
 }
 
 // The quick solver is no help if it can't call any copy, as when a pull-up sits at its limit.
-fn useful_recipe(circuit: Design, wiring: Network, steps: Plan, corners: [Corner]) -> Recipe? {
-  recipe = try Recipe.of(circuit, wiring, steps, corners)
-  sample = quick.verdicts(recipe, circuit.listed_mix(), Lot { seed: 0, first: 0, size: 32 }.keys())
-  if sample.flatten().all(verdict => verdict is :unsolved) { none } else { recipe }
+fn useful_shortcuts(
+  circuit: Design,
+  wiring: Network,
+  steps: Plan,
+  corners: [Corner],
+) -> Shortcuts? {
+  shortcuts = try Shortcuts.of(circuit, wiring, steps, corners)
+  sample = quick.verdicts(
+    shortcuts.recipe,
+    circuit.listed_mix(),
+    Lot { seed: 0, first: 0, size: 32 }.keys(),
+  )
+  if sample.flatten().all(verdict => verdict is :unsolved) { none } else { shortcuts }
 }
 
 // A tally for each of `scope.rows`, and one for everywhere. In each, a copy has passed only if it
@@ -170,8 +188,8 @@ fn Bench.verdicts(self, mix: [GradeId], keys: [CopyKey]) -> List<List<Verdict>> 
   claim result.size == @corners.size and every verdicts in result { verdicts.size == keys.size }
   claim every index, verdicts in result { @are_verdicts(verdicts, index, mix, keys) }
 
-  recipe = @recipe else return @corners.map(corner => @verdicts_in(corner, mix, keys))
-  var found = quick.verdicts(recipe, mix, keys)
+  shortcuts = @shortcuts else return @corners.map(corner => @verdicts_in(corner, mix, keys))
+  var found = quick.verdicts(shortcuts.recipe, mix, keys)
   for index, corner in @corners { @finish(corner, mix, keys, edit found[index]) }
   found
 }

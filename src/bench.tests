@@ -160,7 +160,7 @@ test "nor does it when a number is too extreme for single precision" {
     voltage V a 0 1 grade=odd
     point a 0.98 1.02
     """))
-  expect rig.recipe is none
+  expect rig.shortcuts is none
   expect_full_verdicts(rig.circuit, 1)
 }
 

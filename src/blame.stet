@@ -3,7 +3,7 @@
 import ./bench { Bench, Counts }
 import ./design { GradeId }
 import ./quick
-import ./recipe { Recipe }
+import ./shortcuts { Shortcuts }
 import ./tally
 import ./variation { CopyKey, Lot }
 
@@ -47,8 +47,13 @@ pub fn Blame.ranking(self) -> List<Int> {
 
 fn rework(rig: Bench, failed: [CopyKey]) -> Blame {
   listed = rig.circuit.listed_mix()
-  breaches = if rig.recipe is some(recipe) { deepest_breaches(recipe, listed, failed) } else { [] }
-  groups = if rig.recipe is none and rig.corners.size > 1 {
+  breaches = if rig.shortcuts is some(shortcuts) {
+    deepest_breaches(shortcuts, listed, failed)
+  } else {
+    []
+  }
+
+  groups = if rig.shortcuts is none and rig.corners.size > 1 {
     by_first_failure(rig, listed, failed)
   } else {
     []
@@ -59,10 +64,10 @@ fn rework(rig: Bench, failed: [CopyKey]) -> Blame {
     if grade == design.exact or failed.is_empty() { continue }
     reworked = design.regraded(listed, part, design.exact)
     var curable = List.filled_by(failed.size, index => index)
-    if rig.recipe is some(recipe) {
+    if rig.shortcuts is some(shortcuts) {
       // A part can't cure a copy that's further out than the part can move it.
-      steepest = recipe.influence.steepest[part]
-      distance = recipe.influence.distance(grade, design.exact)
+      steepest = shortcuts.influence.steepest[part]
+      distance = shortcuts.influence.distance(grade, design.exact)
       curable.retain(index => breaches[index].depth <= steepest[breaches[index].site] * distance)
     } else if not groups.is_empty() {
       // Nor can it cure one that still fails where it first did.
@@ -114,13 +119,13 @@ fn passes_in(
 // A site whose weighted voltage is at least `depth` beyond a limit.
 data Breach { site: Size, depth: F32 }
 
-fn deepest_breaches(recipe: Recipe, mix: [GradeId], failed: [CopyKey]) -> List<Breach> {
+fn deepest_breaches(shortcuts: Shortcuts, mix: [GradeId], failed: [CopyKey]) -> List<Breach> {
   var deepest = List.filled(failed.size, Breach { site: 0, depth: 0.0 })
   if failed.is_empty() { return deepest }
-  for at, corner in recipe.corners {
-    for point, voltages in quick.voltages(recipe, corner, mix, failed) {
-      (gauge, site) = (corner.gauges[point], recipe.influence.sites.of_points[at][point])
-      weight = recipe.influence.trend(at, site).weight
+  for at, corner in shortcuts.recipe.corners {
+    for point, voltages in quick.voltages(shortcuts.recipe, corner, mix, failed) {
+      (gauge, site) = (corner.gauges[point], shortcuts.influence.sites.of_points[at][point])
+      weight = shortcuts.influence.trend(at, site).weight
       for index, volts in voltages {
         depth = weight * (gauge.limits.excess(volts) - gauge.error)
         if depth > deepest[index].depth { deepest[index] = Breach { site, depth } }

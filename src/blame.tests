@@ -94,10 +94,10 @@ test "with no bounds, the cures are still the failed copies that pass everywhere
 test "a copy is at least as far beyond a limit as its breach says" (first: u64) {
   for seed in samples.seeds_from(first, 10) {
     rig = Bench(samples.harsh(seed))
-    recipe = rig.recipe else continue
+    shortcuts = rig.shortcuts else continue
     (mix, few) = (rig.circuit.listed_mix(), Lot { seed, first: 0, size: 32 })
     depths = samples.depths(rig, mix, few)
-    for index, breach in deepest_breaches(recipe, mix, few.keys()) {
+    for index, breach in deepest_breaches(shortcuts, mix, few.keys()) {
       expect F64(breach.depth) <= max(depths[index], 0.0)
     }
   }

@@ -1,9 +1,11 @@
-// How far a change of grade can move each test point, in any copy.
+// How far a change of grade can move each test point. That holds in any copy if its trends come
+// from bounds. If they come from a survey, it's only likely to.
 import ./bounds { Bounds }
+import ./corner { Corner }
 import ./design { Design, GradeId, Node }
 import ./sites { Sites }
 import ./span { Span }
-import ./single { Window }
+import ./single { Scatter, Window }
 
 // A voltage moves by `center`, give or take `radius`, for each unit of a part's effect. A part
 // that's off by the fraction x has the effect x / (1 + bend * x).
@@ -63,11 +65,19 @@ pub type Influence {
   // For each site, the least room between its nominal voltage and a limit.
   pub readonly rooms: List<F32>,
 
+  pub readonly degrees: List<F32>,  // for each corner, above room temperature
+  pub readonly grades: List<Scatter>,
+  pub readonly families: List<List<GradeId>>,  // for each grade, all those in its family
+
   // Each grade's tolerance, and its drift at the harshest temperature.
   extremes: List<(F32, F32)>,
 }
 
-pub fn Influence.new(circuit: Design, take unweighted: List<List<Trend>>) -> Influence {
+pub fn Influence.new(
+  circuit: Design,
+  corners: [Corner],
+  take unweighted: List<List<Trend>>,
+) -> Influence {
   var by_corner = unweighted
   grouped = Sites(by_corner.map(by_point => by_point.map(trend => trend.node)))
   rooms = least_rooms(by_corner, grouped, 0, by_corner.size)
@@ -95,8 +105,16 @@ pub fn Influence.new(circuit: Design, take unweighted: List<List<Trend>>) -> Inf
     most
   })
 
-  extremes = circuit.grades.map(grade => (F32(grade.tolerance), F32(grade.drift * swing)))
-  Influence { trends: by_corner, sites: grouped, steepest, rooms, extremes }
+  Influence {
+    trends: by_corner,
+    sites: grouped,
+    steepest,
+    rooms,
+    degrees: corners.map(corner => single.degrees_above_room(corner.setting.celsius)),
+    grades: circuit.grades.map(grade => Scatter.of(grade)),
+    families: List.filled_by(circuit.grades.size, grade => circuit.alternatives(grade)),
+    extremes: circuit.grades.map(grade => (F32(grade.tolerance), F32(grade.drift * swing))),
+  }
 }
 
 // For each site, the least room that it has in the corners from `first` up to `end`.

@@ -78,7 +78,7 @@ test "nowhere within its stray is a part steeper than the steepest" {
 
 // The circuit's harshest temperature has to be 50 degrees from room temperature.
 fn expect_distances(circuit: Design) {
-  influence = Influence(circuit, [])
+  influence = Influence(circuit, [], [])
   for from, before in circuit.grades {
     for to, after in circuit.grades {
       for (error, degrees) in [(1.0, 50.0), (1.0, -50.0), (-1.0, 50.0), (-1.0, -50.0)] {
@@ -100,13 +100,13 @@ test "not even when the distance's roundings add up" { expect_distances(samples.
 test "no change of mix moves any copy's test point further than its reach" (first: u64) {
   for seed in samples.seeds_from(first, 10) {
     rig = Bench(samples.harsh(seed))
-    recipe = rig.recipe else continue
+    influence = rig.shortcuts?.influence else continue
     (before, after) = (rig.circuit.listed_mix(), samples.any_mix(rig.circuit, ~seed))
-    reach = F64(recipe.influence.reaches(recipe.influence.regrades(before, after))[0])
+    reach = F64(influence.reaches(influence.regrades(before, after))[0])
     lot = Lot { seed, first: 0, size: 64 }
     moved = samples.voltages(rig, 0, after, lot)
     for index, volts in samples.voltages(rig, 0, before, lot) {
-      expect moved[index].is_near(volts, reach + recipe.influence.trends[0][0].error)
+      expect moved[index].is_near(volts, reach + influence.trends[0][0].error)
     }
   }
 }
@@ -114,12 +114,12 @@ test "no change of mix moves any copy's test point further than its reach" (firs
 test "nor does it in any condition, once the voltage is weighted" (seed: u64) {
   for circuit in samples.with_conditions(seed) {
     rig = Bench(circuit)
-    recipe = rig.recipe else continue
+    influence = rig.shortcuts?.influence else continue
     (before, after) = (circuit.listed_mix(), samples.any_mix(circuit, ~seed))
-    reaches = recipe.influence.reaches(recipe.influence.regrades(before, after))
-    for corner, tested in recipe.influence.sites.of_points {
+    reaches = influence.reaches(influence.regrades(before, after))
+    for corner, tested in influence.sites.of_points {
       for site in tested {
-        trend = recipe.influence.trend(corner, site)
+        trend = influence.trend(corner, site)
         probes = Lot { seed, first: 0, size: 16 }.keys().map(key => (key, trend.node))
         moved = samples.probe(rig, corner, after, probes)
         for index, volts in samples.probe(rig, corner, before, probes) {
@@ -140,6 +140,6 @@ test "a condition with larger voltages, and as much more room, doesn't lengthen 
     point out 0.5 1.5 when=small
     point out 512 1536 when=large
     """))
-  recipe = rig.recipe else panic("it has bounds")
-  expect recipe.influence.steepest[0] is [steepest] and F64(steepest).is_near(1.0, 0.01)
+  influence = rig.shortcuts?.influence else panic("it has bounds")
+  expect influence.steepest[0] is [steepest] and F64(steepest).is_near(1.0, 0.01)
 }

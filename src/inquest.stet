@@ -3,7 +3,8 @@ import parallel
 import ./allowance { Allowance }
 import ./bench { Bench }
 import ./design { GradeId }
-import ./quick
+import ./influence { Influence }
+import ./quick { Probe }
 import ./recipe { Gauge, Recipe }
 import ./variation { Lot }
 import ./shift { Doubt, Failure, Findings }
@@ -18,7 +19,8 @@ const full_share = 128
 
 pub type Inquest {
   rig: read Bench,
-  recipe: read Recipe,
+  influence: read Influence,
+  recipe: read Recipe?,  // Without one, every doubt is solved in full.
   allowed: Allowance,
   lot: Lot,
   pub found: Findings = Findings {},
@@ -33,11 +35,24 @@ pub type Inquest {
   wants_surplus: Bool = false,
 }
 
-pub fn Inquest.new(rig: Bench, recipe: Recipe, allowed: Allowance, lot: Lot) -> Inquest {
-  Inquest { rig, recipe, allowed, lot, marks: List.filled(lot.size.ceil_div(64), u64(0)) }
+pub fn Inquest.new(
+  rig: Bench,
+  influence: Influence,
+  recipe: read Recipe?,
+  allowed: Allowance,
+  lot: Lot,
+) -> Inquest {
+  Inquest {
+    rig,
+    influence,
+    recipe,
+    allowed,
+    lot,
+    marks: List.filled(lot.size.ceil_div(64), u64(0)),
+  }
 }
 
-pub fn Inquest.fresh(self) -> Inquest { Inquest(@rig, @recipe, @allowed, @lot) }
+pub fn Inquest.fresh(self) -> Inquest { Inquest(@rig, @influence, @recipe, @allowed, @lot) }
 
 // Forgets the last mix.
 pub fn Inquest.start(edit self, wants_surplus: Bool) {
@@ -77,10 +92,10 @@ pub fn Inquest.resolve(edit self, mix: [GradeId], batch: Size, record: fn(Doubt,
   if @found.doubts.size < batch or @is_too_high() { return }
 
   // One Newton step helps only if its error is less than the one that there is.
-  var vague = List<Doubt>(), close = List.filled(@recipe.corners.size, List<Doubt>())
+  var vague = List<Doubt>(), close = List.filled(@rig.corners.size, List<Doubt>())
   for doubt in @found.doubts {
     if @has_lost(doubt.position) { continue }
-    if doubt.error > 2.0 * @gauge(doubt).error {
+    if @recipe is some(recipe) and doubt.error > 2.0 * @gauge(recipe, doubt).error {
       vague.push(doubt)
     } else {
       close[doubt.corner].push(doubt)
@@ -88,12 +103,28 @@ pub fn Inquest.resolve(edit self, mix: [GradeId], batch: Size, record: fn(Doubt,
   }
 
   @found.doubts.clear()
-  voltages = parallel.map(
-    vague.chunks(quick_share).list(),
-    some_doubts => quick.probe(@recipe, mix, @lot, some_doubts),
-  )
+  if @recipe is some(recipe) { @solve_quickly(recipe, mix, vague, edit close, record) }
+
+  // A copy that fails in a harsh corner needn't be solved in the others.
+  close.sort_by(doubts => -doubts.size)
+  for doubts in close { @solve_fully(mix, doubts, record) }
+}
+
+// Adds each doubt that one step leaves open to its corner's list in `close`.
+fn Inquest.solve_quickly(
+  edit self,
+  recipe: Recipe,
+  mix: [GradeId],
+  doubts: [Doubt],
+  edit close: [List<Doubt>],
+  record: fn(Doubt, F64, F32),
+) {
+  voltages = parallel.map(doubts.chunks(quick_share).list(), share => {
+    quick.probe(recipe, mix, @lot, share.map(doubt => @probe(doubt)))
+  })
+
   for index, volts in voltages.flatten() {
-    (doubt, gauge) = (vague[index], @gauge(vague[index]))
+    (doubt, gauge) = (doubts[index], @gauge(recipe, doubts[index]))
     excess = gauge.limits.excess(volts)
     if excess > gauge.error { @convict(doubt, excess - gauge.error) }
     if excess.abs() > gauge.error {
@@ -102,19 +133,17 @@ pub fn Inquest.resolve(edit self, mix: [GradeId], batch: Size, record: fn(Doubt,
       close[doubt.corner].push(doubt)
     }
   }
-
-  // A copy that fails in a harsh corner needn't be solved in the others.
-  close.sort_by(doubts => -doubts.size)
-  for doubts in close { @solve_fully(mix, doubts, record) }
 }
 
 // The position of the test point that's in doubt, among those of its corner.
-fn Inquest.point(self, doubt: Doubt) -> Size {
-  @recipe.influence.sites.point(doubt.corner, doubt.site)
+fn Inquest.point(self, doubt: Doubt) -> Size { @influence.sites.point(doubt.corner, doubt.site) }
+
+fn Inquest.gauge(self, recipe: Recipe, doubt: Doubt) -> Gauge {
+  recipe.corners[doubt.corner].gauges[@point(doubt)]
 }
 
-fn Inquest.gauge(self, doubt: Doubt) -> Gauge {
-  @recipe.corners[doubt.corner].gauges[@point(doubt)]
+fn Inquest.probe(self, doubt: Doubt) -> Probe {
+  Probe { position: doubt.position, corner: doubt.corner, point: @point(doubt) }
 }
 
 fn Inquest.solve_fully(edit self, mix: [GradeId], doubts: [Doubt], record: fn(Doubt, F64, F32)) {
@@ -132,7 +161,7 @@ fn Inquest.solve_fully(edit self, mix: [GradeId], doubts: [Doubt], record: fn(Do
       continue
     }
 
-    error = @recipe.influence.trend(doubt.corner, doubt.site).error
+    error = @influence.trend(doubt.corner, doubt.site).error
     if not point.allows(volts) {
       // Rounding to single precision mustn't make the failure look deeper than it is.
       excess = max(point.low - volts, volts - point.high)
@@ -145,7 +174,7 @@ fn Inquest.solve_fully(edit self, mix: [GradeId], doubts: [Doubt], record: fn(Do
 
 // A copy that fails in several corners is kept once, with its deepest failure.
 fn Inquest.convict(edit self, doubt: Doubt, volts_beyond: F32) {
-  depth = @recipe.influence.trend(doubt.corner, doubt.site).weight * volts_beyond
+  depth = @influence.trend(doubt.corner, doubt.site).weight * volts_beyond
   if edit @found.failures.last() is some(latest)
       and (latest.position, latest.site) == (doubt.position, doubt.site) {
     latest.depth = max(latest.depth, depth)

@@ -1,11 +1,12 @@
 import ./samples
+import ./shortcuts { Shortcuts }
 
 fn settle_every_copy(first: u64) {
   for seed in samples.seeds_from(first, 5) {
     rig = Bench(samples.harsh(seed))
-    recipe = rig.recipe else continue
+    Shortcuts { recipe, influence } = rig.shortcuts else continue
     (mix, lot) = (rig.circuit.listed_mix(), Lot { seed, first: 3, size: 70 })
-    var inquest = Inquest(rig, recipe, Allowance { losses: lot.size }, lot)
+    var inquest = Inquest(rig, influence, recipe, Allowance { losses: lot.size }, lot)
     for position in 0..u32(lot.size) {
       for corner in 0..u32(recipe.corners.size) {
         inquest.found.doubts.push(Doubt {
@@ -38,8 +39,9 @@ test "even when single precision would round a depth up" { settle_every_copy(1_9
 
 test "an earlier failure counts only if it's deeper than its test point's reach, and only once" {
   rig = Bench(samples.realistic(1))
-  recipe = rig.recipe else panic("it has bounds")
-  var inquest = Inquest(rig, recipe, Allowance { losses: 9 }, Lot { seed: 1, first: 0, size: 100 })
+  Shortcuts { recipe, influence } = rig.shortcuts else panic("it has bounds")
+  var inquest =
+    Inquest(rig, influence, recipe, Allowance { losses: 9 }, Lot { seed: 1, first: 0, size: 100 })
   inquest.recall(
     [1.0, 4.0],
     [

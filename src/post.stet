@@ -1,9 +1,8 @@
 // The suspects at one site: the copies that could break its limits, in any mix within an
 // envelope of grades.
 import masks
-import ./influence { Regrade }
+import ./influence { Influence, Regrade }
 import ./design { GradeId, Mix }
-import ./recipe { Recipe }
 import ./sieve { Sieve }
 import ./variation { Lot }
 
@@ -24,22 +23,21 @@ pub type Post {
 // wider envelope serves more mixes, but has more copies to watch.
 const leeway: F32 = 0.2
 
-pub fn envelope_of(recipe: Recipe, site: Size, mix: [GradeId]) -> Mix {
-  influence = recipe.influence
+pub fn envelope_of(influence: Influence, site: Size, mix: [GradeId]) -> Mix {
   var envelope = copy mix
   for part, edit widest in envelope {
-    for other in recipe.families[mix[part]] {
+    for other in influence.families[mix[part]] {
       reach = influence.steepest[part][site] * influence.distance(mix[part], other)
       is_cheap = reach <= leeway * influence.rooms[site]
-      if is_cheap and recipe.grades[widest].is_within(recipe.grades[other]) { widest = other }
+      if is_cheap and influence.grades[widest].is_within(influence.grades[other]) { widest = other }
     }
   }
 
   envelope
 }
 
-pub fn Post.new(recipe: Recipe, lot: Lot, site: Size, envelope: [GradeId]) -> Post {
-  made = Sieve(recipe, site, envelope)
+pub fn Post.new(influence: Influence, lot: Lot, site: Size, envelope: [GradeId]) -> Post {
+  made = Sieve(influence, site, envelope)
   Post {
     lot,
     site,
@@ -100,8 +98,8 @@ pub fn Post.suspects(self, start: Size, end: Size, other: read Post? = none) -> 
 }
 
 // Says that the envelope allows each of these new grades.
-pub fn Post.covers(self, recipe: Recipe, regrades: [Regrade]) -> Bool {
-  regrades.all(one => recipe.grades[one.to].is_within(recipe.grades[@envelope[one.part]]))
+pub fn Post.covers(self, influence: Influence, regrades: [Regrade]) -> Bool {
+  regrades.all(one => influence.grades[one.to].is_within(influence.grades[@envelope[one.part]]))
 }
 
 pub fn Post.bytes(self) -> Size { 8 * @marks.size }

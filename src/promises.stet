@@ -125,8 +125,8 @@ spec fn Bench.are_verdicts(
 ) -> Bool {
   corner = @corners.get(corner_index) else return false
   verdicts.size == keys.size and every index, key in keys {
-    called = if @recipe is some(recipe) {
-      quick.call_on(recipe, mix, keys, corner_index, index)
+    called = if @shortcuts is some(shortcuts) {
+      quick.call_on(shortcuts.recipe, mix, keys, corner_index, index)
     } else {
       Verdict.unsolved
     }
@@ -138,11 +138,11 @@ spec fn Bench.are_verdicts(
 // Says that if the design has bounds, the plain solver solves each of these copies, and one quick
 // step is within its error of those voltages. This is only tested.
 spec fn Bench.bounds_hold_for(self, mix: [GradeId], keys: [CopyKey]) -> Bool {
-  recipe = @recipe else return true
+  shortcuts = @shortcuts else return true
   every corner_index, corner in @corners {
     every index, key in keys {
       @problem(corner, mix, key).outcome(:matrix) is :solved(voltages)
-        and quick.is_close(recipe, mix, keys, corner_index, index, voltages)
+        and quick.is_close(shortcuts.recipe, mix, keys, corner_index, index, voltages)
     }
   }
 }

@@ -7,7 +7,6 @@ part calls, proofs/quick
 import ./design { GradeId, TestPoint }
 import ./model
 import ./recipe { Ends, Gauge, QuickCorner, Recipe, clear_calls_are_right }
-import ./shift { Doubt }
 import ./tally { Verdict }
 import ./variation { CopyKey, Lot }
 
@@ -100,16 +99,19 @@ pub simd fn voltages(
   found
 }
 
-// Returns the voltage that each doubt is about. Neighbors that are about one copy share a lane.
-pub simd fn probe(recipe: Recipe, mix: [GradeId], lot: Lot, doubts: [Doubt]) -> List<F32> {
-  var batch = Batch.new(recipe), found = List.filled(doubts.size, F32(0)), next: Size = 0
+// Asks for a copy's voltage, by its position in a lot, at one of a corner's test points.
+pub data Probe { position: u32, corner: u32, point: Size }
+
+// Returns each probe's voltage. Neighbors that are about one copy share a lane.
+pub simd fn probe(recipe: Recipe, mix: [GradeId], lot: Lot, probes: [Probe]) -> List<F32> {
+  var batch = Batch.new(recipe), found = List.filled(probes.size, F32(0)), next: Size = 0
   var asked = List.filled(recipe.corners.size, List<(Size, Size)>()), keys = List<CopyKey>()
-  while next < doubts.size {
+  while next < probes.size {
     keys.clear()
-    while next < doubts.size and keys.size < lanes {
-      position = doubts[next].position
-      while doubts.get(next) is some(doubt) and doubt.position == position {
-        asked[doubt.corner].push((next, keys.size))
+    while next < probes.size and keys.size < lanes {
+      position = probes[next].position
+      while probes.get(next) is some(one) and one.position == position {
+        asked[one.corner].push((next, keys.size))
         next += 1
       }
 
@@ -121,8 +123,7 @@ pub simd fn probe(recipe: Recipe, mix: [GradeId], lot: Lot, doubts: [Doubt]) -> 
       if asked[index].is_empty() { continue }
       batch.solve(recipe, mix, corner)
       for (at, lane) in asked[index] {
-        point = recipe.influence.sites.point(index, doubts[at].site)
-        found[at] = batch.volts(recipe, corner.gauges[point], lane)
+        found[at] = batch.volts(recipe, corner.gauges[probes[at].point], lane)
       }
 
       asked[index].clear()

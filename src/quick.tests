@@ -7,6 +7,7 @@ import ./parser
 import ./plain
 import ./plan { Plan }
 import ./samples { Pick }
+import ./shortcuts { Shortcuts }
 import ./variation { Lot }
 import ./single
 
@@ -16,7 +17,7 @@ fn expect_within_error(circuit: Design, seed: u64) -> F32? {
   celsius = circuit.temperatures[Int(seed % 16) % circuit.temperatures.size]
   setting = Climate(circuit, wiring, celsius)
   corner = Corner { circuit: Frozen.of(circuit), setting }
-  recipe = try Recipe.of(circuit, wiring, Plan(circuit, wiring), [corner])
+  recipe = try Shortcuts.of(circuit, wiring, Plan(circuit, wiring), [corner])?.recipe
   (mix, keys) = (samples.any_mix(circuit, seed), Lot { seed, first: 0, size: 16 }.keys())
   var batch = Batch.new(recipe)
   batch.draw(recipe, mix, variation.fill_lanes<CopyKey, lanes>(keys))
@@ -52,7 +53,7 @@ test "and in a wild one" (picks: List<Pick>, seed: u64) {
 test "and in harsh ones, through several batches" (first: u64) {
   for seed in samples.seeds_from(first, 20) {
     rig = Bench(samples.harsh(seed))
-    recipe = rig.recipe else continue
+    recipe = rig.shortcuts?.recipe else continue
     (mix, lot) = (rig.circuit.listed_mix(), Lot { seed, first: 0, size: 100 })
     for at, corner in recipe.corners {
       rough = voltages(recipe, corner, mix, lot.keys())[0]
@@ -66,7 +67,7 @@ test "and in harsh ones, through several batches" (first: u64) {
 test "and at each test point of each condition" (seed: u64) {
   for circuit in samples.with_conditions(seed) {
     rig = Bench(circuit)
-    recipe = rig.recipe else continue
+    recipe = rig.shortcuts?.recipe else continue
     (mix, keys) = (samples.any_mix(circuit, seed), Lot { seed, first: 0, size: 16 }.keys())
     for at, corner in recipe.corners {
       for point, rough in voltages(recipe, corner, mix, keys) {
@@ -82,7 +83,7 @@ test "and at each test point of each condition" (seed: u64) {
 // `verdicts` takes one batch through every corner, where the tests above start with a new one.
 test "a step doesn't depend on what its batch did before" (seed: u64) {
   rig = Bench(samples.realistic(seed))
-  recipe = rig.recipe else return
+  recipe = rig.shortcuts?.recipe else return
   mix = samples.any_mix(rig.circuit, seed)
   var used = Batch.new(recipe)
   for keys in Lot { seed, first: 0, size: lanes + 5 }.keys().chunks(lanes) {

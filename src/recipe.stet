@@ -1,12 +1,10 @@
 // What the quick solver does for each part, in single precision, and how far off it can be.
 part proofs/recipe
 
-import parallel
 import ./bounds { Bounds }
 import ./climate { Climate }
 import ./corner { Corner }
-import ./design { Design, GradeId, Node, TestPoint }
-import ./influence { Influence, Trend }
+import ./design { Design, Node, TestPoint }
 import ./network { Network }
 import ./plan { Link, Plan }
 import ./span { Span }
@@ -93,13 +91,11 @@ pub data Recipe {
   steps: Plan,
   live_ends: List<Link>,  // for each star, where its links end if the one to ground is left out
   grades: List<Scatter>,
-  families: List<List<GradeId>>,    // for each grade, all those in its family
   steady_resistors: List<Element>,  // those that have the same value in every corner
   changing_resistors: List<Element>,
   currents: List<Element>,
   diodes: List<Element>,
   corners: List<QuickCorner>,
-  influence: Influence,
 }
 
 // Says that it has each of these corners, with a gauge for each of that one's test points.
@@ -108,19 +104,28 @@ pub spec fn Recipe.is_for(self, corners: [Corner]) -> Bool {
     and every index, corner in @corners { corner.is_for(corners[index].circuit.test_points) }
 }
 
-// Returns none if the design has no bounds in some corner.
-pub fn Recipe.of(circuit: Design, wiring: Network, steps: Plan, corners: [Corner]) -> Recipe? {
-  claim if result is some(found) { found.is_for(corners) }
+pub fn Recipe.new(
+  circuit: Design,
+  wiring: Network,
+  steps: Plan,
+  take corners: List<QuickCorner>,
+) -> Recipe {
+  claim identical(result.corners, old corners)
 
-  studies = parallel.map(corners, corner => study(corner.circuit, wiring, steps, corner.setting))
-  var quick_corners = List<QuickCorner>(), trends = List<List<Trend>>()
-  for studied in take studies {
-    (corner, by_point) = try studied
-    quick_corners.push(corner)
-    trends.push(by_point)
+  var made = Recipe {
+    wiring,
+    steps,
+    live_ends: steps.stars.map(
+      star => Link(star.end - Int(steps.far_ends[star.end - 1] == wiring.unknowns))
+    ),
+    grades: circuit.grades.map(grade => Scatter.of(grade)),
+    steady_resistors: [],
+    changing_resistors: [],
+    currents: [],
+    diodes: [],
+    corners,
   }
 
-  var made = without_elements(circuit, wiring, steps, quick_corners, trends)
   for index, part in circuit.parts {
     placement = steps.placements[index] else continue
     is_raised = wiring.rises.any(rise => part.other_end(rise.node) is not none)
@@ -144,98 +149,16 @@ pub fn Recipe.of(circuit: Design, wiring: Network, steps: Plan, corners: [Corner
   made
 }
 
-// One that only a scout can use, with trends that don't come from bounds. It has no quick step,
-// which its gauges say by their endless errors, so every doubt is solved in full.
-pub fn Recipe.for_scout(
-  circuit: Design,
-  wiring: Network,
-  steps: Plan,
-  corners: [Corner],
-  take trends: List<List<Trend>>,
-) -> Recipe {
-  quick_corners = corners.map(corner => QuickCorner {
-    degrees: single.degrees_above_room(corner.setting.celsius),
-    values: [],
-    tangents: [],
-    gauges: corner.circuit.test_points.map(point => Gauge {
-      node: point.node,
-      limits: single.unlimited,
-      error: F32.infinity(),
-    }),
-  })
-
-  without_elements(circuit, wiring, steps, quick_corners, trends)
-}
-
-fn without_elements(
-  circuit: Design,
-  wiring: Network,
-  steps: Plan,
-  take corners: List<QuickCorner>,
-  take trends: List<List<Trend>>,
-) -> Recipe {
-  Recipe {
-    wiring,
-    steps,
-    live_ends: steps.stars.map(
-      star => Link(star.end - Int(steps.far_ends[star.end - 1] == wiring.unknowns))
-    ),
-    grades: circuit.grades.map(grade => Scatter.of(grade)),
-    families: List.filled_by(circuit.grades.size, grade => circuit.alternatives(grade)),
-    steady_resistors: [],
-    changing_resistors: [],
-    currents: [],
-    diodes: [],
-    corners,
-    influence: Influence(circuit, trends),
-  }
-}
-
 fn Recipe.is_steady(self, part: Size) -> Bool {
   @corners.all(corner => corner.values[part] == @corners[0].values[part])
 }
 
-fn study(
+pub fn QuickCorner.new(
   circuit: Design,
-  wiring: Network,
   steps: Plan,
   setting: Climate,
-) -> (QuickCorner, List<Trend>)? {
-  claim if result is some((corner, _)) { corner.is_for(circuit.test_points) }
-
-  known = try Bounds.of(circuit, wiring, steps, setting)
-  var corner = QuickCorner(circuit, steps, setting, known)
-  if not corner.gauges.all(gauge => gauge.error >= 0.0) { return none }
-  var trends = try influence.bounded_trends(circuit, known)
-  waive_limits(circuit.test_points, known, edit corner.gauges, edit trends)
-  (corner, trends)
-}
-
-// A pull-up whose switch is open sits right at its limit, where neither the quick solver nor the
-// search could call any copy. But no part can move it, so they needn't check it at all.
-fn waive_limits(points: [TestPoint], known: Bounds, edit made: [Gauge], edit trends: [Trend]) {
-  require made.size == points.size
-  claim every index, gauge in old made {
-    if gauge.is_for(points[index]) { made[index].is_for(points[index]) }
-  }
-
-  if not made.any(gauge => gauge.is_too_close(known)) { return }
-  ranges = known.ranges()
-  for index, point in points {
-    range = ranges[point.node]
-    if made[index].is_too_close(known) and point.allows(range.low) and point.allows(range.high) {
-      made[index] = Gauge { ..made[index], limits: single.unlimited, waiver: range }
-      trends[index].limits = single.unlimited
-    }
-  }
-}
-
-// Says that even a copy with the nominal voltage might not be called a pass.
-fn Gauge.is_too_close(self, known: Bounds) -> Bool {
-  @limits.excess(F32(known.nominal[@node])) >= -2.0 * @error
-}
-
-fn QuickCorner.new(circuit: Design, steps: Plan, setting: Climate, known: Bounds) -> QuickCorner {
+  known: Bounds,
+) -> QuickCorner {
   placed = known.diodes.filter(one => steps.placements[one.junction.part] is not none)
   QuickCorner {
     degrees: single.degrees_above_room(setting.celsius),

@@ -1,8 +1,11 @@
-// Counts the copies that a mix loses, exactly as a full trial would, while solving very few.
+// Counts the copies that a mix loses, while solving very few.
 //
 // The search asks about mixes that differ from its "home" mix in a part or two. Most copies can't
 // fail in any of them, and most of the rest stay on the same side of their limits. Only a copy
 // whose verdict is in doubt gets solved.
+//
+// An influence tells it which copies those are. With one from bounds, its counts are exactly a full
+// trial's. With one from a survey, it may miscount.
 import parallel
 import ./allowance { Allowance }
 import ./bench { Bench }
@@ -12,7 +15,7 @@ import ./inquest { Inquest }
 import ./post { Post }
 import ./recipe { Recipe }
 import ./variation { Lot }
-import ./influence { Regrade }
+import ./influence { Influence, Regrade }
 import ./shift { Failure, Shift }
 import ./watch { Watch }
 
@@ -29,7 +32,7 @@ const estimate_share = 1024
 const long_jump = 8
 
 pub type Scout {
-  recipe: read Recipe,
+  influence: read Influence,
   lot: Lot,
   max_bytes: Size,
   home: Frozen<Witnesses>,
@@ -51,45 +54,46 @@ pub fn Scout.of(
   allowed: Allowance,
   max_bytes: Size = usual_budget,
 ) -> Scout? {
-  recipe = rig.recipe else return none
+  shortcuts = rig.shortcuts else return none
 
   if 2 * allowed.losses > lot.size { return none }
-  Scout.guided_by(recipe, rig, lot, allowed, max_bytes)
+  Scout.guided_by(shortcuts.influence, shortcuts.recipe, rig, lot, allowed, max_bytes)
 }
 
-// One that goes by another recipe than the bench's. Its counts are exact if that one's trends hold.
+// Its counts are exact if the influence's trends hold. With no recipe, it solves doubts in full.
 pub fn Scout.guided_by(
-  recipe: Recipe,
+  influence: Influence,
+  recipe: read Recipe?,
   rig: Bench,
   lot: Lot,
   allowed: Allowance,
   max_bytes: Size = usual_budget,
 ) -> Scout? {
-  if archive.likely_bytes(recipe.influence, lot.size, allowed.losses) > max_bytes { return none }
+  if archive.likely_bytes(influence, lot.size, allowed.losses) > max_bytes { return none }
 
   home = Witnesses { mix: List.filled(rig.circuit.parts.size, design.exact), failures: [] }
-  firsts = try first_posts(recipe, lot, home.mix)
+  firsts = try first_posts(influence, lot, home.mix)
   Scout {
-    recipe,
+    influence,
     lot,
     max_bytes,
-    watches: firsts.map(first => Frozen.of(Watch(recipe, Frozen.of(first), home.mix))),
+    watches: firsts.map(first => Frozen.of(Watch(influence, Frozen.of(first), home.mix))),
     home: Frozen.of(home),
     common: Frozen.of(Archive()),
     own: Archive(),
     published: Archive(),
-    inquest: Inquest(rig, recipe, allowed, lot),
+    inquest: Inquest(rig, influence, recipe, allowed, lot),
   }
 }
 
-// Says that the recipe shows a copy with exact parts to be clear of every limit.
-pub fn can_set_out(recipe: Recipe, circuit: Design, lot: Lot) -> Bool {
-  first_posts(recipe, lot, List.filled(circuit.parts.size, design.exact)) is not none
+// Says that the influence shows a copy with exact parts to be clear of every limit.
+pub fn can_set_out(influence: Influence, circuit: Design, lot: Lot) -> Bool {
+  first_posts(influence, lot, List.filled(circuit.parts.size, design.exact)) is not none
 }
 
 // A post for each site, or none if any has suspects even in the mix of exact parts.
-fn first_posts(recipe: Recipe, lot: Lot, exact_mix: [GradeId]) -> List<Post>? {
-  firsts = List.filled_by(recipe.influence.sites.count, site => Post(recipe, lot, site, exact_mix))
+fn first_posts(influence: Influence, lot: Lot, exact_mix: [GradeId]) -> List<Post>? {
+  firsts = List.filled_by(influence.sites.count, site => Post(influence, lot, site, exact_mix))
   if firsts.all(first => first.corners.is_empty()) { firsts } else { none }
 }
 
@@ -119,12 +123,11 @@ pub fn Scout.learn(edit self, lessons: Archive) { @own.merge(lessons) }
 
 // Returns none if the mix loses too many copies. `latest` is the move that made it.
 pub fn Scout.losses(edit self, mix: [GradeId], latest: Move?) -> Size? {
-  influence = @recipe.influence
-  regrades = influence.regrades(@home.mix, mix)
+  regrades = @influence.regrades(@home.mix, mix)
   @inquest.start(wants_surplus: regrades.size == 1)
-  @inquest.recall(influence.reaches(regrades), @home.failures)
+  @inquest.recall(@influence.reaches(regrades), @home.failures)
   if latest is some(move) and (@own.witnesses(move) else @common.witnesses(move)) is some(against) {
-    @inquest.recall(influence.reaches(influence.regrades(against.mix, mix)), against.failures)
+    @inquest.recall(@influence.reaches(@influence.regrades(against.mix, mix)), against.failures)
     if @inquest.is_too_high() { return none }
   }
 
@@ -145,12 +148,12 @@ pub fn Scout.losses(edit self, mix: [GradeId], latest: Move?) -> Size? {
 fn Scout.check_strays(edit self, mix: [GradeId], regrades: [Regrade]) {
   var strays = List<Frozen<Post>>()
   for site, watched in @watches {
-    if not watched.source.covers(@recipe, regrades) { strays.push(@post_for(site, mix)) }
+    if not watched.source.covers(@influence, regrades) { strays.push(@post_for(site, mix)) }
   }
 
   if strays.is_empty() { return }
-  whole = @recipe.influence.regrades_from_exact(mix)
-  shifts = strays.map(stray => Shift(@recipe, stray, whole))
+  whole = @influence.regrades_from_exact(mix)
+  shifts = strays.map(stray => Shift(@influence, stray, whole))
   var start: Size = 0
   while start < @lot.size and not @inquest.is_decided() {
     end = post.stretch_end(@lot, start)
@@ -174,7 +177,7 @@ fn Scout.check_strays(edit self, mix: [GradeId], regrades: [Regrade]) {
 
 // Looks for failures among the watched copies, starting at the sites that move most.
 fn Scout.check_watches(edit self, mix: [GradeId], regrades: [Regrade]) {
-  reaches = @recipe.influence.reaches(regrades)
+  reaches = @influence.reaches(regrades)
   sites = List
     .filled_by(@watches.size, site => site)
     .filter(site => @watches[site].rows() > 0)
@@ -182,7 +185,7 @@ fn Scout.check_watches(edit self, mix: [GradeId], regrades: [Regrade]) {
 
   first = sites.first() else return
   for site in sites {
-    change = Shift(@recipe, @watches[site].source, regrades)
+    change = Shift(@influence, @watches[site].source, regrades)
     for start in 0..@watches[site].rows() by watch.rows_at_once {
       @watches[site].preview(change, start, edit @inquest.found)
       @inquest.resolve(mix, inquest.full_batch, (_, _, _) => {})
@@ -198,7 +201,7 @@ fn Scout.check_watches(edit self, mix: [GradeId], regrades: [Regrade]) {
 
 // Makes this the home mix.
 pub fn Scout.settle(edit self, mix: [GradeId]) {
-  regrades = @recipe.influence.regrades(@home.mix, mix)
+  regrades = @influence.regrades(@home.mix, mix)
   if regrades.is_empty() { return }
 
   @inquest.start(wants_surplus: false)
@@ -206,7 +209,7 @@ pub fn Scout.settle(edit self, mix: [GradeId]) {
     @move_watch(site, mix, regrades)
     rows = @watches[site].rows()
     if rows == 0 { continue }
-    still = Shift(@recipe, @watches[site].source, [])
+    still = Shift(@influence, @watches[site].source, [])
     for start in 0..rows by watch.rows_at_once {
       @watches[site].preview(still, start, edit @inquest.found)
       @correct_watches(mix, inquest.full_batch)
@@ -220,10 +223,11 @@ pub fn Scout.settle(edit self, mix: [GradeId]) {
 // Has a site's watch follow these changes, or replaces it with one that covers the new mix.
 fn Scout.move_watch(edit self, site: Size, mix: [GradeId], regrades: [Regrade]) {
   current = @watches[site].source
-  is_stale = regrades.size > long_jump and current.envelope != post.envelope_of(@recipe, site, mix)
-  if current.covers(@recipe, regrades) and not is_stale {
+  is_stale =
+    regrades.size > long_jump and current.envelope != post.envelope_of(@influence, site, mix)
+  if current.covers(@influence, regrades) and not is_stale {
     if current.count > 0 {
-      @watches[site].edit_value(watched => watched.follow(@recipe, regrades))
+      @watches[site].edit_value(watched => watched.follow(@influence, regrades))
     }
 
     return
@@ -235,22 +239,22 @@ fn Scout.move_watch(edit self, site: Size, mix: [GradeId], regrades: [Regrade]) 
     fail Overloaded {}
   }
 
-  @watches[site] = Frozen.of(Watch(@recipe, source, mix))
+  @watches[site] = Frozen.of(Watch(@influence, source, mix))
   @own.add_post(source)
 }
 
 // Solves for the doubts about a new home mix, and keeps the answers.
 fn Scout.correct_watches(edit self, mix: [GradeId], batch: Size) {
   @inquest.resolve(mix, batch, (doubt, volts, error) => {
-    @watches[doubt.site].edit_value(watched => watched.correct(@recipe, doubt, volts, error))
+    @watches[doubt.site].edit_value(watched => watched.correct(@influence, doubt, volts, error))
   })
 }
 
 // Finds or makes a post whose envelope covers the mix.
 fn Scout.post_for(self, site: Size, mix: [GradeId]) -> Frozen<Post> {
-  envelope = post.envelope_of(@recipe, site, mix)
+  envelope = post.envelope_of(@influence, site, mix)
   known = @own.find_post(site, envelope) else @common.find_post(site, envelope)
-  known else Frozen.of(Post(@recipe, @lot, site, envelope))
+  known else Frozen.of(Post(@influence, @lot, site, envelope))
 }
 
 // Has a post find every suspect before this position.

@@ -81,8 +81,9 @@ test "a scout whose trends leave every copy in doubt counts the unsolved ones as
     slopes: List.filled(2, Slope { center: 0.0, radius: 1e6, bend: 0.0 }),
   }
 
-  recipe = Recipe.for_scout(rig.circuit, rig.wiring, rig.steps, rig.corners, [[vague], [vague]])
-  var scout = Scout.guided_by(recipe, rig, lot, Allowance { losses: 100 }) else panic("it's small")
+  influence = Influence(rig.circuit, rig.corners, [[vague], [vague]])
+  var scout =
+    Scout.guided_by(influence, none, rig, lot, Allowance { losses: 100 }) else panic("it's small")
   mix = rig.circuit.listed_mix()
   counted = rig.run(mix, lot).overall
   expect counted.unsolved > 0 and scout.losses(mix, none) == counted.failed + counted.unsolved

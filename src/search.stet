@@ -45,8 +45,8 @@ fn needs_survey(rig: Bench, lot: Lot, patience: F64) -> Bool {
   work = F64(moves.size) * F64(circuit.parts.size) * F64(lot.size) * F64(rig.corners.size)
   if work <= patience { return false }
 
-  recipe = rig.recipe_for_lanes() else return true
-  not scout.can_set_out(recipe, circuit, lot)
+  shortcuts = rig.shortcuts_for_lanes() else return true
+  not scout.can_set_out(shortcuts.influence, circuit, lot)
 }
 
 // With no good mix to start from, a search ends at once, and a survey would take far longer.

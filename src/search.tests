@@ -118,8 +118,8 @@ fn search_on_budgets(circuit: Design, few: Lot) -> Size {
   allowed = Allowance(circuit.target, listed)
   expected = plain_search.propose(rig, few, listed)
 
-  recipe = rig.recipe else return 0
-  var budget = archive.likely_bytes(recipe.influence, few.size, allowed.losses), gave_up: Size = 0
+  influence = rig.shortcuts?.influence else return 0
+  var budget = archive.likely_bytes(influence, few.size, allowed.losses), gave_up: Size = 0
   loop {
     var search = Tester(rig, few, allowed, budget)
     if search.scout is none { return gave_up }

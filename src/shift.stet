@@ -4,9 +4,8 @@
 // slope, and adds to the error.
 import masks
 import ./design { GradeId }
-import ./influence { Regrade, Slope }
+import ./influence { Influence, Regrade, Slope }
 import ./post { Post }
-import ./recipe { Recipe }
 import ./variation { Lot }
 import ./single { Scatter, Window }
 
@@ -49,8 +48,7 @@ data Change { part: Size, from: Scatter, to: Scatter }
 const faint_beside_others: F32 = 0.1
 const faint_beside_room: F32 = 0.0003
 
-pub fn Shift.new(recipe: Recipe, source: Post, regrades: [Regrade]) -> Shift {
-  influence = recipe.influence
+pub fn Shift.new(influence: Influence, source: Post, regrades: [Regrade]) -> Shift {
   site = source.site
   var made = Shift {
     lot: source.lot,
@@ -59,7 +57,7 @@ pub fn Shift.new(recipe: Recipe, source: Post, regrades: [Regrade]) -> Shift {
       trend = influence.trend(index, site)
       SiteCorner {
         index: u32(index),
-        degrees: recipe.corners[index].degrees,
+        degrees: influence.degrees[index],
         limits: trend.limits,
         error: F32(trend.error),
         weight: trend.weight,
@@ -79,8 +77,8 @@ pub fn Shift.new(recipe: Recipe, source: Post, regrades: [Regrade]) -> Shift {
 
     made.changes.push(Change {
       part: one.part,
-      from: recipe.grades[one.from],
-      to: recipe.grades[one.to],
+      from: influence.grades[one.from],
+      to: influence.grades[one.to],
     })
 
     for index in source.corners {

@@ -3,8 +3,7 @@
 // help.
 import masks
 import ./design { Design, GradeId }
-import ./influence { Slope }
-import ./recipe { Recipe }
+import ./influence { Influence, Slope }
 import ./variation { CopyKey, Lot }
 import ./single { Scatter }
 
@@ -63,12 +62,12 @@ fn Push.new(slope: Slope, grade: Scatter, degrees: F32, outward: F32) -> Push {
   }
 }
 
-pub fn Sieve.new(recipe: Recipe, site: Size, envelope: [GradeId]) -> Sieve {
+pub fn Sieve.new(influence: Influence, site: Size, envelope: [GradeId]) -> Sieve {
   var limits = List<Limit>(), corners = List<Size>()
-  for corner in 0..recipe.corners.size {
-    if recipe.influence.sites.points[corner][site] is none { continue }
+  for corner in 0..influence.trends.size {
+    if influence.sites.points[corner][site] is none { continue }
     for outward in [F32(-1), 1.0] {
-      limit = Limit(recipe, site, corner, outward, envelope)
+      limit = Limit(influence, site, corner, outward, envelope)
       if limit.pushes.sum(push => push.most()) < limit.room { continue }
       limits.push(limit)
       corners.push_unique(corner)
@@ -81,15 +80,21 @@ pub fn Sieve.new(recipe: Recipe, site: Size, envelope: [GradeId]) -> Sieve {
   Sieve { corners, passes }
 }
 
-fn Limit.new(recipe: Recipe, site: Size, corner: Size, outward: F32, envelope: [GradeId]) -> Limit {
-  (trend, degrees) = (recipe.influence.trend(corner, site), recipe.corners[corner].degrees)
+fn Limit.new(
+  influence: Influence,
+  site: Size,
+  corner: Size,
+  outward: F32,
+  envelope: [GradeId],
+) -> Limit {
+  (trend, degrees) = (influence.trend(corner, site), influence.degrees[corner])
 
   // Giving up a thousandth of the room covers the rounding of the sums.
   var room =
     0.999 * (if outward > 0.0 { trend.limits.high } else { -trend.limits.low }) - F32(trend.error)
   var pushes = List<Push>()
   for part, slope in trend.slopes {
-    grade = recipe.grades[envelope[part]]
+    grade = influence.grades[envelope[part]]
     pushes.push(Push(slope, grade, degrees, outward))
 
     // If a slope may have either sign, a draw of either sign may do harm.

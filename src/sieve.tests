@@ -5,10 +5,10 @@ import ./samples
 import ./single { Scatter }
 
 fn suspects_at_any_point(rig: Bench, envelope: [GradeId], lot: Lot) -> Set<u32>? {
-  recipe = try rig.recipe
+  influence = try rig.shortcuts?.influence
   var found = Set<u32>()
-  for site in 0..recipe.influence.sites.count {
-    found.extend(Sieve(recipe, site, envelope).suspects(lot))
+  for site in 0..influence.sites.count {
+    found.extend(Sieve(influence, site, envelope).suspects(lot))
   }
 
   found
@@ -68,16 +68,16 @@ test "a limit's pushes cover all that the slopes allow" (first: u64, is_high: Bo
   draws = [F32(-1), -0.5, 0.0, 0.5, 1.0]
   for seed in samples.seeds_from(first, 10) {
     rig = Bench(samples.harsh(seed))
-    recipe = rig.recipe else continue
-    (mix, trend) = (rig.circuit.listed_mix(), recipe.influence.trends[0][0])
-    limit = Limit(recipe, 0, 0, outward, mix)
+    influence = rig.shortcuts?.influence else continue
+    (mix, trend) = (rig.circuit.listed_mix(), influence.trends[0][0])
+    limit = Limit(influence, 0, 0, outward, mix)
     var uncovered = F32(trend.error)
     for part, push in limit.pushes {
       shortfalls = draws.flat_map(error => draws.map(drift => {
         most = harm(
           trend.slopes[part],
-          recipe.grades[mix[part]],
-          recipe.corners[0].degrees,
+          influence.grades[mix[part]],
+          influence.degrees[0],
           outward,
           error,
           drift,
@@ -107,8 +107,8 @@ test "a pass takes the parts that it neglects out of the room" {
 
 test "a tiny room leaves out the full solvers' error" {
   rig = Bench(parser.parse(samples.sensor_bias + "\nvoltage Z tiny 0 0\npoint tiny -1u 1u"))
-  recipe = rig.recipe else panic("it has bounds")
+  influence = rig.shortcuts?.influence else panic("it has bounds")
   point = rig.circuit.test_points.size - 1
-  limit = Limit(recipe, point, 0, 1.0, rig.circuit.listed_mix())
-  expect F64(limit.room) <= 1e-6 - recipe.influence.trends[0][point].error
+  limit = Limit(influence, point, 0, 1.0, rig.circuit.listed_mix())
+  expect F64(limit.room) <= 1e-6 - influence.trends[0][point].error
 }

@@ -8,8 +8,7 @@ import ./bench { Bench }
 import ./bounds
 import ./corner { Corner }
 import ./design { Design, Mix, TestPoint }
-import ./influence { Slope, Trend }
-import ./recipe { Recipe }
+import ./influence { Influence, Slope, Trend }
 import ./span { Span }
 import ./variation { CopyKey, Lot, Spread }
 import ./single { Window }
@@ -25,11 +24,11 @@ const caution = 2.0
 
 // Builds only copies of this lot. Returns none if a nominal voltage is outside its limits, if a
 // sample is unsolved, or if a number is too extreme for a scout's arithmetic.
-pub fn measure(rig: Bench, lot: Lot) -> Recipe? {
+pub fn measure(rig: Bench, lot: Lot) -> Influence? {
   if not rig.corners.all(corner => can_survey(corner)) { return none }
   var trends = List<List<Trend>>()
   for corner in 0..rig.corners.size { trends.push(try Survey(rig, corner).trends(lot)) }
-  Recipe.for_scout(rig.circuit, rig.wiring, rig.steps, rig.corners, trends)
+  Influence(rig.circuit, rig.corners, trends)
 }
 
 fn can_survey(corner: Corner) -> Bool {

@@ -15,7 +15,7 @@ const grades = """
 // The trend of the last test point.
 fn trend_of(lines: [Str]) -> Trend {
   found = measure(Bench(samples.of_parts([grades[..]] + lines)), lot) else panic("it has a survey")
-  found.influence.trends[0].last() else panic("it has a test point")
+  found.trends[0].last() else panic("it has a test point")
 }
 
 test "a divider's slopes and bend are those of its formula, across the loosest grade" {
@@ -74,8 +74,7 @@ test "there's none with an unsolved copy, a wrong nominal voltage or a number th
 
 test "the plain solver's bench gets the same survey" (seed: u64) {
   (circuit, few) = (samples.awkward(seed), Lot { seed, first: 0, size: 20 })
-  expect measure(Bench(circuit), few)?.influence.trends
-    == measure(Bench(circuit, :plain), few)?.influence.trends
+  expect measure(Bench(circuit), few)?.trends == measure(Bench(circuit, :plain), few)?.trends
 }
 
 // A survey promises nothing, so this has fixed seeds. It fails if the survey gets less careful.
@@ -85,7 +84,7 @@ test "a scout that follows one has the counts of full trials, on awkward circuit
   for seed in samples.seeds_from(0, 60) {
     (rig, few) = (Bench(samples.awkward(seed)), Lot { ..lot, seed })
     surveyed = measure(rig, few) else panic("it has a survey")
-    var scout = Scout.guided_by(surveyed, rig, few, Allowance { losses: few.size })
+    var scout = Scout.guided_by(surveyed, none, rig, few, Allowance { losses: few.size })
       else panic("it has a scout")
     var rng = random.new(seed)
     for _ in 0..6 {
@@ -101,5 +100,6 @@ test "a scout that follows one has the counts of full trials, on awkward circuit
 }
 
 test "most awkward circuits have no bounds" {
-  expect samples.seeds_from(0, 60).count(seed => Bench(samples.awkward(seed)).recipe is none) >= 40
+  expect samples.seeds_from(0, 60).count(seed => Bench(samples.awkward(seed)).shortcuts is none)
+    >= 40
 }

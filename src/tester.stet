@@ -5,7 +5,7 @@ import ./archive { Archive }
 import ./bench { Bench }
 import ./design { GradeId, Move }
 import ./ledger { Ledger }
-import ./recipe { Recipe }
+import ./influence { Influence }
 import ./scout { Overloaded, Scout }
 import ./variation { Lot }
 
@@ -29,15 +29,15 @@ pub fn Tester.new(
   lot: Lot,
   allowed: Allowance,
   budget: Size = scout.usual_budget,
-  surveyed: read Recipe? = none,
+  surveyed: read Influence? = none,
 ) -> Tester {
   Tester {
     rig,
     lot,
     allowed,
     tried: Ledger(rig.circuit),
-    scout: if surveyed is some(recipe) {
-      Scout.guided_by(recipe, rig, lot, allowed, budget)
+    scout: if surveyed is some(influence) {
+      Scout.guided_by(influence, none, rig, lot, allowed, budget)
     } else {
       Scout.of(rig, lot, allowed, budget)
     },

@@ -3,9 +3,8 @@
 // A small change of mix adds little to a voltage's error, and solving the copy takes the error away
 // again. So far fewer verdicts are in doubt than if each mix were estimated afresh.
 import ./design { GradeId, Mix }
-import ./influence { Regrade }
+import ./influence { Influence, Regrade }
 import ./post { Post }
-import ./recipe { Recipe }
 import ./shift { Doubt, Findings, Reading, Shift, lanes }
 import ./variation { Lot }
 
@@ -19,7 +18,7 @@ pub type Watch {
 }
 
 // Follows the suspects of a complete post, starting in this mix.
-pub simd fn Watch.new(recipe: Recipe, source: Frozen<Post>, mix: [GradeId]) -> Watch {
+pub simd fn Watch.new(influence: Influence, source: Frozen<Post>, mix: [GradeId]) -> Watch {
   rows = source.count.ceil_div(lanes)
   var made = Watch {
     source,
@@ -33,12 +32,12 @@ pub simd fn Watch.new(recipe: Recipe, source: Frozen<Post>, mix: [GradeId]) -> W
 
   if rows == 0 { return made }
 
-  start = Shift(recipe, source, [])
+  start = Shift(influence, source, [])
   for row in 0..rows {
     start.reset(edit made.readings.chunk(row, source.corners.size))
   }
 
-  made.follow(recipe, recipe.influence.regrades_from_exact(mix))
+  made.follow(influence, influence.regrades_from_exact(mix))
   made
 }
 
@@ -47,9 +46,9 @@ pub fn bytes(source: Post) -> Size { source.count * (4 + 8 * source.corners.size
 
 pub fn Watch.rows(self) -> Size { @clearances.size }
 
-pub simd fn Watch.follow(edit self, recipe: Recipe, regrades: [Regrade]) {
+pub simd fn Watch.follow(edit self, influence: Influence, regrades: [Regrade]) {
   if @suspects.is_empty() { return }
-  change = Shift(recipe, @source, regrades)
+  change = Shift(influence, @source, regrades)
   for row, edit clearance in @clearances {
     edit readings = @readings.chunk(row, @source.corners.size)
     change.apply(@suspects[row * lanes..], edit readings)
@@ -78,8 +77,8 @@ pub simd fn Watch.preview(self, change: Shift, start: Size, edit found: Findings
 }
 
 // Records a voltage that was solved for. Its row's clearance catches up at the next change.
-pub fn Watch.correct(edit self, recipe: Recipe, doubt: Doubt, volts: F64, error: F32) {
-  trend = recipe.influence.trend(doubt.corner, doubt.site)
+pub fn Watch.correct(edit self, influence: Influence, doubt: Doubt, volts: F64, error: F32) {
+  trend = influence.trend(doubt.corner, doubt.site)
   slot = @source.corners.find(doubt.corner) else panic("the doubt is this watch's own")
   edit reading = @readings[Int(doubt.index) / lanes * @source.corners.size + slot]
   deviation = F32(volts - trend.nominal)

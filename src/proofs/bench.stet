@@ -15,9 +15,9 @@ proof fn verdicts_are_plain(
   claim every index, key in keys { verdicts[index] == rig.plain_verdict(corner, mix, key) } by {
     problem = rig.problem(corner, mix, key)
     if rig.solver is :vector { model.methods_agree(problem, rig.steps) }
-    if rig.recipe is some(recipe) and problem.outcome(:matrix) is :solved(voltages) {
+    if rig.shortcuts is some(shortcuts) and problem.outcome(:matrix) is :solved(voltages) {
       quick.calls_are_right(
-        recipe, mix, keys, corner_index, index, corner.circuit.test_points, voltages,
+        shortcuts.recipe, mix, keys, corner_index, index, corner.circuit.test_points, voltages,
       )
     }
   }
