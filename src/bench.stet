@@ -67,37 +67,12 @@ pub fn Bench.new(take circuit: Design, solver: Solver = :vector) -> Bench {
   })
 
   shortcuts = if solver is :vector {
-    useful_shortcuts(circuit, wiring, steps, corners)
+    Shortcuts.if_useful(circuit, wiring, steps, corners)
   } else {
     none
   }
 
   Bench { circuit, corners, wiring, steps, solver, shortcuts }
-}
-
-// The shortcuts that it would have with the vector solver.
-pub fn Bench.shortcuts_for_lanes(self) -> Shortcuts? {
-  if @solver is :vector {
-    @shortcuts
-  } else {
-    useful_shortcuts(@circuit, @wiring, @steps, @corners)
-  }
-}
-
-// The quick solver is no help if it can't call any copy, as when a pull-up sits at its limit.
-fn useful_shortcuts(
-  circuit: Design,
-  wiring: Network,
-  steps: Plan,
-  corners: [Corner],
-) -> Shortcuts? {
-  shortcuts = try Shortcuts.of(circuit, wiring, steps, corners)
-  sample = quick.verdicts(
-    shortcuts.recipe,
-    circuit.listed_mix(),
-    Lot { seed: 0, first: 0, size: 32 }.keys(),
-  )
-  if sample.flatten().all(verdict => verdict is :unsolved) { none } else { shortcuts }
 }
 
 // A tally for each of `scope.rows`, and one for everywhere. In each, a copy has passed only if it

@@ -215,8 +215,30 @@ pub fn Design.widest_stray(self, part: Part, celsius: F64) -> F64 {
   strays.max() else panic("a grade is in its own family")
 }
 
+// Gives each part the grade of its family that strays least at the harshest temperature.
+pub fn Design.tightest_mix(self) -> Mix {
+  swing = @widest_swing()
+  @parts.map(part => {
+    @alternatives(part.grade).min_by(id => { @grades[id].tolerance + @grades[id].drift * swing })
+      else panic("a grade is in its own family")
+  })
+}
+
 // Buying one part in another grade.
 pub data Move { part: Size, grade: GradeId }
+
+// Every move that changes the mix.
+pub fn Design.moves_from(self, mix: [GradeId]) -> List<Move> {
+  families = List.filled_by(@grades.size, grade => @alternatives(grade))
+  var moves = List<Move>()
+  for part, current in mix {
+    for grade in families[current] {
+      if grade != current { moves.push(Move { part, grade }) }
+    }
+  }
+
+  moves
+}
 
 // The same mix, but with one part in another grade.
 pub fn regraded(mix: [GradeId], part: Size, grade: GradeId) -> Mix {

@@ -9,7 +9,7 @@
 import parallel
 import ./allowance { Allowance }
 import ./bench { Bench }
-import ./design { Design, GradeId, Move }
+import ./design { GradeId, Move }
 import ./archive { Archive, Witnesses }
 import ./inquest { Inquest }
 import ./post { Post }
@@ -17,6 +17,7 @@ import ./recipe { Recipe }
 import ./variation { Lot }
 import ./influence { Influence, Regrade }
 import ./shift { Failure, Shift }
+import ./sieve { Sieve }
 import ./watch { Watch }
 
 // A scout's memory grows with the lot, and a full trial's doesn't. So a scout gives up before its
@@ -46,38 +47,24 @@ pub type Scout {
   inquest: Inquest,
 }
 
-// Returns none if the design has no bounds, or if the lot is huge. It's also none if few copies
-// could be cleared, because most may be lost or a nominal voltage isn't inside its limits.
-pub fn Scout.of(
+// It starts from the mix of exact parts, so `can_set_out` has to hold. With no recipe, it solves
+// each doubt in full.
+pub fn Scout.new(
   rig: Bench,
-  lot: Lot,
-  allowed: Allowance,
-  max_bytes: Size = usual_budget,
-) -> Scout? {
-  shortcuts = rig.shortcuts else return none
-
-  if 2 * allowed.losses > lot.size { return none }
-  Scout.guided_by(shortcuts.influence, shortcuts.recipe, rig, lot, allowed, max_bytes)
-}
-
-// Its counts are exact if the influence's trends hold. With no recipe, it solves doubts in full.
-pub fn Scout.guided_by(
   influence: Influence,
   recipe: read Recipe?,
-  rig: Bench,
   lot: Lot,
   allowed: Allowance,
   max_bytes: Size = usual_budget,
-) -> Scout? {
-  if archive.likely_bytes(influence, lot.size, allowed.losses) > max_bytes { return none }
-
+) -> Scout {
   home = Witnesses { mix: List.filled(rig.circuit.parts.size, design.exact), failures: [] }
-  firsts = try first_posts(influence, lot, home.mix)
   Scout {
     influence,
     lot,
     max_bytes,
-    watches: firsts.map(first => Frozen.of(Watch(influence, Frozen.of(first), home.mix))),
+    watches: List.filled_by(influence.sites.count, site => {
+      Frozen.of(Watch(influence, Frozen.of(Post(influence, lot, site, home.mix)), home.mix))
+    }),
     home: Frozen.of(home),
     common: Frozen.of(Archive()),
     own: Archive(),
@@ -87,14 +74,13 @@ pub fn Scout.guided_by(
 }
 
 // Says that the influence shows a copy with exact parts to be clear of every limit.
-pub fn can_set_out(influence: Influence, circuit: Design, lot: Lot) -> Bool {
-  first_posts(influence, lot, List.filled(circuit.parts.size, design.exact)) is not none
-}
+pub fn can_set_out(influence: Influence) -> Bool {
+  exact_mix = List.filled(influence.steepest.size, design.exact)
+  for site in 0..influence.sites.count {
+    if not Sieve(influence, site, exact_mix).corners.is_empty() { return false }
+  }
 
-// A post for each site, or none if any has suspects even in the mix of exact parts.
-fn first_posts(influence: Influence, lot: Lot, exact_mix: [GradeId]) -> List<Post>? {
-  firsts = List.filled_by(influence.sites.count, site => Post(influence, lot, site, exact_mix))
-  if firsts.all(first => first.corners.is_empty()) { firsts } else { none }
+  true
 }
 
 // Lets later forks use what this scout has learned.

@@ -3,6 +3,7 @@ import ./design { Design }
 import ./influence { Slope, Trend }
 import ./parser
 import ./samples
+import ./strategy
 import ./single { Window }
 
 fn losses_in_full(rig: Bench, lot: Lot, allowed: Allowance, mix: [GradeId]) -> Size? {
@@ -16,7 +17,8 @@ fn losses_in_full(rig: Bench, lot: Lot, allowed: Allowance, mix: [GradeId]) -> S
 fn wander(circuit: Design, seed: u64, steps: Size) -> List<Size?> {
   (rig, lot) = (Bench(circuit), Lot { seed, first: 9, size: 300 })
   allowed = Allowance { losses: 40, pilot_size: 100, pilot_losses: 12 }
-  var scout = Scout.of(rig, lot, allowed) else return []
+  chosen = strategy.exact(rig, lot, allowed)
+  var scout = chosen.scout(rig, lot, allowed) else return []
   var rng = random.new(seed), home = circuit.listed_mix(), counts = List<Size?>()
   for _ in 0..steps {
     var mix = copy home, part = 0
@@ -82,8 +84,8 @@ test "a scout whose trends leave every copy in doubt counts the unsolved ones as
   }
 
   influence = Influence(rig.circuit, rig.corners, [[vague], [vague]])
-  var scout =
-    Scout.guided_by(influence, none, rig, lot, Allowance { losses: 100 }) else panic("it's small")
+  expect can_set_out(influence)
+  var scout = Scout(rig, influence, none, lot, Allowance { losses: 100 })
   mix = rig.circuit.listed_mix()
   counted = rig.run(mix, lot).overall
   expect counted.unsolved > 0 and scout.losses(mix, none) == counted.failed + counted.unsolved
@@ -93,49 +95,8 @@ test "a scout whose trends leave every copy in doubt counts the unsolved ones as
 
 test "a scout gives up rather than hold too many voltages" {
   rig = Bench(parser.parse(samples.sensor_bias))
-  var scout = Scout.of(rig, Lot { seed: 1, first: 0, size: 300 }, Allowance { losses: 40 })
-    else panic("it has bounds")
-  scout.max_bytes = 10
+  shortcuts = rig.shortcuts else panic("it has bounds")
+  (lot, allowed) = (Lot { seed: 1, first: 0, size: 300 }, Allowance { losses: 40 })
+  var scout = Scout(rig, shortcuts.influence, shortcuts.recipe, lot, allowed, max_bytes: 10)
   expect scout.settle(rig.circuit.listed_mix()) fails Overloaded {}
-}
-
-// Without a scout, a report takes hundreds of times as long.
-fn keeps_scout(lines: [Str]) -> Bool {
-  rig = Bench(parser.parse("{samples.sensor_bias}\nvoltage VX io gnd 3.3\n" + lines.join("\n")))
-  Scout.of(rig, Lot { seed: 1, first: 0, size: 100 }, Allowance { losses: 1 }) is not none
-}
-
-test "an open switch that leaves a test point right at its limit doesn't cost the scout" {
-  clamp = each("", "diode DX io pin 2.5n emission=1.75 grade=generic")
-  expect keeps_scout([
-    "resistor S pin gnd open",
-    "resistor RX io pin 10k grade=1%",
-    clamp,
-    "point pin 3 3.3",
-  ])
-  expect keeps_scout([
-    "resistor S pin io open",
-    "resistor RX gnd pin 10k grade=1%",
-    "point pin 0 0.8",
-  ])
-}
-
-test "nor does one that leaves a resistor hanging by a diode's leakage" {
-  (switch, led) = each(("io a", "b gnd"), ("a gnd", "io b"))
-  expect keeps_scout([
-    "resistor S {switch} open",
-    "resistor RX a b {each("0.1", "330")} grade=1%",
-    "diode DX {led} 1e-20 emission=2 gap=1.9 grade=generic",
-    each("", "point a 0 3.3"),
-  ])
-}
-
-test "nor does a pull-up to a high voltage, with a closed switch in series with the open one" {
-  expect keeps_scout([
-    "voltage VH high gnd 400",
-    "resistor RX high a 100k grade=1%",
-    "resistor S1 a pin 0.1",
-    "resistor S2 pin gnd open",
-    "point pin 300 400",
-  ])
 }

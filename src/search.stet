@@ -7,18 +7,13 @@
 import ./allowance { Allowance }
 import ./bench { Bench }
 import ./design { Design, GradeId, Mix, Money, Move }
-import ./scout
-import ./survey
+import ./strategy { usual_patience }
 import ./tester { Tester }
 import ./tally { Tally }
 import ./variation { Lot }
 
 // How many of the savings that the first descent missed get a descent of their own.
 const restarts = 3
-
-// A search that builds every copy takes about as long as its moves, parts, copies and corners
-// multiplied together. This many take from half a second to five, on four cores.
-const usual_patience = 5e7
 
 fn saving_of(move: Move, circuit: Design, mix: [GradeId]) -> Money {
   circuit.grades[mix[move.part]].price - circuit.grades[move.grade].price
@@ -28,68 +23,23 @@ fn saving_of(move: Move, circuit: Design, mix: [GradeId]) -> Money {
 // grades did on this lot.
 pub fn propose(rig: Bench, lot: Lot, listed: Tally, patience: F64 = usual_patience) -> List<Mix> {
   allowed = Allowance(rig.circuit.target, listed)
-  is_surveyed = needs_survey(rig, lot, patience)
-  if is_surveyed and not has_good_start(rig, lot, allowed, listed) { return [] }
-
-  surveyed = if is_surveyed { survey.measure(rig, lot) } else { none }
-  var search = Tester(rig, lot, allowed, surveyed: surveyed)
+  chosen = strategy.choose(rig, lot, allowed, listed, patience) else return []
+  var search = Tester(rig, lot, allowed, chosen.scout(rig, lot, allowed))
   explore(edit search)
   shortlist(search)
 }
 
-// A survey may miscount, so it's only for a long search that bounds can't shorten. The answer
-// mustn't depend on the solver or the clock, or the report would.
-fn needs_survey(rig: Bench, lot: Lot, patience: F64) -> Bool {
-  circuit = rig.circuit
-  moves = moves_from(circuit, circuit.listed_mix())
-  work = F64(moves.size) * F64(circuit.parts.size) * F64(lot.size) * F64(rig.corners.size)
-  if work <= patience { return false }
-
-  shortcuts = rig.shortcuts_for_lanes() else return true
-  not scout.can_set_out(shortcuts.influence, circuit, lot)
-}
-
-// With no good mix to start from, a search ends at once, and a survey would take far longer.
-fn has_good_start(rig: Bench, lot: Lot, allowed: Allowance, listed: Tally) -> Bool {
-  if listed.built - listed.passed <= allowed.losses { return true }
-  var exact = Tester(rig, lot, allowed)
-  exact.losses(tightest_mix(rig.circuit)) is not none
-}
-
 fn explore(edit search: Tester) {
   circuit = search.rig.circuit
-  ends = descend(edit search, [circuit.listed_mix(), tightest_mix(circuit)])
+  ends = descend(edit search, [circuit.listed_mix(), circuit.tightest_mix()])
   if ends.min_by(mix => circuit.cost(mix)) is some(best) {
     restarted = restart(edit search, best)
     trade(edit search, restarted)
   }
 }
 
-// Gives each part the grade of its family that strays least at the harshest temperature.
-fn tightest_mix(circuit: Design) -> Mix {
-  swing = circuit.widest_swing()
-  circuit.parts.map(part => {
-    circuit.alternatives(part.grade).min_by(id => {
-      circuit.grades[id].tolerance + circuit.grades[id].drift * swing
-    }) else panic("a grade is in its own family")
-  })
-}
-
-// Every move that changes the mix.
-fn moves_from(circuit: Design, mix: [GradeId]) -> List<Move> {
-  families = List.filled_by(circuit.grades.size, grade => circuit.alternatives(grade))
-  var moves = List<Move>()
-  for part, current in mix {
-    for grade in families[current] {
-      if grade != current { moves.push(Move { part, grade }) }
-    }
-  }
-
-  moves
-}
-
 fn savings_from(circuit: Design, mix: [GradeId]) -> List<Move> {
-  moves_from(circuit, mix).filter(move => saving_of(move, circuit, mix) > 0)
+  circuit.moves_from(mix).filter(move => saving_of(move, circuit, mix) > 0)
 }
 
 // Loosens each start that doesn't lose too many copies, and returns the results in order.
@@ -121,7 +71,7 @@ fn loosen(edit search: Tester, start: [GradeId], held: Size?) -> Mix? {
 
   // Every move is measured once. It seldom gets better as others are taken, so after that only the
   // leader's merit is measured again.
-  moves = moves_from(circuit, mix)
+  moves = circuit.moves_from(mix)
   var offers = Heap<Offer>(), turn: Size = 0
   while (moves.get(turn) else offers.pop(Offer.is_before)?.move) is some(move) {
     turn += 1
@@ -152,7 +102,7 @@ fn restart(edit search: Tester, best: Mix) -> Mix {
   circuit = search.rig.circuit
   missed = savings_from(circuit, best).sorted_by(move => -saving_of(move, circuit, best))
   starts = missed.first_items(restarts)
-    .map(move => design.regraded(tightest_mix(circuit), move.part, move.grade))
+    .map(move => design.regraded(circuit.tightest_mix(), move.part, move.grade))
 
   var cheapest = copy best
   for found in descend(edit search, starts) {
@@ -171,7 +121,7 @@ fn trade(edit search: Tester, start: [GradeId]) {
   var best = copy start, has_improved = true, fruitless = Set<Move>()
   while has_improved {
     has_improved = false
-    moves = moves_from(circuit, best)
+    moves = circuit.moves_from(best)
     var done: Size = 0
     while done < moves.size {
       if fruitless.is_empty() { search.rehearse(best, savings_from(circuit, best)) }

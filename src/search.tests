@@ -2,7 +2,8 @@ import ./archive
 import ./parser
 import ./plain_search
 import ./samples { Pick }
-import ./scout
+import ./scout { Scout }
+import ./survey
 
 const lot = Lot { seed: 1, first: 0, size: 160 }
 
@@ -62,7 +63,9 @@ test "a trade finds two small savings that together beat one large one" {
   })
 
   listed = rig.circuit.listed_mix()
-  var search = Tester(rig, lot, Allowance(rig.circuit.target, listed_tally(rig)))
+  allowed = Allowance(rig.circuit.target, listed_tally(rig))
+  chosen = strategy.exact(rig, lot, allowed)
+  var search = Tester(rig, lot, allowed, chosen.scout(rig, lot, allowed))
   expect loosen(edit search, listed, held: none) == listed
   trade(edit search, listed)
   expect shortlist(search)[0] == [2, 3, 3]
@@ -80,7 +83,9 @@ test "a restart finds a saving that needs two other parts tightened" {
   ]))
 
   listed = rig.circuit.listed_mix()
-  var search = Tester(rig, lot, Allowance(rig.circuit.target, listed_tally(rig)))
+  allowed = Allowance(rig.circuit.target, listed_tally(rig))
+  chosen = strategy.exact(rig, lot, allowed)
+  var search = Tester(rig, lot, allowed, chosen.scout(rig, lot, allowed))
   trade(edit search, listed)
   expect shortlist(search).is_empty()
   expect rig.circuit.grades[restart(edit search, listed)[2]].name == "rough"
@@ -106,7 +111,7 @@ test "they are in several conditions too" (seed: u64) {
 test "they are also with a test point at its limit, or so far beyond that there's no scout" {
   (volts, has_scout) = each(("0", true), ("1n", false))
   rig = divider(["1%", "1%", "1%"], "4.84 5.16\nvoltage V2 edge 0 {volts}\npoint edge -1 0")
-  expect (scout.Scout.of(rig, lot, Allowance { losses: 0 }) is not none) == has_scout
+  expect (strategy.exact(rig, lot, Allowance { losses: 0 }) is :by_bounds(_)) == has_scout
   expect proposals(rig) == plain_search.propose(rig, lot, listed_tally(rig))
 }
 
@@ -121,7 +126,8 @@ fn search_on_budgets(circuit: Design, few: Lot) -> Size {
   influence = rig.shortcuts?.influence else return 0
   var budget = archive.likely_bytes(influence, few.size, allowed.losses), gave_up: Size = 0
   loop {
-    var search = Tester(rig, few, allowed, budget)
+    chosen = strategy.exact(rig, few, allowed, budget)
+    var search = Tester(rig, few, allowed, chosen.scout(rig, few, allowed, budget))
     if search.scout is none { return gave_up }
     explore(edit search)
     expect shortlist(search) == expected
@@ -168,17 +174,9 @@ test "both solvers get the same proposals, even from a survey" (seed: u64) {
   for circuit in [samples.awkward(seed), samples.switched(seed)] {
     (rig, slow_rig) = (Bench(circuit), Bench(circuit, :plain))
     listed = rig.run(circuit.listed_mix(), few).overall
-    expect needs_survey(rig, few, 0.0) == needs_survey(slow_rig, few, 0.0)
+    expect strategy.needs_survey(rig, few, 0.0) == strategy.needs_survey(slow_rig, few, 0.0)
     expect propose(rig, few, listed, patience: 0.0) == propose(slow_rig, few, listed, patience: 0.0)
   }
-}
-
-test "only a long search that has no use of bounds gets a survey" {
-  leds =
-    "resistor RX rail a 330\ndiode L1 a gnd 1e-18 grade=generic\ndiode L2 a gnd 1e-18 grade=generic"
-  (added, copies, expected) = each(("", 20_000, false), (leds, 20_000, true), (leds, 2000, false))
-  rig = Bench(parser.parse("{samples.board}\n{added}"), each(bench.Solver.all))
-  expect needs_survey(rig, Lot { ..lot, size: copies }, usual_patience) == expected
 }
 
 test "a survey is no trouble in harsh or wild circuits, and its mixes keep each part's family" (
@@ -190,7 +188,14 @@ test "a survey is no trouble in harsh or wild circuits, and its mixes keep each 
   for circuit in [samples.harsh(seed), samples.generated(picks.first_items(4))] {
     rig = Bench(circuit) catch _ { continue }
     surveyed = survey.measure(rig, few) else continue
-    var search = Tester(rig, few, Allowance { losses: 10 }, surveyed: surveyed)
+    allowed = Allowance { losses: 10 }
+    guided = if scout.can_set_out(surveyed) {
+      Scout(rig, surveyed, none, few, allowed)
+    } else {
+      none
+    }
+
+    var search = Tester(rig, few, allowed, guided)
     explore(edit search)
     expect shortlist(search).all(mix => circuit.allows(mix))
   }
@@ -199,7 +204,7 @@ test "a survey is no trouble in harsh or wild circuits, and its mixes keep each 
 test "with a survey too, nothing is proposed just if even the tightest grades lose too many" {
   (limits, has_any) = each(("4.84 5.16", true), ("4.999 5.001", false))
   rig = divider(["10%", "10%", "1%"], "{limits}\ngrade 90% family=chip tolerance=90% price=1")
-  expect needs_survey(rig, lot, 0.0)
+  expect strategy.needs_survey(rig, lot, 0.0)
   found = propose(rig, lot, listed_tally(rig), patience: 0.0)
   expect found == plain_search.propose(rig, lot, listed_tally(rig)) and found.is_empty() != has_any
 }

@@ -7,8 +7,10 @@ import ./design { Design, TestPoint }
 import ./influence { Influence, Trend }
 import ./network { Network }
 import ./plan { Plan }
+import ./quick
 import ./recipe { Gauge, QuickCorner, Recipe }
 import ./single
+import ./variation { Lot }
 
 pub data Shortcuts {
   recipe: Recipe,        // for the quick solver
@@ -36,6 +38,22 @@ pub fn Shortcuts.of(
     recipe: Recipe(circuit, wiring, steps, quick_corners),
     influence: Influence(circuit, corners, trends),
   }
+}
+
+// The same, but also none if the quick solver can't call any copy, as when a pull-up sits at its
+// limit.
+pub fn Shortcuts.if_useful(
+  circuit: Design,
+  wiring: Network,
+  steps: Plan,
+  corners: [Corner],
+) -> Shortcuts? {
+  claim if result is some(found) { found.recipe.is_for(corners) }
+
+  made = try Shortcuts.of(circuit, wiring, steps, corners)
+  keys = Lot { seed: 0, first: 0, size: 32 }.keys()
+  sample = quick.verdicts(made.recipe, circuit.listed_mix(), keys)
+  if sample.flatten().all(verdict => verdict is :unsolved) { none } else { made }
 }
 
 fn study(

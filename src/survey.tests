@@ -2,7 +2,7 @@ import random
 import ./allowance { Allowance }
 import ./parser
 import ./samples
-import ./scout { Scout }
+import ./scout { Scout, can_set_out }
 import ./single { Window }
 
 const lot = Lot { seed: 1, first: 0, size: 200 }
@@ -84,8 +84,8 @@ test "a scout that follows one has the counts of full trials, on awkward circuit
   for seed in samples.seeds_from(0, 60) {
     (rig, few) = (Bench(samples.awkward(seed)), Lot { ..lot, seed })
     surveyed = measure(rig, few) else panic("it has a survey")
-    var scout = Scout.guided_by(surveyed, none, rig, few, Allowance { losses: few.size })
-      else panic("it has a scout")
+    expect can_set_out(surveyed)
+    var scout = Scout(rig, surveyed, none, few, Allowance { losses: few.size })
     var rng = random.new(seed)
     for _ in 0..6 {
       mix = samples.any_mix(rig.circuit, u64(rng.below(1000)))

@@ -5,7 +5,6 @@ import ./archive { Archive }
 import ./bench { Bench }
 import ./design { GradeId, Move }
 import ./ledger { Ledger }
-import ./influence { Influence }
 import ./scout { Overloaded, Scout }
 import ./variation { Lot }
 
@@ -22,26 +21,8 @@ pub type Tester {
   pub readonly scout: Scout?,
 }
 
-// `budget` is the scout's, in bytes. If there's a survey, the scout follows that and not the
-// bounds.
-pub fn Tester.new(
-  rig: Bench,
-  lot: Lot,
-  allowed: Allowance,
-  budget: Size = scout.usual_budget,
-  surveyed: read Influence? = none,
-) -> Tester {
-  Tester {
-    rig,
-    lot,
-    allowed,
-    tried: Ledger(rig.circuit),
-    scout: if surveyed is some(influence) {
-      Scout.guided_by(influence, none, rig, lot, allowed, budget)
-    } else {
-      Scout.of(rig, lot, allowed, budget)
-    },
-  }
+pub fn Tester.new(rig: Bench, lot: Lot, allowed: Allowance, take scout: Scout?) -> Tester {
+  Tester { rig, lot, allowed, tried: Ledger(rig.circuit), scout }
 }
 
 // Returns none if the mix loses too many copies. `latest` is the move that made it.

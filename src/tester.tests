@@ -1,5 +1,6 @@
 import ./parser
 import ./samples
+import ./strategy
 
 test "a mix may lose just as many copies as it's allowed, with a scout or without" {
   rig = Bench(parser.parse(samples.sensor_bias))
@@ -14,7 +15,8 @@ test "a mix may lose just as many copies as it's allowed, with a scout or withou
   }
 
   budget = each(0, scout.usual_budget)
-  var search = Tester(rig, lot, allowed, budget)
+  chosen = strategy.exact(rig, lot, allowed, budget)
+  var search = Tester(rig, lot, allowed, chosen.scout(rig, lot, allowed, budget))
   expect (search.scout is none) == (budget == 0)
   expect search.losses(mix) == if fewer + fewer_in_pilot == 0 { some(losses) } else { none }
 }
