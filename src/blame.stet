@@ -2,6 +2,7 @@
 // part for an exact one, and see whether the copy now passes.
 import ./bench { Bench, Counts }
 import ./design { GradeId }
+import ./influence { Influence }
 import ./quick
 import ./shortcuts { Shortcuts }
 import ./tally
@@ -45,47 +46,58 @@ pub fn Blame.ranking(self) -> List<Int> {
     .sorted_by(part => -@cures[part])
 }
 
+// Tries each part as a cure for each failed copy.
 fn rework(rig: Bench, failed: [CopyKey]) -> Blame {
   listed = rig.circuit.listed_mix()
-  breaches = if rig.shortcuts is some(shortcuts) {
-    deepest_breaches(shortcuts, listed, failed)
-  } else {
-    []
-  }
-
-  groups = if rig.shortcuts is none and rig.corners.size > 1 {
-    by_first_failure(rig, listed, failed)
-  } else {
-    []
-  }
-
+  screen = Screen(rig, listed, failed)
   var cures = List.filled(listed.size, Size(0)), is_cured = List.filled(failed.size, false)
   for part, grade in listed {
-    if grade == design.exact or failed.is_empty() { continue }
-    reworked = design.regraded(listed, part, design.exact)
-    var curable = List.filled_by(failed.size, index => index)
-    if rig.shortcuts is some(shortcuts) {
-      // A part can't cure a copy that's further out than the part can move it.
-      steepest = shortcuts.influence.steepest[part]
-      distance = shortcuts.influence.distance(grade, design.exact)
-      curable.retain(index => breaches[index].depth <= steepest[breaches[index].site] * distance)
-    } else if not groups.is_empty() {
-      // Nor can it cure one that still fails where it first did.
-      curable =
-        groups.flat_map(group => passes_in(rig, group.corner, reworked, failed, group.members))
-    }
-
+    if grade == design.exact { continue }
+    curable = screen.curable(rig, listed, failed, part)
     if curable.is_empty() { continue }
-    for at in tally.positions_of(
-      :passed,
-      rig.overall_verdicts(reworked, curable.map(index => failed[index])),
-    ) {
+
+    reworked = design.regraded(listed, part, design.exact)
+    verdicts = rig.overall_verdicts(reworked, curable.map(index => failed[index]))
+    for at in tally.positions_of(:passed, verdicts) {
       cures[part] += 1
       is_cured[curable[at]] = true
     }
   }
 
   Blame { failed: failed.size, cures, uncured: is_cured.count(cured => not cured) }
+}
+
+// A cheap way to rule out copies that a part can't cure. It only saves time.
+type Screen =
+  | by_depth(read Influence, List<Breach>)  // Some are further out than the part can move them.
+  | by_corner(List<Group>)                  // Some still fail where they first did.
+  | keep_all
+
+fn Screen.new(rig: Bench, listed: [GradeId], failed: [CopyKey]) -> Screen {
+  if failed.is_empty() { return :keep_all }
+  if rig.shortcuts is some(shortcuts) {
+    return :by_depth(shortcuts.influence, deepest_breaches(shortcuts, listed, failed))
+  }
+
+  if rig.corners.size > 1 { :by_corner(by_first_failure(rig, listed, failed)) } else { :keep_all }
+}
+
+// The positions of the failed copies that this part might cure.
+fn Screen.curable(self, rig: Bench, listed: [GradeId], failed: [CopyKey], part: Size) -> List<Int> {
+  match self {
+    :by_depth(influence, breaches) => {
+      steepest = influence.steepest[part]
+      distance = influence.distance(listed[part], design.exact)
+      var curable = List.filled_by(failed.size, index => index)
+      curable.retain(index => breaches[index].depth <= steepest[breaches[index].site] * distance)
+      curable
+    }
+    :by_corner(groups) => {
+      reworked = design.regraded(listed, part, design.exact)
+      groups.flat_map(group => passes_in(rig, group.corner, reworked, failed, group.members))
+    }
+    :keep_all => List.filled_by(failed.size, index => index)
+  }
 }
 
 // The positions of the failed copies for which this is the first corner that they don't pass.
@@ -121,7 +133,6 @@ data Breach { site: Size, depth: F32 }
 
 fn deepest_breaches(shortcuts: Shortcuts, mix: [GradeId], failed: [CopyKey]) -> List<Breach> {
   var deepest = List.filled(failed.size, Breach { site: 0, depth: 0.0 })
-  if failed.is_empty() { return deepest }
   for at, corner in shortcuts.recipe.corners {
     for point, voltages in quick.voltages(shortcuts.recipe, corner, mix, failed) {
       (gauge, site) = (corner.gauges[point], shortcuts.influence.sites.of_points[at][point])
