@@ -120,6 +120,19 @@ test "a wrong condition is refused, and so is a test point that names one that i
   expect parse("{sample}\ncondition low\n{line}") fails Mistake { line_number: 12, message }
 }
 
+test "the first line that can't be split is named before any other mistake, for its first flaw" {
+  (line, message) = each(
+    ("condition low V1=1 V1=", "'V1' is given a value twice"),
+    ("condition V1=1 V1=2 R1=", "'V1' is given a value twice"),
+    ("condition low R1= V1=1 V1=2", "expected {Keyword.condition.usage}"),
+    ("point out 1 2 when=a when=a", "expected {Keyword.point.usage}"),
+  )
+
+  earlier = sample.replace("-20", each("unit=", "unit=F unit=F", "-300"))
+  later = each("resistr R2 in out 1k", "grade b family=", "condition high R1=1 R1=2")
+  expect parse("{earlier}\n{line}\n{later}") fails Mistake { line_number: 11, message }
+}
+
 test "a test point can't name a condition in a design that has none" {
   expect parse("{sample}\npoint out 1 2 when=low") fails Mistake {
     line_number: 11,
