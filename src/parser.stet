@@ -67,6 +67,7 @@ pub fn parse(text: Str) -> Design {
   parsed
 }
 
+// Every line is split before any is read, so a mistake that's found here comes before all others.
 fn split_lines(text: Str) -> List<Line> {
   var lines = List<Line>()
   for index, whole in text.trim_prefix("\u{feff}").lines() {
@@ -79,30 +80,37 @@ fn split_lines(text: Str) -> List<Line> {
     }
 
     var line = Line { number, keyword, words: [], options: Map() }
-    for word in words[1..] {
-      // Every word on that line has to be a temperature, even one that looks like an option.
-      if keyword is :temperatures {
-        line.words.push(word)
-        continue
-      }
-
-      (key, some(value)) = word.cut('=') else {
-        line.words.push(word)
-        continue
-      }
-
-      if keyword is :condition and line.options.has(key) {
-        fail line.mistake("'{key}' is given a value twice")
-      }
-
-      if value.is_empty() or line.options.has(key) { fail line.misshapen() }
-      line.options[key] = value
-    }
-
+    line.add_words(words[1..])
     lines.push(line)
   }
 
   lines
+}
+
+// A kind of line that has its own rules for this keeps them beside the function that reads it.
+fn Line.add_words(edit self, words: [Str]) {
+  match @keyword {
+    :temperatures => @add_temperature_words(words)
+    :condition => @add_condition_words(words)
+    else => if @add_until_repeat(words) is not none { fail @misshapen() }
+  }
+}
+
+// Adds each word as an option if it's `key=value`, and otherwise as a plain word. It stops at the
+// first key that's given twice, and returns it.
+fn Line.add_until_repeat(edit self, words: [Str]) -> Text? {
+  for word in words {
+    (key, some(value)) = word.cut('=') else {
+      @words.push(word)
+      continue
+    }
+
+    if @options.has(key) { return key }
+    if value.is_empty() { fail @misshapen() }
+    @options[key] = value
+  }
+
+  none
 }
 
 // A comment starts with a word that starts with #. Names such as RESET# have one elsewhere.
@@ -116,6 +124,11 @@ fn only_line(lines: [Line], keyword: Keyword) -> Line {
   found = lines.filter(line => line.keyword == keyword)
   if found.get(1) is some(second) { fail second.mistake("there's already a {keyword.name} line") }
   found.first() else fail missing(keyword)
+}
+
+// Every word has to be a temperature, even one that looks like an option.
+fn Line.add_temperature_words(edit self, words: [Str]) {
+  for word in words { @words.push(word) }
 }
 
 fn read_temperatures(line: Line) -> List<F64> {
@@ -210,6 +223,11 @@ fn add_node(edit parsed: Design, line: Line, name: Str) -> Node {
   parsed.nodes.push(name)
   parsed.first_lines.push(line.number)
   parsed.nodes.size - 1
+}
+
+// A condition's keys are the names of parts, so one that's repeated is named.
+fn Line.add_condition_words(edit self, words: [Str]) {
+  if @add_until_repeat(words) is some(name) { fail @mistake("'{name}' is given a value twice") }
 }
 
 fn read_condition(line: Line, parsed: Design) -> Condition {
