@@ -4,7 +4,7 @@ import ./bench { Solver }
 import ./samples
 import ./sketch { Sketch }
 
-const divider = """
+const graded_divider = """
   temperatures 0 70
   target 95%
   grade 10% family=chip tolerance=10% price=0.002
@@ -16,8 +16,24 @@ const divider = """
   point out 4.9 5.1
   """
 
-fn with_tool(scene: fn()) {
-  scenarios.run(main, autostart: false, files: [("divider", divider)], scene)
+// Runs the command with this design on its standard input.
+pub fn run_design(design: Str, options: Str = "") -> CommandResult {
+  var ran = CommandResult {}
+  scenarios.run(main, autostart: false, () => { ran = run_command("- {options}", input: design) })
+  ran
+}
+
+// A 10k/10k divider of exact parts, and then these lines, of which the first is line 7.
+pub fn divider_with(lines: Str) -> Text {
+  """
+    temperatures 25
+    target 99%
+    voltage V1 in gnd 5
+    resistor R1 in out 10k
+    resistor R2 out gnd 10k
+    point out 2.3 2.7
+    {lines}
+    """
 }
 
 fn refusal(message: Str) -> CommandResult {
@@ -54,57 +70,49 @@ test "the whole report on a design that meets its target" with scenarios {
     This meets the target of 95%.
 
     """
-  with_tool(() => {
-    expect run_command("divider -n 50") == CommandResult { stdout: expected }
-  })
+  expect run_design(graded_divider, "-n 50") == CommandResult { stdout: expected }
 }
 
 test "a design that's wrong even with exact parts exits with 1" with scenarios {
-  with_tool(() => {
-    ran = run_command("- -n 5", input: divider.replace("4.9 5.1", "6 7"))
-    expect ran.exit_code == 1 and ran.stdout.contains("outside: 5.0000")
-    expect ran.stdout.contains("This misses the target of 95%.")
-    expect ran.stdout.contains("no single part             5  100.000%")
-    expect ran.stdout.ends_with("Cheaper mix\n  None was found that meets the target.\n")
-  })
+  ran = run_design(graded_divider.replace("4.9 5.1", "6 7"), "-n 5")
+  expect ran.exit_code == 1 and ran.stdout.contains("outside: 5.0000")
+  expect ran.stdout.contains("This misses the target of 95%.")
+  expect ran.stdout.contains("no single part             5  100.000%")
+  expect ran.stdout.ends_with("Cheaper mix\n  None was found that meets the target.\n")
 }
 
 test "a design that can't be solved has no passes" with scenarios {
-  with_tool(() => {
-    ran = run_command("- -n 2", input: samples.overdriven.replace("1.15", "1.6"))
-    expect ran.exit_code == 1 and ran.stdout.contains("unsolved  unsolved")
-    expect ran.stdout.contains("all              2       0       0         2  0.000%")
-  })
+  ran = run_design(samples.overdriven.replace("1.15", "1.6"), "-n 2")
+  expect ran.exit_code == 1 and ran.stdout.contains("unsolved  unsolved")
+  expect ran.stdout.contains("all              2       0       0         2  0.000%")
 }
 
 test "bad input exits with 2" with scenarios {
-  with_tool(() => {
+  expect run_design("") == refusal("a line is missing: temperatures CELSIUS...")
+  expect run_design(graded_divider + "\npoint x 1 2")
+    == refusal("line 10: no part is connected to 'x'")
+  expect run_design(graded_divider + "\nvoltage V2 in gnd 9")
+    == refusal("V2 is in a loop of voltage sources")
+  expect run_design(graded_divider, "-n 0").exit_code == 2
+}
+
+test "a design may be in a file, which has to exist" with scenarios {
+  expected = run_design(graded_divider, "-n 50")
+  scenarios.run(main, autostart: false, files: [("divider", graded_divider)], () => {
+    expect run_command("divider -n 50") == expected
     expect run_command("x") == refusal("\"x\": no such file or folder")
-    expect run_command("-", input: "") == refusal("a line is missing: temperatures CELSIUS...")
-    expect run_command("-", input: divider + "\npoint x 1 2")
-      == refusal("line 10: no part is connected to 'x'")
-    expect run_command("-", input: divider + "\nvoltage V2 in gnd 9")
-      == refusal("V2 is in a loop of voltage sources")
-    expect run_command("divider -n 0").exit_code == 2
   })
 }
 
 test "the plain solver gives the same report" with scenarios {
-  with_tool(() => {
-    design = divider.replace("4.9 5.1", "4.98 5.02")
-    expect run_command("- -n 40 --plain", input: design) == run_command("- -n 40", input: design)
-  })
+  design = graded_divider.replace("4.9 5.1", "4.98 5.02")
+  expect run_design(design, "-n 40 --plain") == run_design(design, "-n 40")
 }
 
 const chip_grades = """
   grade 1% family=chip tolerance=1% drift=100ppm price=0.006
   grade 5% family=chip tolerance=5% drift=200ppm price=0.002
   """
-
-// Runs the tool on a design with these lines, a target of 99% and two grades of chip resistor.
-fn run_design(options: Str, lines: [Str]) -> CommandResult {
-  run_command("- {options}", input: "target 99%\n{chip_grades}\n" + lines.join("\n"))
-}
 
 // The rest of a report in which every copy passes at three temperatures, even with 5% resistors.
 fn all_pass_with_saving(copies: Int, changes: Str) -> Text {
@@ -148,14 +156,16 @@ test "a pull-up that sits at its high limit passes, and can be cheaper" with sce
       reset       2.3   3.3  3.3000  3.3000  3.3000
 
     """
-  with_tool(() => {
-    expect run_design("", [
-      "temperatures -40 25 85",
-      "voltage V1 rail gnd 3.3",
-      "resistor R1 rail reset 10k grade=1%",
-      "point reset 2.3 3.3",
-    ]) == CommandResult { stdout: volts + all_pass_with_saving(20_000, one_resistor_saved) }
-  })
+  design = """
+    target 99%
+    {chip_grades}
+    temperatures -40 25 85
+    voltage V1 rail gnd 3.3
+    resistor R1 rail reset 10k grade=1%
+    point reset 2.3 3.3
+    """
+  expect run_design(design)
+    == CommandResult { stdout: volts + all_pass_with_saving(20_000, one_resistor_saved) }
 }
 
 test "a gate at its negative low limit passes with the plain solver" with scenarios {
@@ -171,15 +181,17 @@ test "a gate at its negative low limit passes with the plain solver" with scenar
       all parts          0.012             0.004
     This saves 0.008 on each copy.
     """
-  with_tool(() => {
-    expect run_design("--plain --copies 1001", [
-      "temperatures -40 25 85",
-      "voltage V1 gnd neg 12",
-      "resistor R1 neg a 4.7k grade=1%",
-      "resistor R2 a gate 47k grade=1%",
-      "point gate -12 -10",
-    ]) == CommandResult { stdout: volts + all_pass_with_saving(1001, changes) }
-  })
+  design = """
+    target 99%
+    {chip_grades}
+    temperatures -40 25 85
+    voltage V1 gnd neg 12
+    resistor R1 neg a 4.7k grade=1%
+    resistor R2 a gate 47k grade=1%
+    point gate -12 -10
+    """
+  expect run_design(design, "--plain --copies 1001")
+    == CommandResult { stdout: volts + all_pass_with_saving(1001, changes) }
 }
 
 test "a clamped input passes between equal limits" with scenarios {
@@ -189,15 +201,17 @@ test "a clamped input passes between equal limits" with scenarios {
       in            5     5  5.0000  5.0000  5.0000
 
     """
-  with_tool(() => {
-    expect run_design("--copies 5000", [
-      "temperatures -40 25 85",
-      "voltage V1 rail gnd 5",
-      "resistor R1 rail in 10k grade=1%",
-      "diode D1 in rail 2.5n emission=1.75",
-      "point in 5 5",
-    ]) == CommandResult { stdout: volts + all_pass_with_saving(5000, one_resistor_saved) }
-  })
+  design = """
+    target 99%
+    {chip_grades}
+    temperatures -40 25 85
+    voltage V1 rail gnd 5
+    resistor R1 rail in 10k grade=1%
+    diode D1 in rail 2.5n emission=1.75
+    point in 5 5
+    """
+  expect run_design(design, "--copies 5000")
+    == CommandResult { stdout: volts + all_pass_with_saving(5000, one_resistor_saved) }
 }
 
 const hundred_pass = """
@@ -223,14 +237,15 @@ test "two sources that add up to a limit pass" with scenarios {
       top           3   3.3  3.3000
 
     """
-  with_tool(() => {
-    expect run_design("--copies 100", [
-      "temperatures 25",
-      "voltage V1 a gnd 1.1",
-      "voltage V2 top a 2.2",
-      "point top 3 3.3",
-    ]) == CommandResult { stdout: volts + hundred_pass }
-  })
+  design = """
+    target 99%
+    {chip_grades}
+    temperatures 25
+    voltage V1 a gnd 1.1
+    voltage V2 top a 2.2
+    point top 3 3.3
+    """
+  expect run_design(design, "--copies 100") == CommandResult { stdout: volts + hundred_pass }
 }
 
 test "0.8 nV beyond a high, a low or a zero limit passes" with scenarios {
@@ -242,17 +257,18 @@ test "0.8 nV beyond a high, a low or a zero limit passes" with scenarios {
       c            -1     0  0.0000
 
     """
-  with_tool(() => {
-    expect run_design("--copies 100", [
-      "temperatures 25",
-      "voltage V1 a gnd 3.3000000008",
-      "voltage V2 b gnd 1.7999999992",
-      "voltage V3 c gnd 0.8n",
-      "point a 3 3.3",
-      "point b 1.8 2",
-      "point c -1 0",
-    ]) == CommandResult { stdout: volts + hundred_pass }
-  })
+  design = """
+    target 99%
+    {chip_grades}
+    temperatures 25
+    voltage V1 a gnd 3.3000000008
+    voltage V2 b gnd 1.7999999992
+    voltage V3 c gnd 0.8n
+    point a 3 3.3
+    point b 1.8 2
+    point c -1 0
+    """
+  expect run_design(design, "--copies 100") == CommandResult { stdout: volts + hundred_pass }
 }
 
 const hundred_fail = """
@@ -280,14 +296,16 @@ test "1.2 nV above a high limit fails" with scenarios {
       out          20    24  outside: 24.0000
 
     """
-  with_tool(() => {
-    expect run_design("--copies 100", [
-      "temperatures 25",
-      "voltage V1 rail gnd 24.0000000012",
-      "resistor R1 rail out 10k grade=1%",
-      "point out 20 24",
-    ]) == CommandResult { exit_code: 1, stdout: volts + hundred_fail }
-  })
+  design = """
+    target 99%
+    {chip_grades}
+    temperatures 25
+    voltage V1 rail gnd 24.0000000012
+    resistor R1 rail out 10k grade=1%
+    point out 20 24
+    """
+  expect run_design(design, "--copies 100")
+    == CommandResult { exit_code: 1, stdout: volts + hundred_fail }
 }
 
 test "1.2 nV below a negative low limit fails" with scenarios {
@@ -297,13 +315,15 @@ test "1.2 nV below a negative low limit fails" with scenarios {
       a            -5    -4  outside: -5.0000
 
     """
-  with_tool(() => {
-    expect run_design("--copies 100", [
-      "temperatures 25",
-      "voltage V1 a gnd -5.0000000012",
-      "point a -5 -4",
-    ]) == CommandResult { exit_code: 1, stdout: volts + hundred_fail }
-  })
+  design = """
+    target 99%
+    {chip_grades}
+    temperatures 25
+    voltage V1 a gnd -5.0000000012
+    point a -5 -4
+    """
+  expect run_design(design, "--copies 100")
+    == CommandResult { exit_code: 1, stdout: volts + hundred_fail }
 }
 
 test "an unsolved copy doesn't pass, though its test point is right at its limits" with scenarios {
@@ -325,14 +345,15 @@ test "an unsolved copy doesn't pass, though its test point is right at its limit
       None was found that meets the target.
 
     """
-  with_tool(() => {
-    expect run_design("--copies 100", [
-      "temperatures 25",
-      "voltage V1 rail gnd 5",
-      "diode D1 rail gnd 10f",
-      "point rail 5 5",
-    ]) == CommandResult { exit_code: 1, stdout: expected }
-  })
+  design = """
+    target 99%
+    {chip_grades}
+    temperatures 25
+    voltage V1 rail gnd 5
+    diode D1 rail gnd 10f
+    point rail 5 5
+    """
+  expect run_design(design, "--copies 100") == CommandResult { exit_code: 1, stdout: expected }
 }
 
 type Millivolts = Int where -1_000_000 <= it <= 1_000_000
@@ -435,30 +456,14 @@ test "an ideal diode doesn't hold up a supply that's too low" with scenarios {
   circuit = parser.parse(design)
   supply = variation.spreads(circuit, circuit.listed_mix(), 25.0)[0]
   low = Lot { seed: 1, first: 0, size: 100 }.keys().count(key => supply.value(key) < 4.75)
-  with_tool(() => {
-    ran = run_command("- -n 100{options}", input: design)
-    expect printed_row(ran.stdout, "all") == "all 100 {100 - low} {low} 0 {100 - low}.000%"
-    expect ran.exit_code == 1
-  })
+  ran = run_design(design, "-n 100{options}")
+  expect printed_row(ran.stdout, "all") == "all 100 {100 - low} {low} 0 {100 - low}.000%"
+  expect ran.exit_code == 1
 }
 
 test "a diode that's too steep or too flat for the arithmetic is unsolved" with scenarios {
-  with_tool(() => {
-    ran = run_command("- -n 2", input: samples.clamp(each("1e-30", "1e20")))
-    expect printed_row(ran.stdout, "all") == "all 2 0 0 2 0.000%"
-  })
-}
-
-// Runs the tool on a 10k/10k divider with these lines added, of which the first is line 8.
-fn run_divider_with(options: Str, lines: Str) -> CommandResult {
-  run_design(options, [
-    "temperatures 25",
-    "voltage V1 rail gnd 5",
-    "resistor R1 rail out 10k grade=1%",
-    "resistor R2 out gnd 10k grade=1%",
-    lines,
-    "point out 2.4 2.6",
-  ])
+  ran = run_design(samples.clamp(each("1e-30", "1e20")), "-n 2")
+  expect printed_row(ran.stdout, "all") == "all 2 0 0 2 0.000%"
 }
 
 test "a loose end is refused, and the first one is named" with scenarios {
@@ -468,10 +473,8 @@ test "a loose end is refused, and the first one is named" with scenarios {
   )
 
   options = each("-n 1", "-n 1 --plain")
-  with_tool(() => {
-    expect run_divider_with(options, lines)
-      == refusal("line 8: only {name} is connected to '{node}', and it isn't a test point")
-  })
+  expect run_design(divider_with(lines), options)
+    == refusal("line 7: only {name} is connected to '{node}', and it isn't a test point")
 }
 
 test "an unloaded test point, GND beside gnd, and R1 beside r1 are all accepted" with scenarios {
@@ -481,35 +484,32 @@ test "an unloaded test point, GND beside gnd, and R1 beside r1 are all accepted"
       tap         2.4   2.6  2.5000
 
     """
-  with_tool(() => {
-    expect run_design("--copies 100", [
-      "point tap 2.4 2.6",
-      "temperatures 25",
-      "voltage V1 rail GND 5",
-      "resistor R1 rail out 10k",
-      "resistor r1 out 0 20k",
-      "resistor R2 out Gnd 20k",
-      "resistor R3 out tap 1k",
-    ]) == CommandResult { stdout: volts + hundred_pass }
-  })
+  design = """
+    target 99%
+    {chip_grades}
+    point tap 2.4 2.6
+    temperatures 25
+    voltage V1 rail GND 5
+    resistor R1 rail out 10k
+    resistor r1 out 0 20k
+    resistor R2 out Gnd 20k
+    resistor R3 out tap 1k
+    """
+  expect run_design(design, "--copies 100") == CommandResult { stdout: volts + hundred_pass }
 }
 
 test "nodes that differ only in case are refused, even if neither is a loose end" with scenarios {
   options = each("-n 1", "-n 1 --plain")
-  with_tool(() => {
-    expect run_divider_with(options, "resistor RL OUT gnd 47k\ndiode D1 gnd OUT 2.5n")
-      == refusal("line 8: the nodes 'OUT' and 'out' differ only in case")
-  })
+  expect run_design(divider_with("resistor RL OUT gnd 47k\ndiode D1 gnd OUT 2.5n"), options)
+    == refusal("line 7: the nodes 'OUT' and 'out' differ only in case")
 }
 
 test "a clash of case comes before a loose end, and after any other mistake" with scenarios {
-  both = "point Out 0 5\npoint out 2.4 2.6\nresistor R3 rail spare 1k\nresistor RL gnd Out 47k"
-  with_tool(() => {
-    expect run_divider_with("-n 1", both)
-      == refusal("line 11: the nodes 'Out' and 'out' differ only in case")
-    expect run_divider_with("-n 1", "resistor RL Out gnd 47k\nresistor R3 a b 1k")
-      == refusal("'a' has no path to gnd through resistors, diodes or voltage sources")
-  })
+  both = "point Out 0 5\npoint out 2.4 2.6\nresistor R3 in spare 1k\nresistor RL gnd Out 47k"
+  expect run_design(divider_with(both), "-n 1")
+    == refusal("line 10: the nodes 'Out' and 'out' differ only in case")
+  expect run_design(divider_with("resistor RL Out gnd 47k\nresistor R3 a b 1k"), "-n 1")
+    == refusal("'a' has no path to gnd through resistors, diodes or voltage sources")
 }
 
 // What the tool should make of one copy of a sketch.
@@ -522,12 +522,10 @@ fn expected_run(drawn: Sketch) -> CommandResult {
 
 test "a design is refused for its first typo, and gets its report if it has none" (first: u64)
     with scenarios {
-  with_tool(() => {
-    for seed in samples.seeds_from(first, 10) {
-      drawn = Sketch(seed)
-      expect run_command("- -n 1", input: drawn.design()) == expected_run(drawn)
-    }
-  })
+  for seed in samples.seeds_from(first, 10) {
+    drawn = Sketch(seed)
+    expect run_design(drawn.design(), "-n 1") == expected_run(drawn)
+  }
 }
 
 test "sketches have every kind of outcome" {
@@ -539,10 +537,8 @@ test "sketches have every kind of outcome" {
 }
 
 test "a value that's too small for the arithmetic is refused, and not read as 0" with scenarios {
-  with_tool(() => {
-    expect run_divider_with("-n 1", "current I1 rail out -1e-400")
-      == refusal("line 8: '-1e-400' isn't a usable number, such as 3.3 or 4.7k")
-  })
+  expect run_design(divider_with("current I1 in out -1e-400"), "-n 1")
+    == refusal("line 7: '-1e-400' isn't a usable number, such as 3.3 or 4.7k")
 }
 
 test "a value that's written as zero is accepted, and so is 1e-100" with scenarios {
@@ -552,17 +548,18 @@ test "a value that's written as zero is accepted, and so is 1e-100" with scenari
       out           4     6  5.0000
 
     """
-  with_tool(() => {
-    expect run_design("--copies 100", [
-      "temperatures 25",
-      "voltage V1 rail gnd 5",
-      "voltage V2 rail a 0e-400",
-      "resistor R1 a out 1k",
-      "current I1 a out -0.0",
-      "current I2 a out 1e-100",
-      "point out 4 6",
-    ]) == CommandResult { stdout: volts + hundred_pass }
-  })
+  design = """
+    target 99%
+    {chip_grades}
+    temperatures 25
+    voltage V1 rail gnd 5
+    voltage V2 rail a 0e-400
+    resistor R1 a out 1k
+    current I1 a out -0.0
+    current I2 a out 1e-100
+    point out 4 6
+    """
+  expect run_design(design, "--copies 100") == CommandResult { stdout: volts + hundred_pass }
 }
 
 test "an input stage is judged at three inputs together" with scenarios {
@@ -628,10 +625,7 @@ test "an input stage is judged at three inputs together" with scenarios {
       None was found that meets the target.
 
     """
-  with_tool(() => {
-    expect run_command("- -n 2000", input: design)
-      == CommandResult { exit_code: 1, stdout: expected }
-  })
+  expect run_design(design, "-n 2000") == CommandResult { exit_code: 1, stdout: expected }
 }
 
 test "a copy is one board, so a part that's high is high in every condition" with scenarios {
@@ -673,10 +667,7 @@ test "a copy is one board, so a part that's high is high in every condition" wit
       None was found that meets the target.
 
     """
-  with_tool(() => {
-    expect run_command("- -n 1001 --seed 7", input: design)
-      == CommandResult { exit_code: 1, stdout: expected }
-  })
+  expect run_design(design, "-n 1001 --seed 7") == CommandResult { exit_code: 1, stdout: expected }
 }
 
 test "one cheaper mix has to suit every condition" with scenarios {
@@ -736,9 +727,7 @@ test "one cheaper mix has to suit every condition" with scenarios {
     This meets the target of 99%.
 
     """
-  with_tool(() => {
-    expect run_command("- -n 2000", input: design) == CommandResult { stdout: expected }
-  })
+  expect run_design(design, "-n 2000") == CommandResult { stdout: expected }
 }
 
 test "a copy that fails in one condition and is unsolved in another has failed" with scenarios {
@@ -784,10 +773,7 @@ test "a copy that fails in one condition and is unsolved in another has failed" 
       None was found that meets the target.
 
     """
-  with_tool(() => {
-    expect run_command("- -n 300", input: design)
-      == CommandResult { exit_code: 1, stdout: expected }
-  })
+  expect run_design(design, "-n 300") == CommandResult { exit_code: 1, stdout: expected }
 }
 
 test "conditions keep the order of their lines, and case matters in their names" with scenarios {
@@ -835,10 +821,7 @@ test "conditions keep the order of their lines, and case matters in their names"
       None was found that meets the target.
 
     """
-  with_tool(() => {
-    expect run_command("- -n 200 --plain", input: design)
-      == CommandResult { exit_code: 1, stdout: expected }
-  })
+  expect run_design(design, "-n 200 --plain") == CommandResult { exit_code: 1, stdout: expected }
 }
 
 test "a mistake about a condition is refused, before a clash of case or a loose end"
@@ -858,16 +841,9 @@ test "a mistake about a condition is refused, before a clash of case or a loose 
     ),
   )
 
-  design = """
-    temperatures 25
-    target 99%
-    voltage V1 in gnd 5
-    resistor R1 in out 10k
-    resistor R2 out gnd 10k
-    {lines}
-    {each("", "resistor R3 OUT gnd 1k")}
-    """
-  with_tool(() => { expect run_command("-", input: design) == refusal(message) })
+  clash = each("", "resistor R3 OUT gnd 1k")
+  design = divider_with("{lines}\n{clash}").replace("point out 2.3 2.7\n", "")
+  expect run_design(design) == refusal(message)
 }
 
 const readme: Str = embed "../README.md"
@@ -923,9 +899,7 @@ test "an unplugged load takes nothing from a divider of ten megohms" with scenar
       None was found that meets the target.
 
     """
-  with_tool(() => {
-    expect run_command("- -n 500", input: design) == CommandResult { stdout: expected }
-  })
+  expect run_design(design, "-n 500") == CommandResult { stdout: expected }
 }
 
 test "an open resistor keeps its price and its place in the draws, and may be regraded"
@@ -974,9 +948,7 @@ test "an open resistor keeps its price and its place in the draws, and may be re
     This meets the target of 90%.
 
     """
-  with_tool(() => {
-    expect run_command("- -n 1000", input: design) == CommandResult { stdout: expected }
-  })
+  expect run_design(design, "-n 1000") == CommandResult { stdout: expected }
 }
 
 test "a condition may close a switch that's listed as open" with scenarios {
@@ -1021,9 +993,7 @@ test "a condition may close a switch that's listed as open" with scenarios {
       None was found that meets the target.
 
     """
-  with_tool(() => {
-    expect run_command("- -n 500 --seed 3", input: design) == CommandResult { stdout: expected }
-  })
+  expect run_design(design, "-n 500 --seed 3") == CommandResult { stdout: expected }
 }
 
 test "several loads may be open, and each is still blamed for where it's plugged in"
@@ -1080,10 +1050,7 @@ test "several loads may be open, and each is still blamed for where it's plugged
       None was found that meets the target.
 
     """
-  with_tool(() => {
-    expect run_command("- -n 333", input: design)
-      == CommandResult { exit_code: 1, stdout: expected }
-  })
+  expect run_design(design, "-n 333") == CommandResult { exit_code: 1, stdout: expected }
 }
 
 test "a source or a diode can't be open, and an open resistor hides no typo" with scenarios {
@@ -1096,41 +1063,36 @@ test "a source or a diode can't be open, and an open resistor hides no typo" wit
     resistor RL out gnd 10k
     point out 0.45 0.7
     """
-  with_tool(() => {
-    expect run_command("-", input: "{design}\ncondition off V1=open")
-      == refusal("line 8: only a resistor can be open")
-    expect run_command("-", input: design.replace("2.5n", "open"))
-      == refusal("line 5: only a resistor can be open")
-    expect run_command("-", input: "{design}\ncondition unloaded RL=OPEN")
-      == refusal("line 8: 'OPEN' isn't a usable number, such as 3.3 or 4.7k")
-    expect run_command("-", input: design.replace("10k", "open").replace("D1 out", "D1 uot"))
-      == refusal("line 5: only D1 is connected to 'uot', and it isn't a test point")
-  })
+  expect run_design("{design}\ncondition off V1=open")
+    == refusal("line 8: only a resistor can be open")
+  expect run_design(design.replace("2.5n", "open"))
+    == refusal("line 5: only a resistor can be open")
+  expect run_design("{design}\ncondition unloaded RL=OPEN")
+    == refusal("line 8: 'OPEN' isn't a usable number, such as 3.3 or 4.7k")
+  expect run_design(design.replace("10k", "open").replace("D1 out", "D1 uot"))
+    == refusal("line 5: only D1 is connected to 'uot', and it isn't a test point")
 }
 
 test "for loose ends, an open resistor is a part on both of its nodes" with scenarios {
   ends = each("out tap", "tap out")
-  with_tool(() => {
-    expect run_divider_with("-n 9", "resistor S1 {ends} open\nresistor R3 tap gnd 1k")
-      == run_divider_with("-n 9", "")
-  })
+  alone = divider_with(chip_grades).replace("10k", "10k grade=1%").replace("2.3 2.7", "2.4 2.6")
+  switched = "{alone}\nresistor S1 {ends} open\nresistor R3 tap gnd 1k"
+  expect run_design(switched, "-n 9") == run_design(alone, "-n 9")
 }
 
 test "a node that's cut off in one condition is refused, before a loose end" with scenarios {
   lines = """
-    resistor S1 rail tap 0.1
+    resistor S1 in tap 0.1
     resistor S2 tap out open
     resistor RL otu gnd 47k
     condition one
     condition neither S1=open
     """
   options = each("-n 1", "-n 1 --plain")
-  with_tool(() => {
-    expect run_divider_with(options, lines) == refusal(
-      "'tap' has no path to gnd through resistors, diodes or voltage sources"
-        + " while S1 is open in 'neither'"
-    )
-  })
+  expect run_design(divider_with(lines), options) == refusal(
+    "'tap' has no path to gnd through resistors, diodes or voltage sources"
+      + " while S1 is open in 'neither'"
+  )
 }
 
 test "every copy of an unplugged charger passes" with scenarios {
@@ -1163,16 +1125,14 @@ test "every copy of an unplugged charger passes" with scenarios {
       None was found that meets the target.
 
     """
-  with_tool(() => {
-    expect run_command("- --copies 2000", input: """
-      {samples.charger}
-      temperatures -20 25 70
-      condition plugged
-      condition unplugged PLUG=open
-      point out 11.5 15
-      """)
-      == CommandResult { stdout: expected }
-  })
+  design = """
+    {samples.charger}
+    temperatures -20 25 70
+    condition plugged
+    condition unplugged PLUG=open
+    point out 11.5 15
+    """
+  expect run_design(design, "--copies 2000") == CommandResult { stdout: expected }
 }
 
 test "a node of the charger that's held by leakage is judged by its true voltage" with scenarios {
@@ -1209,17 +1169,15 @@ test "a node of the charger that's held by leakage is judged by its true voltage
       None was found that meets the target.
 
     """
-  with_tool(() => {
-    expect run_command("- --copies 500", input: """
-      {samples.charger}
-      temperatures 25 70
-      condition unplugged PLUG=open
-      condition damp PLUG=1M
-      point a -1 3 when=unplugged
-      point out 11.5 15
-      """)
-      == CommandResult { exit_code: 1, stdout: expected }
-  })
+  design = """
+    {samples.charger}
+    temperatures 25 70
+    condition unplugged PLUG=open
+    condition damp PLUG=1M
+    point a -1 3 when=unplugged
+    point out 11.5 15
+    """
+  expect run_design(design, "--copies 500") == CommandResult { exit_code: 1, stdout: expected }
 }
 
 test "the plain solver solves every copy of a charger with Schottky diodes" with scenarios {
@@ -1258,29 +1216,19 @@ test "the plain solver solves every copy of a charger with Schottky diodes" with
 
     """
   schottky = samples.charger.replace("2.5n emission=1.75", "30u emission=1.4 gap=0.69")
-  with_tool(() => {
-    expect run_command("- --copies 500 --plain", input: """
-      {schottky}
-      temperatures -20 25 70
-      condition plugged
-      condition unplugged PLUG=open
-      condition leaky PLUG=1G
-      point out 11.5 15
-      """)
-      == CommandResult { stdout: expected }
-  })
+  design = """
+    {schottky}
+    temperatures -20 25 70
+    condition plugged
+    condition unplugged PLUG=open
+    condition leaky PLUG=1G
+    point out 11.5 15
+    """
+  expect run_design(design, "--copies 500 --plain") == CommandResult { stdout: expected }
 }
 
 test "a # in a condition's name doesn't drop its values" with scenarios {
-  design = """
-    temperatures 25
-    target 99%
-    voltage V1 in gnd 5
-    resistor R1 in out 10k
-    resistor R2 out gnd 10k
-    point out 2.3 2.7
-    condition sw#1 V1=1
-    """
+  design = divider_with("condition sw#1 V1=1")
   expected = """
     Volts with exact parts
       Condition  Test point  Low  High             25 C
@@ -1303,10 +1251,7 @@ test "a # in a condition's name doesn't drop its values" with scenarios {
       None was found that meets the target.
 
     """
-  with_tool(() => {
-    expect run_command("- --copies 100", input: design)
-      == CommandResult { exit_code: 1, stdout: expected }
-  })
+  expect run_design(design, "--copies 100") == CommandResult { exit_code: 1, stdout: expected }
 }
 
 test "parts, nodes and conditions may have a # in their names, beside comments" with scenarios {
@@ -1357,25 +1302,13 @@ test "parts, nodes and conditions may have a # in their names, beside comments" 
       None was found that meets the target.
 
     """
-  with_tool(() => {
-    expect run_command("- --copies 1000", input: design)
-      == CommandResult { exit_code: 1, stdout: expected }
-  })
+  expect run_design(design, "--copies 1000") == CommandResult { exit_code: 1, stdout: expected }
 }
 
 test "a # straight after a number spoils it" with scenarios {
-  design = """
-    temperatures 25
-    target 99%
-    voltage V1 in gnd 5
-    resistor R1 in out 10k#top
-    resistor R2 out gnd 10k
-    point out 2.3 2.7
-    """
-  with_tool(() => {
-    expect run_command("-", input: design)
-      == refusal("line 4: '10k#top' isn't a usable number, such as 3.3 or 4.7k")
-  })
+  design = divider_with("").replace("out 10k", "out 10k#top")
+  expect run_design(design)
+    == refusal("line 4: '10k#top' isn't a usable number, such as 3.3 or 4.7k")
 }
 
 test "a temperature with a suffix is refused, and the first one is named" with scenarios {
@@ -1386,9 +1319,7 @@ test "a temperature with a suffix is refused, and the first one is named" with s
     diode D1 a gnd 1e-14
     point a 0.65 0.75
     """
-  with_tool(() => {
-    expect run_command("-", input: "temperatures 0 70\n{design}").exit_code == 1
-    expect run_command("-", input: "temperatures {temperatures}\n{design}")
-      == refusal("line 1: '{word}' isn't a temperature in Celsius, such as -20 or 85")
-  })
+  expect run_design("temperatures 0 70\n{design}").exit_code == 1
+  expect run_design("temperatures {temperatures}\n{design}")
+    == refusal("line 1: '{word}' isn't a temperature in Celsius, such as -20 or 85")
 }
