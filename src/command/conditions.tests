@@ -285,3 +285,8 @@ test "a mistake about a condition is refused, before a clash of case or a loose 
   design = divider_with("{lines}\n{clash}").replace("point out 2.3 2.7\n", "")
   expect run_design(design) == refusal(message)
 }
+
+test "a condition can't give a part a value twice, even the same one" with scenarios {
+  expect run_design(divider_with("condition low V1=4.5 R1=9k V1=4.5"))
+    == refusal("line 7: 'V1' is given a value twice")
+}

@@ -133,3 +133,62 @@ test "a # straight after a number spoils it" with scenarios {
   expect run_design(design)
     == refusal("line 4: '10k#top' isn't a usable number, such as 3.3 or 4.7k")
 }
+
+test "a design that was saved on Windows gets its report" with scenarios {
+  design = """
+    temperatures 0 70
+    target 99%
+    grade 5% family=chip tolerance=5% drift=200ppm price=0.002
+    grade 1% family=chip tolerance=1% drift=100ppm price=0.006
+    grade 0.1% family=chip tolerance=0.1% drift=25ppm price=0.11
+    voltage V1 in gnd 5
+    resistor R1 in out 10k grade=5%
+    resistor R2 out gnd 10k grade=1%
+    resistor R3 in led 1k grade=0.1%
+    diode D1 led gnd 1e-18 emission=2 gap=1.9
+    point out 2.46 2.54
+    point led 1.6 2.05
+    """
+  expected = """
+    Volts with exact parts
+      Test point   Low  High     0 C    70 C
+      out         2.46  2.54  2.5000  2.5000
+      led          1.6  2.05  1.8455  1.8120
+
+    Yield with the listed grades
+      Temperature  Built  Passed  Failed  Unsolved    Yield
+      0 C           1000     601     399         0  60.100%
+      70 C          1000     608     392         0  60.800%
+      all           1000     528     472         0  52.800%
+    This misses the target of 99%.
+
+    Parts behind failures
+      Part  Grade  Cures     Share
+      R1       5%    472  100.000%
+      R2       1%     54   11.440%
+    A part cures a failed copy if making it exact makes the copy pass.
+
+    Cheaper mix
+      Part       Listed  Price  Suggested  Price
+      R1             5%  0.002         1%  0.006
+      R3           0.1%   0.11         5%  0.002
+      all parts          0.118             0.014
+    This saves 0.104 on each copy.
+
+    Yield with the cheaper mix, on fresh copies
+      Temperature  Built  Passed  Failed  Unsolved     Yield
+      0 C           1000    1000       0         0  100.000%
+      70 C          1000    1000       0         0  100.000%
+      all           1000    1000       0         0  100.000%
+    This meets the target of 99%.
+
+    """
+  saved = "\u{feff}{design}\n".replace("\n", "\r\n")
+  expect run_design(saved, "-n 1000") == CommandResult { exit_code: 1, stdout: expected }
+}
+
+test "a word that looks like an option is no temperature" with scenarios {
+  design = divider_with("").replace("temperatures 25", "temperatures 32 158 unit=F")
+  expect run_design(design)
+    == refusal("line 1: 'unit=F' isn't a temperature in Celsius, such as -20 or 85")
+}

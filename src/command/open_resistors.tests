@@ -229,7 +229,7 @@ test "a node that's cut off in one condition is refused, before a loose end" wit
   lines = """
     resistor S1 in tap 0.1
     resistor S2 tap out open
-    resistor RL otu gnd 47k
+    {each("", "resistor RL otu gnd 47k")}
     condition one
     condition neither S1=open
     """

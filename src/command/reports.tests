@@ -71,3 +71,76 @@ test "the table shows each count under its heading, and the share that passed" (
       == "{label} 10 {counted.passed} {counted.failed} {counted.unsolved} {10 * counted.passed}.000%"
   }
 }
+
+test "a yield that equals the target meets it" with scenarios {
+  design = """
+    temperatures 25
+    target 90%
+    grade 5% family=source tolerance=5% price=0.3
+    current I1 gnd out 1m grade=5%
+    resistor R1 out gnd 1k
+    point out 0.955 1.045
+    """
+  expected = """
+    Volts with exact parts
+      Test point    Low   High    25 C
+      out         0.955  1.045  1.0000
+
+    Yield with the listed grades
+      Temperature  Built  Passed  Failed  Unsolved    Yield
+      25 C           200     180      20         0  90.000%
+      all            200     180      20         0  90.000%
+    This meets the target of 90%.
+
+    Parts behind failures
+      Part  Grade  Cures     Share
+      I1       5%     20  100.000%
+    A part cures a failed copy if making it exact makes the copy pass.
+
+    Cheaper mix
+      None was found that meets the target.
+
+    """
+  expect run_design(design, "-n 200 --seed 22") == CommandResult { stdout: expected }
+}
+
+test "a mix that fresh copies reject is reported, and a dearer one is suggested" with scenarios {
+  design = """
+    temperatures 25
+    target 100%
+    grade 10% family=supply tolerance=10% price=0.1
+    grade 5% family=supply tolerance=5% price=0.2
+    grade 1% family=supply tolerance=1% price=0.5
+    voltage V1 out gnd 5 grade=1%
+    point out 4.51 5.49
+    """
+  expected = """
+    Volts with exact parts
+      Test point   Low  High    25 C
+      out         4.51  5.49  5.0000
+
+    Yield with the listed grades
+      Temperature  Built  Passed  Failed  Unsolved     Yield
+      25 C            50      50       0         0  100.000%
+      all             50      50       0         0  100.000%
+    This meets the target of 100%.
+
+    Parts behind failures
+      No copy failed.
+
+    Cheaper mix
+      Rejected a mix that costs 0.1: only 98.000% of fresh copies passed.
+      Part       Listed  Price  Suggested  Price
+      V1             1%    0.5         5%    0.2
+      all parts            0.5               0.2
+    This saves 0.3 on each copy.
+
+    Yield with the cheaper mix, on fresh copies
+      Temperature  Built  Passed  Failed  Unsolved     Yield
+      25 C            50      50       0         0  100.000%
+      all             50      50       0         0  100.000%
+    This meets the target of 100%.
+
+    """
+  expect run_design(design, "-n 50 --seed 7") == CommandResult { stdout: expected }
+}

@@ -75,3 +75,8 @@ test "sketches have every kind of outcome" {
     expect runs.count(ran => ran.stderr.contains(reason)) >= 20
   }
 }
+
+test "two sources in a loop are refused, even if their voltages agree" with scenarios {
+  expect run_design(divider_with("voltage V2 in gnd 5"))
+    == refusal("V2 is in a loop of voltage sources")
+}
