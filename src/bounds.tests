@@ -3,12 +3,26 @@ import ./parser
 import ./plain
 import ./samples { Pick }
 
-fn is_bounded(circuit: Design) -> Bool {
+// Passes `check` the circuit's bounds and climate at this temperature. Returns false if it has
+// none.
+pub fn with_bounds(circuit: Design, celsius: F64, check: fn(Bounds, Climate)) -> Bool {
   wiring = Network.of(circuit)
-  steps = Plan(circuit, wiring)
-  circuit.temperatures.all(celsius => {
-    Bounds.of(circuit, wiring, steps, Climate(circuit, wiring, celsius)) is not none
-  })
+  (steps, setting) = (Plan(circuit, wiring), Climate(circuit, wiring, celsius))
+  found = Bounds.of(circuit, wiring, steps, setting) else return false
+  check(found, setting)
+  true
+}
+
+// The voltages of the copy whose parts are off by these fractions.
+pub fn solve_copy(known: Bounds, setting: Climate, fractions: [F64]) -> List<F64> {
+  parts = known.circuit.parts
+  values = List.filled_by(fractions.size, part => parts[part].value * (1.0 + fractions[part]))
+  plain.solve(known.circuit, known.linear.wiring, setting.junctions, values, setting.start)
+    else panic("it's unsolved")
+}
+
+fn is_bounded(circuit: Design) -> Bool {
+  circuit.temperatures.all(celsius => with_bounds(circuit, celsius, (_, _) => {}))
 }
 
 test "the examples have bounds, and so has a pull-up with clamps" {
@@ -43,50 +57,49 @@ test "nor has one whose rounding could keep a diode from settling" {
 
 // Solves copies whose parts are all at one end or the other of their widest grades, which random
 // copies never are.
-fn expect_corners_within_bounds(circuit: Design, seed: u64) {
+fn expect_extremes_within_bounds(circuit: Design, seed: u64) {
   var rng = random.new(seed)
-  wiring = Network.of(circuit) catch _ { return }
-  steps = Plan(circuit, wiring)
-  setting = Climate(circuit, wiring, circuit.temperatures[rng.below(circuit.temperatures.size)])
-  found = Bounds.of(circuit, wiring, steps, setting) else return
+  celsius = circuit.temperatures[rng.below(circuit.temperatures.size)]
+  _ = with_bounds(circuit, celsius, (found, setting) => {
+    for _ in 0..6 {
+      extreme = found.branches.map(branch => [-1.0, 1.0][rng.below(2)] * branch.stray)
+      expect_within_bounds(found, solve_copy(found, setting, extreme))
+    }
+  })
+}
+
+fn expect_within_bounds(found: Bounds, voltages: [F64]) {
   ranges = found.ranges()
-  for _ in 0..6 {
-    var values = circuit.parts.map(part => part.value)
-    for index, branch in found.branches {
-      values[index] *= 1.0 + [-1.0, 1.0][rng.below(2)] * branch.stray
-    }
+  for node, volts in voltages {
+    expect volts.is_near(found.nominal[node], found.coupled.reach(found.solved.sent, node) + 1e-8)
+    expect ranges[node].has(volts)
+  }
 
-    voltages = plain.solve(circuit, wiring, setting.junctions, values, setting.start)
-      else panic("it's unsolved")
-    for node, volts in voltages {
-      expect volts.is_near(found.nominal[node], found.coupled.reach(found.solved.sent, node) + 1e-8)
-      expect ranges[node].has(volts)
-    }
-
-    for index, one in found.diodes {
-      shift = circuit.parts[one.junction.part].volts_across(voltages) - one.volts
-      expect found.swings[index].shift.low - 1e-8 <= shift <= found.swings[index].shift.high + 1e-8
-    }
+  for index, one in found.diodes {
+    shift = found.circuit.parts[one.junction.part].volts_across(voltages) - one.volts
+    expect found.swings[index].shift.low - 1e-8 <= shift <= found.swings[index].shift.high + 1e-8
   }
 }
 
 test "the worst copies of a realistic circuit are solved, and within the bounds" (seed: u64) {
-  expect_corners_within_bounds(samples.realistic(seed), seed)
+  expect_extremes_within_bounds(samples.realistic(seed), seed)
 }
 
 test "so are those of a wild one, if it has bounds" (picks: List<Pick>, seed: u64) {
-  expect_corners_within_bounds(samples.generated(picks), seed)
+  circuit = samples.generated(picks)
+  _ = Network.of(circuit) catch _ { return }
+  expect_extremes_within_bounds(circuit, seed)
 }
 
 test "and those of harsh ones" (first: u64) {
   for seed in samples.seeds_from(first, 20) {
-    expect_corners_within_bounds(samples.harsh(seed), seed)
+    expect_extremes_within_bounds(samples.harsh(seed), seed)
   }
 }
 
 test "and those of ones with an open switch" (first: u64) {
   for seed in samples.seeds_from(first, 10) {
-    expect_corners_within_bounds(samples.switched(seed).under(0), seed)
+    expect_extremes_within_bounds(samples.switched(seed).under(0), seed)
   }
 }
 
@@ -96,10 +109,12 @@ test "most harsh circuits have bounds too" {
 
 // For each node, the rounding error at the first temperature.
 fn rounding_errors_of(circuit: Design, rounding: F64, misfit: F64) -> List<F64>? {
-  wiring = Network.of(circuit)
-  steps = Plan(circuit, wiring)
-  setting = Climate(circuit, wiring, circuit.temperatures[0])
-  (try Bounds.of(circuit, wiring, steps, setting)).rounding_errors(rounding, misfit)
+  var errors: List<F64>? = none
+  _ = with_bounds(circuit, circuit.temperatures[0], (found, _) => {
+    errors = found.rounding_errors(rounding, misfit)
+  })
+
+  errors
 }
 
 // Real roundings mostly cancel, so no run of a solver comes near the bound on them. These tests
@@ -109,11 +124,11 @@ test "a design's rounding errors are at least those of any one copy's own circui
     circuit = samples.harsh(seed)
     if circuit.parts.any(part => part.kind is :diode(_)) { continue }  // Its tangent never varies.
     allowed = rounding_errors_of(circuit, 1e-7, 1e-4) else continue
-    for corner in 0..1 << circuit.parts.size {
+    for signs in 0..1 << circuit.parts.size {
       var built = copy circuit
       for index, edit part in built.parts {
         stray = circuit.widest_stray(part, circuit.temperatures[0])
-        part.value *= if ((corner >> index) & 1) == 0 { 1.0 - stray } else { 1.0 + stray }
+        part.value *= if ((signs >> index) & 1) == 0 { 1.0 - stray } else { 1.0 + stray }
         part.grade = design.exact
       }
 
@@ -168,17 +183,12 @@ test "a link that only a weak one holds doesn't magnify them" {
   expect rounding_errors_of(circuit, 0.0, 1.0) is some(errors) and errors[2].is_near(5.0, 1e-9)
 }
 
-fn with_bounds(lines: [Str], check: fn(Bounds)) {
-  circuit = samples.of_parts(lines)
-  wiring = Network.of(circuit)
-  steps = Plan(circuit, wiring)
-  found =
-    Bounds.of(circuit, wiring, steps, Climate(circuit, wiring, 25.0)) else panic("it has bounds")
-  check(found)
+fn check_bounds(lines: [Str], check: fn(Bounds)) {
+  expect with_bounds(samples.of_parts(lines), 25.0, (found, _) => check(found))
 }
 
 test "the first step's error allows for a resistor that's at its weakest" {
-  with_bounds(
+  check_bounds(
     [half, "current I 0 out 1u", "diode D out 0 1u", "resistor R out 0 10k grade=half"],
     found => {
       lead = found.swings[0].lead
@@ -190,7 +200,7 @@ test "the first step's error allows for a resistor that's at its weakest" {
 }
 
 test "the next misses allow for a guess that may only climb a little way" {
-  with_bounds(["current I 0 out 1", "diode D out 0 10f"], found => {
+  check_bounds(["current I 0 out 1", "diode D out 0 10f"], found => {
     one = found.diodes[0]
     climbed = one.junction.next_guess(one.volts - 0.11, one.volts + 1.0) - one.volts
     expect found.next_misses([Span.around(-0.11, 0.0)]) is some(misses) and misses[0].has(climbed)

@@ -3,45 +3,42 @@ import ./bench { Bench }
 import ./climate { Climate }
 import ./network { Network }
 import ./parser
-import ./plain
-import ./plan { Plan }
 import ./samples { Pick }
 import ./variation { Lot }
 
 fn effect(slope: Slope, fraction: F64) -> F64 { fraction / (1.0 + F64(slope.bend) * fraction) }
 
-// Starts with every part at an end of its widest grade, where slopes are furthest from nominal, and
-// moves one part at a time. Returns false if the circuit has no trends.
+// Returns false if the circuit has no trends.
 fn check_slopes(circuit: Design, seed: u64) -> Bool {
-  var rng = random.new(seed)
-  wiring = Network.of(circuit) catch _ { return false }
-  steps = Plan(circuit, wiring)
-  setting = Climate(circuit, wiring, circuit.temperatures[rng.below(circuit.temperatures.size)])
-  known = Bounds.of(circuit, wiring, steps, setting) else return false
-  found = bounded_trends(circuit, known) else return false
+  var rng = random.new(seed), has_trends = false
+  celsius = circuit.temperatures[rng.below(circuit.temperatures.size)]
+  _ = bounds.with_bounds(circuit, celsius, (known, setting) => {
+    trends = bounded_trends(circuit, known) else return
+    expect trends.map(trend => trend.node) == circuit.test_points.map(point => point.node)
+    expect_true_slopes(trends, known, setting, edit rng)
+    has_trends = true
+  })
 
-  corner = known.branches.map(branch => [-1.0, 1.0][rng.below(2)] * branch.stray)
-  before = solve_with(circuit, wiring, setting, corner)
-  for _ in 0..8 {
-    part = rng.below(corner.size)
-    var moved = copy corner
-    moved[part] *= [0.95, 0.0, -1.0][rng.below(3)]
-    after = solve_with(circuit, wiring, setting, moved)
-    for index, point in circuit.test_points {
-      slope = found[index].slopes[part]
-      change = effect(slope, moved[part]) - effect(slope, corner[part])
-      allowed = F64(slope.radius) * change.abs() + found[index].error
-      expect (after[point.node] - before[point.node]).is_near(F64(slope.center) * change, allowed)
-    }
-  }
-
-  true
+  has_trends
 }
 
-fn solve_with(circuit: Design, wiring: Network, setting: Climate, fractions: [F64]) -> List<F64> {
-  values =
-    List.filled_by(fractions.size, part => circuit.parts[part].value * (1.0 + fractions[part]))
-  plain.solve(circuit, wiring, setting.junctions, values, setting.start) else panic("it's unsolved")
+// Starts with every part at an end of its widest grade, where slopes are furthest from nominal, and
+// moves one part at a time.
+fn expect_true_slopes(trends: [Trend], known: Bounds, setting: Climate, edit rng: random.Rng) {
+  extreme = known.branches.map(branch => [-1.0, 1.0][rng.below(2)] * branch.stray)
+  before = bounds.solve_copy(known, setting, extreme)
+  for _ in 0..8 {
+    part = rng.below(extreme.size)
+    var moved = copy extreme
+    moved[part] *= [0.95, 0.0, -1.0][rng.below(3)]
+    after = bounds.solve_copy(known, setting, moved)
+    for trend in trends {
+      slope = trend.slopes[part]
+      change = effect(slope, moved[part]) - effect(slope, extreme[part])
+      allowed = F64(slope.radius) * change.abs() + trend.error
+      expect (after[trend.node] - before[trend.node]).is_near(F64(slope.center) * change, allowed)
+    }
+  }
 }
 
 test "the examples have slopes" {
@@ -53,7 +50,9 @@ test "a part moves each test point as its slope says, in a realistic circuit" (s
 }
 
 test "and in a wild one" (picks: List<Pick>, seed: u64) {
-  _ = check_slopes(samples.generated(picks.first_items(4)), seed)
+  circuit = samples.generated(picks.first_items(4))
+  _ = Network.of(circuit) catch _ { return }
+  _ = check_slopes(circuit, seed)
 }
 
 test "and in harsh ones" (first: u64) {
