@@ -139,19 +139,23 @@ test "the quick solver changes no verdict in a realistic circuit" (seed: u64) {
   expect_full_verdicts(samples.realistic(seed), seed)
 }
 
-test "nor does it in a wild one" (picks: List<Pick>, seed: u64) {
+test "the quick solver changes no verdict in a wild circuit" (picks: List<Pick>, seed: u64) {
   expect_full_verdicts(samples.generated(picks.first_items(4)), seed)
 }
 
-test "nor does it in several conditions" (seed: u64) {
+test "the quick solver changes no verdict in several conditions" (seed: u64) {
   for circuit in samples.with_conditions(seed) { expect_full_verdicts(circuit, seed) }
 }
 
-test "nor does it with steep or flat diodes" (decade: Decade, usual: UsualDecade, seed: u64) {
+test "the quick solver changes no verdict with steep or flat diodes" (
+  decade: Decade,
+  usual: UsualDecade,
+  seed: u64,
+) {
   expect_full_verdicts(samples.with_emission(samples.harsh(seed), each(decade, usual)), seed)
 }
 
-test "nor does it when a number is too extreme for single precision" {
+test "the quick solver changes no verdict when a number is too extreme for single precision" {
   (celsius, drift) = each(("1e35", "0.{"0".repeat(29)}1ppm"), ("25", "1{"0".repeat(60)}ppm"))
   rig = Bench(parser.parse("""
     temperatures {celsius}
@@ -164,7 +168,7 @@ test "nor does it when a number is too extreme for single precision" {
   expect_full_verdicts(rig.circuit, 1)
 }
 
-test "nor does it at a limit that only the loosest grade can pass by more than a nanovolt" {
+test "the quick solver changes no verdict at a limit that only the loosest grade can pass by more than a nanovolt" {
   (nanovolts, has_failures) = each((9, false), (12, true))
   circuit = samples.of_parts([
     "grade tight family=a tolerance=1% price=2",

@@ -52,7 +52,7 @@ test "a part cures a copy by bringing it right to its limit" {
   expect failed > 0 and assign(rig, lot).1 == Blame { failed, cures: [failed, 0], uncured: 0 }
 }
 
-test "skipping the parts that are too weak to cure a copy changes nothing" (seed: u64) {
+test "skipping parts that are too weak changes no cure in a realistic circuit" (seed: u64) {
   var circuit = samples.realistic(seed)
   mix = samples.any_mix(circuit, seed)
   for index, edit part in circuit.parts { part.grade = mix[index] }
@@ -60,7 +60,7 @@ test "skipping the parts that are too weak to cure a copy changes nothing" (seed
   expect assign(Bench(circuit), few) == assign(Bench(circuit, :plain), few)
 }
 
-test "nor does it in harsh circuits" (first: u64) {
+test "skipping parts that are too weak changes no cure in harsh circuits" (first: u64) {
   for seed in samples.seeds_from(first, 4) {
     (circuit, few) = (samples.harsh(seed), Lot { seed, first: 0, size: 30 })
     (counts, found) = assign(Bench(circuit), few)
@@ -69,7 +69,7 @@ test "nor does it in harsh circuits" (first: u64) {
   }
 }
 
-test "nor in several conditions" (seed: u64) {
+test "skipping parts that are too weak changes no cure in several conditions" (seed: u64) {
   for circuit in samples.with_conditions(seed) {
     few = Lot { seed, first: 0, size: 12 }
     expect assign(Bench(circuit), few) == assign(Bench(circuit, :plain), few)

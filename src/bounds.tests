@@ -42,11 +42,11 @@ test "most realistic circuits have bounds, so tests on them aren't empty" {
     >= 30
 }
 
-test "a design with any unsolved copy has none" {
+test "a design with any unsolved copy has no bounds" {
   expect not is_bounded(parser.parse(samples.overdriven))
 }
 
-test "nor has one whose rounding could keep a diode from settling" {
+test "a design whose rounding could keep a diode from settling has no bounds" {
   expect not is_bounded(samples.of_parts([
     "current I 0 a 1e9",
     "current J a 0 1e9",
@@ -85,25 +85,30 @@ test "the worst copies of a realistic circuit are solved, and within the bounds"
   expect_extremes_within_bounds(samples.realistic(seed), seed)
 }
 
-test "so are those of a wild one, if it has bounds" (picks: List<Pick>, seed: u64) {
+test "the worst copies of a wild circuit that has bounds are solved, and within them" (
+  picks: List<Pick>,
+  seed: u64,
+) {
   circuit = samples.generated(picks)
   _ = Network.of(circuit) catch _ { return }
   expect_extremes_within_bounds(circuit, seed)
 }
 
-test "and those of harsh ones" (first: u64) {
+test "the worst copies of a harsh circuit are solved, and within the bounds" (first: u64) {
   for seed in samples.seeds_from(first, 20) {
     expect_extremes_within_bounds(samples.harsh(seed), seed)
   }
 }
 
-test "and those of ones with an open switch" (first: u64) {
+test "the worst copies of a circuit with an open switch are solved, and within the bounds" (
+  first: u64,
+) {
   for seed in samples.seeds_from(first, 10) {
     expect_extremes_within_bounds(samples.switched(seed).under(0), seed)
   }
 }
 
-test "most harsh circuits have bounds too" {
+test "most harsh circuits have bounds, so tests on them aren't empty" {
   expect samples.seeds_from(0, 100).count(seed => is_bounded(samples.harsh(seed))) >= 70
 }
 
@@ -152,7 +157,7 @@ test "a divider's rounding error has every term" {
 
 const half = "grade half family=any tolerance=50% price=1"
 
-test "so has a loose resistor's" {
+test "a loose resistor's rounding error has every term" {
   circuit = samples.of_parts([half, "current I 0 out 1m", "resistor R out 0 1k grade=half"])
 
   // `out` reaches 1.5 V, and the source's term adds 1 V. The conductance can double, and that's
@@ -161,7 +166,7 @@ test "so has a loose resistor's" {
     and 1.0 <= errors[1] / (2.5 * 8.0 * 1.5) <= 1.01
 }
 
-test "and a diode's" {
+test "a diode's rounding error has every term" {
   circuit = samples.of_parts(["current I 0 out 1u", "diode D out 0 1u"])
 
   // These are the link's term, the source's, the tangent's and the saturation current's. The
@@ -171,7 +176,7 @@ test "and a diode's" {
     and errors[1].is_near(microamperes * 0.02569258 / 2.0, 1e-6)
 }
 
-test "a link that only a weak one holds doesn't magnify them" {
+test "a link that only a weak one holds doesn't magnify rounding errors" {
   circuit =
     samples.of_parts(["current I 0 a 1n", "resistor A a 0 1G", "resistor B a b {each("1m", "1k")}"])
 

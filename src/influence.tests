@@ -49,17 +49,20 @@ test "a part moves each test point as its slope says, in a realistic circuit" (s
   _ = check_slopes(samples.realistic(seed), seed)
 }
 
-test "and in a wild one" (picks: List<Pick>, seed: u64) {
+test "a part moves each test point as its slope says, in a wild circuit" (
+  picks: List<Pick>,
+  seed: u64,
+) {
   circuit = samples.generated(picks.first_items(4))
   _ = Network.of(circuit) catch _ { return }
   _ = check_slopes(circuit, seed)
 }
 
-test "and in harsh ones" (first: u64) {
+test "a part moves each test point as its slope says, in harsh circuits" (first: u64) {
   for seed in samples.seeds_from(first, 20) { _ = check_slopes(samples.harsh(seed), seed) }
 }
 
-test "and in ones with an open switch" (first: u64) {
+test "a part moves each test point as its slope says, beside an open switch" (first: u64) {
   for seed in samples.seeds_from(first, 10) {
     _ = check_slopes(samples.switched(seed).under(0), seed)
   }
@@ -94,7 +97,9 @@ test "no change of grade moves a part's value further than the distance" (seed: 
   expect_distances(samples.harsh(seed))
 }
 
-test "not even when the distance's roundings add up" { expect_distances(samples.harsh(13_087)) }
+test "the distance covers a change of grade even when its roundings add up" {
+  expect_distances(samples.harsh(13_087))
+}
 
 test "no change of mix moves any copy's test point further than its reach" (first: u64) {
   for seed in samples.seeds_from(first, 10) {
@@ -110,7 +115,9 @@ test "no change of mix moves any copy's test point further than its reach" (firs
   }
 }
 
-test "nor does it in any condition, once the voltage is weighted" (seed: u64) {
+test "no change of mix moves a weighted voltage further than its reach, in any condition" (
+  seed: u64,
+) {
   for circuit in samples.with_conditions(seed) {
     rig = Bench(circuit)
     influence = rig.shortcuts?.influence else continue

@@ -35,7 +35,9 @@ test "doubts about every copy are settled as a full trial would settle them" (fi
   settle_every_copy(first)
 }
 
-test "even when single precision would round a depth up" { settle_every_copy(1_966_083) }
+test "a failure is as deep as it says, even when single precision would round its depth up" {
+  settle_every_copy(1_966_083)
+}
 
 test "an earlier failure counts only if it's deeper than its test point's reach, and only once" {
   rig = Bench(samples.realistic(1))

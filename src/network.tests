@@ -51,7 +51,7 @@ test "a floating node is refused" {
 
 const no_path = "has no path to gnd through resistors, diodes or voltage sources"
 
-test "so is one that an open resistor cuts off, and that resistor is named" {
+test "a node that an open resistor cuts off is refused, and that resistor is named" {
   beyond = each(
     "",
     "resistor S2 b 0 open",

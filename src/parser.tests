@@ -221,7 +221,7 @@ test "a resistor may be open on its own line or in a condition, which may also c
   expect parsed.cost(parsed.listed_mix()) == 0.008
 }
 
-test "no other kind of part can be open" {
+test "only a resistor can be open" {
   line = each(
     "diode D2 in out open",
     "voltage V2 a 0 open",

@@ -16,12 +16,12 @@ fn output_of(lines: [Str], celsius: F64 = 25.0) -> F64 {
   voltages[circuit.nodes.find("out") else panic("no node is called out")]
 }
 
-test "a divider" {
+test "a divider gives its share of the supply" {
   volts = output_of(["voltage V in 0 12", "resistor A in out 3k", "resistor B out 0 1k"])
   expect volts.is_near(3.0, 1e-12)
 }
 
-test "a source that floats between two resistors" {
+test "a source that floats between two resistors is split in their ratio" {
   volts = output_of(["voltage V top out 12", "resistor A top 0 3k", "resistor B out 0 1k"])
   expect volts.is_near(-3.0, 1e-12)
 }
@@ -83,7 +83,7 @@ test "whatever is solved obeys Kirchhoff's laws" (picks: List<Pick>, is_hot: Boo
   }
 }
 
-test "so does a hot diode's leakage, when ten megohms magnify it" {
+test "a hot diode's leakage obeys Kirchhoff's laws, when ten megohms magnify it" {
   circuit =
     samples.of_parts(["resistor R a 0 10M", "diode D a 0 2.5n emission=1.8", "current I a 0 1m"])
   expect_kirchhoff(circuit, 125.0, solve_exact(circuit, 125.0) else panic("it wasn't solved"))
@@ -117,7 +117,7 @@ fn expect_kirchhoff_of_copy(circuit: Design, seed: u64, celsius: F64 = 25.0) -> 
   true
 }
 
-test "a solved copy obeys them however steep or flat its diodes are" (
+test "a solved copy obeys Kirchhoff's laws however steep or flat its diodes are" (
   picks: List<Pick>,
   decade: Decade,
   usual: UsualDecade,

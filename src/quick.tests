@@ -42,15 +42,18 @@ test "one step is good to a few millivolts in the examples" {
   expect expect_within_error(circuit, 2) is some(error) and error < 0.003
 }
 
-test "it's within its error of the plain solver in a realistic circuit" (seed: u64) {
+test "one step is within its error of the plain solver in a realistic circuit" (seed: u64) {
   _ = expect_within_error(samples.realistic(seed), seed)
 }
 
-test "and in a wild one" (picks: List<Pick>, seed: u64) {
+test "one step is within its error of the plain solver in a wild circuit" (
+  picks: List<Pick>,
+  seed: u64,
+) {
   _ = expect_within_error(samples.generated(picks.first_items(4)), seed)
 }
 
-test "and in harsh ones, through several batches" (first: u64) {
+test "one step is within its error in harsh circuits, through several batches" (first: u64) {
   for seed in samples.seeds_from(first, 20) {
     rig = Bench(samples.harsh(seed))
     recipe = rig.shortcuts?.recipe else continue
@@ -64,7 +67,7 @@ test "and in harsh ones, through several batches" (first: u64) {
   }
 }
 
-test "and at each test point of each condition" (seed: u64) {
+test "one step is within its error at each test point of each condition" (seed: u64) {
   for circuit in samples.with_conditions(seed) {
     rig = Bench(circuit)
     recipe = rig.shortcuts?.recipe else continue

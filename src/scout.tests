@@ -40,19 +40,19 @@ fn wander(circuit: Design, seed: u64, steps: Size) -> List<Size?> {
   counts
 }
 
-test "the example's counts are those of full trials, for good mixes and bad" {
+test "a scout has the counts of full trials in the example, for good mixes and bad" {
   set_time_limit(120s)
   counts = wander(parser.parse(samples.sensor_bias), 1, 40)
   expect counts.count(counted => counted is none) > 3
   expect counts.count(counted => counted is some(losses) and losses > 0) > 3
 }
 
-test "so are a realistic circuit's" (seed: u64) {
+test "a scout has the counts of full trials in a realistic circuit" (seed: u64) {
   set_time_limit(120s)
   _ = wander(samples.realistic(seed), seed, 12)
 }
 
-test "and those of harsh ones" (first: u64) {
+test "a scout has the counts of full trials in harsh circuits" (first: u64) {
   set_time_limit(120s)
   for seed in samples.seeds_from(first, 4) { _ = wander(samples.harsh(seed), seed, 8) }
 }
@@ -61,12 +61,12 @@ fn wander_in_conditions(seed: u64) -> List<Size?> {
   samples.with_conditions(seed).flat_map(circuit => wander(circuit, seed, 8))
 }
 
-test "and those in several conditions" (seed: u64) {
+test "a scout has the counts of full trials in several conditions" (seed: u64) {
   set_time_limit(120s)
   _ = wander_in_conditions(seed)
 }
 
-test "that test has many good mixes that lose copies, and many bad ones" {
+test "wandering in several conditions meets many good mixes that lose copies, and many bad ones" {
   set_time_limit(120s)
   counts = samples.seeds_from(0, 30).flat_map(seed => wander_in_conditions(seed))
   expect counts.count(counted => counted is none) >= 45

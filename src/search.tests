@@ -99,7 +99,7 @@ test "the proposals are the plain search's" (seed: u64) {
   expect propose(rig, few, listed) == plain_search.propose(rig, few, listed)
 }
 
-test "they are in several conditions too" (seed: u64) {
+test "the proposals are the plain search's in several conditions" (seed: u64) {
   set_time_limit(120s)
   for circuit in samples.with_conditions(seed) {
     (rig, few) = (Bench(circuit), Lot { seed, first: 5, size: 64 })
@@ -108,7 +108,7 @@ test "they are in several conditions too" (seed: u64) {
   }
 }
 
-test "they are also with a test point at its limit, or so far beyond that there's no scout" {
+test "the proposals are the plain search's at a limit, or so far beyond it that there's no scout" {
   (volts, has_scout) = each(("0", true), ("1n", false))
   rig = divider(["1%", "1%", "1%"], "4.84 5.16\nvoltage V2 edge 0 {volts}\npoint edge -1 0")
   expect (strategy.exact(rig, lot, Allowance { losses: 0 }) is :by_bounds(_)) == has_scout
@@ -141,12 +141,12 @@ fn search_on_budgets(circuit: Design, few: Lot) -> Size {
   }
 }
 
-test "and when the scout gives up on the way" (seed: u64) {
+test "the proposals are the plain search's when the scout gives up on the way" (seed: u64) {
   set_time_limit(120s)
   _ = search_on_budgets(samples.realistic(seed), Lot { seed, first: 5, size: 64 })
 }
 
-test "scouts often do give up in that test" {
+test "scouts often give up when a search is run on small budgets" {
   set_time_limit(120s)
   few = Lot { ..lot, size: 64 }
   expect search_on_budgets(parser.parse(samples.sensor_bias), lot) > 0
@@ -201,7 +201,7 @@ test "a survey is no trouble in harsh or wild circuits, and its mixes keep each 
   }
 }
 
-test "with a survey too, nothing is proposed just if even the tightest grades lose too many" {
+test "with a survey, nothing is proposed just if even the tightest grades lose too many" {
   (limits, has_any) = each(("4.84 5.16", true), ("4.999 5.001", false))
   rig = divider(["10%", "10%", "1%"], "{limits}\ngrade 90% family=chip tolerance=90% price=1")
   expect strategy.needs_survey(rig, lot, 0.0)

@@ -29,13 +29,7 @@ test "a copy that fails in any mix within the envelope is a suspect" (seed: u64,
   }
 }
 
-test "most copies of the example aren't suspects" {
-  rig = Bench(parser.parse(samples.sensor_bias))
-  found = suspects_at_any_point(rig, rig.circuit.listed_mix(), Lot { seed: 1, first: 0, size: 500 })
-  expect found is some(suspects) and 0 < suspects.size < 150
-}
-
-test "so is one in harsh circuits" (first: u64) {
+test "a copy of a harsh circuit that fails within the envelope is a suspect" (first: u64) {
   for seed in samples.seeds_from(first, 10) {
     rig = Bench(samples.harsh(seed))
     (envelope, lot) = (rig.circuit.listed_mix(), Lot { seed, first: 0, size: 128 })
@@ -46,6 +40,12 @@ test "so is one in harsh circuits" (first: u64) {
       }
     }
   }
+}
+
+test "most copies of the example aren't suspects" {
+  rig = Bench(parser.parse(samples.sensor_bias))
+  found = suspects_at_any_point(rig, rig.circuit.listed_mix(), Lot { seed: 1, first: 0, size: 500 })
+  expect found is some(suspects) and 0 < suspects.size < 150
 }
 
 // The most that a part with these draws moves the voltage outward, by its slope.

@@ -59,7 +59,7 @@ test "a limit on a node between two clamps is waived only if the loosest grades 
   expect limits.low == -F32.infinity() and (limits.high == F32.infinity()) == is_kept
 }
 
-test "there's none with an unsolved copy, a wrong nominal voltage or a number that's too extreme" {
+test "there's no survey with an unsolved copy, a wrong nominal voltage or too extreme a number" {
   expect measure(Bench(parser.parse(samples.overdriven)), lot) is none
   (tolerance, volts, has_one) =
     each(("5%", "1", true), ("5%", "-1", false), ("99%", "1", false), ("5%", "1e50", false))
@@ -78,7 +78,7 @@ test "the plain solver's bench gets the same survey" (seed: u64) {
 }
 
 // A survey promises nothing, so this has fixed seeds. It fails if the survey gets less careful.
-test "a scout that follows one has the counts of full trials, on awkward circuits" {
+test "a scout that follows a survey has the counts of full trials, on awkward circuits" {
   set_time_limit(120s)
   var lossy = 0
   for seed in samples.seeds_from(0, 60) {

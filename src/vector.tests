@@ -29,7 +29,7 @@ fn compare(circuit: Design, celsius: F64, lot: Lot) -> List<Verdict> {
   found
 }
 
-test "agrees with the plain solver, whether or not the last batch is full" {
+test "the lanes agree with the plain solver, whether or not the last batch is full" {
   size = each(1, lanes - 1, lanes, lanes + 1, 2 * lanes + 5)
   circuit = parser.parse(each(samples.bridge, samples.sensor_bias))
   expect compare(circuit, 60.0, Lot { seed: 2, first: 0, size }).size == size
@@ -45,7 +45,7 @@ test "a copy whose arithmetic overflows is unsolved" {
   expect found == [:unsolved, :unsolved, :unsolved]
 }
 
-test "agrees with the plain solver on generated circuits" (
+test "the lanes agree with the plain solver on generated circuits" (
   picks: List<Pick>,
   seed: u64,
   is_hot: Bool,
@@ -75,11 +75,13 @@ fn compare_at_extremes(seed: u64) -> List<Verdict> {
   compare(circuit, celsius, Lot { seed, first: 0, size: 2 })
 }
 
-test "agrees with it on the most extreme numbers that a design may have" (seed: u64) {
+test "the lanes agree with the plain solver on the most extreme numbers that a design may have" (
+  seed: u64,
+) {
   _ = compare_at_extremes(seed)
 }
 
-test "those are often solved, and often not" {
+test "copies with the most extreme numbers are often solved, and often not" {
   found = List.filled_by(60, seed => compare_at_extremes(u64(seed))[0])
   expect 5 <= found.count(verdict => verdict is :unsolved) <= 55
 }
