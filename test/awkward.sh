@@ -2,31 +2,37 @@
 # Runs the built program, $PROGRAM, on examples/board-101.txt with additions that have no bounds,
 # or that leave a test point right at its limit. It runs in an empty folder.
 set -eu
+. "$(dirname "$0")/helpers.sh"
 examples=$(dirname "$0")/../examples
 board=$examples/board-101.txt
+
+# Kills a command after this many seconds of processor time, so that it exits with 137. A busy
+# machine doesn't matter.
+within_seconds() {
+  (ulimit -t "$1" && shift && exec "$@")
+}
 
 # Without --thorough, stet test gives scripts a build whose lanes are over ten times as slow. This
 # takes it 5 s, and an optimized one 0.3 s.
 code=0
-(ulimit -t 2 && exec "$PROGRAM" "$examples/sensor-bias.txt" -n 2000000 > report) || code=$?
+within_seconds 2 "$PROGRAM" "$examples/sensor-bias.txt" -n 2000000 > out || code=$?
 if [ "$code" = 137 ]; then
   echo "it needs an optimized build, which --thorough makes" > "$SKIP_FILE"
   exit 0
 fi
 
-# Saves the report on the file `design` in `report`, and expects this exit code. A board may take
-# five seconds on four cores. That's counted as processor time, so a busy machine doesn't matter.
-run() {
-  code=0
-  (ulimit -t 20 && exec "$PROGRAM" design > report) || code=$?
-  [ "$code" = "$2" ] || { echo "$1: exited with $code, which is over 128 if it was slow"; exit 1; }
+# Runs the file `design`, under the name that's given second, so that a failure says which it was.
+# A board may take five seconds on four cores.
+expect_in_time() {
+  mv design "$2"
+  expect_exit "$1" within_seconds 20 "$PROGRAM" "$2"
 }
 
 # The second argument is what a search that builds every copy of every mix saves.
 expect_saving() {
-  run "$1" 0
-  awk -v best="$2" '$2 == "saves" && $3 >= 0.98 * best { found = 1 } END { exit !found }' report ||
-    { echo "$1: it saves under 98% of $2"; cat report; exit 1; }
+  expect_in_time 0 "$1"
+  awk -v best="$2" '$2 == "saves" && $3 >= 0.98 * best { found = 1 } END { exit !found }' out ||
+    { echo "$1: it saves under 98% of $2"; cat out; exit 1; }
 }
 
 # Each of these writes a design. This one takes the battery's volts and the limits.
@@ -122,5 +128,5 @@ expect_saving 'a battery with tight limits' 4.18
 
 # Each part is tried as a cure for each of the 20,000 failures.
 low_supply 1 'ref 2 3'
-run 'a brown-out that every copy fails' 1
-grep -q 'no single part  *20000' report
+expect_in_time 1 'a brown-out that every copy fails'
+grep -q 'no single part  *20000' out

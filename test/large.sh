@@ -1,15 +1,14 @@
 #!/bin/sh
 # Runs the built program, $PROGRAM, at real sizes. It runs in an empty folder.
 set -eu
+. "$(dirname "$0")/helpers.sh"
 
-# Writes the report to the file named first, and expects the exit code that's given second.
-report() {
-  file=$1
-  expected_code=$2
-  shift 2
-  code=0
-  "$PROGRAM" "$@" > "$file" || code=$?
-  [ "$code" = "$expected_code" ] || { echo "$*: exited with $code"; exit 1; }
+# Expects this exit code and the same report from both solvers, and leaves the report in out.
+expect_solvers_agree() {
+  expect_exit "$@" --plain
+  mv out plain
+  expect_exit "$@"
+  diff out plain
 }
 
 # With R1 and R2 even over +/-10%, out fails in two corners of a square. Each is a triangle whose
@@ -24,7 +23,7 @@ resistor R1 in out 1k grade=10%
 resistor R2 out gnd 1k grade=10%
 point out 4.75 5.25
 END
-report out 1 divider --copies 10000001
+expect_exit 1 "$PROGRAM" divider --copies 10000001
 awk '$1 == "all" && $2 == 10000001 && $3 + $4 == $2 && $3 > 7488000 && $3 < 7499400 { found = 1 }
   END { exit !found }' out || { cat out; exit 1; }
 
@@ -47,11 +46,9 @@ diode D$i d$i gnd 2.5n emission=1.75 grade=generic
 point n$i 2.635 2.86
 END
 done
-report vector 0 ring --copies 10001
-report plain 0 ring --copies 10001 --plain
-diff vector plain
-grep -q 'A part cures' vector
-grep -q 'This saves' vector
+expect_solvers_agree 0 "$PROGRAM" ring --copies 10001
+expect_text out 'A part cures'
+expect_text out 'This saves'
 
 # The same goes for a design with many unsolved copies, which share their batches with solved ones.
 cat > overdriven <<'END'
@@ -62,14 +59,13 @@ voltage V1 in gnd 1.15 grade=loose
 diode D1 in gnd 10f
 point in 1 2
 END
-report vector 1 overdriven
-report plain 1 overdriven --plain
-diff vector plain
+expect_solvers_agree 1 "$PROGRAM" overdriven
 awk '$1 == "all" && $3 > 0 && $4 > 0 && $5 > 0 && $3 + $4 + $5 == 20000 { found = 1 }
-  END { exit !found }' vector || { cat vector; exit 1; }
+  END { exit !found }' out || { cat out; exit 1; }
 
-report reseeded 1 overdriven --seed 2
-if cmp -s vector reseeded; then echo "another seed gave the same report"; exit 1; fi
+mv out first_seed
+expect_exit 1 "$PROGRAM" overdriven --seed 2
+if cmp -s first_seed out; then echo "another seed gave the same report"; exit 1; fi
 
 # The ring in conditions that change a source, a resistor and a diode, with different test points.
 grep -v '^point' ring > conditions
@@ -83,11 +79,9 @@ point n1 -0.051 -0.04 when=reversed
 point n0 2.87 3.27 when=loaded
 point n3 -1 11.8
 END
-report vector 0 conditions --copies 10001
-report plain 0 conditions --copies 10001 --plain
-diff vector plain
-grep -q 'A part cures' vector
-grep -q 'This saves' vector
+expect_solvers_agree 0 "$PROGRAM" conditions --copies 10001
+expect_text out 'A part cures'
+expect_text out 'This saves'
 
 # The ring with two switches. Released, one leaves a pull-up right at its limit, and the other leaves
 # an LED's resistor hanging by its leakage.
@@ -103,18 +97,16 @@ point pin 4 5 when=released
 point sink 4 5 when=released
 point pin 0.43 0.48 when=pressed
 END
-report vector 0 switched --copies 5001
-report plain 0 switched --copies 5001 --plain
-diff vector plain
-grep -q 'A part cures' vector
-grep -q 'This saves' vector
+expect_solvers_agree 0 "$PROGRAM" switched --copies 5001
+expect_text out 'A part cures'
+expect_text out 'This saves'
 
 # A design may have any number of conditions, and the others don't change one's counts.
 sed 's/gnd 10$/gnd 10.2/' divider > alone
 awk 'BEGIN { for (i = 1; i <= 3000; i++) printf "condition c%d V1=10.%04d\n", i, i }' |
   cat divider - > many
-report one 1 alone --copies 2000
-report all 1 many --copies 2000
-expected=$(awk '$1 == "all" { print $2, $3, $4, $5 }' one)
+expect_exit 1 "$PROGRAM" alone --copies 2000
+expected=$(awk '$1 == "all" { print $2, $3, $4, $5 }' out)
 [ -n "$expected" ]
-[ "$(awk '$1 == "c2000" && $2 == "all" { print $3, $4, $5, $6 }' all)" = "$expected" ]
+expect_exit 1 "$PROGRAM" many --copies 2000
+[ "$(awk '$1 == "c2000" && $2 == "all" { print $3, $4, $5, $6 }' out)" = "$expected" ]
