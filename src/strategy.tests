@@ -56,7 +56,7 @@ test "an open switch that leaves a test point right at its limit doesn't cost th
   ])
 }
 
-test "nor does one that leaves a resistor hanging by a diode's leakage" {
+test "an open switch that leaves a resistor hanging by a diode's leakage doesn't cost the scout" {
   (switch, led) = each(("io a", "b gnd"), ("a gnd", "io b"))
   expect keeps_scout([
     "resistor S {switch} open",
@@ -66,7 +66,7 @@ test "nor does one that leaves a resistor hanging by a diode's leakage" {
   ])
 }
 
-test "nor does a pull-up to a high voltage, with a closed switch in series with the open one" {
+test "a pull-up to 400 V, with a closed and an open switch in series, doesn't cost the scout" {
   expect keeps_scout([
     "voltage VH high gnd 400",
     "resistor RX high a 100k grade=1%",
