@@ -1,9 +1,9 @@
 // Decides whether to suggest a cheaper mix. The search only proposes, and fresh copies decide.
-import ./bench { Bench, Counts }
-import ./design { Mix }
-import ./search
-import ./tally { Tally }
-import ./variation { Lot }
+import ./design/design { Mix }
+import ./search/search
+import ./trial/bench { Bench, Counts }
+import ./trial/tally { Tally }
+import ./trial/variation { Lot }
 
 // A mix, the fresh lot that it was tried on, and how it did.
 pub data Trial { mix: Mix, lot: Lot, counts: Counts }

@@ -1,12 +1,12 @@
 // Finds the parts behind failures by reworking each failed copy, as a technician would: swap one
 // part for an exact one, and see whether the copy now passes.
-import ./bench { Bench, Counts }
-import ./design { GradeId }
-import ./influence { Influence }
-import ./quick
-import ./shortcuts { Shortcuts }
-import ./tally
-import ./variation { CopyKey, Lot }
+import ./design/design { GradeId }
+import ./shortcuts/influence { Influence }
+import ./shortcuts/quick
+import ./shortcuts/shortcuts { Shortcuts }
+import ./trial/bench { Bench, Counts }
+import ./trial/tally
+import ./trial/variation { CopyKey, Lot }
 
 pub data Blame {
   failed: Size,

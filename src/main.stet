@@ -4,12 +4,12 @@ import io
 import system
 import tasks
 import ./advice
-import ./bench { Bench }
 import ./blame
-import ./parser { Mistake }
+import ./design/parser { Mistake }
+import ./design/typos
 import ./report
-import ./typos
-import ./variation { Lot }
+import ./trial/bench { Bench }
+import ./trial/variation { Lot }
 
 // The limit keeps counts, in millionths, well inside an Int.
 type Copies = Int where 1 <= it <= 10_000_000_000

@@ -1,12 +1,12 @@
 // The sections of the report, as text.
 import unicode
 import ./advice { Advice, Trial }
-import ./bench { Bench, Counts }
 import ./blame { Blame }
-import ./climate { Climate }
-import ./design { Design, Money, TestPoint }
-import ./scope { Scope }
-import ./tally { Tally, Target }
+import ./design/design { Design, Money, TestPoint }
+import ./solvers/climate { Climate }
+import ./trial/bench { Bench, Counts }
+import ./trial/scope { Scope }
+import ./trial/tally { Tally, Target }
 
 // Each test point's limits, beside its voltage when every part is exact.
 pub fn test_points(rig: Bench) -> Text {

@@ -1,7 +1,7 @@
-import ./design { Condition }
+import ./design/design { Condition }
 import ./samples
-import ./tally { Verdict }
-import ./variation { Lot }
+import ./trial/tally { Verdict }
+import ./trial/variation { Lot }
 
 // A trial of four copies at one temperature, in which the only part has this grade.
 fn trial_of(grade: Size, verdicts: [Verdict]) -> Trial {

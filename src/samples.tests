@@ -1,11 +1,11 @@
 // Designs that the tests of several modules share.
 import random
-import ./bench { Bench }
-import ./climate { Climate }
-import ./design { Condition, Design, DiodeModel, Mix, Node, TestPoint }
-import ./network { Network }
-import ./parser
-import ./variation { CopyKey, Lot }
+import ./design/design { Condition, Design, DiodeModel, Mix, Node, TestPoint }
+import ./design/parser
+import ./solvers/climate { Climate }
+import ./solvers/network { Network }
+import ./trial/bench { Bench }
+import ./trial/variation { CopyKey, Lot }
 
 // A design for tests that care only about its parts.
 pub fn of_parts(lines: [Str]) -> Design {

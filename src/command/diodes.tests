@@ -1,9 +1,9 @@
 // Diodes that are hard to solve.
 import server/scenarios { CommandResult }
+import ../design/parser
 import ../main { printed_row, run_design }
-import ../parser
 import ../samples
-import ../variation { Lot }
+import ../trial/variation { Lot }
 
 test "an ideal diode doesn't hold up a supply that's too low" with scenarios {
   (options, design) = (each("", " --plain"), samples.clamp(each("1m", "10u", "1u")))

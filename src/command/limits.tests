@@ -1,9 +1,9 @@
 // Voltages that are at a limit, or about a nanovolt beyond one.
 import server/scenarios { CommandResult }
-import ../bench { Bench, Solver }
+import ../design/parser
 import ../main { chip_grades, hundred_pass, run_design, studied }
-import ../parser
-import ../variation { Lot }
+import ../trial/bench { Bench, Solver }
+import ../trial/variation { Lot }
 
 // The rest of a report in which every copy passes at three temperatures, even with 5% resistors.
 fn all_pass_with_saving(copies: Int, changes: Str) -> Text {

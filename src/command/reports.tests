@@ -1,10 +1,10 @@
 // The report's sections, and the exit code that goes with them.
 import server/scenarios { CommandResult }
-import ../bench { Bench }
+import ../design/parser
 import ../main { graded_divider, printed_row, run_design, studied }
-import ../parser
 import ../samples
-import ../variation { Lot }
+import ../trial/bench { Bench }
+import ../trial/variation { Lot }
 
 test "the whole report on a design that meets its target" with scenarios {
   expected = """

@@ -1,11 +1,11 @@
 // Designs that are refused for how their parts are connected, or for a mistyped node.
 import server/scenarios { CommandResult }
-import ../bench { Bench }
+import ../design/parser
 import ../main { chip_grades, divider_with, hundred_pass, refusal, run_design, studied }
-import ../parser
 import ../samples
-import ../sketch { Sketch }
-import ../variation { Lot }
+import ../trial/bench { Bench }
+import ../trial/variation { Lot }
+import ./sketch { Sketch }
 
 // What the tool should make of one copy of a sketch.
 fn expected_run(drawn: Sketch) -> CommandResult {
