@@ -15,6 +15,7 @@ expect_report board-59
 expect_report board-101
 expect_report sensor-bias --copies 2000000
 expect_report input-stage
+expect_report reference
 
 # This one has no bounds, so even with --plain its search goes by a survey.
 expect_report battery-backup --copies 30000

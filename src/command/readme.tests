@@ -1,12 +1,16 @@
 // The examples in README.md are the ones that test/reports.sh runs.
 
 const readme: Str = embed "../../README.md"
+const reference: Str = embed "../../examples/reference.txt"
+const reference_report: Str = embed "../../examples/reference.report"
 const input_stage: Str = embed "../../examples/input-stage.txt"
-const input_stage_report: Str = embed "../../examples/input-stage.report"
 
-// test/reports.sh checks that the tool gives this report.
-test "README.md shows the example with conditions, and the end of its report" {
-  shown = readme.replace("\n    ", "\n")
-  expect shown.contains(input_stage)
-  expect input_stage_report.cut_text("Cheaper mix").1 is some(end) and shown.contains(end)
+fn is_shown(text: Str) -> Bool { readme.replace("\n    ", "\n").contains(text) }
+
+test "README.md shows the whole of its first design, and of that design's report" {
+  expect is_shown(reference) and is_shown(reference_report)
+}
+
+test "README.md shows the input stage's conditions and test points" {
+  expect input_stage.cut_text("\ncondition").1 is some(end) and is_shown(end)
 }
